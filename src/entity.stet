@@ -1,0 +1,103 @@
+// Reads one header and its body. Mail programs repair malformed mail in different ways, and a wrong
+// guess could pass a header off as text, so whatever is in doubt here fails with a `Reason`.
+import extra/mime
+import ./reasons { Reason }
+
+pub type Entity { pub readonly headers: mime.Headers, pub readonly body: [u8] }
+
+const content_fields: List<Text> = [
+  "content-type",
+  "content-transfer-encoding",
+  "content-disposition",
+]
+
+const name_bytes = ascii_set_where(byte => byte is '!'..='~' and byte != ':')
+const blanks = ascii_set(" \t")
+
+pub fn parse(source: [u8]) -> Entity {
+  size = header_size(source)
+  headers = mime.Headers.parse(source[..size])
+  if headers.raw.size != size { fail Reason.bad_header }
+
+  for name in content_fields {
+    values = headers.get_all(name)
+    if values.any(value => value != values[0]) { fail Reason.ambiguous }
+  }
+
+  if has_unreadable_type(headers) { fail Reason.bad_type }
+
+  Entity { headers, body: source[size..] }
+}
+
+// Returns the line that begins at `start`, without its LF or CR LF, and where the next one begins.
+pub fn line_at(source: [u8], start: Size) -> ([u8], Size) {
+  (line, rest) = source[start..].cut('\n')
+  if rest is none { return (line, source.size) }
+  (line.strip_suffix("\r") else line, start + line.size + 1)
+}
+
+pub fn starts_field(line: [u8]) -> Bool {
+  name_end = line.skip(0, name_bytes)
+  name_end > 0 and line.get(line.skip(name_end, blanks)) == ':'
+}
+
+// The size includes the blank line that ends the header. Without one, there's no body.
+fn header_size(source: [u8]) -> Size {
+  var at: Size = 0
+  while at < source.size {
+    (line, next) = line_at(source, at)
+    if line.is_empty() { return next }
+
+    is_continuation = at > 0 and blanks.has(line[0])
+    if line.has('\r') or not (is_continuation or starts_field(line)) { fail Reason.bad_header }
+    at = next
+  }
+
+  at
+}
+
+// The library calls a type that it can't read text/plain.
+fn has_unreadable_type(headers: mime.Headers) -> Bool {
+  declared = headers.get("content-type") else return false
+  headers.content_type() == "text/plain" and not declared.lower_ascii().starts_with("text/plain")
+}
+
+// Returns the body without its transfer encoding.
+pub fn Entity.decoded(self) -> List<u8> {
+  encoding = @headers.transfer_encoding()
+  if encoding is :unknown { fail Reason.unknown_encoding }
+  if encoding is :base64 and continues_after_padding(@body) { fail Reason.damaged_encoding }
+
+  var decoder = mime.Decoder.new(encoding), out = List<u8>()
+  decoder.push(@body, edit out)
+  decoder.end_strict(edit out) catch _ { fail Reason.damaged_encoding }
+  out
+}
+
+// Some programs stop at the padding and others go on, so such a body has no one meaning.
+fn continues_after_padding(base64: [u8]) -> Bool {
+  base64[base64.find_or_end('=')..].any(byte => byte != '=' and not byte.is_space())
+}
+
+// Returns the body as text, with each line ending as one LF.
+pub fn Entity.text(self) -> Text {
+  _ = @decoded()  // This fails for a fault in the transfer encoding, with its own reason.
+  text = @as_part().text_strict() catch _ { fail Reason.bad_text }
+
+  // A NUL means binary data, or UTF-16 under another name, which no search would understand.
+  if text.has('\0') { fail Reason.bad_text }
+
+  text.replace("\r\n", "\n").replace("\r", "\n")
+}
+
+fn Entity.as_part(self) -> mime.Part {
+  mime.Part {
+    headers: @headers,
+    body: @body,
+    start: 0,
+    body_start: @headers.raw.size,
+    end: @headers.raw.size + @body.size,
+    is_multipart: false,
+    parts: [],
+  }
+}
