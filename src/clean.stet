@@ -1,0 +1,22 @@
+// A message as it will be written. Apart from the subject, nothing that goes in a header can hold
+// text from the tip: there are only numbers, dates and cases of fixed tables.
+import time
+import ./reasons { Reason }
+
+pub data Message { subject: Text? = none, day: time.Date? = none, body: Part }
+
+// `place` is the part's number in the review list, such as 1.2 for the second part of the first.
+pub data Part { place: Text, content: Content }
+
+pub type Content = text(Body) | withheld(Reason)
+
+// Text that a mail program shows as the message itself. Its lines end in LF.
+pub data Body { format: BodyFormat, text: Text }
+
+// Flowed text (RFC 3676) has soft line breaks, whose space may or may not be part of the text.
+pub table BodyFormat | media_type: Str | parameters: Str {
+  plain              | "text/plain"    | "charset=utf-8"
+  flowed             | "text/plain"    | "charset=utf-8; format=flowed"
+  flowed_no_space    | "text/plain"    | "charset=utf-8; format=flowed; delsp=yes"
+  html               | "text/html"     | "charset=utf-8"
+}

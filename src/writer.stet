@@ -1,0 +1,56 @@
+// Writes a clean message as 7-bit mail with CR LF line endings. It never sees the original.
+import smtp
+import time
+import ./clean { Body, Message, Part }
+import ./header { Approved, Word }
+
+const sender = "Withheld <withheld@scrubbed.invalid>"
+
+type Writer { out: List<u8> = [] }
+
+pub fn write(message: Message) -> List<u8> {
+  var writer = Writer {}
+  writer.add_message(message)
+  take writer.out
+}
+
+fn Writer.add_message(edit self, message: Message) {
+  @add_field(:mime_version, "1.0")
+  @add_field(:from, sender)
+  @add_field(:date, date_value(message.day))
+  if message.subject is some(subject) {
+    @out.extend(header.field(:subject, header.text_words(subject)))
+  }
+
+  @add_part(message.body)
+}
+
+// A message has to have a date, so an unknown one is the start of 1970. -0000 means "no zone".
+fn date_value(day: time.Date?) -> Text {
+  time.format_http(day?.start_of_day() else Moment.epoch()).replace("GMT", "-0000")
+}
+
+fn Writer.add_part(edit self, part: Part) {
+  match part.content {
+    :text(body) => @add_text(body)
+    :withheld(reason) => {
+      notice = "[Part {part.place} was withheld because {reason.explanation}.]\n"
+      @add_text(Body { format: :plain, text: notice })
+    }
+  }
+}
+
+fn Writer.add_text(edit self, body: Body) {
+  @add_field(:content_type, "{body.format.media_type}; {body.format.parameters}")
+  @add_field(:content_transfer_encoding, "quoted-printable")
+  @out.extend("\r\n")
+  @out.extend(smtp.quoted_printable(body.text))
+
+  // A soft line break ends the last line without adding to the text.
+  if not @out.ends_with("\r\n") { @out.extend("=\r\n") }
+}
+
+fn Writer.add_field(edit self, name: Approved, value: Str) {
+  words: List<Word> = value.words().map(word => Word(word))
+  @out.extend(header.field(name, words))
+}
