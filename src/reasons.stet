@@ -2,6 +2,7 @@
 pub table Reason   | explanation: Str {
   bad_header       | "its header is malformed"
   no_header        | "it should be a message, but has no header"
+  mailbox          | "it holds several messages"
   ambiguous        | "its header gives conflicting descriptions of its content"
   bad_type         | "its content type can't be read"
   unknown_encoding | "its transfer encoding is unknown"

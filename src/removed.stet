@@ -1,0 +1,10 @@
+// What the reader took out of a tip. It's for the review list, and never goes in the new message.
+
+pub data Removed { omissions: List<Omission> = [] }
+
+// Something less than a whole part that was left out, at or just above the part at `place`.
+pub data Omission { place: Text, what: Omitted }
+
+pub table Omitted | explanation: Str {
+  subject         | "its message's subject was left out, because it can't be decoded"
+}

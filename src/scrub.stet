@@ -1,0 +1,11 @@
+// The whole job, from the bytes of a tip to those of the new message.
+import ./reader
+import ./review { Review }
+import ./writer
+
+pub data Scrubbed { message: List<u8>, review: Review }
+
+pub fn scrub(tip: [u8]) -> Scrubbed {
+  (message, removed) = reader.read(tip)
+  Scrubbed { message: writer.write(message), review: Review.new(message, removed) }
+}
