@@ -1,14 +1,19 @@
 // A message as it will be written. Apart from the subject, nothing that goes in a header can hold
 // text from the tip: there are only numbers, dates and cases of fixed tables.
 import time
+import ./aliases { FileName }
+import ./formats { Charset, Format }
 import ./reasons { Reason }
 
 pub data Message { subject: Text? = none, day: time.Date? = none, body: Part }
 
 // `place` is the part's number in the review list, such as 1.2 for the second part of the first.
-pub data Part { place: Text, content: Content }
+pub data Part { place: Text, name: FileName? = none, is_inline: Bool = true, content: Content }
 
-pub type Content = text(Body) | withheld(Reason)
+pub type Content = text(Body) | file(File) | withheld(Reason)
+
+// An attachment, whose contents are never changed.
+pub data File { format: Format, charset: Charset?, contents: List<u8> }
 
 // Text that a mail program shows as the message itself. Its lines end in LF.
 pub data Body { format: BodyFormat, text: Text }

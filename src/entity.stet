@@ -101,3 +101,25 @@ fn Entity.as_part(self) -> mime.Part {
     parts: [],
   }
 }
+
+// Returns every name that the header gives the part, starting with the one that a reader would see.
+// A name that can't be decoded is given as it was written.
+pub fn Entity.file_names(self) -> List<Text> {
+  var names = List<Text>()
+  if @headers.file_name() is some(name) { names.push(name) }
+  for (key, value) in @headers.params("content-disposition") + @headers.params("content-type") {
+    if key.cut('*').0 is "name" | "filename" and not value.is_blank() { names.push(value) }
+  }
+
+  names
+}
+
+pub fn Entity.is_inline(self) -> Bool {
+  disposition = @headers.get("content-disposition") else return true
+  disposition.lower_ascii().starts_with("inline")
+}
+
+// Returns a parameter of the content type, in lower case.
+pub fn Entity.keyword(self, name: Str) -> Text? {
+  @headers.param_lossy("content-type", name).map(value => value.lower_ascii())
+}

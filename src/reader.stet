@@ -3,8 +3,9 @@
 import time
 import zone
 import extra/mime
-import ./clean { Body, BodyFormat, Content, Message, Part }
+import ./clean { Body, BodyFormat, Content, File, Message, Part }
 import ./entity { Entity }
+import ./formats { Charset }
 import ./reasons { Reason }
 import ./removed { Removed }
 
@@ -78,24 +79,44 @@ fn read_day(headers: mime.Headers) -> time.Date? {
 }
 
 fn Reader.read_entity(edit self, source: Entity, place: Str) -> Part {
-  content = read_content(source) catch reason { Content.withheld(reason) }
-  Part { place, content }
+  names = source.file_names()
+  content = read_content(source, names) catch reason { Content.withheld(reason) }
+
+  var part = Part { place, is_inline: source.is_inline(), content }
+  if part.content is :file(_) or not names.is_empty() {
+    format = formats.for_media_type(source.headers.content_type())
+    part.name = @removed.file_names.rename(names, format)
+  }
+
+  if names.first() is some(name) { @removed.name_by_place[place] = name }
+
+  part
 }
 
-fn read_content(source: Entity) -> Content {
-  format = body_format(source.headers) else fail Reason.bad_type
-  :text(Body { format, text: source.text() })
+fn read_content(source: Entity, names: [Text]) -> Content {
+  media_type = source.headers.content_type()
+  extension = formats.extension_of(names.first() else "")
+  if formats.refusal(media_type, extension) is some(reason) { fail reason }
+  if media_type.starts_with("multipart/") or media_type.starts_with("message/") {
+    fail Reason.hidden_headers
+  }
+
+  if names.is_empty() and source.is_inline() and body_format(source) is some(format) {
+    return :text(Body { format, text: source.text() })
+  }
+
+  contents = source.decoded()
+  if formats.is_winmail(contents) { fail Reason.hidden_headers }
+
+  charset = if source.keyword("charset") is some(name) { Charset.of(name) } else { none }
+  :file(File { format: formats.for_media_type(media_type), charset, contents })
 }
 
-fn body_format(headers: mime.Headers) -> BodyFormat? {
-  match headers.content_type() {
+fn body_format(source: Entity) -> BodyFormat? {
+  match source.headers.content_type() {
     "text/html" => :html
-    "text/plain" if not has_parameter(headers, "format", "flowed") => :plain
-    "text/plain" => if has_parameter(headers, "delsp", "yes") { :flowed_no_space } else { :flowed }
+    "text/plain" if source.keyword("format") != "flowed" => :plain
+    "text/plain" => if source.keyword("delsp") == "yes" { :flowed_no_space } else { :flowed }
     else => none
   }
-}
-
-fn has_parameter(headers: mime.Headers, name: Str, value: Str) -> Bool {
-  headers.param_lossy("content-type", name) is some(given) and given.equals_no_case_ascii(value)
 }

@@ -59,3 +59,64 @@ test "what can't be parsed is withheld and listed" {
   expect not scrubbed(tip).contains("jane")
   expect listed(tip, "Withheld") == ["Part 1: {reason.explanation}."]
 }
+
+test "an attachment keeps its bytes, and loses its name and its other parameters" {
+  tip = """
+    Content-Type: text/csv; charset=Windows-1252; name="jane.csv"; x-owner=jane
+    Content-Disposition: attachment; filename*=utf-8''Jan%C3%A9.CSV; creation-date="5 Jan 2027"
+    Content-Description: from Jane
+    Content-Transfer-Encoding: quoted-printable
+
+    =E9=0D
+    """
+  expected = """
+    Content-Disposition: attachment; filename="attachment-1.csv"
+    Content-Type: text/csv; charset=windows-1252
+    Content-Transfer-Encoding: base64
+
+    6Q0=
+
+    """
+  expect scrubbed(tip).ends_with("-0000\n{expected}")
+  expect listed(tip, "Attachments") == ["Part 1, attachment-1.csv (was \"Jané.CSV\"): 2 bytes."]
+}
+
+test "a type, an extension or a charset that isn't listed can't carry a name" {
+  output = scrubbed("Content-Type: application/x-jane; charset=jane; name=a.jane\n\nx")
+  expect output.contains("\"attachment-1.bin\"\nContent-Type: application/octet-stream\n")
+  expect not output.contains("jane")
+}
+
+test "text with a name, or sent as an attachment, is an attachment" {
+  header = each("Content-Disposition: attachment", "Content-Type: text/plain; name*=x-foo''a")
+  expect scrubbed("{header}\n\na\n").ends_with("base64\n\nYQo=\n")
+}
+
+test "a name can't add a line to the review list" {
+  expect listed("Content-Type: image/png; name*=utf-8''a%0A%1Bb\n\nx", "Attachments")
+    == ["Part 1, attachment-1.png (was \"a\u{fffd}\u{fffd}b\"): 1 byte."]
+}
+
+test "formats that carry headers or name the sender are withheld" {
+  (media_type, reason) = each(
+    ("application/ms-tnef", Reason.hidden_headers),
+    ("application/octet-stream; name=Re.MSG", Reason.hidden_headers),
+    ("text/rfc822-headers", Reason.hidden_headers),
+    ("message/delivery-status", Reason.hidden_headers),
+    ("message/partial; id=a; number=1", Reason.hidden_headers),
+    ("application/mbox", Reason.mailbox),
+    ("application/pgp-signature", Reason.signature),
+    ("application/pkcs7-mime", Reason.sealed),
+    ("multipart/encrypted; boundary=b", Reason.sealed),
+    ("application/applefile", Reason.file_details),
+  )
+  tip = "Content-Type: {media_type}\n\njane"
+  unwrapped = scrubbed(tip).replace("=\n", "")
+  expect unwrapped.ends_with("\n\n[Part 1 was withheld because {reason.explanation}.]\n")
+  expect listed(tip, "Withheld") is [item] and item.ends_with(": {reason.explanation}.")
+}
+
+test "winmail.dat is known by its contents" {
+  tip = "Content-Type: application/octet-stream\nContent-Transfer-Encoding: base64\n\neJ8+IgAA"
+  expect listed(tip, "Withheld") == ["Part 1: {Reason.hidden_headers.explanation}."]
+}

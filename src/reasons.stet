@@ -8,4 +8,8 @@ pub table Reason   | explanation: Str {
   unknown_encoding | "its transfer encoding is unknown"
   damaged_encoding | "its transfer encoding is damaged"
   bad_text         | "its text isn't valid in a known character set"
+  hidden_headers   | "its format holds mail headers that can't be rewritten"
+  signature        | "it's a signature or a key, which names its owner"
+  sealed           | "it's encrypted or signed as a whole, so it can't be checked"
+  file_details     | "it holds a file's original name and other details"
 }

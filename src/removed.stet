@@ -1,6 +1,11 @@
 // What the reader took out of a tip. It's for the review list, and never goes in the new message.
+import ./aliases { FileNames }
 
-pub data Removed { omissions: List<Omission> = [] }
+pub data Removed {
+  file_names: FileNames = FileNames.new(),
+  name_by_place: Map<Text, Text> = Map(),
+  omissions: List<Omission> = [],
+}
 
 // Something less than a whole part that was left out, at or just above the part at `place`.
 pub data Omission { place: Text, what: Omitted }

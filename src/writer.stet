@@ -1,7 +1,8 @@
 // Writes a clean message as 7-bit mail with CR LF line endings. It never sees the original.
 import smtp
 import time
-import ./clean { Body, Message, Part }
+import ./base64_lines
+import ./clean { Body, File, Message, Part }
 import ./header { Approved, Word }
 
 const sender = "Withheld <withheld@scrubbed.invalid>"
@@ -31,8 +32,14 @@ fn date_value(day: time.Date?) -> Text {
 }
 
 fn Writer.add_part(edit self, part: Part) {
+  if part.name is some(name) and part.content is not :withheld(_) {
+    disposition = if part.is_inline { "inline" } else { "attachment" }
+    @add_field(:content_disposition, "{disposition}; filename=\"{name.text()}\"")
+  }
+
   match part.content {
     :text(body) => @add_text(body)
+    :file(file) => @add_file(file)
     :withheld(reason) => {
       notice = "[Part {part.place} was withheld because {reason.explanation}.]\n"
       @add_text(Body { format: :plain, text: notice })
@@ -48,6 +55,15 @@ fn Writer.add_text(edit self, body: Body) {
 
   // A soft line break ends the last line without adding to the text.
   if not @out.ends_with("\r\n") { @out.extend("=\r\n") }
+}
+
+// Only base64 keeps every byte, whatever later happens to the message's line endings.
+fn Writer.add_file(edit self, file: File) {
+  charset = if file.charset is some(name) { "; charset={name}" } else { "" }
+  @add_field(:content_type, "{file.format.media_type}{charset}")
+  @add_field(:content_transfer_encoding, "base64")
+  @out.extend("\r\n")
+  @out.extend(base64_lines.encode(file.contents))
 }
 
 fn Writer.add_field(edit self, name: Approved, value: Str) {

@@ -1,0 +1,34 @@
+// The replacements for names and IDs. They're numbered in order of appearance, so they say nothing
+// about the originals.
+import ./formats { Format }
+
+pub data FileName { number: Int, format: Format }
+
+pub fn FileName.text(self) -> Text { "attachment-{@number}.{@format.extension}" }
+
+pub type FileNames { pub readonly by_original: Map<Text, FileName> = Map(), count: Int = 0 }
+
+pub fn FileNames.new() -> FileNames { FileNames {} }
+
+// Returns the replacement for a part's name. A part may give several names, or none, and the first
+// decides. `format` is used if that has no listed extension.
+pub fn FileNames.rename(edit self, originals: [Text], format: Format) -> FileName {
+  first = originals.first() else return @fresh(format)
+  name = @by_original.get(first)
+    else @fresh(formats.for_extension(formats.extension_of(first)) else format)
+  for original in originals { _ = @by_original.get_or_insert(original, name) }
+  name
+}
+
+fn FileNames.fresh(edit self, format: Format) -> FileName {
+  @count += 1
+  FileName { number: @count, format }
+}
+
+test "a name that comes again gets the same replacement, and others get their own" {
+  var names = FileNames.new()
+  expect names.rename(["a.PDF", "b.pdf"], :unknown).text() == "attachment-1.pdf"
+  expect names.rename([], :png).text() == "attachment-2.png"
+  expect names.rename(["c.jane"], :png).text() == "attachment-3.png"
+  expect names.rename([each("a.PDF", "b.pdf")], :png).text() == "attachment-1.pdf"
+}
