@@ -1,5 +1,6 @@
 // tipscrub TIP --out FILE --review FILE
 import cli
+import codec
 import io
 import system
 import ./scrub { Scrubbed }
@@ -40,7 +41,7 @@ fn save(scrubbed: Scrubbed, out: Path, review: Path) {
 }
 
 fn run(options: Options) -> u8 {
-  scrubbed = scrub.scrub(io.read(options.tip.path()))
+  scrubbed = scrub.scrub(io.read(options.tip.path()), token: codec.hex(Random.bytes(12)))
   save(scrubbed, options.out.path(), options.review.path())
 
   if scrubbed.review.needs_action() {

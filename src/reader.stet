@@ -3,13 +3,18 @@
 import time
 import zone
 import extra/mime
-import ./clean { Body, BodyFormat, Content, File, Message, Part }
+import ./clean { Body, BodyFormat, Content, File, Message, Multipart, MultipartKind, Part }
 import ./entity { Entity }
 import ./formats { Charset }
+import ./multipart
 import ./reasons { Reason }
-import ./removed { Removed }
+import ./removed { Omission, Removed }
 
-type Reader { removed: Removed }
+// This is Postfix's limit. Without one, a hostile message could exhaust the stack.
+const max_nesting = 100
+
+// `open_boundaries` are those of the multiparts around the part that's being read.
+type Reader { removed: Removed, open_boundaries: List<Text> = [] }
 
 pub fn read(tip: [u8]) -> (Message, Removed) {
   var reader = Reader { removed: Removed {} }
@@ -55,7 +60,7 @@ fn is_envelope(line: [u8]) -> Bool { line.starts_with("From ") and not entity.st
 fn Reader.read_subject(edit self, headers: mime.Headers, place: Str) -> Text? {
   subject = try headers.get_text("subject")
   if has_encoded_word(subject) {
-    @removed.omissions.push(removed.Omission { place, what: :subject })
+    @removed.omissions.push(Omission { place, what: :subject })
     return none
   }
 
@@ -78,9 +83,14 @@ fn read_day(headers: mime.Headers) -> time.Date? {
   if day.year >= 1900 { day } else { none }  // RFC 5322 has no earlier years.
 }
 
+fn Reader.read_part(edit self, source: [u8], place: Str) -> Part {
+  parsed = entity.parse(source) catch reason { return Part { place, content: :withheld(reason) } }
+  @read_entity(parsed, place)
+}
+
 fn Reader.read_entity(edit self, source: Entity, place: Str) -> Part {
   names = source.file_names()
-  content = read_content(source, names) catch reason { Content.withheld(reason) }
+  content = @read_content(source, names, place) catch reason { Content.withheld(reason) }
 
   var part = Part { place, is_inline: source.is_inline(), content }
   if part.content is :file(_) or not names.is_empty() {
@@ -93,12 +103,16 @@ fn Reader.read_entity(edit self, source: Entity, place: Str) -> Part {
   part
 }
 
-fn read_content(source: Entity, names: [Text]) -> Content {
+fn Reader.read_content(edit self, source: Entity, names: [Text], place: Str) -> Content {
+  if place.count(".") > max_nesting { fail Reason.too_deep }
+
   media_type = source.headers.content_type()
   extension = formats.extension_of(names.first() else "")
   if formats.refusal(media_type, extension) is some(reason) { fail reason }
-  if media_type.starts_with("multipart/") or media_type.starts_with("message/") {
-    fail Reason.hidden_headers
+  if media_type.starts_with("multipart/") { return :multipart(@read_multipart(source, place)) }
+  if media_type.starts_with("message/") { fail Reason.hidden_headers }
+  if @open_boundaries.any(boundary => multipart.has_boundary_line(source.body, boundary)) {
+    fail Reason.stray_boundary
   }
 
   if names.is_empty() and source.is_inline() and body_format(source) is some(format) {
@@ -110,6 +124,48 @@ fn read_content(source: Entity, names: [Text]) -> Content {
 
   charset = if source.keyword("charset") is some(name) { Charset.of(name) } else { none }
   :file(File { format: formats.for_media_type(media_type), charset, contents })
+}
+
+fn Reader.read_multipart(edit self, source: Entity, place: Str) -> Multipart {
+  boundary = source.headers.param_lossy("content-type", "boundary") else fail Reason.no_parts
+  @removed.boundaries.add(boundary)
+  if source.headers.transfer_encoding() is not :identity { fail Reason.encoded_multipart }
+
+  split = multipart.split(source.body, boundary)
+  if not split.preamble.trim().is_empty() {
+    @removed.omissions.push(Omission { place, what: :preamble })
+  }
+
+  if not split.epilogue.trim().is_empty() {
+    @removed.omissions.push(Omission { place, what: :epilogue })
+  }
+
+  var parts = List<Part>()
+  @open_boundaries.push(boundary)
+  for index, piece in split.pieces {
+    inner = "{place}.{index + 1}"
+    is_whole = split.is_closed or index + 1 < split.pieces.size
+    parts.push(
+      if is_whole {
+        @read_part(piece, inner)
+      } else {
+        Part { place: inner, content: :withheld(:cut_short) }
+      }
+    )
+  }
+
+  _ = @open_boundaries.pop()
+  Multipart { kind: multipart_kind(source.headers.content_type(), parts), parts }
+}
+
+// Only one alternative is shown, so a withheld one's notice could hide the text beside it.
+fn multipart_kind(media_type: Str, parts: [Part]) -> MultipartKind {
+  kind = MultipartKind.all.first_where(known => known.media_type == media_type) else :mixed
+  if kind is :alternative and parts.any(part => part.content is :withheld(_)) {
+    :mixed
+  } else {
+    kind
+  }
 }
 
 fn body_format(source: Entity) -> BodyFormat? {

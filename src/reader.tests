@@ -1,4 +1,4 @@
-import ./samples { listed, scrubbed }
+import ./samples { group, listed, scrubbed }
 
 test "only approved fields are written, and only the subject keeps its words" {
   tip = """
@@ -119,4 +119,78 @@ test "formats that carry headers or name the sender are withheld" {
 test "winmail.dat is known by its contents" {
   tip = "Content-Type: application/octet-stream\nContent-Transfer-Encoding: base64\n\neJ8+IgAA"
   expect listed(tip, "Withheld") == ["Part 1: {Reason.hidden_headers.explanation}."]
+}
+
+test "nested parts get new boundaries, and lose their own fields" {
+  inner = group("related", "jane-2", ["Content-Type: text/html\nX-User: jane\n\n<p>b</p>\n"])
+  expected = """
+    Content-Type: multipart/alternative; boundary="=_t_1_"
+
+    --=_t_1_
+    Content-Type: text/plain; charset=utf-8
+    Content-Transfer-Encoding: quoted-printable
+
+    a
+
+    --=_t_1_
+    Content-Type: multipart/related; boundary="=_t_2_"; type="text/html"
+
+    --=_t_2_
+    Content-Type: text/html; charset=utf-8
+    Content-Transfer-Encoding: quoted-printable
+
+    <p>b</p>
+
+    --=_t_2_--
+
+    --=_t_1_--
+
+    """
+  expect scrubbed(group("alternative", "jane-1", ["\na\n", inner])).ends_with("-0000\n{expected}")
+}
+
+test "a boundary from further down the tip isn't used again" {
+  tip = group("mixed", "outer", [group("mixed", "=_t_1_", ["\na"])])
+  expect not scrubbed(tip).contains("=_t_1_")
+}
+
+test "text outside the boundaries is left out and listed" {
+  tip = "Content-Type: multipart/x-jane; boundary=b\n\njane\n--b\n\na\n--b--\n--b\nTo: jane\n\nb"
+  expect not scrubbed(tip).contains("jane")
+  expect listed(tip, "Other changes") == [
+    "Part 1: text before its first boundary was left out.",
+    "Part 1: text after its closing boundary was left out.",
+  ]
+}
+
+test "a bad part is withheld, and the parts beside it are kept" {
+  (bad, reason) = each(
+    ("jane", Reason.bad_header),
+    ("Content-Type: multipart/mixed\n\n--c\nTo: jane\n\n--c--", Reason.no_parts),
+    (
+      "Content-Transfer-Encoding: base64\n" + group("mixed", "c", ["\njane"]),
+      Reason.encoded_multipart,
+    ),
+    ("\na\n--b junk\nTo: jane\n\nb", Reason.stray_boundary),
+    ("\na\r--b\rTo: jane\r\rb", Reason.stray_boundary),
+  )
+  tip = group("alternative", "b", ["\nfirst", bad, "\nlast"])
+  output = scrubbed(tip)
+  expect output.contains("first") and output.contains("last") and not output.contains("jane")
+  expect output.contains("multipart/mixed")
+  expect listed(tip, "Withheld") == ["Part 1.2: {reason.explanation}."]
+}
+
+test "the last part of a message that's cut short is withheld" {
+  tip = "Content-Type: multipart/mixed; boundary=b\n\n--b\n\nfirst\n--b\n\njane"
+  expect scrubbed(tip).contains("first") and not scrubbed(tip).contains("jane")
+  expect listed(tip, "Withheld") == ["Part 1.2: {Reason.cut_short.explanation}."]
+}
+
+test "parts are read down to 100 levels, and withheld below that" {
+  depth = each(100, 101)
+  var tip = "\ndeepest"
+  for level in 0..depth { tip = group("mixed", "b{level}_", [tip]) }
+  expect scrubbed(tip).contains("deepest") == (depth == 100)
+  expect listed(tip, "Withheld").size == depth - 100
 }

@@ -4,6 +4,7 @@ import ./aliases { FileNames }
 pub data Removed {
   file_names: FileNames = FileNames.new(),
   name_by_place: Map<Text, Text> = Map(),
+  boundaries: Set<Text> = Set(),
   omissions: List<Omission> = [],
 }
 
@@ -12,4 +13,6 @@ pub data Omission { place: Text, what: Omitted }
 
 pub table Omitted | explanation: Str {
   subject         | "its message's subject was left out, because it can't be decoded"
+  preamble        | "text before its first boundary was left out"
+  epilogue        | "text after its closing boundary was left out"
 }

@@ -38,6 +38,7 @@ fn Review.add_part(edit self, part: Part, removed: Removed) {
   match part.content {
     :text(_) => {}
     :file(file) => @attachments.push("{title}: {file.contents.size.with_noun("byte", "bytes")}.")
+    :multipart(group) => for inner in group.parts { @add_part(inner, removed) }
     :withheld(reason) => @withheld.push("{title}: {reason.explanation}.")
   }
 }

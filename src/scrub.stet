@@ -1,11 +1,15 @@
 // The whole job, from the bytes of a tip to those of the new message.
+import ./boundaries { Token }
 import ./reader
 import ./review { Review }
 import ./writer
 
 pub data Scrubbed { message: List<u8>, review: Review }
 
-pub fn scrub(tip: [u8]) -> Scrubbed {
+pub fn scrub(tip: [u8], token: Token) -> Scrubbed {
   (message, removed) = reader.read(tip)
-  Scrubbed { message: writer.write(message), review: Review.new(message, removed) }
+  Scrubbed {
+    message: writer.write(message, token, removed.boundaries),
+    review: Review.new(message, removed),
+  }
 }

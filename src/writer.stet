@@ -2,15 +2,16 @@
 import smtp
 import time
 import ./base64_lines
-import ./clean { Body, File, Message, Part }
+import ./boundaries { Boundaries, Token }
+import ./clean { Body, File, Message, Multipart, Part }
 import ./header { Approved, Word }
 
 const sender = "Withheld <withheld@scrubbed.invalid>"
 
-type Writer { out: List<u8> = [] }
+type Writer { boundaries: Boundaries, out: List<u8> = [] }
 
-pub fn write(message: Message) -> List<u8> {
-  var writer = Writer {}
+pub fn write(message: Message, token: Token, old_boundaries: Set<Text>) -> List<u8> {
+  var writer = Writer { boundaries: Boundaries.new(token, old_boundaries) }
   writer.add_message(message)
   take writer.out
 }
@@ -40,6 +41,7 @@ fn Writer.add_part(edit self, part: Part) {
   match part.content {
     :text(body) => @add_text(body)
     :file(file) => @add_file(file)
+    :multipart(group) => @add_multipart(group)
     :withheld(reason) => {
       notice = "[Part {part.place} was withheld because {reason.explanation}.]\n"
       @add_text(Body { format: :plain, text: notice })
@@ -64,6 +66,22 @@ fn Writer.add_file(edit self, file: File) {
   @add_field(:content_transfer_encoding, "base64")
   @out.extend("\r\n")
   @out.extend(base64_lines.encode(file.contents))
+}
+
+fn Writer.add_multipart(edit self, group: Multipart) {
+  boundary = @boundaries.fresh()
+  var value = "{group.kind.media_type}; boundary=\"{boundary}\""
+  if group.kind is :related {
+    value.add("; type=\"{group.parts[0].content.media_type()}\"")
+  }
+
+  @add_field(:content_type, value)
+  for part in group.parts {
+    @out.extend("\r\n--{boundary}\r\n")
+    @add_part(part)
+  }
+
+  @out.extend("\r\n--{boundary}--\r\n")
 }
 
 fn Writer.add_field(edit self, name: Approved, value: Str) {
