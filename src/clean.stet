@@ -10,7 +10,12 @@ pub data Message { subject: Text? = none, day: time.Date? = none, body: Part }
 // `place` is the part's number in the review list, such as 1.2 for the second part of the first.
 pub data Part { place: Text, name: FileName? = none, is_inline: Bool = true, content: Content }
 
-pub type Content = text(Body) | file(File) | multipart(Multipart) | withheld(Reason)
+pub type Content =
+  | text(Body)
+  | file(File)
+  | multipart(Multipart)
+  | forwarded(Message)
+  | withheld(Reason)
 
 pub data Multipart { kind: MultipartKind, parts: List<Part> }
 
@@ -39,6 +44,7 @@ pub fn Content.media_type(self) -> Str {
     :text(body) => body.format.media_type
     :file(file) => file.format.media_type
     :multipart(group) => group.kind.media_type
+    :forwarded(_) => "message/rfc822"
     :withheld(_) => "text/plain"
   }
 }

@@ -3,7 +3,11 @@
 import extra/mime
 import ./reasons { Reason }
 
-pub type Entity { pub readonly headers: mime.Headers, pub readonly body: [u8] }
+pub type Entity {
+  pub readonly headers: mime.Headers,
+  pub readonly media_type: Text,
+  pub readonly body: [u8],
+}
 
 const content_fields: List<Text> = [
   "content-type",
@@ -14,7 +18,7 @@ const content_fields: List<Text> = [
 const name_bytes = ascii_set_where(byte => byte is '!'..='~' and byte != ':')
 const blanks = ascii_set(" \t")
 
-pub fn parse(source: [u8]) -> Entity {
+pub fn parse(source: [u8], default_type: Str = "text/plain") -> Entity {
   size = header_size(source)
   headers = mime.Headers.parse(source[..size])
   if headers.raw.size != size { fail Reason.bad_header }
@@ -26,7 +30,13 @@ pub fn parse(source: [u8]) -> Entity {
 
   if has_unreadable_type(headers) { fail Reason.bad_type }
 
-  Entity { headers, body: source[size..] }
+  media_type: Text = if headers.get("content-type") is none {
+    default_type
+  } else {
+    headers.content_type()
+  }
+
+  Entity { headers, media_type, body: source[size..] }
 }
 
 // Returns the line that begins at `start`, without its LF or CR LF, and where the next one begins.

@@ -39,7 +39,7 @@ fn Reader.read_message(edit self, source: [u8], place: Str) -> Message {
 
 // A saved message may begin with a byte order mark, or with a mailbox's "From " line.
 fn without_envelope(source: [u8]) -> [u8] {
-  message = source.strip_prefix("\u{feff}") else source
+  message = without_byte_order_mark(source)
   (line, next) = entity.line_at(message, 0)
   if not is_envelope(line) { return message }
 
@@ -54,6 +54,8 @@ fn without_envelope(source: [u8]) -> [u8] {
 
   message[next..]
 }
+
+fn without_byte_order_mark(source: [u8]) -> [u8] { source.strip_prefix("\u{feff}") else source }
 
 fn is_envelope(line: [u8]) -> Bool { line.starts_with("From ") and not entity.starts_field(line) }
 
@@ -83,8 +85,11 @@ fn read_day(headers: mime.Headers) -> time.Date? {
   if day.year >= 1900 { day } else { none }  // RFC 5322 has no earlier years.
 }
 
-fn Reader.read_part(edit self, source: [u8], place: Str) -> Part {
-  parsed = entity.parse(source) catch reason { return Part { place, content: :withheld(reason) } }
+fn Reader.read_part(edit self, source: [u8], place: Str, default_type: Str) -> Part {
+  parsed = entity.parse(source, default_type) catch reason {
+    return Part { place, content: :withheld(reason) }
+  }
+
   @read_entity(parsed, place)
 }
 
@@ -94,7 +99,7 @@ fn Reader.read_entity(edit self, source: Entity, place: Str) -> Part {
 
   var part = Part { place, is_inline: source.is_inline(), content }
   if part.content is :file(_) or not names.is_empty() {
-    format = formats.for_media_type(source.headers.content_type())
+    format = formats.for_media_type(source.media_type)
     part.name = @removed.file_names.rename(names, format)
   }
 
@@ -106,7 +111,9 @@ fn Reader.read_entity(edit self, source: Entity, place: Str) -> Part {
 fn Reader.read_content(edit self, source: Entity, names: [Text], place: Str) -> Content {
   if place.count(".") > max_nesting { fail Reason.too_deep }
 
-  media_type = source.headers.content_type()
+  media_type = source.media_type
+  if media_type is "message/rfc822" | "message/global" { return @read_forwarded(source, place) }
+
   extension = formats.extension_of(names.first() else "")
   if formats.refusal(media_type, extension) is some(reason) { fail reason }
   if media_type.starts_with("multipart/") { return :multipart(@read_multipart(source, place)) }
@@ -121,9 +128,28 @@ fn Reader.read_content(edit self, source: Entity, names: [Text], place: Str) -> 
 
   contents = source.decoded()
   if formats.is_winmail(contents) { fail Reason.hidden_headers }
+  if extension == "eml" or is_saved_mail(contents) {
+    return :forwarded(@read_message(contents, "{place}.1"))
+  }
 
   charset = if source.keyword("charset") is some(name) { Charset.of(name) } else { none }
   :file(File { format: formats.for_media_type(media_type), charset, contents })
+}
+
+fn Reader.read_forwarded(edit self, source: Entity, place: Str) -> Content {
+  // Decoding makes a copy, which a long chain of forwards would hold at every level.
+  if source.headers.transfer_encoding() is :identity {
+    return :forwarded(@read_message(source.body, "{place}.1"))
+  }
+
+  :forwarded(@read_message(source.decoded(), "{place}.1"))
+}
+
+// Mail is often attached as a plain file, whose header would then be kept with its other bytes.
+fn is_saved_mail(contents: [u8]) -> Bool {
+  headers = mime.Headers.parse(without_byte_order_mark(contents))
+  headers.get("from") is not none
+    and ["received", "return-path", "message-id"].any(name => headers.get(name) is not none)
 }
 
 fn Reader.read_multipart(edit self, source: Entity, place: Str) -> Multipart {
@@ -140,6 +166,12 @@ fn Reader.read_multipart(edit self, source: Entity, place: Str) -> Multipart {
     @removed.omissions.push(Omission { place, what: :epilogue })
   }
 
+  default_type = if source.media_type == "multipart/digest" {
+    "message/rfc822"
+  } else {
+    "text/plain"
+  }
+
   var parts = List<Part>()
   @open_boundaries.push(boundary)
   for index, piece in split.pieces {
@@ -147,7 +179,7 @@ fn Reader.read_multipart(edit self, source: Entity, place: Str) -> Multipart {
     is_whole = split.is_closed or index + 1 < split.pieces.size
     parts.push(
       if is_whole {
-        @read_part(piece, inner)
+        @read_part(piece, inner, default_type)
       } else {
         Part { place: inner, content: :withheld(:cut_short) }
       }
@@ -155,7 +187,7 @@ fn Reader.read_multipart(edit self, source: Entity, place: Str) -> Multipart {
   }
 
   _ = @open_boundaries.pop()
-  Multipart { kind: multipart_kind(source.headers.content_type(), parts), parts }
+  Multipart { kind: multipart_kind(source.media_type, parts), parts }
 }
 
 // Only one alternative is shown, so a withheld one's notice could hide the text beside it.
@@ -169,7 +201,7 @@ fn multipart_kind(media_type: Str, parts: [Part]) -> MultipartKind {
 }
 
 fn body_format(source: Entity) -> BodyFormat? {
-  match source.headers.content_type() {
+  match source.media_type {
     "text/html" => :html
     "text/plain" if source.keyword("format") != "flowed" => :plain
     "text/plain" => if source.keyword("delsp") == "yes" { :flowed_no_space } else { :flowed }

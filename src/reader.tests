@@ -1,3 +1,4 @@
+import codec
 import ./samples { group, listed, scrubbed }
 
 test "only approved fields are written, and only the subject keeps its words" {
@@ -193,4 +194,56 @@ test "parts are read down to 100 levels, and withheld below that" {
   for level in 0..depth { tip = group("mixed", "b{level}_", [tip]) }
   expect scrubbed(tip).contains("deepest") == (depth == 100)
   expect listed(tip, "Withheld").size == depth - 100
+}
+
+const memo = "Received: by jane\nFrom: jane@acme.example\nSubject: Memo\n\nShred it.\n"
+
+const scrubbed_memo = """
+  Content-Type: message/rfc822
+
+  MIME-Version: 1.0
+  From: Withheld <withheld@scrubbed.invalid>
+  Date: Thu, 01 Jan 1970 00:00:00 -0000
+  Subject: Memo
+  Content-Type: text/plain; charset=utf-8
+  Content-Transfer-Encoding: quoted-printable
+
+  Shred it.
+
+  """
+
+test "a forwarded message is scrubbed, however it's attached" {
+  media_type = each(
+    "message/rfc822",
+    "message/global; name=jane.msg",
+    "application/octet-stream; name=jane.eml",
+    "text/plain; name=jane.txt",
+  )
+  (encoding, body) = each(("7bit", "{memo}"), ("base64", codec.base64(memo)))
+  tip = "Content-Type: {media_type}\nContent-Transfer-Encoding: {encoding}\n\n{body}"
+  expect scrubbed(tip).ends_with(scrubbed_memo) and not scrubbed(tip).contains("jane")
+  expect listed(tip, "Other changes") is [item] and item.ends_with("was rewritten too.")
+}
+
+test "mail that was saved from a mailbox is known by its contents" {
+  start = each("\u{feff}", "From jane@acme.example Tue Jan  5 10:00:00 2027\n")
+  expect scrubbed("Content-Type: application/octet-stream\n\n{start}{memo}")
+    .ends_with(scrubbed_memo)
+}
+
+test "a digest's parts are messages" {
+  expect scrubbed(group("digest", "b", ["\n{memo}"])).contains("--=_t_1_\n{scrubbed_memo}")
+}
+
+test "a forwarded message that can't be parsed is withheld" {
+  (message, reason) = each(("\n{memo}", Reason.no_header), ("oops\n{memo}", Reason.bad_header))
+  tip = group("mixed", "b", ["Content-Type: message/rfc822\n\n{message}"])
+  expect not scrubbed(tip).contains("jane")
+  expect listed(tip, "Withheld") == ["Part 1.1: {reason.explanation}."]
+}
+
+test "forwards count toward the limit on nesting" {
+  tip = "Content-Type: message/rfc822\n\n".repeat(5000) + memo
+  expect not scrubbed(tip).contains("Shred")
+  expect listed(tip, "Withheld") == ["Part 1{".1".repeat(101)}: it's nested too deeply."]
 }

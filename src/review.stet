@@ -39,6 +39,10 @@ fn Review.add_part(edit self, part: Part, removed: Removed) {
     :text(_) => {}
     :file(file) => @attachments.push("{title}: {file.contents.size.with_noun("byte", "bytes")}.")
     :multipart(group) => for inner in group.parts { @add_part(inner, removed) }
+    :forwarded(message) => {
+      @changes.push("{title}: this forwarded message was rewritten too.")
+      @add_part(message.body, removed)
+    }
     :withheld(reason) => @withheld.push("{title}: {reason.explanation}.")
   }
 }

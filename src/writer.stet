@@ -42,6 +42,11 @@ fn Writer.add_part(edit self, part: Part) {
     :text(body) => @add_text(body)
     :file(file) => @add_file(file)
     :multipart(group) => @add_multipart(group)
+    :forwarded(message) => {
+      @add_field(:content_type, "message/rfc822")
+      @out.extend("\r\n")
+      @add_message(message)
+    }
     :withheld(reason) => {
       notice = "[Part {part.place} was withheld because {reason.explanation}.]\n"
       @add_text(Body { format: :plain, text: notice })
