@@ -1,6 +1,33 @@
 // The replacements for names and IDs. They're numbered in order of appearance, so they say nothing
 // about the originals.
+import ./boundaries { Token }
 import ./formats { Format }
+
+pub type Numbering { pub readonly numbers: Map<Text, Int> = Map() }
+  // Two different originals never share a number.
+  claim every a, m in @numbers {
+    every b, n in @numbers { a == b or m != n }
+  }
+  claim every _, number in @numbers { number <= @numbers.size }
+
+pub fn Numbering.new() -> Numbering { Numbering {} }
+
+pub fn Numbering.number(edit self, original: Str) -> Int {
+  // An original keeps the number that it was first given.
+  claim @numbers.get(original) == result
+  claim every known, number in old @numbers { @numbers.get(known) == number }
+
+  if @numbers.get(original) is some(number) { return number }
+
+  next = @numbers.size + 1
+  @numbers[original] = next
+  next
+}
+
+// A Message-ID or a Content-ID, without its angle brackets.
+pub fn id_text(number: Int, token: Token) -> Text { "id-{number}.{token}@scrubbed.invalid" }
+
+pub fn location_text(number: Int) -> Text { "https://scrubbed.invalid/location-{number}" }
 
 pub data FileName { number: Int, format: Format }
 

@@ -5,10 +5,25 @@ import ./aliases { FileName }
 import ./formats { Charset, Format }
 import ./reasons { Reason }
 
-pub data Message { subject: Text? = none, day: time.Date? = none, body: Part }
+// IDs and locations are given by the numbers of their aliases.
+pub data Message {
+  subject: Text? = none,
+  day: time.Date? = none,
+  id: Int? = none,
+  in_reply_to: List<Int> = [],
+  references: List<Int> = [],
+  body: Part,
+}
 
 // `place` is the part's number in the review list, such as 1.2 for the second part of the first.
-pub data Part { place: Text, name: FileName? = none, is_inline: Bool = true, content: Content }
+pub data Part {
+  place: Text,
+  name: FileName? = none,
+  is_inline: Bool = true,
+  id: Int? = none,
+  location: Int? = none,
+  content: Content,
+}
 
 pub type Content =
   | text(Body)
@@ -17,7 +32,8 @@ pub type Content =
   | forwarded(Message)
   | withheld(Reason)
 
-pub data Multipart { kind: MultipartKind, parts: List<Part> }
+// `start` is the ID of the part that a related group is shown from, if that was given.
+pub data Multipart { kind: MultipartKind, start: Int?, parts: List<Part> }
 
 pub table MultipartKind | media_type: Str {
   mixed                 | "multipart/mixed"

@@ -33,6 +33,9 @@ fn Reader.read_message(edit self, source: [u8], place: Str) -> Message {
   Message {
     subject: @read_subject(whole.headers, place),
     day: read_day(whole.headers),
+    id: @read_id(whole.headers.get_text("message-id")),
+    in_reply_to: @read_ids(whole.headers.get_text("in-reply-to")),
+    references: @read_ids(whole.headers.get_text("references")),
     body: @read_entity(whole, place),
   }
 }
@@ -85,6 +88,20 @@ fn read_day(headers: mime.Headers) -> time.Date? {
   if day.year >= 1900 { day } else { none }  // RFC 5322 has no earlier years.
 }
 
+fn Reader.read_ids(edit self, value: Text?) -> List<Int> {
+  text = value else return []
+  var ids = mime.parse_message_ids(text)
+
+  // Some programs leave out the angle brackets.
+  if text.words().count() == 1 and not text.has('<') { ids.push(text.trim()) }
+
+  var numbers = List<Int>()
+  for id in ids { numbers.push(@removed.ids.number(id)) }
+  numbers
+}
+
+fn Reader.read_id(edit self, value: Text?) -> Int? { @read_ids(value).first() }
+
 fn Reader.read_part(edit self, source: [u8], place: Str, default_type: Str) -> Part {
   parsed = entity.parse(source, default_type) catch reason {
     return Part { place, content: :withheld(reason) }
@@ -104,6 +121,11 @@ fn Reader.read_entity(edit self, source: Entity, place: Str) -> Part {
   }
 
   if names.first() is some(name) { @removed.name_by_place[place] = name }
+
+  part.id = @read_id(source.headers.get_text("content-id"))
+  if source.headers.get_text("content-location") is some(location) and not location.is_blank() {
+    part.location = @removed.locations.number(location)
+  }
 
   part
 }
@@ -187,7 +209,8 @@ fn Reader.read_multipart(edit self, source: Entity, place: Str) -> Multipart {
   }
 
   _ = @open_boundaries.pop()
-  Multipart { kind: multipart_kind(source.media_type, parts), parts }
+  start = @read_id(source.headers.param_lossy("content-type", "start"))
+  Multipart { kind: multipart_kind(source.media_type, parts), start, parts }
 }
 
 // Only one alternative is shown, so a withheld one's notice could hide the text beside it.

@@ -247,3 +247,35 @@ test "forwards count toward the limit on nesting" {
   expect not scrubbed(tip).contains("Shred")
   expect listed(tip, "Withheld") == ["Part 1{".1".repeat(101)}: it's nested too deeply."]
 }
+
+test "a reply still refers to the message that's forwarded with it" {
+  tip = """
+    Message-ID: <3@jane>
+    In-Reply-To: <2@jane> (Jane's memo)
+    References: <1@jane>
+     <2@jane>
+    Content-Type: message/rfc822
+
+    Message-ID: 2@jane
+
+    x
+    """
+  output = scrubbed(tip)
+  expect output.lines().filter(line => line.contains("<id-")) == [
+    "Message-ID: <id-1.t@scrubbed.invalid>",
+    "In-Reply-To: <id-2.t@scrubbed.invalid>",
+    "References: <id-3.t@scrubbed.invalid> <id-2.t@scrubbed.invalid>",
+    "Message-ID: <id-2.t@scrubbed.invalid>",
+  ]
+  expect not output.contains("jane")
+}
+
+test "a related group still starts at the same part" {
+  image = "Content-Type: image/png\nContent-ID: <a@jane>\nContent-Location: file:///jane/a\n\nx"
+  page = "Content-Type: text/html\nContent-ID: <b@jane>\n\nx"
+  output = scrubbed(group("related; start=\"<b@jane>\"", "b", [image, page]))
+  expect output.contains("type=\"text/html\";\n start=\"<id-2.t@scrubbed.invalid>\"\n")
+  expect output.contains("Content-ID: <id-2.t@scrubbed.invalid>\nContent-Type: text/html")
+  expect output.contains("Content-Location: https://scrubbed.invalid/location-1\n")
+  expect not output.contains("jane")
+}

@@ -1,7 +1,9 @@
 // What the reader took out of a tip. It's for the review list, and never goes in the new message.
-import ./aliases { FileNames }
+import ./aliases { FileNames, Numbering }
 
 pub data Removed {
+  ids: Numbering = Numbering.new(),
+  locations: Numbering = Numbering.new(),
   file_names: FileNames = FileNames.new(),
   name_by_place: Map<Text, Text> = Map(),
   boundaries: Set<Text> = Set(),

@@ -1,6 +1,7 @@
 // Writes a clean message as 7-bit mail with CR LF line endings. It never sees the original.
 import smtp
 import time
+import ./aliases
 import ./base64_lines
 import ./boundaries { Boundaries, Token }
 import ./clean { Body, File, Message, Multipart, Part }
@@ -8,10 +9,10 @@ import ./header { Approved, Word }
 
 const sender = "Withheld <withheld@scrubbed.invalid>"
 
-type Writer { boundaries: Boundaries, out: List<u8> = [] }
+type Writer { token: Token, boundaries: Boundaries, out: List<u8> = [] }
 
 pub fn write(message: Message, token: Token, old_boundaries: Set<Text>) -> List<u8> {
-  var writer = Writer { boundaries: Boundaries.new(token, old_boundaries) }
+  var writer = Writer { token, boundaries: Boundaries.new(token, old_boundaries) }
   writer.add_message(message)
   take writer.out
 }
@@ -24,6 +25,9 @@ fn Writer.add_message(edit self, message: Message) {
     @out.extend(header.field(:subject, header.text_words(subject)))
   }
 
+  if message.id is some(id) { @add_ids(:message_id, [id]) }
+  @add_ids(:in_reply_to, message.in_reply_to)
+  @add_ids(:references, message.references)
   @add_part(message.body)
 }
 
@@ -33,6 +37,8 @@ fn date_value(day: time.Date?) -> Text {
 }
 
 fn Writer.add_part(edit self, part: Part) {
+  if part.id is some(id) { @add_ids(:content_id, [id]) }
+  if part.location is some(number) { @add_field(:content_location, aliases.location_text(number)) }
   if part.name is some(name) and part.content is not :withheld(_) {
     disposition = if part.is_inline { "inline" } else { "attachment" }
     @add_field(:content_disposition, "{disposition}; filename=\"{name.text()}\"")
@@ -76,9 +82,7 @@ fn Writer.add_file(edit self, file: File) {
 fn Writer.add_multipart(edit self, group: Multipart) {
   boundary = @boundaries.fresh()
   var value = "{group.kind.media_type}; boundary=\"{boundary}\""
-  if group.kind is :related {
-    value.add("; type=\"{group.parts[0].content.media_type()}\"")
-  }
+  if group.kind is :related { value.add(@related_parameters(group)) }
 
   @add_field(:content_type, value)
   for part in group.parts {
@@ -87,6 +91,20 @@ fn Writer.add_multipart(edit self, group: Multipart) {
   }
 
   @out.extend("\r\n--{boundary}--\r\n")
+}
+
+fn Writer.related_parameters(self, group: Multipart) -> Text {
+  if group.start is some(start)
+      and group.parts.first_where(part => part.id == start) is some(root) {
+    return "; type=\"{root.content.media_type()}\"; start=\"<{aliases.id_text(start, @token)}>\""
+  }
+
+  "; type=\"{group.parts[0].content.media_type()}\""
+}
+
+fn Writer.add_ids(edit self, name: Approved, ids: [Int]) {
+  if ids.is_empty() { return }
+  @add_field(name, ids.map(id => "<{aliases.id_text(id, @token)}>").join(" "))
 }
 
 fn Writer.add_field(edit self, name: Approved, value: Str) {
