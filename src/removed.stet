@@ -7,6 +7,7 @@ pub data Removed {
   file_names: FileNames = FileNames.new(),
   name_by_place: Map<Text, Text> = Map(),
   boundaries: Set<Text> = Set(),
+  mention_count: Int = 0,
   omissions: List<Omission> = [],
 }
 

@@ -30,6 +30,13 @@ pub fn Review.new(message: Message, removed: Removed) -> Review {
     review.changes.push("Part {omission.place}: {omission.what.explanation}.")
   }
 
+  if removed.mention_count > 0 {
+    mentions = removed.mention_count.with_noun("mention", "mentions")
+    review.changes.push(
+      "Replaced {mentions} of attachment names and IDs in the subjects and the text."
+    )
+  }
+
   review
 }
 

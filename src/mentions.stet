@@ -1,0 +1,152 @@
+// Replaces the names and IDs that subjects and text refer to, so that they match the new headers.
+// The text is evidence, so a mention that's in doubt is left as it is.
+import ./aliases { Numbering }
+import ./boundaries { Token }
+import ./clean { Message, Part }
+import ./finder { Finder, Match }
+import ./formats
+import ./removed { Removed }
+
+// Where a term counts as a mention, and what replaces it.
+type Rule =
+  | word(Text)       // a file name or an ID that stands alone
+  | attribute(Text)  // a location that's the whole of a link or an image's source
+  | link(Text)       // a cid: or mid: URL, spelled just as its ID was
+  | scheme           // the start of any other cid: or mid: URL
+
+type Replacer {
+  rules: Map<Text, Rule>,
+  terms: List<Text>,
+  finder: Finder,
+  ids: Numbering,
+  token: Token,
+  count: Int = 0,
+}
+
+const schemes: List<Text> = ["cid:", "mid:"]
+const joiners = ascii_set("-_@")
+const path_marks = ascii_set("./\\=")
+const url_ends = ascii_set(" \t\n\"'<>()[]&:")
+const punctuation = ascii_set(".,;")
+
+// Returns how many mentions were replaced.
+pub fn replace_all(edit message: Message, removed: Removed, token: Token) -> Int {
+  rules = rules_for(removed, token)
+  terms = rules.keys()
+  var replacer = Replacer { rules, terms, finder: Finder.new(terms), ids: removed.ids, token }
+  replacer.edit_message(edit message)
+  replacer.count
+}
+
+fn rules_for(removed: Removed, token: Token) -> Map<Text, Rule> {
+  var rules = Map<Text, Rule>()
+  for location, number in removed.locations.numbers {
+    rules[location] = :attribute(aliases.location_text(number))
+    rules[location.replace("&", "&amp;")] = :attribute(aliases.location_text(number))
+  }
+
+  for original, name in removed.file_names.by_original {
+    if is_plainly_a_file(original) { rules[original] = :word(name.text()) }
+  }
+
+  for id, number in removed.ids.numbers {
+    alias = aliases.id_text(number, token)
+    if id.has('@') { rules[id] = :word(alias) }
+    for scheme in schemes { rules[scheme + id] = :link(scheme + alias) }
+  }
+
+  for scheme in schemes { rules[scheme] = :scheme }
+  rules
+}
+
+// An attachment called "budget" or "3.5" mustn't take that word out of the text.
+fn is_plainly_a_file(name: Str) -> Bool {
+  extension = formats.extension_of(name)
+  name.size > extension.size + 1
+    and extension.bytes.any(byte => byte.is_letter())
+    and extension.bytes.all(byte => is_alphanumeric(byte))
+}
+
+fn Replacer.edit_message(edit self, edit message: Message) {
+  if edit message.subject is some(subject) { subject = @replaced(subject) }
+  @edit_part(edit message.body)
+}
+
+fn Replacer.edit_part(edit self, edit part: Part) {
+  match edit part.content {
+    :text(body) => body.text = @replaced(body.text)
+    :multipart(group) => for edit inner in group.parts { @edit_part(edit inner) }
+    :forwarded(message) => @edit_message(edit message)
+    :file(_) | :withheld(_) => {}
+  }
+}
+
+fn Replacer.replaced(edit self, text: Str) -> Text {
+  var out = "", copied = 0
+  for found in @finder.matches(text) {
+    if found.start < copied { continue }
+    (replacement, end) = @replacement(text, found) else continue
+    out.add(text[copied..found.start])
+    out.add(replacement)
+    copied = end
+    @count += 1
+  }
+
+  out.add(text[copied..])
+  out
+}
+
+// Returns the new text for a match, and where the old text ends.
+fn Replacer.replacement(edit self, text: Str, found: Match) -> (Text, Int)? {
+  before = text[..found.start]
+  after = text[found.end..]
+
+  // Two terms may differ only in case, and then the exact one is meant.
+  rule = copy @rules.get(text[found.start..found.end]) else @rules[@terms[found.term]]
+  match rule {
+    :word(alias) if starts_word(before) and ends_word(after) => (alias, found.end)
+    :attribute(alias) if is_attribute(before, after) => (alias, found.end)
+    :link(url) if starts_url(before) and ends_word(after) => (url, found.end)
+    :link(_) | :scheme if starts_url(before) => @replacement_url(text, found.start)
+    else => none
+  }
+}
+
+// A URL may have escapes, or name a part that an earlier reply dropped. Its ID can still name a
+// host.
+fn Replacer.replacement_url(edit self, text: Str, start: Int) -> (Text, Int)? {
+  id_start = start + "cid:".size
+  rest = text[id_start..]
+  written = rest[..rest.find_in(url_ends) else rest.size].trim_end_chars(punctuation)
+  id = written.percent_decode() else "{written}"
+
+  // Otherwise it's prose, such as "CID:1234" for a customer.
+  if not id.has('@') and not @ids.numbers.has(id) { return none }
+
+  ("{text[start..id_start]}{aliases.id_text(@ids.number(id), @token)}", id_start + written.size)
+}
+
+fn is_alphanumeric(byte: u8) -> Bool { byte.is_letter() or byte.is_digit() }
+
+fn starts_url(before: [u8]) -> Bool { not (before.last() is some(byte) and is_alphanumeric(byte)) }
+
+// A name at the end of a longer name, a path or a web address is another file.
+fn starts_word(before: [u8]) -> Bool {
+  byte = before.last() else return true
+  not (is_alphanumeric(byte) or joiners.has(byte) or path_marks.has(byte))
+}
+
+fn ends_word(after: [u8]) -> Bool {
+  match after {
+    ['.', next, ..] => not is_alphanumeric(next)
+    [next, ..] => not (is_alphanumeric(next) or joiners.has(next))
+    [] => true
+  }
+}
+
+fn is_attribute(before: Str, after: Str) -> Bool {
+  if before.ends_with("url(") { return after.starts_with(")") }
+  ["\"", "'"].any(quote => {
+    after.starts_with(quote) and (before.ends_with("={quote}") or before.ends_with("url({quote}"))
+  })
+}

@@ -1,0 +1,54 @@
+import ./reader
+import ./samples { group, listed }
+
+fn tip_with(text: Str) -> Text {
+  "Subject: Scan jane.pdf\nMessage-ID: <m1@jane>\n" + group("mixed", "b", [
+    "Content-Type: text/html\n\n{text}",
+    "Content-Type: application/pdf; name=jane.pdf\n\njane.pdf",
+    "Content-Type: image/png; name=JANE.pdf\nContent-ID: <logo.png@[10.0.0.1]>\n\nx",
+    "Content-Type: image/png; name=budget\nContent-ID: ii_1\nContent-Location: a?b&c\n\nx",
+  ])
+}
+
+fn replaced(text: Str) -> Text {
+  var (message, removed) = reader.read(tip_with(text))
+  _ = replace_all(edit message, removed, "t")
+  expect message.subject == "Scan attachment-1.pdf"
+
+  :multipart(parts) = message.body.content else panic("not a multipart")
+  expect parts.parts[1].content is :file(file) and file.contents == "jane.pdf".bytes
+  :text(body) = parts.parts[0].content else panic("not text")
+  body.text.replace(".t@scrubbed.invalid", "")
+}
+
+expect replaced("See Jane.PDF, (JANE.pdf) and jane.pdf.")
+  == "See attachment-1.pdf, (attachment-2.pdf) and attachment-1.pdf."
+
+expect replaced("In <m1@jane> or mid:m1@jane") == "In <id-1> or mid:id-1"
+
+expect replaced("<img src=\"cid:logo.png@[10.0.0.1]\"> [CID:ii_1]")
+  == "<img src=\"cid:id-2\"> [cid:id-3]"
+
+expect replaced("cid:ii%5F1 cid:logo.png%40%5B10.0.0.1%5D.") == "cid:id-3 cid:id-2."
+
+expect replaced("<img src='a?b&amp;c'> url(a?b&c)")
+  == "<img src='https://scrubbed.invalid/location-1'> url(https://scrubbed.invalid/location-1)"
+
+test "a link to a missing part gets an alias of its own" {
+  expect replaced("cid:jane.pdf@pc cid:ii_10@pc cid:jane.pdf@pc") == "cid:id-4 cid:id-5 cid:id-4"
+}
+
+test "other words are left as they are" {
+  text = each(
+    "the budget",
+    "mary-jane.pdf jane.pdfs jane.pdf.zip https://a.example/jane.pdf",
+    "acid:a@b CID:1234 cid: ii_1",
+    "a?b&c and \"a?b&c\"",
+  )
+  expect replaced(text) == text
+}
+
+test "the review list says that the text was changed" {
+  expect listed(tip_with("jane.pdf"), "Other changes")
+    == ["Replaced 2 mentions of attachment names and IDs in the subjects and the text."]
+}
