@@ -1,0 +1,33 @@
+// Picks out whatever is shaped like an email address.
+import unicode
+
+const leading_marks = ascii_set(".'-_%+")
+const trailing_marks = ascii_set(".-")
+
+pub fn find_all(text: Str) -> List<Text> {
+  var found = List<Text>()
+  if not text.has('@') { return found }
+
+  pieces = text.split('@').list()
+  for index in 1..pieces.size {
+    (_, before) = unicode.split_suffix_where(pieces[index - 1], char => is_local_char(char))
+    (after, _) = unicode.split_prefix_where(pieces[index], char => is_domain_char(char))
+    local = before.trim_start_chars(leading_marks)
+    domain = after.trim_end_chars(trailing_marks)
+    if not local.is_empty() and not domain.is_empty() { found.push("{local}@{domain}") }
+  }
+
+  found
+}
+
+fn is_domain_char(char: Char) -> Bool {
+  unicode.is_letter(char) or char.is_digit() or char is '.' | '-'
+}
+
+// "=" is left out for the sake of fields that have smtp.mailfrom=jane@example.com in them.
+fn is_local_char(char: Char) -> Bool { is_domain_char(char) or char is '_' | '%' | '+' | '\'' }
+
+expect find_all("for <a.b+c@d.example>; mailfrom=o'e@pc, 'zoë@ü.example'.")
+  == ["a.b+c@d.example", "o'e@pc", "zoë@ü.example"]
+
+expect find_all("@a b@ @@ c @ d").is_empty()

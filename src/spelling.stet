@@ -1,0 +1,85 @@
+// The forms in which text is searched, so that an address is found however it's spelled.
+import html
+import unicode
+import extra/mime
+import html/appearance
+import ./clean { BodyFormat }
+
+// Returns the text without differences of case, width, spacing or invisible characters.
+pub fn folded(text: Str) -> Text {
+  if text.is_ascii() { return text.lower_ascii().words().list().join(" ") }
+
+  var visible = ""
+  for char in text.chars {
+    if not unicode.is_default_ignorable(char) { visible.push_char(char) }
+  }
+
+  unicode.words(unicode.nfkc(unicode.fold_full(unicode.nfkc(visible)))).join(" ")
+}
+
+// Returns the folded text, and also what it says with its escapes decoded. Both are needed, since
+// decoding spoils an address that only seems to follow an escape, as in 50%abe@example.com.
+pub fn readings(text: Str) -> List<Text> {
+  var forms: List<Text> = [folded(text)]
+  if text.has('%') or text.has('&') or text.contains("=?") {
+    forms.push_unique(folded(percent_decoded(html.unescape(mime.decode_header_text(text)))))
+  }
+
+  forms
+}
+
+// Unlike the prelude's, this keeps a % that doesn't begin an escape.
+fn percent_decoded(text: [u8]) -> Text {
+  var out = List<u8>(), at = 0
+  while at < text.size {
+    if text[at] == '%' and text.slice(at + 1, at + 3)?.parse_digits(16) is some(code) {
+      out.push(u8(code))
+      at += 3
+    } else {
+      out.push(text[at])
+      at += 1
+    }
+  }
+
+  out.utf8_lossy()
+}
+
+// Returns the text as a mail program shows it, where tags and soft line breaks don't split a word.
+pub fn displayed(text: Str, format: BodyFormat) -> Text {
+  match format {
+    :plain | :flowed => text
+    :flowed_no_space => without_soft_breaks(text)
+    :html => without_tags(text)
+  }
+}
+
+fn without_soft_breaks(text: Str) -> Text {
+  var out = ""
+  for line in text.lines() {
+    unquoted = line.trim_start_chars(">").trim_prefix(" ")
+    out.add(unquoted.strip_suffix(" ") else "{unquoted}\n")
+  }
+
+  out
+}
+
+fn without_tags(source: Str) -> Text {
+  var out = ""
+  for token in html.tokenizer(source) {
+    match token {
+      :text(text) => out.add(text)
+      :start(tag) => if appearance.separates_words(tag.name) { out.push(' ') }
+      :end(name) => if appearance.separates_words(name) { out.push(' ') }
+      :comment(_) => {}
+    }
+  }
+
+  out
+}
+
+expect folded(" Jane\tDOE ") == "jane doe"
+expect folded("Ja\u{200b}ne\u{ff20}ACME\u{a0}E\u{301}") == "jane@acme é"
+expect readings("a&#64;b 5% c%40d =?utf-8?B?ZUBm?=").last() == "a@b 5% c@d e@f"
+expect readings("50%abe@x").first() == "50%abe@x"
+expect displayed("> ja \n> ne\nx", :flowed_no_space) == "jane\nx\n"
+expect folded(displayed("<p>ja<b title='>'>n</b><!-- -->e</p>x<br>y", :html)) == "jane x y"
