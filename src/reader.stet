@@ -112,6 +112,9 @@ fn Reader.read_part(edit self, source: [u8], place: Str, default_type: Str) -> P
 
 fn Reader.read_entity(edit self, source: Entity, place: Str) -> Part {
   names = source.file_names()
+  @removed.details.add_header(source.headers, place)
+  for name in names { @removed.details.add_file_name(name, place) }
+
   content = @read_content(source, names, place) catch reason { Content.withheld(reason) }
 
   var part = Part { place, is_inline: source.is_inline(), content }

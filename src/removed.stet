@@ -1,7 +1,9 @@
 // What the reader took out of a tip. It's for the review list, and never goes in the new message.
 import ./aliases { FileNames, Numbering }
+import ./details { Details }
 
 pub data Removed {
+  details: Details = Details.new(),
   ids: Numbering = Numbering.new(),
   locations: Numbering = Numbering.new(),
   file_names: FileNames = FileNames.new(),

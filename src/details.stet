@@ -1,0 +1,93 @@
+// The addresses and names that were removed with the headers, to be searched for in the text.
+import unicode
+import extra/mime
+import ./addresses
+import ./spelling
+
+pub table Kind | label: Str {
+  address      | "an address"
+  name         | "a name"
+  file_name    | "a file name"
+}
+
+// Where a detail was first seen: a field of the header of the part at `place`.
+pub data Origin { kind: Kind, field: Text, place: Text }
+
+// The keys are folded by `spelling`.
+pub type Details { pub readonly origins: Map<Text, Origin> = Map() }
+
+const mailbox_fields: List<Text> = [
+  "From", "Sender", "Reply-To", "To", "Cc", "Bcc",
+  "Resent-From", "Resent-Sender", "Resent-To", "Resent-Cc", "Resent-Bcc",
+]
+
+pub fn Details.new() -> Details { Details {} }
+
+pub fn Details.add_header(edit self, headers: mime.Headers, place: Str) {
+  // These come first, since they say the most about whose address it is.
+  for field in mailbox_fields {
+    for value in headers.get_all(field) {
+      for mailbox in mime.parse_mailboxes_lossy(value) { @add_mailbox(mailbox, field, place) }
+    }
+  }
+
+  for field in headers.fields() {
+    if field.name.equals_no_case_ascii("subject") { continue }
+    for reading in spelling.readings(mime.decode_header_text(field.unfolded_value())) {
+      for address in addresses.find_all(reading) {
+        @add(address, Origin { kind: :address, field: field.name, place })
+      }
+    }
+  }
+}
+
+pub fn Details.add_file_name(edit self, name: Str, place: Str) {
+  @add(name, Origin { kind: :file_name, field: "Content-Type or Content-Disposition", place })
+}
+
+fn Details.add_mailbox(edit self, mailbox: mime.Mailbox, field: Str, place: Str) {
+  if mailbox.address.has('@') {
+    @add(mailbox.address, Origin { kind: :address, field, place })
+  }
+
+  if mailbox.name.has('@') { return }
+
+  origin = Origin { kind: :name, field, place }
+  @add(mailbox.name, origin)
+  if mailbox.name.cut(',') is (family, some(given)) { @add("{given} {family}", origin) }
+
+  // Whoever sent the tip itself may have signed it with just one of their names.
+  if field == "From" and place == "1" {
+    for word in unicode.split_where(mailbox.name, char => char.is_space() or char == ',') {
+      if word.char_count() > 1 { @add(word, origin) }
+    }
+  }
+}
+
+fn Details.add(edit self, text: Str, origin: Origin) {
+  term = spelling.folded(text)
+  if not term.is_empty() { _ = @origins.get_or_insert(term, origin) }
+}
+
+test "details are gathered from every field but the subject" {
+  header = """
+    Received: by mx for <desk@paper.example>; from JANE@acme.example
+    From: =?utf-8?Q?Do=C3=A9=2C_Jane?= <jane@acme.example>
+    Cc: Al Roe <"al r"@acme.example>, root
+    X-Note: =?utf-8?B?eEB5LmV4YW1wbGU=?=
+    Subject: kept@acme.example
+    """
+  var details = Details.new()
+  details.add_header(mime.Headers.parse(header), "1")
+  expect details.origins.map((term, origin) => "{origin.field}: {term}") == [
+    "From: jane@acme.example",
+    "From: doé, jane",
+    "From: jane doé",
+    "From: doé",
+    "From: jane",
+    "Cc: \"al r\"@acme.example",
+    "Cc: al roe",
+    "Received: desk@paper.example",
+    "X-Note: x@y.example",
+  ]
+}
