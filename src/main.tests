@@ -8,6 +8,8 @@ fn with_tool(scene: fn()) {
   files: List<(Str, [u8])> = [
     ("tip", "From: jane@acme.example\nSubject: Audit\n\nSee page 3.\n".bytes),
     ("broken", "not mail\n".bytes),
+    ("signed", "From: jane@acme.example\n\nWrite to jane@acme.example.\n".bytes),
+    ("pasted", "Subject: Fwd\n\nFrom: Jane\n".bytes),
     ("mine", "my edits".bytes),
   ]
   scenarios.run(main, autostart: false, files: files, scene)
@@ -23,11 +25,16 @@ test "a tip becomes a message and a review list" with scenarios {
 }
 
 test "the exit code is 1 when there's something to act on" with scenarios {
+  (tip, item) = each(
+    ("broken", "Part 1: its header is malformed."),
+    ("signed", "Part 1, line 1: \"jane@acme.example\""),
+    ("pasted", "Part 1, line 1: what looks like a pasted header."),
+  )
   with_tool(() => {
     stderr = "tipscrub: the review list has items to act on before you share the message\n"
-    expect run_command("broken -o out -r list") == CommandResult { exit_code: 1, stderr }
+    expect run_command("{tip} -o out -r list") == CommandResult { exit_code: 1, stderr }
     expect read_file("out") is not none
-    expect read_file("list") is some(list) and list.contains("Part 1: its header is malformed.")
+    expect read_file("list") is some(list) and list.contains(item)
   })
 }
 

@@ -2,8 +2,11 @@
 import printf
 import ./clean { Message, Part }
 import ./removed { Removed }
+import ./search { Finding }
 
 pub type Review {
+  removed_details: List<Text> = [],
+  other_details: List<Text> = [],
   withheld: List<Text> = [],
   attachments: List<Text> = [],
   changes: List<Text> = [],
@@ -13,6 +16,7 @@ const introduction = """
   REVIEW LIST
   Keep this list private. It quotes details that were removed from the message.
   Part 1 is the message's body, 1.2 is the second part inside that, and so on.
+  Lines are counted in a part's decoded text, and for HTML in its source.
 
   """
 
@@ -23,9 +27,10 @@ const reminders: List<Text> = [
   "Each message still shows the day that it was sent, in UTC. 1 Jan 1970 means that it's unknown.",
 ]
 
-pub fn Review.new(message: Message, removed: Removed) -> Review {
+pub fn Review.new(message: Message, removed: Removed, findings: [Finding]) -> Review {
   var review = Review {}
   review.add_part(message.body, removed)
+  for finding in findings { review.add_finding(finding) }
   for omission in removed.omissions {
     review.changes.push("Part {omission.place}: {omission.what.explanation}.")
   }
@@ -54,6 +59,32 @@ fn Review.add_part(edit self, part: Part, removed: Removed) {
   }
 }
 
+fn Review.add_finding(edit self, finding: Finding) {
+  title = "Part {finding.place}, {position(finding)}"
+  match finding.clue {
+    :removed(term, origin) => {
+      source = "the {origin.field} field of part {origin.place}"
+      @removed_details.push("{title}: {quoted(term)}, {origin.kind.label} from {source}.")
+    }
+    :other_address(address) => @other_details.push("{title}: {quoted(address)}, an address.")
+    :pasted_header => @other_details.push("{title}: what looks like a pasted header.")
+  }
+}
+
+fn position(finding: Finding) -> Text {
+  if finding.source is :subject { return "subject" }
+
+  lines = finding.sighting.lines
+  var pieces = List<Text>()
+  if not lines.is_empty() {
+    noun = if lines.size == 1 { "line" } else { "lines" }
+    pieces.push("{noun} {lines.map(line => "{line}").join(", ")}")
+  }
+
+  if finding.sighting.is_split { pieces.push("across lines or tags") }
+  pieces.join(" and ") + if finding.source is :attachment { " of the attachment" } else { "" }
+}
+
 fn part_title(part: Part, removed: Removed) -> Text {
   var title = "Part {part.place}"
   if part.name is some(name) { title.add(", {name.text()}") }
@@ -68,10 +99,14 @@ fn part_title(part: Part, removed: Removed) -> Text {
 fn quoted(text: Str) -> Text { "\"{printf.replace_control_chars(text)}\"" }
 
 // Whether the list has more than the warnings and changes that an ordinary tip gets.
-pub fn Review.needs_action(self) -> Bool { not @withheld.is_empty() }
+pub fn Review.needs_action(self) -> Bool {
+  not (@removed_details.is_empty() and @other_details.is_empty() and @withheld.is_empty())
+}
 
 pub fn Review.report(self) -> Text {
   introduction
+    + section("Removed details that are STILL IN THE MESSAGE", @removed_details)
+    + section("Other details in the message that may identify someone", @other_details)
     + section("Withheld parts", @withheld)
     + section("Attachments, whose contents remain unexamined", @attachments)
     + section("Other changes", @changes)

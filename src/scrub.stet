@@ -3,6 +3,7 @@ import ./boundaries { Token }
 import ./mentions
 import ./reader
 import ./review { Review }
+import ./search
 import ./writer
 
 pub data Scrubbed { message: List<u8>, review: Review }
@@ -12,6 +13,6 @@ pub fn scrub(tip: [u8], token: Token) -> Scrubbed {
   removed.mention_count = mentions.replace_all(edit message, removed, token)
   Scrubbed {
     message: writer.write(message, token, removed.boundaries),
-    review: Review.new(message, removed),
+    review: Review.new(message, removed, search.find_all(message, removed.details)),
   }
 }

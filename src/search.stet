@@ -1,0 +1,170 @@
+// Searches the subjects and the text of the new message for details that could expose a source.
+import extra/mime
+import ./addresses
+import ./clean { BodyFormat, File, Message, Part }
+import ./details { Details, Origin }
+import ./finder { Finder, Match }
+import ./spelling
+
+// What a search looked through. A subject is that of the message whose body is at `place`.
+pub type Source = subject | body | attachment
+
+pub type Clue = removed(Text, Origin) | other_address(Text) | pasted_header
+
+// `lines` count from 1. `is_split` says that it also occurs across lines or HTML tags.
+pub data Sighting { lines: List<Int> = [], is_split: Bool = false }
+
+pub data Finding { place: Text, source: Source, clue: Clue, sighting: Sighting }
+
+type Search {
+  origins: Map<Text, Origin>,
+  addresses: Terms,
+  names: Terms,
+  findings: List<Finding> = [],
+}
+
+// A name only counts as a whole word. An address counts anywhere, since a miss costs far more than
+// a false alarm.
+type Terms { list: List<Text>, finder: Finder, needs_whole_word: Bool }
+
+const pasted_fields: List<Text> = [
+  "from", "to", "cc", "bcc", "sender", "reply-to", "sent", "return-path", "received",
+  "delivered-to", "message-id", "dkim-signature", "x-originating-ip",
+]
+
+const decoration = ascii_set(" *")
+
+pub fn find_all(message: Message, details: Details) -> List<Finding> {
+  var search = Search {
+    origins: details.origins,
+    addresses: Terms.new(details, for_addresses: true),
+    names: Terms.new(details, for_addresses: false),
+  }
+
+  search.search_message(message)
+  take search.findings
+}
+
+fn Terms.new(details: Details, for_addresses: Bool) -> Terms {
+  var list = List<Text>()
+  for term, origin in details.origins {
+    if (origin.kind is :address) == for_addresses { list.push(term) }
+  }
+
+  Terms { list, finder: Finder.new(list), needs_whole_word: not for_addresses }
+}
+
+fn Terms.found_in(edit self, text: Str) -> List<Text> {
+  @finder.matches(text)
+    .filter(found => not @needs_whole_word or is_whole_word(text, found))
+    .map(found => @list[found.term])
+}
+
+fn is_whole_word(text: [u8], found: Match) -> Bool {
+  [found.start - 1, found.end].all(at => not (text.get(at) is some(byte) and byte.is_letter()))
+}
+
+fn Search.search_message(edit self, message: Message) {
+  if message.subject is some(subject) {
+    @search_text(subject, :plain, message.body.place, :subject)
+  }
+
+  @search_part(message.body)
+}
+
+fn Search.search_part(edit self, part: Part) {
+  match part.content {
+    :text(body) => @search_text(body.text, body.format, part.place, :body)
+    :file(file) => if is_text(file, part) {
+      @search_text(decoded(file), :plain, part.place, :attachment)
+    }
+    :multipart(group) => for inner in group.parts { @search_part(inner) }
+    :forwarded(message) => @search_message(message)
+    :withheld(_) => {}
+  }
+}
+
+fn is_text(file: File, part: Part) -> Bool {
+  [file.format, part.name?.format else :unknown].any(
+    format => format.media_type.starts_with("text/")
+  )
+}
+
+fn decoded(file: File) -> Text {
+  mime.decode_web_page_lossy(file.contents, "text/plain; charset={file.charset else ""}")
+}
+
+fn Search.search_text(edit self, text: Str, format: BodyFormat, place: Str, source: Source) {
+  var sightings = Map<Text, Sighting>(), counts = Map<Text, Int>(), pasted = Sighting {}
+  for index, line in text.lines() {
+    readings = spelling.readings(line)
+    for term, count in @count_removed(readings) {
+      sightings.get_or_insert(term, Sighting {}).lines.push(index + 1)
+      counts.get_or_insert(term, 0) += count
+    }
+
+    // An attachment has to be read by a person anyway, and may list thousands of people.
+    if source is :attachment { continue }
+
+    for address in other_addresses(readings, @origins) {
+      sightings.get_or_insert(address, Sighting {}).lines.push(index + 1)
+    }
+
+    if is_pasted_field(readings[0]) { pasted.lines.push(index + 1) }
+  }
+
+  for term, count in @count_removed(spelling.readings(spelling.displayed(text, format))) {
+    if count > (counts.get(term) else 0) {
+      sightings.get_or_insert(term, Sighting {}).is_split = true
+    }
+  }
+
+  for term, sighting in sightings {
+    clue: Clue = if @origins.get(term) is some(origin) {
+      :removed(term, origin)
+    } else {
+      :other_address(term)
+    }
+
+    @findings.push(Finding { place, source, clue, sighting })
+  }
+
+  if not pasted.lines.is_empty() {
+    @findings.push(Finding { place, source, clue: :pasted_header, sighting: pasted })
+  }
+}
+
+// Counts each removed detail in the reading that has the most of it.
+fn Search.count_removed(edit self, readings: [Text]) -> Map<Text, Int> {
+  var most = Map<Text, Int>()
+  for reading in readings {
+    var counts = Map<Text, Int>()
+    for term in @addresses.found_in(reading) { counts.increment(term) }
+    for term in @names.found_in(reading) { counts.increment(term) }
+    for term, count in counts { most[term] = max(most.get(term) else 0, count) }
+  }
+
+  most
+}
+
+// A source may have a second address, and those in a header that couldn't be parsed aren't known.
+fn other_addresses(readings: [Text], origins: Map<Text, Origin>) -> Set<Text> {
+  var found = Set<Text>()
+  for reading in readings {
+    for address in addresses.find_all(reading) {
+      if not origins.has(address) and not address.ends_with("@scrubbed.invalid") {
+        found.add(address)
+      }
+    }
+  }
+
+  found
+}
+
+// A ">" before the name ends a quote mark or an HTML tag.
+fn is_pasted_field(folded_line: Str) -> Bool {
+  folded_line.split('>').any(piece => {
+    piece.cut(':') is (name, some(_))
+      and pasted_fields.any(field => field == name.trim_chars(decoration))
+  })
+}

@@ -1,0 +1,82 @@
+import codec
+import ./samples { group, listed }
+
+const sender = "From: Jane Doe <jd@acme.example>\n"
+const address = "\"jd@acme.example\", an address from the From field of part 1."
+
+fn found(tip: Str) -> List<Text> { listed(tip, "Removed details") }
+fn suspected(tip: Str) -> List<Text> { listed(tip, "Other details") }
+
+test "a removed address is listed with its lines, and left in the text" {
+  tip =
+    "{sender}Subject: Ask JD@acme.example\n\njd@acme.example jd@acme.example\n\n_jd@acme.example_"
+  expect found(tip) == ["Part 1, subject: {address}", "Part 1, lines 1, 3: {address}"]
+  expect suspected(tip).is_empty()
+  expect samples.scrubbed(tip).contains("_jd@acme.example_")
+}
+
+test "an address is found however it's spelled" {
+  text = each(
+    "jd&#64;acme&period;example",
+    "<a href=\"https://a.example/?u=jd%40acme.example\">",
+    "j\u{200b}d\u{ff20}ACME.example",
+    "请联系jd@acme.example谢谢",
+    "=?utf-8?B?{codec.base64("jd@acme.example")}?=",
+  )
+  expect found("{sender}Content-Type: text/html\n\n{text}") == ["Part 1, line 1: {address}"]
+}
+
+test "an address is found however it's encoded" {
+  rest = each(
+    "Content-Transfer-Encoding: base64\n\n{codec.base64("jd@acme.example")}",
+    "Content-Transfer-Encoding: quoted-printable\n\njd=40ac=\nme.example",
+    "Content-Type: text/plain; charset=utf-16be\n\n\0j\0d\0@\0a\0c\0m\0e\0.\0e\0x\0a\0m\0p\0l\0e",
+  )
+  expect found("{sender}{rest}") == ["Part 1, line 1: {address}"]
+}
+
+test "an address is found across tags and soft line breaks" {
+  rest = each(
+    "text/html\n\nj<b\n>d</b><!-- -->@acme.example",
+    "text/plain; format=flowed; delsp=yes\n\n> jd@ac \n> me.example",
+  )
+  expect found("{sender}Content-Type: {rest}") == ["Part 1, across lines or tags: {address}"]
+}
+
+test "an address from any level is found at every other" {
+  inner = "Content-Type: message/rfc822\n\nX-To: al@acme.example\nSubject: jd@acme.example\n\nx"
+  expect found(sender + group("mixed", "b", ["\nal@acme.example", inner])) == [
+    "Part 1.1, line 1: \"al@acme.example\", an address from the X-To field of part 1.2.1.",
+    "Part 1.2.1, subject: {address}",
+  ]
+}
+
+test "the sender's names are found as whole words" {
+  expect found("{sender}\nIt does. Ask Jane\nDoe.") == [
+    "Part 1, line 1: \"jane\", a name from the From field of part 1.",
+    "Part 1, line 2: \"doe\", a name from the From field of part 1.",
+    "Part 1, across lines or tags: \"jane doe\", a name from the From field of part 1.",
+  ]
+  expect found("{sender}\nJanet does.").is_empty()
+}
+
+test "a file's name is listed where it wasn't replaced" {
+  tip = group("mixed", "b", ["\nmine.pdf\n/home/mine.pdf", "Content-Type: a/b; name=mine.pdf\n\nx"])
+  expect found(tip) is [item] and item.starts_with("Part 1.1, line 2: \"mine.pdf\", a file name")
+}
+
+test "a text attachment is searched for removed details alone" {
+  media_type = each("text/csv", "application/octet-stream; name=a.csv")
+  tip = "{sender}Content-Type: {media_type}\n\nal@acme.example\njd@acme.example"
+  expect found(tip) == ["Part 1, line 2 of the attachment: {address}"]
+  expect suspected(tip).is_empty()
+}
+
+test "other addresses and pasted headers are listed apart" {
+  tip =
+    "Message-ID: <1@pc>\n\n<1@pc>\n> *From:* al@acme.example\n<b>Sent:</b> today\nSee it from: here"
+  expect suspected(tip) == [
+    "Part 1, line 2: \"al@acme.example\", an address.",
+    "Part 1, lines 2, 3: what looks like a pasted header.",
+  ]
+}
