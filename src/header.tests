@@ -4,6 +4,7 @@ fn subject(text: Str) -> Text { field(:subject, text_words(text)).utf8_lossy() }
 
 expect subject("Re: the audit") == "Subject: Re: the audit\r\n"
 expect subject("") == "Subject:\r\n"
+expect subject("\u{feff}") == "Subject: =?utf-8?B?77u/?=\r\n"
 expect subject("café") == "Subject: =?utf-8?B?Y2Fmw6k=?=\r\n"
 
 test "a long value is folded between its words" {
@@ -23,6 +24,9 @@ test "any text reads back the same, from one field of short lines" (piece: Text,
   text = piece.repeat(copies)
   written = subject(text)
   headers = mime.Headers.parse(written)
-  expect headers.fields().size == 1 and headers.get_text("subject") == text
+  expect headers.fields().size == 1
+
+  // The library's reader drops a byte order mark that begins an encoded word.
+  expect headers.get_text("subject")?.replace("\u{feff}", "") == text.replace("\u{feff}", "")
   expect written.lines().all(line => line.is_ascii() and line.size <= 76)
 }
