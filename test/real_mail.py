@@ -1,0 +1,114 @@
+#!/usr/bin/env python3
+"""Runs the built program, and reads what it writes with Python's own mail parser."""
+import email
+import email.policy
+import os
+import pathlib
+import random
+import subprocess
+import tempfile
+from email.message import EmailMessage
+
+APPROVED = {
+    "MIME-Version", "From", "Date", "Subject", "Message-ID", "In-Reply-To", "References",
+    "Content-Type", "Content-Transfer-Encoding", "Content-Disposition", "Content-ID",
+    "Content-Location",
+}
+
+
+def scrub(tip):
+    """Returns the exit code, the new message and the review list."""
+    with tempfile.TemporaryDirectory(dir=".") as folder:
+        source, out, review = (pathlib.Path(folder, name) for name in ("tip", "out", "review"))
+        source.write_bytes(tip)
+        command = [os.environ["PROGRAM"], source, "--out", out, "--review", review]
+        run = subprocess.run(command, capture_output=True, timeout=120)
+        assert run.returncode in (0, 1), run
+        assert review.stat().st_mode & 0o077 == 0
+        return run.returncode, out.read_bytes(), review.read_text()
+
+
+def valid_parts(raw):
+    parts = list(email.message_from_bytes(raw, policy=email.policy.strict).walk())
+    for part in parts:
+        assert set(part.keys()) <= APPROVED, part.keys()
+        assert not any(value.defects for value in part.values()), part.items()
+    return parts
+
+
+def evidence(parts):
+    """Returns each subject, text and attachment, in order."""
+    found = []
+    for part in parts:
+        if "Subject" in part:
+            found.append(str(part["Subject"]))
+        if not part.is_multipart():
+            content = part.get_content()
+            found.append(content.replace("\r\n", "\n") if isinstance(content, str) else content)
+    return found
+
+
+def test_example():
+    tip = (pathlib.Path(__file__).parent.parent / "examples" / "tip.eml").read_bytes()
+    code, raw, review = scrub(tip)
+    top, note, readings, _, memo, page, logo, notice = valid_parts(raw)
+    assert code == 1 and raw.count(b"acme") == 1
+    assert readings.get_filename() in note.get_content()
+    assert readings.get_payload(decode=True) == b"site,ppm\nnorth,410\n"
+    assert top["References"] == memo["Message-ID"] != top["Message-ID"]
+    assert f'"cid:{logo["Content-ID"].strip("<>")}"' in page.get_content()
+    assert "withheld" in notice.get_content()
+    assert 'Part 1.1, line 2: "jdoe@acme.example"' in review
+    assert "attachment contents remain unexamined" in review
+
+    # Mail programs take two messages with one ID for the same message.
+    assert valid_parts(scrub(tip)[1])[0]["Message-ID"] != top["Message-ID"]
+
+
+def random_message(rng, depth):
+    text, charset = rng.choice([("café = 5", "latin-1"), ("証拠です", "iso-2022-jp"), ("да", "koi8-r")])
+    message = EmailMessage()
+    message["From"] = "Sécret Secret <secret@secret.example>"
+    message["X-Secret"] = "secret " * 30
+    message["Subject"] = " ".join([text] * rng.randint(1, 12))
+    transfer = rng.choice(["base64", "quoted-printable"])
+    message.set_content(text * rng.randint(1, 60) + "\n", charset=charset, cte=transfer)
+    if rng.random() < 0.5:
+        message.add_alternative(f"<p>{text}</p>\n", subtype="html")
+    for _ in range(rng.randint(0, 3)):
+        if depth < 3 and rng.random() < 0.4:
+            message.add_attachment(random_message(rng, depth + 1))
+        else:
+            name = "sécret secret " * rng.randint(1, 9) + ".pdf"
+            message.add_attachment(rng.randbytes(rng.randint(0, 300)), "image", "png", filename=name)
+    return message
+
+
+def test_random_messages():
+    rng = random.Random(1)
+    for _ in range(100):
+        tip = random_message(rng, 0).as_bytes(policy=rng.choice([email.policy.SMTP, email.policy.default]))
+        before = list(email.message_from_bytes(tip, policy=email.policy.default).walk())
+        code, raw, review = scrub(tip)
+        after = valid_parts(raw)
+        assert code == 0, review
+        assert evidence(after) == evidence(before)
+        assert b"secret" not in raw.lower()
+        assert not any(part.get_boundary().encode() in raw for part in before if part.get_boundary())
+
+
+def test_large_message():
+    """Few mail servers accept more than 50 MB."""
+    contents = random.Random(2).randbytes(30_000_000)
+    message = EmailMessage()
+    message["From"] = "jane@acme.example"
+    message.set_content("Nothing to see in this line of the café's report.\n" * 200_000 + "jane@acme.example\n")
+    message.add_attachment(contents, "application", "pdf", filename="report.pdf")
+    code, raw, review = scrub(message.as_bytes())
+    assert code == 1 and 'line 200001: "jane@acme.example"' in review
+    assert valid_parts(raw)[2].get_content() == contents
+
+
+test_example()
+test_random_messages()
+test_large_message()
