@@ -21,6 +21,8 @@ const mailbox_fields: List<Text> = [
   "Resent-From", "Resent-Sender", "Resent-To", "Resent-Cc", "Resent-Bcc",
 ]
 
+const shown_name_bytes = 78
+
 pub fn Details.new() -> Details { Details {} }
 
 pub fn Details.add_header(edit self, headers: mime.Headers, place: Str) {
@@ -33,9 +35,12 @@ pub fn Details.add_header(edit self, headers: mime.Headers, place: Str) {
 
   for field in headers.fields() {
     if field.name.equals_no_case_ascii("subject") { continue }
+
+    // Each address keeps a copy of the name, so a huge one is shortened.
+    name = field.name.first_bytes(shown_name_bytes)
     for reading in spelling.readings(mime.decode_header_text(field.unfolded_value())) {
       for address in addresses.find_all(reading) {
-        @add(address, Origin { kind: :address, field: field.name, place })
+        @add(address, Origin { kind: :address, field: name, place })
       }
     }
   }

@@ -48,6 +48,9 @@ fn without_line_ending(section: [u8]) -> [u8] {
 // Whether a line begins like a boundary line. Where `split` didn't take it for one, other programs
 // might, and then what follows is another part's header.
 pub fn has_boundary_line(body: [u8], boundary: Str) -> Bool {
+  // This saves copying a huge boundary for each of many small parts.
+  if body.size < boundary.size { return false }
+
   marker = "--{boundary}"
   body.starts_with(marker) or body.contains("\n{marker}") or body.contains("\r{marker}")
 }

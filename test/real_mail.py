@@ -109,6 +109,20 @@ def test_large_message():
     assert valid_parts(raw)[2].get_content() == contents
 
 
+def test_hostile_sizes():
+    """Each of these once took time or memory in proportion to the square of its size."""
+    long, count = "c" * 4_000_000, 200_000
+    inner = "Content-Type: multipart/mixed; boundary=b\n" + "\n--b\n\nx" * count + "\n--b--"
+    tip = f"Content-Type: multipart/mixed; boundary={long}\n\n--{long}\n{inner}\n--{long}--"
+    code, raw, _ = scrub(tip.encode())
+    assert code == 0 and raw.count(b"text/plain") == count
+
+    tip = "X" * 100_000 + ": " + " ".join(f"u{n}@x" for n in range(20_000)) + "\n\nu7@x"
+    code, _, review = scrub(tip.encode())
+    assert code == 1 and '"u7@x"' in review and len(review) < 2000
+
+
 test_example()
 test_random_messages()
 test_large_message()
+test_hostile_sizes()
