@@ -40,10 +40,20 @@ pub fn FileNames.new() -> FileNames { FileNames {} }
 // Returns the replacement for a part's name. A part may give several names, or none, and the first
 // decides. `format` is used if that has no listed extension.
 pub fn FileNames.rename(edit self, originals: [Text], format: Format) -> FileName {
+  // A name keeps the replacement that it was first given.
+  claim if originals.first() is some(first) { @by_original.get(first) == result }
+  claim every known, given in old @by_original { @by_original.get(known) == given }
+
   first = originals.first() else return @fresh(format)
   name = @by_original.get(first)
     else @fresh(formats.for_extension(formats.extension_of(first)) else format)
-  for original in originals { _ = @by_original.get_or_insert(original, name) }
+  _ = @by_original.get_or_insert(first, name)
+  for other in originals[1..] {
+    invariant @by_original.get(first) == name
+
+    _ = @by_original.get_or_insert(other, name)
+  }
+
   name
 }
 

@@ -30,8 +30,18 @@ fn is_word(text: Str) -> Bool {
   not text.is_empty() and text.bytes.all(byte => byte is '!'..='~')
 }
 
+spec fn breaks_only_to_fold(bytes: [u8], at: Int) -> Bool {
+  (bytes.get(at) != '\r' or bytes.get(at + 1) == '\n')
+    and (bytes.get(at) != '\n' or bytes.get(at + 1) == ' ')
+}
+
 // Returns the whole field, with its line ending.
 pub fn field(name: Approved, words: [Word]) -> List<u8> {
+  // It begins with the approved name, and every later line is a continuation.
+  claim result.starts_with(name.label) and result.get(name.label.size) == ':'
+  claim result.ends_with("\r\n")
+  claim every at in 0..result.size - 1 { breaks_only_to_fold(result, at) }
+
   var out = concat([name.label, ":"]), line_start = 0
   for index, word in words {
     if index > 0 and out.size - line_start + 1 + word.size > line_width {

@@ -5,6 +5,9 @@ import io
 import system
 import ./scrub { Scrubbed }
 
+// No other code writes or removes a file.
+claim never uses files except [io.read, save]
+
 // Removes routing and sender details from an emailed tip, and lists what still needs review.
 // Exits with 0 when both files are written, with 1 if the list also has something to act on, and
 // with 2 for an error.
