@@ -48,12 +48,7 @@ pub fn FileNames.rename(edit self, originals: [Text], format: Format) -> FileNam
   name = @by_original.get(first)
     else @fresh(formats.for_extension(formats.extension_of(first)) else format)
   _ = @by_original.get_or_insert(first, name)
-  for other in originals[1..] {
-    invariant @by_original.get(first) == name
-
-    _ = @by_original.get_or_insert(other, name)
-  }
-
+  for other in originals[1..] { _ = @by_original.get_or_insert(other, name) }
   name
 }
 

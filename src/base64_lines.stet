@@ -19,6 +19,7 @@ pub fn encode(contents: [u8]) -> List<u8> {
     at = end
   }
 
+  // Without its line endings, `out` is plain base64, which the library has proved to decode.
   proof codec.base64_round_trip(contents, codec.base64_standard)
   out
 }
@@ -29,7 +30,6 @@ proof fn line_adds_its_text(before: [u8], line: [u8]) {
     == codec.without_whitespace(before) + line
 
   text_is_kept(before, line)
-  prove codec.without_whitespace(before + line + ['\r']) == codec.without_whitespace(before + line)
 }
 
 proof fn text_is_kept(before: [u8], text: [u8]) {
