@@ -14,3 +14,21 @@
 5. A name or an ID gets the same replacement everywhere, and two different IDs never share one.
 6. If a removed address is still in the text, the review list tells me where.
 7. I never get a message without its review list, and none of my files is overwritten.
+
+## Other rules that a user would notice
+- An attachment that's itself mail is rewritten as a forwarded message, so its bytes change. It's known by the extension .eml, or by starting with a header that has From and one of Received, Return-Path and Message-ID.
+- Text or HTML that has a file name, or whose disposition isn't inline, is an attachment.
+- Text attachments are searched for removed details, but never changed, and still count as unexamined.
+- An attachment keeps its type, extension and charset only if src/formats.stet lists them. Otherwise the type is application/octet-stream, the extension comes from the type, and there's no charset.
+- Attachments with the same name get the same new name.
+- A file's name is replaced in the text only if it has an extension and stands alone. Elsewhere, as in a path or a web address, it's listed.
+- A `cid:` or `mid:` link to something that isn't in the tip gets a replacement too, if it has an @.
+- Each run's IDs and boundaries have a new random part, so that mail programs don't mix up two tips.
+- If a multipart has no closing boundary, its last part is withheld, since it may be cut short.
+- Text that isn't valid in its charset is withheld. With no charset, it has to be UTF-8.
+- If the tip's own header can't be parsed, or the file is a mailbox of several messages, the new message is just a notice.
+- A subject that can't be decoded, and any text before or after a multipart's boundaries, is left out and listed as a change. That doesn't make the exit code 1.
+- A multipart becomes multipart/mixed unless it's alternative or related. So does an alternative that has a withheld part, whose notice could otherwise hide the text.
+- A missing or unreadable Date becomes 1 Jan 1970. One with no known zone keeps the day that it gives.
+- Each word of the name of the tip's own sender is searched for. Other people's names are only searched for whole.
+- Both files can be read only by the user who ran the command.
