@@ -1,0 +1,129 @@
+// Builds tips of every shape, along with a model of what has to be made of them. The model works
+// from the shape, and never calls the code that it checks.
+import codec
+import extra/mime
+import ./outline { Item }
+import ./reasons { Reason }
+import ./samples { group }
+
+pub type Transfer = raw | base64 | quoted_printable
+
+pub type Node =
+  | text(u16)
+  | file(List<u8>, Transfer)
+  | broken(Fault)
+  | parts(Kind, Node, List<Node>)
+  | cut_short(Kind, List<Node>, Node)
+  | forward(Node, Wrapper, Transfer)
+
+pub table Kind | becomes: Str {
+  mixed        | "multipart/mixed"
+  alternative  | "multipart/alternative"
+  related      | "multipart/related"
+  signed       | "multipart/mixed"
+}
+
+// The ways to attach a message. The last is known only by its contents.
+pub table Wrapper | media_type: Str {
+  message         | "message/rfc822"
+  eml_file        | "secret/secret; name=secret.eml"
+  plain_file      | "secret/secret; name=secret.secret"
+}
+
+pub table Fault | reason: Reason    | source: Str {
+  header        | :bad_header       | "secret\n\nsecret"
+  two_types     | :ambiguous        | "Content-Type: text/plain\nContent-Type: a/b\n\nsecret"
+  media_type    | :bad_type         | "Content-Type: secret\n\nsecret"
+  transfer      | :unknown_encoding | "Content-Transfer-Encoding: secret\n\nsecret"
+  encoding      | :damaged_encoding | "Content-Transfer-Encoding: base64\n\nsecret!"
+  charset       | :bad_text         | "Content-Type: text/plain; charset=secret\n\nsecret"
+  boundary      | :no_parts         | "Content-Type: multipart/mixed; boundary=secret\n\nsecret"
+  signature     | :signature        | "Content-Type: application/pgp-signature\n\nsecret"
+}
+
+// Everything that has to go has the word "secret" in it.
+const private_fields = "Received: from secret\n\tby secret\nFrom: secret@secret\nX-Secret: a\n"
+  + "Content-ID: <secret>\nMessage-ID: <secret@secret>\nContent-Description: secret\n"
+
+pub fn source(node: Node, depth: Int = 0) -> Text {
+  private_fields + match node {
+    :text(number) => "\nevidence {number}"
+    :file(contents, transfer) =>
+      "Content-Type: secret/secret; name=secret.secret\n{encoded(not_mail(contents), transfer)}"
+    :broken(fault) => "{fault.source}"
+    :parts(kind, first, rest) => multipart(kind, [first] + rest, depth)
+    :cut_short(kind, whole, last) =>
+      "{multipart(kind, whole + [last], depth).trim_suffix("--secret{depth}_--\n")}"
+    :forward(inner, wrapper, transfer) =>
+      "Content-Type: {wrapper.media_type}\n{encoded(source(inner, depth + 1), transfer)}"
+  }
+}
+
+fn multipart(kind: Kind, nodes: [Node], depth: Int) -> Text {
+  group(kind.name, "secret{depth}_", nodes.map(inner => source(inner, depth + 1)))
+}
+
+// Returns the end of a header, and a body.
+pub fn encoded(contents: [u8], transfer: Transfer) -> Text {
+  // A final CR would be taken for part of the next boundary's line ending.
+  if transfer is :raw and contents.utf8() is some(text) and not text.ends_with("\r") {
+    return "\n{text}"
+  }
+
+  if transfer is :base64 {
+    return "Content-Transfer-Encoding: base64\n\n{codec.base64_wrapped(contents)}"
+  }
+
+  escapes = contents.map(byte => if byte.is_letter() { "{Char(byte)}" } else { "={byte.hex(2)}" })
+  "Content-Transfer-Encoding: quoted-printable\n\n{escapes.join("")}"
+}
+
+// A file that's mail is drawn as a `forward`, whose answer the model knows. If drawn bytes happen
+// to begin with a mail header, a blank line before them makes them an ordinary file.
+fn not_mail(contents: [u8]) -> List<u8> {
+  headers = mime.Headers.parse(contents.strip_prefix("\u{feff}") else contents)
+  names = headers.fields().map(field => field.name.lower_ascii())
+  is_mail =
+    names.has("from") and names.any(name => name is "received" | "return-path" | "message-id")
+  concat([if is_mail { "\n" } else { "" }, contents])
+}
+
+// Returns the parts that the new message has to have, in order.
+pub fn expected(node: Node, place: Str = "1") -> List<Item> {
+  if withheld_because(node) is some(reason) {
+    return [Item { place, what: :notice(reason.explanation) }]
+  }
+
+  match node {
+    :text(number) => [Item { place, what: :text("evidence {number}") }]
+    :file(contents, _) => [Item { place, what: :file(not_mail(contents)) }]
+    :broken(_) => panic("it's withheld")
+    :parts(kind, first, rest) => expected_group(kind, [first] + rest, place, is_closed: true)
+    :cut_short(kind, whole, _) => expected_group(kind, whole, place, is_closed: false)
+    :forward(inner, _, _) => [Item { place, what: :message }] + expected(inner, "{place}.1")
+  }
+}
+
+fn withheld_because(node: Node) -> Reason? {
+  match node {
+    :broken(fault) => fault.reason
+    // winmail.dat
+    :file(contents, _) if contents.starts_with([0x78, 0x9f, 0x3e, 0x22]) => :hidden_headers
+    // A message whose own header can't be parsed is withheld whole.
+    :forward(:broken(fault), _, _) if fault is :header | :two_types | :media_type => fault.reason
+    else => none
+  }
+}
+
+fn expected_group(kind: Kind, whole: [Node], place: Str, is_closed: Bool) -> List<Item> {
+  has_notice = not is_closed or whole.any(node => withheld_because(node) is not none)
+  media_type = if kind is :alternative and has_notice { "multipart/mixed" } else { kind.becomes }
+  var items: List<Item> = [Item { place, what: :group(media_type) }]
+  for index, node in whole { items += expected(node, "{place}.{index + 1}") }
+  if not is_closed {
+    last = "{place}.{whole.size + 1}"
+    items.push(Item { place: last, what: :notice(Reason.cut_short.explanation) })
+  }
+
+  items
+}
