@@ -18,6 +18,12 @@ pub fn section(report: Str, title: Str) -> List<Text> {
   found.lines().filter_map(line => line.strip_prefix("  - ").map(item => "{item}"))
 }
 
+// Returns the numbers in an item such as "Part 1.2, lines 3, 4: …".
+pub fn line_numbers(item: Str) -> List<Int> {
+  position = item.cut(':').0.cut(',').1 else ""
+  position.words().filter_map(word => word.trim_suffix(",").to_int())
+}
+
 // Checks that the report lists just the withheld parts and attachments among `items`, by place.
 pub fn expect_listed(report: Str, items: [Item]) {
   var withheld = List<Text>(), attachments = List<Text>()

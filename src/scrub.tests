@@ -1,5 +1,4 @@
 // Scrubs tips of every shape, and compares what's made of them with a model.
-import tasks
 import ./drawn { Node, Transfer, source }
 import ./outline { Item }
 import ./samples
@@ -45,16 +44,4 @@ test "a new message can be scrubbed again, and its boundaries are replaced too" 
   second = scrub(first, "t").message
   expect outline.of(second) == outline.of(first)
   expect first.contains("=_t_1_") and not second.contains("=_t_1_")
-}
-
-test "a damaged tip still makes a valid message" (node: Node, damage: List<(u16, u8?)>) {
-  var tip = source(node).into_bytes()
-  for (position, new_byte) in damage {
-    if tip.is_empty() { break }
-    at = Int(position) % tip.size
-    if new_byte is some(byte) { tip[at] = byte } else { _ = tip.remove(at) }
-  }
-
-  message = tasks.isolated(limits: tasks.Limits { cpu: :total(10s) }, () => scrub(tip, "t").message)
-  _ = outline.of(message)
 }

@@ -29,8 +29,11 @@ type Terms { list: List<Text>, finder: Finder, needs_whole_word: Bool }
 
 const pasted_fields: List<Text> = [
   "from", "to", "cc", "bcc", "sender", "reply-to", "sent", "return-path", "received",
-  "delivered-to", "message-id", "dkim-signature", "x-originating-ip",
+  "delivered-to", "message-id", "dkim-signature", "authentication-results", "received-spf",
+  "user-agent", "organization",
 ]
+
+const pasted_families: List<Text> = ["x-", "content-", "resent-"]
 
 const decoration = ascii_set(" *")
 
@@ -164,7 +167,11 @@ fn other_addresses(readings: [Text], origins: Map<Text, Origin>) -> Set<Text> {
 // A ">" before the name ends a quote mark or an HTML tag.
 fn is_pasted_field(folded_line: Str) -> Bool {
   folded_line.split('>').any(piece => {
-    piece.cut(':') is (name, some(_))
-      and pasted_fields.any(field => field == name.trim_chars(decoration))
+    piece.cut(':') is (name, some(_)) and is_field_name(name.trim_chars(decoration))
   })
+}
+
+fn is_field_name(name: Str) -> Bool {
+  pasted_fields.any(field => field == name)
+    or (pasted_families.any(start => name.starts_with(start)) and not name.has(' '))
 }

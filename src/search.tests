@@ -80,3 +80,8 @@ test "other addresses and pasted headers are listed apart" {
     "Part 1, lines 2, 3: what looks like a pasted header.",
   ]
 }
+
+test "a pasted field of a known family is listed, and prose that starts like one isn't" {
+  expect suspected("To: a\n\nX-Mailer: Acme\nX-ray results: none\nContent-Description: Jane's")
+    == ["Part 1, lines 1, 3: what looks like a pasted header."]
+}
