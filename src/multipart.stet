@@ -7,6 +7,9 @@ pub data Split { preamble: [u8], pieces: List<[u8]>, epilogue: [u8], is_closed: 
 
 type Delimiter = next | closing
 
+// Programs disagree about a boundary line that ends in any other white space.
+const padding = ascii_set(" \t")
+
 pub fn split(body: [u8], boundary: Str) -> Split {
   if boundary.is_empty() { fail Reason.no_parts }
 
@@ -33,7 +36,7 @@ pub fn split(body: [u8], boundary: Str) -> Split {
 
 fn delimiter(line: [u8], boundary: Str) -> Delimiter? {
   rest = try (try line.strip_prefix("--")).strip_prefix(boundary)
-  match rest.trim_end() {
+  match rest.trim_end_chars(padding) {
     [] => :next
     ['-', '-'] => :closing
     else => none

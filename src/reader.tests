@@ -174,6 +174,8 @@ test "a bad part is withheld, and the parts beside it are kept" {
     ),
     ("\na\n--b junk\nTo: jane\n\nb", Reason.stray_boundary),
     ("\na\r--b\rTo: jane\r\rb", Reason.stray_boundary),
+    ("Content-Type: a/b\n\na\n--b--\r\r\njane", Reason.stray_boundary),
+    ("Content-Type: a/b\n\na\n--b\u{c}\n\njane", Reason.stray_boundary),
   )
   tip = group("alternative", "b", ["\nfirst", bad, "\nlast"])
   output = scrubbed(tip)
