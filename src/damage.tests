@@ -39,7 +39,8 @@ fn damaged(tip: [u8], damage: Damage, at: Int) -> List<u8> {
 fn damaged_line(line: [u8], change: LineDamage) -> List<u8> {
   match change {
     :drop => []
-    :repeat => concat([line, "\n", line, "\n"])
+    // Without a limit, repeating and joining would double a line until memory ran out.
+    :repeat => concat([line, "\n", line.first_items(998), "\n"])
     :join_to_next | :cut_here => copy line
     :end_in_cr => concat([line, "\r"])
     :blank_before => concat(["\n", line, "\n"])
@@ -69,6 +70,8 @@ fn compare(original: mime.Part, place: Str, items: [Item]) -> Int {
   var count = 1
   match item.what {
     :notice(_) => {}
+    :group(_) if reuses_boundary(original) =>
+      count += items.count(inner => inner.place.starts_with("{place}."))
     :group(_) => {
       expect original.is_multipart
       for index, inner in original.parts { count += compare(inner, "{place}.{index + 1}", items) }
@@ -86,6 +89,18 @@ fn compare(original: mime.Part, place: Str, items: [Item]) -> Int {
   }
 
   count
+}
+
+// RFC 2046 forbids this. The library then takes a boundary line for the inner multipart's, where we
+// take it for the outer one's, and neither is wrong.
+fn reuses_boundary(group: mime.Part) -> Bool {
+  boundary = group.headers.param_lossy("content-type", "boundary") else return false
+  group.parts.any(part => has_boundary(part, boundary))
+}
+
+fn has_boundary(part: mime.Part, boundary: Str) -> Bool {
+  part.headers.param_lossy("content-type", "boundary") == boundary
+    or part.parts.any(inner => has_boundary(inner, boundary))
 }
 
 fn expect_same_text(text: Str, original: Str) {

@@ -184,6 +184,14 @@ test "a bad part is withheld, and the parts beside it are kept" {
   expect listed(tip, "Withheld") == ["Part 1.2: {reason.explanation}."]
 }
 
+test "a multipart that reuses the boundary around it lets no field through" {
+  inner = each("", "stray line\n") + group("mixed", "b", ["To: jane\n\nfirst"])
+  tip = group("mixed", "b", ["To: jane\n{inner}", "To: jane\n\nlast"])
+  expect scrubbed(tip).contains("first") and not scrubbed(tip).contains("jane")
+  expect listed(tip, "Withheld") is [item] and item.starts_with("Part 1.1: ")
+  expect listed(tip, "Other changes") == ["Part 1: text after its closing boundary was left out."]
+}
+
 test "the last part of a message that's cut short is withheld" {
   tip = "Content-Type: multipart/mixed; boundary=b\n\n--b\n\nfirst\n--b\n\njane"
   expect scrubbed(tip).contains("first") and not scrubbed(tip).contains("jane")
