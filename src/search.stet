@@ -101,22 +101,23 @@ fn Search.search_text(edit self, text: Str, format: BodyFormat, place: Str, sour
   var sightings = Map<Text, Sighting>(), counts = Map<Text, Int>(), pasted = Sighting {}
   for index, line in text.lines() {
     readings = spelling.readings(line)
-    for term, count in @count_removed(readings) {
+    for term, count in @count_terms(readings, source) {
       sightings.get_or_insert(term, Sighting {}).lines.push(index + 1)
       counts.get_or_insert(term, 0) += count
     }
 
-    // An attachment has to be read by a person anyway, and may list thousands of people.
-    if source is :attachment { continue }
-
-    for address in other_addresses(readings, @origins) {
-      sightings.get_or_insert(address, Sighting {}).lines.push(index + 1)
-    }
-
-    if is_pasted_field(readings[0]) { pasted.lines.push(index + 1) }
+    if source is not :attachment and is_pasted_field(readings[0]) { pasted.lines.push(index + 1) }
   }
 
-  for term, count in @count_removed(spelling.readings(spelling.displayed(text, format))) {
+  // What's in a link or a comment isn't displayed, so it mustn't be taken for one that is.
+  if format is :html and not counts.is_empty() {
+    between_tags = @count_terms(spelling.readings(spelling.between_tags(text)), source)
+    for term, _ in sightings {
+      counts[term] = min(counts[term], between_tags.get(term) else 0)
+    }
+  }
+
+  for term, count in @count_terms(spelling.readings(spelling.displayed(text, format)), source) {
     if count > (counts.get(term) else 0) {
       sightings.get_or_insert(term, Sighting {}).is_split = true
     }
@@ -137,13 +138,19 @@ fn Search.search_text(edit self, text: Str, format: BodyFormat, place: Str, sour
   }
 }
 
-// Counts each removed detail in the reading that has the most of it.
-fn Search.count_removed(edit self, readings: [Text]) -> Map<Text, Int> {
+// Counts each detail in the reading that has the most of it.
+fn Search.count_terms(edit self, readings: [Text], source: Source) -> Map<Text, Int> {
   var most = Map<Text, Int>()
   for reading in readings {
     var counts = Map<Text, Int>()
     for term in @addresses.found_in(reading) { counts.increment(term) }
     for term in @names.found_in(reading) { counts.increment(term) }
+
+    // An attachment has to be read by a person anyway, and may list thousands of people.
+    if source is not :attachment {
+      for address in other_addresses(reading, @origins) { counts.increment(address) }
+    }
+
     for term, count in counts { most[term] = max(most.get(term) else 0, count) }
   }
 
@@ -151,17 +158,9 @@ fn Search.count_removed(edit self, readings: [Text]) -> Map<Text, Int> {
 }
 
 // A source may have a second address, and those in a header that couldn't be parsed aren't known.
-fn other_addresses(readings: [Text], origins: Map<Text, Origin>) -> Set<Text> {
-  var found = Set<Text>()
-  for reading in readings {
-    for address in addresses.find_all(reading) {
-      if not origins.has(address) and not address.ends_with("@scrubbed.invalid") {
-        found.add(address)
-      }
-    }
-  }
-
-  found
+fn other_addresses(reading: Str, origins: Map<Text, Origin>) -> List<Text> {
+  addresses.find_all(reading)
+    .filter(address => not origins.has(address) and not address.ends_with("@scrubbed.invalid"))
 }
 
 // A ">" before the name ends a quote mark or an HTML tag.

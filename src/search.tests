@@ -43,6 +43,19 @@ test "an address is found across tags and soft line breaks" {
   expect found("{sender}Content-Type: {rest}") == ["Part 1, across lines or tags: {address}"]
 }
 
+test "an address in a link doesn't hide one that's split by tags" {
+  html = "{sender}Content-Type: text/html\n\n<a href=\"mailto:jd@acme.example\">"
+  expect found("{html}\n<b>jd</b>@acme.example")
+    == ["Part 1, line 1 and across lines or tags: {address}"]
+  expect found("{html}\n<b>jd@acme.example</b>") == ["Part 1, lines 1, 2: {address}"]
+}
+
+test "an address from a header that can't be parsed is found across tags too" {
+  parts: List<Text> = ["Content-Type: text/html\n\n<b>jd</b>@acme.example", "{sender}stray\n\nx"]
+  expect suspected(group("mixed", "b", parts))
+    == ["Part 1.1, across lines or tags: \"jd@acme.example\", an address."]
+}
+
 test "an address from any level is found at every other" {
   inner = "Content-Type: message/rfc822\n\nX-To: al@acme.example\nSubject: jd@acme.example\n\nx"
   expect found(sender + group("mixed", "b", ["\nal@acme.example", inner])) == [

@@ -49,7 +49,7 @@ pub fn displayed(text: Str, format: BodyFormat) -> Text {
   match format {
     :plain | :flowed => text
     :flowed_no_space => without_soft_breaks(text)
-    :html => without_tags(text)
+    :html => without_tags(text, in_their_place: "")
   }
 }
 
@@ -63,9 +63,13 @@ fn without_soft_breaks(text: Str) -> Text {
   out
 }
 
-fn without_tags(source: Str) -> Text {
+// Returns the text of an HTML page, with a mark wherever a tag or a comment splits it.
+pub fn between_tags(source: Str) -> Text { without_tags(source, in_their_place: "|") }
+
+fn without_tags(source: Str, in_their_place: Str) -> Text {
   var out = ""
   for token in html.tokenizer(source) {
+    if token is not :text(_) { out.add(in_their_place) }
     match token {
       :text(text) => out.add(text)
       :start(tag) => if appearance.separates_words(tag.name) { out.push(' ') }
@@ -83,3 +87,4 @@ expect readings("a&#64;b 5% c%40d =?utf-8?B?ZUBm?=").last() == "a@b 5% c@d e@f"
 expect readings("50%abe@x").first() == "50%abe@x"
 expect displayed("> ja \n> ne\nx", :flowed_no_space) == "jane\nx\n"
 expect folded(displayed("<p>ja<b title='>'>n</b><!-- -->e</p>x<br>y", :html)) == "jane x y"
+expect between_tags("a&#64;b<i title=c>d<!-- e -->f") == "a@b|d|f"
