@@ -41,8 +41,9 @@ pub table MultipartKind | media_type: Str {
   related               | "multipart/related"
 }
 
-// An attachment, whose contents are never changed.
-pub data File { format: Format, charset: Charset?, contents: List<u8> }
+// An attachment, whose contents are never changed. `is_text` says that it came with a text/ type,
+// which may not be one of the listed formats.
+pub data File { format: Format, charset: Charset?, is_text: Bool, contents: List<u8> }
 
 // Text that a mail program shows as the message itself. Its lines end in LF.
 pub data Body { format: BodyFormat, text: Text }

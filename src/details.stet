@@ -19,6 +19,7 @@ pub type Details { pub readonly origins: Map<Text, Origin> = Map() }
 const mailbox_fields: List<Text> = [
   "From", "Sender", "Reply-To", "To", "Cc", "Bcc",
   "Resent-From", "Resent-Sender", "Resent-To", "Resent-Cc", "Resent-Bcc",
+  "Return-Path", "Delivered-To",
 ]
 
 const shown_name_bytes = 78

@@ -127,3 +127,27 @@ fn expected_group(kind: Kind, whole: [Node], place: Str, is_closed: Bool) -> Lis
 
   items
 }
+
+// For tests about what's in the parts, a tip is a row of them, each inside a few layers.
+pub type Layer = group | forward(Transfer)
+pub type Layers = List<Layer> where it.size <= 4
+
+pub data Nested { layers: Layers, source: Text }
+
+pub fn row(parts: [Nested]) -> Text { group("mixed", "top", parts.map(part => wrapped(part))) }
+
+pub fn place_in_row(index: Int, layers: Layers) -> Text {
+  "1.{index + 1}{".1".repeat(layers.size)}"
+}
+
+fn wrapped(part: Nested) -> Text {
+  var text = part.source
+  for depth, layer in part.layers {
+    text = match layer {
+      :group => group("related", "layer{depth}_", [text])
+      :forward(transfer) => "Content-Type: message/rfc822\n{encoded(text, transfer)}"
+    }
+  }
+
+  text
+}

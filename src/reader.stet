@@ -158,7 +158,8 @@ fn Reader.read_content(edit self, source: Entity, names: [Text], place: Str) -> 
   }
 
   charset = if source.keyword("charset") is some(name) { Charset.of(name) } else { none }
-  :file(File { format: formats.for_media_type(media_type), charset, contents })
+  is_text = media_type.starts_with("text/")
+  :file(File { format: formats.for_media_type(media_type), charset, is_text, contents })
 }
 
 fn Reader.read_forwarded(edit self, source: Entity, place: Str) -> Content {

@@ -78,8 +78,8 @@ fn Search.search_message(edit self, message: Message) {
 fn Search.search_part(edit self, part: Part) {
   match part.content {
     :text(body) => @search_text(body.text, body.format, part.place, :body)
-    :file(file) => if is_text(file, part) {
-      @search_text(decoded(file), :plain, part.place, :attachment)
+    :file(file) => if text_format(file, part) is some(format) {
+      @search_text(decoded(file), format, part.place, :attachment)
     }
     :multipart(group) => for inner in group.parts { @search_part(inner) }
     :forwarded(message) => @search_message(message)
@@ -87,10 +87,11 @@ fn Search.search_part(edit self, part: Part) {
   }
 }
 
-fn is_text(file: File, part: Part) -> Bool {
-  [file.format, part.name?.format else :unknown].any(
-    format => format.media_type.starts_with("text/")
-  )
+// Returns none unless an attachment's type or its name says that it's text.
+fn text_format(file: File, part: Part) -> BodyFormat? {
+  named_type = (part.name?.format else :unknown).media_type
+  if file.format.media_type == "text/html" or named_type == "text/html" { return :html }
+  if file.is_text or named_type.starts_with("text/") { :plain } else { none }
 }
 
 fn decoded(file: File) -> Text {

@@ -79,10 +79,22 @@ test "a file's name is listed where it wasn't replaced" {
 }
 
 test "a text attachment is searched for removed details alone" {
-  media_type = each("text/csv", "application/octet-stream; name=a.csv")
+  media_type = each("text/csv", "text/x-diff", "application/octet-stream; name=a.csv")
   tip = "{sender}Content-Type: {media_type}\n\nal@acme.example\njd@acme.example"
   expect found(tip) == ["Part 1, line 2 of the attachment: {address}"]
   expect suspected(tip).is_empty()
+}
+
+test "an HTML attachment is searched across its tags" {
+  media_type = each("text/html; name=a", "application/octet-stream; name=a.htm")
+  expect found("{sender}Content-Type: {media_type}\n\n<b>jd</b>@acme.example")
+    == ["Part 1, across lines or tags of the attachment: {address}"]
+}
+
+test "an unusual address is found too" {
+  (field, unusual) = each(("Received", "jd@[10.0.0.1]"), ("Return-Path", "\"j d\"@acme.example"))
+  expect found("{field}: <{unusual}>\n\n{unusual}")
+    == ["Part 1, line 1: \"{unusual}\", an address from the {field} field of part 1."]
 }
 
 test "other addresses and pasted headers are listed apart" {
