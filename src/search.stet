@@ -58,9 +58,31 @@ fn Terms.new(details: Details, for_addresses: Bool) -> Terms {
 }
 
 fn Terms.found_in(edit self, text: Str) -> List<Text> {
-  @finder.matches(text)
-    .filter(found => not @needs_whole_word or is_whole_word(text, found))
-    .map(found => @list[found.term])
+  var terms = List<Text>()
+  for found in @finder.matches(text) {
+    if not @needs_whole_word or is_whole_word(text, found) {
+      terms.push(@list[found.term])
+    } else if @list[found.term].has(' ') {
+      terms += @found_in_words(text, found)
+    }
+  }
+
+  terms
+}
+
+// In "jane does", the longest match is "jane doe". That isn't whole, but the "jane" in it is.
+fn Terms.found_in_words(edit self, text: Str, phrase: Match) -> List<Text> {
+  var terms = List<Text>(), at = phrase.start
+  for word in text[phrase.start..phrase.end].split(' ') {
+    for inner in @finder.matches(word) {
+      found = Match { start: at + inner.start, end: at + inner.end, term: inner.term }
+      if is_whole_word(text, found) { terms.push(@list[found.term]) }
+    }
+
+    at += word.size + 1
+  }
+
+  terms
 }
 
 fn is_whole_word(text: [u8], found: Match) -> Bool {

@@ -73,6 +73,12 @@ test "the sender's names are found as whole words" {
   expect found("{sender}\nJanet does.").is_empty()
 }
 
+test "one of the sender's names is found beside a word that only resembles the other" {
+  (text, name) = each(("Jane does not agree.", "jane"), ("Ask Maryjane Doe.", "doe"))
+  expect found("{sender}\n{text}")
+    == ["Part 1, line 1: \"{name}\", a name from the From field of part 1."]
+}
+
 test "a file's name is listed where it wasn't replaced" {
   tip = group("mixed", "b", ["\nmine.pdf\n/home/mine.pdf", "Content-Type: a/b; name=mine.pdf\n\nx"])
   expect found(tip) is [item] and item.starts_with("Part 1.1, line 2: \"mine.pdf\", a file name")
