@@ -33,7 +33,30 @@ pub data FileName { number: Int, format: Format }
 
 pub fn FileName.text(self) -> Text { "attachment-{@number}.{@format.extension}" }
 
-pub type FileNames { pub readonly by_original: Map<Text, FileName> = Map(), count: Int = 0 }
+// Different numbers are written differently, so what's proved of them holds in the message too.
+pub proof fn ids_differ(a: Int, b: Int, token: Token) {
+  require a != b
+  claim id_text(a, token) != id_text(b, token)
+  claim location_text(a) != location_text(b)
+}
+
+pub proof fn names_differ(a: FileName, b: FileName) {
+  require a.number != b.number
+  claim a.text() != b.text()
+}
+
+// `shown` has the names that a reader of the tip would see, and `others` those that a part gave
+// besides.
+pub type FileNames {
+  pub readonly shown: Map<Text, FileName> = Map(),
+  others: Map<Text, FileName> = Map(),
+  pub readonly count: Int = 0,
+}
+  // Attachments with different names get different numbers.
+  claim every a, m in @shown {
+    every b, n in @shown { a == b or m.number != n.number }
+  }
+  claim every _, name in @shown { name.number <= @count }
 
 pub fn FileNames.new() -> FileNames { FileNames {} }
 
@@ -41,20 +64,36 @@ pub fn FileNames.new() -> FileNames { FileNames {} }
 // decides. `format` is used if that has no listed extension.
 pub fn FileNames.rename(edit self, originals: [Text], format: Format) -> FileName {
   // A name keeps the replacement that it was first given.
-  claim if originals.first() is some(first) { @by_original.get(first) == result }
-  claim every known, given in old @by_original { @by_original.get(known) == given }
+  claim if originals.first() is some(first) { @shown.get(first) == result }
+  claim every known, given in old @shown { @shown.get(known) == given }
 
-  first = originals.first() else return @fresh(format)
-  name = @by_original.get(first)
-    else @fresh(formats.for_extension(formats.extension_of(first)) else format)
-  _ = @by_original.get_or_insert(first, name)
-  for other in originals[1..] { _ = @by_original.get_or_insert(other, name) }
+  // A new name, or a part with none, gets a number that no earlier part has.
+  claim (originals.first() is some(first) and (old @shown).has(first)) or result.number > old @count
+  claim result.number <= @count and old @count <= @count
+
+  first = originals.first() else {
+    @count += 1
+    return FileName { number: @count, format }
+  }
+
+  if not @shown.has(first) {
+    @count += 1
+    listed = formats.for_extension(formats.extension_of(first))
+    @shown[first] = FileName { number: @count, format: listed else format }
+  }
+
+  name = copy @shown[first]
+  for other in originals[1..] { _ = @others.get_or_insert(other, name) }
   name
 }
 
-fn FileNames.fresh(edit self, format: Format) -> FileName {
-  @count += 1
-  FileName { number: @count, format }
+// Returns what replaces each name in the text. If a part is shown by a name, that's the one meant.
+pub fn FileNames.by_original(self) -> Map<Text, FileName> {
+  claim every original, name in @shown { result.get(original) == name }
+
+  var names = copy @shown
+  for original, name in @others { _ = names.get_or_insert(original, name) }
+  names
 }
 
 test "a name that comes again gets the same replacement, and others get their own" {
@@ -62,5 +101,13 @@ test "a name that comes again gets the same replacement, and others get their ow
   expect names.rename(["a.PDF", "b.pdf"], :unknown).text() == "attachment-1.pdf"
   expect names.rename([], :png).text() == "attachment-2.png"
   expect names.rename(["c.jane"], :png).text() == "attachment-3.png"
-  expect names.rename([each("a.PDF", "b.pdf")], :png).text() == "attachment-1.pdf"
+  expect names.rename(["a.PDF"], :png).text() == "attachment-1.pdf"
+}
+
+test "a part's second name stands for it, until another part is shown by that name" {
+  var names = FileNames.new()
+  _ = names.rename(["a.pdf", "b.pdf"], :pdf)
+  expect names.by_original()["b.pdf"].text() == "attachment-1.pdf"
+  expect names.rename(["b.pdf"], :pdf).text() == "attachment-2.pdf"
+  expect names.by_original()["b.pdf"].text() == "attachment-2.pdf"
 }

@@ -45,7 +45,7 @@ fn rules_for(removed: Removed, token: Token) -> Map<Text, Rule> {
     rules[location.replace("&", "&amp;")] = :attribute(aliases.location_text(number))
   }
 
-  for original, name in removed.file_names.by_original {
+  for original, name in removed.file_names.by_original() {
     if is_plainly_a_file(original) { rules[original] = :word(name.text()) }
   }
 
