@@ -9,14 +9,15 @@ import ./removed { Removed }
 
 // Where a term counts as a mention, and what replaces it.
 type Rule =
-  | word(Text)       // a file name or an ID that stands alone
-  | attribute(Text)  // a location that's the whole of a link or an image's source
-  | link(Text)       // a cid: or mid: URL, spelled just as its ID was
-  | scheme           // the start of any other cid: or mid: URL
+  | word(Text)  // a file name or an ID that stands alone
+  | link(Text)  // a cid: or mid: URL, spelled just as its ID was
+  | scheme      // the start of any other cid: or mid: URL
 
+// Locations are kept apart, since an image's is often its file name too. One only counts as the
+// whole of a link or an image's source.
 type Replacer {
   rules: Map<Text, Rule>,
-  terms: List<Text>,
+  locations: Map<Text, Text>,
   finder: Finder,
   ids: Numbering,
   token: Token,
@@ -31,20 +32,33 @@ const punctuation = ascii_set(".,;")
 
 // Returns how many mentions were replaced.
 pub fn replace_all(edit message: Message, removed: Removed, token: Token) -> Int {
-  rules = rules_for(removed, token)
-  terms = rules.keys()
-  var replacer = Replacer { rules, terms, finder: Finder.new(terms), ids: removed.ids, token }
+  rules = with_lower_case(rules_for(removed, token))
+  locations = with_lower_case(location_aliases(removed))
+  finder = Finder.new(rules.keys() + locations.keys())
+  var replacer = Replacer { rules, locations, finder, ids: removed.ids, token }
   replacer.edit_message(edit message)
   replacer.count
 }
 
-fn rules_for(removed: Removed, token: Token) -> Map<Text, Rule> {
-  var rules = Map<Text, Rule>()
+// Adds the keys under which a mention is looked up if its case matches no term's.
+fn with_lower_case<T: Copy>(terms: Map<Text, T>) -> Map<Text, T> {
+  var extended = copy terms
+  for term, value in terms { _ = extended.get_or_insert(term.lower_ascii(), value) }
+  extended
+}
+
+fn location_aliases(removed: Removed) -> Map<Text, Text> {
+  var locations = Map<Text, Text>()
   for location, number in removed.locations.numbers {
-    rules[location] = :attribute(aliases.location_text(number))
-    rules[location.replace("&", "&amp;")] = :attribute(aliases.location_text(number))
+    locations[location] = aliases.location_text(number)
+    locations[location.replace("&", "&amp;")] = aliases.location_text(number)
   }
 
+  locations
+}
+
+fn rules_for(removed: Removed, token: Token) -> Map<Text, Rule> {
+  var rules = Map<Text, Rule>()
   for original, name in removed.file_names.by_original() {
     if is_plainly_a_file(original) { rules[original] = :word(name.text()) }
   }
@@ -102,14 +116,26 @@ fn Replacer.replacement(edit self, text: Str, found: Match) -> (Text, Int)? {
   after = text[found.end..]
 
   // Two terms may differ only in case, and then the exact one is meant.
-  rule = copy @rules.get(text[found.start..found.end]) else @rules[@terms[found.term]]
+  exact = with_lower_scheme(text[found.start..found.end])
+  lower = exact.lower_ascii()
+  if is_attribute(before, after)
+      and (@locations.get(exact) else @locations.get(lower)) is some(url) {
+    return (url, found.end)
+  }
+
+  rule = copy try (@rules.get(exact) else @rules.get(lower))
   match rule {
     :word(alias) if starts_word(before) and ends_word(after) => (alias, found.end)
-    :attribute(alias) if is_attribute(before, after) => (alias, found.end)
     :link(url) if starts_url(before) and ends_word(after) => (url, found.end)
     :link(_) | :scheme if starts_url(before) => @replacement_url(text, found.start)
     else => none
   }
+}
+
+// The case of a URL's scheme means nothing, though that of its ID does.
+fn with_lower_scheme(term: Str) -> Text {
+  start = term.first_bytes("cid:".size).lower_ascii()
+  if schemes.has(start) { start + term[start.size..] } else { "{term}" }
 }
 
 // A URL may have escapes, or name a part that an earlier reply dropped. Its ID can still name a

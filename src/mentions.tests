@@ -34,6 +34,17 @@ expect replaced("cid:ii%5F1 cid:logo.png%40%5B10.0.0.1%5D.") == "cid:id-3 cid:id
 expect replaced("<img src='a?b&amp;c'> url(a?b&c)")
   == "<img src='https://scrubbed.invalid/location-1'> url(https://scrubbed.invalid/location-1)"
 
+test "IDs that differ only in case keep their own aliases, whatever the scheme's case" {
+  tip = group("related", "b", ["\nCID:A@pc Cid:a@pc", "Content-ID: <a@pc>", "Content-ID: <A@pc>"])
+  expect samples.scrubbed(tip).contains("\ncid:id-2.t@scrubbed.invalid cid:id-1.t@scrubbed.invalid")
+}
+
+test "an image is still found by a location that's also its name" {
+  image = "Content-Type: image/png; name=logo.png\nContent-Location: logo.png\n\nx"
+  expect samples.scrubbed(group("related", "b", ["\nurl(logo.png) is logo.png", image]))
+    .contains("\nurl(https://scrubbed.invalid/location-1) is attachment-1.png")
+}
+
 test "a link to a missing part gets an alias of its own" {
   expect replaced("cid:jane.pdf@pc cid:ii_10@pc cid:jane.pdf@pc") == "cid:id-4 cid:id-5 cid:id-4"
 }

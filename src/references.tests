@@ -1,0 +1,178 @@
+// Draws tips whose subjects and text mention their parts, and checks that each mention still points
+// to the same part of the new message.
+import extra/mime
+import ./drawn { Layers, Nested, Transfer }
+import ./scrub
+import ./samples
+
+// Some of these differ only in case, or begin or end with another.
+table Name | text: Str {
+  lower    | "jane.pdf"
+  upper    | "JANE.pdf"
+  longer   | "my jane.pdf"
+  logo     | "logo.png"
+  accented | "résumé.docx"
+}
+
+table Id  | text: Str {
+  lower   | "a@pc"
+  upper   | "A@pc"
+  longer  | "a@pc.example"
+  short   | "ii_1"
+  tenth   | "ii_10"
+  literal | "logo.png@[10.0.0.1]"
+}
+
+table Location | text: Str {
+  logo         | "logo.png"
+  query        | "https://pc/?a&b"
+  folder       | "https://pc/"
+}
+
+// A mention is of the part with this index, counted round. It's left out if that has no such thing.
+type Mention =
+  | name(u8)
+  | link(u8, Scheme, Bool)
+  | bare_id(u8)
+  | location(u8)
+  | missing_link(Bool)
+  | words
+
+table Scheme | text: Str {
+  cid        | "cid:"
+  upper_cid  | "CID:"
+  mid        | "mid:"
+}
+
+type Mentions = List<Mention> where it.size <= 8
+type Parts = List<Drawn> where 1 <= it.size <= 6
+
+// Each is a forwarded message, which holds some text and an attachment.
+data Drawn {
+  layers: Layers,
+  reply_to: Id?,
+  subject: Mentions,
+  text: Mentions,
+  transfer: Transfer,
+  name: Name?,
+  second_name: Name?,
+  id: Id?,
+  location: Location?,
+}
+
+// What's written before and after an original, which is told from the others by `key`.
+data Spelled { before: Text, original: Text, after: Text, key: Text? }
+
+fn spelled(mention: Mention, parts: Parts) -> Spelled? {
+  match mention {
+    :name(at) => {
+      name = (try parts[at % parts.size].name).text
+      Spelled { before: "see (", original: name, after: ").", key: "name {name}" }
+    }
+    :link(at, scheme, is_escaped) => {
+      id = (try parts[at % parts.size].id).text
+      original = if is_escaped { id.percent_encode() } else { "{id}" }
+      Spelled { before: "src=\"{scheme.text}", original, after: "\"", key: "id {id}" }
+    }
+    :bare_id(at) => {
+      id = (try parts[at % parts.size].id).text
+      Spelled {
+        before: "<",
+        original: id,
+        after: ">",
+        key: if id.has('@') { "id {id}" } else { none },
+      }
+    }
+    :location(at) => {
+      location = (try parts[at % parts.size].location).text
+      original = location.replace("&", "&amp;")
+      Spelled { before: "src=\"", original, after: "\"", key: "location {location}" }
+    }
+    :missing_link(is_second) => {
+      id = if is_second { "gone@pc.example" } else { "gone@pc" }
+      Spelled { before: "cid:", original: id, after: ",", key: "id {id}" }
+    }
+    :words => Spelled { before: "", original: "acid:ii_1 /home/jane.pdfs", after: "", key: none }
+  }
+}
+
+fn written(mentions: Mentions, parts: Parts) -> Text {
+  mentions
+    .filter_map(mention => spelled(mention, parts))
+    .map(word => "{word.before}{word.original}{word.after} |")
+    .join("")
+}
+
+fn source(part: Drawn, parts: Parts) -> Text {
+  var header = "Subject: {written(part.subject, parts)}\n", file = "Content-Type: a/b"
+  if part.reply_to is some(id) { header.add("In-Reply-To: <{id.text}>\n") }
+  if part.name is some(name) {
+    if part.second_name is some(second) { file.add("; name=\"{second.text}\"") }
+    file.add("\nContent-Disposition: attachment; filename*=utf-8''{name.text.percent_encode()}")
+  }
+
+  if part.id is some(id) { file.add("\nContent-ID: <{id.text}>") }
+  if part.location is some(location) { file.add("\nContent-Location: {location.text}") }
+
+  // The attachment has the same mentions as the text, and has to keep them.
+  text = written(part.text, parts)
+  page = "Content-Type: text/html\n{drawn.encoded(text, part.transfer)}"
+  body = samples.group("related", "inner", [page, "{file}\n\n{text}"])
+  "Content-Type: message/rfc822\n\n{header}{body}"
+}
+
+// The replacements that have been seen so far.
+type Pairs { by_key: Map<Text, Text> = Map() }
+
+fn Pairs.add(edit self, key: Str, alias: Str) {
+  expect alias.starts_with("attachment-") or alias.contains("scrubbed.invalid")
+  expect @by_key.all((known, given) => (known == key) == (given == alias))
+  @by_key[key] = alias
+}
+
+fn Pairs.add_id(edit self, id: Id?, field: Text?) {
+  expect (id is none) == (field is none)
+  if id is some(original) and field is some(value) {
+    @add("id {original.text}", value.trim_prefix("<").trim_suffix(">"))
+  }
+}
+
+fn Pairs.add_text(edit self, text: Str, mentions: Mentions, parts: Parts) {
+  words = mentions.filter_map(mention => spelled(mention, parts))
+  pieces = text.split_text(" |").list()
+  expect pieces.size == words.size + 1 and pieces.last() == ""
+  for index, word in words {
+    // A scheme may come back in lower case.
+    piece = pieces[index]
+    expect piece.lower_ascii().starts_with(word.before.lower_ascii())
+      and piece.ends_with(word.after)
+
+    middle = piece[word.before.size..piece.size - word.after.size]
+    if word.key is some(key) { @add(key, middle) } else { expect middle == word.original }
+  }
+}
+
+fn innermost(part: mime.Part, levels: Int) -> read mime.Part {
+  if levels == 0 { part } else { innermost(part.parts[0], levels - 1) }
+}
+
+test "an original has one replacement everywhere, and shares it with no other" (parts: Parts) {
+  tip = drawn.row(parts.map(part => Nested { layers: part.layers, source: source(part, parts) }))
+  new_message = scrub.scrub(tip, "t").message
+  root = mime.parse(new_message, mime.Limits {}).0
+  var pairs = Pairs {}
+  for index, part in parts {
+    message = innermost(root.parts[index], part.layers.size + 1)
+    [page, file] = message.parts else panic("the message has changed its shape")
+    pairs.add_id(part.reply_to, message.headers.get_text("in-reply-to"))
+    pairs.add_id(part.id, file.headers.get_text("content-id"))
+    pairs.add("name {part.name?.text else "of part {index}"}", file.headers.file_name() else "")
+    if part.location is some(location) {
+      pairs.add("location {location.text}", file.headers.get_text("content-location") else "")
+    }
+
+    pairs.add_text(message.headers.get_text("subject") else "", part.subject, parts)
+    pairs.add_text(page.text_strict(), part.text, parts)
+    expect file.decoded_body_strict() == written(part.text, parts).bytes
+  }
+}
