@@ -65,3 +65,40 @@ pub fn Content.media_type(self) -> Str {
     :withheld(_) => "text/plain"
   }
 }
+
+// Whether two messages are the same in all but the words of their subjects and text. So they have
+// the same parts in the same places, with the same names, IDs and attachments.
+pub spec fn same_but_words(a: Message, b: Message) -> Bool {
+  same_fields(a, b) and same_part_but_words(a.body, b.body)
+}
+
+pub spec fn same_fields(a: Message, b: Message) -> Bool {
+  (a.subject is none) == (b.subject is none)
+    and a.day == b.day
+    and a.id == b.id
+    and a.in_reply_to == b.in_reply_to
+    and a.references == b.references
+}
+
+pub spec fn same_part_but_words(a: Part, b: Part) -> Bool {
+  a.place == b.place
+    and a.name == b.name
+    and a.is_inline == b.is_inline
+    and a.id == b.id
+    and a.location == b.location
+    and match a.content {
+      :text(body) => b.content is :text(other) and body.format == other.format
+      :file(file) => b.content is :file(other) and file == other
+      :withheld(reason) => b.content is :withheld(other) and reason == other
+      :forwarded(message) => b.content is :forwarded(other)
+        and same_fields(message, other)
+        and same_part_but_words(message.body, other.body)
+      :multipart(group) => b.content is :multipart(other)
+        and group.kind == other.kind
+        and group.start == other.start
+        and group.parts.size == other.parts.size
+        and every at in 0..group.parts.size {
+          same_part_but_words(group.parts[at], other.parts[at])
+        }
+    }
+}

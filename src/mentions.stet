@@ -32,6 +32,9 @@ const punctuation = ascii_set(".,;")
 
 // Returns how many mentions were replaced.
 pub fn replace_all(edit message: Message, removed: Removed, token: Token) -> Int {
+  // The attachments and the shape are left alone.
+  claim clean.same_but_words(old message, message)
+
   rules = with_lower_case(rules_for(removed, token))
   locations = with_lower_case(location_aliases(removed))
   finder = Finder.new(rules.keys() + locations.keys())
@@ -82,11 +85,15 @@ fn is_plainly_a_file(name: Str) -> Bool {
 }
 
 fn Replacer.edit_message(edit self, edit message: Message) {
+  claim clean.same_but_words(old message, message)
+
   if edit message.subject is some(subject) { subject = @replaced(subject) }
   @edit_part(edit message.body)
 }
 
 fn Replacer.edit_part(edit self, edit part: Part) {
+  claim clean.same_part_but_words(old part, part)
+
   match edit part.content {
     :text(body) => body.text = @replaced(body.text)
     :multipart(group) => for edit inner in group.parts { @edit_part(edit inner) }
