@@ -35,26 +35,107 @@ spec fn breaks_only_to_fold(bytes: [u8], at: Int) -> Bool {
     and (bytes.get(at) != '\n' or bytes.get(at + 1) == ' ')
 }
 
+// A field as it's written, with what it says.
+pub spec data Field { name: Approved, value: List<u8>, bytes: List<u8> }
+
+// It begins with the approved name, every later line is a continuation, and it has just this value.
+pub spec fn is_field(bytes: [u8], name: Approved, value: [u8]) -> Bool {
+  opaque
+  bytes.starts_with(name.label)
+    and bytes.get(name.label.size) == ':'
+    and bytes.ends_with("\r\n")
+    and (every at in 0..bytes.size - 1 { breaks_only_to_fold(bytes, at) })
+    and unfolded(bytes) == name.label.bytes + [':'] + value
+}
+
+spec fn unfolded(bytes: [u8]) -> [u8] { bytes.filter(byte => byte != '\r' and byte != '\n') }
+
+spec fn spaced(words: [Word]) -> [u8] {
+  if words.is_empty() { [] } else { [' '] + words.map(word => word.bytes).join(" ") }
+}
+
+// Whether `fields` has the name just once, and with this value.
+pub spec fn says(fields: [Field], name: Approved, value: [u8]) -> Bool {
+  values(fields, name) == [[' '] + value]
+}
+
+pub spec fn values(fields: [Field], name: Approved) -> [List<u8>] {
+  fields.filter(field => field.name == name).map(field => field.value)
+}
+
+// The fields of one message or part, without the blank line that ends them.
+pub type Header {
+  pub readonly bytes: List<u8> = [],
+  pub readonly fields: ProofOnly<List<Field>> = proof_only([]),
+}
+  // It holds nothing but whole, approved fields.
+  claim @bytes == @fields.flat_map(field => field.bytes)
+  claim every field in @fields { is_field(field.bytes, field.name, field.value) }
+
+pub fn Header.new() -> Header { Header {} }
+
+// The words of `value` have one space between them.
+pub fn Header.add(edit self, name: Approved, value: Str) {
+  claim values(@fields, name) == values(old @fields, name) + [[' '] + value.bytes]
+  claim every other: Approved {
+    other == name or values(@fields, other) == values(old @fields, other)
+  }
+
+  words: List<Word> = value.split(' ').map(word => Word(word))
+  prove words.map(word => word.bytes) == value.bytes.parts(' ')
+  proof parts_rejoin(value, words.map(word => word.bytes), " ")
+  prove spaced(words) == [' '] + value.bytes
+  @add_words(name, words)
+}
+
+pub fn Header.add_words(edit self, name: Approved, words: [Word]) {
+  claim values(@fields, name) == values(old @fields, name) + [spaced(words)]
+  claim every other: Approved {
+    other == name or values(@fields, other) == values(old @fields, other)
+  }
+
+  bytes = field(name, words)
+  @bytes.extend(bytes)
+  @fields = proof_only(@fields + [Field { name, value: spaced(words), bytes }])
+}
+
 // Returns the whole field, with its line ending.
-pub fn field(name: Approved, words: [Word]) -> List<u8> {
-  // It begins with the approved name, and every later line is a continuation.
-  claim result.starts_with(name.label) and result.get(name.label.size) == ':'
-  claim result.ends_with("\r\n")
-  claim every at in 0..result.size - 1 { breaks_only_to_fold(result, at) }
+fn field(name: Approved, words: [Word]) -> List<u8> {
+  claim is_field(result, name, spaced(words))
 
   var out = concat([name.label, ":"]), line_start = 0
+  proof unfolded_keeps(out)
   for index, word in words {
+    invariant unfolded(out) == name.label.bytes + [':'] + spaced(words[..index])
+
+    spec before = out
+    proof unfolded_keeps(word)
+    proof one_more_word(words, index)
     if index > 0 and out.size - line_start + 1 + word.size > line_width {
       out.extend("\r\n")
       line_start = out.size
     }
 
+    prove unfolded(out) == unfolded(before)
     out.push(' ')
     out.extend(word)
+    prove unfolded(out) == unfolded(before) + [' '] + word.bytes
   }
 
   out.extend("\r\n")
   out
+}
+
+proof fn unfolded_keeps(bytes: [u8]) {
+  require every byte in bytes { byte != '\r' and byte != '\n' }
+  claim unfolded(bytes) == bytes
+}
+
+proof fn one_more_word(words: [Word], at: Int) {
+  require 0 <= at < words.size
+  claim spaced(words[..at + 1]) == spaced(words[..at]) + [' '] + words[at].bytes
+
+  prove words[..at + 1].map(word => word.bytes)[..at] == words[..at].map(word => word.bytes)
 }
 
 // Returns words that a mail program shows as exactly `text`.
