@@ -6,6 +6,7 @@ const line_width = 76
 // Returns `contents` in base64, in lines that each end in CR LF.
 pub fn encode(contents: [u8]) -> List<u8> {
   claim codec.from_base64_wrapped(result) == some(contents)
+  claim not result.has('_')
 
   encoded = codec.base64(contents)
   var out = List<u8>(), at = 0

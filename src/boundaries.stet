@@ -13,7 +13,7 @@ pub fn Boundaries.new(token: Token, take originals: Set<Text>) -> Boundaries {
 // "=_" can't occur in base64 or quoted-printable, so no body has the boundary in it. The last "_"
 // keeps one boundary from being the start of another.
 pub fn Boundaries.fresh(edit self) -> Text {
-  claim not @originals.has(result)
+  claim result.starts_with("=_") and not @originals.has(result)
   claim identical(@originals, old @originals)
 
   loop {

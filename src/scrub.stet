@@ -12,7 +12,7 @@ pub fn scrub(tip: [u8], token: Token) -> Scrubbed {
   var (message, removed) = reader.read(tip)
   removed.mention_count = mentions.replace_all(edit message, removed, token)
   Scrubbed {
-    message: writer.write(message, token, removed.boundaries),
+    message: writer.write(message, token, removed.boundaries).bytes,
     review: Review.new(message, removed, search.find_all(message, removed.details)),
   }
 }

@@ -5,19 +5,33 @@ import ./aliases
 import ./base64_lines
 import ./boundaries { Boundaries, Token }
 import ./clean { Body, File, Message, Multipart, Part }
-import ./header { Approved, Header }
+import ./header { Approved, Header, values }
+import ./layout { Layout, are_approved, bytes_of, renders }
 
 const sender = "Withheld <withheld@scrubbed.invalid>"
 
 type Writer { token: Token, boundaries: Boundaries, out: List<u8> = [] }
 
-pub fn write(message: Message, token: Token, old_boundaries: Set<Text>) -> List<u8> {
+pub data Written { bytes: List<u8>, layout: ProofOnly<Layout> }
+
+pub fn write(message: Message, token: Token, old_boundaries: Set<Text>) -> Written {
+  // At every depth there are only approved fields, new boundaries and exact attachments.
+  claim result.bytes == bytes_of(result.layout)
+  claim renders(result.layout, message.body, old_boundaries)
+
   var writer = Writer { token, boundaries: Boundaries.new(token, old_boundaries) }
-  writer.add_part(message.body, message_fields(message, token))
-  take writer.out
+  written = writer.add_part(message.body, message_fields(message, token))
+  Written { bytes: take writer.out, layout: written }
+}
+
+spec fn says_nothing_of_content(fields: Header) -> Bool {
+  values(fields.fields, :content_type).is_empty()
+    and values(fields.fields, :content_transfer_encoding).is_empty()
 }
 
 fn message_fields(message: Message, token: Token) -> Header {
+  claim says_nothing_of_content(result)
+
   var fields = Header.new()
   fields.add(:mime_version, "1.0")
   fields.add(:from, sender)
@@ -49,7 +63,12 @@ fn add_aliases(edit fields: Header, part: Part, token: Token) {
 }
 
 // If the part is the body of a message, `fields` has that message's own.
-fn Writer.add_part(edit self, part: Part, take fields: Header) {
+fn Writer.add_part(edit self, part: Part, take fields: Header) -> ProofOnly<Layout> {
+  proved require says_nothing_of_content(fields)
+  claim @out == old @out + bytes_of(result)
+  claim renders(result, part, @boundaries.originals)
+  claim identical(@boundaries.originals, old @boundaries.originals)
+
   add_aliases(edit fields, part, @token)
   match part.content {
     :text(body) => @add_text(body, fields)
@@ -64,47 +83,99 @@ fn Writer.add_part(edit self, part: Part, take fields: Header) {
 }
 
 fn Writer.add_header(edit self, fields: Header) {
+  claim @out == old @out + layout.header_bytes(fields.fields)
+
   @out.extend(fields.bytes)
   @out.extend("\r\n")
 }
 
-fn Writer.add_text(edit self, body: Body, take fields: Header) {
+fn Writer.add_text(edit self, body: Body, take fields: Header) -> ProofOnly<Layout> {
+  proved require says_nothing_of_content(fields)
+  claim @out == old @out + bytes_of(result)
+  claim are_approved(result.fields) and layout.is_text(result)
+  claim identical(@boundaries.originals, old @boundaries.originals)
+
   fields.add(:content_type, "{body.format.media_type}; {body.format.parameters}")
   fields.add(:content_transfer_encoding, "quoted-printable")
   @add_header(fields)
-  @out.extend(smtp.quoted_printable(body.text))
+  encoded = quoted_lines(body.text)
+  @out.extend(encoded)
+  proof_only(Layout { fields: fields.fields, inside: :encoded(encoded.bytes) })
+}
+
+fn quoted_lines(text: Str) -> Text {
+  claim not result.contains("=_")
+
+  var encoded = smtp.quoted_printable(text)
 
   // A soft line break ends the last line without adding to the text.
-  if not @out.ends_with("\r\n") { @out.extend("=\r\n") }
+  if not encoded.is_empty() and not encoded.ends_with("\r\n") { encoded.add("=\r\n") }
+
+  // The library escapes every "=", but has no claim that says so.
+  if encoded.contains("=_") {
+    panic("quoted-printable text has the start of a boundary in it")
+  }
+
+  encoded
 }
 
 // Only base64 keeps every byte, whatever later happens to the message's line endings.
-fn Writer.add_file(edit self, file: File, take fields: Header) {
+fn Writer.add_file(edit self, file: File, take fields: Header) -> ProofOnly<Layout> {
+  proved require says_nothing_of_content(fields)
+  claim @out == old @out + bytes_of(result)
+  claim are_approved(result.fields) and layout.is_file(result, file.contents)
+  claim identical(@boundaries.originals, old @boundaries.originals)
+
   charset = if file.charset is some(name) { "; charset={name}" } else { "" }
   fields.add(:content_type, "{file.format.media_type}{charset}")
   fields.add(:content_transfer_encoding, "base64")
   @add_header(fields)
-  @out.extend(base64_lines.encode(file.contents))
+  encoded = base64_lines.encode(file.contents)
+  @out.extend(encoded)
+  proof_only(Layout { fields: fields.fields, inside: :encoded(encoded) })
 }
 
-fn Writer.add_forwarded(edit self, message: Message, take fields: Header) {
+fn Writer.add_forwarded(edit self, message: Message, take fields: Header) -> ProofOnly<Layout> {
+  proved require says_nothing_of_content(fields)
+  claim @out == old @out + bytes_of(result)
+  claim are_approved(result.fields) and header.says(result.fields, :content_type, "message/rfc822")
+  claim result.inside is :message(inner) and renders(inner, message.body, @boundaries.originals)
+  claim identical(@boundaries.originals, old @boundaries.originals)
+
   fields.add(:content_type, "message/rfc822")
   @add_header(fields)
-  @add_part(message.body, message_fields(message, @token))
+  inner = @add_part(message.body, message_fields(message, @token))
+  proof_only(Layout { fields: fields.fields, inside: :message(inner) })
 }
 
-fn Writer.add_multipart(edit self, group: Multipart, take fields: Header) {
+fn Writer.add_multipart(edit self, group: Multipart, take fields: Header) -> ProofOnly<Layout> {
+  proved require says_nothing_of_content(fields)
+  claim @out == old @out + bytes_of(result)
+  claim are_approved(result.fields) and layout.is_multipart(result, group, @boundaries.originals)
+  claim identical(@boundaries.originals, old @boundaries.originals)
+
   boundary = @boundaries.fresh()
   parameters = if group.kind is :related { related_parameters(group, @token) } else { "" }
   fields.add(:content_type, "{group.kind.media_type}; boundary=\"{boundary}\"{parameters}")
   @add_header(fields)
-  for part in group.parts {
+  spec start = @out
+  spec var parts = List<Layout>()
+  for at, part in group.parts {
+    invariant parts.size == at and identical(@boundaries.originals, old @boundaries.originals)
+    invariant every done in 0..at {
+      renders(parts[done], group.parts[done], @boundaries.originals)
+    }
+
+    invariant @out == start + parts.flat_map(inner => layout.delimited(bytes_of(inner), boundary))
+
     @out.extend("--{boundary}\r\n")
-    @add_part(part, Header.new())
+    inner = @add_part(part, Header.new())
     @out.extend("\r\n")
+    spec parts = parts + [inner]
   }
 
   @out.extend("--{boundary}--\r\n")
+  proof_only(Layout { fields: fields.fields, inside: :parts(boundary, parts) })
 }
 
 fn related_parameters(group: Multipart, token: Token) -> Text {

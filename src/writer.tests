@@ -1,7 +1,7 @@
 import extra/mime
 
 fn written(content: clean.Content) -> Text {
-  write(Message { body: Part { place: "1", content } }, "t", Set()).utf8_lossy()
+  write(Message { body: Part { place: "1", content } }, "t", Set()).bytes.utf8_lossy()
 }
 
 test "a message has the fields that make it valid" {
@@ -18,7 +18,7 @@ test "a message has the fields that make it valid" {
     <p>caf=C3=A9</p>
 
     """
-  expect write(message, "t", Set()).utf8_lossy() == expected.replace("\n", "\r\n")
+  expect write(message, "t", Set()).bytes.utf8_lossy() == expected.replace("\n", "\r\n")
 }
 
 test "a withheld part leaves a notice" {
