@@ -1,13 +1,14 @@
 // The list of what a person still has to look at.
 import printf
 import ./clean { Message, Part }
+import ./reasons { Reason }
 import ./removed { Removed }
 import ./search { Finding }
 
 pub type Review {
   removed_details: List<Text> = [],
   other_details: List<Text> = [],
-  withheld: List<Text> = [],
+  pub readonly withheld: List<Text> = [],
   attachments: List<Text> = [],
   changes: List<Text> = [],
 }
@@ -27,7 +28,41 @@ const reminders: List<Text> = [
   "Each message still shows the day that it was sent, in UTC. 1 Jan 1970 means that it's unknown.",
 ]
 
+// Whether each withheld part, however deep, has an item that gives its place and its reason.
+pub spec fn lists_withheld(items: [Text], part: Part) -> Bool {
+  match part.content {
+    :text(_) | :file(_) => true
+    :withheld(reason) => any item in items { is_about(item, part.place, reason) }
+    :forwarded(message) => lists_withheld(items, message.body)
+    :multipart(group) => every inner in group.parts { lists_withheld(items, inner) }
+  }
+}
+
+spec fn is_about(item: Str, place: Str, reason: Reason) -> Bool {
+  opaque
+  item.starts_with("Part {place}")
+    and item.get("Part {place}".size) is some(':' | ',' | ' ')
+    and item.ends_with(": {reason.explanation}.")
+}
+
+proof fn stays_listed(items: [Text], longer: [Text], part: Part) {
+  require items.is_prefix_of(longer), lists_withheld(items, part)
+  claim lists_withheld(longer, part)
+
+  match part.content {
+    :forwarded(message) => stays_listed(items, longer, message.body)
+    :multipart(group) => {
+      prove every inner in group.parts { lists_withheld(longer, inner) } by {
+        stays_listed(items, longer, inner)
+      }
+    }
+    else => {}
+  }
+}
+
 pub fn Review.new(message: Message, removed: Removed, findings: [Finding]) -> Review {
+  claim lists_withheld(result.withheld, message.body)
+
   var review = Review {}
   review.add_part(message.body, removed)
   for finding in findings { review.add_finding(finding) }
@@ -46,11 +81,23 @@ pub fn Review.new(message: Message, removed: Removed, findings: [Finding]) -> Re
 }
 
 fn Review.add_part(edit self, part: Part, removed: Removed) {
+  claim lists_withheld(@withheld, part)
+  claim (old @withheld).is_prefix_of(@withheld)
+
   title = part_title(part, removed)
   match part.content {
     :text(_) => {}
     :file(file) => @attachments.push("{title}: {file.contents.size.with_noun("byte", "bytes")}.")
-    :multipart(group) => for inner in group.parts { @add_part(inner, removed) }
+    :multipart(group) => for at, inner in group.parts {
+      invariant (old @withheld).is_prefix_of(@withheld)
+      invariant every done in 0..at { lists_withheld(@withheld, group.parts[done]) }
+
+      spec before = @withheld
+      @add_part(inner, removed)
+      prove every done in 0..at { lists_withheld(@withheld, group.parts[done]) } by {
+        stays_listed(before, @withheld, group.parts[done])
+      }
+    }
     :forwarded(message) => {
       @changes.push("{title}: this forwarded message was rewritten too.")
       @add_part(message.body, removed)
@@ -86,6 +133,9 @@ fn position(finding: Finding) -> Text {
 }
 
 fn part_title(part: Part, removed: Removed) -> Text {
+  claim result.starts_with("Part {part.place}")
+  claim result.get("Part {part.place}".size) is none | some(',' | ' ')
+
   var title = "Part {part.place}"
   if part.name is some(name) { title.add(", {name.text()}") }
   if removed.name_by_place.get(part.place) is some(original) {
@@ -104,6 +154,8 @@ pub fn Review.needs_action(self) -> Bool {
 }
 
 pub fn Review.report(self) -> Text {
+  claim every item in @withheld { result.contains("  - {item}\n") }
+
   introduction
     + section("Removed details that are STILL IN THE MESSAGE", @removed_details)
     + section("Other details in the message that may identify someone", @other_details)
@@ -114,6 +166,8 @@ pub fn Review.report(self) -> Text {
 }
 
 fn section(title: Str, items: [Text]) -> Text {
+  claim every item in items { result.contains("  - {item}\n") }
+
   var text = "\n{title}\n"
   if items.is_empty() { text.add("  None.\n") }
   for item in items { text.add("  - {item}\n") }

@@ -1,18 +1,61 @@
 // The whole job, from the bytes of a tip to those of the new message.
 import ./boundaries { Token }
+import ./clean { Part }
+import ./layout { Layout, bytes_of, renders }
 import ./mentions
 import ./reader
-import ./review { Review }
+import ./review { Review, lists_withheld }
 import ./search
 import ./writer
 
-pub data Scrubbed { message: List<u8>, review: Review }
+pub data Scrubbed { message: List<u8>, review: Review, layout: ProofOnly<Layout> }
 
 pub fn scrub(tip: [u8], token: Token) -> Scrubbed {
+  // The message has just the parts that were read, with only approved fields, none of the
+  // boundaries that were read, and base64 that decodes to each attachment's bytes.
+  claim result.message == bytes_of(result.layout)
+  claim renders(result.layout, reader.read(tip).0.body, reader.read(tip).1.boundaries)
+
+  // Each part that the reader withheld is listed.
+  claim lists_withheld(result.review.withheld, reader.read(tip).0.body)
+
   var (message, removed) = reader.read(tip)
+  spec as_read = message.body
   removed.mention_count = mentions.replace_all(edit message, removed, token)
-  Scrubbed {
-    message: writer.write(message, token, removed.boundaries).bytes,
-    review: Review.new(message, removed, search.find_all(message, removed.details)),
+  written = writer.write(message, token, removed.boundaries)
+  review = Review.new(message, removed, search.find_all(message, removed.details))
+  proof still_renders(written.layout, as_read, message.body, removed.boundaries)
+  proof still_lists(review.withheld, as_read, message.body)
+  Scrubbed { message: take written.bytes, review, layout: written.layout }
+}
+
+proof fn still_renders(shape: Layout, before: Part, after: Part, boundaries: Set<Text>) {
+  require clean.same_part_but_words(before, after), renders(shape, after, boundaries)
+  claim renders(shape, before, boundaries)
+
+  match (before.content, after.content, shape.inside) {
+    (:forwarded(a), :forwarded(b), :message(inner)) =>
+      still_renders(inner, a.body, b.body, boundaries)
+    (:multipart(a), :multipart(b), :parts(_, parts)) => {
+      prove every at in 0..a.parts.size { renders(parts[at], a.parts[at], boundaries) } by {
+        still_renders(parts[at], a.parts[at], b.parts[at], boundaries)
+      }
+    }
+    else => {}
+  }
+}
+
+proof fn still_lists(items: [Text], before: Part, after: Part) {
+  require clean.same_part_but_words(before, after), lists_withheld(items, after)
+  claim lists_withheld(items, before)
+
+  match (before.content, after.content) {
+    (:forwarded(a), :forwarded(b)) => still_lists(items, a.body, b.body)
+    (:multipart(a), :multipart(b)) => {
+      prove every at in 0..a.parts.size { lists_withheld(items, a.parts[at]) } by {
+        still_lists(items, a.parts[at], b.parts[at])
+      }
+    }
+    else => {}
   }
 }
