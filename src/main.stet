@@ -8,6 +8,23 @@ import ./scrub { Scrubbed }
 // No other code writes or removes a file.
 claim never uses files except [io.read, save]
 
+// No file is overwritten, and the only one that's ever removed is one that this run has made.
+claim never uses files except [files.read, io.save_new, io.remove]
+claim before io.remove(path) { io.save_new(path) returned _ }
+
+// Nothing is saved but what `scrub` made of the tip, and its message only after its review list.
+claim before io.save_new(_, contents) {
+  any scrub.scrub(tip, _) returned scrubbed {
+    (any io.read(_) returned read { read == tip })
+      and (contents == scrubbed.review.report().bytes
+        or (contents == scrubbed.message and has_saved(scrubbed.review.report())))
+  }
+}
+
+spec fn has_saved(report: Str) -> Bool {
+  any io.save_new(_, contents) returned _ { contents == report.bytes }
+}
+
 // Removes routing and sender details from an emailed tip, and lists what still needs review.
 // Exits with 0 when both files are written, with 1 if the list also has something to act on, and
 // with 2 for an error.
@@ -32,6 +49,13 @@ fn save_message(path: Path, message: [u8]) { io.save_new(path, message) }
 fn save(scrubbed: Scrubbed, out: Path, review: Path) {
   // A message is only saved once its review list has been.
   claim before save_message(_, _) { save_review returned _ }
+
+  // Success means that each is at its own path, and that the list hasn't been removed again.
+  claim if succeeds {
+    io.save_new(out, scrubbed.message) returned _
+      and io.save_new(review, scrubbed.review.report()) returned _
+      and io.remove never called
+  }
 
   if io.exists(out) { fail io.error(out, :exists) }
 

@@ -15,6 +15,10 @@ const max_nesting = 100
 
 // `open_boundaries` are those of the multiparts around the part that's being read.
 type Reader { removed: Removed, open_boundaries: List<Text> = [] }
+  // A boundary that has been read is never forgotten.
+  claim every method {
+    every boundary in old @removed.boundaries { @removed.boundaries.has(boundary) }
+  }
 
 pub fn read(tip: [u8]) -> (Message, Removed) {
   var reader = Reader { removed: Removed {} }
@@ -103,6 +107,9 @@ fn Reader.read_ids(edit self, value: Text?) -> List<Int> {
 fn Reader.read_id(edit self, value: Text?) -> Int? { @read_ids(value).first() }
 
 fn Reader.read_part(edit self, source: [u8], place: Str, default_type: Str) -> Part {
+  // A part whose header can't be parsed is withheld.
+  claim if entity.parse(source, default_type) fails _ { result.content is :withheld(_) }
+
   parsed = entity.parse(source, default_type) catch reason {
     return Part { place, content: :withheld(reason) }
   }
@@ -111,6 +118,11 @@ fn Reader.read_part(edit self, source: [u8], place: Str, default_type: Str) -> P
 }
 
 fn Reader.read_entity(edit self, source: Entity, place: Str) -> Part {
+  // An attachment is just what its body decodes to.
+  claim if result.content is :file(file) {
+    source.decoded() returns bytes and file.contents == bytes
+  }
+
   names = source.file_names()
   @removed.details.add_header(source.headers, place)
   for name in names { @removed.details.add_file_name(name, place) }
@@ -134,6 +146,10 @@ fn Reader.read_entity(edit self, source: Entity, place: Str) -> Part {
 }
 
 fn Reader.read_content(edit self, source: Entity, names: [Text], place: Str) -> Content {
+  claim if succeeds and result is :file(file) {
+    source.decoded() returns bytes and file.contents == bytes
+  }
+
   if place.count(".") > max_nesting { fail Reason.too_deep }
 
   media_type = source.media_type
@@ -179,6 +195,10 @@ fn is_saved_mail(contents: [u8]) -> Bool {
 }
 
 fn Reader.read_multipart(edit self, source: Entity, place: Str) -> Multipart {
+  claim if source.headers.param_lossy("content-type", "boundary") is some(boundary) {
+    @removed.boundaries.has(boundary)
+  }
+
   boundary = source.headers.param_lossy("content-type", "boundary") else fail Reason.no_parts
   @removed.boundaries.add(boundary)
   if source.headers.transfer_encoding() is not :identity { fail Reason.encoded_multipart }
