@@ -33,8 +33,17 @@ test "a date that can't be used is the start of 1970" {
   expect scrubbed("Date: {date}\n\nx").contains("\nDate: Thu, 01 Jan 1970 00:00:00 -0000\n")
 }
 
+test "a date with no known zone keeps the day that it gives" {
+  expect scrubbed("Date: 5 Jan 2027 23:30\n\nx")
+    .contains("\nDate: Tue, 05 Jan 2027 00:00:00 -0000\n")
+}
+
+test "flowed text stays flowed" {
+  expect scrubbed("Content-Type: text/plain; format=flowed\n\nx").contains("; format=flowed\n")
+}
+
 test "a subject that can't be decoded is left out and listed" {
-  tip = "Subject: =?x-foo?Q?jane?=\n\nx"
+  tip = "Subject: =?x-foo?{each("Q?jane", "B?amFuZQ==")}?=\n\nx"
   expect not scrubbed(tip).contains("Subject")
   expect listed(tip, "Other changes")
     == ["Part 1: its message's subject was left out, because it can't be decoded."]
@@ -106,7 +115,11 @@ test "formats that carry headers or name the sender are withheld" {
     ("message/delivery-status", Reason.hidden_headers),
     ("message/partial; id=a; number=1", Reason.hidden_headers),
     ("application/mbox", Reason.mailbox),
+    ("application/octet-stream; name=a.mbox", Reason.mailbox),
     ("application/pgp-signature", Reason.signature),
+    ("application/pkcs7-signature", Reason.signature),
+    ("application/octet-stream; name=smime.p7s", Reason.signature),
+    ("application/octet-stream; name=smime.p7m", Reason.sealed),
     ("application/pkcs7-mime", Reason.sealed),
     ("multipart/encrypted; boundary=b", Reason.sealed),
     ("application/applefile", Reason.file_details),

@@ -1,7 +1,7 @@
 // Scrubs tips of every shape, and compares what's made of them with a model.
 import ./drawn { Node, Transfer, source }
 import ./outline { Item }
-import ./samples
+import ./samples { group }
 
 test "the evidence is kept, nothing else is, and each withheld part is listed" (node: Node) {
   scrubbed = scrub(source(node), "t")
@@ -37,6 +37,20 @@ test "whatever follows a file's mail header, it's scrubbed as it would be alone"
   alone = outline.of(scrub(contents, "t").message).map(item => item.what)
   inside = attached(contents, transfer).map(item => item.what)
   expect inside == [:message] + alone or (inside is [:notice(_)] and inside == alone)
+}
+
+test "text that has guessed the new boundary can't add a part or a field" {
+  text = "a\n--=_t_1_\nReceived: forged\n\nb\n--=_t_1_--\n"
+  expect outline.of(scrub(group("mixed", "b", ["\n{text}"]), "t").message) == [
+    Item { place: "1", what: :group("multipart/mixed") },
+    Item { place: "1.1", what: :text(text) },
+  ]
+}
+
+test "nesting is still right when one boundary's number begins another's" {
+  var node = Node.text(0)
+  for _ in 0..12 { node = :parts(:mixed, node, [:text(1)]) }
+  expect outline.of(scrub(source(node), "t").message) == drawn.expected(node)
 }
 
 test "a new message can be scrubbed again, and its boundaries are replaced too" (node: Node) {

@@ -79,6 +79,11 @@ test "one of the sender's names is found beside a word that only resembles the o
     == ["Part 1, line 1: \"{name}\", a name from the From field of part 1."]
 }
 
+test "a display name that's an address is listed as one" {
+  expect found("From: \"jd@acme.example\" <list@lists.example>\n\n_jd@acme.examples")
+    == ["Part 1, line 1: {address}"]
+}
+
 test "a file's name is listed where it wasn't replaced" {
   tip = group("mixed", "b", ["\nmine.pdf\n/home/mine.pdf", "Content-Type: a/b; name=mine.pdf\n\nx"])
   expect found(tip) is [item] and item.starts_with("Part 1.1, line 2: \"mine.pdf\", a file name")
