@@ -83,8 +83,6 @@ pub fn Header.add(edit self, name: Approved, value: Str) {
 
   words: List<Word> = value.split(' ').map(word => Word(word))
   prove words.map(word => word.bytes) == value.bytes.parts(' ')
-  proof parts_rejoin(value, words.map(word => word.bytes), " ")
-  prove spaced(words) == [' '] + value.bytes
   @add_words(name, words)
 }
 
@@ -104,7 +102,6 @@ fn field(name: Approved, words: [Word]) -> List<u8> {
   claim is_field(result, name, spaced(words))
 
   var out = concat([name.label, ":"]), line_start = 0
-  proof unfolded_keeps(out)
   for index, word in words {
     invariant unfolded(out) == name.label.bytes + [':'] + spaced(words[..index])
 
@@ -116,7 +113,6 @@ fn field(name: Approved, words: [Word]) -> List<u8> {
       line_start = out.size
     }
 
-    prove unfolded(out) == unfolded(before)
     out.push(' ')
     out.extend(word)
     prove unfolded(out) == unfolded(before) + [' '] + word.bytes
@@ -134,8 +130,6 @@ proof fn unfolded_keeps(bytes: [u8]) {
 proof fn one_more_word(words: [Word], at: Int) {
   require 0 <= at < words.size
   claim spaced(words[..at + 1]) == spaced(words[..at]) + [' '] + words[at].bytes
-
-  prove words[..at + 1].map(word => word.bytes)[..at] == words[..at].map(word => word.bytes)
 }
 
 // Returns words that a mail program shows as exactly `text`.

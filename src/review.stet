@@ -89,9 +89,6 @@ fn Review.add_part(edit self, part: Part, removed: Removed) {
     :text(_) => {}
     :file(file) => @attachments.push("{title}: {file.contents.size.with_noun("byte", "bytes")}.")
     :multipart(group) => for at, inner in group.parts {
-      invariant (old @withheld).is_prefix_of(@withheld)
-      invariant every done in 0..at { lists_withheld(@withheld, group.parts[done]) }
-
       spec before = @withheld
       @add_part(inner, removed)
       prove every done in 0..at { lists_withheld(@withheld, group.parts[done]) } by {

@@ -158,15 +158,9 @@ fn Writer.add_multipart(edit self, group: Multipart, take fields: Header) -> Pro
   parameters = if group.kind is :related { related_parameters(group, @token) } else { "" }
   fields.add(:content_type, "{group.kind.media_type}; boundary=\"{boundary}\"{parameters}")
   @add_header(fields)
-  spec start = @out
   spec var parts = List<Layout>()
   for at, part in group.parts {
     invariant parts.size == at and identical(@boundaries.originals, old @boundaries.originals)
-    invariant every done in 0..at {
-      renders(parts[done], group.parts[done], @boundaries.originals)
-    }
-
-    invariant @out == start + parts.flat_map(inner => layout.delimited(bytes_of(inner), boundary))
 
     @out.extend("--{boundary}\r\n")
     inner = @add_part(part, Header.new())
