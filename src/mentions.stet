@@ -35,19 +35,21 @@ pub fn replace_all(edit message: Message, removed: Removed, token: Token) -> Int
   // The attachments and the shape are left alone.
   claim clean.same_but_words(old message, message)
 
-  rules = with_lower_case(rules_for(removed, token))
-  locations = with_lower_case(location_aliases(removed))
+  var rules = rules_for(removed, token), locations = location_aliases(removed)
   finder = Finder.new(rules.keys() + locations.keys())
+  add_lower_case(edit rules)
+  add_lower_case(edit locations)
   var replacer = Replacer { rules, locations, finder, ids: removed.ids, token }
   replacer.edit_message(edit message)
   replacer.count
 }
 
 // Adds the keys under which a mention is looked up if its case matches no term's.
-fn with_lower_case<T: Copy>(terms: Map<Text, T>) -> Map<Text, T> {
-  var extended = copy terms
-  for term, value in terms { _ = extended.get_or_insert(term.lower_ascii(), value) }
-  extended
+fn add_lower_case<T: Copy>(edit terms: Map<Text, T>) {
+  for term in terms.keys() {
+    lower = term.lower_ascii()
+    if not terms.has(lower) { terms[lower] = copy terms[term] }
+  }
 }
 
 fn location_aliases(removed: Removed) -> Map<Text, Text> {
