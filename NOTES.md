@@ -3,7 +3,7 @@
 ## Open questions about the spec
 - **Should an address that's found in the text be removed?** The spec says to search, to preserve the evidence and to list what needs review. So it's listed and left in place, and the exit code is 1.
 - **Which fields are approved?** The spec names none. Only those that hold the message together are, along with Subject. A valid message needs From and Date, so From is a fixed placeholder and Date is cut to its day. Senders get no pseudonyms, which would show that the source also wrote one of the forwarded messages.
-- **Are headers that were pasted into the text headers?** They're taken as text, as in an inline forward. They stay, and their lines are listed.
+- **Are headers that were pasted into the text headers?** They're taken as text, as in an inline forward. So is a header that a stray blank line or a damaged boundary has made text for every mail program. They stay. A line is listed if src/search.stet knows its field, as it does From, Received and any that begins with X-, Content- or Resent-.
 - **How deep may parts nest?** The spec gives no limit, but a hostile message could exhaust the stack. A part more than 100 levels down is withheld and listed.
 
 ## Rules that must always hold
@@ -11,7 +11,7 @@
 2. None of the original boundaries is used again.
 3. An attachment that's kept decodes to exactly the bytes that it had.
 4. A part that can't be parsed is withheld and listed. None of it gets through.
-5. A name or an ID gets the same replacement everywhere, and two different IDs never share one.
+5. A name or an ID gets the same replacement everywhere, and two different IDs never share one. Nor do attachments with different names.
 6. If a removed address is still in the text, the review list tells me where.
 7. I never get a message without its review list, and none of my files is overwritten.
 
@@ -20,15 +20,19 @@
 - Text or HTML that has a file name, or whose disposition isn't inline, is an attachment.
 - Text attachments are searched for removed details, but never changed, and still count as unexamined.
 - An attachment keeps its type, extension and charset only if src/formats.stet lists them. Otherwise the type is application/octet-stream, the extension comes from the type, and there's no charset.
-- Attachments with the same name get the same new name.
+- Attachments with the same name get the same new name. If a part gives two names, the one that a mail program shows decides. The other is replaced in the text too, and stands for that part unless another is shown by it.
+- A mention counts whatever the case of its ASCII letters. If two names or IDs differ only in case, the exact one is meant.
+- Where a link is both a part's location and a file's name, it gets the new location.
 - A file's name is replaced in the text only if it has an extension and stands alone. Elsewhere, as in a path or a web address, it's listed.
 - A `cid:` or `mid:` link to something that isn't in the tip gets a replacement too, if it has an @.
 - Each run's IDs and boundaries have a new random part, so that mail programs don't mix up two tips.
 - If a multipart has no closing boundary, its last part is withheld, since it may be cut short.
+- A boundary line may end in spaces and tabs. If it ends in anything else, it's taken for part of what comes before it, and a text or an attachment that has one is withheld.
 - Text that isn't valid in its charset is withheld. With no charset, it has to be UTF-8.
 - If the tip's own header can't be parsed, or the file is a mailbox of several messages, the new message is just a notice.
 - A subject that can't be decoded, and any text before or after a multipart's boundaries, is left out and listed as a change. That doesn't make the exit code 1.
 - A multipart becomes multipart/mixed unless it's alternative or related. So does an alternative that has a withheld part, whose notice could otherwise hide the text.
 - A missing or unreadable Date becomes 1 Jan 1970. One with no known zone keeps the day that it gives.
+- An address that was only in a header that couldn't be parsed is listed among the other details, and isn't searched for in attachments.
 - Each word of the name of the tip's own sender is searched for. Other people's names are only searched for whole.
 - Both files can be read only by the user who ran the command.

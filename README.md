@@ -34,23 +34,47 @@ Neither file may exist already.
 
 The search looks for the removed addresses, display names and file names, through HTML entities,
 tags, percent escapes, invisible characters and soft line breaks. It also lists any other address,
-and lines that look like a pasted header. It won't find "jane at acme dot example".
+and lines that look like a pasted header, if it knows the field. It won't find "jane at acme dot
+example".
 
 ## How sure you can be
 
+The reader turns a tip into a tree of parts. The proofs run from that tree to the files that are
+saved. **Whether the reader made the right tree is mostly only tested.**
+
 **Proved**
-- The function that writes a header field always writes one field, with an approved name. No value
-  can start another.
-- A new boundary is none of the original ones that were read.
-- The base64 that's written for an attachment decodes to exactly the bytes that it was made from.
-- An ID or a file name keeps the replacement that it was first given, and two different IDs never
-  get the same number.
-- The message is only saved after the review list has been.
+- The new message has just the parts that were read, in the same order and nesting. Replacing
+  mentions changes nothing but the words of subjects and text.
+- Each header, at every depth, has only fields with approved names. No value can start another.
+- Each multipart's header gives the boundary that its parts have, which is none of those that were
+  read. One that's inside a withheld part may not have been read, and only the random part of a new
+  boundary keeps it apart from those.
+- Each attachment is marked as base64, decodes to exactly the bytes that the reader got by decoding
+  it, and has no boundary in it.
+- A part of a multipart is withheld if the parser refuses its header. Each part that's withheld, for
+  any reason, is in the review list with its place and that reason.
+- An ID or a file name keeps the replacement that it was first given. Different IDs are given
+  different ones, and so are different file names. Putting them in the right headers and mentions is
+  only tested.
+- Nothing is saved but the message and the review list that were made from the tip, and the message
+  only after its list. No file is overwritten, and only one that the run made is ever removed. This
+  relies on the library's `io.save_new`, which on a disk such as FAT could replace a file that
+  another program creates at that moment.
 
-**Checked at run time:** header values are printable ASCII, and only the three named files are used.
+What's proved of the reader is about one part at a time. That it puts each part in the tree, and
+passes the boundaries on, is only tested. No claim says that the program finishes without a panic.
 
-**Only tested:** all of the reading, which includes finding each part and its boundary, decoding
-attachments and deciding what to withhold; putting the fields and parts together as a valid message;
-replacing mentions in the text; the search; the review list; and that no file is overwritten. The
-tests include generated and damaged tips, crashes while saving, and a comparison with Python's mail
-parser on messages of up to 50 MB.
+**Checked at run time:** header values are printable ASCII, no encoded text has a boundary in it,
+and only the three named files are used.
+
+**Only tested**
+- The reading: finding each part and its boundary, telling a header from text, decoding, and
+  deciding what to withhold. Drawn tips are compared with a model of each part and its place.
+  Damaged ones are compared with the library's parser, so that no field that it sees becomes text.
+- The words of the text and the notices, the values of the other fields, and that the new boundaries
+  differ from each other. A script compares the built program with Python's mail parser, on messages
+  of up to 50 MB.
+- Replacing mentions. In drawn tips, each has to point to the same part as it did.
+- The search, and the rest of the review list. Each address in a drawn tip has to be listed with
+  just its part and lines. Names have only hand-picked cases.
+- The exit codes, crashes while saving, and two runs at once.
