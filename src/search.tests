@@ -26,6 +26,11 @@ test "an address is found however it's spelled" {
   expect found("{sender}Content-Type: text/html\n\n{text}") == ["Part 1, line 1: {address}"]
 }
 
+test "an address is found in a link that was wrapped in another" {
+  link = "https://safe.example/?url=https%3A%2F%2Fsafe.example%2F%3Fto%3Djd%2540acme.example"
+  expect found("{sender}\n{link}") == ["Part 1, line 1: {address}"]
+}
+
 test "an address is found however it's encoded" {
   rest = each(
     "Content-Transfer-Encoding: base64\n\n{codec.base64("jd@acme.example")}",
