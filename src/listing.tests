@@ -22,10 +22,14 @@ table Field | label: Str  | before: Str           | after: Str {
   list      | "List-Post" | "<mailto:"            | "?subject=a>"
 }
 
-type Spelling = plain | upper_case | entity | percent | invisible | wide | encoded_word
+type Spelling = plain | upper_case | invisible | wide | encoded_word
+
+// Each program that quotes a text or wraps a link escapes it again.
+type Escape = entity | percent
+type Escapes = List<Escape> where it.size <= 8
 
 // `in_link` and `split` are only that in HTML. Elsewhere they're plain.
-type Word = filler | address(Person, Spelling) | in_link(Person) | split(Person)
+type Word = filler | address(Person, Spelling, Escapes) | in_link(Person) | split(Person)
 
 table Medium | media_type: Str {
   plain      | "text/plain"
@@ -67,7 +71,7 @@ fn Drawn.source(self) -> Text {
 fn written(line: Line, is_html: Bool) -> Text {
   words: List<Text> = line.map(word => match word {
     :filler => "50% R&D"
-    :address(person, spelling) => spelled(person.address, spelling)
+    :address(person, spelling, escapes) => escaped(spelled(person.address, spelling), escapes)
     :in_link(person) if is_html => "<a href=\"mailto:{person.address}\">me</a>"
     :split(person) if is_html => "<b>{person.address.replace("@", "</b>@")}"
     :in_link(person) | :split(person) => "{person.address}"
@@ -80,12 +84,22 @@ fn spelled(address: Str, spelling: Spelling) -> Text {
   match spelling {
     :plain => "{address}"
     :upper_case => address.upper_ascii().replace("ë", "Ë")
-    :entity => address.replace("@", "&#64;")
-    :percent => address.replace("@", "%40")
     :invisible => address.replace("@", "\u{200b}@\u{ad}")
     :wide => address.replace("@", "\u{ff20}")
     :encoded_word => "=?utf-8?B?{codec.base64(address)}?="
   }
+}
+
+fn escaped(original: Str, escapes: Escapes) -> Text {
+  var text = "{original}"
+  for escape in escapes {
+    text = match escape {
+      :entity => text.replace("&", "&amp;").replace("%", "&#37;").replace("@", "&#64;")
+      :percent => text.replace("%", "%25").replace("&", "%26").replace("@", "%40")
+    }
+  }
+
+  text
 }
 
 // Returns where the list has to say that the address is, as in "lines 1, 3".
@@ -118,7 +132,7 @@ fn positions(part: Drawn, counted: [Person], is_removed: Bool) -> List<Text> {
 fn is_among(word: Word, people: [Person]) -> Bool {
   match word {
     :filler => false
-    :address(person, _) | :in_link(person) | :split(person) => people.has(person)
+    :address(person, _, _) | :in_link(person) | :split(person) => people.has(person)
   }
 }
 
