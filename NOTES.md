@@ -34,5 +34,6 @@
 - A multipart becomes multipart/mixed unless it's alternative or related. So does an alternative that has a withheld part, whose notice could otherwise hide the text.
 - A missing or unreadable Date becomes 1 Jan 1970. One with no known zone keeps the day that it gives.
 - An address that was only in a header that couldn't be parsed is listed among the other details, and isn't searched for in attachments.
+- The search sees through up to 8 layers of escapes, as in a link that mail filters have wrapped again and again.
 - Each word of the name of the tip's own sender is searched for. Other people's names are only searched for whole.
 - Both files can be read only by the user who ran the command.

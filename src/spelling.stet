@@ -5,6 +5,10 @@ import extra/mime
 import html/appearance
 import ./clean { BodyFormat }
 
+// A link is escaped again by each mail filter that wraps it. Without a limit, a hostile text could
+// take a pass for every two of its bytes.
+const max_layers = 8
+
 // Returns the text without differences of case, width, spacing or invisible characters.
 pub fn folded(text: Str) -> Text {
   if text.is_ascii() { return text.lower_ascii().words().list().join(" ") }
@@ -17,16 +21,25 @@ pub fn folded(text: Str) -> Text {
   unicode.words(unicode.nfkc(unicode.fold_full(unicode.nfkc(visible)))).join(" ")
 }
 
-// Returns the folded text, and also what it says with its escapes decoded. Both are needed, since
-// decoding spoils an address that only seems to follow an escape, as in 50%abe@example.com.
+// Returns the folded text, and also what it says as each layer of escapes is decoded. All are
+// needed, since decoding spoils an address that only seems to follow an escape, as in
+// 50%abe@example.com.
 pub fn readings(text: Str) -> List<Text> {
   var forms: List<Text> = [folded(text)]
-  if text.has('%') or text.has('&') or text.contains("=?") {
-    forms.push_unique(folded(percent_decoded(html.unescape(mime.decode_header_text(text)))))
+  if not may_have_escapes(text) { return forms }
+
+  var layer = "{text}"
+  for _ in 0..max_layers {
+    inner = percent_decoded(html.unescape(mime.decode_header_text(layer)))
+    if inner == layer { break }
+    forms.push_unique(folded(inner))
+    layer = inner
   }
 
   forms
 }
+
+fn may_have_escapes(text: Str) -> Bool { text.has('%') or text.has('&') or text.contains("=?") }
 
 // Unlike the prelude's, this keeps a % that doesn't begin an escape.
 fn percent_decoded(text: [u8]) -> Text {
