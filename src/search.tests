@@ -84,6 +84,18 @@ test "one of the sender's names is found beside a word that only resembles the o
     == ["Part 1, line 1: \"{name}\", a name from the From field of part 1."]
 }
 
+test "a name is found however the header dresses it up" {
+  field = each("From", "To")
+  value = each(
+    "jd@acme.example (Jane Doe)",
+    "\"'Jane Doe'\" <jd@acme.example>",
+    "\"Jane Doe (jd@acme.example)\" <jd@acme.example>",
+    "Jane Doe",
+  )
+  expect found("{field}: {value}\n\nRegards, Jane Doe")
+    == ["Part 1, line 1: \"jane doe\", a name from the {field} field of part 1."]
+}
+
 test "a display name that's an address is listed as one" {
   expect found("From: \"jd@acme.example\" <list@lists.example>\n\n_jd@acme.examples")
     == ["Part 1, line 1: {address}"]
