@@ -35,5 +35,6 @@
 - A missing or unreadable Date becomes 1 Jan 1970. One with no known zone keeps the day that it gives.
 - An address that was only in a header that couldn't be parsed is listed among the other details, and isn't searched for in attachments.
 - The search sees through up to 8 layers of escapes, as in a link that mail filters have wrapped again and again.
+- A person's name is the one that an address field shows, or a comment after the address. It's also searched for without quotes, notes in brackets, and anything from an address or "via" on.
 - Each word of the name of the tip's own sender is searched for. Other people's names are only searched for whole.
 - Both files can be read only by the user who ran the command.

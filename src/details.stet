@@ -1,7 +1,7 @@
 // The addresses and names that were removed with the headers, to be searched for in the text.
-import unicode
 import extra/mime
 import ./addresses
+import ./names
 import ./spelling
 
 pub table Kind | label: Str {
@@ -29,9 +29,7 @@ pub fn Details.new() -> Details { Details {} }
 pub fn Details.add_header(edit self, headers: mime.Headers, place: Str) {
   // These come first, since they say the most about whose address it is.
   for field in mailbox_fields {
-    for value in headers.get_all(field) {
-      for mailbox in mime.parse_mailboxes_lossy(value) { @add_mailbox(mailbox, field, place) }
-    }
+    for value in headers.get_all(field) { @add_mailboxes(value, field, place) }
   }
 
   for field in headers.fields() {
@@ -51,22 +49,33 @@ pub fn Details.add_file_name(edit self, name: Str, place: Str) {
   @add(name, Origin { kind: :file_name, field: "Content-Type or Content-Disposition", place })
 }
 
-fn Details.add_mailbox(edit self, mailbox: mime.Mailbox, field: Str, place: Str) {
-  if mailbox.address.has('@') {
-    @add(mailbox.address, Origin { kind: :address, field, place })
+fn Details.add_mailboxes(edit self, value: [u8], field: Str, place: Str) {
+  // Without its ">", the last mailbox would be left out.
+  mailboxes = mime.parse_mailboxes_strict(value) catch _ {
+    mime.parse_mailboxes_lossy(concat([value, ">"]))
   }
 
-  if mailbox.name.has('@') { return }
-
+  is_sender = field == "From" and place == "1"
   origin = Origin { kind: :name, field, place }
-  @add(mailbox.name, origin)
-  if mailbox.name.cut(',') is (family, some(given)) { @add("{given} {family}", origin) }
+  for mailbox in mailboxes {
+    if mailbox.address.has('@') {
+      @add(mailbox.address, Origin { kind: :address, field, place })
+    }
+
+    @add_name(names.shown(mailbox, is_sender), origin, is_sender)
+  }
+
+  for name in names.in_comments(mime.decode_header_text(value)) {
+    @add_name(name, origin, is_sender)
+  }
+}
+
+fn Details.add_name(edit self, name: Str, origin: Origin, is_sender: Bool) {
+  for form in names.whole(name) { @add(form, origin) }
 
   // Whoever sent the tip itself may have signed it with just one of their names.
-  if field == "From" and place == "1" {
-    for word in unicode.split_where(mailbox.name, char => char.is_space() or char == ',') {
-      if word.char_count() > 1 { @add(word, origin) }
-    }
+  if is_sender {
+    for word in names.words(name) { @add(word, origin) }
   }
 }
 

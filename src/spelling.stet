@@ -9,7 +9,8 @@ import ./clean { BodyFormat }
 // take a pass for every two of its bytes.
 const max_layers = 8
 
-// Returns the text without differences of case, width, spacing or invisible characters.
+// Returns the text without differences of case, width, spacing, apostrophes or invisible
+// characters.
 pub fn folded(text: Str) -> Text {
   if text.is_ascii() { return text.lower_ascii().words().list().join(" ") }
 
@@ -18,7 +19,7 @@ pub fn folded(text: Str) -> Text {
     if not unicode.is_default_ignorable(char) { visible.push_char(char) }
   }
 
-  unicode.words(unicode.nfkc(unicode.fold_full(unicode.nfkc(visible)))).join(" ")
+  unicode.words(unicode.nfkc(unicode.fold_full(unicode.nfkc(visible)))).join(" ").replace("’", "'")
 }
 
 // Returns the folded text, and also what it says as each layer of escapes is decoded. All are
