@@ -106,6 +106,13 @@ test "a file's name is listed where it wasn't replaced" {
   expect found(tip) is [item] and item.starts_with("Part 1.1, line 2: \"mine.pdf\", a file name")
 }
 
+test "a location is listed where it wasn't replaced" {
+  path = "file:///c:/users/jdoe/logo.png"
+  tip = group("related", "b", ["\n[{path}]", "Content-Type: a/b\nContent-Location: {path}\n\nx"])
+  expect found(tip)
+    == ["Part 1.1, line 1: \"{path}\", a location from the Content-Location field of part 1.2."]
+}
+
 test "a text attachment is searched for removed details alone" {
   media_type = each("text/csv", "text/x-diff", "application/octet-stream; name=a.csv")
   tip = "{sender}Content-Type: {media_type}\n\nal@acme.example\njd@acme.example"
