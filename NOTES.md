@@ -24,6 +24,7 @@
 - A mention counts whatever the case of its ASCII letters. If two names or IDs differ only in case, the exact one is meant.
 - Where a link is both a part's location and a file's name, it gets the new location.
 - A file's name is replaced in the text only if it has an extension and stands alone. Elsewhere, as in a path or a web address, it's listed.
+- A location is replaced in the text only where it's a link or an image's source. Elsewhere it's listed, as is an ID with an @ that wasn't replaced.
 - A `cid:` or `mid:` link to something that isn't in the tip gets a replacement too, if it has an @.
 - Each run's IDs and boundaries have a new random part, so that mail programs don't mix up two tips.
 - If a multipart has no closing boundary, its last part is withheld, since it may be cut short.

@@ -1,4 +1,4 @@
-// The addresses and names that were removed with the headers, to be searched for in the text.
+// What was removed with the headers, to be searched for in the text.
 import extra/mime
 import ./addresses
 import ./names
@@ -8,6 +8,8 @@ pub table Kind | label: Str {
   address      | "an address"
   name         | "a name"
   file_name    | "a file name"
+  id           | "an ID"
+  location     | "a location"
 }
 
 // Where a detail was first seen: a field of the header of the part at `place`.
@@ -21,6 +23,8 @@ const mailbox_fields: List<Text> = [
   "Resent-From", "Resent-Sender", "Resent-To", "Resent-Cc", "Resent-Bcc",
   "Return-Path", "Delivered-To",
 ]
+
+const id_fields: List<Text> = ["Message-ID", "In-Reply-To", "References", "Content-ID"]
 
 const shown_name_bytes = 78
 
@@ -43,6 +47,19 @@ pub fn Details.add_header(edit self, headers: mime.Headers, place: Str) {
       }
     }
   }
+
+  // An ID with an @ names a host, even if it isn't shaped like an address.
+  for field in id_fields {
+    for id in mime.parse_message_ids(headers.get(field) else []) {
+      if id.has('@') { @add(id, Origin { kind: :id, field, place }) }
+    }
+  }
+}
+
+pub fn Details.add_location(edit self, location: Str, place: Str) {
+  origin = Origin { kind: :location, field: "Content-Location", place }
+  @add(location, origin)
+  @add(spelling.without_spaces(location), origin)
 }
 
 pub fn Details.add_file_name(edit self, name: Str, place: Str) {

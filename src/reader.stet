@@ -140,6 +140,7 @@ fn Reader.read_entity(edit self, source: Entity, place: Str) -> Part {
   part.id = @read_id(source.headers.get_text("content-id"))
   if source.headers.get_text("content-location") is some(location) and not location.is_blank() {
     part.location = @removed.locations.number(location)
+    @removed.details.add_location(location, place)
   }
 
   part
