@@ -177,6 +177,23 @@ test "text outside the boundaries is left out and listed" {
   ]
 }
 
+test "a part that a damaged boundary line leaves outside the others is withheld and listed" {
+  file = "Content-Type: application/pdf\n\njane"
+  body = each(
+    "--b junk\n\njane\n--b\n\nkept\n--b--\n",
+    "{file}\n--b\n\nkept\n--b--\n",
+    "--b\n\nkept\n--b--\n--b\n{file}\n--b--\n",
+  )
+  tip = "Content-Type: multipart/mixed; boundary=b\n\n{body}"
+  expect scrubbed(tip).contains("kept") and not scrubbed(tip).contains("jane")
+  expect listed(tip, "Withheld") is [item] and item.starts_with("Part 1.2: ")
+}
+
+test "the usual words outside the boundaries aren't taken for a part" {
+  body = "This is a multi-part message in MIME format.\n--b\n\na\n--b--\n--b--\nList footer\n"
+  expect listed("Content-Type: multipart/mixed; boundary=b\n\n{body}", "Withheld").is_empty()
+}
+
 test "a bad part is withheld, and the parts beside it are kept" {
   (bad, reason) = each(
     ("jane", Reason.bad_header),
