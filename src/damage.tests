@@ -2,7 +2,7 @@
 // opinion on what is header and what is body.
 import tasks
 import extra/mime
-import ./drawn { Node }
+import ./drawn { Layer, Layers, Nested, Node }
 import ./outline { Item }
 import ./samples
 import ./scrub
@@ -152,5 +152,35 @@ test "nor does any kind of damage to any one line" {
   change = each(LineDamage.all)
   for at, byte in tip.bytes {
     if byte == '\n' { check(damaged(tip, :line(change), at)) }
+  }
+}
+
+// Each part is inside this many multiparts of its own.
+type Row = List<Depth> where 1 <= it.size <= 5
+type Depth = Int where 0 <= it <= 3
+
+// The library's parser loses some parts too, so this goes by what was put in the tip.
+test "if a damaged boundary line loses any text, something is listed as withheld" (
+  row: Row,
+  position: u16,
+  change: LineDamage,
+) {
+  var parts = List<Nested>(), starts = List<Int>()
+  for index, depth in row {
+    layers = Layers(List.filled(depth, Layer.group))
+    parts.push(Nested { layers, source: "Content-Type: text/plain\n\nevidence {index}" })
+  }
+
+  tip = drawn.row(parts)
+  for at in 0..tip.size {
+    if tip.bytes[at..].starts_with("\n--") { starts.push(at + 1) }
+  }
+
+  scrubbed = scrub.scrub(damaged(tip, :line(change), starts[position % starts.size]), "t")
+  if samples.section(scrubbed.review.report(), "Withheld").is_empty() {
+    items = outline.of(scrubbed.message)
+    for index in 0..row.size {
+      expect items.any(item => item.what is :text(text) and text.contains("evidence {index}"))
+    }
   }
 }
