@@ -4,6 +4,7 @@ import tasks
 import extra/mime
 import ./drawn { Layer, Layers, Nested, Node }
 import ./outline { Item }
+import ./reasons { Reason }
 import ./samples
 import ./scrub
 
@@ -75,6 +76,12 @@ fn compare(original: mime.Part, place: Str, items: [Item]) -> Int {
     :group(_) => {
       expect original.is_multipart
       for index, inner in original.parts { count += compare(inner, "{place}.{index + 1}", items) }
+
+      // The library drops what's before and after the parts, where each may get a notice.
+      for extra in 1..=2 {
+        next = "{place}.{original.parts.size + extra}"
+        if items.has(Item { place: next, what: :notice(Reason.outside.explanation) }) { count += 1 }
+      }
     }
     :message => {
       contents = original.decoded_body_strict()

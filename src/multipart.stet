@@ -58,6 +58,18 @@ pub fn has_boundary_line(body: [u8], boundary: Str) -> Bool {
   body.starts_with(marker) or body.contains("\n{marker}") or body.contains("\r{marker}")
 }
 
+// Whether what comes before the first boundary or after the last looks like a part. No mail program
+// shows it, but it's evidence. `boundaries` are the multipart's own and those around it.
+pub fn hides_part(outside: [u8], boundaries: [Text]) -> Bool {
+  outside.split('\n').any(line => {
+    text = line.trim()
+    is_content_field = text.lower_ascii().starts_with("content-") and entity.starts_field(text)
+    is_content_field or boundaries.any(boundary => {
+      has_boundary_line(text, boundary) and delimiter(text, boundary) != :closing
+    })
+  })
+}
+
 fn pieces(body: Str) -> List<Text> { split(body, "b").pieces.map(piece => piece.utf8_lossy()) }
 
 expect pieces("--b\r\none\r\n\r\n--b \t\ntwo\n--b\n--b--") == ["one\r\n", "two", ""]

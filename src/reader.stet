@@ -233,6 +233,13 @@ fn Reader.read_multipart(edit self, source: Entity, place: Str) -> Multipart {
     )
   }
 
+  // These come last, so that the other parts keep the numbers that a mail program gives them.
+  for outside in [split.preamble, split.epilogue] {
+    if multipart.hides_part(outside, @open_boundaries) {
+      parts.push(Part { place: "{place}.{parts.size + 1}", content: :withheld(:outside) })
+    }
+  }
+
   _ = @open_boundaries.pop()
   start = @read_id(source.headers.param_lossy("content-type", "start"))
   Multipart { kind: multipart_kind(source.media_type, parts), start, parts }

@@ -218,7 +218,9 @@ test "a multipart that reuses the boundary around it lets no field through" {
   inner = each("", "stray line\n") + group("mixed", "b", ["To: jane\n\nfirst"])
   tip = group("mixed", "b", ["To: jane\n{inner}", "To: jane\n\nlast"])
   expect scrubbed(tip).contains("first") and not scrubbed(tip).contains("jane")
-  expect listed(tip, "Withheld") is [item] and item.starts_with("Part 1.1: ")
+  expect listed(tip, "Withheld") is [inside, after]
+    and inside.starts_with("Part 1.1: ")
+    and after == "Part 1.3: {Reason.outside.explanation}."
   expect listed(tip, "Other changes") == ["Part 1: text after its closing boundary was left out."]
 }
 

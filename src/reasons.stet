@@ -11,6 +11,7 @@ pub table Reason    | explanation: Str {
   no_parts          | "its boundary is missing, or marks no parts"
   cut_short         | "no closing boundary follows it, so it may be cut short"
   stray_boundary    | "it has a damaged boundary line, so another part may be inside it"
+  outside           | "a damaged or missing boundary line leaves it outside the other parts"
   encoded_multipart | "it's a multipart with a transfer encoding, which isn't allowed"
   too_deep          | "it's nested too deeply"
   hidden_headers    | "its format holds mail headers that can't be rewritten"
