@@ -214,6 +214,12 @@ test "a bad part is withheld, and the parts beside it are kept" {
   expect listed(tip, "Withheld") == ["Part 1.2: {reason.explanation}."]
 }
 
+test "a notice in place of a page with images doesn't hide the plain text" {
+  page = "Content-Type: text/html; charset=x-foo\n\n<p>a</p>"
+  related = group("related", "c", [page, "Content-Type: image/png\n\nx"])
+  expect not scrubbed(group("alternative", "b", ["\na", related])).contains("alternative")
+}
+
 test "a multipart that reuses the boundary around it lets no field through" {
   inner = each("", "stray line\n") + group("mixed", "b", ["To: jane\n\nfirst"])
   tip = group("mixed", "b", ["To: jane\n{inner}", "To: jane\n\nlast"])
