@@ -116,16 +116,17 @@ fn withheld_because(node: Node) -> Reason? {
 }
 
 fn expected_group(kind: Kind, whole: [Node], place: Str, is_closed: Bool) -> List<Item> {
-  has_notice = not is_closed or whole.any(node => withheld_because(node) is not none)
-  media_type = if kind is :alternative and has_notice { "multipart/mixed" } else { kind.becomes }
-  var items: List<Item> = [Item { place, what: :group(media_type) }]
-  for index, node in whole { items += expected(node, "{place}.{index + 1}") }
+  var inside = List<Item>()
+  for index, node in whole { inside += expected(node, "{place}.{index + 1}") }
   if not is_closed {
     last = "{place}.{whole.size + 1}"
-    items.push(Item { place: last, what: :notice(Reason.cut_short.explanation) })
+    inside.push(Item { place: last, what: :notice(Reason.cut_short.explanation) })
   }
 
-  items
+  // A reader who's shown one alternative mustn't get a notice where another has the words.
+  has_notice = inside.any(item => item.what is :notice(_))
+  media_type = if kind is :alternative and has_notice { "multipart/mixed" } else { kind.becomes }
+  [Item { place, what: :group(media_type) }] + inside
 }
 
 // For tests about what's in the parts, a tip is a row of them, each inside a few layers.
