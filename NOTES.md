@@ -32,7 +32,7 @@
 - Text that isn't valid in its charset is withheld. With no charset, it has to be UTF-8.
 - If the tip's own header can't be parsed, or the file is a mailbox of several messages, the new message is just a notice.
 - A subject that can't be decoded, and any text before or after a multipart's boundaries, is left out and listed as a change. That doesn't make the exit code 1. But if that text has a Content- field or a line that would begin a part, it's also a withheld part, whose notice comes after the multipart's other parts.
-- A multipart becomes multipart/mixed unless it's alternative or related. So does an alternative that has a withheld part, whose notice could otherwise hide the text.
+- A multipart becomes multipart/mixed unless it's alternative or related. So does an alternative that has a withheld part at any depth, whose notice could otherwise hide the text.
 - A missing or unreadable Date becomes 1 Jan 1970. One with no known zone keeps the day that it gives.
 - An address that was only in a header that couldn't be parsed is listed among the other details, and isn't searched for in attachments.
 - The search sees through up to 8 layers of escapes, as in a link that mail filters have wrapped again and again.

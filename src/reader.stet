@@ -248,10 +248,15 @@ fn Reader.read_multipart(edit self, source: Entity, place: Str) -> Multipart {
 // Only one alternative is shown, so a withheld one's notice could hide the text beside it.
 fn multipart_kind(media_type: Str, parts: [Part]) -> MultipartKind {
   kind = MultipartKind.all.first_where(known => known.media_type == media_type) else :mixed
-  if kind is :alternative and parts.any(part => part.content is :withheld(_)) {
-    :mixed
-  } else {
-    kind
+  if kind is :alternative and parts.any(part => has_notice(part)) { :mixed } else { kind }
+}
+
+fn has_notice(part: Part) -> Bool {
+  match part.content {
+    :withheld(_) => true
+    :text(_) | :file(_) => false
+    :multipart(group) => group.parts.any(inner => has_notice(inner))
+    :forwarded(message) => has_notice(message.body)
   }
 }
 
