@@ -111,6 +111,10 @@ test "formats that carry headers or name the sender are withheld" {
   (media_type, reason) = each(
     ("application/ms-tnef", Reason.hidden_headers),
     ("application/octet-stream; name=Re.MSG", Reason.hidden_headers),
+    ("application/octet-stream; name=\"Re.msg \"", Reason.hidden_headers),
+    ("a/b; name=Re.msg\nContent-Disposition: attachment; filename=Re", Reason.hidden_headers),
+    ("application/octet-stream; name=Re.oft", Reason.hidden_headers),
+    ("application/octet-stream; name=Inbox.pst", Reason.mailbox),
     ("text/rfc822-headers", Reason.hidden_headers),
     ("message/delivery-status", Reason.hidden_headers),
     ("message/partial; id=a; number=1", Reason.hidden_headers),
@@ -133,6 +137,17 @@ test "formats that carry headers or name the sender are withheld" {
 test "winmail.dat is known by its contents" {
   tip = "Content-Type: application/octet-stream\nContent-Transfer-Encoding: base64\n\neJ8+IgAA"
   expect listed(tip, "Withheld") == ["Part 1: {Reason.hidden_headers.explanation}."]
+}
+
+test "an attached PGP block is known by its contents" {
+  (block, reason) = each(
+    ("SIGNATURE", Reason.signature),
+    ("PUBLIC KEY BLOCK", Reason.signature),
+    ("MESSAGE", Reason.sealed),
+    ("SIGNED MESSAGE", Reason.sealed),
+  )
+  tip = "Content-Type: text/plain; name=a.asc\n\n-----BEGIN PGP {block}-----\n"
+  expect listed(tip, "Withheld") is [item] and item.ends_with(": {reason.explanation}.")
 }
 
 test "nested parts get new boundaries, and lose their own fields" {
