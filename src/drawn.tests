@@ -109,6 +109,13 @@ fn withheld_because(node: Node) -> Reason? {
     :broken(fault) => fault.reason
     // winmail.dat
     :file(contents, _) if contents.starts_with([0x78, 0x9f, 0x3e, 0x22]) => :hidden_headers
+    :file(contents, _)
+      if contents.strip_prefix("-----BEGIN PGP ") is some(block) => if block.starts_with("MESSAGE")
+          or block.starts_with("SIGNED") {
+            :sealed
+          } else {
+            :signature
+          }
     // A message whose own header can't be parsed is withheld whole.
     :forward(:broken(fault), _, _) if fault is :header | :two_types | :media_type => fault.reason
     else => none

@@ -61,6 +61,14 @@ pub fn for_extension(extension: Str) -> Format? {
 // Returns what follows the last dot, in lower case, or "" if there's no dot.
 pub fn extension_of(name: Str) -> Text { (name.cut_last('.').1 else "").lower_ascii() }
 
+// Returns the extensions that a part's names could give it once it's saved. Windows drops the dots
+// and spaces at the end of a name.
+pub fn saved_extensions(names: [Text]) -> List<Text> {
+  names.map(name => extension_of(name.trim_end_chars(dropped_at_end)))
+}
+
+const dropped_at_end = ascii_set(". ")
+
 pub type Charset = Text where is_listed_charset(it)
 
 const charsets = """
@@ -75,12 +83,18 @@ const charsets = """
 fn is_listed_charset(name: Str) -> Bool { charsets.words().has(name) }
 
 // Returns why a part is withheld, if its format carries mail headers or names its sender.
-pub table refusal(media_type: Str, extension: Str) -> Reason? {
+pub fn refusal(media_type: Str, extensions: [Text]) -> Reason? {
+  refusal_by_label(media_type, "")
+    else extensions.filter_map(extension => refusal_by_label(media_type, extension)).first()
+}
+
+table refusal_by_label(media_type: Str, extension: Str) -> Reason? {
   "application/ms-tnef" or "application/vnd.ms-tnef" | _     => :hidden_headers
   "application/vnd.ms-outlook" or "text/rfc822-headers" | _  => :hidden_headers
-  _                       | "msg" or "emlx"                  => :hidden_headers
+  _                       | "msg" or "oft" or "emlx"         => :hidden_headers
   "application/mbox"      | _                                => :mailbox
-  _                       | "mbox"                           => :mailbox
+  _                       | "mbox" or "mbx"                  => :mailbox
+  _                       | "pst" or "ost" or "olm"          => :mailbox
   "application/pgp-signature" or "application/pgp-keys" | _  => :signature
   "application/pkcs7-signature" or "application/x-pkcs7-signature" | _ => :signature
   _                       | "p7s"                            => :signature
@@ -91,5 +105,10 @@ pub table refusal(media_type: Str, extension: Str) -> Reason? {
   _                       | _                                => none
 }
 
-// Outlook's winmail.dat often has no telling type, but always begins with these bytes.
-pub fn is_winmail(contents: [u8]) -> Bool { contents.starts_with([0x78, 0x9f, 0x3e, 0x22]) }
+// Returns why a file is withheld, for the formats that often have no telling type or name.
+pub fn refusal_by_contents(contents: [u8]) -> Reason? {
+  if contents.starts_with([0x78, 0x9f, 0x3e, 0x22]) { return :hidden_headers }  // winmail.dat
+
+  block = try contents.strip_prefix("-----BEGIN PGP ")
+  if block.starts_with("MESSAGE") or block.starts_with("SIGNED") { :sealed } else { :signature }
+}

@@ -156,8 +156,8 @@ fn Reader.read_content(edit self, source: Entity, names: [Text], place: Str) -> 
   media_type = source.media_type
   if media_type is "message/rfc822" | "message/global" { return @read_forwarded(source, place) }
 
-  extension = formats.extension_of(names.first() else "")
-  if formats.refusal(media_type, extension) is some(reason) { fail reason }
+  extensions = formats.saved_extensions(names)
+  if formats.refusal(media_type, extensions) is some(reason) { fail reason }
   if media_type.starts_with("multipart/") { return :multipart(@read_multipart(source, place)) }
   if media_type.starts_with("message/") { fail Reason.hidden_headers }
   if @open_boundaries.any(boundary => multipart.has_boundary_line(source.body, boundary)) {
@@ -169,8 +169,8 @@ fn Reader.read_content(edit self, source: Entity, names: [Text], place: Str) -> 
   }
 
   contents = source.decoded()
-  if formats.is_winmail(contents) { fail Reason.hidden_headers }
-  if extension == "eml" or is_saved_mail(contents) {
+  if formats.refusal_by_contents(contents) is some(reason) { fail reason }
+  if extensions.has("eml") or is_saved_mail(contents) {
     return :forwarded(@read_message(contents, "{place}.1"))
   }
 
