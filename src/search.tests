@@ -120,6 +120,21 @@ test "a text attachment is searched for removed details alone" {
   expect suspected(tip).is_empty()
 }
 
+test "an address is found across the folded lines of an invitation" {
+  invitation = "BEGIN:VCALENDAR\r\nORGANIZER:mailto:jd@ac\r\n me.example\r\nEND:VCALENDAR\r\n"
+  expect found("{sender}Content-Type: text/calendar\n\n{invitation}")
+    == ["Part 1, across lines or tags of the attachment: {address}"]
+}
+
+test "a text attachment is searched, even if its type or its charset doesn't say so" {
+  rest = each(
+    "application/json\n\njd@acme.example",
+    "a/b; name=a.xml\n\njd@acme.example",
+    "text/csv; charset=unicode\n\nj\0d\0@\0a\0c\0m\0e\0.\0e\0x\0a\0m\0p\0l\0e\0",
+  )
+  expect found("{sender}Content-Type: {rest}") == ["Part 1, line 1 of the attachment: {address}"]
+}
+
 test "an HTML attachment is searched across its tags" {
   media_type = each("text/html; name=a", "application/octet-stream; name=a.htm")
   expect found("{sender}Content-Type: {media_type}\n\n<b>jd</b>@acme.example")
