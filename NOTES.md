@@ -19,7 +19,7 @@
 - An attachment that's itself mail is rewritten as a forwarded message, so its bytes change. It's known by the extension .eml, or by starting with a header that has From and one of Received, Return-Path and Message-ID.
 - A file is withheld if its type, any of its names or its first bytes show it to be Outlook mail, a mailbox, a signature, a PGP key or an encrypted message. src/formats.stet lists them.
 - Text or HTML that has a file name, or whose disposition isn't inline, is an attachment.
-- Text attachments are searched for removed details, but never changed, and still count as unexamined.
+- Text attachments, which include JSON, XML and SVG, are searched for removed details, but never changed, and still count as unexamined.
 - An attachment keeps its type, extension and charset only if src/formats.stet lists them. Otherwise the type is application/octet-stream, the extension comes from the type, and there's no charset.
 - Attachments with the same name get the same new name. If a part gives two names, the one that a mail program shows decides. The other is replaced in the text too, and stands for that part unless another is shown by it.
 - A mention counts whatever the case of its ASCII letters. If two names or IDs differ only in case, the exact one is meant.

@@ -50,6 +50,10 @@ pub table Format | extension: Str | media_type: Str {
   webm           | "webm"         | "video/webm"
 }
 
+pub fn Format.is_text(self) -> Bool {
+  @media_type.starts_with("text/") or self is :xml | :json | :svg
+}
+
 pub fn for_media_type(media_type: Str) -> Format {
   Format.all.first_where(format => format.media_type == media_type) else :unknown
 }

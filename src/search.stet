@@ -1,10 +1,10 @@
 // Searches the subjects and the text of the new message for details that could expose a source.
 import extra/mime
 import ./addresses
-import ./clean { BodyFormat, File, Message, Part }
+import ./clean { File, Message, Part }
 import ./details { Details, Origin }
 import ./finder { Finder, Match }
-import ./spelling
+import ./spelling { Markup }
 
 // What a search looked through. A subject is that of the message whose body is at `place`.
 pub type Source = subject | body | attachment
@@ -99,28 +99,38 @@ fn Search.search_message(edit self, message: Message) {
 
 fn Search.search_part(edit self, part: Part) {
   match part.content {
-    :text(body) => @search_text(body.text, body.format, part.place, :body)
-    :file(file) => if text_format(file, part) is some(format) {
-      @search_text(decoded(file), format, part.place, :attachment)
-    }
+    :text(body) => @search_text(body.text, spelling.markup_of(body.format), part.place, :body)
+    :file(file) => @search_file(file, part)
     :multipart(group) => for inner in group.parts { @search_part(inner) }
     :forwarded(message) => @search_message(message)
     :withheld(_) => {}
   }
 }
 
-// Returns none unless an attachment's type or its name says that it's text.
-fn text_format(file: File, part: Part) -> BodyFormat? {
-  named_type = (part.name?.format else :unknown).media_type
-  if file.format.media_type == "text/html" or named_type == "text/html" { return :html }
-  if file.is_text or named_type.starts_with("text/") { :plain } else { none }
+// An attachment is only searched if its type or its name says that it's text.
+fn Search.search_file(edit self, file: File, part: Part) {
+  formats = [file.format, part.name?.format else :unknown]
+  if not file.is_text and not formats.any(format => format.is_text()) { return }
+
+  text = decoded(file)
+  markup: Markup = if formats.any(format => format.media_type == "text/html") {
+    :html
+  } else if text.first_bytes("begin:v".size).equals_no_case_ascii("begin:v") {
+    :folded_lines
+  } else {
+    :plain
+  }
+
+  @search_text(text, markup, part.place, :attachment)
 }
 
+// Dropping the NULs brings out the ASCII in UTF-16 or UTF-32 that isn't marked as such.
 fn decoded(file: File) -> Text {
-  mime.decode_web_page_lossy(file.contents, "text/plain; charset={file.charset else ""}")
+  content_type = "text/plain; charset={file.charset else ""}"
+  mime.decode_web_page_lossy(file.contents, content_type).replace("\0", "")
 }
 
-fn Search.search_text(edit self, text: Str, format: BodyFormat, place: Str, source: Source) {
+fn Search.search_text(edit self, text: Str, markup: Markup, place: Str, source: Source) {
   var sightings = Map<Text, Sighting>(), counts = Map<Text, Int>(), pasted = Sighting {}
   for index, line in text.lines() {
     readings = spelling.readings(line)
@@ -133,14 +143,14 @@ fn Search.search_text(edit self, text: Str, format: BodyFormat, place: Str, sour
   }
 
   // What's in a link or a comment isn't displayed, so it mustn't be taken for one that is.
-  if format is :html and not counts.is_empty() {
+  if markup is :html and not counts.is_empty() {
     between_tags = @count_terms(spelling.readings(spelling.between_tags(text)), source)
     for term, _ in sightings {
       counts[term] = min(counts[term], between_tags.get(term) else 0)
     }
   }
 
-  for term, count in @count_terms(spelling.readings(spelling.displayed(text, format)), source) {
+  for term, count in @count_terms(spelling.readings(spelling.displayed(text, markup)), source) {
     if count > (counts.get(term) else 0) {
       sightings.get_or_insert(term, Sighting {}).is_split = true
     }

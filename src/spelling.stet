@@ -61,11 +61,21 @@ fn percent_decoded(text: [u8]) -> Text {
   out.utf8_lossy()
 }
 
-// Returns the text as a mail program shows it, where tags and soft line breaks don't split a word.
-pub fn displayed(text: Str, format: BodyFormat) -> Text {
-  match format {
-    :plain | :flowed => text
-    :flowed_no_space => without_soft_breaks(text)
+// What can split a word in a text's source. Calendars and contact cards have folded lines.
+pub type Markup = plain | soft_breaks | folded_lines | html
+
+pub table markup_of(format: BodyFormat) -> Markup {
+  :plain or :flowed => :plain
+  :flowed_no_space  => :soft_breaks
+  :html             => :html
+}
+
+// Returns the text as a mail program shows it, where its markup doesn't split a word.
+pub fn displayed(text: Str, markup: Markup) -> Text {
+  match markup {
+    :plain => text
+    :soft_breaks => without_soft_breaks(text)
+    :folded_lines => text.replace("\r\n", "\n").replace("\n ", "").replace("\n\t", "")
     :html => without_tags(text, in_their_place: "")
   }
 }
@@ -102,6 +112,6 @@ expect folded(" Jane\tDOE ") == "jane doe"
 expect folded("Ja\u{200b}ne\u{ff20}ACME\u{a0}E\u{301}") == "jane@acme é"
 expect readings("a&#64;b 5% c%40d =?utf-8?B?ZUBm?=").last() == "a@b 5% c@d e@f"
 expect readings("50%abe@x").first() == "50%abe@x"
-expect displayed("> ja \n> ne\nx", :flowed_no_space) == "jane\nx\n"
+expect displayed("> ja \n> ne\nx", :soft_breaks) == "jane\nx\n"
 expect folded(displayed("<p>ja<b title='>'>n</b><!-- -->e</p>x<br>y", :html)) == "jane x y"
 expect between_tags("a&#64;b<i title=c>d<!-- e -->f") == "a@b|d|f"
