@@ -160,3 +160,21 @@ test "a pasted field of a known family is listed, and prose that starts like one
   expect suspected("To: a\n\nX-Mailer: Acme\nX-ray results: none\nContent-Description: Jane's")
     == ["Part 1, lines 1, 3: what looks like a pasted header."]
 }
+
+test "a file or a PGP block that's encoded in the text is listed" {
+  line = each(
+    "begin 644 jane.doc",
+    "> begin-base64 600 jane.doc",
+    "<img src=\"DATA:image/jpeg;base64,/9j/4AAQ\">",
+    "-----BEGIN PGP SIGNATURE-----",
+    "<div>-----BEGIN PGP MESSAGE-----</div>",
+  )
+  expect suspected("To: a\n\nSee this.\n{line}\n")
+    == ["Part 1, line 2: an encoded file or a PGP block, whose contents remain unexamined."]
+}
+
+test "prose isn't taken for an encoded file" {
+  line =
+    each("begin 100", "begin the audit", "begin 2027 with an audit", "The data: in base64, too")
+  expect suspected("To: a\n\n{line}\n").is_empty()
+}
