@@ -4,6 +4,7 @@
 - **Should an address that's found in the text be removed?** The spec says to search, to preserve the evidence and to list what needs review. So it's listed and left in place, and the exit code is 1.
 - **Which fields are approved?** The spec names none. Only those that hold the message together are, along with Subject. A valid message needs From and Date, so From is a fixed placeholder and Date is cut to its day. Senders get no pseudonyms, which would show that the source also wrote one of the forwarded messages.
 - **Are headers that were pasted into the text headers?** They're taken as text, as in an inline forward. So is a header that a stray blank line or a damaged boundary has made text for every mail program. They stay. A line is listed if src/search.stet knows its field, as it does From, Received and any that begins with X-, Content- or Resent-.
+- **Is a file that's encoded in the text an attachment?** A `data:` link, a uuencoded file and a PGP block are taken as text. They stay, with any name that they have, and the line where each begins is listed.
 - **How deep may parts nest?** The spec gives no limit, but a hostile message could exhaust the stack. A part more than 100 levels down is withheld and listed.
 
 ## Rules that must always hold

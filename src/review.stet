@@ -112,6 +112,9 @@ fn Review.add_finding(edit self, finding: Finding) {
     }
     :other_address(address) => @other_details.push("{title}: {quoted(address)}, an address.")
     :pasted_header => @other_details.push("{title}: what looks like a pasted header.")
+    :encoded_block => @other_details.push(
+      "{title}: an encoded file or a PGP block, whose contents remain unexamined."
+    )
   }
 }
 

@@ -1,6 +1,7 @@
 // Searches the subjects and the text of the new message for details that could expose a source.
 import extra/mime
 import ./addresses
+import ./blocks
 import ./clean { File, Message, Part }
 import ./details { Details, Origin }
 import ./finder { Finder, Match }
@@ -9,7 +10,7 @@ import ./spelling { Markup }
 // What a search looked through. A subject is that of the message whose body is at `place`.
 pub type Source = subject | body | attachment
 
-pub type Clue = removed(Text, Origin) | other_address(Text) | pasted_header
+pub type Clue = removed(Text, Origin) | other_address(Text) | pasted_header | encoded_block
 
 // `lines` count from 1. `is_split` says that it also occurs across lines or HTML tags.
 pub data Sighting { lines: List<Int> = [], is_split: Bool = false }
@@ -131,7 +132,8 @@ fn decoded(file: File) -> Text {
 }
 
 fn Search.search_text(edit self, text: Str, markup: Markup, place: Str, source: Source) {
-  var sightings = Map<Text, Sighting>(), counts = Map<Text, Int>(), pasted = Sighting {}
+  var sightings = Map<Text, Sighting>(), counts = Map<Text, Int>()
+  var pasted = Sighting {}, encoded = Sighting {}
   for index, line in text.lines() {
     readings = spelling.readings(line)
     for term, count in @count_terms(readings, source) {
@@ -139,7 +141,9 @@ fn Search.search_text(edit self, text: Str, markup: Markup, place: Str, source: 
       counts.get_or_insert(term, 0) += count
     }
 
-    if source is not :attachment and is_pasted_field(readings[0]) { pasted.lines.push(index + 1) }
+    if source is :attachment { continue }
+    if is_pasted_field(readings[0]) { pasted.lines.push(index + 1) }
+    if blocks.begins_in(readings[0]) { encoded.lines.push(index + 1) }
   }
 
   // What's in a link or a comment isn't displayed, so it mustn't be taken for one that is.
@@ -168,6 +172,10 @@ fn Search.search_text(edit self, text: Str, markup: Markup, place: Str, source: 
 
   if not pasted.lines.is_empty() {
     @findings.push(Finding { place, source, clue: :pasted_header, sighting: pasted })
+  }
+
+  if not encoded.lines.is_empty() {
+    @findings.push(Finding { place, source, clue: :encoded_block, sighting: encoded })
   }
 }
 
