@@ -1,5 +1,7 @@
+import ./outline
 import ./reader
 import ./samples { group, listed }
+import ./scrub
 
 fn tip_with(text: Str) -> Text {
   "Subject: Scan jane.pdf\nMessage-ID: <m1@jane>\n" + group("mixed", "b", [
@@ -62,4 +64,28 @@ test "other words are left as they are" {
 test "the review list says that the text was changed" {
   expect listed(tip_with("jane.pdf"), "Other changes")
     == ["Replaced 2 mentions of attachment names and IDs in the subjects and the text."]
+}
+
+fn page_with(html: Str, fields: [Text]) -> Text {
+  images = fields.map(field => "Content-Type: image/png{field}\n\nx")
+  tip = group("related", "b", ["Content-Type: text/html\n\n{html}"] + images)
+  :text(page) = outline.of(scrub.scrub(tip, "t").message)[1].what else panic("not text")
+  page.replace(".t@scrubbed.invalid", "")
+}
+
+test "IDs that differ in spaces or brackets keep their own images" {
+  ids: List<Text> = ["\nContent-ID: <image.png>", "\nContent-ID: <image (1).png>"]
+  expect page_with("<img src=\"cid:image (1).png\"><img src=\"cid:image.png\">", ids)
+    == "<img src=\"cid:id-2\"><img src=\"cid:id-1\">"
+}
+
+test "a mention is replaced however HTML spells it" {
+  location = "https://scrubbed.invalid/location-1"
+  (field, html, expected) = each(
+    ("; name=\"Jane's R&D.png\"", "Jane&#39;s R&amp;D.png", "attachment-1.png"),
+    ("\nContent-ID: <a@pc>", "<img src=\"cid:a&#64;pc\">", "<img src=\"cid:id-1\">"),
+    ("\nContent-Location: file:///jane/a", "<img src=file:///jane/a>", "<img src={location}>"),
+    ("\nContent-Location: file:///jane/\n a", "url(file:///jane/a)", "url({location})"),
+  )
+  expect page_with(html, ["{field}"]) == expected
 }
