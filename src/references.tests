@@ -12,6 +12,7 @@ table Name | text: Str {
   longer   | "my jane.pdf"
   logo     | "logo.png"
   accented | "résumé.docx"
+  marked   | "Jane's R&D.pdf"
 }
 
 table Id  | text: Str {
@@ -21,6 +22,10 @@ table Id  | text: Str {
   short   | "ii_1"
   tenth   | "ii_10"
   literal | "logo.png@[10.0.0.1]"
+  image   | "image.png"
+  second  | "image (1).png"
+  spaced  | "ii_1 0"
+  marked  | "a&b@pc"
 }
 
 table Location | text: Str {
@@ -34,7 +39,7 @@ type Mention =
   | name(u8)
   | link(u8, Scheme, Bool)
   | bare_id(u8)
-  | location(u8)
+  | location(u8, Link)
   | missing_link(Bool)
   | words
 
@@ -42,6 +47,26 @@ table Scheme | text: Str {
   cid        | "cid:"
   upper_cid  | "CID:"
   mid        | "mid:"
+}
+
+table Link | before: Str | after: Str {
+  quoted   | "src=\""    | "\""
+  spaced   | "HREF = '"  | "'"
+  unquoted | "<img src=" | ">"
+  in_style | "url("      | ")"
+}
+
+// How a page writes the characters of an original.
+type Escaping = as_they_are | only_ampersands | every_mark
+
+fn escaped(original: Str, escaping: Escaping) -> Text {
+  match escaping {
+    :as_they_are => "{original}"
+    :only_ampersands => original.replace("&", "&amp;")
+    :every_mark => original.char_list()
+      .map(char => if char is 'a'..='z' { "{char}" } else { "&#{Int(char)};" })
+      .join("")
+  }
 }
 
 type Mentions = List<Mention> where it.size <= 8
@@ -58,6 +83,13 @@ data Drawn {
   second_name: Name?,
   id: Id?,
   location: Location?,
+  escaping: Escaping,
+  is_location_folded: Bool,
+}
+
+// In a message's ID, unlike a part's, spaces and words in brackets mean nothing.
+fn Drawn.reply_id(self) -> Id? {
+  if @reply_to?.text.has(' ') == true { none } else { @reply_to }
 }
 
 // What's written before and after an original, which is told from the others by `key`.
@@ -83,10 +115,9 @@ fn spelled(mention: Mention, parts: Parts) -> Spelled? {
         key: if id.has('@') { "id {id}" } else { none },
       }
     }
-    :location(at) => {
-      location = (try parts[at % parts.size].location).text
-      original = location.replace("&", "&amp;")
-      Spelled { before: "src=\"", original, after: "\"", key: "location {location}" }
+    :location(at, link) => {
+      original = (try parts[at % parts.size].location).text
+      Spelled { before: link.before, original, after: link.after, key: "location {original}" }
     }
     :missing_link(is_second) => {
       id = if is_second { "gone@pc.example" } else { "gone@pc" }
@@ -96,26 +127,29 @@ fn spelled(mention: Mention, parts: Parts) -> Spelled? {
   }
 }
 
-fn written(mentions: Mentions, parts: Parts) -> Text {
+fn written(mentions: Mentions, parts: Parts, escaping: Escaping) -> Text {
   mentions
     .filter_map(mention => spelled(mention, parts))
-    .map(word => "{word.before}{word.original}{word.after} |")
+    .map(word => "{word.before}{escaped(word.original, escaping)}{word.after} |")
     .join("")
 }
 
 fn source(part: Drawn, parts: Parts) -> Text {
-  var header = "Subject: {written(part.subject, parts)}\n", file = "Content-Type: a/b"
-  if part.reply_to is some(id) { header.add("In-Reply-To: <{id.text}>\n") }
+  var header = "Subject: {written(part.subject, parts, :as_they_are)}\n", file = "Content-Type: a/b"
+  if part.reply_id() is some(id) { header.add("In-Reply-To: <{id.text}>\n") }
   if part.name is some(name) {
     if part.second_name is some(second) { file.add("; name=\"{second.text}\"") }
     file.add("\nContent-Disposition: attachment; filename*=utf-8''{name.text.percent_encode()}")
   }
 
   if part.id is some(id) { file.add("\nContent-ID: <{id.text}>") }
-  if part.location is some(location) { file.add("\nContent-Location: {location.text}") }
+  if part.location is some(location) {
+    fold = if part.is_location_folded { "\n " } else { "" }
+    file.add("\nContent-Location: {location.text[..4]}{fold}{location.text[4..]}")
+  }
 
   // The attachment has the same mentions as the text, and has to keep them.
-  text = written(part.text, parts)
+  text = written(part.text, parts, part.escaping)
   page = "Content-Type: text/html\n{drawn.encoded(text, part.transfer)}"
   body = samples.group("related", "inner", [page, "{file}\n\n{text}"])
   "Content-Type: message/rfc822\n\n{header}{body}"
@@ -137,7 +171,7 @@ fn Pairs.add_id(edit self, id: Id?, field: Text?) {
   }
 }
 
-fn Pairs.add_text(edit self, text: Str, mentions: Mentions, parts: Parts) {
+fn Pairs.add_text(edit self, text: Str, mentions: Mentions, parts: Parts, escaping: Escaping) {
   words = mentions.filter_map(mention => spelled(mention, parts))
   pieces = text.split_text(" |").list()
   expect pieces.size == words.size + 1 and pieces.last() == ""
@@ -148,7 +182,11 @@ fn Pairs.add_text(edit self, text: Str, mentions: Mentions, parts: Parts) {
       and piece.ends_with(word.after)
 
     middle = piece[word.before.size..piece.size - word.after.size]
-    if word.key is some(key) { @add(key, middle) } else { expect middle == word.original }
+    if word.key is some(key) {
+      @add(key, middle)
+    } else {
+      expect middle == escaped(word.original, escaping)
+    }
   }
 }
 
@@ -164,15 +202,15 @@ test "an original has one replacement everywhere, and shares it with no other" (
   for index, part in parts {
     message = innermost(root.parts[index], part.layers.size + 1)
     [page, file] = message.parts else panic("the message has changed its shape")
-    pairs.add_id(part.reply_to, message.headers.get_text("in-reply-to"))
+    pairs.add_id(part.reply_id(), message.headers.get_text("in-reply-to"))
     pairs.add_id(part.id, file.headers.get_text("content-id"))
     pairs.add("name {part.name?.text else "of part {index}"}", file.headers.file_name() else "")
     if part.location is some(location) {
       pairs.add("location {location.text}", file.headers.get_text("content-location") else "")
     }
 
-    pairs.add_text(message.headers.get_text("subject") else "", part.subject, parts)
-    pairs.add_text(page.text_strict(), part.text, parts)
-    expect file.decoded_body_strict() == written(part.text, parts).bytes
+    pairs.add_text(message.headers.get_text("subject") else "", part.subject, parts, :as_they_are)
+    pairs.add_text(page.text_strict(), part.text, parts, part.escaping)
+    expect file.decoded_body_strict() == written(part.text, parts, part.escaping).bytes
   }
 }
