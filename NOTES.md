@@ -24,6 +24,8 @@
 - An attachment keeps its type, extension and charset only if src/formats.stet lists them. Otherwise the type is application/octet-stream, the extension comes from the type, and there's no charset.
 - Attachments with the same name get the same new name. If a part gives two names, the one that a mail program shows decides. The other is replaced in the text too, and stands for that part unless another is shown by it.
 - A mention counts whatever the case of its ASCII letters. If two names or IDs differ only in case, the exact one is meant.
+- In HTML, a mention counts through entities. One that's split by a tag or a line break is only listed.
+- A part's ID is taken as it's written, so `<image.png>` and `<image (1).png>` are different. Where it or a location is folded, it counts with or without a space there.
 - Where a link is both a part's location and a file's name, it gets the new location.
 - A file's name is replaced in the text only if it has an extension and stands alone. Elsewhere, as in a path or a web address, it's listed.
 - A location is replaced in the text only where it's a link or an image's source. Elsewhere it's listed, as is an ID with an @ that wasn't replaced.

@@ -3,7 +3,8 @@
 import ./boundaries { Token }
 import ./formats { Format }
 
-pub type Numbering { pub readonly numbers: Map<Text, Int> = Map() }
+// `others` has any further spellings of the originals.
+pub type Numbering { pub readonly numbers: Map<Text, Int> = Map(), others: Map<Text, Int> = Map() }
   // Two different originals never share a number.
   claim every a, m in @numbers {
     every b, n in @numbers { a == b or m != n }
@@ -22,6 +23,24 @@ pub fn Numbering.number(edit self, original: Str) -> Int {
   next = @numbers.size + 1
   @numbers[original] = next
   next
+}
+
+// Returns the number of an original that may be spelled in several ways. The first decides.
+pub fn Numbering.number_spellings(edit self, spellings: [Text]) -> Int? {
+  claim if spellings.first() is some(first) { @numbers.get(first) == result }
+  claim every known, number in old @numbers { @numbers.get(known) == number }
+
+  number = @number(try spellings.first())
+  for other in spellings[1..] { _ = @others.get_or_insert(other, number) }
+  number
+}
+
+pub fn Numbering.by_spelling(self) -> Map<Text, Int> {
+  claim every original, number in @numbers { result.get(original) == number }
+
+  var numbers = copy @numbers
+  for other, number in @others { _ = numbers.get_or_insert(other, number) }
+  numbers
 }
 
 // A Message-ID or a Content-ID, without its angle brackets.

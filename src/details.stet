@@ -57,9 +57,7 @@ pub fn Details.add_header(edit self, headers: mime.Headers, place: Str) {
 }
 
 pub fn Details.add_location(edit self, location: Str, place: Str) {
-  origin = Origin { kind: :location, field: "Content-Location", place }
-  @add(location, origin)
-  @add(spelling.without_spaces(location), origin)
+  @add(location, Origin { kind: :location, field: "Content-Location", place })
 }
 
 pub fn Details.add_file_name(edit self, name: Str, place: Str) {

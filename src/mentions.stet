@@ -6,6 +6,7 @@ import ./clean { Message, Part }
 import ./finder { Finder, Match }
 import ./formats
 import ./removed { Removed }
+import ./unescaped { Unescaped }
 
 // Where a term counts as a mention, and what replaces it.
 type Rule =
@@ -27,7 +28,8 @@ type Replacer {
 const schemes: List<Text> = ["cid:", "mid:"]
 const joiners = ascii_set("-_@")
 const path_marks = ascii_set("./\\=")
-const url_ends = ascii_set(" \t\n\"'<>()[]&:")
+const url_bytes = ascii_set_where(byte => byte is '!'..='~' and not "\"'<>()[]&:".has(byte))
+const link_attributes: List<Text> = ["src", "srcset", "href", "background", "poster", "data"]
 const punctuation = ascii_set(".,;")
 
 // Returns how many mentions were replaced.
@@ -54,9 +56,8 @@ fn add_lower_case<T: Copy>(edit terms: Map<Text, T>) {
 
 fn location_aliases(removed: Removed) -> Map<Text, Text> {
   var locations = Map<Text, Text>()
-  for location, number in removed.locations.numbers {
+  for location, number in removed.locations.by_spelling() {
     locations[location] = aliases.location_text(number)
-    locations[location.replace("&", "&amp;")] = aliases.location_text(number)
   }
 
   locations
@@ -68,10 +69,13 @@ fn rules_for(removed: Removed, token: Token) -> Map<Text, Rule> {
     if is_plainly_a_file(original) { rules[original] = :word(name.text()) }
   }
 
-  for id, number in removed.ids.numbers {
+  for id, number in removed.ids.by_spelling() {
     alias = aliases.id_text(number, token)
     if id.has('@') { rules[id] = :word(alias) }
-    for scheme in schemes { rules[scheme + id] = :link(scheme + alias) }
+    for scheme in schemes {
+      rules[scheme + id] = :link(scheme + alias)
+      _ = rules.get_or_insert(scheme + id.replace(" ", "%20"), :link(scheme + alias))
+    }
   }
 
   for scheme in schemes { rules[scheme] = :scheme }
@@ -89,7 +93,7 @@ fn is_plainly_a_file(name: Str) -> Bool {
 fn Replacer.edit_message(edit self, edit message: Message) {
   claim clean.same_but_words(old message, message)
 
-  if edit message.subject is some(subject) { subject = @replaced(subject) }
+  if edit message.subject is some(subject) { subject = @replaced(subject, is_html: false) }
   @edit_part(edit message.body)
 }
 
@@ -97,25 +101,27 @@ fn Replacer.edit_part(edit self, edit part: Part) {
   claim clean.same_part_but_words(old part, part)
 
   match edit part.content {
-    :text(body) => body.text = @replaced(body.text)
+    :text(body) => body.text = @replaced(body.text, is_html: body.format is :html)
     :multipart(group) => for edit inner in group.parts { @edit_part(edit inner) }
     :forwarded(message) => @edit_message(edit message)
     :file(_) | :withheld(_) => {}
   }
 }
 
-fn Replacer.replaced(edit self, text: Str) -> Text {
+fn Replacer.replaced(edit self, source: Str, is_html: Bool) -> Text {
+  unescaped = if is_html { Unescaped.of_html(source) } else { Unescaped.of_plain_text(source) }
   var out = "", copied = 0
-  for found in @finder.matches(text) {
-    if found.start < copied { continue }
-    (replacement, end) = @replacement(text, found) else continue
-    out.add(text[copied..found.start])
+  for found in @finder.matches(unescaped.text) {
+    start = unescaped.source_offset(found.start)
+    if start < copied { continue }
+    (replacement, end) = @replacement(unescaped.text, found) else continue
+    out.add(source[copied..start])
     out.add(replacement)
-    copied = end
+    copied = unescaped.source_offset(end)
     @count += 1
   }
 
-  out.add(text[copied..])
+  out.add(source[copied..])
   out
 }
 
@@ -127,8 +133,7 @@ fn Replacer.replacement(edit self, text: Str, found: Match) -> (Text, Int)? {
   // Two terms may differ only in case, and then the exact one is meant.
   exact = with_lower_scheme(text[found.start..found.end])
   lower = exact.lower_ascii()
-  if is_attribute(before, after)
-      and (@locations.get(exact) else @locations.get(lower)) is some(url) {
+  if (@locations.get(exact) else @locations.get(lower)) is some(url) and is_link(before, after) {
     return (url, found.end)
   }
 
@@ -152,7 +157,7 @@ fn with_lower_scheme(term: Str) -> Text {
 fn Replacer.replacement_url(edit self, text: Str, start: Int) -> (Text, Int)? {
   id_start = start + "cid:".size
   rest = text[id_start..]
-  written = rest[..rest.find_in(url_ends) else rest.size].trim_end_chars(punctuation)
+  written = rest[..rest.skip(0, url_bytes)].trim_end_chars(punctuation)
   id = written.percent_decode() else "{written}"
 
   // Otherwise it's prose, such as "CID:1234" for a customer.
@@ -179,9 +184,18 @@ fn ends_word(after: [u8]) -> Bool {
   }
 }
 
-fn is_attribute(before: Str, after: Str) -> Bool {
-  if before.ends_with("url(") { return after.starts_with(")") }
-  ["\"", "'"].any(quote => {
-    after.starts_with(quote) and (before.ends_with("={quote}") or before.ends_with("url({quote}"))
-  })
+// Whether what's between `before` and `after` is the whole of a link in HTML or CSS.
+fn is_link(before: [u8], after: [u8]) -> Bool {
+  next = after.first() else return false
+  is_quoted = next is '"' | '\'' and before.last() == next
+  lead = (if is_quoted { before[..before.size - 1] } else { before }).trim_end()
+  if ends_with_no_case(lead, "url(") { return is_quoted or after.trim_start().starts_with(")") }
+
+  name = (lead.strip_suffix("=") else return false).trim_end()
+  link_attributes.any(known => ends_with_no_case(name, known))
+    and (is_quoted or next.is_space() or next == '>')
+}
+
+fn ends_with_no_case(text: [u8], end: Str) -> Bool {
+  text.last_items(end.size).equals_no_case_ascii(end)
 }

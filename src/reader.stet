@@ -37,7 +37,7 @@ fn Reader.read_message(edit self, source: [u8], place: Str) -> Message {
   Message {
     subject: @read_subject(whole.headers, place),
     day: read_day(whole.headers),
-    id: @read_id(whole.headers.get_text("message-id")),
+    id: @read_ids(whole.headers.get_text("message-id")).first(),
     in_reply_to: @read_ids(whole.headers.get_text("in-reply-to")),
     references: @read_ids(whole.headers.get_text("references")),
     body: @read_entity(whole, place),
@@ -104,7 +104,17 @@ fn Reader.read_ids(edit self, value: Text?) -> List<Int> {
   numbers
 }
 
-fn Reader.read_id(edit self, value: Text?) -> Int? { @read_ids(value).first() }
+// A part's ID is often made from its file's name, and a link has it just as it's written. So unlike
+// in a message's ID, spaces and words in brackets count.
+fn Reader.read_content_id(edit self, values: [Text]) -> Int? {
+  var ids = List<Text>()
+  for value in values {
+    id = (value.cut('<').1 else value).cut('>').0.trim_start_chars("<").trim()
+    if not id.is_empty() { ids.push(id) }
+  }
+
+  @removed.ids.number_spellings(ids)
+}
 
 fn Reader.read_part(edit self, source: [u8], place: Str, default_type: Str) -> Part {
   // A part whose header can't be parsed is withheld.
@@ -137,11 +147,10 @@ fn Reader.read_entity(edit self, source: Entity, place: Str) -> Part {
 
   if names.first() is some(name) { @removed.name_by_place[place] = name }
 
-  part.id = @read_id(source.headers.get_text("content-id"))
-  if source.headers.get_text("content-location") is some(location) and not location.is_blank() {
-    part.location = @removed.locations.number(location)
-    @removed.details.add_location(location, place)
-  }
+  part.id = @read_content_id(source.spellings("content-id"))
+  locations = source.spellings("content-location")
+  part.location = @removed.locations.number_spellings(locations)
+  for location in locations { @removed.details.add_location(location, place) }
 
   part
 }
@@ -241,7 +250,7 @@ fn Reader.read_multipart(edit self, source: Entity, place: Str) -> Multipart {
   }
 
   _ = @open_boundaries.pop()
-  start = @read_id(source.headers.param_lossy("content-type", "start"))
+  start = @read_content_id([source.headers.param_lossy("content-type", "start") else ""])
   Multipart { kind: multipart_kind(source.media_type, parts), start, parts }
 }
 

@@ -22,9 +22,6 @@ pub fn folded(text: Str) -> Text {
   unicode.words(unicode.nfkc(unicode.fold_full(unicode.nfkc(visible)))).join(" ").replace("’", "'")
 }
 
-// A long ID or location may have been folded, which leaves a space that isn't part of it.
-pub fn without_spaces(text: Str) -> Text { text.words().list().join("") }
-
 // Returns the folded text, and also what it says as each layer of escapes is decoded. All are
 // needed, since decoding spoils an address that only seems to follow an escape, as in
 // 50%abe@example.com.
