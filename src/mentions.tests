@@ -89,3 +89,20 @@ test "a mention is replaced however HTML spells it" {
   )
   expect page_with(html, ["{field}"]) == expected
 }
+
+test "words that only have an attachment's name in them are evidence" {
+  (name, text) = each(
+    ("отчет.pdf", "годовойотчет.pdf"),
+    ("报告.pdf", "年度报告.pdf"),
+    ("plan.pdf", "https://acme.example/get?plan.pdf https://acme.example/old+plan.pdf"),
+  )
+  expect page_with(text, ["; name=\"{name}\""]) == text
+}
+
+expect replaced("请看jane.pdf。") == "请看attachment-1.pdf。"
+
+test "a forwarded message that's named after its subject keeps the subject" {
+  subject = "Subject: Layoffs at acme.com\n"
+  tip = "Content-Type: message/rfc822; name=\"Layoffs at acme.com\"\n\n{subject}\nx"
+  expect samples.scrubbed(tip).contains(subject)
+}
