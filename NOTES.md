@@ -27,7 +27,8 @@
 - In HTML, a mention counts through entities. One that's split by a tag or a line break is only listed.
 - A part's ID is taken as it's written, so `<image.png>` and `<image (1).png>` are different. Where it or a location is folded, it counts with or without a space there.
 - Where a link is both a part's location and a file's name, it gets the new location.
-- A file's name is replaced in the text only if it has an extension and stands alone. Elsewhere, as in a path or a web address, it's listed.
+- A file's name is replaced in the text only if it has an extension and stands alone. Elsewhere, as in a path, a web address or a longer word, it's listed. In Chinese, Japanese or Korean, a name that runs on from other such letters is in a longer word.
+- If a forwarded message's name is part of its subject, it's listed and not replaced, and each such message gets a new name of its own.
 - A location is replaced in the text only where it's a link or an image's source. Elsewhere it's listed, as is an ID with an @ that wasn't replaced.
 - A `cid:` or `mid:` link to something that isn't in the tip gets a replacement too, if it has an @.
 - Each run's IDs and boundaries have a new random part, so that mail programs don't mix up two tips.

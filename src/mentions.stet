@@ -1,5 +1,6 @@
 // Replaces the names and IDs that subjects and text refer to, so that they match the new headers.
 // The text is evidence, so a mention that's in doubt is left as it is.
+import unicode
 import ./aliases { Numbering }
 import ./boundaries { Token }
 import ./clean { Message, Part }
@@ -10,7 +11,8 @@ import ./unescaped { Unescaped }
 
 // Where a term counts as a mention, and what replaces it.
 type Rule =
-  | word(Text)  // a file name or an ID that stands alone
+  | file(Text)  // a file name that stands alone, outside any web address
+  | id(Text)    // an ID that stands alone
   | link(Text)  // a cid: or mid: URL, spelled just as its ID was
   | scheme      // the start of any other cid: or mid: URL
 
@@ -66,12 +68,12 @@ fn location_aliases(removed: Removed) -> Map<Text, Text> {
 fn rules_for(removed: Removed, token: Token) -> Map<Text, Rule> {
   var rules = Map<Text, Rule>()
   for original, name in removed.file_names.by_original() {
-    if is_plainly_a_file(original) { rules[original] = :word(name.text()) }
+    if is_plainly_a_file(original) { rules[original] = :file(name.text()) }
   }
 
   for id, number in removed.ids.by_spelling() {
     alias = aliases.id_text(number, token)
-    if id.has('@') { rules[id] = :word(alias) }
+    if id.has('@') { rules[id] = :id(alias) }
     for scheme in schemes {
       rules[scheme + id] = :link(scheme + alias)
       _ = rules.get_or_insert(scheme + id.replace(" ", "%20"), :link(scheme + alias))
@@ -110,11 +112,14 @@ fn Replacer.edit_part(edit self, edit part: Part) {
 
 fn Replacer.replaced(edit self, source: Str, is_html: Bool) -> Text {
   unescaped = if is_html { Unescaped.of_html(source) } else { Unescaped.of_plain_text(source) }
-  var out = "", copied = 0
+  var out = "", copied = 0, scanned = 0, is_in_url = false
   for found in @finder.matches(unescaped.text) {
+    is_in_url = ends_in_web_address(unescaped.text[scanned..found.start], is_in_url)
+    scanned = found.start
+
     start = unescaped.source_offset(found.start)
     if start < copied { continue }
-    (replacement, end) = @replacement(unescaped.text, found) else continue
+    (replacement, end) = @replacement(unescaped.text, found, is_in_url) else continue
     out.add(source[copied..start])
     out.add(replacement)
     copied = unescaped.source_offset(end)
@@ -126,7 +131,7 @@ fn Replacer.replaced(edit self, source: Str, is_html: Bool) -> Text {
 }
 
 // Returns the new text for a match, and where the old text ends.
-fn Replacer.replacement(edit self, text: Str, found: Match) -> (Text, Int)? {
+fn Replacer.replacement(edit self, text: Str, found: Match, is_in_url: Bool) -> (Text, Int)? {
   before = text[..found.start]
   after = text[found.end..]
 
@@ -139,7 +144,8 @@ fn Replacer.replacement(edit self, text: Str, found: Match) -> (Text, Int)? {
 
   rule = copy try (@rules.get(exact) else @rules.get(lower))
   match rule {
-    :word(alias) if starts_word(before) and ends_word(after) => (alias, found.end)
+    :file(_) if is_in_url or is_in_longer_word(before, exact, after) => none
+    :file(alias) | :id(alias) if starts_word(before) and ends_word(after) => (alias, found.end)
     :link(url) if starts_url(before) and ends_word(after) => (url, found.end)
     :link(_) | :scheme if starts_url(before) => @replacement_url(text, found.start)
     else => none
@@ -183,6 +189,30 @@ fn ends_word(after: [u8]) -> Bool {
     [] => true
   }
 }
+
+// A text is taken a piece at a time, so that a long word isn't read again for each match in it.
+fn ends_in_web_address(piece: Str, began_in_one: Bool) -> Bool {
+  (earlier, word) = unicode.split_suffix_where(piece, char => not ends_web_address(char))
+  word.contains("://") or (began_in_one and earlier.is_empty())
+}
+
+fn ends_web_address(char: Char) -> Bool { char.is_space() or char is '"' | '\'' | '<' | '>' }
+
+fn is_in_longer_word(before: Str, name: Str, after: Str) -> Bool {
+  continues(last_char(before), first_char(name)) or continues(first_char(after), last_char(name))
+}
+
+fn first_char(text: Str) -> Char? { text.first_bytes(4).char_list().first() }
+fn last_char(text: Str) -> Char? { text.last_bytes(4).char_list().last() }
+
+// East Asian text has no spaces between its words, so there a change of script ends one.
+fn continues(beside: Char?, edge: Char?) -> Bool {
+  (some(outer), some(inner)) = (beside, edge) else return false
+  unicode.category(outer) is :nonspacing_mark | :spacing_mark
+    or (unicode.is_letter(outer) and is_east_asian(outer) == is_east_asian(inner))
+}
+
+fn is_east_asian(char: Char) -> Bool { unicode.char_width(char) == 2 }
 
 // Whether what's between `before` and `after` is the whole of a link in HTML or CSS.
 fn is_link(before: [u8], after: [u8]) -> Bool {

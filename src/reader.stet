@@ -142,7 +142,8 @@ fn Reader.read_entity(edit self, source: Entity, place: Str) -> Part {
   var part = Part { place, is_inline: source.is_inline(), content }
   if part.content is :file(_) or not names.is_empty() {
     format = formats.for_media_type(source.media_type)
-    part.name = @removed.file_names.rename(names, format)
+    file_names = names.filter(name => not is_subject_of(part.content, name))
+    part.name = @removed.file_names.rename(file_names, format)
   }
 
   if names.first() is some(name) { @removed.name_by_place[place] = name }
@@ -153,6 +154,11 @@ fn Reader.read_entity(edit self, source: Entity, place: Str) -> Part {
   for location in locations { @removed.details.add_location(location, place) }
 
   part
+}
+
+// Some programs name a forwarded message after its subject, whose words mustn't be replaced.
+fn is_subject_of(content: Content, name: Str) -> Bool {
+  content is :forwarded(message) and message.subject is some(subject) and subject.contains(name)
 }
 
 fn Reader.read_content(edit self, source: Entity, names: [Text], place: Str) -> Content {
