@@ -84,6 +84,12 @@ test "one of the sender's names is found beside a word that only resembles the o
     == ["Part 1, line 1: \"{name}\", a name from the From field of part 1."]
 }
 
+test "a name isn't hidden by a longer detail that the text only resembles" {
+  tip =
+    "{sender}{group("mixed", "b", ["\nSee jane.docx", "Content-Type: a/b; name=jane.doc\n\nx"])}"
+  expect found(tip) == ["Part 1.1, line 1: \"jane\", a name from the From field of part 1."]
+}
+
 test "a name is found however the header dresses it up" {
   field = each("From", "To")
   value = each(
