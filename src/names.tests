@@ -63,3 +63,41 @@ test "a person's whole name is listed, and so is each of the sender's names" (
   lines = named_lines("{header(field, form, display, person, is_second)}\n{typed}")
   expect lines == if field is :from { Set.of([2, 3, 4]) } else { Set.of([2]) }
 }
+
+// Some of these begin or end with another.
+table Word | text: Str {
+  ann      | "ann"
+  anna     | "anna"
+  joann    | "joann"
+  lee      | "lee"
+}
+
+type Phrase = List<(Word, Bool)> where 1 <= it.size <= 3
+type Phrases = List<Phrase> where it.size <= 4
+
+fn joined(phrase: Phrase) -> Text {
+  text = phrase.map(((word, has_dot)) => "{word.text}{if has_dot { "." } else { " " }}").join("")
+  "{text[..text.size - 1]}"
+}
+
+test "a line is listed just if it has a whole name, whatever else it resembles" (
+  people: Phrases,
+  others: Phrases,
+) {
+  // Each name is also run on into a longer word, at either end.
+  var lines = others.map(line => joined(line))
+  for person in people { lines += ["{joined(person)}a", "jo{joined(person)}"] }
+
+  to = people.map(person => "To: \"{joined(person)}\" <a@b>\n").join("")
+  found = named_lines("Cc: a@b\n{to}\n{lines.join("!\n")}")
+  for index, line in lines {
+    padded = " {line} "
+    has_name = people.any(person => {
+      [" ", "."].any(
+        start => [" ", "."].any(end => padded.contains("{start}{joined(person)}{end}"))
+      )
+    })
+
+    expect found.has(index + 1) == has_name
+  }
+}
