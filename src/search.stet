@@ -4,7 +4,7 @@ import ./addresses
 import ./blocks
 import ./clean { File, Message, Part }
 import ./details { Details, Origin }
-import ./finder { Finder, Match }
+import ./finder { Finder }
 import ./spelling { Markup }
 
 // What a search looked through. A subject is that of the message whose body is at `place`.
@@ -37,6 +37,7 @@ const pasted_fields: List<Text> = [
 const pasted_families: List<Text> = ["x-", "content-", "resent-"]
 
 const decoration = ascii_set(" *")
+const letters = ascii_set_where(byte => byte.is_letter())
 
 pub fn find_all(message: Message, details: Details) -> List<Finding> {
   var search = Search {
@@ -55,39 +56,32 @@ fn Terms.new(details: Details, for_addresses: Bool) -> Terms {
     if (origin.kind is :address) == for_addresses { list.push(term) }
   }
 
-  Terms { list, finder: Finder.new(list), needs_whole_word: not for_addresses }
+  needles = if for_addresses { list } else { list.map(term => with_word_edges(term)) }
+  Terms { list, finder: Finder.new(needles), needs_whole_word: not for_addresses }
 }
 
 fn Terms.found_in(edit self, text: Str) -> List<Text> {
-  var terms = List<Text>()
-  for found in @finder.matches(text) {
-    if not @needs_whole_word or is_whole_word(text, found) {
-      terms.push(@list[found.term])
-    } else if @list[found.term].has(' ') {
-      terms += @found_in_words(text, found)
-    }
+  matches = if @needs_whole_word {
+    @finder.matches(with_word_edges(text))
+  } else {
+    @finder.matches(text)
   }
 
-  terms
+  matches.map(found => @list[found.term])
 }
 
-// In "jane does", the longest match is "jane doe". That isn't whole, but the "jane" in it is.
-fn Terms.found_in_words(edit self, text: Str, phrase: Match) -> List<Text> {
-  var terms = List<Text>(), at = phrase.start
-  for word in text[phrase.start..phrase.end].split(' ') {
-    for inner in @finder.matches(word) {
-      found = Match { start: at + inner.start, end: at + inner.end, term: inner.term }
-      if is_whole_word(text, found) { terms.push(@list[found.term]) }
-    }
-
-    at += word.size + 1
+// Marks each end of each run of ASCII letters, so that a term can only match whole runs. Testing a
+// match afterward would let a long one that isn't whole hide a shorter one that is.
+fn with_word_edges(text: Str) -> Text {
+  var out = "", at = 0
+  while text[at..].find_in(letters) is some(distance) {
+    start = at + distance
+    end = text.skip(start, letters)
+    out.add("{text[at..start]}\0{text[start..end]}\0")
+    at = end
   }
 
-  terms
-}
-
-fn is_whole_word(text: [u8], found: Match) -> Bool {
-  [found.start - 1, found.end].all(at => not (text.get(at) is some(byte) and byte.is_letter()))
+  out + text[at..]
 }
 
 fn Search.search_message(edit self, message: Message) {
