@@ -5,6 +5,11 @@
 - **Which fields are approved?** The spec names none. Only those that hold the message together are, along with Subject. A valid message needs From and Date, so From is a fixed placeholder and Date is cut to its day. Senders get no pseudonyms, which would show that the source also wrote one of the forwarded messages.
 - **Are headers that were pasted into the text headers?** They're taken as text, as in an inline forward. So is a header that a stray blank line or a damaged boundary has made text for every mail program. They stay. A line is listed if src/search.stet knows its field, as it does From, Received and any that begins with X-, Content- or Resent-.
 - **Is a file that's encoded in the text an attachment?** A `data:` link, a uuencoded file and a PGP block are taken as text. They stay, with any name that they have, and the line where each begins is listed.
+- **Should an attachment that only resembles mail be withheld?** It's kept, with its headers, as an unexamined attachment. That covers mail in a zip or an .mht file, and mail without the .eml extension that's in UTF-16, begins with a blank line, or is a draft with no Message-ID. Withholding more would lose evidence.
+- **Are IP addresses and host names "addresses"?** Only email addresses are taken to be. So an IP address from Received that's also in the text isn't listed. Nor is an address that a link hides in base64 or as `jd-40acme.example`, though the list always warns about links.
+- **Should a damaged header be searched for details?** It isn't. An address that was only there is listed among the other details if it's in the text, but not if it's in an attachment, and its names aren't listed. The header's part is withheld, so the exit code is 1.
+- **When is a saved file a mailbox?** If it begins with a "From " line, a later one before a line like `Note:` or `https:` makes it one, and all of it is withheld. That can be a single message's prose, but a looser rule could pass a second message's header as text. Deleting the file's first line gets such a tip through.
+- **Should relative links be followed?** An image that's only found by resolving a link against the page's Content-Location is kept as an attachment, but no longer shows in the page, and the list doesn't say so.
 - **How deep may parts nest?** The spec gives no limit, but a hostile message could exhaust the stack. A part more than 100 levels down is withheld and listed.
 
 ## Rules that must always hold
@@ -17,10 +22,10 @@
 7. I never get a message without its review list, and none of my files is overwritten.
 
 ## Other rules that a user would notice
-- An attachment that's itself mail is rewritten as a forwarded message, so its bytes change. It's known by the extension .eml, or by starting with a header that has From and one of Received, Return-Path and Message-ID.
+- An attachment that's itself mail is rewritten as a forwarded message, so its bytes change. It's known by the extension .eml on any of its names, or by starting with a header that has From and one of Received, Return-Path and Message-ID.
 - A file is withheld if its type, any of its names or its first bytes show it to be Outlook mail, a mailbox, a signature, a PGP key or an encrypted message. src/formats.stet lists them.
 - Text or HTML that has a file name, or whose disposition isn't inline, is an attachment.
-- Text attachments, which include JSON, XML and SVG, are searched for removed details, but never changed, and still count as unexamined.
+- Text attachments, which include JSON, XML and SVG, are searched for removed details, but never changed, and still count as unexamined. One whose charset is unlisted or wrong may hide them, as UTF-7 does.
 - An attachment keeps its type, extension and charset only if src/formats.stet lists them. Otherwise the type is application/octet-stream, the extension comes from the type, and there's no charset.
 - Attachments with the same name get the same new name. If a part gives two names, the one that a mail program shows decides. The other is replaced in the text too, and stands for that part unless another is shown by it.
 - A mention counts whatever the case of its ASCII letters. If two names or IDs differ only in case, the exact one is meant.
@@ -34,12 +39,11 @@
 - Each run's IDs and boundaries have a new random part, so that mail programs don't mix up two tips.
 - If a multipart has no closing boundary, its last part is withheld, since it may be cut short.
 - A boundary line may end in spaces and tabs. If it ends in anything else, it's taken for part of what comes before it, and a text or an attachment that has one is withheld.
-- Text that isn't valid in its charset is withheld. With no charset, it has to be UTF-8.
+- Text that isn't valid in its charset is withheld. With no charset, it has to be UTF-8, whatever an HTML page says of itself. In a subject, invalid bytes become U+FFFD.
 - If the tip's own header can't be parsed, or the file is a mailbox of several messages, the new message is just a notice.
 - A subject that can't be decoded, and any text before or after a multipart's boundaries, is left out and listed as a change. That doesn't make the exit code 1. But if that text has a Content- field or a line that would begin a part, it's also a withheld part, whose notice comes after the multipart's other parts.
 - A multipart becomes multipart/mixed unless it's alternative or related. So does an alternative that has a withheld part at any depth, whose notice could otherwise hide the text.
 - A missing or unreadable Date becomes 1 Jan 1970. One with no known zone keeps the day that it gives.
-- An address that was only in a header that couldn't be parsed is listed among the other details, and isn't searched for in attachments.
 - The search sees through up to 8 layers of escapes, as in a link that mail filters have wrapped again and again.
 - A person's name is the one that an address field shows, or a comment after the address. It's also searched for without quotes, notes in brackets, and anything from an address or "via" on.
 - Each word of the name of the tip's own sender is searched for. Other people's names are only searched for whole.

@@ -25,27 +25,31 @@ Neither file may exist already.
 | Subject | Kept, and searched |
 | From | `Withheld <withheld@scrubbed.invalid>` |
 | Date | Only its day, in UTC |
-| Message-ID, In-Reply-To, References, Content-ID, Content-Location | Replaced consistently, in the text too |
+| Message-ID, In-Reply-To, References, Content-ID, Content-Location | Replaced consistently, in links and mentions too |
 | MIME-Version, Content-Type, Content-Transfer-Encoding, Content-Disposition | Written afresh, with new boundaries |
 | Every other field | Removed |
 | Plain text and HTML | Converted to UTF-8, and searched |
 | Attachments | The same bytes, named `attachment-1.pdf` and so on, in the text too |
-| Parts that can't be parsed, signatures, encrypted parts, and formats that hide mail headers, such as winmail.dat | Withheld and listed, with a notice in their place |
+| Files and PGP blocks that are encoded in the text, as in a `data:` link | Kept, and listed |
+| Parts that can't be parsed, attached signatures and keys, encrypted mail, and known formats that hide mail headers, such as winmail.dat | Withheld and listed, with a notice in their place |
 
-The search looks for the removed addresses, display names and file names, through HTML entities,
-tags, percent escapes, invisible characters and soft line breaks. It also lists any other address,
-and lines that look like a pasted header, if it knows the field. It won't find "jane at acme dot
-example".
+The search looks for the removed email addresses, display names, file names, IDs and locations,
+through HTML entities, tags, percent escapes, invisible characters and soft line breaks. It also
+lists any other address, and lines that look like a pasted header, if it knows the field. It won't
+find an IP address, "jane at acme dot example", or an address that a link has in base64.
 
 ## How sure you can be
 
 The reader turns a tip into a tree of parts. The proofs run from that tree to the files that are
-saved. **Whether the reader made the right tree is mostly only tested.**
+saved. **Whether the reader made the right tree is mostly only tested.** A reader that withheld good
+parts, or missed one, would still meet the claims.
 
 **Proved**
 - The new message has just the parts that were read, in the same order and nesting. Replacing
-  mentions changes nothing but the words of subjects and text.
-- Each header, at every depth, has only fields with approved names. No value can start another.
+  mentions changes nothing but the words of subjects and text. That it changes the right words is
+  only tested.
+- Each header, at every depth, has only fields with approved names. No value can start another. This
+  doesn't cover a header that's inside a kept attachment, or pasted into the text.
 - Each multipart's header gives the boundary that its parts have, which is none of those that were
   read. One that's inside a withheld part may not have been read, and only the random part of a new
   boundary keeps it apart from those.
@@ -54,8 +58,8 @@ saved. **Whether the reader made the right tree is mostly only tested.**
 - A part of a multipart is withheld if the parser refuses its header. Each part that's withheld, for
   any reason, is in the review list with its place and that reason.
 - An ID or a file name keeps the replacement that it was first given. Different IDs are given
-  different ones, and so are different file names. Putting them in the right headers and mentions is
-  only tested.
+  different ones, and so are different file names. Reading them from the tip, and putting the
+  replacements in the right headers and mentions, is only tested.
 - Nothing is saved but the message and the review list that were made from the tip, and the message
   only after its list. No file is overwritten, and only one that the run made is ever removed. This
   relies on the library's `io.save_new`, which on a disk such as FAT could replace a file that
@@ -74,7 +78,8 @@ and only the three named files are used.
 - The words of the text and the notices, the values of the other fields, and that the new boundaries
   differ from each other. A script compares the built program with Python's mail parser, on messages
   of up to 50 MB.
-- Replacing mentions. In drawn tips, each has to point to the same part as it did.
+- Replacing mentions. In drawn tips, each has to point to the same part as it did, one that stays
+  has to be listed, and words that only resemble one have to be left alone.
 - The search, and the rest of the review list. Each address in a drawn tip has to be listed with
-  just its part and lines. Names have only hand-picked cases.
+  just its part and lines. Names, text attachments and encoded files are drawn too.
 - The exit codes, crashes while saving, and two runs at once.
