@@ -1,6 +1,7 @@
 import sim
 import tasks
-import server/scenarios { CommandResult, read_file, run_command }
+import server/scenarios { CommandResult, read_file, run_command, write_file }
+import ./samples { group }
 
 const command = "tip --out out --review list"
 
@@ -79,4 +80,63 @@ test "of two runs with the same outputs, one writes both and the other neither" 
     expect read_file("out") is some(message) and message.contains("malformed") == (codes[0] == 2)
     expect read_file("list") is some(list) and list.contains("malformed") == (codes[0] == 2)
   })
+}
+
+const tip_header = """
+  Received: from pc7 ([203.0.113.7]) by mx.paper.example
+  From: Jane Doe <jdoe@acme.example>
+  To: tips@paper.example
+  Date: Tue, 5 Jan 2027 09:14:00 -0500
+  Subject: tip
+
+  """
+
+// Runs the command on a tip, and checks its exit code and one section of its review list.
+fn expect_review(tip: Str, exit_code: u8, title: Str, items: List<Text>) {
+  with_tool(() => {
+    write_file("tip", tip)
+    expect run_command(command).exit_code == exit_code
+    expect read_file("list") is some(list) and samples.section(list, title) == items
+  })
+}
+
+test "the source's IP address is listed where the text has it" with scenarios {
+  tip = "{tip_header}\nThe export log says:\n203.0.113.7 downloaded the results\n"
+  expect_review(tip, 1, "Removed details", [
+    "Part 1, line 2: \"203.0.113.7\", an IP address from the Received field of part 1.",
+  ])
+}
+
+test "IP addresses that no header had aren't listed" with scenarios {
+  tip = "{tip_header}\nThe export log has 203.0.113.70, 1203.0.113.7 and 198.51.100.9.\n"
+  expect_review(tip, 0, "Removed details", [])
+}
+
+test "a forwarded message's IPv6 address is listed in another spelling" with scenarios {
+  forwarded = """
+    Content-Type: message/rfc822
+
+    Received: from pc9 ([IPv6:2001:db8::7]) by mx.acme.example
+    From: Pat Boss <pboss@acme.example>
+    Subject: samples
+
+    Report 41.
+    """
+  text = "\nThe leak was traced to 2001:DB8:0:0:0:0:0:7, they say."
+  expect_review(tip_header + group("mixed", "BB", [text, forwarded]), 1, "Removed details", [
+    "Part 1.1, line 1: \"2001:db8::7\", an IP address from the Received field of part 1.2.1.",
+  ])
+}
+
+fn with_text_file(name: Str, contents: Str) -> Text {
+  file = "Content-Type: text/plain\nContent-Disposition: attachment; filename=\"{name}\"\n"
+  tip_header + group("mixed", "BB", ["\nIt's attached.", "{file}\n{contents}"])
+}
+
+test "an IP address is listed before a port in an attached log" with scenarios {
+  log = with_text_file("export.log", "17:40 connect from 198.51.100.23:50112\n")
+  expect_review("X-Originating-IP: [198.51.100.23]\n{log}", 1, "Removed details", [
+    "Part 1.2, line 1 of the attachment: \"198.51.100.23\", "
+      + "an IP address from the X-Originating-IP field of part 1.",
+  ])
 }
