@@ -1,0 +1,197 @@
+// Draws IP addresses as headers and logs write them, and checks that the review list has just those
+// that a header had.
+import addr
+import arrays
+import codec
+import ./drawn { Layers, Nested, Transfer }
+import ./samples { listed }
+
+type Ip = v4([u8; 4]) | v6([u16; 8])
+
+// `gap` chooses which zero groups become "::", if there are any.
+data Spelling { is_upper: Bool, is_padded: Bool, gap: u8?, has_dotted_end: Bool }
+
+fn spelled(ip: Ip, spelling: Spelling) -> Text {
+  match ip {
+    :v4(numbers) => dotted(numbers, spelling.is_padded)
+    :v6(numbers) => {
+      var groups = numbers.map(number => number.hex(if spelling.is_padded { 4 } else { 1 }))
+      if spelling.has_dotted_end {
+        groups.truncate(6)
+        groups.push(dotted(concat([numbers[6].be_bytes(), numbers[7].be_bytes()]), false))
+      }
+
+      text = with_gap(groups, spelling.gap)
+      if spelling.is_upper { text.upper_ascii() } else { text }
+    }
+  }
+}
+
+fn dotted(numbers: [u8], is_padded: Bool) -> Text {
+  numbers.map(number => number.zero_pad(if is_padded { 3 } else { 1 })).join(".")
+}
+
+fn with_gap(groups: [Text], choice: u8?) -> Text {
+  var gaps = List<Text>()
+  for start in 0..groups.size {
+    for end in start + 1..=groups.size {
+      if groups[start..end].all(group => group is "0" | "0000") {
+        gaps.push("{groups[..start].join(":")}::{groups[end..].join(":")}")
+      }
+    }
+  }
+
+  gaps.retain(text => text != "::")
+  if choice is some(at) and not gaps.is_empty() { gaps[at % gaps.size] } else { groups.join(":") }
+}
+
+fn quoted(ip: Ip) -> Text {
+  address = addr.parse(spelled(ip, Spelling {
+    is_upper: false,
+    is_padded: false,
+    gap: none,
+    has_dotted_end: false,
+  })) else panic("not an address")
+
+  "\"{address.unmapped()}\""
+}
+
+table Field | label: Str         | before: Str         | after: Str {
+  received  | "Received"         | "from pc7\n\t(["    | "]) by mx"
+  tagged    | "Received"         | "from pc7 ([IPv6:"  | "]:587)"
+  bare      | "X-Originating-IP" | ""                  | ""
+  spf       | "Received-SPF"     | "pass client-ip="   | "; helo=pc7"
+  filter    | "X-Spam-Report"    | "src:"              | ":accepted"
+  port      | "X-Forwarded-For"  | "unknown, "         | ":50112"
+  link      | "List-Help"        | "<https://a/?ip%3D" | "%26b>"
+}
+
+table Setting | before: Str   | after: Str {
+  alone       | ""            | ""
+  sentence    | "It was "     | ".Each"
+  colons      | "[ip]:"       | ": reset"
+  labels      | "interface:"  | ":failed"
+  tagged      | "IPv6:"       | "]"
+  port        | "1736086440:" | ":50112: reset"
+  dotted_port | "> "          | ".443"
+  zone        | "("           | "%zone0)"
+  network     | "ip:"         | "/64"
+  json        | "\"x\\n"      | "\\n\""
+  letters     | "from"        | "port"
+  chinese     | "来自"        | "的"
+}
+
+// A missing group is a zero, so that there are long runs of them.
+test "any address is found, however the header and the text each write it" (
+  v4: [u8; 4]?,
+  groups: [u16?; 8],
+  field: Field,
+  in_field: Spelling,
+  setting: Setting,
+  in_text: Spelling,
+) {
+  ip: Ip = if v4 is some(numbers) { :v4(numbers) } else { :v6(arrays.map(groups, it => it else 0)) }
+  header = "{field.label}: {field.before}{spelled(ip, in_field)}{field.after}\n"
+  expect listed("{header}\n{setting.before}{spelled(ip, in_text)}{setting.after}", "Removed")
+    .has("Part 1, line 1: {quoted(ip)}, an IP address from the {field.label} field of part 1.")
+}
+
+// Some of these are written as a piece of another.
+table Host    | ip: Ip {
+  office      | :v4([203, 0, 113, 7])
+  longer_end  | :v4([203, 0, 113, 70])
+  short_start | :v4([3, 0, 113, 7])
+  laptop      | :v6([0x2001, 0xdb8, 0, 0, 0, 0, 0, 7])
+  more_digits | :v6([0x2001, 0xdb8, 0, 0, 0, 0, 0, 0x7a])
+  more_after  | :v6([0x2001, 0xdb8, 0, 0, 0, 0, 7, 0x443])
+  more_before | :v6([6, 0x2001, 0xdb8, 0, 0, 0, 0, 7])
+  network     | :v6([0x2001, 0xdb8, 0, 0, 0, 0, 0, 0])
+  only_end    | :v6([0, 0, 0, 0, 0, 0, 0, 7])
+}
+
+type Escape = plain | entities | percent_twice | encoded_word | wide | invisible
+
+fn escaped(text: Str, escape: Escape) -> Text {
+  match escape {
+    :plain => "{text}"
+    :entities => text.bytes.map(byte => "&#{byte};").join("")
+    :percent_twice => text.bytes.map(byte => "%25{byte.hex(2)}").join("")
+    :encoded_word => "=?utf-8?B?{codec.base64(text)}?="
+    :wide => text.replace(".", "\u{ff0e}").replace(":", "\u{ff1a}")
+    :invisible => text.replace("0", "0\u{200b}")
+  }
+}
+
+data Word { host: Host, spelling: Spelling, escape: Escape }
+
+table Medium | media_type: Str    | position: Str {
+  plain      | "text/plain"       | ""
+  html       | "text/html"        | ""
+  log        | "a/b; name=a.log"  | " of the attachment"
+  json       | "application/json" | " of the attachment"
+}
+
+type Line = List<Word> where it.size <= 3
+type Lines = List<Line> where it.size <= 5
+type Fields = List<(Field, Host, Spelling)> where it.size <= 2
+type Parts = List<Drawn> where it.size <= 4
+
+// Each is a forwarded message, so that it can have a subject.
+data Drawn {
+  layers: Layers,
+  fields: Fields,
+  subject: Line,
+  medium: Medium,
+  lines: Lines,
+  transfer: Transfer,
+}
+
+fn Drawn.source(self) -> Text {
+  var text = "Content-Type: message/rfc822\n\nSubject: {written(@subject)}\n"
+  for (field, host, spelling) in @fields {
+    text.add("{field.label}: {field.before}{spelled(host.ip, spelling)}{field.after}\n")
+  }
+
+  body = @lines.map(line => written(line)).join("\n")
+  text + "Content-Type: {@medium.media_type}; charset=utf-8\n{drawn.encoded(body, @transfer)}"
+}
+
+fn written(line: Line) -> Text {
+  line.map(word => "({escaped(spelled(word.host.ip, word.spelling), word.escape)})").join(" ")
+}
+
+// Returns where the list has to say that the host is, as in "lines 1, 3".
+fn Drawn.positions(self, host: Host) -> List<Text> {
+  var found = List<Text>(), numbers = List<Text>()
+  if @subject.any(word => word.host == host) { found.push("subject") }
+  for index, line in @lines {
+    if line.any(word => word.host == host) { numbers.push("{index + 1}") }
+  }
+
+  noun = if numbers.size == 1 { "line" } else { "lines" }
+  if not numbers.is_empty() { found.push("{noun} {numbers.join(", ")}{@medium.position}") }
+  found
+}
+
+test "just the addresses that a field had are listed, with their parts and lines" (parts: Parts) {
+  var origins = Map<Host, Text>(), expected = List<Text>()
+  for index, part in parts {
+    for (field, host, _) in part.fields {
+      _ = origins.get_or_insert(host, "the {field.label} field of part {place(parts, index)}")
+    }
+  }
+
+  for index, part in parts {
+    for host, origin in origins {
+      for position in part.positions(host) {
+        title = "Part {place(parts, index)}, {position}"
+        expected.push("{title}: {quoted(host.ip)}, an IP address from {origin}.")
+      }
+    }
+  }
+
+  tip = drawn.row(parts.map(part => Nested { layers: part.layers, source: part.source() }))
+  expect listed(tip, "Removed details").sorted() == expected.sorted()
+}
+
+fn place(parts: Parts, index: Int) -> Text { "{drawn.place_in_row(index, parts[index].layers)}.1" }
