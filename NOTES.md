@@ -6,7 +6,7 @@
 - **Are headers that were pasted into the text headers?** They're taken as text, as in an inline forward. So is a header that a stray blank line or a damaged boundary has made text for every mail program. They stay. A line is listed if src/search.stet knows its field, as it does From, Received and any that begins with X-, Content- or Resent-.
 - **Is a file that's encoded in the text an attachment?** A `data:` link, a uuencoded file and a PGP block are taken as text. They stay, with any name that they have, and the line where each begins is listed.
 - **Should an attachment that only resembles mail be withheld?** It's kept, with its headers, as an unexamined attachment. That covers mail in a zip or an .mht file, and mail without the .eml extension that's in UTF-16, begins with a blank line, or is a draft with no Message-ID. Withholding more would lose evidence.
-- **Are IP addresses and host names "addresses"?** Only email addresses are taken to be. So an IP address from Received that's also in the text isn't listed. Nor is an address that a link hides in base64 or as `jd-40acme.example`, though the list always warns about links.
+- **Are host names "addresses"?** Only email and IP addresses are taken to be. Nor is an address listed that a link hides in base64 or as `jd-40acme.example`, though the list always warns about links.
 - **Should a damaged header be searched for details?** It isn't. An address that was only there is listed among the other details if it's in the text, but not if it's in an attachment, and its names aren't listed. The header's part is withheld, so the exit code is 1.
 - **When is a saved file a mailbox?** If it begins with a "From " line, a later one before a line like `Note:` or `https:` makes it one, and all of it is withheld. That can be a single message's prose, but a looser rule could pass a second message's header as text. Deleting the file's first line gets such a tip through.
 - **Should relative links be followed?** An image that's only found by resolving a link against the page's Content-Location is kept as an attachment, but no longer shows in the page, and the list doesn't say so.
@@ -18,7 +18,7 @@
 3. An attachment that's kept decodes to exactly the bytes that it had.
 4. A part that can't be parsed is withheld and listed. None of it gets through.
 5. A name or an ID gets the same replacement everywhere, and two different IDs never share one. Nor do attachments with different names.
-6. If a removed address is still in the text, the review list tells me where.
+6. If a removed address, email or IP, is still in the text, the review list tells me where.
 7. I never get a message without its review list, and none of my files is overwritten.
 
 ## Other rules that a user would notice
@@ -45,6 +45,9 @@
 - A multipart becomes multipart/mixed unless it's alternative or related. So does an alternative that has a withheld part at any depth, whose notice could otherwise hide the text.
 - A missing or unreadable Date becomes 1 Jan 1970. One with no known zone keeps the day that it gives.
 - The search sees through up to 8 layers of escapes, as in a link that mail filters have wrapped again and again.
+- An IPv4 or IPv6 address in any field but Subject, at any depth, is a removed address, even if it's 127.0.0.1 or really a version number. One that no header had isn't listed.
+- An IPv4 address doesn't count if a digit touches either end. It does count with all four numbers padded, as in 203.000.113.007, or mapped into IPv6.
+- An IPv6 address counts in any spelling, and is listed in the standard one. It doesn't count as a piece of a longer address, so not if a hex digit touches it, nor as 2001:db8::7 in 2001:db8::7:443. It does count beside a label, or a number that can't be part of it, as in 2001:db8::7:50112. A "::" by itself is punctuation.
 - A person's name is the one that an address field shows, or a comment after the address. It's also searched for without quotes, notes in brackets, and anything from an address or "via" on.
 - Each word of the name of the tip's own sender is searched for. Other people's names are only searched for whole.
 - Both files can be read only by the user who ran the command.

@@ -33,10 +33,11 @@ Neither file may exist already.
 | Files and PGP blocks that are encoded in the text, as in a `data:` link | Kept, and listed |
 | Parts that can't be parsed, attached signatures and keys, encrypted mail, and known formats that hide mail headers, such as winmail.dat | Withheld and listed, with a notice in their place |
 
-The search looks for the removed email addresses, display names, file names, IDs and locations,
-through HTML entities, tags, percent escapes, invisible characters and soft line breaks. It also
-lists any other address, and lines that look like a pasted header, if it knows the field. It won't
-find an IP address, "jane at acme dot example", or an address that a link has in base64.
+The search looks for the removed email addresses, IP addresses, display names, file names, IDs and
+locations, through HTML entities, tags, percent escapes, invisible characters and soft line breaks.
+It also lists any other email address, and lines that look like a pasted header, if it knows the
+field. It won't list an IP address that no header had, a host name, "jane at acme dot example", or
+an address that a link has in base64.
 
 ## How sure you can be
 
@@ -80,6 +81,7 @@ and only the three named files are used.
   of up to 50 MB.
 - Replacing mentions. In drawn tips, each has to point to the same part as it did, one that stays
   has to be listed, and words that only resemble one have to be left alone.
-- The search, and the rest of the review list. Each address in a drawn tip has to be listed with
-  just its part and lines. Names, text attachments and encoded files are drawn too.
+- The search, and the rest of the review list. Each email address in a drawn tip, and each IP
+  address that a header had, has to be listed with just its part and lines. Names, text attachments
+  and encoded files are drawn too.
 - The exit codes, crashes while saving, and two runs at once.

@@ -1,11 +1,14 @@
 // What was removed with the headers, to be searched for in the text.
+import addr { Addr }
 import extra/mime
 import ./addresses
+import ./ips
 import ./names
 import ./spelling
 
 pub table Kind | label: Str {
   address      | "an address"
+  ip           | "an IP address"
   name         | "a name"
   file_name    | "a file name"
   id           | "an ID"
@@ -15,8 +18,11 @@ pub table Kind | label: Str {
 // Where a detail was first seen: a field of the header of the part at `place`.
 pub data Origin { kind: Kind, field: Text, place: Text }
 
-// The keys are folded by `spelling`.
-pub type Details { pub readonly origins: Map<Text, Origin> = Map() }
+// The keys are folded by `spelling`. Each of `ips` has one too, in its standard spelling.
+pub type Details {
+  pub readonly origins: Map<Text, Origin> = Map(),
+  pub readonly ips: Set<Addr> = Set(),
+}
 
 const mailbox_fields: List<Text> = [
   "From", "Sender", "Reply-To", "To", "Cc", "Bcc",
@@ -45,6 +51,8 @@ pub fn Details.add_header(edit self, headers: mime.Headers, place: Str) {
       for address in addresses.find_all(reading) {
         @add(address, Origin { kind: :address, field: name, place })
       }
+
+      @add_ips(reading, name, place)
     }
   }
 
@@ -58,10 +66,20 @@ pub fn Details.add_header(edit self, headers: mime.Headers, place: Str) {
 
 pub fn Details.add_location(edit self, location: Str, place: Str) {
   @add(location, Origin { kind: :location, field: "Content-Location", place })
+  @add_ips(location, "Content-Location", place)  // The field may be folded inside one.
 }
 
 pub fn Details.add_file_name(edit self, name: Str, place: Str) {
-  @add(name, Origin { kind: :file_name, field: "Content-Type or Content-Disposition", place })
+  field = "Content-Type or Content-Disposition"
+  @add(name, Origin { kind: :file_name, field, place })
+  @add_ips(name, field, place)  // The field may give a long name in pieces.
+}
+
+fn Details.add_ips(edit self, text: Str, field: Str, place: Str) {
+  for ip in ips.find_all(text, :field) {
+    @ips.add(ip)
+    @add("{ip}", Origin { kind: :ip, field, place })
+  }
 }
 
 fn Details.add_mailboxes(edit self, value: [u8], field: Str, place: Str) {

@@ -160,12 +160,26 @@ fn written(line: Line) -> Text {
   line.map(word => "({escaped(spelled(word.host.ip, word.spelling), word.escape)})").join(" ")
 }
 
-// Returns where the list has to say that the host is, as in "lines 1, 3".
-fn Drawn.positions(self, host: Host) -> List<Text> {
+// The dotted end of an IPv6 address is an IPv4 address too, since no digit touches it.
+fn written_ips(host: Host, spelling: Spelling) -> List<Ip> {
+  if host.ip is :v6(numbers) and spelling.has_dotted_end {
+    (high, low) = (numbers[6].be_bytes(), numbers[7].be_bytes())
+    return [host.ip, :v4([high[0], high[1], low[0], low[1]])]
+  }
+
+  [host.ip]
+}
+
+fn has_ip(line: Line, ip: Ip) -> Bool {
+  line.any(word => written_ips(word.host, word.spelling).has(ip))
+}
+
+// Returns where the list has to say that the address is, as in "lines 1, 3".
+fn Drawn.positions(self, ip: Ip) -> List<Text> {
   var found = List<Text>(), numbers = List<Text>()
-  if @subject.any(word => word.host == host) { found.push("subject") }
+  if has_ip(@subject, ip) { found.push("subject") }
   for index, line in @lines {
-    if line.any(word => word.host == host) { numbers.push("{index + 1}") }
+    if has_ip(line, ip) { numbers.push("{index + 1}") }
   }
 
   noun = if numbers.size == 1 { "line" } else { "lines" }
@@ -174,18 +188,19 @@ fn Drawn.positions(self, host: Host) -> List<Text> {
 }
 
 test "just the addresses that a field had are listed, with their parts and lines" (parts: Parts) {
-  var origins = Map<Host, Text>(), expected = List<Text>()
+  var origins = Map<Ip, Text>(), expected = List<Text>()
   for index, part in parts {
-    for (field, host, _) in part.fields {
-      _ = origins.get_or_insert(host, "the {field.label} field of part {place(parts, index)}")
+    for (field, host, spelling) in part.fields {
+      origin = "the {field.label} field of part {place(parts, index)}"
+      for ip in written_ips(host, spelling) { _ = origins.get_or_insert(ip, origin) }
     }
   }
 
   for index, part in parts {
-    for host, origin in origins {
-      for position in part.positions(host) {
+    for ip, origin in origins {
+      for position in part.positions(ip) {
         title = "Part {place(parts, index)}, {position}"
-        expected.push("{title}: {quoted(host.ip)}, an IP address from {origin}.")
+        expected.push("{title}: {quoted(ip)}, an IP address from {origin}.")
       }
     }
   }

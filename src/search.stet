@@ -1,10 +1,12 @@
 // Searches the subjects and the text of the new message for details that could expose a source.
+import addr { Addr }
 import extra/mime
 import ./addresses
 import ./blocks
 import ./clean { File, Message, Part }
 import ./details { Details, Origin }
 import ./finder { Finder }
+import ./ips
 import ./spelling { Markup }
 
 // What a search looked through. A subject is that of the message whose body is at `place`.
@@ -21,6 +23,7 @@ type Search {
   origins: Map<Text, Origin>,
   addresses: Terms,
   names: Terms,
+  ips: Set<Addr>,
   findings: List<Finding> = [],
 }
 
@@ -44,6 +47,7 @@ pub fn find_all(message: Message, details: Details) -> List<Finding> {
     origins: details.origins,
     addresses: Terms.new(details, for_addresses: true),
     names: Terms.new(details, for_addresses: false),
+    ips: details.ips,
   }
 
   search.search_message(message)
@@ -53,6 +57,7 @@ pub fn find_all(message: Message, details: Details) -> List<Finding> {
 fn Terms.new(details: Details, for_addresses: Bool) -> Terms {
   var list = List<Text>()
   for term, origin in details.origins {
+    if origin.kind is :ip { continue }  // One has many spellings, so it's found by its value.
     if (origin.kind is :address) == for_addresses { list.push(term) }
   }
 
@@ -180,6 +185,9 @@ fn Search.count_terms(edit self, readings: [Text], source: Source) -> Map<Text, 
     var counts = Map<Text, Int>()
     for term in @addresses.found_in(reading) { counts.increment(term) }
     for term in @names.found_in(reading) { counts.increment(term) }
+    for ip in ips.find_all(reading, :text) {
+      if @ips.has(ip) { counts.increment("{ip}") }
+    }
 
     // An attachment has to be read by a person anyway, and may list thousands of people.
     if source is not :attachment {

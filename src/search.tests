@@ -148,9 +148,36 @@ test "an HTML attachment is searched across its tags" {
 }
 
 test "an unusual address is found too" {
-  (field, unusual) = each(("Received", "jd@[10.0.0.1]"), ("Return-Path", "\"j d\"@acme.example"))
-  expect found("{field}: <{unusual}>\n\n{unusual}")
-    == ["Part 1, line 1: \"{unusual}\", an address from the {field} field of part 1."]
+  quoted = "\"j d\"@acme.example"
+  expect found("Return-Path: <{quoted}>\n\n{quoted}")
+    == ["Part 1, line 1: \"{quoted}\", an address from the Return-Path field of part 1."]
+  expect found("Received: <jd@[10.0.0.1]>\n\njd@[10.0.0.1]") == [
+    "Part 1, line 1: \"jd@[10.0.0.1]\", an address from the Received field of part 1.",
+    "Part 1, line 1: \"10.0.0.1\", an IP address from the Received field of part 1.",
+  ]
+}
+
+test "an IP address is found across tags, soft line breaks and folded lines" {
+  ip = each("203.0.113.7", "2001:db8::7")
+  (rest, position) = each(
+    ("text/html\n\n<b>{ip[..6]}</b>{ip[6..]}", ""),
+    ("text/plain; format=flowed; delsp=yes\n\n{ip[..6]} \n{ip[6..]}", ""),
+    ("text/calendar\n\nBEGIN:VCALENDAR\nURL:{ip[..6]}\n {ip[6..]}", " of the attachment"),
+  )
+  expect found("X-IP: {ip}\nContent-Type: {rest}") == [
+    "Part 1, across lines or tags{position}: \"{ip}\", an IP address from the X-IP field of part 1.",
+  ]
+}
+
+test "an IP address counts if its field is encoded, folded or in pieces" {
+  field = each(
+    "X-IP: =?utf-8?B?{codec.base64("203.0.113.7")}?=",
+    "X-IP: ::ffff:cb00:7107",
+    "Content-Location: http://203.0.\n 113.7/a",
+    "Content-Type: a/b; name*0=\"203.0.\"; name*1=\"113.7.log\"",
+  )
+  expect found(group("mixed", "b", ["\n203.0.113.7", "{field}\n\nx"])) is [item]
+    and item.starts_with("Part 1.1, line 1: \"203.0.113.7\", an IP address")
 }
 
 test "other addresses and pasted headers are listed apart" {

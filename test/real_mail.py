@@ -109,6 +109,16 @@ def test_large_message():
     assert valid_parts(raw)[2].get_content() == contents
 
 
+def test_large_log():
+    """Of all these IP addresses, only the header's two are listed."""
+    lines = [f"09:14:03 10.{n >> 16}.{n >> 8 & 255}.{n & 255}:443 [2001:db8::{n >> 16:x}:{n & 65535:x}]" for n in range(400_000)]
+    header = "Received: from pc ([10.0.0.7]) by mx ([IPv6:2001:DB8:0:0:0:0:1:0])\nContent-Type: text/x-log\n\n"
+    code, _, review = scrub((header + "\n".join(lines)).encode())
+    assert code == 1 and review.count("an IP address") == 2
+    assert 'line 8 of the attachment: "10.0.0.7"' in review
+    assert 'line 65537 of the attachment: "2001:db8::1:0"' in review
+
+
 def test_hostile_sizes():
     """Each of these once took time or memory in proportion to the square of its size."""
     long, count = "c" * 4_000_000, 200_000
@@ -125,4 +135,5 @@ def test_hostile_sizes():
 test_example()
 test_random_messages()
 test_large_message()
+test_large_log()
 test_hostile_sizes()
