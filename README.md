@@ -12,7 +12,8 @@ details. The example's begins with this finding:
     - Part 1.1, line 2: "jdoe@acme.example", an address from the From field of part 1.
 
 Addresses and names in the text are listed, **not removed**, since the text is evidence. Attachment
-contents remain unexamined, and may identify a source by themselves.
+contents remain unexamined, and may identify a source by themselves. One that begins like a mail
+header is listed, but **mail further down a file, or in a zip, isn't noticed.**
 
 The exit code is 0 when both files are written, 1 if the list also has a finding or a withheld part
 (as the example's does), and 2 for an error. Even 0 doesn't mean that the message is safe to share.
@@ -30,6 +31,7 @@ Neither file may exist already.
 | Every other field | Removed |
 | Plain text and HTML | Converted to UTF-8, and searched |
 | Attachments | The same bytes, named `attachment-1.pdf` and so on, in the text too |
+| Attachments that begin like a mail header but aren't plainly mail, such as a draft, mail in UTF-16 or an .mht page | Kept with that header, and listed |
 | Files and PGP blocks that are encoded in the text, as in a `data:` link | Kept, and listed |
 | Parts that can't be parsed, attached signatures and keys, encrypted mail, and known formats that hide mail headers, such as winmail.dat | Withheld and listed, with a notice in their place |
 
@@ -82,6 +84,6 @@ and only the three named files are used.
 - Replacing mentions. In drawn tips, each has to point to the same part as it did, one that stays
   has to be listed, and words that only resemble one have to be left alone.
 - The search, and the rest of the review list. Each email address in a drawn tip, and each IP
-  address that a header had, has to be listed with just its part and lines. Names, text attachments
-  and encoded files are drawn too.
+  address that a header had, has to be listed with just its part and lines. Names, text attachments,
+  encoded files and attachments that begin like mail are drawn too.
 - The exit codes, crashes while saving, and two runs at once.

@@ -88,6 +88,31 @@ fn not_mail(contents: [u8]) -> List<u8> {
   concat([if is_mail { "\n" } else { "" }, contents])
 }
 
+pub fn begins_like_mail(contents: [u8]) -> Bool {
+  bytes = contents.strip_prefix("\u{feff}")
+    else contents.strip_prefix([0xff, 0xfe])
+    else contents.strip_prefix([0xfe, 0xff])
+    else contents
+  readings: List<List<u16>> = [
+    bytes.map(byte => u16(byte)),
+    bytes.chunks(2).filter_map(pair => pair.le16(0)),
+    bytes.chunks(2).filter_map(pair => pair.be16(0)),
+  ]
+
+  readings.any(units => {
+    var text = units.map(unit => if unit < 128 { "{Char(u8(unit))}" } else { "?" }).join("")
+    while text.contains("\r\n") or text.contains("\n\r") {
+      text = text.replace("\r\n", "\n").replace("\n\r", "\n")
+    }
+
+    lines = text.replace("\r", "\n").lower_ascii().split('\n').list()
+    start =
+      lines.find_where(line => line.replace("\t", "").replace(" ", "") != "") else return false
+    header = lines[start..start + (lines[start..].find("") else lines.size - start)]
+    header.any(line => line.starts_with("from:") or line.starts_with("received:"))
+  })
+}
+
 // Returns the parts that the new message has to have, in order.
 pub fn expected(node: Node, place: Str = "1") -> List<Item> {
   if withheld_because(node) is some(reason) {

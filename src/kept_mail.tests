@@ -81,10 +81,8 @@ test "each kept attachment that begins like mail is listed, and keeps its bytes"
     part = parts.first_where(part => part.place == place) else panic("the part is missing")
 
     // What's plainly mail is rewritten or withheld instead.
-    if part.what is :message | :notice(_) {
-      expect file.encoding is :utf_8 and file.lines.has(:received)
-      continue
-    }
+    may_be_plainly_mail = file.encoding is :utf_8 and file.lines.has(:received)
+    if may_be_plainly_mail and part.what is :message | :notice(_) { continue }
 
     expect part.what == :file(file.contents())
     if file.begins_like_mail() {
@@ -97,4 +95,9 @@ test "each kept attachment that begins like mail is listed, and keeps its bytes"
   items = samples.section(scrubbed.review.report(), "Other details")
   expect items.filter(item => item.contains("mail header")) == expected
   expect expected.is_empty() or scrubbed.review.needs_action()
+}
+
+test "any bytes are judged as the model judges them" (pieces: List<(List<u8>, Line, Ending)>) {
+  contents = pieces.flat_map(((bytes, line, ending)) => concat([bytes, line.text, ending.text]))
+  expect begins_like_mail(contents) == drawn.begins_like_mail(contents)
 }

@@ -1,6 +1,7 @@
 // The list of what a person still has to look at.
 import printf
 import ./clean { Message, Part }
+import ./kept_mail
 import ./reasons { Reason }
 import ./removed { Removed }
 import ./search { Finding }
@@ -87,7 +88,14 @@ fn Review.add_part(edit self, part: Part, removed: Removed) {
   title = part_title(part, removed)
   match part.content {
     :text(_) => {}
-    :file(file) => @attachments.push("{title}: {file.contents.size.with_noun("byte", "bytes")}.")
+    :file(file) => {
+      @attachments.push("{title}: {file.contents.size.with_noun("byte", "bytes")}.")
+      if kept_mail.begins_like_mail(file.contents) {
+        @other_details.push(
+          "Part {part.place}: the attachment begins with what looks like a mail header, which was kept."
+        )
+      }
+    }
     :multipart(group) => for at, inner in group.parts {
       spec before = @withheld
       @add_part(inner, removed)

@@ -9,7 +9,17 @@ test "the evidence is kept, nothing else is, and each withheld part is listed" (
   expect outline.of(scrubbed.message) == items
   expect not scrubbed.message.lower_ascii().contains("secret")
   samples.expect_listed(scrubbed.review.report(), items)
-  expect scrubbed.review.needs_action() == items.any(item => item.what is :notice(_))
+  expect scrubbed.review.needs_action() == items.any(item => needs_action(item))
+}
+
+fn needs_action(item: Item) -> Bool {
+  item.what is :notice(_) or (item.what is :file(contents) and drawn.begins_like_mail(contents))
+}
+
+test "a file that's just the name of a mail field is kept, and needs action" {
+  scrubbed = scrub(source(:file(copy "received:".bytes, :base64)), "t")
+  expect outline.of(scrubbed.message) is [item] and item.what is :file(_) and needs_action(item)
+  expect scrubbed.review.needs_action()
 }
 
 fn attached(contents: [u8], transfer: Transfer) -> List<Item> {
