@@ -181,3 +181,22 @@ test "a file that has a From line further down isn't listed" with scenarios {
   timetable = "Night deliveries\n\nFrom: the north gate\nReceived: 41 drums\n"
   expect_review(with_text_file("trucks.txt", timetable), 0, "Other details", [])
 }
+
+test "an image that only a relative link showed is listed as a change" with scenarios {
+  page = """
+    Content-Type: text/html
+    Content-Location: https://intra.example/memo/index.html
+
+    <p>Results</p><img src="chart.png">
+    """
+  image = """
+    Content-Type: image/png
+    Content-Location: https://intra.example/memo/chart.png
+    Content-Transfer-Encoding: base64
+
+    iVBORw0KGgo=
+    """
+  expect_review(tip_header + group("related", "BB", [page, image]), 0, "Other changes", [
+    "Part 1.2: no link to this attachment was found, so it may no longer show in its page.",
+  ])
+}
