@@ -1,5 +1,5 @@
 // Draws tips whose subjects and text mention their parts, and checks that each mention still points
-// to the same part of the new message.
+// to the same part of the new message, and that a part which no link points to is listed.
 import extra/mime
 import ./drawn { Layers, Nested, Transfer }
 import ./scrub
@@ -41,6 +41,7 @@ type Mention =
   | bare_id(u8)
   | location(u8, Link)
   | missing_link(Bool)
+  | relative_link
   | words
 
 table Scheme | text: Str {
@@ -123,6 +124,7 @@ fn spelled(mention: Mention, parts: Parts) -> Spelled? {
       id = if is_second { "gone@pc.example" } else { "gone@pc" }
       Spelled { before: "cid:", original: id, after: ",", key: "id {id}" }
     }
+    :relative_link => Spelled { before: "src=\"", original: "?a&b", after: "\"", key: none }
     :words => Spelled { before: "", original: "acid:ii_1 /home/jane.pdfs", after: "", key: none }
   }
 }
@@ -153,6 +155,10 @@ fn source(part: Drawn, parts: Parts) -> Text {
   page = "Content-Type: text/html\n{drawn.encoded(text, part.transfer)}"
   body = samples.group("related", "inner", [page, "{file}\n\n{text}"])
   "Content-Type: message/rfc822\n\n{header}{body}"
+}
+
+fn tip_of(parts: Parts) -> Text {
+  drawn.row(parts.map(part => Nested { layers: part.layers, source: source(part, parts) }))
 }
 
 // The replacements that have been seen so far.
@@ -195,8 +201,7 @@ fn innermost(part: mime.Part, levels: Int) -> read mime.Part {
 }
 
 test "an original has one replacement everywhere, and shares it with no other" (parts: Parts) {
-  tip = drawn.row(parts.map(part => Nested { layers: part.layers, source: source(part, parts) }))
-  new_message = scrub.scrub(tip, "t").message
+  new_message = scrub.scrub(tip_of(parts), "t").message
   root = mime.parse(new_message, mime.Limits {}).0
   var pairs = Pairs {}
   for index, part in parts {
@@ -213,4 +218,29 @@ test "an original has one replacement everywhere, and shares it with no other" (
     pairs.add_text(page.text_strict(), part.text, parts, part.escaping)
     expect file.decoded_body_strict() == written(part.text, parts, part.escaping).bytes
   }
+}
+
+// A file's name or a bare ID is replaced too, but doesn't make a page show the part.
+fn links_to(mention: Mention, target: Drawn, parts: Parts) -> Bool {
+  match mention {
+    :link(at, _, _) => target.id is not none and parts[at % parts.size].id == target.id
+    :location(at, _) => parts[at % parts.size].location == target.location
+    :name(_) | :bare_id(_) | :missing_link(_) | :relative_link | :words => false
+  }
+}
+
+test "an attachment that had a location is listed just if nothing links to it" (parts: Parts) {
+  mentions = parts.flat_map(part => part.subject + part.text)
+  var expected = List<Text>()
+  for index, part in parts {
+    if part.location is none or mentions.any(mention => links_to(mention, part, parts)) { continue }
+
+    place = "{drawn.place_in_row(index, part.layers)}.1.2"
+    expected.push(
+      "Part {place}: no link to this attachment was found, so it may no longer show in its page."
+    )
+  }
+
+  changes = samples.listed(tip_of(parts), "Other changes")
+  expect changes.filter(item => item.contains("no link")) == expected
 }
