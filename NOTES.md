@@ -8,7 +8,6 @@
 - **Are host names "addresses"?** Only email and IP addresses are taken to be. Nor is an address listed that a link hides in base64 or as `jd-40acme.example`, though the list always warns about links.
 - **Should a damaged header be searched for details?** It isn't. An address that was only there is listed among the other details if it's in the text, but not if it's in an attachment, and its names aren't listed. The header's part is withheld, so the exit code is 1.
 - **When is a saved file a mailbox?** If it begins with a "From " line, a later one before a line like `Note:` or `https:` makes it one, and all of it is withheld. That can be a single message's prose, but a looser rule could pass a second message's header as text. Deleting the file's first line gets such a tip through.
-- **Should relative links be followed?** An image that's only found by resolving a link against the page's Content-Location is kept as an attachment, but no longer shows in the page, and the list doesn't say so.
 - **How deep may parts nest?** The spec gives no limit, but a hostile message could exhaust the stack. A part more than 100 levels down is withheld and listed.
 - **Is a line of spaces a blank line, in an attachment that may be mail?** At the file's start it is, and is skipped. Later it isn't, since a header can be folded that way. Each choice lists more files, and hides none.
 
@@ -37,6 +36,7 @@
 - A file's name is replaced in the text only if it has an extension and stands alone. Elsewhere, as in a path, a web address or a longer word, it's listed. In Chinese, Japanese or Korean, a name that runs on from other such letters is in a longer word.
 - If a forwarded message's name is part of its subject, it's listed and not replaced, and each such message gets a new name of its own.
 - A location is replaced in the text only where it's a link or an image's source. Elsewhere it's listed, as is an ID with an @ that wasn't replaced.
+- Relative links aren't resolved. A kept attachment that had a Content-Location is listed as a change, unless a link to its location or its ID was replaced, anywhere in the tip. A mention of its name or its bare ID isn't a link. This doesn't make the exit code 1.
 - A `cid:` or `mid:` link to something that isn't in the tip gets a replacement too, if it has an @.
 - Each run's IDs and boundaries have a new random part, so that mail programs don't mix up two tips.
 - If a multipart has no closing boundary, its last part is withheld, since it may be cut short.

@@ -41,6 +41,9 @@ It also lists any other email address, and lines that look like a pasted header,
 field. It won't list an IP address that no header had, a host name, "jane at acme dot example", or
 an address that a link has in base64.
 
+Relative links aren't resolved, so an image may no longer show in its page. Each attachment that had
+a Content-Location is listed under "Other changes", unless a link to it was replaced.
+
 ## How sure you can be
 
 The reader turns a tip into a tree of parts. The proofs run from that tree to the files that are
@@ -82,7 +85,8 @@ and only the three named files are used.
   differ from each other. A script compares the built program with Python's mail parser, on messages
   of up to 50 MB.
 - Replacing mentions. In drawn tips, each has to point to the same part as it did, one that stays
-  has to be listed, and words that only resemble one have to be left alone.
+  has to be listed, and words that only resemble one have to be left alone. An attachment that had a
+  location has to be listed just if nothing links to it.
 - The search, and the rest of the review list. Each email address in a drawn tip, and each IP
   address that a header had, has to be listed with just its part and lines. Names, text attachments,
   encoded files and attachments that begin like mail are drawn too.

@@ -6,25 +6,25 @@ import ./boundaries { Token }
 import ./clean { Message, Part }
 import ./finder { Finder, Match }
 import ./formats
-import ./removed { Removed }
+import ./removed { Removed, Replaced }
 import ./unescaped { Unescaped }
 
 // Where a term counts as a mention, and what replaces it.
 type Rule =
-  | file(Text)  // a file name that stands alone, outside any web address
-  | id(Text)    // an ID that stands alone
-  | link(Text)  // a cid: or mid: URL, spelled just as its ID was
-  | scheme      // the start of any other cid: or mid: URL
+  | file(Text)       // a file name that stands alone, outside any web address
+  | id(Text)         // an ID that stands alone
+  | link(Text, Int)  // a cid: or mid: URL, spelled just as its ID was, and that ID's number
+  | scheme           // the start of any other cid: or mid: URL
 
 // Locations are kept apart, since an image's is often its file name too. One only counts as the
 // whole of a link or an image's source.
 type Replacer {
   rules: Map<Text, Rule>,
-  locations: Map<Text, Text>,
+  locations: Map<Text, Int>,
   finder: Finder,
   ids: Numbering,
   token: Token,
-  count: Int = 0,
+  done: Replaced = Replaced {},
 }
 
 const schemes: List<Text> = ["cid:", "mid:"]
@@ -34,18 +34,17 @@ const url_bytes = ascii_set_where(byte => byte is '!'..='~' and not "\"'<>()[]&:
 const link_attributes: List<Text> = ["src", "srcset", "href", "background", "poster", "data"]
 const punctuation = ascii_set(".,;")
 
-// Returns how many mentions were replaced.
-pub fn replace_all(edit message: Message, removed: Removed, token: Token) -> Int {
+pub fn replace_all(edit message: Message, removed: Removed, token: Token) -> Replaced {
   // The attachments and the shape are left alone.
   claim clean.same_but_words(old message, message)
 
-  var rules = rules_for(removed, token), locations = location_aliases(removed)
+  var rules = rules_for(removed, token), locations = removed.locations.by_spelling()
   finder = Finder.new(rules.keys() + locations.keys())
   add_lower_case(edit rules)
   add_lower_case(edit locations)
   var replacer = Replacer { rules, locations, finder, ids: removed.ids, token }
   replacer.edit_message(edit message)
-  replacer.count
+  take replacer.done
 }
 
 // Adds the keys under which a mention is looked up if its case matches no term's.
@@ -54,15 +53,6 @@ fn add_lower_case<T: Copy>(edit terms: Map<Text, T>) {
     lower = term.lower_ascii()
     if not terms.has(lower) { terms[lower] = copy terms[term] }
   }
-}
-
-fn location_aliases(removed: Removed) -> Map<Text, Text> {
-  var locations = Map<Text, Text>()
-  for location, number in removed.locations.by_spelling() {
-    locations[location] = aliases.location_text(number)
-  }
-
-  locations
 }
 
 fn rules_for(removed: Removed, token: Token) -> Map<Text, Rule> {
@@ -75,8 +65,8 @@ fn rules_for(removed: Removed, token: Token) -> Map<Text, Rule> {
     alias = aliases.id_text(number, token)
     if id.has('@') { rules[id] = :id(alias) }
     for scheme in schemes {
-      rules[scheme + id] = :link(scheme + alias)
-      _ = rules.get_or_insert(scheme + id.replace(" ", "%20"), :link(scheme + alias))
+      rules[scheme + id] = :link(scheme + alias, number)
+      _ = rules.get_or_insert(scheme + id.replace(" ", "%20"), :link(scheme + alias, number))
     }
   }
 
@@ -123,7 +113,7 @@ fn Replacer.replaced(edit self, source: Str, is_html: Bool) -> Text {
     out.add(source[copied..start])
     out.add(replacement)
     copied = unescaped.source_offset(end)
-    @count += 1
+    @done.count += 1
   }
 
   out.add(source[copied..])
@@ -138,16 +128,20 @@ fn Replacer.replacement(edit self, text: Str, found: Match, is_in_url: Bool) -> 
   // Two terms may differ only in case, and then the exact one is meant.
   exact = with_lower_scheme(text[found.start..found.end])
   lower = exact.lower_ascii()
-  if (@locations.get(exact) else @locations.get(lower)) is some(url) and is_link(before, after) {
-    return (url, found.end)
+  if (@locations.get(exact) else @locations.get(lower)) is some(number) and is_link(before, after) {
+    @done.linked_locations.add(number)
+    return (aliases.location_text(number), found.end)
   }
 
   rule = copy try (@rules.get(exact) else @rules.get(lower))
   match rule {
     :file(_) if is_in_url or is_in_longer_word(before, exact, after) => none
     :file(alias) | :id(alias) if starts_word(before) and ends_word(after) => (alias, found.end)
-    :link(url) if starts_url(before) and ends_word(after) => (url, found.end)
-    :link(_) | :scheme if starts_url(before) => @replacement_url(text, found.start)
+    :link(url, number) if starts_url(before) and ends_word(after) => {
+      @done.linked_ids.add(number)
+      (url, found.end)
+    }
+    :link(_, _) | :scheme if starts_url(before) => @replacement_url(text, found.start)
     else => none
   }
 }
@@ -169,7 +163,9 @@ fn Replacer.replacement_url(edit self, text: Str, start: Int) -> (Text, Int)? {
   // Otherwise it's prose, such as "CID:1234" for a customer.
   if not id.has('@') and not @ids.numbers.has(id) { return none }
 
-  ("{text[start..id_start]}{aliases.id_text(@ids.number(id), @token)}", id_start + written.size)
+  number = @ids.number(id)
+  @done.linked_ids.add(number)
+  ("{text[start..id_start]}{aliases.id_text(number, @token)}", id_start + written.size)
 }
 
 fn is_alphanumeric(byte: u8) -> Bool { byte.is_letter() or byte.is_digit() }

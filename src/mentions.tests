@@ -62,8 +62,23 @@ test "other words are left as they are" {
 }
 
 test "the review list says that the text was changed" {
-  expect listed(tip_with("jane.pdf"), "Other changes")
-    == ["Replaced 2 mentions of attachment names and IDs in the subjects and the text."]
+  expect listed(tip_with("jane.pdf"), "Other changes") == [
+    "Part 1.4: no link to this attachment was found, so it may no longer show in its page.",
+    "Replaced 2 mentions of attachment names and IDs in the subjects and the text.",
+  ]
+}
+
+test "a link in an attached page isn't replaced, so its image is listed" {
+  page = "Content-Type: text/html; name=a\n\n<img src=\"https://pc/b\">"
+  image = "Content-Type: image/png\nContent-Location: https://pc/b\n\nx"
+  expect listed(group("related", "b", [page, image]), "Other changes")
+    == ["Part 1.2: no link to this attachment was found, so it may no longer show in its page."]
+}
+
+test "only an attachment that's kept is listed for having no link" {
+  rest = each("text/html\n\nx", "application/mbox\n\nx", "message/rfc822\n\nTo: a\n\nx")
+  changes = listed("Content-Location: https://pc/a\nContent-Type: {rest}", "Other changes")
+  expect not changes.any(item => item.contains("no link"))
 }
 
 fn page_with(html: Str, fields: [Text]) -> Text {

@@ -9,8 +9,15 @@ pub data Removed {
   file_names: FileNames = FileNames.new(),
   name_by_place: Map<Text, Text> = Map(),
   boundaries: Set<Text> = Set(),
-  mention_count: Int = 0,
+  replaced: Replaced = Replaced {},
   omissions: List<Omission> = [],
+}
+
+// How many mentions were replaced, and the numbers of the IDs and locations that links pointed to.
+pub data Replaced {
+  count: Int = 0,
+  linked_ids: Set<Int> = Set(),
+  linked_locations: Set<Int> = Set(),
 }
 
 // Something less than a whole part that was left out, at or just above the part at `place`.

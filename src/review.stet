@@ -3,7 +3,7 @@ import printf
 import ./clean { Message, Part }
 import ./kept_mail
 import ./reasons { Reason }
-import ./removed { Removed }
+import ./removed { Removed, Replaced }
 import ./search { Finding }
 
 pub type Review {
@@ -28,6 +28,11 @@ const reminders: List<Text> = [
   "Links and remote images were kept. They can identify a source, or report that they were opened.",
   "Each message still shows the day that it was sent, in UTC. 1 Jan 1970 means that it's unknown.",
 ]
+
+const mail_header_warning =
+  "the attachment begins with what looks like a mail header, which was kept."
+
+const link_warning = "no link to this attachment was found, so it may no longer show in its page."
 
 // Whether each withheld part, however deep, has an item that gives its place and its reason.
 pub spec fn lists_withheld(items: [Text], part: Part) -> Bool {
@@ -71,8 +76,8 @@ pub fn Review.new(message: Message, removed: Removed, findings: [Finding]) -> Re
     review.changes.push("Part {omission.place}: {omission.what.explanation}.")
   }
 
-  if removed.mention_count > 0 {
-    mentions = removed.mention_count.with_noun("mention", "mentions")
+  if removed.replaced.count > 0 {
+    mentions = removed.replaced.count.with_noun("mention", "mentions")
     review.changes.push(
       "Replaced {mentions} of attachment names and IDs in the subjects and the text."
     )
@@ -91,10 +96,10 @@ fn Review.add_part(edit self, part: Part, removed: Removed) {
     :file(file) => {
       @attachments.push("{title}: {file.contents.size.with_noun("byte", "bytes")}.")
       if kept_mail.begins_like_mail(file.contents) {
-        @other_details.push(
-          "Part {part.place}: the attachment begins with what looks like a mail header, which was kept."
-        )
+        @other_details.push("Part {part.place}: {mail_header_warning}")
       }
+
+      if is_unlinked(part, removed.replaced) { @changes.push("Part {part.place}: {link_warning}") }
     }
     :multipart(group) => for at, inner in group.parts {
       spec before = @withheld
@@ -109,6 +114,13 @@ fn Review.add_part(edit self, part: Part, removed: Removed) {
     }
     :withheld(reason) => @withheld.push("{title}: {reason.explanation}.")
   }
+}
+
+// A page may have found the part by a relative link, which doesn't lead to its new location.
+fn is_unlinked(part: Part, replaced: Replaced) -> Bool {
+  location = part.location else return false
+  is_linked_by_id = part.id is some(id) and replaced.linked_ids.has(id)
+  not is_linked_by_id and not replaced.linked_locations.has(location)
 }
 
 fn Review.add_finding(edit self, finding: Finding) {

@@ -21,7 +21,7 @@ pub fn scrub(tip: [u8], token: Token) -> Scrubbed {
 
   var (message, removed) = reader.read(tip)
   spec as_read = message.body
-  removed.mention_count = mentions.replace_all(edit message, removed, token)
+  removed.replaced = mentions.replace_all(edit message, removed, token)
   written = writer.write(message, token, removed.boundaries)
   review = Review.new(message, removed, search.find_all(message, removed.details))
   proof still_renders(written.layout, as_read, message.body, removed.boundaries)
