@@ -1,10 +1,21 @@
 // Recognizes an attachment that begins like a mail header. No rule can always tell mail from other
 // files, so such a file is kept and listed.
+import ./clean { Part }
 
 const field_starts: List<Text> = ["from:", "received:"]
 const blanks = ascii_set(" \t")
 const line_ends = ascii_set("\r\n")
 const blanks_and_line_ends = ascii_set(" \t\r\n")
+
+// Whether there's such an attachment at any depth.
+pub spec fn is_in(part: Part) -> Bool {
+  match part.content {
+    :file(file) => begins_like_mail(file.contents)
+    :text(_) | :withheld(_) => false
+    :forwarded(message) => is_in(message.body)
+    :multipart(group) => any inner in group.parts { is_in(inner) }
+  }
+}
 
 pub fn begins_like_mail(contents: [u8]) -> Bool {
   bytes = without_byte_order_mark(contents)

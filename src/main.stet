@@ -68,6 +68,11 @@ fn save(scrubbed: Scrubbed, out: Path, review: Path) {
 }
 
 fn run(options: Options) -> u8 {
+  // The exit code is 0 just if there's nothing to act on.
+  claim if succeeds {
+    any scrub.scrub(_, _) returned made { (result == 0) == not made.review.needs_action() }
+  }
+
   scrubbed = scrub.scrub(io.read(options.tip.path()), token: codec.hex(Random.bytes(12)))
   save(scrubbed, options.out.path(), options.review.path())
 

@@ -68,6 +68,7 @@ proof fn stays_listed(items: [Text], longer: [Text], part: Part) {
 
 pub fn Review.new(message: Message, removed: Removed, findings: [Finding]) -> Review {
   claim lists_withheld(result.withheld, message.body)
+  claim if kept_mail.is_in(message.body) { result.needs_action() }
 
   var review = Review {}
   review.add_part(message.body, removed)
@@ -89,6 +90,9 @@ pub fn Review.new(message: Message, removed: Removed, findings: [Finding]) -> Re
 fn Review.add_part(edit self, part: Part, removed: Removed) {
   claim lists_withheld(@withheld, part)
   claim (old @withheld).is_prefix_of(@withheld)
+  claim if kept_mail.is_in(part) or not (old @other_details).is_empty() {
+    not @other_details.is_empty()
+  }
 
   title = part_title(part, removed)
   match part.content {
@@ -102,6 +106,11 @@ fn Review.add_part(edit self, part: Part, removed: Removed) {
       if is_unlinked(part, removed.replaced) { @changes.push("Part {part.place}: {link_warning}") }
     }
     :multipart(group) => for at, inner in group.parts {
+      invariant if not (old @other_details).is_empty() { not @other_details.is_empty() }
+      invariant every done in 0..at {
+        if kept_mail.is_in(group.parts[done]) { not @other_details.is_empty() }
+      }
+
       spec before = @withheld
       @add_part(inner, removed)
       prove every done in 0..at { lists_withheld(@withheld, group.parts[done]) } by {

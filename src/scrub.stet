@@ -1,6 +1,7 @@
 // The whole job, from the bytes of a tip to those of the new message.
 import ./boundaries { Token }
 import ./clean { Part }
+import ./kept_mail
 import ./layout { Layout, bytes_of, renders }
 import ./mentions
 import ./reader
@@ -19,6 +20,9 @@ pub fn scrub(tip: [u8], token: Token) -> Scrubbed {
   // Each part that the reader withheld is listed.
   claim lists_withheld(result.review.withheld, reader.read(tip).0.body)
 
+  // An attachment that begins like a mail header is never kept without a call to act.
+  claim if kept_mail.is_in(reader.read(tip).0.body) { result.review.needs_action() }
+
   var (message, removed) = reader.read(tip)
   spec as_read = message.body
   removed.replaced = mentions.replace_all(edit message, removed, token)
@@ -26,6 +30,7 @@ pub fn scrub(tip: [u8], token: Token) -> Scrubbed {
   review = Review.new(message, removed, search.find_all(message, removed.details))
   proof still_renders(written.layout, as_read, message.body, removed.boundaries)
   proof still_lists(review.withheld, as_read, message.body)
+  proof still_has_mail(as_read, message.body)
   Scrubbed { message: take written.bytes, review, layout: written.layout }
 }
 
@@ -54,6 +59,23 @@ proof fn still_lists(items: [Text], before: Part, after: Part) {
     (:multipart(a), :multipart(b)) => {
       prove every at in 0..a.parts.size { lists_withheld(items, a.parts[at]) } by {
         still_lists(items, a.parts[at], b.parts[at])
+      }
+    }
+    else => {}
+  }
+}
+
+proof fn still_has_mail(before: Part, after: Part) {
+  require clean.same_part_but_words(before, after)
+  claim if kept_mail.is_in(before) { kept_mail.is_in(after) }
+
+  match (before.content, after.content) {
+    (:forwarded(a), :forwarded(b)) => still_has_mail(a.body, b.body)
+    (:multipart(a), :multipart(b)) => {
+      prove every at in 0..a.parts.size {
+        if kept_mail.is_in(a.parts[at]) { kept_mail.is_in(b.parts[at]) }
+      } by {
+        still_has_mail(a.parts[at], b.parts[at])
       }
     }
     else => {}
