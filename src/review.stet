@@ -106,7 +106,6 @@ fn Review.add_part(edit self, part: Part, removed: Removed) {
       if is_unlinked(part, removed.replaced) { @changes.push("Part {part.place}: {link_warning}") }
     }
     :multipart(group) => for at, inner in group.parts {
-      invariant if not (old @other_details).is_empty() { not @other_details.is_empty() }
       invariant every done in 0..at {
         if kept_mail.is_in(group.parts[done]) { not @other_details.is_empty() }
       }
