@@ -1,15 +1,8 @@
 # Notes
 
 ## Open questions about the spec
-- **Should an address that's found in the text be removed?** The spec says to search, to preserve the evidence and to list what needs review. So it's listed and left in place, and the exit code is 1.
-- **Which fields are approved?** The spec names none. Only those that hold the message together are, along with Subject. A valid message needs From and Date, so From is a fixed placeholder and Date is cut to its day. Senders get no pseudonyms, which would show that the source also wrote one of the forwarded messages.
-- **Are headers that were pasted into the text headers?** They're taken as text, as in an inline forward. So is a header that a stray blank line or a damaged boundary has made text for every mail program. They stay. A line is listed if src/search.stet knows its field, as it does From, Received and any that begins with X-, Content- or Resent-.
-- **Is a file that's encoded in the text an attachment?** A `data:` link, a uuencoded file and a PGP block are taken as text. They stay, with any name that they have, and the line where each begins is listed.
-- **Are host names "addresses"?** Only email and IP addresses are taken to be. Nor is an address listed that a link hides in base64 or as `jd-40acme.example`, though the list always warns about links.
-- **Should a damaged header be searched for details?** It isn't. An address that was only there is listed among the other details if it's in the text, but not if it's in an attachment, and its names aren't listed. The header's part is withheld, so the exit code is 1.
-- **When is a saved file a mailbox?** If it begins with a "From " line, a later one before a line like `Note:` or `https:` makes it one, and all of it is withheld. That can be a single message's prose, but a looser rule could pass a second message's header as text. Deleting the file's first line gets such a tip through.
-- **How deep may parts nest?** The spec gives no limit, but a hostile message could exhaust the stack. A part more than 100 levels down is withheld and listed.
 - **Is a line of spaces a blank line, in an attachment that may be mail?** At the file's start it is, and is skipped. Later it isn't, since a header can be folded that way. Each choice lists more files, and hides none.
+- **Should a page's frames be listed when no link to them is found?** An HTML part that's shown inline is text, and a forwarded message is rewritten. Neither is a kept attachment, so neither is listed, even if only a relative link led to it.
 
 ## Rules that must always hold
 1. No unapproved header survives, however deep it was.
@@ -22,6 +15,14 @@
 8. An attachment that begins like a mail header is never kept with exit code 0.
 
 ## Other rules that a user would notice
+- A detail that's found in the text is listed and stays, and the exit code is 1.
+- The approved fields are Subject and those that hold the message together, as README.md lists them. Senders get no pseudonyms, which would show that the source also wrote one of the forwarded messages.
+- A header that was pasted into the text is text, as in an inline forward. So is one that a stray blank line or a damaged boundary has made text for every mail program. It stays. A line is listed if src/search.stet knows its field, as it does From, Received and any that begins with X-, Content- or Resent-.
+- A `data:` link, a uuencoded file and a PGP block are text too. They stay, with any name that they have, and the line where each begins is listed.
+- Host names aren't listed. Nor are disguised addresses, such as one that a link has in base64 or as `jd-40acme.example`, though the list always warns about links.
+- A damaged header supplies no details. An email address that was only there is listed among the other details if it's in the text, but not if it's in an attachment. Its names and IP addresses aren't listed.
+- A saved file that begins with a "From " line is a mailbox if a later one comes before a line like `Note:` or `https:`. All of it is withheld, even though that can be a single message's prose.
+- A part more than 100 levels down is withheld and listed.
 - An attachment that's itself mail is rewritten as a forwarded message, so its bytes change. It's known by the extension .eml on any of its names, or by starting with a header that has From and one of Received, Return-Path and Message-ID.
 - Any other attachment that's kept is read as ASCII, and as UTF-16 in either byte order, whatever its type or name. It begins like a mail header if, after a byte order mark and any blank lines, a line before the next blank one begins with `From:` or `Received:`, in any case. A line may end in LF, CR LF or CR.
 - A file is withheld if its type, any of its names or its first bytes show it to be Outlook mail, a mailbox, a signature, a PGP key or an encrypted message. src/formats.stet lists them.

@@ -19,6 +19,11 @@ The exit code is 0 when both files are written, 1 if the list also has a finding
 (as the example's does), and 2 for an error. Even 0 doesn't mean that the message is safe to share.
 Neither file may exist already.
 
+If the whole tip is withheld because "it holds several messages", a sentence that begins with "From"
+may have made it look like a mailbox. Open a copy in a text editor. If it's really one message,
+delete its first line, such as `From jdoe Tue Jan 5 09:14:00 2027`, and run the command on the copy.
+If it's several, save each as a file of its own, or the later headers would stay as text.
+
 ## What happens to a tip
 
 | In the tip, or any message forwarded in it | In the new message |

@@ -58,6 +58,13 @@ test "a byte order mark or a mailbox's first line is dropped" {
   expect scrubbed("{start}Subject: a\n\nFrom here on\n") == scrubbed("Subject: a\n\nFrom here on\n")
 }
 
+test "a message that resembles a mailbox gets through without its first line" {
+  message = "Subject: a\n\nFrom here on\nNote: b\n"
+  expect listed("From jane Tue Jan  5 10:00:00 2027\n{message}", "Withheld")
+    == ["Part 1: it holds several messages."]
+  expect scrubbed(message).ends_with("\n\nFrom here on\nNote: b\n")
+}
+
 test "what can't be parsed is withheld and listed" {
   (tip, reason) = each(
     ("", Reason.no_header),
