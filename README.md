@@ -68,8 +68,8 @@ parts, or missed one, would still meet the claims.
   it, and has no boundary in it.
 - A part of a multipart is withheld if the parser refuses its header. Each part that's withheld, for
   any reason, is in the review list with its place and that reason.
-- The exit code is 0 only if no kept attachment, at any depth, is judged to begin like a mail header.
-  The judging, and the item that says which one it is, are only tested.
+- The exit code is 0 only if no kept attachment, at any depth, is judged to begin like a mail
+  header. The judging, and the item that says which one it is, are only tested.
 - An ID or a file name keeps the replacement that it was first given. Different IDs are given
   different ones, and so are different file names. Reading them from the tip, and putting the
   replacements in the right headers and mentions, is only tested.

@@ -1,7 +1,6 @@
 // Draws IP addresses as headers and logs write them, and checks that the review list has just those
 // that a header had.
 import addr
-import arrays
 import codec
 import ./drawn { Layers, Nested, Transfer }
 import ./samples { listed }
@@ -90,7 +89,9 @@ test "any address is found, however the header and the text each write it" (
   setting: Setting,
   in_text: Spelling,
 ) {
-  ip: Ip = if v4 is some(numbers) { :v4(numbers) } else { :v6(arrays.map(groups, it => it else 0)) }
+  var v6 = [u16(0); 8]
+  for at, group in groups { v6[at] = group else 0 }
+  ip: Ip = if v4 is some(numbers) { :v4(numbers) } else { :v6(v6) }
   header = "{field.label}: {field.before}{spelled(ip, in_field)}{field.after}\n"
   expect listed("{header}\n{setting.before}{spelled(ip, in_text)}{setting.after}", "Removed")
     .has("Part 1, line 1: {quoted(ip)}, an IP address from the {field.label} field of part 1.")

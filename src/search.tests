@@ -164,9 +164,9 @@ test "an IP address is found across tags, soft line breaks and folded lines" {
     ("text/plain; format=flowed; delsp=yes\n\n{ip[..6]} \n{ip[6..]}", ""),
     ("text/calendar\n\nBEGIN:VCALENDAR\nURL:{ip[..6]}\n {ip[6..]}", " of the attachment"),
   )
-  expect found("X-IP: {ip}\nContent-Type: {rest}") == [
-    "Part 1, across lines or tags{position}: \"{ip}\", an IP address from the X-IP field of part 1.",
-  ]
+  clue = "\"{ip}\", an IP address from the X-IP field of part 1."
+  expect found("X-IP: {ip}\nContent-Type: {rest}")
+    == ["Part 1, across lines or tags{position}: {clue}"]
 }
 
 test "an IP address counts if its field is encoded, folded or in pieces" {
