@@ -1,8 +1,8 @@
 # Notes
 
 ## Open questions about the spec
-- **Is a line of spaces a blank line, in an attachment that may be mail?** At the file's start it is, and is skipped. Later it isn't, since a header can be folded that way. Each choice lists more files, and hides none.
-- **Should a page's frames be listed when no link to them is found?** An HTML part that's shown inline is text, and a forwarded message is rewritten. Neither is a kept attachment, so neither is listed, even if only a relative link led to it.
+- **Is a term that's only in a dropped part "found nowhere"?** It's taken to be, so the exit code is 1. The rest of the tip may have it in another spelling, which the editor would want to look for.
+- **Is a detail listed if it's only a piece of a new name or ID,** as the term "attachment" is of attachment-1.pdf? It is, with exit code 1, as it would be without `--redact`. One that's only a piece of a new placeholder isn't.
 
 ## Rules that must always hold
 1. No unapproved header survives, however deep it was.
@@ -13,18 +13,20 @@
 6. If a removed address, email or IP, is still in the text, the review list tells me where.
 7. I never get a message without its review list, and none of my files is overwritten.
 8. An attachment that begins like a mail header is never kept with exit code 0.
+9. With `--redact`, each detail or term that I didn't keep is gone from every subject and text, or else the list says where it is and the exit code is 1.
+10. Nothing that a dropped part held gets through.
 
 ## Other rules that a user would notice
-- A detail that's found in the text is listed and stays, and the exit code is 1.
+- A detail that's found in the text is listed and stays, and the exit code is 1, unless it's redacted or kept on request.
 - The approved fields are Subject and those that hold the message together, as README.md lists them. Senders get no pseudonyms, which would show that the source also wrote one of the forwarded messages.
 - A header that was pasted into the text is text, as in an inline forward. So is one that a stray blank line or a damaged boundary has made text for every mail program. It stays. A line is listed if src/search.stet knows its field, as it does From, Received and any that begins with X-, Content- or Resent-.
-- A `data:` link, a uuencoded file and a PGP block are text too. They stay, with any name that they have, and the line where each begins is listed.
+- A `data:` link, a uuencoded file and a PGP block are text too. They stay, with any name that isn't redacted, and the line where each begins is listed.
 - Host names aren't listed. Nor are disguised addresses, such as one that a link has in base64 or as `jd-40acme.example`, though the list always warns about links.
 - A damaged header supplies no details. An email address that was only there is listed among the other details if it's in the text, but not if it's in an attachment. Its names and IP addresses aren't listed.
 - A saved file that begins with a "From " line is a mailbox if a later one comes before a line like `Note:` or `https:`. All of it is withheld, even though that can be a single message's prose.
 - A part more than 100 levels down is withheld and listed.
 - An attachment that's itself mail is rewritten as a forwarded message, so its bytes change. It's known by the extension .eml on any of its names, or by starting with a header that has From and one of Received, Return-Path and Message-ID.
-- Any other attachment that's kept is read as ASCII, and as UTF-16 in either byte order, whatever its type or name. It begins like a mail header if, after a byte order mark and any blank lines, a line before the next blank one begins with `From:` or `Received:`, in any case. A line may end in LF, CR LF or CR.
+- Any other attachment that's kept is read as ASCII, and as UTF-16 in either byte order, whatever its type or name. It begins like a mail header if, after a byte order mark and any blank lines, a line before the next blank one begins with `From:` or `Received:`, in any case. A line may end in LF, CR LF or CR. A line of spaces is blank at the file's start, but not later, where it may be a fold.
 - A file is withheld if its type, any of its names or its first bytes show it to be Outlook mail, a mailbox, a signature, a PGP key or an encrypted message. src/formats.stet lists them.
 - Text or HTML that has a file name, or whose disposition isn't inline, is an attachment.
 - Text attachments, which include JSON, XML and SVG, are searched for removed details, but never changed, and still count as unexamined. One whose charset is unlisted or wrong may hide them, as UTF-7 does.
@@ -37,7 +39,7 @@
 - A file's name is replaced in the text only if it has an extension and stands alone. Elsewhere, as in a path, a web address or a longer word, it's listed. In Chinese, Japanese or Korean, a name that runs on from other such letters is in a longer word.
 - If a forwarded message's name is part of its subject, it's listed and not replaced, and each such message gets a new name of its own.
 - A location is replaced in the text only where it's a link or an image's source. Elsewhere it's listed, as is an ID with an @ that wasn't replaced.
-- Relative links aren't resolved. A kept attachment that had a Content-Location is listed as a change, unless a link to its location or its ID was replaced, anywhere in the tip. A mention of its name or its bare ID isn't a link. This doesn't make the exit code 1.
+- Relative links aren't resolved. A kept attachment that had a Content-Location is listed as a change, unless a link to its location or its ID was replaced, anywhere in the tip. A mention of its name or its bare ID isn't a link. This doesn't make the exit code 1. An inline HTML frame or a forwarded message isn't an attachment, so it isn't listed.
 - A `cid:` or `mid:` link to something that isn't in the tip gets a replacement too, if it has an @.
 - Each run's IDs and boundaries have a new random part, so that mail programs don't mix up two tips.
 - If a multipart has no closing boundary, its last part is withheld, since it may be cut short.
@@ -54,3 +56,16 @@
 - A person's name is the one that an address field shows, or a comment after the address. It's also searched for without quotes, notes in brackets, and anything from an address or "via" on.
 - Each word of the name of the tip's own sender is searched for. Other people's names are only searched for whole.
 - Both files can be read only by the user who ran the command.
+- A detail is what the list quotes, so "jane", "jane doe" and "doe, jane" get three placeholders. So does a piece of an address that the list quotes by itself, such as "pboss@acme" in `pboss@acme<wbr>.example`. It goes with the whole address, but if that's kept, the piece has to be kept too.
+- A file's name, an ID or a location gets a placeholder only where it wasn't replaced by its new one.
+- Placeholders are numbered by first appearance in the new message. A number is skipped if the tip has its placeholder anywhere, in any case, even in a header, an attachment or a dropped part. The tip's own placeholders aren't redacted.
+- A detail is redacted in links and comments, and through escapes and invisible characters. An encoded word that holds details goes whole, and leaves a placeholder for each.
+- If tags or line breaks split a detail, the placeholder takes the first piece and the others go. The tags stay, and so do the breaks, with the spaces around them.
+- A detail inside a longer one goes with it, and only the longer one is listed as redacted. Two that partly overlap get a placeholder each.
+- A name or a term stays, and is listed, where it's nothing but a standard HTML tag or attribute, or a piece of one. src/tags.stet lists them.
+- With `--redact`, pasted headers and encoded blocks are listed as without it, and the details in them are redacted. The list has a "Redacted" section only with `--redact`.
+- A term is searched for as a name is, and is listed even inside a longer detail. One that's also a detail from a header is listed as that. One that isn't in the new message's subjects, text or text attachments is listed as found nowhere, and the exit code is 1.
+- A kept detail is accepted in attachments too. It still goes with a longer detail that's redacted, and a detail inside it is still redacted.
+- Two TEXTs are the same if the search can't tell them apart, so case and spacing don't count. One that has only spaces or invisible characters is blank.
+- A dropped part is listed in place of all that it held, even a part that couldn't be parsed. Details from its headers are still searched for, and part numbers and new names stay as they were. Naming a part that's withheld anyway changes nothing, and the parts inside such a one have no numbers.
+- A subject belongs to its message, and not to the body. So `--drop 1.2` takes a forwarded message with its subject, and `--drop 1.2.1` leaves the subject.
