@@ -66,6 +66,15 @@ pub fn Content.media_type(self) -> Str {
   }
 }
 
+// Whether this part, or one inside it, is at `place`.
+pub fn Part.has_place(self, place: Str) -> Bool {
+  @place == place or match @content {
+    :text(_) | :file(_) | :withheld(_) => false
+    :multipart(group) => group.parts.any(inner => inner.has_place(place))
+    :forwarded(message) => message.body.has_place(place)
+  }
+}
+
 // Whether two messages are the same in all but the words of their subjects and text. So they have
 // the same parts in the same places, with the same names, IDs and attachments.
 pub spec fn same_but_words(a: Message, b: Message) -> Bool {

@@ -3,6 +3,7 @@ import cli
 import codec
 import io
 import system
+import ./choices { Choices }
 import ./scrub { Scrubbed }
 
 // No other code writes or removes a file.
@@ -14,7 +15,7 @@ claim before io.remove(path) { io.save_new(path) returned _ }
 
 // Nothing is saved but what `scrub` made of the tip, and its message only after its review list.
 claim before io.save_new(_, contents) {
-  any scrub.scrub(tip, _) returned scrubbed {
+  any scrub.scrub(tip, _, _) returned scrubbed {
     (any io.read(_) returned read { read == tip })
       and (contents == scrubbed.review.report().bytes
         or (contents == scrubbed.message and has_saved(scrubbed.review.report())))
@@ -32,10 +33,11 @@ data Options {
   tip: cli.File,     // the tip, saved as an .eml file
   out: cli.File,     // the new message, which mustn't exist yet
   review: cli.File,  // the private review list, which mustn't exist yet
+  drop: List<Text>,  // leave out the part with this number, such as 1.2
 }
 
 Options is cli.Cli {
-  tip as "TIP", out as "-o --out FILE", review as "-r --review FILE"
+  tip as "TIP", out as "-o --out FILE", review as "-r --review FILE", drop as "--drop PART"
 }
 
 fn save_review(path: Path, report: Str) {
@@ -70,10 +72,11 @@ fn save(scrubbed: Scrubbed, out: Path, review: Path) {
 fn run(options: Options) -> u8 {
   // The exit code is 0 just if there's nothing to act on.
   claim if succeeds {
-    any scrub.scrub(_, _) returned made { (result == 0) == not made.review.needs_action() }
+    any scrub.scrub(_, _, _) returned made { (result == 0) == not made.review.needs_action() }
   }
 
-  scrubbed = scrub.scrub(io.read(options.tip.path()), token: codec.hex(Random.bytes(12)))
+  choices = Choices { dropped: Set.of(options.drop) }
+  scrubbed = scrub.scrub(io.read(options.tip.path()), token: codec.hex(Random.bytes(12)), choices)
   save(scrubbed, options.out.path(), options.review.path())
 
   if scrubbed.review.needs_action() {

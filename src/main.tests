@@ -200,3 +200,37 @@ test "an image that only a relative link showed is listed as a change" with scen
     "Part 1.2: no link to this attachment was found, so it may no longer show in its page.",
   ])
 }
+
+const with_forward = tip_header + group("mixed", "BB", [
+  "\nPat Boss gave the order.",
+  "Content-Type: message/rfc822\n\nFrom: Pat Boss <pboss@acme.example>\nSubject: samples\n\nReport 41.",
+])
+
+test "a dropped message is withheld, and its sender is still searched for" with scenarios {
+  with_tool(() => {
+    write_file("tip", with_forward)
+    expect run_command("{command} --drop 1.2").exit_code == 1
+    list = read_file("list") else panic("no list")
+    expect samples.section(list, "Withheld") == ["Part 1.2: the editor left it out."]
+    expect samples.section(list, "Removed details")
+      == ["Part 1.1, line 1: \"pat boss\", a name from the From field of part 1.2.1."]
+    expect read_file("out") is some(message)
+      and message.contains("[Part 1.2 was withheld because the editor left it out.]")
+      and not message.contains("samples")
+      and not message.contains("Report")
+  })
+}
+
+test "a mistaken option is an error that gives its value, and nothing is written" with scenarios {
+  (arguments, complaint) = each(
+    ("--drop 1.2 --drop 1.9", "--drop 1.9: the tip has no such part"),
+    ("--drop 1.2 --drop 1.2.2", "--drop 1.2.2: the tip has no such part"),
+    ("--drop=", "--drop \"\": the tip has no such part"),
+  )
+  with_tool(() => {
+    write_file("tip", with_forward)
+    expect run_command("{command} {arguments}")
+      == CommandResult { exit_code: 2, stderr: "tipscrub: {complaint}\n" }
+    expect read_file("out") is none and read_file("list") is none
+  })
+}

@@ -14,14 +14,15 @@ import ./removed { Omission, Removed }
 const max_nesting = 100
 
 // `open_boundaries` are those of the multiparts around the part that's being read.
-type Reader { removed: Removed, open_boundaries: List<Text> = [] }
+type Reader { to_drop: Set<Text>, removed: Removed, open_boundaries: List<Text> = [] }
   // A boundary that has been read is never forgotten.
   claim every method {
     every boundary in old @removed.boundaries { @removed.boundaries.has(boundary) }
   }
 
-pub fn read(tip: [u8]) -> (Message, Removed) {
-  var reader = Reader { removed: Removed {} }
+// The parts whose places are in `to_drop` are withheld.
+pub fn read(tip: [u8], to_drop: Set<Text> = Set()) -> (Message, Removed) {
+  var reader = Reader { to_drop, removed: Removed {} }
   message = reader.read_message(tip, "1") catch reason {
     Message { body: Part { place: "1", content: :withheld(reason) } }
   }
@@ -137,6 +138,7 @@ fn Reader.read_entity(edit self, source: Entity, place: Str) -> Part {
   @removed.details.add_header(source.headers, place)
   for name in names { @removed.details.add_file_name(name, place) }
 
+  earlier_omissions = @removed.omissions.size
   content = @read_content(source, names, place) catch reason { Content.withheld(reason) }
 
   var part = Part { place, is_inline: source.is_inline(), content }
@@ -152,6 +154,12 @@ fn Reader.read_entity(edit self, source: Entity, place: Str) -> Part {
   locations = source.spellings("content-location")
   part.location = @removed.locations.number_spellings(locations)
   for location in locations { @removed.details.add_location(location, place) }
+
+  // It's dropped only now, so that it has given its details and used up its new names.
+  if @to_drop.has(place) and part.content is not :withheld(_) {
+    @removed.dropped.push(Part { place, content: replace(edit part.content, :withheld(:dropped)) })
+    @removed.omissions.truncate(earlier_omissions)
+  }
 
   part
 }

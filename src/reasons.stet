@@ -18,4 +18,5 @@ pub table Reason    | explanation: Str {
   signature         | "it's a signature or a key, which names its owner"
   sealed            | "it's encrypted or signed as a whole, so it can't be checked"
   file_details      | "it holds a file's original name and other details"
+  dropped           | "the editor left it out"
 }

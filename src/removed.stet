@@ -1,5 +1,6 @@
 // What the reader took out of a tip. It's for the review list, and never goes in the new message.
 import ./aliases { FileNames, Numbering }
+import ./clean { Part }
 import ./details { Details }
 
 pub data Removed {
@@ -11,6 +12,7 @@ pub data Removed {
   boundaries: Set<Text> = Set(),
   replaced: Replaced = Replaced {},
   omissions: List<Omission> = [],
+  dropped: List<Part> = [],
 }
 
 // How many mentions were replaced, and the numbers of the IDs and locations that links pointed to.

@@ -12,6 +12,7 @@ pub type Review {
   pub readonly withheld: List<Text> = [],
   attachments: List<Text> = [],
   changes: List<Text> = [],
+  has_open_item: Bool = false,
 }
 
 const introduction = """
@@ -51,6 +52,16 @@ spec fn is_about(item: Str, place: Str, reason: Reason) -> Bool {
     and item.ends_with(": {reason.explanation}.")
 }
 
+// Whether a part, however deep, is withheld without the editor having asked for that.
+pub spec fn has_refused_part(part: Part) -> Bool {
+  match part.content {
+    :text(_) | :file(_) => false
+    :withheld(reason) => reason != :dropped
+    :forwarded(message) => has_refused_part(message.body)
+    :multipart(group) => any inner in group.parts { has_refused_part(inner) }
+  }
+}
+
 proof fn stays_listed(items: [Text], longer: [Text], part: Part) {
   require items.is_prefix_of(longer), lists_withheld(items, part)
   claim lists_withheld(longer, part)
@@ -68,7 +79,7 @@ proof fn stays_listed(items: [Text], longer: [Text], part: Part) {
 
 pub fn Review.new(message: Message, removed: Removed, findings: [Finding]) -> Review {
   claim lists_withheld(result.withheld, message.body)
-  claim if kept_mail.is_in(message.body) { result.needs_action() }
+  claim if kept_mail.is_in(message.body) or has_refused_part(message.body) { result.needs_action() }
 
   var review = Review {}
   review.add_part(message.body, removed)
@@ -90,9 +101,7 @@ pub fn Review.new(message: Message, removed: Removed, findings: [Finding]) -> Re
 fn Review.add_part(edit self, part: Part, removed: Removed) {
   claim lists_withheld(@withheld, part)
   claim (old @withheld).is_prefix_of(@withheld)
-  claim if kept_mail.is_in(part) or not (old @other_details).is_empty() {
-    not @other_details.is_empty()
-  }
+  claim if kept_mail.is_in(part) or has_refused_part(part) or old @has_open_item { @has_open_item }
 
   title = part_title(part, removed)
   match part.content {
@@ -101,13 +110,16 @@ fn Review.add_part(edit self, part: Part, removed: Removed) {
       @attachments.push("{title}: {file.contents.size.with_noun("byte", "bytes")}.")
       if kept_mail.begins_like_mail(file.contents) {
         @other_details.push("Part {part.place}: {mail_header_warning}")
+        @has_open_item = true
       }
 
       if is_unlinked(part, removed.replaced) { @changes.push("Part {part.place}: {link_warning}") }
     }
     :multipart(group) => for at, inner in group.parts {
       invariant every done in 0..at {
-        if kept_mail.is_in(group.parts[done]) { not @other_details.is_empty() }
+        if kept_mail.is_in(group.parts[done]) or has_refused_part(group.parts[done]) {
+          @has_open_item
+        }
       }
 
       spec before = @withheld
@@ -120,7 +132,10 @@ fn Review.add_part(edit self, part: Part, removed: Removed) {
       @changes.push("{title}: this forwarded message was rewritten too.")
       @add_part(message.body, removed)
     }
-    :withheld(reason) => @withheld.push("{title}: {reason.explanation}.")
+    :withheld(reason) => {
+      @withheld.push("{title}: {reason.explanation}.")
+      if reason is not :dropped { @has_open_item = true }
+    }
   }
 }
 
@@ -132,6 +147,7 @@ fn is_unlinked(part: Part, replaced: Replaced) -> Bool {
 }
 
 fn Review.add_finding(edit self, finding: Finding) {
+  @has_open_item = true
   title = "Part {finding.place}, {position(finding)}"
   match finding.clue {
     :removed(term, origin) => {
@@ -176,10 +192,9 @@ fn part_title(part: Part, removed: Removed) -> Text {
 // The tip's own words could otherwise forge a line of the list, or control a terminal.
 fn quoted(text: Str) -> Text { "\"{printf.replace_control_chars(text)}\"" }
 
-// Whether the list has more than the warnings and changes that an ordinary tip gets.
-pub fn Review.needs_action(self) -> Bool {
-  not (@removed_details.is_empty() and @other_details.is_empty() and @withheld.is_empty())
-}
+// Whether the list has more than the warnings and changes that an ordinary tip gets, and what the
+// editor asked for.
+pub fn Review.needs_action(self) -> Bool { @has_open_item }
 
 pub fn Review.report(self) -> Text {
   claim every item in @withheld { result.contains("  - {item}\n") }

@@ -1,36 +1,62 @@
 // The whole job, from the bytes of a tip to those of the new message.
 import ./boundaries { Token }
+import ./choices { Choices, Mistake }
 import ./clean { Part }
 import ./kept_mail
 import ./layout { Layout, bytes_of, renders }
 import ./mentions
 import ./reader
-import ./review { Review, lists_withheld }
+import ./review { Review, has_refused_part, lists_withheld }
 import ./search
 import ./writer
 
 pub data Scrubbed { message: List<u8>, review: Review, layout: ProofOnly<Layout> }
 
-pub fn scrub(tip: [u8], token: Token) -> Scrubbed {
+pub fn scrub(tip: [u8], token: Token, choices: Choices = Choices {}) -> Scrubbed {
+  // No tip is refused, unless the editor names a part to drop.
+  claim if choices.dropped.is_empty() { succeeds }
+
   // The message has just the parts that were read, with only approved fields, none of the
   // boundaries that were read, and base64 that decodes to each attachment's bytes.
-  claim result.message == bytes_of(result.layout)
-  claim renders(result.layout, reader.read(tip).0.body, reader.read(tip).1.boundaries)
+  claim if succeeds {
+    result.message == bytes_of(result.layout)
+      and renders(
+        result.layout,
+        reader.read(tip, choices.dropped).0.body,
+        reader.read(tip, choices.dropped).1.boundaries,
+      )
+  }
 
   // Each part that the reader withheld is listed.
-  claim lists_withheld(result.review.withheld, reader.read(tip).0.body)
+  claim if succeeds {
+    lists_withheld(result.review.withheld, reader.read(tip, choices.dropped).0.body)
+  }
 
-  // An attachment that begins like a mail header is never kept without a call to act.
-  claim if kept_mail.is_in(reader.read(tip).0.body) { result.review.needs_action() }
+  // There's a call to act if one was withheld unasked, or if an attachment that begins like a mail
+  // header is kept.
+  claim if succeeds and has_refused_part(reader.read(tip, choices.dropped).0.body) {
+    result.review.needs_action()
+  }
 
-  var (message, removed) = reader.read(tip)
+  claim if succeeds and kept_mail.is_in(reader.read(tip, choices.dropped).0.body) {
+    result.review.needs_action()
+  }
+
+  var (message, removed) = reader.read(tip, choices.dropped)
+  for place in choices.dropped {
+    if not message.body.has_place(place)
+        and not removed.dropped.any(part => part.has_place(place)) {
+      fail Mistake { problem: :no_such_part, value: place }
+    }
+  }
+
   spec as_read = message.body
   removed.replaced = mentions.replace_all(edit message, removed, token)
   written = writer.write(message, token, removed.boundaries)
   review = Review.new(message, removed, search.find_all(message, removed.details))
   proof still_renders(written.layout, as_read, message.body, removed.boundaries)
   proof still_lists(review.withheld, as_read, message.body)
-  proof still_has_mail(as_read, message.body)
+  proof still_calls_for_action(as_read, message.body)
   Scrubbed { message: take written.bytes, review, layout: written.layout }
 }
 
@@ -65,17 +91,19 @@ proof fn still_lists(items: [Text], before: Part, after: Part) {
   }
 }
 
-proof fn still_has_mail(before: Part, after: Part) {
+proof fn still_calls_for_action(before: Part, after: Part) {
   require clean.same_part_but_words(before, after)
   claim if kept_mail.is_in(before) { kept_mail.is_in(after) }
+  claim if has_refused_part(before) { has_refused_part(after) }
 
   match (before.content, after.content) {
-    (:forwarded(a), :forwarded(b)) => still_has_mail(a.body, b.body)
+    (:forwarded(a), :forwarded(b)) => still_calls_for_action(a.body, b.body)
     (:multipart(a), :multipart(b)) => {
       prove every at in 0..a.parts.size {
-        if kept_mail.is_in(a.parts[at]) { kept_mail.is_in(b.parts[at]) }
+        (if kept_mail.is_in(a.parts[at]) { kept_mail.is_in(b.parts[at]) })
+          and (if has_refused_part(a.parts[at]) { has_refused_part(b.parts[at]) })
       } by {
-        still_has_mail(a.parts[at], b.parts[at])
+        still_calls_for_action(a.parts[at], b.parts[at])
       }
     }
     else => {}
