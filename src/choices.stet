@@ -1,15 +1,30 @@
 // What the editor asks for in a second run on a tip.
+import printf
+import ./spelling
 
-// `dropped` has the places of the parts to leave out.
-pub data Choices { dropped: Set<Text> = Set() }
+// `kept` is folded by `spelling`, and `dropped` has the places of the parts to leave out.
+pub data Choices { kept: Set<Text> = Set(), dropped: Set<Text> = Set() }
 
 // An option that can't be carried out, so that nothing is written.
 pub data Mistake { problem: Problem, value: Text }
 
 pub table Problem | option: LogLine | explanation: LogLine {
+  blank_keep      | "--keep"        | "the text is blank"
   no_such_part    | "--drop"        | "the tip has no such part"
 }
 
 pub Mistake is Shown {
   fn text(self) -> LogLine { "{@problem.option} {@value}: {@problem.explanation}" }
+}
+
+pub fn Choices.keep(edit self, text: Str) {
+  detail = spelling.folded(text)
+  if detail.is_empty() { fail Mistake { problem: :blank_keep, value: text } }
+  @kept.add(detail)
+}
+
+// The editor copies a detail from the list, which can't quote its control characters.
+pub fn Choices.keeps(self, detail: Str) -> Bool {
+  not @kept.is_empty()
+    and (@kept.has(detail) or @kept.has(spelling.folded(printf.replace_control_chars(detail))))
 }

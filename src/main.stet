@@ -33,11 +33,22 @@ data Options {
   tip: cli.File,     // the tip, saved as an .eml file
   out: cli.File,     // the new message, which mustn't exist yet
   review: cli.File,  // the private review list, which mustn't exist yet
+  keep: List<Text>,  // accept this detail, as the list quotes it
   drop: List<Text>,  // leave out the part with this number, such as 1.2
 }
 
 Options is cli.Cli {
-  tip as "TIP", out as "-o --out FILE", review as "-r --review FILE", drop as "--drop PART"
+  tip as "TIP",
+  out as "-o --out FILE",
+  review as "-r --review FILE",
+  keep as "--keep TEXT",
+  drop as "--drop PART"
+}
+
+fn Options.choices(self) -> Choices {
+  var choices = Choices { dropped: Set.of(@drop) }
+  for text in @keep { choices.keep(text) }
+  choices
 }
 
 fn save_review(path: Path, report: Str) {
@@ -75,7 +86,7 @@ fn run(options: Options) -> u8 {
     any scrub.scrub(_, _, _) returned made { (result == 0) == not made.review.needs_action() }
   }
 
-  choices = Choices { dropped: Set.of(options.drop) }
+  choices = options.choices()
   scrubbed = scrub.scrub(io.read(options.tip.path()), token: codec.hex(Random.bytes(12)), choices)
   save(scrubbed, options.out.path(), options.review.path())
 

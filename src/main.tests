@@ -225,6 +225,7 @@ test "a mistaken option is an error that gives its value, and nothing is written
   (arguments, complaint) = each(
     ("--drop 1.2 --drop 1.9", "--drop 1.9: the tip has no such part"),
     ("--drop 1.2 --drop 1.2.2", "--drop 1.2.2: the tip has no such part"),
+    ("--keep a --keep ' '", "--keep \" \": the text is blank"),
     ("--drop=", "--drop \"\": the tip has no such part"),
   )
   with_tool(() => {
@@ -232,5 +233,16 @@ test "a mistaken option is an error that gives its value, and nothing is written
     expect run_command("{command} {arguments}")
       == CommandResult { exit_code: 2, stderr: "tipscrub: {complaint}\n" }
     expect read_file("out") is none and read_file("list") is none
+  })
+}
+
+test "a kept address is listed, and doesn't make the exit code 1" with scenarios {
+  with_tool(() => {
+    expect run_command("signed -o out -r list --keep Jane@ACME.example --keep nobody").exit_code
+      == 0
+    expect read_file("list") is some(list)
+      and samples.section(list, "Removed details") == [
+        "Part 1, line 1: \"jane@acme.example\", an address from the From field of part 1. Kept on request.",
+      ]
   })
 }

@@ -1,5 +1,6 @@
 // The list of what a person still has to look at.
 import printf
+import ./choices { Choices }
 import ./clean { Message, Part }
 import ./kept_mail
 import ./reasons { Reason }
@@ -77,13 +78,19 @@ proof fn stays_listed(items: [Text], longer: [Text], part: Part) {
   }
 }
 
-pub fn Review.new(message: Message, removed: Removed, findings: [Finding]) -> Review {
+pub fn Review.new(
+  message: Message,
+  removed: Removed,
+  findings: [Finding],
+  choices: Choices,
+) -> Review {
   claim lists_withheld(result.withheld, message.body)
   claim if kept_mail.is_in(message.body) or has_refused_part(message.body) { result.needs_action() }
+  claim if findings.any(finding => not is_kept(finding, choices)) { result.needs_action() }
 
   var review = Review {}
   review.add_part(message.body, removed)
-  for finding in findings { review.add_finding(finding) }
+  for finding in findings { review.add_finding(finding, is_kept(finding, choices)) }
   for omission in removed.omissions {
     review.changes.push("Part {omission.place}: {omission.what.explanation}.")
   }
@@ -146,15 +153,21 @@ fn is_unlinked(part: Part, replaced: Replaced) -> Bool {
   not is_linked_by_id and not replaced.linked_locations.has(location)
 }
 
-fn Review.add_finding(edit self, finding: Finding) {
-  @has_open_item = true
+fn is_kept(finding: Finding, choices: Choices) -> Bool {
+  finding.clue.detail() is some(detail) and choices.keeps(detail)
+}
+
+fn Review.add_finding(edit self, finding: Finding, was_kept: Bool) {
+  if not was_kept { @has_open_item = true }
+
+  note = if was_kept { " Kept on request." } else { "" }
   title = "Part {finding.place}, {position(finding)}"
   match finding.clue {
     :removed(term, origin) => {
       source = "the {origin.field} field of part {origin.place}"
-      @removed_details.push("{title}: {quoted(term)}, {origin.kind.label} from {source}.")
+      @removed_details.push("{title}: {quoted(term)}, {origin.kind.label} from {source}.{note}")
     }
-    :other_address(address) => @other_details.push("{title}: {quoted(address)}, an address.")
+    :other_address(address) => @other_details.push("{title}: {quoted(address)}, an address.{note}")
     :pasted_header => @other_details.push("{title}: what looks like a pasted header.")
     :encoded_block => @other_details.push(
       "{title}: an encoded file or a PGP block, whose contents remain unexamined."

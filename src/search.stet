@@ -14,6 +14,14 @@ pub type Source = subject | body | attachment
 
 pub type Clue = removed(Text, Origin) | other_address(Text) | pasted_header | encoded_block
 
+// Returns what the list quotes, if anything.
+pub fn Clue.detail(self) -> Str? {
+  match self {
+    :removed(detail, _) | :other_address(detail) => detail
+    :pasted_header | :encoded_block => none
+  }
+}
+
 // `lines` count from 1. `is_split` says that it also occurs across lines or HTML tags.
 pub data Sighting { lines: List<Int> = [], is_split: Bool = false }
 
