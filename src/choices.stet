@@ -2,13 +2,15 @@
 import printf
 import ./spelling
 
-// `kept` is folded by `spelling`, and `dropped` has the places of the parts to leave out.
-pub data Choices { kept: Set<Text> = Set(), dropped: Set<Text> = Set() }
+// `terms` and `kept` are folded by `spelling`. `dropped` has the places of the parts to leave out.
+pub data Choices { terms: Set<Text> = Set(), kept: Set<Text> = Set(), dropped: Set<Text> = Set() }
 
 // An option that can't be carried out, so that nothing is written.
 pub data Mistake { problem: Problem, value: Text }
 
 pub table Problem | option: LogLine | explanation: LogLine {
+  blank_term      | "--term"        | "the text is blank"
+  kept_term       | "--term"        | "it's also given to --keep"
   blank_keep      | "--keep"        | "the text is blank"
   no_such_part    | "--drop"        | "the tip has no such part"
 }
@@ -21,6 +23,14 @@ pub fn Choices.keep(edit self, text: Str) {
   detail = spelling.folded(text)
   if detail.is_empty() { fail Mistake { problem: :blank_keep, value: text } }
   @kept.add(detail)
+}
+
+// The kept details have to be given first.
+pub fn Choices.add_term(edit self, text: Str) {
+  term = spelling.folded(text)
+  if term.is_empty() { fail Mistake { problem: :blank_term, value: text } }
+  if @keeps(term) { fail Mistake { problem: :kept_term, value: text } }
+  @terms.add(term)
 }
 
 // The editor copies a detail from the list, which can't quote its control characters.

@@ -4,9 +4,10 @@ import ./scrub
 
 const sender = "From: Jane Doe <jd@acme.example>\nX-IP: 2001:DB8:0::7\n"
 
-fn reviewed(tip: Str, kept: [Text]) -> Review {
+fn reviewed(tip: Str, kept: [Text], terms: [Text] = []) -> Review {
   var choices = Choices {}
   for text in kept { choices.keep(text) }
+  for text in terms { choices.add_term(text) }
   scrub.scrub(tip, "t", choices).review
 }
 
@@ -56,4 +57,51 @@ test "a detail with a control character is kept as the list quotes it" {
 test "a text of spaces and invisible characters is blank" {
   text = each("", " \t", "\u{a0}\u{200b}")
   expect reviewed("", [text]) fails Mistake { problem: :blank_keep, .. }
+  expect reviewed("", [], terms: [text]) fails Mistake { problem: :blank_term, .. }
+}
+
+fn listed_with(tip: Str, terms: [Text], title: Str) -> List<Text> {
+  review = reviewed(tip, [], terms)
+  expect review.needs_action()
+  section(review.report(), title)
+}
+
+test "a term is listed just where a name would be" {
+  rest = each(
+    "Subject: AL ROE\n\nSal Roe, Al Roes\nal\u{a0}r\u{200b}oe2",
+    "\nAl\nRoe",
+    "Content-Type: text/html\n\n<a href='?Al%2520Roe'>Al</a> Roe",
+    "Content-Type: text/csv\n\nAl Roe",
+  )
+  as_name = listed_with("To: Al Roe <a@b>\n{rest}", [], "Removed details")
+  expect listed_with("To: a@b\n{rest}", ["Al  Roe"], "Removed details") == as_name.map(
+    item => item.replace("a name from the To field of part 1", "a term that you gave")
+  )
+}
+
+test "a term that's found nowhere is listed, even if a header had it" {
+  term = each("jdo", "x-ip", "jd@acme.example")
+  expect listed_with("{sender}\njdoe", [term, "jdoe"], "Other details")
+    == ["The term \"{term}\" was found nowhere. It may be mistyped."]
+}
+
+test "a term isn't hidden by a longer detail, even one that's kept" {
+  review = reviewed("To: Pat Boss <a@b>\n\nPat Boss 7", ["Pat Boss"], terms: ["boss 7", "7", "pat"])
+  expect section(review.report(), "Other details").is_empty()
+  expect section(review.report(), "Removed details") == [
+    "Part 1, line 1: \"pat boss\", a name from the To field of part 1. Kept on request.",
+    "Part 1, line 1: \"pat\", a term that you gave.",
+    "Part 1, line 1: \"boss 7\", a term that you gave.",
+    "Part 1, line 1: \"7\", a term that you gave.",
+  ]
+}
+
+test "a term that's a detail anyway is listed once" {
+  tip = "{sender}\njd@acme.example al@acme.example"
+  terms: List<Text> = ["jd@acme.example", "al@acme.example"]
+  expect listed_with(tip, terms, "Other details").is_empty()
+  expect listed_with(tip, terms, "Removed details") == [
+    "Part 1, line 1: \"jd@acme.example\", an address from the From field of part 1.",
+    "Part 1, line 1: \"al@acme.example\", a term that you gave.",
+  ]
 }

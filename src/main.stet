@@ -33,6 +33,7 @@ data Options {
   tip: cli.File,     // the tip, saved as an .eml file
   out: cli.File,     // the new message, which mustn't exist yet
   review: cli.File,  // the private review list, which mustn't exist yet
+  term: List<Text>,  // search for this detail too, such as a phone number
   keep: List<Text>,  // accept this detail, as the list quotes it
   drop: List<Text>,  // leave out the part with this number, such as 1.2
 }
@@ -41,6 +42,7 @@ Options is cli.Cli {
   tip as "TIP",
   out as "-o --out FILE",
   review as "-r --review FILE",
+  term as "--term TEXT",
   keep as "--keep TEXT",
   drop as "--drop PART"
 }
@@ -48,6 +50,7 @@ Options is cli.Cli {
 fn Options.choices(self) -> Choices {
   var choices = Choices { dropped: Set.of(@drop) }
   for text in @keep { choices.keep(text) }
+  for text in @term { choices.add_term(text) }
   choices
 }
 

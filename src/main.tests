@@ -226,6 +226,8 @@ test "a mistaken option is an error that gives its value, and nothing is written
     ("--drop 1.2 --drop 1.9", "--drop 1.9: the tip has no such part"),
     ("--drop 1.2 --drop 1.2.2", "--drop 1.2.2: the tip has no such part"),
     ("--keep a --keep ' '", "--keep \" \": the text is blank"),
+    ("--term=", "--term \"\": the text is blank"),
+    ("--term 'Pat Boss' --keep 'pat  BOSS'", "--term \"Pat Boss\": it's also given to --keep"),
     ("--drop=", "--drop \"\": the tip has no such part"),
   )
   with_tool(() => {

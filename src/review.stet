@@ -5,7 +5,7 @@ import ./clean { Message, Part }
 import ./kept_mail
 import ./reasons { Reason }
 import ./removed { Removed, Replaced }
-import ./search { Finding }
+import ./search { Finding, Found }
 
 pub type Review {
   removed_details: List<Text> = [],
@@ -78,19 +78,21 @@ proof fn stays_listed(items: [Text], longer: [Text], part: Part) {
   }
 }
 
-pub fn Review.new(
-  message: Message,
-  removed: Removed,
-  findings: [Finding],
-  choices: Choices,
-) -> Review {
+pub fn Review.new(message: Message, removed: Removed, found: Found, choices: Choices) -> Review {
   claim lists_withheld(result.withheld, message.body)
   claim if kept_mail.is_in(message.body) or has_refused_part(message.body) { result.needs_action() }
-  claim if findings.any(finding => not is_kept(finding, choices)) { result.needs_action() }
+  claim if found.findings.any(finding => not is_kept(finding, choices)) { result.needs_action() }
+  claim if choices.terms.any(term => not found.terms.has(term)) { result.needs_action() }
 
   var review = Review {}
   review.add_part(message.body, removed)
-  for finding in findings { review.add_finding(finding, is_kept(finding, choices)) }
+  for finding in found.findings { review.add_finding(finding, is_kept(finding, choices)) }
+  for term in choices.terms {
+    if found.terms.has(term) { continue }
+    review.other_details.push("The term {quoted(term)} was found nowhere. It may be mistyped.")
+    review.has_open_item = true
+  }
+
   for omission in removed.omissions {
     review.changes.push("Part {omission.place}: {omission.what.explanation}.")
   }
@@ -167,6 +169,7 @@ fn Review.add_finding(edit self, finding: Finding, was_kept: Bool) {
       source = "the {origin.field} field of part {origin.place}"
       @removed_details.push("{title}: {quoted(term)}, {origin.kind.label} from {source}.{note}")
     }
+    :given_term(term) => @removed_details.push("{title}: {quoted(term)}, a term that you gave.")
     :other_address(address) => @other_details.push("{title}: {quoted(address)}, an address.{note}")
     :pasted_header => @other_details.push("{title}: what looks like a pasted header.")
     :encoded_block => @other_details.push(

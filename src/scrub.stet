@@ -53,7 +53,8 @@ pub fn scrub(tip: [u8], token: Token, choices: Choices = Choices {}) -> Scrubbed
   spec as_read = message.body
   removed.replaced = mentions.replace_all(edit message, removed, token)
   written = writer.write(message, token, removed.boundaries)
-  review = Review.new(message, removed, search.find_all(message, removed.details), choices)
+  found = search.find_all(message, removed.details, choices.terms.keys())
+  review = Review.new(message, removed, found, choices)
   proof still_renders(written.layout, as_read, message.body, removed.boundaries)
   proof still_lists(review.withheld, as_read, message.body)
   proof still_calls_for_action(as_read, message.body)

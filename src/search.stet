@@ -7,17 +7,23 @@ import ./clean { File, Message, Part }
 import ./details { Details, Origin }
 import ./finder { Finder }
 import ./ips
+import ./overlaps { OverlapFinder }
 import ./spelling { Markup }
 
 // What a search looked through. A subject is that of the message whose body is at `place`.
 pub type Source = subject | body | attachment
 
-pub type Clue = removed(Text, Origin) | other_address(Text) | pasted_header | encoded_block
+pub type Clue =
+  | removed(Text, Origin)
+  | given_term(Text)
+  | other_address(Text)
+  | pasted_header
+  | encoded_block
 
 // Returns what the list quotes, if anything.
 pub fn Clue.detail(self) -> Str? {
   match self {
-    :removed(detail, _) | :other_address(detail) => detail
+    :removed(detail, _) | :given_term(detail) | :other_address(detail) => detail
     :pasted_header | :encoded_block => none
   }
 }
@@ -27,12 +33,18 @@ pub data Sighting { lines: List<Int> = [], is_split: Bool = false }
 
 pub data Finding { place: Text, source: Source, clue: Clue, sighting: Sighting }
 
+// `terms` has those of the editor's own terms that were found.
+pub data Found { findings: List<Finding> = [], terms: Set<Text> = Set() }
+
+// The editor's terms have a finder of their own, so that a longer detail can't hide one.
 type Search {
   origins: Map<Text, Origin>,
   addresses: Terms,
   names: Terms,
   ips: Set<Addr>,
-  findings: List<Finding> = [],
+  given: List<Text>,
+  given_finder: OverlapFinder,
+  found: Found = Found {},
 }
 
 // A name only counts as a whole word. An address counts anywhere, since a miss costs far more than
@@ -50,16 +62,18 @@ const pasted_families: List<Text> = ["x-", "content-", "resent-"]
 const decoration = ascii_set(" *")
 const letters = ascii_set_where(byte => byte.is_letter())
 
-pub fn find_all(message: Message, details: Details) -> List<Finding> {
+pub fn find_all(message: Message, details: Details, terms: [Text]) -> Found {
   var search = Search {
     origins: details.origins,
     addresses: Terms.new(details, for_addresses: true),
     names: Terms.new(details, for_addresses: false),
     ips: details.ips,
+    given: terms,
+    given_finder: OverlapFinder.new(terms, needs_whole_word: true),
   }
 
   search.search_message(message)
-  take search.findings
+  take search.found
 }
 
 fn Terms.new(details: Details, for_addresses: Bool) -> Terms {
@@ -168,21 +182,26 @@ fn Search.search_text(edit self, text: Str, markup: Markup, place: Str, source: 
   }
 
   for term, sighting in sightings {
+    is_given = @given.has(term)
+    if is_given { @found.terms.add(term) }
+
     clue: Clue = if @origins.get(term) is some(origin) {
       :removed(term, origin)
+    } else if is_given {
+      :given_term(term)
     } else {
       :other_address(term)
     }
 
-    @findings.push(Finding { place, source, clue, sighting })
+    @found.findings.push(Finding { place, source, clue, sighting })
   }
 
   if not pasted.lines.is_empty() {
-    @findings.push(Finding { place, source, clue: :pasted_header, sighting: pasted })
+    @found.findings.push(Finding { place, source, clue: :pasted_header, sighting: pasted })
   }
 
   if not encoded.lines.is_empty() {
-    @findings.push(Finding { place, source, clue: :encoded_block, sighting: encoded })
+    @found.findings.push(Finding { place, source, clue: :encoded_block, sighting: encoded })
   }
 }
 
@@ -202,10 +221,19 @@ fn Search.count_terms(edit self, readings: [Text], source: Source) -> Map<Text, 
       for address in other_addresses(reading, @origins) { counts.increment(address) }
     }
 
-    for term, count in counts { most[term] = max(most.get(term) else 0, count) }
+    keep_most(edit most, counts)
+
+    // These are counted apart, since one may also be a detail of another kind.
+    var given_counts = Map<Text, Int>()
+    for index in @given_finder.terms_in(reading) { given_counts.increment(@given[index]) }
+    keep_most(edit most, given_counts)
   }
 
   most
+}
+
+fn keep_most(edit most: Map<Text, Int>, counts: Map<Text, Int>) {
+  for term, count in counts { most[term] = max(most.get(term) else 0, count) }
 }
 
 // A source may have a second address, and those in a header that couldn't be parsed aren't known.
