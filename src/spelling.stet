@@ -7,7 +7,7 @@ import ./clean { BodyFormat }
 
 // A link is escaped again by each mail filter that wraps it. Without a limit, a hostile text could
 // take a pass for every two of its bytes.
-const max_layers = 8
+pub const max_layers = 8
 
 // Returns the text without differences of case, width, spacing, apostrophes or invisible
 // characters.
@@ -19,7 +19,11 @@ pub fn folded(text: Str) -> Text {
     if not unicode.is_default_ignorable(char) { visible.push_char(char) }
   }
 
-  unicode.words(unicode.nfkc(unicode.fold_full(unicode.nfkc(visible)))).join(" ").replace("’", "'")
+  unicode.words(normalized(visible)).join(" ")
+}
+
+pub fn normalized(text: Str) -> Text {
+  unicode.nfkc(unicode.fold_full(unicode.nfkc(text))).replace("’", "'")
 }
 
 // Returns the folded text, and also what it says as each layer of escapes is decoded. All are

@@ -1,0 +1,63 @@
+// A text that was made from another in several steps, and knows where each piece came from.
+
+pub data Span { start: Int, end: Int }
+
+pub type Traced { pub readonly text: Text, steps: List<Frozen<List<Change>>> = [] }
+
+// What a step replaced, and with what. The bytes between its changes were copied.
+data Change { before: Span, after: Span }
+
+pub fn Traced.of(source: Str) -> Traced { Traced { text: source } }
+
+pub fn Traced.lower_ascii(self) -> Traced { Traced { text: @text.lower_ascii(), steps: @steps } }
+
+// Returns where a piece of the text was in the source. That includes all of anything that was
+// replaced as a whole, such as an entity, but nothing that was removed from either side of it.
+pub fn Traced.source_span(self, span: Span) -> Span {
+  var start = span.start, end = span.end
+  for _, changes in reverse @steps {
+    start = start_before(changes, start)
+    end = end_before(changes, end)
+  }
+
+  Span { start, end }
+}
+
+fn start_before(changes: [Change], at: Int) -> Int {
+  count = changes.partition_point(change => change.after.start <= at)
+  last = changes[..count].last() else return at
+  if at < last.after.end { last.before.start } else { last.before.end + at - last.after.end }
+}
+
+fn end_before(changes: [Change], at: Int) -> Int {
+  count = changes.partition_point(change => change.after.start < at)
+  last = changes[..count].last() else return at
+  last.before.end + max(at - last.after.end, 0)
+}
+
+// Takes one more step, from the start of a text to its end.
+pub type Rewriter {
+  source: read Traced,
+  copied: Int = 0,
+  text: Text = "",
+  changes: List<Change> = [],
+}
+
+pub fn Rewriter.new(source: Traced) -> Rewriter { Rewriter { source } }
+
+pub fn Rewriter.replace(edit self, start: Int, end: Int, replacement: Str) {
+  @text.add(@source.text[@copied..start])
+  after = Span { start: @text.size, end: @text.size + replacement.size }
+  @text.add(replacement)
+  @copied = end
+
+  // One character in the same number of bytes moves nothing, and a text may have millions.
+  if replacement.size != end - start or replacement.char_count() > 1 {
+    @changes.push(Change { before: Span { start, end }, after })
+  }
+}
+
+pub fn Rewriter.finish(take self) -> Traced {
+  @text.add(@source.text[@copied..])
+  Traced { text: take @text, steps: @source.steps + [Frozen.of(take @changes)] }
+}
