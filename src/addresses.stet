@@ -7,17 +7,26 @@ const literal_bytes = ascii_set("0123456789abcdefABCDEF.:IPipv")
 
 pub fn find_all(text: Str) -> List<Text> {
   var found = List<Text>()
-  if not text.has('@') { return found }
+  each_in(text, (start, end) => found.push(text[start..end]))
+  found
+}
+
+// Passes where each address starts and ends.
+pub fn each_in(text: Str, visit: fn(Int, Int)) {
+  if not text.has('@') { return }
 
   pieces = text.split('@').list()
+  var at = pieces[0].size
   for index in 1..pieces.size {
     (_, before) = unicode.split_suffix_where(pieces[index - 1], char => is_local_char(char))
     local = before.trim_start_chars(leading_marks)
     domain = domain_at_start(pieces[index])
-    if not local.is_empty() and not domain.is_empty() { found.push("{local}@{domain}") }
-  }
+    if not local.is_empty() and not domain.is_empty() {
+      visit(at - local.size, at + 1 + domain.size)
+    }
 
-  found
+    at += 1 + pieces[index].size
+  }
 }
 
 // A domain is a name, or an IP address in brackets.

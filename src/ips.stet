@@ -11,16 +11,22 @@ pub type Context = field | text
 
 pub fn find_all(text: [u8], context: Context) -> List<Addr> {
   var found = List<Addr>()
-  add_v4(text, edit found)
-  add_v6(text, context, edit found)
+  each_in(text, context, (address, _, _) => found.push(address))
   found
 }
 
-fn add_v4(text: [u8], edit found: List<Addr>) {
+// Passes each address, and where it starts and ends.
+pub fn each_in(text: [u8], context: Context, visit: fn(Addr, Int, Int)) {
+  each_v4(text, visit)
+  each_v6(text, context, visit)
+}
+
+fn each_v4(text: [u8], visit: fn(Addr, Int, Int)) {
   var at = 0
   while text[at..].find('.') is some(distance) {
     dot = at + distance
-    if v4_at(text, run_start(text, dot, digits)) is some((address, _)) { found.push(address) }
+    start = run_start(text, dot, digits)
+    if v4_at(text, start) is some((address, end)) { visit(address, start, end) }
     at = dot + 1
   }
 }
@@ -46,7 +52,7 @@ fn v4_at(text: [u8], start: Int) -> (Addr, Int)? {
   (:v4(u32(bits)), at)
 }
 
-fn add_v6(text: [u8], context: Context, edit found: List<Addr>) {
+fn each_v6(text: [u8], context: Context, visit: fn(Addr, Int, Int)) {
   var at = 0
   while text[at..].find(':') is some(distance) {
     colon = at + distance
@@ -68,7 +74,7 @@ fn add_v6(text: [u8], context: Context, edit found: List<Addr>) {
       for span in [(start, word_end), (word_start, end), (start, end)] { spans.push_unique(span) }
     }
 
-    for (from, to) in spans { add_run(text[from..to], edit found) }
+    for (from, to) in spans { each_in_run(text[from..to], from, visit) }
   }
 }
 
@@ -76,25 +82,28 @@ fn add_v6(text: [u8], context: Context, edit found: List<Addr>) {
 fn may_have_v6(run: [u8]) -> Bool { run.contains("::") or run.count(byte => byte == ':') >= 6 }
 
 // A number that's too long for a group, such as a port, splits a run of hex digits and colons.
-fn add_run(run: [u8], edit found: List<Addr>) {
+// `offset` is where the run is in the text.
+fn each_in_run(run: [u8], offset: Int, visit: fn(Addr, Int, Int)) {
   var start = 0, at = 0
   for group in run.split(':') {
     if group.size > 4 and not group.has('.') {
-      if start < at { add_groups(run[start..at - 1], edit found) }
+      if start < at { each_in_groups(run[start..at - 1], offset + start, visit) }
       start = at + group.size + 1
     }
 
     at += group.size + 1
   }
 
-  if start < run.size { add_groups(run[start..], edit found) }
+  if start < run.size { each_in_groups(run[start..], offset + start, visit) }
 }
 
-fn add_groups(run: [u8], edit found: List<Addr>) {
-  groups = without_punctuation(run)
+fn each_in_groups(run: [u8], run_offset: Int, visit: fn(Addr, Int, Int)) {
+  (from, to) = inside_punctuation(run)
+  groups = run[from..to]
+  offset = run_offset + from
   if not may_have_v6(groups) { return }
   if addr.parse(groups) is some(address) {
-    found.push(address.unmapped())
+    visit(address.unmapped(), offset, offset + groups.size)
     return
   }
 
@@ -105,18 +114,18 @@ fn add_groups(run: [u8], edit found: List<Addr>) {
     start = if first == 0 { 0 } else { ends[first - 1] + 1 }
     if first > 0 and ends[first] - start < 4 { continue }
     if addr.parse(groups[start..ends[first + 7]]) is some(address) {
-      found.push(address.unmapped())
+      visit(address.unmapped(), offset + start, offset + ends[first + 7])
     }
   }
 }
 
 // Unless it's half of a "::", a colon at either end is punctuation. So are colons by themselves.
-fn without_punctuation(run: [u8]) -> [u8] {
+fn inside_punctuation(run: [u8]) -> (Int, Int) {
   leading = run.skip(0, ":")
-  if leading == run.size { return run[..0] }
+  if leading == run.size { return (0, 0) }
 
   trailing = run.size - run_start(run, run.size, ":")
-  run[leading - kept_colons(leading)..run.size - trailing + kept_colons(trailing)]
+  (leading - kept_colons(leading), run.size - trailing + kept_colons(trailing))
 }
 
 fn kept_colons(count: Int) -> Int {
@@ -141,3 +150,11 @@ expect shown("\\n2001:db8::7", :text) == "db8::7 2001:db8::7"
 expect shown("12:2001:db8:1:2:3:4:5:7", :field) == "12:2001:db8:1:2:3:4:5 2001:db8:1:2:3:4:5:7"
 expect shown("MIME::Lite Email::Address a :: b 09:14:03 00:1a:2b:3c:4d:5e", :field) == ""
 expect shown("?ip%3D2001:db8::7", :field) == "" and shown("12001::7 1::70000 :::", :text) == ""
+
+test "each address comes with its position" {
+  text = "a 1.2.3.4:80 IPv6:2001:db8::7: 50112:::1 12:2001:db8:1:2:3:4:5:7"
+  var written = List<Text>()
+  each_in(text, :field, (_, start, end) => written.push(text[start..end]))
+  expect written
+    == ["1.2.3.4", "2001:db8::7", "::1", "12:2001:db8:1:2:3:4:5", "2001:db8:1:2:3:4:5:7"]
+}
