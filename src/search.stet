@@ -239,8 +239,11 @@ fn keep_most(edit most: Map<Text, Int>, counts: Map<Text, Int>) {
 // A source may have a second address, and those in a header that couldn't be parsed aren't known.
 fn other_addresses(reading: Str, origins: Map<Text, Origin>) -> List<Text> {
   addresses.find_all(reading)
-    .filter(address => not origins.has(address) and not address.ends_with("@scrubbed.invalid"))
+    .filter(address => not origins.has(address) and not is_scrubbed(address))
 }
+
+// The new IDs are shaped like addresses.
+pub fn is_scrubbed(address: Str) -> Bool { address.ends_with("@scrubbed.invalid") }
 
 // A ">" before the name ends a quote mark or an HTML tag.
 fn is_pasted_field(folded_line: Str) -> Bool {

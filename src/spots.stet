@@ -1,0 +1,113 @@
+// Finds just where a text has the details that are to be redacted.
+import addr { Addr }
+import ./addresses
+import ./choices { Choices }
+import ./details { Details }
+import ./finder { Match }
+import ./ips
+import ./overlaps { OverlapFinder }
+import ./search
+import ./traced { Span, Traced }
+import ./tracing
+
+// A piece of the source, and its details, as positions in the locator's list. It only has several
+// if they can't be taken out one by one, as in an encoded word.
+pub data Spot { span: Span, details: List<Int>, is_other_address: Bool }
+
+// `details` has the removed addresses, then the names and terms, and then the IP addresses. Other
+// addresses are added as they're met.
+pub type Locator {
+  pub readonly details: List<Text>,
+  address_count: Int,
+  known_count: Int,
+  addresses: OverlapFinder,
+  names: OverlapFinder,
+  ips: Map<Addr, Int>,
+  positions: Map<Text, Int>,
+  choices: Choices,
+}
+
+pub fn Locator.new(removed: Details, choices: Choices) -> Locator {
+  var addresses = List<Text>(), names = choices.terms.keys()
+  for detail, origin in removed.origins {
+    if choices.keeps(detail) or origin.kind is :ip { continue }
+    if origin.kind is :address { addresses.push(detail) } else { names.push(detail) }
+  }
+
+  var details = addresses + names, ips = Map<Addr, Int>()
+  for ip in removed.ips {
+    if choices.keeps("{ip}") { continue }
+    ips[ip] = details.size
+    details.push("{ip}")
+  }
+
+  var positions = Map<Text, Int>()
+  for position, detail in details { positions[detail] = position }
+  Locator {
+    address_count: addresses.size,
+    known_count: details.size,
+    addresses: OverlapFinder.new(addresses, needs_whole_word: false),
+    names: OverlapFinder.new(names, needs_whole_word: true),
+    details,
+    ips,
+    positions,
+    choices,
+  }
+}
+
+// Returns the spots of each reading. The most decoded comes first, since it names a detail best.
+pub fn Locator.spots_in(edit self, source: Traced) -> List<Spot> {
+  var spots = List<Spot>()
+  for _, reading in reverse tracing.readings(source) { spots += @spots_in_reading(reading) }
+  spots
+}
+
+fn Locator.spots_in_reading(edit self, reading: Traced) -> List<Spot> {
+  var spots = List<Spot>(), reach = 0
+  for found in @matches(reading.text) {
+    if found.end <= reach { continue }  // It's inside a longer one.
+    reach = found.end
+
+    // Here one can only seem to be inside another if both are in something that's decoded whole.
+    span = reading.source_span(Span { start: found.start, end: found.end })
+    if edit spots.last() is some(last)
+        and (span.start == last.span.start or span.end == last.span.end) {
+      last.span.end = span.end
+      last.details.push(found.term)
+    } else {
+      spots.push(Spot { span, details: [found.term], is_other_address: found.term >= @known_count })
+    }
+  }
+
+  spots
+}
+
+// Returns the matches in order, with the longest first where several begin together.
+fn Locator.matches(edit self, text: Str) -> List<Match> {
+  var found = @addresses.longest_matches(text)
+  ips.each_in(text, :text, (ip, start, end) => {
+    if @ips.get(ip) is some(term) { found.push(Match { start, end, term }) }
+  })
+
+  for name in @names.longest_matches(text) {
+    found.push(Match { ..name, term: @address_count + name.term })
+  }
+
+  addresses.each_in(text, (start, end) => {
+    address = text[start..end]
+    if not search.is_scrubbed(address) and not @choices.keeps(address) {
+      found.push(Match { start, end, term: @position_of(address) })
+    }
+  })
+
+  found.sort_by(each => (each.start, -each.end))
+  found
+}
+
+fn Locator.position_of(edit self, address: Str) -> Int {
+  if @positions.get(address) is some(position) { return position }
+
+  @positions[address] = @details.size
+  @details.push(address)
+  @details.size - 1
+}
