@@ -3,7 +3,12 @@ import printf
 import ./spelling
 
 // `terms` and `kept` are folded by `spelling`. `dropped` has the places of the parts to leave out.
-pub data Choices { terms: Set<Text> = Set(), kept: Set<Text> = Set(), dropped: Set<Text> = Set() }
+pub data Choices {
+  redacts: Bool = false,
+  terms: Set<Text> = Set(),
+  kept: Set<Text> = Set(),
+  dropped: Set<Text> = Set(),
+}
 
 // An option that can't be carried out, so that nothing is written.
 pub data Mistake { problem: Problem, value: Text }

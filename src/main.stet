@@ -33,6 +33,7 @@ data Options {
   tip: cli.File,     // the tip, saved as an .eml file
   out: cli.File,     // the new message, which mustn't exist yet
   review: cli.File,  // the private review list, which mustn't exist yet
+  redact: Bool,      // replace the details in subjects and text with placeholders
   term: List<Text>,  // search for this detail too, such as a phone number
   keep: List<Text>,  // accept this detail, as the list quotes it
   drop: List<Text>,  // leave out the part with this number, such as 1.2
@@ -48,7 +49,7 @@ Options is cli.Cli {
 }
 
 fn Options.choices(self) -> Choices {
-  var choices = Choices { dropped: Set.of(@drop) }
+  var choices = Choices { redacts: @redact, dropped: Set.of(@drop) }
   for text in @keep { choices.keep(text) }
   for text in @term { choices.add_term(text) }
   choices

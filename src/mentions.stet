@@ -7,6 +7,8 @@ import ./clean { Message, Part }
 import ./finder { Finder, Match }
 import ./formats
 import ./removed { Removed, Replaced }
+import ./search { Source }
+import ./traced { Span }
 import ./unescaped { Unescaped }
 
 // Where a term counts as a mention, and what replaces it.
@@ -85,7 +87,10 @@ fn is_plainly_a_file(name: Str) -> Bool {
 fn Replacer.edit_message(edit self, edit message: Message) {
   claim clean.same_but_words(old message, message)
 
-  if edit message.subject is some(subject) { subject = @replaced(subject, is_html: false) }
+  if edit message.subject is some(subject) {
+    subject = @replaced(subject, is_html: false, (message.body.place, :subject))
+  }
+
   @edit_part(edit message.body)
 }
 
@@ -93,16 +98,17 @@ fn Replacer.edit_part(edit self, edit part: Part) {
   claim clean.same_part_but_words(old part, part)
 
   match edit part.content {
-    :text(body) => body.text = @replaced(body.text, is_html: body.format is :html)
+    :text(body) =>
+      body.text = @replaced(body.text, is_html: body.format is :html, (part.place, :body))
     :multipart(group) => for edit inner in group.parts { @edit_part(edit inner) }
     :forwarded(message) => @edit_message(edit message)
     :file(_) | :withheld(_) => {}
   }
 }
 
-fn Replacer.replaced(edit self, source: Str, is_html: Bool) -> Text {
+fn Replacer.replaced(edit self, source: Str, is_html: Bool, key: (Text, Source)) -> Text {
   unescaped = if is_html { Unescaped.of_html(source) } else { Unescaped.of_plain_text(source) }
-  var out = "", copied = 0, scanned = 0, is_in_url = false
+  var out = "", copied = 0, scanned = 0, is_in_url = false, spans = List<Span>()
   for found in @finder.matches(unescaped.text) {
     is_in_url = ends_in_web_address(unescaped.text[scanned..found.start], is_in_url)
     scanned = found.start
@@ -111,11 +117,13 @@ fn Replacer.replaced(edit self, source: Str, is_html: Bool) -> Text {
     if start < copied { continue }
     (replacement, end) = @replacement(unescaped.text, found, is_in_url) else continue
     out.add(source[copied..start])
+    spans.push(Span { start: out.size, end: out.size + replacement.size })
     out.add(replacement)
     copied = unescaped.source_offset(end)
     @done.count += 1
   }
 
+  if not spans.is_empty() { @done.new_names[key] = spans }
   out.add(source[copied..])
   out
 }

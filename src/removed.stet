@@ -2,6 +2,8 @@
 import ./aliases { FileNames, Numbering }
 import ./clean { Part }
 import ./details { Details }
+import ./search { Source }
+import ./traced { Span }
 
 pub data Removed {
   details: Details = Details.new(),
@@ -16,10 +18,12 @@ pub data Removed {
 }
 
 // How many mentions were replaced, and the numbers of the IDs and locations that links pointed to.
+// `new_names` says where the replacements are, in the subject or the text at each place.
 pub data Replaced {
   count: Int = 0,
   linked_ids: Set<Int> = Set(),
   linked_locations: Set<Int> = Set(),
+  new_names: Map<(Text, Source), List<Span>> = Map(),
 }
 
 // Something less than a whole part that was left out, at or just above the part at `place`.

@@ -10,9 +10,11 @@ import ./search { Finding, Found }
 pub type Review {
   removed_details: List<Text> = [],
   other_details: List<Text> = [],
+  redacted: List<Text> = [],
   pub readonly withheld: List<Text> = [],
   attachments: List<Text> = [],
   changes: List<Text> = [],
+  shows_redacted: Bool,
   has_open_item: Bool = false,
 }
 
@@ -81,12 +83,12 @@ proof fn stays_listed(items: [Text], longer: [Text], part: Part) {
 pub fn Review.new(message: Message, removed: Removed, found: Found, choices: Choices) -> Review {
   claim lists_withheld(result.withheld, message.body)
   claim if kept_mail.is_in(message.body) or has_refused_part(message.body) { result.needs_action() }
-  claim if found.findings.any(finding => not is_kept(finding, choices)) { result.needs_action() }
+  claim if found.findings.any(finding => is_open(finding, choices)) { result.needs_action() }
   claim if choices.terms.any(term => not found.terms.has(term)) { result.needs_action() }
 
-  var review = Review {}
+  var review = Review { shows_redacted: choices.redacts }
   review.add_part(message.body, removed)
-  for finding in found.findings { review.add_finding(finding, is_kept(finding, choices)) }
+  for finding in found.findings { review.add_finding(finding, choices) }
   for term in choices.terms {
     if found.terms.has(term) { continue }
     review.other_details.push("The term {quoted(term)} was found nowhere. It may be mistyped.")
@@ -159,10 +161,14 @@ fn is_kept(finding: Finding, choices: Choices) -> Bool {
   finding.clue.detail() is some(detail) and choices.keeps(detail)
 }
 
-fn Review.add_finding(edit self, finding: Finding, was_kept: Bool) {
-  if not was_kept { @has_open_item = true }
+fn is_open(finding: Finding, choices: Choices) -> Bool {
+  finding.clue is not :redacted(_, _) and not is_kept(finding, choices)
+}
 
-  note = if was_kept { " Kept on request." } else { "" }
+fn Review.add_finding(edit self, finding: Finding, choices: Choices) {
+  if is_open(finding, choices) { @has_open_item = true }
+
+  note = if is_kept(finding, choices) { " Kept on request." } else { "" }
   title = "Part {finding.place}, {position(finding)}"
   match finding.clue {
     :removed(term, origin) => {
@@ -171,6 +177,8 @@ fn Review.add_finding(edit self, finding: Finding, was_kept: Bool) {
     }
     :given_term(term) => @removed_details.push("{title}: {quoted(term)}, a term that you gave.")
     :other_address(address) => @other_details.push("{title}: {quoted(address)}, an address.{note}")
+    :redacted(detail, placeholder) =>
+      @redacted.push("{title}: {quoted(detail)} is now {placeholder}.")
     :pasted_header => @other_details.push("{title}: what looks like a pasted header.")
     :encoded_block => @other_details.push(
       "{title}: an encoded file or a PGP block, whose contents remain unexamined."
@@ -218,6 +226,7 @@ pub fn Review.report(self) -> Text {
   introduction
     + section("Removed details that are STILL IN THE MESSAGE", @removed_details)
     + section("Other details in the message that may identify someone", @other_details)
+    + (if @shows_redacted { section("Redacted", @redacted) } else { "" })
     + section("Withheld parts", @withheld)
     + section("Attachments, whose contents remain unexamined", @attachments)
     + section("Other changes", @changes)

@@ -6,6 +6,7 @@ import ./kept_mail
 import ./layout { Layout, bytes_of, renders }
 import ./mentions
 import ./reader
+import ./redaction
 import ./review { Review, has_refused_part, lists_withheld }
 import ./search
 import ./writer
@@ -52,8 +53,13 @@ pub fn scrub(tip: [u8], token: Token, choices: Choices = Choices {}) -> Scrubbed
 
   spec as_read = message.body
   removed.replaced = mentions.replace_all(edit message, removed, token)
+  found = if choices.redacts {
+    redaction.redact_all(edit message, tip, removed, choices)
+  } else {
+    search.find_all(message, removed.details, choices.terms.keys())
+  }
+
   written = writer.write(message, token, removed.boundaries)
-  found = search.find_all(message, removed.details, choices.terms.keys())
   review = Review.new(message, removed, found, choices)
   proof still_renders(written.layout, as_read, message.body, removed.boundaries)
   proof still_lists(review.withheld, as_read, message.body)

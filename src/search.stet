@@ -2,6 +2,7 @@
 import addr { Addr }
 import extra/mime
 import ./addresses
+import ./aliases { FileName }
 import ./blocks
 import ./clean { File, Message, Part }
 import ./details { Details, Origin }
@@ -19,11 +20,13 @@ pub type Clue =
   | other_address(Text)
   | pasted_header
   | encoded_block
+  | redacted(Text, Text)  // a detail that's gone, and its placeholder
 
 // Returns what the list quotes, if anything.
 pub fn Clue.detail(self) -> Str? {
   match self {
-    :removed(detail, _) | :given_term(detail) | :other_address(detail) => detail
+    :removed(detail, _) | :given_term(detail) | :other_address(detail) | :redacted(detail, _) =>
+      detail
     :pasted_header | :encoded_block => none
   }
 }
@@ -37,14 +40,14 @@ pub data Finding { place: Text, source: Source, clue: Clue, sighting: Sighting }
 pub data Found { findings: List<Finding> = [], terms: Set<Text> = Set() }
 
 // The editor's terms have a finder of their own, so that a longer detail can't hide one.
-type Search {
+pub type Search {
   origins: Map<Text, Origin>,
   addresses: Terms,
   names: Terms,
   ips: Set<Addr>,
   given: List<Text>,
   given_finder: OverlapFinder,
-  found: Found = Found {},
+  pub readonly found_terms: Set<Text> = Set(),
 }
 
 // A name only counts as a whole word. An address counts anywhere, since a miss costs far more than
@@ -63,7 +66,13 @@ const decoration = ascii_set(" *")
 const letters = ascii_set_where(byte => byte.is_letter())
 
 pub fn find_all(message: Message, details: Details, terms: [Text]) -> Found {
-  var search = Search {
+  var search = Search.new(details, terms), findings = List<Finding>()
+  search.search_message(message, edit findings)
+  Found { findings, terms: take search.found_terms }
+}
+
+pub fn Search.new(details: Details, terms: [Text]) -> Search {
+  Search {
     origins: details.origins,
     addresses: Terms.new(details, for_addresses: true),
     names: Terms.new(details, for_addresses: false),
@@ -71,9 +80,6 @@ pub fn find_all(message: Message, details: Details, terms: [Text]) -> Found {
     given: terms,
     given_finder: OverlapFinder.new(terms, needs_whole_word: true),
   }
-
-  search.search_message(message)
-  take search.found
 }
 
 fn Terms.new(details: Details, for_addresses: Bool) -> Terms {
@@ -111,28 +117,29 @@ fn with_word_edges(text: Str) -> Text {
   out + text[at..]
 }
 
-fn Search.search_message(edit self, message: Message) {
+fn Search.search_message(edit self, message: Message, edit findings: List<Finding>) {
   if message.subject is some(subject) {
-    @search_text(subject, :plain, message.body.place, :subject)
+    findings += @in_text(subject, :plain, message.body.place, :subject)
   }
 
-  @search_part(message.body)
+  @search_part(message.body, edit findings)
 }
 
-fn Search.search_part(edit self, part: Part) {
+fn Search.search_part(edit self, part: Part, edit findings: List<Finding>) {
   match part.content {
-    :text(body) => @search_text(body.text, spelling.markup_of(body.format), part.place, :body)
-    :file(file) => @search_file(file, part)
-    :multipart(group) => for inner in group.parts { @search_part(inner) }
-    :forwarded(message) => @search_message(message)
+    :text(body) =>
+      findings += @in_text(body.text, spelling.markup_of(body.format), part.place, :body)
+    :file(file) => findings += @in_file(file, part.name, part.place)
+    :multipart(group) => for inner in group.parts { @search_part(inner, edit findings) }
+    :forwarded(message) => @search_message(message, edit findings)
     :withheld(_) => {}
   }
 }
 
 // An attachment is only searched if its type or its name says that it's text.
-fn Search.search_file(edit self, file: File, part: Part) {
-  formats = [file.format, part.name?.format else :unknown]
-  if not file.is_text and not formats.any(format => format.is_text()) { return }
+pub fn Search.in_file(edit self, file: File, name: FileName?, place: Str) -> List<Finding> {
+  formats = [file.format, name?.format else :unknown]
+  if not file.is_text and not formats.any(format => format.is_text()) { return [] }
 
   text = decoded(file)
   markup: Markup = if formats.any(format => format.media_type == "text/html") {
@@ -143,7 +150,7 @@ fn Search.search_file(edit self, file: File, part: Part) {
     :plain
   }
 
-  @search_text(text, markup, part.place, :attachment)
+  @in_text(text, markup, place, :attachment)
 }
 
 // Dropping the NULs brings out the ASCII in UTF-16 or UTF-32 that isn't marked as such.
@@ -152,7 +159,13 @@ fn decoded(file: File) -> Text {
   mime.decode_web_page_lossy(file.contents, content_type).replace("\0", "")
 }
 
-fn Search.search_text(edit self, text: Str, markup: Markup, place: Str, source: Source) {
+pub fn Search.in_text(
+  edit self,
+  text: Str,
+  markup: Markup,
+  place: Str,
+  source: Source,
+) -> List<Finding> {
   var sightings = Map<Text, Sighting>(), counts = Map<Text, Int>()
   var pasted = Sighting {}, encoded = Sighting {}
   for index, line in text.lines() {
@@ -181,9 +194,10 @@ fn Search.search_text(edit self, text: Str, markup: Markup, place: Str, source: 
     }
   }
 
+  var findings = List<Finding>()
   for term, sighting in sightings {
     is_given = @given.has(term)
-    if is_given { @found.terms.add(term) }
+    if is_given { @found_terms.add(term) }
 
     clue: Clue = if @origins.get(term) is some(origin) {
       :removed(term, origin)
@@ -193,16 +207,18 @@ fn Search.search_text(edit self, text: Str, markup: Markup, place: Str, source: 
       :other_address(term)
     }
 
-    @found.findings.push(Finding { place, source, clue, sighting })
+    findings.push(Finding { place, source, clue, sighting })
   }
 
   if not pasted.lines.is_empty() {
-    @found.findings.push(Finding { place, source, clue: :pasted_header, sighting: pasted })
+    findings.push(Finding { place, source, clue: :pasted_header, sighting: pasted })
   }
 
   if not encoded.lines.is_empty() {
-    @found.findings.push(Finding { place, source, clue: :encoded_block, sighting: encoded })
+    findings.push(Finding { place, source, clue: :encoded_block, sighting: encoded })
   }
+
+  findings
 }
 
 // Counts each detail in the reading that has the most of it.

@@ -1,0 +1,77 @@
+// Decides which bytes of a text go with its details, and where the placeholders come.
+import ./placeholders
+import ./spots { Locator, Spot }
+import ./traced { Span, Traced }
+
+// What a byte of the source is. One that's `fixed` stays, whatever detail it's in.
+type Role = text | fixed | cut
+
+// The placeholders of `details` come at the offset `at`. `is_split` says that tags or line breaks
+// were between the pieces.
+pub data Cut { at: Int, details: List<Int>, is_split: Bool }
+
+// `cuts` are in order.
+pub type Plan { roles: List<Role>, pub readonly cuts: List<Cut> = [] }
+
+const blanks = ascii_set(" \t")
+
+// `new_names` are where the text has the names and IDs that replaced its mentions.
+pub fn Plan.new(source: Str, new_names: [Span], edit locator: Locator) -> Plan {
+  var spots = locator.spots_in(Traced.of(source))
+  var plan = Plan { roles: List.filled(source.size, Role.text) }
+  for span in new_names { plan.mark(span, :fixed) }
+  placeholders.each_in(source, (span, _) => plan.mark(span, :fixed))
+  for at in source.bytes.find_all_bytes("\n") { plan.mark(line_break(source, at), :fixed) }
+
+  // A longer detail comes before those inside it, which then have nothing left to cut.
+  spots.sort_by(spot => (spot.span.start, -spot.span.end, spot.is_other_address))
+  var reach = 0
+  for spot in spots {
+    if spot.span.end <= reach { continue }
+    plan.add_cut(source, spot, from: max(spot.span.start, reach))
+    reach = spot.span.end
+  }
+
+  plan
+}
+
+// The spaces around a break are an indent, or are what makes the break a soft one.
+fn line_break(source: [u8], at: Int) -> Span {
+  Span { start: source[..at].trim_end_chars(blanks).size, end: source.skip(at + 1, blanks) }
+}
+
+fn Plan.mark(edit self, span: Span, role: Role) { @roles[span.start..span.end].fill(role) }
+
+// The bytes before `from` have been dealt with, as part of a spot that overlaps this one.
+fn Plan.add_cut(edit self, source: [u8], spot: Spot, from: Int) {
+  var first: Int? = none, is_split = false
+  for at in from..spot.span.end {
+    if source[at] == '\n' { is_split = true }
+    if @roles[at] is not :text { continue }
+    @roles[at] = :cut
+    if first is none { first = at }
+  }
+
+  if first is some(at) { @cuts.push(Cut { at, details: spot.details, is_split }) }
+}
+
+// Returns the source without what's cut, and with `placeholder` of each detail in its place.
+pub fn Plan.applied(self, source: Str, placeholder: fn(Int) -> Text) -> Text {
+  var out = "", copied = 0
+  for cut in @cuts {
+    @add_uncut(source, Span { start: copied, end: cut.at }, edit out)
+    for detail in cut.details { out.add(placeholder(detail)) }
+    copied = cut.at
+  }
+
+  @add_uncut(source, Span { start: copied, end: source.size }, edit out)
+  out
+}
+
+fn Plan.add_uncut(self, source: Str, span: Span, edit out: Text) {
+  var at = span.start
+  for run in @roles[span.start..span.end].chunks_by(role => role == :cut) {
+    if run[0] != :cut { out.add(source[at..at + run.size]) }
+    at += run.size
+  }
+}

@@ -1,0 +1,106 @@
+import ./outline
+import ./samples { group, section }
+import ./scrub { Scrubbed }
+
+const sender = "From: Jane Doe <jd@acme.example>\nX-IP: 203.0.113.7 2001:db8::7\n"
+
+fn run(rest: Str, terms: [Text] = [], kept: [Text] = []) -> Scrubbed {
+  var choices = Choices { redacts: true }
+  for text in kept { choices.keep(text) }
+  for text in terms { choices.add_term(text) }
+  scrub.scrub("{sender}{rest}", "t", choices)
+}
+
+// Returns the first text, with "#1" for "[redacted-1]".
+fn Scrubbed.text(self) -> Text {
+  texts =
+    outline.of(@message).filter_map(item => if item.what is :text(text) { copy text } else { none })
+  var text = copy texts[0]
+  for number in 1..10 { text = text.replace("[redacted-{number}]", "#{number}") }
+  text
+}
+
+fn Scrubbed.items(self, title: Str) -> List<Text> { section(@review.report(), title) }
+
+// Returns what a plain text becomes, which has to leave nothing to act on.
+fn plain(text: Str, terms: [Text] = [], kept: [Text] = []) -> Text {
+  scrubbed = run("\n{text}", terms, kept)
+  expect not scrubbed.review.needs_action()
+  scrubbed.text()
+}
+
+expect plain(
+  "JD@acme.example j\u{200b}d\u{ff20}acme.example ?u=jd%2540acme.example&v j%64@acme.example"
+) == "#1 #1 ?u=#1&v #1"
+
+expect plain("203.0.113.7:443 203.000.113.007 [2001:DB8:0::7] 203.0.113.70")
+  == "#1:443 #1 [#2] 203.0.113.70"
+
+expect plain("Jane Doe, Jane, Doe and Janet does") == "#1, #2, #3 and Janet does"
+expect plain("Ann Lee Roy Day.", terms: ["ann lee", "lee roy", "roy day"]) == "#1#2#3."
+expect plain("Ring 555 \n  010\n7788.", terms: ["555 010 7788"]) == "Ring #1 \n  \n."
+expect plain("=?utf-8?Q?Hi_?= =?utf-8?Q?I'm_Jane_at_a=40b?= ok") == "=?utf-8?Q?Hi_?= #1#2 ok"
+expect plain("[redacted-1] Jane, [Redacted-3] Doe") == "#1 #2, [Redacted-3] #4"
+expect plain("Jane redacted 1", terms: ["redacted", "1"]) == "#1 #2 #3"
+
+test "placeholders are numbered through subjects and parts, and listed with their lines" {
+  inner = "Content-Type: message/rfc822\n\nSubject: al@b Doe\n\nJane\nDoe"
+  scrubbed = run("Subject: Doe\n" + group("mixed", "b", ["\nJane Jane\nx\nJane", inner]))
+  expect scrubbed.message.contains("Subject: [redacted-3] [redacted-1]\r\n")
+  expect scrubbed.items("Redacted") == [
+    "Part 1, subject: \"doe\" is now [redacted-1].",
+    "Part 1.1, lines 1, 3: \"jane\" is now [redacted-2].",
+    "Part 1.2.1, subject: \"al@b\" is now [redacted-3].",
+    "Part 1.2.1, subject: \"doe\" is now [redacted-1].",
+    "Part 1.2.1, across lines or tags: \"jane doe\" is now [redacted-4].",
+  ]
+}
+
+test "only a run with --redact has a section for it" {
+  expect run("\nx").review.report().contains("\nRedacted\n  None.\n")
+  expect not scrub.scrub("{sender}\nx", "t").review.report().contains("Redacted")
+}
+
+test "a kept address is listed as it was, though a name inside it goes" {
+  (address, left) = each(("jane.home@mail.example", "#1.home@mail.example"), ("a@b.doe", "a@b.#1"))
+  expect plain(address, kept: [address]) == left
+  expect run("\n{address}", kept: [address]).items("Other details")
+    == ["Part 1, line 1: \"{address}\", an address. Kept on request."]
+}
+
+test "a kept name isn't listed where it went with a longer detail" {
+  scrubbed = run("\njane@b\nJane", kept: ["jane"])
+  expect scrubbed.text() == "#1\nJane"
+  expect scrubbed.items("Removed details")
+    == ["Part 1, line 2: \"jane\", a name from the From field of part 1. Kept on request."]
+}
+
+test "a term that only a longer detail had was found" {
+  expect plain("jd@acme.example Jane Doe", terms: ["acme", "doe"]) == "#1 #2"
+}
+
+test "a name that redacting has brought out is listed" {
+  scrubbed = run("X-IP: 2001:db8::cafe\n\n2001:db8::cafeJane")
+  expect scrubbed.text() == "#1Jane" and scrubbed.review.needs_action()
+  expect scrubbed.items("Removed details")
+    == ["Part 1, line 1: \"jane\", a name from the From field of part 1."]
+}
+
+test "pasted headers and encoded blocks are listed as before" {
+  text = "\nFrom: Jane\nbegin 644 a.doc"
+  scrubbed = run(text, terms: ["from", "644"])
+  expect scrubbed.text() == "#1: #2\nbegin #3 a.doc" and scrubbed.review.needs_action()
+  expect scrubbed.items("Other details") == samples.listed("{sender}{text}", "Other details")
+}
+
+test "new names, IDs and notices aren't redacted" {
+  file = "Content-Type: application/pdf; name=a.pdf\nContent-ID: <a@pc>\n\nx"
+  parts: List<Text> = ["\nThe attachment is a.pdf, cid:a@pc, in /home/a.pdf", file, "broken"]
+  scrubbed = run(group("mixed", "b", parts), terms: ["attachment", "scrubbed", "withheld"])
+  expect scrubbed.text() == "The #1 is attachment-1.pdf, cid:id-1.t@scrubbed.invalid, in /home/#2"
+  expect outline.of(scrubbed.message)[3].what == :notice("its header is malformed")
+  expect scrubbed.items("Removed details") == [
+    "Part 1.1, line 1: \"attachment\", a term that you gave.",
+    "Part 1.1, line 1: \"scrubbed\", a term that you gave.",
+  ]
+}
