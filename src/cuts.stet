@@ -1,10 +1,15 @@
 // Decides which bytes of a text go with its details, and where the placeholders come.
+import ./display { Display }
 import ./placeholders
+import ./spelling { Markup }
 import ./spots { Locator, Spot }
 import ./traced { Span, Traced }
 
 // What a byte of the source is. One that's `fixed` stays, whatever detail it's in.
-type Role = text | fixed | cut
+type Role = text | markup | fixed | cut
+
+// Where a detail was found: in the source as it is, or in what a mail program shows of it.
+type View = source | shown
 
 // The placeholders of `details` come at the offset `at`. `is_split` says that tags or line breaks
 // were between the pieces.
@@ -16,23 +21,39 @@ pub type Plan { roles: List<Role>, pub readonly cuts: List<Cut> = [] }
 const blanks = ascii_set(" \t")
 
 // `new_names` are where the text has the names and IDs that replaced its mentions.
-pub fn Plan.new(source: Str, new_names: [Span], edit locator: Locator) -> Plan {
-  var spots = locator.spots_in(Traced.of(source))
+pub fn Plan.new(source: Str, markup: Markup, new_names: [Span], edit locator: Locator) -> Plan {
   var plan = Plan { roles: List.filled(source.size, Role.text) }
+  var spots = locator.spots_in(Traced.of(source)).map(spot => (spot, View.source))
+  if display_of(source, markup) is some(page) {
+    for span in page.markup { plan.mark(span, :markup) }
+    for spot in locator.spots_in(page.shown) { spots.push((spot, :shown)) }
+  }
+
   for span in new_names { plan.mark(span, :fixed) }
   placeholders.each_in(source, (span, _) => plan.mark(span, :fixed))
   for at in source.bytes.find_all_bytes("\n") { plan.mark(line_break(source, at), :fixed) }
 
-  // A longer detail comes before those inside it, which then have nothing left to cut.
-  spots.sort_by(spot => (spot.span.start, -spot.span.end, spot.is_other_address))
-  var reach = 0
-  for spot in spots {
-    if spot.span.end <= reach { continue }
-    plan.add_cut(source, spot, from: max(spot.span.start, reach))
-    reach = spot.span.end
+  // A longer detail comes before those inside it, which then have nothing left to cut. But one
+  // that's shown leaves the tags between its pieces, which may have details of their own.
+  spots.sort_by(((spot, _)) => (spot.span.start, -spot.span.end, spot.is_other_address))
+  var reach = [0; 2]
+  for (spot, view) in spots {
+    edit done = reach[Int(view)]
+    plan.add_cut(source, spot, view, from: max(spot.span.start, done))
+    done = max(done, spot.span.end)
   }
 
+  plan.cuts.sort_by_int(cut => cut.at)
   plan
+}
+
+fn display_of(source: Str, markup: Markup) -> Display? {
+  match markup {
+    :plain => none
+    :soft_breaks => display.of_soft_breaks(source)
+    :html => display.of_html(source)
+    :folded_lines => panic("only an attachment has folded lines")
+  }
 }
 
 // The spaces around a break are an indent, or are what makes the break a soft one.
@@ -43,11 +64,12 @@ fn line_break(source: [u8], at: Int) -> Span {
 fn Plan.mark(edit self, span: Span, role: Role) { @roles[span.start..span.end].fill(role) }
 
 // The bytes before `from` have been dealt with, as part of a spot that overlaps this one.
-fn Plan.add_cut(edit self, source: [u8], spot: Spot, from: Int) {
+fn Plan.add_cut(edit self, source: [u8], spot: Spot, view: View, from: Int) {
   var first: Int? = none, is_split = false
   for at in from..spot.span.end {
-    if source[at] == '\n' { is_split = true }
-    if @roles[at] is not :text { continue }
+    is_between_pieces = source[at] == '\n' or (view is :shown and @roles[at] is :markup)
+    if is_between_pieces { is_split = true }
+    if is_between_pieces or @roles[at] is :fixed | :cut { continue }
     @roles[at] = :cut
     if first is none { first = at }
   }

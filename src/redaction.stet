@@ -66,7 +66,8 @@ fn Redactor.edit_part(edit self, edit part: Part) {
 
 fn Redactor.redacted(edit self, text: Str, markup: Markup, place: Str, source: Source) -> Text {
   before = @search.in_text(text, markup, place, source)
-  plan = Plan.new(text, @removed.replaced.new_names.get((place, source)) else [], edit @locator)
+  plan =
+    Plan.new(text, markup, @removed.replaced.new_names.get((place, source)) else [], edit @locator)
   if plan.cuts.is_empty() {
     @findings += before
     return text

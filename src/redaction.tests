@@ -104,3 +104,36 @@ test "new names, IDs and notices aren't redacted" {
     "Part 1.1, line 1: \"scrubbed\", a term that you gave.",
   ]
 }
+
+fn page(html: Str, terms: [Text] = []) -> Text {
+  scrubbed = run("Content-Type: text/html\n\n{html}", terms)
+  expect not scrubbed.review.needs_action()
+  scrubbed.text()
+}
+
+expect page("<b>jd</b>@acme.example") == "<b>#1</b>"
+expect page("j<b\n>d&#64;</b><!-- -->acme<wbr>.example!") == "#1<b\n></b><!-- --><wbr>!"
+expect page("<td>Jane</td>\n <td>&nbsp;Doe</td>") == "<td>#1</td>\n <td></td>"
+expect page("Jane <a href='mailto:a@b' title=Doe>Doe</a>") == "#1<a href='mailto:#2' title=#3></a>"
+
+expect page("<!-- Jane\nDoe --><jd@acme.example><title>Jane</title>")
+  == "<!-- #1\n --><#2><title>#3</title>"
+
+expect page("<svg>j<![CDATA[d@acme.]]></>example") == "<svg>#1<![CDATA[]]></>"
+
+test "a detail that a soft break splits is redacted, and the break stays" {
+  (delsp, text, left) = each(
+    ("yes", ">> jd@ac \n>> me.example, ok", ">> #1 \n>> , ok"),
+    ("no", "Jane \nDoe, ok", "#1 \n, ok"),
+  )
+  scrubbed = run("Content-Type: text/plain; format=flowed; delsp={delsp}\n\n{text}")
+  expect scrubbed.text() == left and not scrubbed.review.needs_action()
+}
+
+test "a detail is listed as split only where it was" {
+  html = "<a href='mailto:jd@acme.example'>\n<b>jd</b>@acme.example\n<b>Jane</b>"
+  expect run("Content-Type: text/html\n\n{html}").items("Redacted") == [
+    "Part 1, line 1 and across lines or tags: \"jd@acme.example\" is now [redacted-1].",
+    "Part 1, line 3: \"jane\" is now [redacted-2].",
+  ]
+}

@@ -1,0 +1,73 @@
+// What `spelling.displayed` makes of a subject or a body, traced to its source.
+import html
+import html/appearance
+import ./traced { Rewriter, Span, Traced }
+import ./tracing
+
+// `markup` has the pieces of the source that aren't shown, such as tags.
+pub data Display { shown: Traced, markup: List<Span> }
+
+pub fn of_soft_breaks(text: Str) -> Display {
+  source = Traced.of(text)
+  var out = Rewriter(source), markup = List<Span>(), start = 0
+  for line in text.split('\n') {
+    end = start + line.size
+    visible = if start == 0 { line.trim_prefix("\u{feff}") } else { line }
+    unquoted = visible.trim_start_chars(">").trim_prefix(" ")
+    markup.push(Span { start, end: end - unquoted.size })
+    if unquoted.ends_with(" ") {
+      markup.push(Span { start: end - 1, end: min(end + 1, text.size) })
+    }
+
+    start = end + 1
+  }
+
+  for span in markup { out.replace(span.start, span.end, "") }
+  Display { shown: out.finish(), markup }
+}
+
+pub fn of_html(text: Str) -> Display {
+  // The tokenizer would change these, but the reader leaves none in a body.
+  require not text.has('\0'), not text.has('\r')
+
+  source = Traced.of(text)
+  var out = Rewriter(source), markup = List<Span>(), tokens = html.tokenizer(text), hidden_from = 0
+  var start = tokens.position, has_gap = false
+  while tokens.next() is some(token) {
+    match token {
+      :text(shown) => {
+        span = shown_part(text, Span { start, end: tokens.position }, shown)
+        markup.push(Span { start: hidden_from, end: span.start })
+        out.replace(hidden_from, span.start, if has_gap { " " } else { "" })
+        if text[span.start..span.end] != shown {
+          tracing.decode_entities(text[..span.end], from: span.start, edit out)
+        }
+
+        hidden_from = span.end
+        has_gap = false
+      }
+      :start(tag) => if appearance.separates_words(tag.name) { has_gap = true }
+      :end(name) => if appearance.separates_words(name) { has_gap = true }
+      :comment(_) => {}
+    }
+
+    start = tokens.position
+  }
+
+  markup.push(Span { start: hidden_from, end: text.size })
+  out.replace(hidden_from, text.size, "")
+  Display { shown: out.finish(), markup }
+}
+
+// The tokenizer takes an empty end tag, or the marks around CDATA, along with the text.
+fn shown_part(text: Str, token: Span, shown: Str) -> Span {
+  written = text[token.start..token.end]
+  if written == shown or html.unescape(written) == shown { return token }
+
+  var start = token.start
+  while text[start..token.end].starts_with("</>") { start += "</>".size }
+  if not text[start..token.end].starts_with("<![CDATA[") { return Span { start, end: token.end } }
+
+  start += "<![CDATA[".size
+  Span { start, end: start + shown.size }
+}

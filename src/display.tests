@@ -1,0 +1,25 @@
+import ./spelling
+
+const tags =
+  "<b>|</b>|<p>|<br>|</>|<a href='>'|>|<!--|-->|<title>|</title>|<style>|<svg>|<![CDATA[|]]>"
+
+const texts = "a|é| |\n|> |<|&amp;|&|#64;|\u{feff}"
+
+fn drawn_text(picks: [u8]) -> Text {
+  pieces = "{tags}|{texts}".split('|').map(piece => "{piece}")
+  picks.map(pick => pieces[pick % pieces.size]).join("")
+}
+
+test "a page shows what the search takes it to show" (picks: List<u8>) {
+  text = drawn_text(picks)
+  expect of_html(text).shown.text.words().list() == spelling.displayed(text, :html).words().list()
+}
+
+test "so does a text with soft breaks" (picks: List<u8>) {
+  text = drawn_text(picks)
+  expect of_soft_breaks(text).shown.text.trim_end_chars("\n")
+    == spelling.displayed(text, :soft_breaks).trim_end_chars("\n")
+}
+
+expect of_soft_breaks("\u{feff}> a \n> b").shown.text == "ab"
+expect of_html("<svg></><![CDATA[</>").shown.text == "</>"
