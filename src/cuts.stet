@@ -5,8 +5,9 @@ import ./spelling { Markup }
 import ./spots { Locator, Spot }
 import ./traced { Span, Traced }
 
-// What a byte of the source is. One that's `fixed` stays, whatever detail it's in.
-type Role = text | markup | fixed | cut
+// What a byte of the source is. One that's `fixed` stays, whatever detail it's in. One of a
+// `standard` tag or attribute only goes with a detail that's more than that.
+type Role = text | markup | standard | fixed | cut
 
 // Where a detail was found: in the source as it is, or in what a mail program shows of it.
 type View = source | shown
@@ -26,6 +27,7 @@ pub fn Plan.new(source: Str, markup: Markup, new_names: [Span], edit locator: Lo
   var spots = locator.spots_in(Traced.of(source)).map(spot => (spot, View.source))
   if display_of(source, markup) is some(page) {
     for span in page.markup { plan.mark(span, :markup) }
+    for span in page.standard { plan.mark(span, :standard) }
     for spot in locator.spots_in(page.shown) { spots.push((spot, :shown)) }
   }
 
@@ -39,8 +41,9 @@ pub fn Plan.new(source: Str, markup: Markup, new_names: [Span], edit locator: Lo
   var reach = [0; 2]
   for (spot, view) in spots {
     edit done = reach[Int(view)]
+    if spot.span.end <= done { continue }
     plan.add_cut(source, spot, view, from: max(spot.span.start, done))
-    done = max(done, spot.span.end)
+    done = spot.span.end
   }
 
   plan.cuts.sort_by_int(cut => cut.at)
@@ -65,9 +68,11 @@ fn Plan.mark(edit self, span: Span, role: Role) { @roles[span.start..span.end].f
 
 // The bytes before `from` have been dealt with, as part of a spot that overlaps this one.
 fn Plan.add_cut(edit self, source: [u8], spot: Spot, view: View, from: Int) {
+  if is_untouchable(source[from..spot.span.end], @roles[from..spot.span.end]) { return }
+
   var first: Int? = none, is_split = false
   for at in from..spot.span.end {
-    is_between_pieces = source[at] == '\n' or (view is :shown and @roles[at] is :markup)
+    is_between_pieces = source[at] == '\n' or (view is :shown and @roles[at] is :markup | :standard)
     if is_between_pieces { is_split = true }
     if is_between_pieces or @roles[at] is :fixed | :cut { continue }
     @roles[at] = :cut
@@ -75,6 +80,14 @@ fn Plan.add_cut(edit self, source: [u8], spot: Spot, view: View, from: Int) {
   }
 
   if first is some(at) { @cuts.push(Cut { at, details: spot.details, is_split }) }
+}
+
+fn is_untouchable(bytes: [u8], roles: [Role]) -> Bool {
+  for at, role in roles {
+    if role is :text | :markup and not blanks.has(bytes[at]) { return false }
+  }
+
+  true
 }
 
 // Returns the source without what's cut, and with `placeholder` of each detail in its place.

@@ -1,11 +1,13 @@
 // What `spelling.displayed` makes of a subject or a body, traced to its source.
 import html
 import html/appearance
+import ./tags
 import ./traced { Rewriter, Span, Traced }
 import ./tracing
 
-// `markup` has the pieces of the source that aren't shown, such as tags.
-pub data Display { shown: Traced, markup: List<Span> }
+// `markup` has the pieces of the source that aren't shown, such as tags. `standard` has those
+// pieces of the tags that HTML itself defines.
+pub data Display { shown: Traced, markup: List<Span>, standard: List<Span> = [] }
 
 pub fn of_soft_breaks(text: Str) -> Display {
   source = Traced.of(text)
@@ -32,7 +34,7 @@ pub fn of_html(text: Str) -> Display {
 
   source = Traced.of(text)
   var out = Rewriter(source), markup = List<Span>(), tokens = html.tokenizer(text), hidden_from = 0
-  var start = tokens.position, has_gap = false
+  var start = tokens.position, has_gap = false, standard = List<Span>()
   while tokens.next() is some(token) {
     match token {
       :text(shown) => {
@@ -51,12 +53,16 @@ pub fn of_html(text: Str) -> Display {
       :comment(_) => {}
     }
 
+    if token is :start(_) | :end(_) {
+      tags.add_standard(text, Span { start, end: tokens.position }, edit standard)
+    }
+
     start = tokens.position
   }
 
   markup.push(Span { start: hidden_from, end: text.size })
   out.replace(hidden_from, text.size, "")
-  Display { shown: out.finish(), markup }
+  Display { shown: out.finish(), markup, standard }
 }
 
 // The tokenizer takes an empty end tag, or the marks around CDATA, along with the text.

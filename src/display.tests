@@ -1,18 +1,19 @@
 import ./spelling
 
-const tags =
+const marks =
   "<b>|</b>|<p>|<br>|</>|<a href='>'|>|<!--|-->|<title>|</title>|<style>|<svg>|<![CDATA[|]]>"
 
 const texts = "a|é| |\n|> |<|&amp;|&|#64;|\u{feff}"
 
 fn drawn_text(picks: [u8]) -> Text {
-  pieces = "{tags}|{texts}".split('|').map(piece => "{piece}")
+  pieces = "{marks}|{texts}".split('|').map(piece => "{piece}")
   picks.map(pick => pieces[pick % pieces.size]).join("")
 }
 
 test "a page shows what the search takes it to show" (picks: List<u8>) {
   text = drawn_text(picks)
   expect of_html(text).shown.text.words().list() == spelling.displayed(text, :html).words().list()
+  expect of_html(text).standard.all(span => not text[span.start..span.end].has('\''))
 }
 
 test "so does a text with soft breaks" (picks: List<u8>) {

@@ -137,3 +137,20 @@ test "a detail is listed as split only where it was" {
     "Part 1, line 3: \"jane\" is now [redacted-2].",
   ]
 }
+
+test "a name that's really a standard tag or attribute stays, and is listed" {
+  html = "<LI title=Li>Li</li>\n<p x/lang=en lang data-lang><!-- <li> -->&lt;li&gt;\n<Li Wei>"
+  scrubbed = run("Content-Type: text/html\n\n{html}", terms: ["li", "lang", "li wei"])
+  expect scrubbed.text()
+    == "<LI title=#1>#1</li>\n<p x/lang=en lang data-#2><!-- <#1> -->&lt;#1&gt;\n<#3>"
+  expect scrubbed.review.needs_action()
+    and scrubbed.items("Removed details") == [
+      "Part 1, line 1: \"li\", a term that you gave.",
+      "Part 1, line 2: \"lang\", a term that you gave.",
+    ]
+}
+
+expect page("<Jane><p jane=1 data-doe><textarea><li></textarea>", terms: ["li"])
+  == "<#1><p #1=1 data-#2><textarea><#3></textarea>"
+
+expect plain("<li>", terms: ["li"]) == "<#1>"
