@@ -1,6 +1,7 @@
 import sim
 import tasks
 import server/scenarios { CommandResult, read_file, run_command, write_file }
+import ./outline
 import ./samples { group }
 
 const command = "tip --out out --review list"
@@ -246,5 +247,77 @@ test "a kept address is listed, and doesn't make the exit code 1" with scenarios
       and samples.section(list, "Removed details") == [
         "Part 1, line 1: \"jane@acme.example\", an address from the From field of part 1. Kept on request.",
       ]
+  })
+}
+
+// Runs the command with more options, and returns the new message's texts and the review list.
+fn second_run(name: Str, options: Str, exit_code: u8) -> (List<Text>, Text) {
+  expect run_command("tip -o {name}.eml -r {name}.txt {options}").exit_code == exit_code
+  (some(message), some(list)) =
+    (read_file("{name}.eml"), read_file("{name}.txt")) else panic("no files")
+  (outline.texts(message), list)
+}
+
+test "a text and its HTML twin are redacted alike, and then have nothing to list" with scenarios {
+  text = "\nWrite to JDOE@acme.example, not to jane.home@mail.example.\nThe log shows 203.0.113.7:443.\nJane Doe"
+  html = """
+    Content-Type: text/html
+
+    <p>Write to <b>jdoe</b>@acme.example, not to jane.home&#64;mail.example.</p>
+    <a href="https://filter.example/?u=jdoe%2540acme.example&amp;v=2">The log</a> shows 203.0.113.7:443.
+    <p>Jane&nbsp;Doe</p>
+    """
+  new_text =
+    "Write to [redacted-2], not to [redacted-3].\nThe log shows [redacted-4]:443.\n[redacted-5]"
+  new_html = """
+    <p>Write to <b>[redacted-2]</b>, not to [redacted-3].</p>
+    <a href="https://filter.example/?u=[redacted-2]&amp;v=2">The log</a> shows [redacted-4]:443.
+    <p>[redacted-5]</p>
+    """
+  with_tool(() => {
+    header = tip_header.replace("Subject: tip", "Subject: a tip from Jane")
+    write_file("tip", header + group("alternative", "BB", [text, html]))
+    (texts, list) = second_run("clean", "--redact", exit_code: 0)
+    expect texts == [new_text, new_html]
+    expect samples.section(list, "Redacted").first_items(2) == [
+      "Part 1, subject: \"jane\" is now [redacted-1].",
+      "Part 1.1, line 1: \"jdoe@acme.example\" is now [redacted-2].",
+    ]
+    expect run_command("clean.eml -o out -r list").exit_code == 0
+  })
+}
+
+test "a detail in an attachment is still listed, until the attachment is dropped" with scenarios {
+  file = "Content-Type: text/csv\nContent-Disposition: attachment; filename=\"readings.csv\"\n"
+  parts: List<Text> = [
+    "\nThe figures are in readings.csv.\nJane",
+    "{file}\nsite,ppm,by\nnorth,410,jdoe@acme.example\n",
+  ]
+  with_tool(() => {
+    write_file("tip", tip_header + group("mixed", "BB", parts))
+    (texts, list) = second_run("first", "--redact", exit_code: 1)
+    expect texts == ["The figures are in attachment-1.csv.\n[redacted-1]"]
+    expect samples.section(list, "Removed details") is [item]
+      and item.starts_with("Part 1.2, line 2 of the attachment: \"jdoe@acme.example\"")
+    expect second_run("second", "--redact --drop 1.2", exit_code: 0).0 == texts
+  })
+}
+
+test "a term is redacted and a kept address stays, but a mistyped term is listed" with scenarios {
+  options = "--redact --keep PBoss@acme.example --term"
+  with_tool(() => {
+    write_file(
+      "tip",
+      "{tip_header}\nThe order came from pboss@acme.example.\nRing me on 555 010\n7788.\nJane\n",
+    )
+    (texts, list) = second_run("first", "{options} '555 010 7788'", exit_code: 0)
+    expect texts
+      == ["The order came from pboss@acme.example.\nRing me on [redacted-1]\n.\n[redacted-2]\n"]
+    expect samples.section(list, "Other details")
+      == ["Part 1, line 1: \"pboss@acme.example\", an address. Kept on request."]
+
+    (_, mistyped) = second_run("second", "{options} '555 010 7789'", exit_code: 1)
+    expect samples.section(mistyped, "Other details")
+      .has("The term \"555 010 7789\" was found nowhere. It may be mistyped.")
   })
 }

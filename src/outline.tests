@@ -21,6 +21,10 @@ pub fn of(message: [u8]) -> List<Item> {
   items(root, "1")
 }
 
+pub fn texts(message: [u8]) -> List<Text> {
+  of(message).filter_map(item => if item.what is :text(text) { copy text } else { none })
+}
+
 fn items(part: mime.Part, place: Str) -> List<Item> {
   expect part.headers.fields().all(field => approved.any(name => name == field.name))
 

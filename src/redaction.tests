@@ -13,9 +13,7 @@ fn run(rest: Str, terms: [Text] = [], kept: [Text] = []) -> Scrubbed {
 
 // Returns the first text, with "#1" for "[redacted-1]".
 fn Scrubbed.text(self) -> Text {
-  texts =
-    outline.of(@message).filter_map(item => if item.what is :text(text) { copy text } else { none })
-  var text = copy texts[0]
+  var text = copy outline.texts(@message)[0]
   for number in 1..10 { text = text.replace("[redacted-{number}]", "#{number}") }
   text
 }
