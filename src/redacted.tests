@@ -1,0 +1,152 @@
+// Draws tips that have details in each spelling, and checks what --redact makes of them.
+import codec
+import ./choices { Choices }
+import ./drawn { Layers, Nested }
+import ./outline
+import ./samples { section }
+import ./scrub
+
+const header =
+  "From: Jane Doe <jd@acme.example>\nTo: Zoë Roe <z@b>\nX-IP: 203.0.113.7 2001:db8::7\n"
+
+const phone = "555 010 7788"
+
+// An address can only be split at its @, since any other piece of it would be a detail too.
+table Detail | quoted: Str       | head: Str        | tail: Str {
+  address    | "jd@acme.example" | "JD"             | "@acme.example"
+  other      | "al@mail.example" | "al"             | "@mail.example"
+  first_name | "jane"            | "Ja"             | "ne"
+  name       | "zoë roe"         | "ZOE\u{308}  R"  | "oe"
+  v4         | "203.0.113.7"     | "203.000."       | "113.007"
+  v6         | "2001:db8::7"     | "2001:DB8:0"     | "::7"
+  term       | "555 010 7788"    | "555\u{a0}010 7" | "788"
+}
+
+// The last three are only that in HTML. Elsewhere they're plain.
+type Spelling =
+  | plain
+  | invisible
+  | entities
+  | percent
+  | twice
+  | encoded_word
+  | link
+  | comment
+  | split
+
+type Word = filler | placeholder(Small) | detail(Detail, Spelling)
+type Small = Int where 1 <= it <= 4
+type Line = List<Word> where it.size <= 5
+type Lines = List<Line> where it.size <= 5
+type Parts = List<Drawn> where 1 <= it.size <= 3
+type Kept = List<Detail> where it.size <= 2
+
+data Drawn { layers: Layers, is_html: Bool, lines: Lines }
+
+// Returns the word as the tip has it, or as it has to be once it has a placeholder.
+fn written(detail: Detail, spelling: Spelling, is_html: Bool, placeholder: Text?) -> Text {
+  whole = "{detail.head}{detail.tail}"
+  match spelling {
+    :link if is_html => "<a href=\"/{placeholder else whole}\">"
+    :comment if is_html => "<!--{placeholder else whole}-->"
+    :split if is_html => if placeholder is some(text) {
+      "<b>{text}</b>"
+    } else {
+      "<b>{detail.head}</b>{detail.tail}"
+    }
+    :plain | :link | :comment | :split => placeholder else whole
+    :invisible => placeholder else "{detail.head}\u{200b}{detail.tail}"
+    :entities => placeholder else whole.char_list().map(char => "&#{Int(char)};").join("")
+    :percent => placeholder else whole.bytes.map(byte => "%{byte.hex(2)}").join("")
+    :twice => placeholder else whole.bytes.map(byte => "&#37;25{byte.hex(2)}").join("")
+    :encoded_word => placeholder else "=?utf-8?B?{codec.base64("it's ({whole})")}?="
+  }
+}
+
+fn Drawn.text(self, placeholders: Map<Detail, Text>) -> Text {
+  @lines
+    .map(
+      line => line
+        .map(word => match word {
+          :filler => "(50% Janet &amp; 203.0.113.70)"
+          :placeholder(number) => "[redacted-{number}]"
+          :detail(detail, spelling) =>
+            "({written(detail, spelling, @is_html, copy placeholders.get(detail))})"
+        })
+        .join(" ")
+    )
+    .join("\n")
+}
+
+fn tip_of(texts: [(Layers, Bool, Text)]) -> Text {
+  header + drawn.row(texts.map(((layers, is_html, text)) => {
+    source =
+      "Content-Type: text/{if is_html { "html" } else { "plain" }}\n{drawn.encoded(text, :base64)}"
+    Nested { layers, source }
+  }))
+}
+
+fn placeholders_for(words: [Word], kept: [Detail]) -> Map<Detail, Text> {
+  var placeholders = Map<Detail, Text>(), number = 1
+  for word in words {
+    :detail(detail, _) = word else continue
+    if kept.has(detail) or placeholders.has(detail) { continue }
+    while words.has(:placeholder(Small.of(number) else 1)) and number <= 4 { number += 1 }
+    placeholders[detail] = "[redacted-{number}]"
+    number += 1
+  }
+
+  placeholders
+}
+
+test "each detail that isn't kept has its placeholder, and all else stays" (
+  parts: Parts,
+  kept: Kept,
+) {
+  words = parts.flat_map(part => part.lines.flat_map(line => copy line))
+  placeholders = placeholders_for(words, kept)
+  var choices = Choices { redacts: true, kept: Set.of(kept.map(detail => "{detail.quoted}")) }
+  if placeholders.has(:term) { choices.add_term(phone) }
+
+  tip = tip_of(parts.map(part => (part.layers, part.is_html, part.text(Map()))))
+  scrubbed = scrub.scrub(tip, "t", choices)
+  expect outline.texts(scrubbed.message) == parts.map(part => part.text(placeholders))
+  expect not scrubbed.review.needs_action()
+
+  // The same places are listed as in a run without --redact.
+  var expected = Set<Text>(), still_there = List<Text>()
+  first = scrub.scrub(tip, "t", Choices { ..choices, redacts: false }).review.report()
+  for item in section(first, "Removed details") + section(first, "Other details") {
+    detail =
+      Detail.all.first_where(detail => item.contains("\"{detail.quoted}\"")) else panic("not drawn")
+    if placeholders.get(detail) is some(placeholder) {
+      expected.add("{item.cut(':').0}: \"{detail.quoted}\" is now {placeholder}.")
+    } else {
+      still_there.push(item)
+    }
+  }
+
+  report = scrubbed.review.report()
+  expect Set.of(section(report, "Redacted")) == expected
+  expect section(report, "Removed details") + section(report, "Other details") == still_there
+}
+
+const details = "Jane|Doe|jd|@|acme|.example|203.0.|113.7|2001:db8|::7|555 010| 7788|li|Zoë| Roe"
+const marks = " |\n|\u{200b}|%40|%|&#64;|&|<b>|</b>|<li>|<a x='|'>|<!--|-->|<|>|=?utf-8?Q?|?=|> "
+
+// This knows nothing of where the details are. It asks a fresh search of the new text.
+test "in any jumble, a detail is gone or else the list has it" (picks: List<u8>, is_html: Bool) {
+  pieces = "{details}|{marks}".split('|').map(piece => "{piece}")
+  text = picks.map(pick => pieces[pick % pieces.size]).join("")
+  choices = Choices { terms: Set.of([phone, "li"]) }
+  scrubbed = scrub.scrub(tip_of([([], is_html, text)]), "t", Choices { ..choices, redacts: true })
+  [left] = outline.texts(scrubbed.message) else panic("not one text")
+  expect left.count("\n") == text.count("\n")
+
+  again = scrub.scrub(tip_of([([], is_html, left)]), "t", choices).review.report()
+  for title in ["Removed details", "Other details"] {
+    found = section(again, title).filter(item => item.contains(": \""))
+    expect section(scrubbed.review.report(), title).filter(item => item.contains(": \"")) == found
+    expect found.is_empty() or scrubbed.review.needs_action()
+  }
+}
