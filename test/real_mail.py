@@ -16,12 +16,12 @@ APPROVED = {
 }
 
 
-def scrub(tip):
+def scrub(tip, *options):
     """Returns the exit code, the new message and the review list."""
     with tempfile.TemporaryDirectory(dir=".") as folder:
         source, out, review = (pathlib.Path(folder, name) for name in ("tip", "out", "review"))
         source.write_bytes(tip)
-        command = [os.environ["PROGRAM"], source, "--out", out, "--review", review]
+        command = [os.environ["PROGRAM"], source, "--out", out, "--review", review, *options]
         run = subprocess.run(command, capture_output=True, timeout=120)
         assert run.returncode in (0, 1), run
         assert review.stat().st_mode & 0o077 == 0
@@ -63,6 +63,16 @@ def test_example():
 
     # Mail programs take two messages with one ID for the same message.
     assert valid_parts(scrub(tip)[1])[0]["Message-ID"] != top["Message-ID"]
+
+
+def test_example_redacted():
+    """This is README.md's second run."""
+    tip = (pathlib.Path(__file__).parent.parent / "examples" / "tip.eml").read_bytes()
+    code, raw, review = scrub(tip, "--redact", "--term", "they read it", "--drop", "1.2")
+    assert "Don't write to [redacted-1], [redacted-2]." in valid_parts(raw)[1].get_content()
+    assert b"acme" not in raw and b"c2l0ZSxwcG0" not in raw
+    assert '- Part 1.1, line 2: "jdoe@acme.example" is now [redacted-1].' in review
+    assert code == 1 and "Part 1.4" in review  # winmail.dat is withheld anyway.
 
 
 def random_message(rng, depth):
@@ -119,6 +129,22 @@ def test_large_log():
     assert 'line 65537 of the attachment: "2001:db8::1:0"' in review
 
 
+def test_large_redaction():
+    """It has 20 MB of text, with details on every line."""
+    text, html, count = "{} wrote to {} from the café, at {}.\n", '<p><b>{}</b>{} <a href="/?u={}">{}</a></p>\n', 130_000
+    message = EmailMessage()
+    message["From"] = "Jane Doe <jdoe@acme.example>"
+    message["X-IP"] = "203.0.113.7"
+    message.set_content(text.format("Jane Doe", "JDOE@acme.example", "203.0.113.7") * count)
+    line = html.format("jdoe", "@acme.example", "jdoe%2540acme.example", "555&nbsp;010")
+    message.add_alternative(line * count, subtype="html")
+    code, raw, _ = scrub(message.as_bytes(), "--redact", "--term", "555 010")
+    assert code == 0 and evidence(valid_parts(raw)) == [
+        text.format("[redacted-1]", "[redacted-2]", "[redacted-3]") * count,
+        html.format("[redacted-2]", "", "[redacted-2]", "[redacted-4]") * count,
+    ]
+
+
 def test_hostile_sizes():
     """Each of these once took time or memory in proportion to the square of its size."""
     long, count = "c" * 4_000_000, 200_000
@@ -133,7 +159,9 @@ def test_hostile_sizes():
 
 
 test_example()
+test_example_redacted()
 test_random_messages()
 test_large_message()
 test_large_log()
+test_large_redaction()
 test_hostile_sizes()
