@@ -111,3 +111,18 @@ pub spec fn same_part_but_words(a: Part, b: Part) -> Bool {
         }
     }
 }
+
+pub proof fn still_same_but_words(a: Part, b: Part, c: Part) {
+  require same_part_but_words(a, b), same_part_but_words(b, c)
+  claim same_part_but_words(a, c)
+
+  match (a.content, b.content, c.content) {
+    (:forwarded(x), :forwarded(y), :forwarded(z)) => still_same_but_words(x.body, y.body, z.body)
+    (:multipart(x), :multipart(y), :multipart(z)) => {
+      prove every at in 0..x.parts.size { same_part_but_words(x.parts[at], z.parts[at]) } by {
+        still_same_but_words(x.parts[at], y.parts[at], z.parts[at])
+      }
+    }
+    else => {}
+  }
+}

@@ -84,13 +84,12 @@ pub fn Review.new(message: Message, removed: Removed, found: Found, choices: Cho
   claim lists_withheld(result.withheld, message.body)
   claim if kept_mail.is_in(message.body) or has_refused_part(message.body) { result.needs_action() }
   claim if found.findings.any(finding => is_open(finding, choices)) { result.needs_action() }
-  claim if choices.terms.any(term => not found.terms.has(term)) { result.needs_action() }
+  claim if choices.terms.keys().any(term => not found.terms.has(term)) { result.needs_action() }
 
   var review = Review { shows_redacted: choices.redacts }
   review.add_part(message.body, removed)
   for finding in found.findings { review.add_finding(finding, choices) }
-  for term in choices.terms {
-    if found.terms.has(term) { continue }
+  for term in choices.terms.keys().filter(term => not found.terms.has(term)) {
     review.other_details.push("The term {quoted(term)} was found nowhere. It may be mistyped.")
     review.has_open_item = true
   }

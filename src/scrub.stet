@@ -54,7 +54,10 @@ pub fn scrub(tip: [u8], token: Token, choices: Choices = Choices {}) -> Scrubbed
   spec as_read = message.body
   removed.replaced = mentions.replace_all(edit message, removed, token)
   found = if choices.redacts {
-    redaction.redact_all(edit message, tip, removed, choices)
+    spec with_new_names = message.body
+    outcome = redaction.redact_all(edit message, tip, removed, choices)
+    proof clean.still_same_but_words(as_read, with_new_names, message.body)
+    outcome
   } else {
     search.find_all(message, removed.details, choices.terms.keys())
   }
