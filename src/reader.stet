@@ -19,9 +19,31 @@ type Reader { to_drop: Set<Text>, removed: Removed, open_boundaries: List<Text> 
   claim every method {
     every boundary in old @removed.boundaries { @removed.boundaries.has(boundary) }
   }
+  claim every method { identical(@to_drop, old @to_drop) }
 
-// The parts whose places are in `to_drop` are withheld.
+// Whether each part at one of these places, however deep, is withheld. Such a part holds nothing
+// but its reason.
+spec fn withholds(part: Part, places: Set<Text>) -> Bool {
+  match part.content {
+    :withheld(_) => true
+    :text(_) | :file(_) => not places.has(part.place)
+    :forwarded(message) => not places.has(part.place) and withholds(message.body, places)
+    :multipart(group) => not places.has(part.place)
+      and every inner in group.parts { withholds(inner, places) }
+  }
+}
+
+spec fn withholds_inside(content: Content, places: Set<Text>) -> Bool {
+  match content {
+    :withheld(_) | :text(_) | :file(_) => true
+    :forwarded(message) => withholds(message.body, places)
+    :multipart(group) => every inner in group.parts { withholds(inner, places) }
+  }
+}
+
 pub fn read(tip: [u8], to_drop: Set<Text> = Set()) -> (Message, Removed) {
+  claim withholds(result.0.body, to_drop)
+
   var reader = Reader { to_drop, removed: Removed {} }
   message = reader.read_message(tip, "1") catch reason {
     Message { body: Part { place: "1", content: :withheld(reason) } }
@@ -32,6 +54,8 @@ pub fn read(tip: [u8], to_drop: Set<Text> = Set()) -> (Message, Removed) {
 
 // `place` is that of the message's body.
 fn Reader.read_message(edit self, source: [u8], place: Str) -> Message {
+  claim if succeeds { withholds(result.body, @to_drop) }
+
   whole = entity.parse(without_envelope(source))
   if whole.headers.fields().is_empty() { fail Reason.no_header }
 
@@ -120,6 +144,7 @@ fn Reader.read_content_id(edit self, values: [Text]) -> Int? {
 fn Reader.read_part(edit self, source: [u8], place: Str, default_type: Str) -> Part {
   // A part whose header can't be parsed is withheld.
   claim if entity.parse(source, default_type) fails _ { result.content is :withheld(_) }
+  claim withholds(result, @to_drop)
 
   parsed = entity.parse(source, default_type) catch reason {
     return Part { place, content: :withheld(reason) }
@@ -129,6 +154,8 @@ fn Reader.read_part(edit self, source: [u8], place: Str, default_type: Str) -> P
 }
 
 fn Reader.read_entity(edit self, source: Entity, place: Str) -> Part {
+  claim withholds(result, @to_drop)
+
   // An attachment is just what its body decodes to.
   claim if result.content is :file(file) {
     source.decoded() returns bytes and file.contents == bytes
@@ -170,6 +197,7 @@ fn is_subject_of(content: Content, name: Str) -> Bool {
 }
 
 fn Reader.read_content(edit self, source: Entity, names: [Text], place: Str) -> Content {
+  claim if succeeds { withholds_inside(result, @to_drop) }
   claim if succeeds and result is :file(file) {
     source.decoded() returns bytes and file.contents == bytes
   }
@@ -203,6 +231,8 @@ fn Reader.read_content(edit self, source: Entity, names: [Text], place: Str) -> 
 }
 
 fn Reader.read_forwarded(edit self, source: Entity, place: Str) -> Content {
+  claim if succeeds { withholds_inside(result, @to_drop) }
+
   // Decoding makes a copy, which a long chain of forwards would hold at every level.
   if source.headers.transfer_encoding() is :identity {
     return :forwarded(@read_message(source.body, "{place}.1"))
@@ -219,6 +249,10 @@ fn is_saved_mail(contents: [u8]) -> Bool {
 }
 
 fn Reader.read_multipart(edit self, source: Entity, place: Str) -> Multipart {
+  claim if succeeds {
+    every part in result.parts { withholds(part, @to_drop) }
+  }
+
   claim if source.headers.param_lossy("content-type", "boundary") is some(boundary) {
     @removed.boundaries.has(boundary)
   }
