@@ -113,11 +113,10 @@ fn still_listed(
   gone: [Text],
   choices: Choices,
 ) -> List<Finding> {
-  // A kept detail is listed as before, even with a placeholder in it, unless it may have gone with
-  // a longer one. So are pasted headers and encoded blocks.
+  // Pasted headers, encoded blocks and most kept details are listed as before.
   as_before = before.filter(finding => {
     detail = finding.clue.detail() else return true
-    choices.keeps(detail) and not gone.any(longer => longer.contains(detail))
+    choices.keeps(detail) and not needs_second_search(detail, gone)
   })
 
   had = Set.of(before.filter_map(finding => finding.clue.detail().map(detail => "{detail}")))
@@ -133,4 +132,10 @@ fn still_listed(
   })
 
   left + as_before
+}
+
+// A kept detail may have gone with a longer one, and then only the second search can say where it's
+// left. But that can't find one that now has a placeholder in it.
+fn needs_second_search(kept: Str, gone: [Text]) -> Bool {
+  gone.any(longer => longer.contains(kept)) and not gone.any(shorter => kept.contains(shorter))
 }

@@ -66,6 +66,13 @@ test "a kept address is listed as it was, though a name inside it goes" {
     == ["Part 1, line 1: \"{address}\", an address. Kept on request."]
 }
 
+test "a kept address with a name in it is still accepted beside a longer address" {
+  text = "jane.home@b xjane.home@b"
+  expect plain(text, kept: ["jane.home@b"]) == "#1.home@b #2"
+  expect run("\n{text}", kept: ["jane.home@b"]).items("Other details")
+    == ["Part 1, line 1: \"jane.home@b\", an address. Kept on request."]
+}
+
 test "a kept name isn't listed where it went with a longer detail" {
   scrubbed = run("\njane@b\nJane", kept: ["jane"])
   expect scrubbed.text() == "#1\nJane"
