@@ -56,12 +56,13 @@
 - A person's name is the one that an address field shows, or a comment after the address. It's also searched for without quotes, notes in brackets, and anything from an address or "via" on.
 - Each word of the name of the tip's own sender is searched for. Other people's names are only searched for whole.
 - Both files can be read only by the user who ran the command.
-- A detail is what the list quotes, so "jane", "jane doe" and "doe, jane" get three placeholders. So does a piece of an address that the list quotes by itself, such as "pboss@acme" in `pboss@acme<wbr>.example`. It goes with the whole address, but if that's kept, the piece has to be kept too.
+- A detail is what the list quotes, so "jane", "jane doe" and "doe, jane" get three placeholders. The list may quote a piece of an address as a detail too, such as "pboss@acme" in `pboss@acme<wbr>.example`. It goes with the whole address, but if that's kept, the piece has to be kept too.
 - A file's name, an ID or a location gets a placeholder only where it wasn't replaced by its new one.
 - Placeholders are numbered by first appearance in the new message. A number is skipped if the tip has its placeholder anywhere, in any case, even in a header, an attachment or a dropped part. The tip's own placeholders aren't redacted.
 - A detail is redacted in links and comments, and through escapes and invisible characters. An encoded word that holds details goes whole, and leaves a placeholder for each.
 - If tags or line breaks split a detail, the placeholder takes the first piece and the others go. The tags stay, and so do the breaks, with the spaces around them.
 - A detail inside a longer one goes with it, and only the longer one is listed as redacted. Two that partly overlap get a placeholder each.
+- Redacting a detail can bring out another that was run together with it, as in `Jane2001:db8::7`. That one stays and is listed.
 - A name or a term stays, and is listed, where it's nothing but a standard HTML tag or attribute, or a piece of one. src/tags.stet lists them.
 - With `--redact`, pasted headers and encoded blocks are listed as without it, and the details in them are redacted. The list has a "Redacted" section only with `--redact`.
 - A term is searched for as a name is, and is listed even inside a longer detail. One that's also a detail from a header is listed as that. One that isn't in the new message's subjects, text or text attachments is listed as found nowhere, and the exit code is 1.

@@ -11,13 +11,32 @@ details. The example's begins with this finding:
 
     - Part 1.1, line 2: "jdoe@acme.example", an address from the From field of part 1.
 
-Addresses and names in the text are listed, **not removed**, since the text is evidence. Attachment
-contents remain unexamined, and may identify a source by themselves. One that begins like a mail
-header is listed, but **mail further down a file, or in a zip, isn't noticed.**
+That first run only lists the addresses and names in the text, and they're **not removed**, since
+the text is evidence. Once you've read the list, run the command on the same tip again:
+
+    out/tipscrub examples/tip.eml --out clean2.eml --review review2.txt \
+      --redact --term "they read it" --drop 1.2
+
+Its list says what was replaced, in a section called "Redacted":
+
+    - Part 1.1, line 2: "jdoe@acme.example" is now [redacted-1].
+
+| Option | What it does |
+|-|-|
+| `--redact` | Replaces each detail that the list would quote from a subject, plain text or HTML with a placeholder. A name that's really an HTML tag, as Li is in `<li>`, stays and is listed. **Attachments are never changed.** |
+| `--term TEXT` | Adds a detail of your own, such as a phone number, which is searched for as a name is. One that's found nowhere is listed, since it may be mistyped. |
+| `--keep TEXT` | Accepts a detail, given as the list quotes it. It stays and is listed, but another detail inside it is still redacted. |
+| `--drop PART` | Withholds the part with that number, and all that's inside it. |
+
+Each option works alone, and the last three can be repeated.
+
+Attachment contents remain unexamined, and may identify a source by themselves. One that begins like
+a mail header is listed, but **mail further down a file, or in a zip, isn't noticed.**
 
 The exit code is 0 when both files are written, 1 if the list also has a finding or a withheld part
-(as the example's does), and 2 for an error. Even 0 doesn't mean that the message is safe to share.
-Neither file may exist already.
+(as both of the example's do), and 2 for an error. What you redacted, kept or dropped doesn't make
+it 1. Even 0 doesn't mean that the message is safe to share. Neither file may exist already. It's an
+error too if a PART isn't in the tip, a TEXT is blank, or the same TEXT is both a term and kept.
 
 If the whole tip is withheld because "it holds several messages", a sentence that begins with "From"
 may have made it look like a mailbox. Open a copy in a text editor. If it's really one message,
@@ -44,7 +63,9 @@ The search looks for the removed email addresses, IP addresses, display names, f
 locations, through HTML entities, tags, percent escapes, invisible characters and soft line breaks.
 It also lists any other email address, and lines that look like a pasted header, if it knows the
 field. It won't list an IP address that no header had, a host name, "jane at acme dot example", or
-an address that a link has in base64.
+an address that a link has in base64. Nor does it find a name or a term that's wrapped onto a line
+that begins with ">", or a phone number with other punctuation than you gave. **What it doesn't find
+isn't redacted.**
 
 Relative links aren't resolved, so an image may no longer show in its page. Each attachment that had
 a Content-Location is listed under "Other changes", unless a link to it was replaced.
@@ -57,8 +78,8 @@ parts, or missed one, would still meet the claims.
 
 **Proved**
 - The new message has just the parts that were read, in the same order and nesting. Replacing
-  mentions changes nothing but the words of subjects and text. That it changes the right words is
-  only tested.
+  mentions and redacting change nothing but the words of subjects and text. That they change the
+  right words is only tested.
 - Each header, at every depth, has only fields with approved names. No value can start another. This
   doesn't cover a header that's inside a kept attachment, or pasted into the text.
 - Each multipart's header gives the boundary that its parts have, which is none of those that were
@@ -68,8 +89,16 @@ parts, or missed one, would still meet the claims.
   it, and has no boundary in it.
 - A part of a multipart is withheld if the parser refuses its header. Each part that's withheld, for
   any reason, is in the review list with its place and that reason.
-- The exit code is 0 only if no kept attachment, at any depth, is judged to begin like a mail
-  header. The judging, and the item that says which one it is, are only tested.
+- A part whose number you dropped is withheld, at any depth, and the tree holds none of its contents.
+  That the parts have the right numbers is only tested.
+- The exit code is 0 only if no part was withheld for another reason than being dropped, and no kept
+  attachment, at any depth, is judged to begin like a mail header. The judging, and the item that
+  says which one it is, are only tested.
+- The list calls for action if it's given a finding that's neither redacted nor kept, or a term that
+  wasn't found. Finding those, and matching a detail with `--keep`, are only tested.
+- A detail keeps the placeholder that it was first given. Different details are given different
+  ones, and none that was noticed in the tip. Noticing those, and putting the placeholders in the
+  text, are only tested.
 - An ID or a file name keeps the replacement that it was first given. Different IDs are given
   different ones, and so are different file names. Reading them from the tip, and putting the
   replacements in the right headers and mentions, is only tested.
@@ -78,11 +107,13 @@ parts, or missed one, would still meet the claims.
   relies on the library's `io.save_new`, which on a disk such as FAT could replace a file that
   another program creates at that moment.
 
-What's proved of the reader is about one part at a time. That it puts each part in the tree, and
-passes the boundaries on, is only tested. No claim says that the program finishes without a panic.
+Apart from dropping, what's proved of the reader is about one part at a time. That it puts each part
+in the tree, and passes the boundaries on, is only tested. No claim says that the program finishes
+without a panic.
 
 **Checked at run time:** header values are printable ASCII, no encoded text has a boundary in it,
-and only the three named files are used.
+and only the three named files are used. Each text that's redacted is searched again, and any detail
+that's still found there is listed.
 
 **Only tested**
 - The reading: finding each part and its boundary, telling a header from text, decoding, and
@@ -97,4 +128,7 @@ and only the three named files are used.
 - The search, and the rest of the review list. Each email address in a drawn tip, and each IP
   address that a header had, has to be listed with just its part and lines. Names, text attachments,
   encoded files and attachments that begin like mail are drawn too.
+- Redacting. In drawn tips, each detail in each spelling has to become just its placeholder, and be
+  listed as redacted where a first run lists it. In jumbles of details and markup, the list has to
+  have whatever a fresh search finds. A script redacts 20 MB of text.
 - The other causes of exit codes 1 and 2, crashes while saving, and two runs at once.
