@@ -113,7 +113,7 @@ without a panic.
 
 **Checked at run time:** header values are printable ASCII, no encoded text has a boundary in it,
 and only the three named files are used. Each text that's redacted is searched again, and any detail
-that's still found there is listed.
+that's still found there is listed, unless it's just what's left of one that you kept.
 
 **Only tested**
 - The reading: finding each part and its boundary, telling a header from text, decoding, and
