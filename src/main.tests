@@ -321,3 +321,45 @@ test "a term is redacted and a kept address stays, but a mistyped term is listed
       .has("The term \"555 010 7789\" was found nowhere. It may be mistyped.")
   })
 }
+
+const with_copy = "Cc: Maria Santos <ms@acme.example>\n{tip_header}"
+
+test "a name that's wrapped in a quoted reply is listed, and redacted" with scenarios {
+  (fields, text) = each(
+    ("", "See this.\n\n> The order came from Maria\n> Santos on Monday.\n"),
+    (
+      "Content-Type: text/html\n",
+      "<p>See this.<br>&gt; The order came from Maria<br>&gt; Santos on Monday.</p>\n",
+    ),
+  )
+  item = "Part 1, across lines or tags: \"maria santos\""
+  with_tool(() => {
+    write_file("tip", "{with_copy}{fields}\n{text}")
+    expect samples.section(second_run("first", "", exit_code: 1).1, "Removed details")
+      == ["{item}, a name from the Cc field of part 1."]
+
+    (texts, list) = second_run("second", "--redact", exit_code: 0)
+    expect texts == [text.replace("Maria", "[redacted-1]").replace("Santos", "")]
+    expect samples.section(list, "Redacted") == ["{item} is now [redacted-1]."]
+  })
+}
+
+test "a term goes from a quoted reply as it does from its HTML twin" with scenarios {
+  parts: List<Text> = [
+    "\nSee this.\n\n> > I am the night\n>> shift\n> supervisor there.",
+    "Content-Type: text/html\n\n<p>See this.</p><blockquote>I am the night shift supervisor there.</blockquote>",
+  ]
+  with_tool(() => {
+    write_file("tip", with_copy + group("alternative", "BB", parts))
+    expect second_run("clean", "--redact --term 'night shift supervisor'", exit_code: 0).0 == [
+      "See this.\n\n> > I am the [redacted-1]\n>> \n>  there.",
+      "<p>See this.</p><blockquote>I am the [redacted-1] there.</blockquote>",
+    ]
+    expect run_command("clean.eml -o out -r list --redact --term supervisor").exit_code == 1
+  })
+}
+
+test "a > in the middle of a line is no quote mark" with scenarios {
+  tip = "{with_copy}\nThe chain of command is Maria > Santos > the board.\n"
+  expect_review(tip, 0, "Removed details", [])
+}
