@@ -1,0 +1,139 @@
+// Draws texts that are wrapped and quoted in each way. What the list has to say, and what --redact
+// has to leave, are worked out from the drawing, without any search.
+import ./choices { Choices }
+import ./drawn
+import ./outline
+import ./samples { section }
+import ./scrub { Scrubbed }
+
+table Medium   | media_type: Str                        | line_break: Str {
+  plain        | "text/plain"                           | "\n"
+  flowed       | "text/plain; format=flowed"            | " \n"
+  no_space     | "text/plain; format=flowed; delsp=yes" | "  \n"
+  html_source  | "text/html"                            | "\n"
+  html_comment | "text/html"                            | "\n"
+  html_br      | "text/html"                            | "<br>"
+  html_blocks  | "text/html"                            | "</div>\n<div><i>"
+  text_file    | "text/plain; name=a.txt"               | "\r\n"
+  card_file    | "text/vcard"                           | "\r\n"
+  html_file    | "text/html; name=a.htm"                | "<br>"
+}
+
+fn Medium.is_file(self) -> Bool { self is :text_file | :card_file | :html_file }
+
+// An entity is only that in HTML.
+table Mark | plain: Str | html: Str {
+  angle    | ">"        | ">"
+  entity   | ">"        | "&gt;"
+  number   | ">"        | "&#62;"
+  space    | " "        | " "
+  tab      | "\t"       | "\t"
+  no_break | "\u{a0}"   | "&nbsp;"
+}
+
+type Marks = List<Mark> where it.size <= 4
+
+// What's between two words. With `mid_line`, they're no longer the detail.
+type Gap = space | wrap(Marks) | empty_line(Marks, Marks) | mid_line
+
+table Detail | words: Str               | is_term: Bool {
+  name       | "Maria Santos"           | false
+  term       | "night shift supervisor" | true
+}
+
+type Mentions = List<[Gap; 3]> where it.size <= 4
+
+// Returns a line break and the quote marks after it, if there's a ">" among them.
+fn Medium.new_line(self, marks: Marks) -> Text {
+  if not marks.any(mark => mark.plain == ">") { return @line_break }
+
+  is_html = @media_type.starts_with("text/html")
+  @line_break + marks.map(mark => if is_html { mark.html } else { mark.plain }).join("")
+}
+
+fn Medium.written(self, gap: Gap) -> Text {
+  match gap {
+    :space => " "
+    :wrap(marks) => @new_line(marks)
+    :empty_line(first, second) => @new_line(first) + @new_line(second)
+    :mid_line => " > "
+  }
+}
+
+// A text, what it has to become, and where the detail has to be listed.
+data Sample { text: Text, redacted: Text, lines: List<Int> = [], is_split: Bool = false }
+
+fn Sample.new(medium: Medium, detail: Detail, mentions: Mentions) -> Sample {
+  start = match medium {
+    :html_comment => "<!--"
+    :card_file => "BEGIN:VCARD\n"
+    else => ""
+  }
+
+  words = detail.words.words().list()
+  var sample = Sample { text: start, redacted: start }
+  for drawn_gaps in mentions {
+    gaps = drawn_gaps[..words.size - 1]
+    var written = "{words[0]}", breaks = ""
+    for index, gap in gaps {
+      written.add(medium.written(gap) + words[index + 1])
+      if gap is not :space { breaks.add(medium.written(gap)) }
+    }
+
+    is_detail = not gaps.has(:mid_line)
+    if is_detail and breaks.is_empty() { sample.lines.push(sample.text.count("\n") + 1) }
+    if is_detail and not breaks.is_empty() { sample.is_split = true }
+    sample.text.add("> By {written}.\n")
+    sample.redacted.add("> By {if is_detail { "[redacted-1]{breaks}" } else { written }}.\n")
+  }
+
+  sample
+}
+
+// Returns the start of the item that the list has to have, if any.
+fn Sample.items(self, medium: Medium, detail: Detail) -> List<Text> {
+  var pieces = List<Text>()
+  if @lines is [line] { pieces.push("line {line}") }
+  if @lines.size > 1 {
+    pieces.push("lines {@lines.map(line => "{line}").join(", ")}")
+  }
+
+  if @is_split { pieces.push("across lines or tags") }
+  if pieces.is_empty() { return [] }
+
+  position = pieces.join(" and ") + if medium.is_file() { " of the attachment" } else { "" }
+  ["Part 1, {position}: \"{detail.words.lower_ascii()}\""]
+}
+
+fn Scrubbed.items(self, title: Str) -> List<Text> {
+  section(@review.report(), title).map(item => "{item.cut_last('"').0}\"")
+}
+
+fn check(medium: Medium, detail: Detail, mentions: Mentions) {
+  sample = Sample.new(medium, detail, mentions)
+  items = sample.items(medium, detail)
+  var choices = Choices {}
+  if detail.is_term { choices.add_term(detail.words) }
+
+  copied = if detail.is_term { "" } else { "Cc: \"{detail.words}\" <ms@acme.example>\n" }
+  tip = "{copied}Content-Type: {medium.media_type}; charset=utf-8\n"
+    + drawn.encoded(sample.text, :base64)
+  expect scrub.scrub(tip, "t", choices).items("Removed details") == items
+
+  second = scrub.scrub(tip, "t", Choices { ..choices, redacts: true })
+  if medium.is_file() {
+    expect outline.of(second.message)[0].what == :file(copy sample.text.bytes)
+    expect second.items("Removed details") == items
+  } else {
+    expect outline.texts(second.message) == [sample.redacted]
+    expect second.items("Redacted") == items
+    expect second.review.needs_action() == (detail.is_term and items.is_empty())
+  }
+}
+
+test "however a text is wrapped and quoted, its details are listed and redacted" (
+  detail: Detail,
+  mentions: Mentions,
+) {
+  for medium in Medium.all { check(medium, detail, mentions) }
+}
