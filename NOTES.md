@@ -15,6 +15,7 @@
 8. An attachment that begins like a mail header is never kept with exit code 0.
 9. With `--redact`, each detail or term that I didn't keep is gone from every subject and text, or else the list says where it is and the exit code is 1.
 10. Nothing that a dropped part held gets through.
+11. With `--redact`, wrapping and quoting a text never lets a detail through.
 
 ## Other rules that a user would notice
 - A detail that's found in the text is listed and stays, and the exit code is 1, unless it's redacted or kept on request.
@@ -60,7 +61,9 @@
 - A file's name, an ID or a location gets a placeholder only where it wasn't replaced by its new one.
 - Placeholders are numbered by first appearance in the new message. A number is skipped if the tip has its placeholder anywhere, in any case, even in a header, an attachment or a dropped part. The tip's own placeholders aren't redacted.
 - A detail is redacted in links and comments, and through escapes and invisible characters. An encoded word that holds details goes whole, and leaves a placeholder for each.
-- If tags or line breaks split a detail, the placeholder takes the first piece and the others go. The tags stay, and so do the breaks, with the spaces around them.
+- The quote marks that begin a line count as spaces within a name or a term, in any text or text attachment. They're any run of ">", spaces and tabs, in any spelling that the search sees through. A ">" in the middle of a line is no quote mark.
+- In HTML, a line begins after a line break in the source, even if tags come next, and wherever one is shown, as after `<br>` or at the edge of a paragraph or a table's cell.
+- If tags or line breaks split a detail, it's listed as "across lines or tags". The placeholder takes the first piece and the others go. The tags stay, and so do the breaks, with the spaces around them and the quote marks after them.
 - A detail inside a longer one goes with it, and only the longer one is listed as redacted. Two that partly overlap get a placeholder each.
 - Redacting a detail can bring out another that was run together with it, as in `Jane2001:db8::7`. That one stays and is listed.
 - A name or a term stays, and is listed, where it's nothing but a standard HTML tag or attribute, or a piece of one. src/tags.stet lists them.

@@ -60,12 +60,11 @@ If it's several, save each as a file of its own, or the later headers would stay
 | Parts that can't be parsed, attached signatures and keys, encrypted mail, and known formats that hide mail headers, such as winmail.dat | Withheld and listed, with a notice in their place |
 
 The search looks for the removed email addresses, IP addresses, display names, file names, IDs and
-locations, through HTML entities, tags, percent escapes, invisible characters and soft line breaks.
-It also lists any other email address, and lines that look like a pasted header, if it knows the
-field. It won't list an IP address that no header had, a host name, "jane at acme dot example", or
-an address that a link has in base64. Nor does it find a name or a term that's wrapped onto a line
-that begins with ">", or a phone number with other punctuation than you gave. **What it doesn't find
-isn't redacted.**
+locations, through HTML entities, tags, percent escapes, invisible characters, line breaks and the
+quote marks of a reply. It also lists any other email address, and lines that look like a pasted
+header, if it knows the field. It won't list an IP address that no header had, a host name, "jane at
+acme dot example", or an address that a link has in base64. Nor does it find a phone number with
+other punctuation than you gave. **What it doesn't find isn't redacted.**
 
 Relative links aren't resolved, so an image may no longer show in its page. Each attachment that had
 a Content-Location is listed under "Other changes", unless a link to it was replaced.

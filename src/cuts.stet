@@ -4,6 +4,7 @@ import ./placeholders
 import ./spelling { Markup }
 import ./spots { Locator, Spot }
 import ./traced { Span, Traced }
+import ./tracing
 
 // What a byte of the source is. One that's `fixed` stays, whatever detail it's in. One of a
 // `standard` tag or attribute only goes with a detail that's more than that.
@@ -16,19 +17,25 @@ type View = source | shown
 // were between the pieces.
 pub data Cut { at: Int, details: List<Int>, is_split: Bool }
 
-// `cuts` are in order.
-pub type Plan { roles: List<Role>, pub readonly cuts: List<Cut> = [] }
+// `cuts` are in order. A quote mark can have any role, since a tag's ">" may begin a line too.
+pub type Plan { roles: List<Role>, is_quote_mark: List<Bool>, pub readonly cuts: List<Cut> = [] }
 
 const blanks = ascii_set(" \t")
 
 // `new_names` are where the text has the names and IDs that replaced its mentions.
 pub fn Plan.new(source: Str, markup: Markup, new_names: [Span], edit locator: Locator) -> Plan {
-  var plan = Plan { roles: List.filled(source.size, Role.text) }
+  var plan = Plan {
+    roles: List.filled(source.size, Role.text),
+    is_quote_mark: List.filled(source.size, false),
+  }
+
   var spots = locator.spots_in(Traced.of(source)).map(spot => (spot, View.source))
+  plan.mark_quotes(Traced.of(source))
   if display_of(source, markup) is some(page) {
     for span in page.markup { plan.mark(span, :markup) }
     for span in page.standard { plan.mark(span, :standard) }
     for spot in locator.spots_in(page.shown) { spots.push((spot, :shown)) }
+    plan.mark_quotes(page.shown)
   }
 
   for span in new_names { plan.mark(span, :fixed) }
@@ -66,13 +73,24 @@ fn line_break(source: [u8], at: Int) -> Span {
 
 fn Plan.mark(edit self, span: Span, role: Role) { @roles[span.start..span.end].fill(role) }
 
+// The tags between the marks that are shown are left out, since they may have details of their own.
+fn Plan.mark_quotes(edit self, view: Traced) {
+  for span in tracing.quote_marks(view) {
+    for at in span.start..span.end {
+      if @roles[at] is :text { @is_quote_mark[at] = true }
+    }
+  }
+}
+
 // The bytes before `from` have been dealt with, as part of a spot that overlaps this one.
 fn Plan.add_cut(edit self, source: [u8], spot: Spot, view: View, from: Int) {
   if is_untouchable(source[from..spot.span.end], @roles[from..spot.span.end]) { return }
 
   var first: Int? = none, is_split = false
   for at in from..spot.span.end {
-    is_between_pieces = source[at] == '\n' or (view is :shown and @roles[at] is :markup | :standard)
+    is_between_pieces = source[at] == '\n'
+      or (is_split and @is_quote_mark[at])
+      or (view is :shown and @roles[at] is :markup | :standard)
     if is_between_pieces { is_split = true }
     if is_between_pieces or @roles[at] is :fixed | :cut { continue }
     @roles[at] = :cut

@@ -1,6 +1,7 @@
 // What `spelling.displayed` makes of a subject or a body, traced to its source.
 import html
-import html/appearance
+import ./quotes { ShownLine }
+import ./spelling
 import ./tags
 import ./traced { Rewriter, Span, Traced }
 import ./tracing
@@ -34,23 +35,24 @@ pub fn of_html(text: Str) -> Display {
 
   source = Traced.of(text)
   var out = Rewriter(source), markup = List<Span>(), tokens = html.tokenizer(text), hidden_from = 0
-  var start = tokens.position, has_gap = false, standard = List<Span>()
+  var start = tokens.position, has_gap = false, standard = List<Span>(), line = ShownLine {}
   while tokens.next() is some(token) {
-    match token {
-      :text(shown) => {
-        span = shown_part(text, Span { start, end: tokens.position }, shown)
-        markup.push(Span { start: hidden_from, end: span.start })
-        out.replace(hidden_from, span.start, if has_gap { " " } else { "" })
-        if text[span.start..span.end] != shown {
-          tracing.decode_entities(text[..span.end], from: span.start, edit out)
-        }
-
-        hidden_from = span.end
-        has_gap = false
+    if token is :text(shown) {
+      span = shown_part(text, Span { start, end: tokens.position }, shown)
+      markup.push(Span { start: hidden_from, end: span.start })
+      gap = if line.add(shown) { "\n" } else if has_gap { " " } else { "" }
+      out.replace(hidden_from, span.start, gap)
+      if text[span.start..span.end] != shown {
+        tracing.decode_entities(text[..span.end], from: span.start, edit out)
       }
-      :start(tag) => if appearance.separates_words(tag.name) { has_gap = true }
-      :end(name) => if appearance.separates_words(name) { has_gap = true }
-      :comment(_) => {}
+
+      hidden_from = span.end
+      has_gap = false
+    }
+
+    if spelling.ends_line(token) {
+      has_gap = true
+      line = ShownLine {}
     }
 
     if token is :start(_) | :end(_) {

@@ -135,6 +135,20 @@ test "a detail that a soft break splits is redacted, and the break stays" {
   expect scrubbed.text() == left and not scrubbed.review.needs_action()
 }
 
+expect page("Jane<br> <i>&gt;</i>&nbsp;<a title='Jane\nDoe'>&gt; Doe")
+  == "#1<br><i>&gt;</i>&nbsp;<a title='#1\n'>&gt; "
+
+expect page("Jane<br>&amp;gt; Doe <a title=Jane\n>Doe") == "#1<br>&amp;gt;  <a title=#1\n>"
+expect page("Jane <b>&gt;</b> Doe") == "#1 <b>&gt;</b> #2"
+expect page("=?utf-8?Q?Ja?=<br>=?utf-8?Q?ne?=") == "#1<br>"
+expect plain("?body=Jane%0D%0A%3E%20Doe&x") == "?body=#1&x"
+expect plain("Jane\n=?utf-8?Q?=3E_Doe?=.") == "#1\n."
+
+test "a term's own > is still found at the start of a line" {
+  expect plain("x\n>5 ppm", terms: [">5 ppm"]) == "x\n#1"
+  expect plain("Ops\n> Night", terms: ["ops > night"]) == "#1\n> "
+}
+
 test "a detail is listed as split only where it was" {
   html = "<a href='mailto:jd@acme.example'>\n<b>jd</b>@acme.example\n<b>Jane</b>"
   expect run("Content-Type: text/html\n\n{html}").items("Redacted") == [

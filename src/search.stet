@@ -180,19 +180,17 @@ pub fn Search.in_text(
     if blocks.begins_in(readings[0]) { encoded.lines.push(index + 1) }
   }
 
+  if spelling.hides_line_break(text, markup) { @note_splits(text, counts, source, edit sightings) }
+
   // What's in a link or a comment isn't displayed, so it mustn't be taken for one that is.
   if markup is :html and not counts.is_empty() {
     between_tags = @count_terms(spelling.readings(spelling.between_tags(text)), source)
-    for term, _ in sightings {
+    for term in counts.keys() {
       counts[term] = min(counts[term], between_tags.get(term) else 0)
     }
   }
 
-  for term, count in @count_terms(spelling.readings(spelling.displayed(text, markup)), source) {
-    if count > (counts.get(term) else 0) {
-      sightings.get_or_insert(term, Sighting {}).is_split = true
-    }
-  }
+  @note_splits(spelling.displayed(text, markup), counts, source, edit sightings)
 
   var findings = List<Finding>()
   for term, sighting in sightings {
@@ -219,6 +217,21 @@ pub fn Search.in_text(
   }
 
   findings
+}
+
+// Notes each detail that the whole text has more often than its pieces do.
+fn Search.note_splits(
+  edit self,
+  whole: Str,
+  in_pieces: Map<Text, Int>,
+  source: Source,
+  edit sightings: Map<Text, Sighting>,
+) {
+  for term, count in @count_terms(spelling.readings(whole), source) {
+    if count > (in_pieces.get(term) else 0) {
+      sightings.get_or_insert(term, Sighting {}).is_split = true
+    }
+  }
 }
 
 // Counts each detail in the reading that has the most of it.

@@ -4,6 +4,7 @@ import unicode
 import extra/mime
 import html/appearance
 import ./clean { BodyFormat }
+import ./quotes { ShownLine }
 
 // A link is escaped again by each mail filter that wraps it. Without a limit, a hostile text could
 // take a pass for every two of its bytes.
@@ -30,18 +31,32 @@ pub fn normalized(text: Str) -> Text {
 // needed, since decoding spoils an address that only seems to follow an escape, as in
 // 50%abe@example.com.
 pub fn readings(text: Str) -> List<Text> {
-  var forms: List<Text> = [folded(text)]
+  var forms = List<Text>()
+  add_forms(text, edit forms)
   if not may_have_escapes(text) { return forms }
 
   var layer = "{text}"
   for _ in 0..max_layers {
     inner = percent_decoded(html.unescape(mime.decode_header_text(layer)))
     if inner == layer { break }
-    forms.push_unique(folded(inner))
+    add_forms(inner, edit forms)
     layer = inner
   }
 
   forms
+}
+
+// A layer is read with its quote marks too, since a ">" that begins a line may be a detail's own.
+fn add_forms(layer: Str, edit forms: List<Text>) {
+  forms.push_unique(folded(layer))
+
+  var unquoted = "", copied = 0
+  quotes.each_in(layer, (start, end) => {
+    unquoted.add(layer[copied..start])
+    copied = end
+  })
+
+  if copied > 0 { forms.push_unique(folded(unquoted + layer[copied..])) }
 }
 
 fn may_have_escapes(text: Str) -> Bool { text.has('%') or text.has('&') or text.contains("=?") }
@@ -81,6 +96,19 @@ pub fn displayed(text: Str, markup: Markup) -> Text {
   }
 }
 
+// Whether `displayed` may leave out a line break that splits a detail, as one in a comment could.
+pub fn hides_line_break(text: Str, markup: Markup) -> Bool {
+  if markup is not :html { return markup is not :plain }
+
+  var tokens = html.tokenizer(text), start = 0
+  while tokens.next() is some(token) {
+    if token is not :text(_) and text[start..tokens.position].has('\n') { return true }
+    start = tokens.position
+  }
+
+  false
+}
+
 fn without_soft_breaks(text: Str) -> Text {
   var out = ""
   for line in text.lines() {
@@ -95,24 +123,41 @@ fn without_soft_breaks(text: Str) -> Text {
 pub fn between_tags(source: Str) -> Text { without_tags(source, in_their_place: "|") }
 
 fn without_tags(source: Str, in_their_place: Str) -> Text {
-  var out = ""
+  var out = "", line = ShownLine {}
   for token in html.tokenizer(source) {
-    if token is not :text(_) { out.add(in_their_place) }
-    match token {
-      :text(text) => out.add(text)
-      :start(tag) => if appearance.separates_words(tag.name) { out.push(' ') }
-      :end(name) => if appearance.separates_words(name) { out.push(' ') }
-      :comment(_) => {}
+    if token is :text(text) {
+      if line.add(text) { out.push('\n') }
+      out.add(text)
+    } else {
+      out.add(in_their_place)
+    }
+
+    if ends_line(token) {
+      out.push(' ')
+      line = ShownLine {}
     }
   }
 
   out
 }
 
+// The edge of a table's cell counts too.
+pub fn ends_line(token: html.Token) -> Bool {
+  match token {
+    :start(tag) => appearance.separates_words(tag.name)
+    :end(name) => appearance.separates_words(name)
+    :text(_) | :comment(_) => false
+  }
+}
+
 expect folded(" Jane\tDOE ") == "jane doe"
 expect folded("Ja\u{200b}ne\u{ff20}ACME\u{a0}E\u{301}") == "jane@acme é"
 expect readings("a&#64;b 5% c%40d =?utf-8?B?ZUBm?=").last() == "a@b 5% c@d e@f"
 expect readings("50%abe@x").first() == "50%abe@x"
+
+expect readings("a\n> b > c%0A%3Ed")
+  == ["a > b > c%0a%3ed", "a b > c%0a%3ed", "a > b > c >d", "a b > c d"]
+
 expect displayed("> ja \n> ne\nx", :soft_breaks) == "jane\nx\n"
 expect folded(displayed("<p>ja<b title='>'>n</b><!-- -->e</p>x<br>y", :html)) == "jane x y"
 expect between_tags("a&#64;b<i title=c>d<!-- e -->f") == "a@b|d|f"

@@ -3,23 +3,45 @@
 import html
 import unicode
 import extra/mime
+import ./quotes
 import ./spelling
-import ./traced { Rewriter, Traced }
+import ./traced { Rewriter, Span, Traced }
 
 const spaces = ascii_set(" \t\n\r\u{b}\u{c}")
 const blanks = ascii_set(" \t\r\u{c}")
 
 // Returns the folded text, and then what it says as each layer of escapes is decoded.
 pub fn readings(source: Traced) -> List<Traced> {
-  var forms: List<Traced> = [folded(source)], layer = copy source
+  var forms = List<Traced>(), layer = copy source
+  add_forms(source, edit forms)
   for _ in 0..spelling.max_layers {
     inner = percent_decoded(unescaped(words_decoded(layer)))
     if inner.text == layer.text { break }
-    forms.push(folded(inner))
+    add_forms(inner, edit forms)
     layer = inner
   }
 
   forms
+}
+
+fn add_forms(layer: Traced, edit forms: List<Traced>) {
+  forms.push(folded(layer))
+
+  var out = Rewriter(layer), is_quoted = false
+  quotes.each_in(layer.text, (start, end) => {
+    out.replace(start, end, "")
+    is_quoted = true
+  })
+
+  if is_quoted { forms.push(folded(out.finish())) }
+}
+
+// Returns where the source has its quote marks, as they are or as entities.
+pub fn quote_marks(source: Traced) -> List<Span> {
+  decoded = unescaped(source)
+  var spans = List<Span>()
+  quotes.each_in(decoded.text, (start, end) => spans.push(decoded.source_span(Span { start, end })))
+  spans
 }
 
 fn folded(source: Traced) -> Traced {

@@ -17,7 +17,7 @@ expect spelled("a =?utf-8?Q?Zo=C3?= =?utf-8?Q?=AB?= b", "zoë")
   == "=?utf-8?Q?Zo=C3?= =?utf-8?Q?=AB?="
 
 const characters =
-  "a|E|40| |\n|\t|\u{a0}|\u{2028}|\u{200b}|\u{301}|ß|ﬁ|İ|’|＠|Ж|ᄀ|\u{1161}|ｶ|\u{ff9e}"
+  "a|E|40|>| |\n|\t|\u{a0}|\u{2028}|\u{200b}|\u{301}|ß|ﬁ|İ|’|＠|Ж|ᄀ|\u{1161}|ｶ|\u{ff9e}"
 
 const escapes = "%|%25|%C3|%A9|&|&amp;|#64;|&eacute|&#x200b;"
 const encoded_words = "=?|?=|=?utf-8?Q?|=?utf-8?B?YUBi?=|=?latin1?q?=E9_?="

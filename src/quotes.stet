@@ -1,0 +1,40 @@
+// Recognizes the quote marks that begin the lines of a reply.
+import unicode
+
+const line_ends = ascii_set("\n\r")
+
+fn is_mark(char: Char) -> Bool { char is '>' | '\u{ff1e}' }
+fn is_blank(char: Char) -> Bool { char.is_space() or unicode.is_default_ignorable(char) }
+
+// Passes where each run of marks starts and ends, with its blanks and any lines that have no more.
+// The first line's are left out, since they can't be inside a detail.
+pub fn each_in(text: Str, visit: fn(Int, Int)) {
+  var at = 0
+  while text[at..].find_in(line_ends) is some(distance) {
+    start = at + distance + 1
+    (run, _) = unicode.split_prefix_where(text[start..], char => is_mark(char) or is_blank(char))
+    at = start + run.size
+    if run.chars.any(char => is_mark(char)) { visit(start, at) }
+  }
+}
+
+// Follows the text of an HTML page, to tell where a mark begins a line that a tag has begun.
+pub data ShownLine { is_empty: Bool = true }
+
+// Returns whether this text gives the line its first mark. Only then may the tag be read as a line
+// break: encoded words are joined across a space, but not across a break.
+pub fn ShownLine.add(edit self, text: Str) -> Bool {
+  if not @is_empty { return false }
+
+  (_, rest) = unicode.split_prefix_where(text, char => is_blank(char))
+  (first, _) = rest.decode_char(0) else return false
+  @is_empty = false
+  is_mark(first) or rest.starts_with("&gt;")
+}
+
+test "marks are only found at the start of a line" {
+  text = "> a > b\n \u{200b}>\t> c\n d\r>\n\n\u{ff1e}e"
+  var runs = List<Text>()
+  each_in(text, (start, end) => runs.push(text[start..end]))
+  expect runs == [" \u{200b}>\t> ", ">\n\n\u{ff1e}"]
+}
