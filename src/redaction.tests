@@ -149,6 +149,17 @@ test "a term's own > is still found at the start of a line" {
   expect plain("Ops\n> Night", terms: ["ops > night"]) == "#1\n> "
 }
 
+test "a detail with a > of its own is found where a reply wraps it there" {
+  expect plain("> Ops\n> > Night\n> Desk.", terms: ["ops > night desk"]) == "> #1\n> > \n> ."
+  expect plain("x\n> >5 ppm\n> over.", terms: [">5 ppm over"]) == "x\n> >#1\n> ."
+}
+
+test "a word that a soft break splits is found after any quote marks" {
+  text = "> > jd@ac \n> > me.example, Ja \n>> > ne"
+  scrubbed = run("Content-Type: text/plain; format=flowed; delsp=yes\n\n{text}")
+  expect scrubbed.text() == "> > #1 \n> > , #2 \n>> > " and not scrubbed.review.needs_action()
+}
+
 test "a detail is listed as split only where it was" {
   html = "<a href='mailto:jd@acme.example'>\n<b>jd</b>@acme.example\n<b>Jane</b>"
   expect run("Content-Type: text/html\n\n{html}").items("Redacted") == [
