@@ -44,7 +44,7 @@ table Detail | words: Str               | is_term: Bool {
 type Mentions = List<[Gap; 3]> where it.size <= 4
 
 // Returns a line break and the quote marks after it, if there's a ">" among them.
-fn Medium.new_line(self, marks: Marks) -> Text {
+fn Medium.new_line(self, marks: [Mark]) -> Text {
   if not marks.any(mark => mark.plain == ">") { return @line_break }
 
   is_html = @media_type.starts_with("text/html")
@@ -136,4 +136,65 @@ test "however a text is wrapped and quoted, its details are listed and redacted"
   mentions: Mentions,
 ) {
   for medium in Medium.all { check(medium, detail, mentions) }
+}
+
+// Wraps a text at some of its spaces, and quotes it.
+fn quoted(text: Str, wraps: [Marks?]) -> Text {
+  var out = "By\n> "
+  for index, word in text.words().list() {
+    if index > 0 {
+      out.add(if wraps[index] is some(marks) { Medium.plain.new_line(marks) } else { " " })
+    }
+
+    out.add(word)
+  }
+
+  out
+}
+
+test "a detail is found whichever of its own words begin with a >" (
+  starts: [Marks; 3],
+  wraps: [Marks?; 6],
+  is_term: Bool,
+) {
+  words: List<Text> = ["ops", "night", "desk"]
+  var detail = ""
+  for index, word in words {
+    own = starts[index].first_items(2).map(mark => mark.plain).join("")
+    detail.add("{own.replace("\u{a0}", " ")}{word} ")
+  }
+
+  var choices = Choices {}
+  if is_term { choices.add_term(detail) }
+  copied = if is_term { "" } else { "Cc: \"{detail}\" <a@b>\n" }
+  tip = "{copied}{drawn.encoded(quoted(detail, wraps), :base64)}"
+  expect not scrub.scrub(tip, "t", choices).items("Removed details").is_empty()
+
+  [left] = outline.texts(scrub.scrub(tip, "t", Choices { ..choices, redacts: true }).message)
+    else panic("not one text")
+  expect left.replace(">", "").replace("\u{a0}", "").words().list() == ["By", "[redacted-1]"]
+}
+
+test "a soft break may split a word anywhere, whatever the quote marks" (
+  breaks: [Marks?; 15],
+  is_address: Bool,
+) {
+  detail = if is_address { "ms@acme.example" } else { "Zoë-Ann_Santos" }
+  var text = "", redacted = "[redacted-1]"
+  for index, char in detail.char_list() {
+    if index > 0 and breaks[index] is some(marks) {
+      soft_break = " {Medium.plain.new_line(marks + [:angle])} "
+      text.add(soft_break)
+      redacted.add(soft_break)
+    }
+
+    text.push_char(char)
+  }
+
+  tip = "Cc: Zoë-Ann_Santos <ms@acme.example>\nContent-Type: {Medium.no_space.media_type}\n"
+    + drawn.encoded(text, :base64)
+  expect scrub.scrub(tip, "t")
+    .items("Removed details")
+    .any(item => item.contains(detail.lower_ascii()))
+  expect outline.texts(scrub.scrub(tip, "t", Choices { redacts: true }).message) == [redacted]
 }
