@@ -62,6 +62,7 @@
 - Placeholders are numbered by first appearance in the new message. A number is skipped if the tip has its placeholder anywhere, in any case, even in a header, an attachment or a dropped part. The tip's own placeholders aren't redacted.
 - A detail is redacted in links and comments, and through escapes and invisible characters. An encoded word that holds details goes whole, and leaves a placeholder for each.
 - The quote marks that begin a line count as spaces within a name or a term, in any text or text attachment. They're any run of ">", spaces and tabs, in any spelling that the search sees through. A ">" in the middle of a line is no quote mark.
+- A name or a term that has a word beginning with ">", such as "Ops > Night Desk", is also found wherever its words come with any ">" between them, even in the middle of a line. Where a reply wraps it, its own can't be told from a quote mark.
 - In HTML, a line begins after a line break in the source, even if tags come next, and wherever one is shown, as after `<br>` or at the edge of a paragraph or a table's cell.
 - If tags or line breaks split a detail, it's listed as "across lines or tags". The placeholder takes the first piece and the others go. The tags stay, and so do the breaks, with the spaces around them and the quote marks after them.
 - A detail inside a longer one goes with it, and only the longer one is listed as redacted. Two that partly overlap get a placeholder each.

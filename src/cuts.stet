@@ -1,6 +1,7 @@
 // Decides which bytes of a text go with its details, and where the placeholders come.
 import ./display { Display }
 import ./placeholders
+import ./quotes
 import ./spelling { Markup }
 import ./spots { Locator, Spot }
 import ./traced { Span, Traced }
@@ -31,7 +32,7 @@ pub fn Plan.new(source: Str, markup: Markup, new_names: [Span], edit locator: Lo
 
   var spots = locator.spots_in(Traced.of(source)).map(spot => (spot, View.source))
   plan.mark_quotes(Traced.of(source))
-  if display_of(source, markup) is some(page) {
+  for page in displays_of(source, markup) {
     for span in page.markup { plan.mark(span, :markup) }
     for span in page.standard { plan.mark(span, :standard) }
     for spot in locator.spots_in(page.shown) { spots.push((spot, :shown)) }
@@ -57,11 +58,15 @@ pub fn Plan.new(source: Str, markup: Markup, new_names: [Span], edit locator: Lo
   plan
 }
 
-fn display_of(source: Str, markup: Markup) -> Display? {
+fn displays_of(source: Str, markup: Markup) -> List<Display> {
   match markup {
-    :plain => none
-    :soft_breaks => display.of_soft_breaks(source)
-    :html => display.of_html(source)
+    :plain => []
+    :soft_breaks if quotes.has_loose_marks(source) => [
+      display.of_soft_breaks(source, :strict),
+      display.of_soft_breaks(source, :loose),
+    ]
+    :soft_breaks => [display.of_soft_breaks(source, :strict)]
+    :html => [display.of_html(source)]
     :folded_lines => panic("only an attachment has folded lines")
   }
 }

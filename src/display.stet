@@ -1,6 +1,6 @@
 // What `spelling.displayed` makes of a subject or a body, traced to its source.
 import html
-import ./quotes { ShownLine }
+import ./quotes { Flowed, ShownLine }
 import ./spelling
 import ./tags
 import ./traced { Rewriter, Span, Traced }
@@ -10,13 +10,13 @@ import ./tracing
 // pieces of the tags that HTML itself defines.
 pub data Display { shown: Traced, markup: List<Span>, standard: List<Span> = [] }
 
-pub fn of_soft_breaks(text: Str) -> Display {
+pub fn of_soft_breaks(text: Str, flowed: Flowed) -> Display {
   source = Traced.of(text)
   var out = Rewriter(source), markup = List<Span>(), start = 0
   for line in text.split('\n') {
     end = start + line.size
     visible = if start == 0 { line.trim_prefix("\u{feff}") } else { line }
-    unquoted = visible.trim_start_chars(">").trim_prefix(" ")
+    unquoted = flowed.unquoted(visible)
     markup.push(Span { start, end: end - unquoted.size })
     if unquoted.ends_with(" ") {
       markup.push(Span { start: end - 1, end: min(end + 1, text.size) })

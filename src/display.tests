@@ -16,11 +16,11 @@ test "a page shows what the search takes it to show" (picks: List<u8>) {
   expect of_html(text).standard.all(span => not text[span.start..span.end].has('\''))
 }
 
-test "so does a text with soft breaks" (picks: List<u8>) {
+test "so does a text with soft breaks" (picks: List<u8>, flowed: Flowed) {
   text = drawn_text(picks)
-  expect of_soft_breaks(text).shown.text.trim_end_chars("\n")
-    == spelling.displayed(text, :soft_breaks).trim_end_chars("\n")
+  expect of_soft_breaks(text, flowed).shown.text.trim_end_chars("\n")
+    == spelling.without_soft_breaks(text, flowed).trim_end_chars("\n")
 }
 
-expect of_soft_breaks("\u{feff}> a \n> b").shown.text == "ab"
+expect of_soft_breaks("\u{feff}> a \n> b", :strict).shown.text == "ab"
 expect of_html("<svg></><![CDATA[</>").shown.text == "</>"

@@ -18,6 +18,26 @@ pub fn each_in(text: Str, visit: fn(Int, Int)) {
   }
 }
 
+// What a line of flowed text is taken to begin with: just the marks that RFC 3676 allows, as in
+// ">> ", or any, as in "> > ".
+pub type Flowed = strict | loose
+
+pub fn Flowed.unquoted(self, line: Str) -> Str {
+  rest = match self {
+    :strict => line.trim_start_chars(">")
+    :loose => {
+      (run, _) = unicode.split_prefix_where(line, char => is_mark(char) or is_blank(char))
+      line[unicode.split_suffix_where(run, char => is_blank(char)).0.size..]
+    }
+  }
+
+  rest.trim_prefix(" ")
+}
+
+pub fn has_loose_marks(text: Str) -> Bool {
+  text.split('\n').any(line => Flowed.loose.unquoted(line) != Flowed.strict.unquoted(line))
+}
+
 // Follows the text of an HTML page, to tell where a mark begins a line that a tag has begun.
 pub data ShownLine { is_empty: Bool = true }
 

@@ -152,6 +152,7 @@ test "a term's own > is still found at the start of a line" {
 test "a detail with a > of its own is found where a reply wraps it there" {
   expect plain("> Ops\n> > Night\n> Desk.", terms: ["ops > night desk"]) == "> #1\n> > \n> ."
   expect plain("x\n> >5 ppm\n> over.", terms: [">5 ppm over"]) == "x\n> >#1\n> ."
+  expect plain("x\n> >\n>Ops, Desk\n> >>", terms: ["> ops", "desk >>"]) == "x\n> >\n>#1, #2\n> >>"
 }
 
 test "a word that a soft break splits is found after any quote marks" {

@@ -3,12 +3,14 @@ import addr { Addr }
 import extra/mime
 import ./addresses
 import ./aliases { FileName }
+import ./angled { AngledFinder }
 import ./blocks
 import ./clean { File, Message, Part }
 import ./details { Details, Origin }
 import ./finder { Finder }
 import ./ips
 import ./overlaps { OverlapFinder }
+import ./quotes
 import ./spelling { Markup }
 
 // What a search looked through. A subject is that of the message whose body is at `place`.
@@ -47,6 +49,7 @@ pub type Search {
   ips: Set<Addr>,
   given: List<Text>,
   given_finder: OverlapFinder,
+  angled: AngledFinder,
   pub readonly found_terms: Set<Text> = Set(),
 }
 
@@ -79,6 +82,7 @@ pub fn Search.new(details: Details, terms: [Text]) -> Search {
     ips: details.ips,
     given: terms,
     given_finder: OverlapFinder.new(terms, needs_whole_word: true),
+    angled: AngledFinder.new(details.origins.keys() + terms),
   }
 }
 
@@ -182,6 +186,10 @@ pub fn Search.in_text(
 
   if spelling.hides_line_break(text, markup) { @note_splits(text, counts, source, edit sightings) }
 
+  if markup is :soft_breaks and quotes.has_loose_marks(text) {
+    @note_splits(spelling.without_soft_breaks(text, :loose), counts, source, edit sightings)
+  }
+
   // What's in a link or a comment isn't displayed, so it mustn't be taken for one that is.
   if markup is :html and not counts.is_empty() {
     between_tags = @count_terms(spelling.readings(spelling.between_tags(text)), source)
@@ -256,6 +264,10 @@ fn Search.count_terms(edit self, readings: [Text], source: Source) -> Map<Text, 
     var given_counts = Map<Text, Int>()
     for index in @given_finder.terms_in(reading) { given_counts.increment(@given[index]) }
     keep_most(edit most, given_counts)
+
+    var loose_counts = Map<Text, Int>()
+    @angled.each_in(reading, (detail, _) => loose_counts.increment(detail))
+    keep_most(edit most, loose_counts)
   }
 
   most

@@ -4,7 +4,7 @@ import unicode
 import extra/mime
 import html/appearance
 import ./clean { BodyFormat }
-import ./quotes { ShownLine }
+import ./quotes { Flowed, ShownLine }
 
 // A link is escaped again by each mail filter that wraps it. Without a limit, a hostile text could
 // take a pass for every two of its bytes.
@@ -90,7 +90,7 @@ pub table markup_of(format: BodyFormat) -> Markup {
 pub fn displayed(text: Str, markup: Markup) -> Text {
   match markup {
     :plain => text
-    :soft_breaks => without_soft_breaks(text)
+    :soft_breaks => without_soft_breaks(text, :strict)
     :folded_lines => text.replace("\r\n", "\n").replace("\n ", "").replace("\n\t", "")
     :html => without_tags(text, in_their_place: "")
   }
@@ -109,10 +109,10 @@ pub fn hides_line_break(text: Str, markup: Markup) -> Bool {
   false
 }
 
-fn without_soft_breaks(text: Str) -> Text {
+pub fn without_soft_breaks(text: Str, flowed: Flowed) -> Text {
   var out = ""
   for line in text.lines() {
-    unquoted = line.trim_start_chars(">").trim_prefix(" ")
+    unquoted = flowed.unquoted(line)
     out.add(unquoted.strip_suffix(" ") else "{unquoted}\n")
   }
 

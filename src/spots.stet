@@ -1,6 +1,7 @@
 // Finds just where a text has the details that are to be redacted.
 import addr { Addr }
 import ./addresses
+import ./angled { AngledFinder }
 import ./choices { Choices }
 import ./details { Details }
 import ./finder { Match }
@@ -22,6 +23,7 @@ pub type Locator {
   known_count: Int,
   addresses: OverlapFinder,
   names: OverlapFinder,
+  angled: AngledFinder,
   ips: Map<Addr, Int>,
   positions: Map<Text, Int>,
   choices: Choices,
@@ -48,6 +50,7 @@ pub fn Locator.new(removed: Details, choices: Choices) -> Locator {
     known_count: details.size,
     addresses: OverlapFinder.new(addresses, needs_whole_word: false),
     names: OverlapFinder.new(names, needs_whole_word: true),
+    angled: AngledFinder.new(details),
     details,
     ips,
     positions,
@@ -92,6 +95,10 @@ fn Locator.matches(edit self, text: Str) -> List<Match> {
   for name in @names.longest_matches(text) {
     found.push(Match { ..name, term: @address_count + name.term })
   }
+
+  @angled.each_in(text, (detail, span) => {
+    found.push(Match { start: span.start, end: span.end, term: @positions[detail] })
+  })
 
   addresses.each_in(text, (start, end) => {
     address = text[start..end]
