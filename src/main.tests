@@ -363,3 +363,42 @@ test "a > in the middle of a line is no quote mark" with scenarios {
   tip = "{with_copy}\nThe chain of command is Maria > Santos > the board.\n"
   expect_review(tip, 0, "Removed details", [])
 }
+
+const with_phone = "--redact --term '555 010 7788'"
+
+test "a phone number goes from the link beneath it" with scenarios {
+  with_tool(() => {
+    link = "<a href=\"tel:+15550107788\">+1 555 010 7788</a>"
+    write_file("tip", "{with_copy}Content-Type: text/html\n\n{link}")
+    expect second_run("clean", with_phone, exit_code: 0).0
+      == ["<a href=\"tel:+1[redacted-1]\">+1 [redacted-1]</a>"]
+  })
+}
+
+test "each spelling of a phone number is one detail" with scenarios {
+  parts: List<Text> = [
+    "\nRing me on (555) 010-7788 <tel:%2B15550107788>.",
+    "Content-Type: text/html\n\n<p>Ring me on <a href=\"tel:+15550107788\">555&#8209;010&#8209;7788</a>.</p>",
+  ]
+  with_tool(() => {
+    write_file("tip", with_copy + group("alternative", "BB", parts))
+    (texts, list) = second_run("clean", with_phone, exit_code: 0)
+    expect texts == [
+      "Ring me on ([redacted-1] <tel:%2B1[redacted-1]>.",
+      "<p>Ring me on <a href=\"tel:+1[redacted-1]\">[redacted-1]</a>.</p>",
+    ]
+    expect samples.section(list, "Redacted") == [
+      "Part 1.1, line 1: \"555 010 7788\" is now [redacted-1].",
+      "Part 1.2, line 1: \"555 010 7788\" is now [redacted-1].",
+    ]
+    expect run_command("clean.eml -o out -r list --redact --term 7788").exit_code == 1
+  })
+}
+
+test "digits with commas between them, or one that differs, aren't the number" with scenarios {
+  text = "The readings were 555, 010, 7788. The lab is on 555-010-7789.\n"
+  with_tool(() => {
+    write_file("tip", "{with_copy}\n{text}")
+    expect second_run("clean", with_phone, exit_code: 1).0 == [text]
+  })
+}
