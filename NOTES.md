@@ -15,7 +15,7 @@
 8. An attachment that begins like a mail header is never kept with exit code 0.
 9. With `--redact`, each detail or term that I didn't keep is gone from every subject and text, or else the list says where it is and the exit code is 1.
 10. Nothing that a dropped part held gets through.
-11. With `--redact`, wrapping and quoting a text never lets a detail through.
+11. With `--redact`, wrapping and quoting a text never lets a detail through, and neither does punctuating a phone number differently.
 
 ## Other rules that a user would notice
 - A detail that's found in the text is listed and stays, and the exit code is 1, unless it's redacted or kept on request.
@@ -70,6 +70,8 @@
 - A name or a term stays, and is listed, where it's nothing but a standard HTML tag or attribute, or a piece of one. src/tags.stet lists them.
 - With `--redact`, pasted headers and encoded blocks are listed as without it, and the details in them are redacted. The list has a "Redacted" section only with `--redact`.
 - A term is searched for as a name is, and is listed even inside a longer detail. One that's also a detail from a header is listed as that. One that isn't in the new message's subjects, text or text attachments is listed as found nowhere, and the exit code is 1.
+- A term is a phone number if it has seven or more of the digits 0 to 9, and nothing else but spaces and `+ - . ( ) /`. So a date or an IPv4 address can be one. It's also found wherever its digits come in order with only those, Unicode dashes or nothing between them, even if other digits touch either end.
+- A phone number's placeholder replaces it from its first digit to its last, so `(555) 010-7788` becomes `([redacted-1]`. Where the text has the term just as it was given, all of that goes. All its spellings are one detail.
 - A kept detail is accepted in attachments too. It still goes with a longer detail that's redacted, and a detail inside it is still redacted.
 - Two TEXTs are the same if the search can't tell them apart, so case and spacing don't count. One that has only spaces or invisible characters is blank.
 - A dropped part is listed in place of all that it held, even a part that couldn't be parsed. Details from its headers are still searched for, and part numbers and new names stay as they were. Naming a part that's withheld anyway changes nothing, and the parts inside such a one have no numbers.

@@ -30,6 +30,11 @@ Its list says what was replaced, in a section called "Redacted":
 
 Each option works alone, and the last three can be repeated.
 
+A term with seven or more digits, and nothing else but spaces and `+ - . ( ) /`, is a phone number.
+It's found however it's punctuated, so "555 010 7788" finds `(555) 010-7788` and `tel:+15550107788`.
+**Give a number without its country code or leading 0,** since every digit that you give has to be
+there.
+
 Attachment contents remain unexamined, and may identify a source by themselves. One that begins like
 a mail header is listed, but **mail further down a file, or in a zip, isn't noticed.**
 
@@ -63,8 +68,7 @@ The search looks for the removed email addresses, IP addresses, display names, f
 locations, through HTML entities, tags, percent escapes, invisible characters, line breaks and the
 quote marks of a reply. It also lists any other email address, and lines that look like a pasted
 header, if it knows the field. It won't list an IP address that no header had, a host name, "jane at
-acme dot example", or an address that a link has in base64. Nor does it find a phone number with
-other punctuation than you gave. **What it doesn't find isn't redacted.**
+acme dot example", or an address that a link has in base64. **What it doesn't find isn't redacted.**
 
 Relative links aren't resolved, so an image may no longer show in its page. Each attachment that had
 a Content-Location is listed under "Other changes", unless a link to it was replaced.

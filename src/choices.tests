@@ -96,6 +96,15 @@ test "a term isn't hidden by a longer detail, even one that's kept" {
   ]
 }
 
+test "a phone number is listed in a subject and a text attachment" {
+  tip =
+    "Subject: 555.010.7788\nContent-Type: text/csv\n\n555,010,7788\n+15550107788\n555\n> 0107788"
+  expect listed_with(tip, ["555 010 7788"], "Removed details") == [
+    "Part 1, subject: \"555 010 7788\", a term that you gave.",
+    "Part 1, line 2 and across lines or tags of the attachment: \"555 010 7788\", a term that you gave.",
+  ]
+}
+
 test "a term that's a detail anyway is listed once" {
   tip = "{sender}\njd@acme.example al@acme.example"
   terms: List<Text> = ["jd@acme.example", "al@acme.example"]

@@ -102,16 +102,13 @@ pub fn OverlapFinder.longest_matches(self, text: Str) -> List<Match> {
   found
 }
 
-// Returns the term of each match, however many end together.
-pub fn OverlapFinder.terms_in(self, text: Str) -> List<Int> {
-  var terms = List<Int>()
+// Passes each match, however many end together.
+pub fn OverlapFinder.each_match(self, text: Str, visit: fn(Match)) {
   for found in @longest_matches(text) {
     var next: Int? = found.term
     while next is some(term) {
-      terms.push(term)
+      visit(Match { start: found.end - @sizes[term], end: found.end, term })
       next = @shorter.get(term)
     }
   }
-
-  terms
 }

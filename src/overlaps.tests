@@ -32,5 +32,8 @@ test "the matches are those of a plain search" (
 
   finder = OverlapFinder.new(terms, needs_whole_word)
   expect finder.longest_matches(text) == longest
-  expect finder.terms_in(text) == all_matches.map(found => found.term)
+
+  var passed = List<Match>()
+  finder.each_match(text, found => passed.push(found))
+  expect passed == all_matches
 }

@@ -41,6 +41,9 @@ expect plain("=?utf-8?Q?Hi_?= =?utf-8?Q?I'm_Jane_at_a=40b?= ok") == "=?utf-8?Q?H
 expect plain("[redacted-1] Jane, [Redacted-3] Doe") == "#1 #2, [Redacted-3] #4"
 expect plain("Jane redacted 1", terms: ["redacted", "1"]) == "#1 #2 #3"
 
+expect plain("(555) 010-7788 (555)0107788", terms: ["(555) 010-7788"]) == "#1 (#1"
+expect plain("555 010, 555-010", terms: ["555 010"]) == "#1, 555-010"
+
 test "placeholders are numbered through subjects and parts, and listed with their lines" {
   inner = "Content-Type: message/rfc822\n\nSubject: al@b Doe\n\nJane\nDoe"
   scrubbed = run("Subject: Doe\n" + group("mixed", "b", ["\nJane Jane\nx\nJane", inner]))

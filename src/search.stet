@@ -10,6 +10,7 @@ import ./details { Details, Origin }
 import ./finder { Finder }
 import ./ips
 import ./overlaps { OverlapFinder }
+import ./phones { PhoneFinder }
 import ./quotes
 import ./spelling { Markup }
 
@@ -50,6 +51,7 @@ pub type Search {
   given: List<Text>,
   given_finder: OverlapFinder,
   angled: AngledFinder,
+  phones: PhoneFinder,
   pub readonly found_terms: Set<Text> = Set(),
 }
 
@@ -83,6 +85,7 @@ pub fn Search.new(details: Details, terms: [Text]) -> Search {
     given: terms,
     given_finder: OverlapFinder.new(terms, needs_whole_word: true),
     angled: AngledFinder.new(details.origins.keys() + terms),
+    phones: PhoneFinder.new(terms),
   }
 }
 
@@ -262,11 +265,12 @@ fn Search.count_terms(edit self, readings: [Text], source: Source) -> Map<Text, 
 
     // These are counted apart, since one may also be a detail of another kind.
     var given_counts = Map<Text, Int>()
-    for index in @given_finder.terms_in(reading) { given_counts.increment(@given[index]) }
+    @given_finder.each_match(reading, found => given_counts.increment(@given[found.term]))
     keep_most(edit most, given_counts)
 
     var loose_counts = Map<Text, Int>()
     @angled.each_in(reading, (detail, _) => loose_counts.increment(detail))
+    @phones.each_in(reading, (phone, _) => loose_counts.increment(phone))
     keep_most(edit most, loose_counts)
   }
 

@@ -7,6 +7,7 @@ import ./details { Details }
 import ./finder { Match }
 import ./ips
 import ./overlaps { OverlapFinder }
+import ./phones { PhoneFinder }
 import ./search
 import ./traced { Span, Traced }
 import ./tracing
@@ -24,6 +25,7 @@ pub type Locator {
   addresses: OverlapFinder,
   names: OverlapFinder,
   angled: AngledFinder,
+  phones: PhoneFinder,
   ips: Map<Addr, Int>,
   positions: Map<Text, Int>,
   choices: Choices,
@@ -51,6 +53,7 @@ pub fn Locator.new(removed: Details, choices: Choices) -> Locator {
     addresses: OverlapFinder.new(addresses, needs_whole_word: false),
     names: OverlapFinder.new(names, needs_whole_word: true),
     angled: AngledFinder.new(details),
+    phones: PhoneFinder.new(choices.terms.keys()),
     details,
     ips,
     positions,
@@ -92,14 +95,13 @@ fn Locator.matches(edit self, text: Str) -> List<Match> {
     if @ips.get(ip) is some(term) { found.push(Match { start, end, term }) }
   })
 
+  // These come before the names, so that one that's the same number shares its placeholder.
+  @phones.each_in(text, (phone, span) => found.push(@match_at(span, phone)))
   for name in @names.longest_matches(text) {
     found.push(Match { ..name, term: @address_count + name.term })
   }
 
-  @angled.each_in(text, (detail, span) => {
-    found.push(Match { start: span.start, end: span.end, term: @positions[detail] })
-  })
-
+  @angled.each_in(text, (detail, span) => found.push(@match_at(span, detail)))
   addresses.each_in(text, (start, end) => {
     address = text[start..end]
     if not search.is_scrubbed(address) and not @choices.keeps(address) {
@@ -109,6 +111,10 @@ fn Locator.matches(edit self, text: Str) -> List<Match> {
 
   found.sort_by(each => (each.start, -each.end))
   found
+}
+
+fn Locator.match_at(self, span: Span, detail: Str) -> Match {
+  Match { start: span.start, end: span.end, term: @positions[detail] }
 }
 
 fn Locator.position_of(edit self, address: Str) -> Int {
