@@ -73,6 +73,6 @@
 - A term is a phone number if it has seven or more of the digits 0 to 9, and nothing else but spaces and `+ - . ( ) /`. So a date or an IPv4 address can be one. It's also found wherever its digits come in order with only those, Unicode dashes or nothing between them, even if other digits touch either end.
 - A phone number's placeholder replaces it from its first digit to its last, so `(555) 010-7788` becomes `([redacted-1]`. Where the text has the term just as it was given, all of that goes. All its spellings are one detail.
 - A kept detail is accepted in attachments too. It still goes with a longer detail that's redacted, and a detail inside it is still redacted.
-- Two TEXTs are the same if the search can't tell them apart, so case and spacing don't count. One that has only spaces or invisible characters is blank.
+- Two TEXTs are the same if the search can't tell them apart, so case and spacing don't count. So are phone numbers with the same digits, and the list quotes the first that was given. But `--keep` only accepts an IP address as the list quotes it, since another may have the same digits. A TEXT that has only spaces or invisible characters is blank.
 - A dropped part is listed in place of all that it held, even a part that couldn't be parsed. Details from its headers are still searched for, and part numbers and new names stay as they were. Naming a part that's withheld anyway changes nothing, and the parts inside such a one have no numbers.
 - A subject belongs to its message, and not to the body. So `--drop 1.2` takes a forwarded message with its subject, and `--drop 1.2.1` leaves the subject.

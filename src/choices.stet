@@ -1,11 +1,15 @@
 // What the editor asks for in a second run on a tip.
+import addr
 import printf
+import ./phones
 import ./spelling
 
 // `terms` and `kept` are folded by `spelling`. `dropped` has the places of the parts to leave out.
+// A phone number that's given again in another spelling is in `respelled`, with its term.
 pub data Choices {
   redacts: Bool = false,
   terms: Set<Text> = Set(),
+  respelled: Map<Text, Text> = Map(),
   kept: Set<Text> = Set(),
   dropped: Set<Text> = Set(),
 }
@@ -34,12 +38,23 @@ pub fn Choices.keep(edit self, text: Str) {
 pub fn Choices.add_term(edit self, text: Str) {
   term = spelling.folded(text)
   if term.is_empty() { fail Mistake { problem: :blank_term, value: text } }
-  if @keeps(term) { fail Mistake { problem: :kept_term, value: text } }
-  @terms.add(term)
+  if @keeps(term) or @keeps_phone(term) { fail Mistake { problem: :kept_term, value: text } }
+
+  if @terms.keys().first_where(known => phones.are_same(known, term)) is some(first) {
+    @respelled[term] = first
+  } else {
+    @terms.add(term)
+  }
 }
 
 // The editor copies a detail from the list, which can't quote its control characters.
 pub fn Choices.keeps(self, detail: Str) -> Bool {
-  not @kept.is_empty()
-    and (@kept.has(detail) or @kept.has(spelling.folded(printf.replace_control_chars(detail))))
+  if @kept.is_empty() { return false }
+
+  // Two IP addresses can have the same digits, and keeping one mustn't keep the other.
+  @kept.has(detail)
+    or @kept.has(spelling.folded(printf.replace_control_chars(detail)))
+    or (@keeps_phone(detail) and addr.parse(detail) is none)
 }
+
+fn Choices.keeps_phone(self, text: Str) -> Bool { @kept.any(kept => phones.are_same(kept, text)) }

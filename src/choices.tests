@@ -105,6 +105,16 @@ test "a phone number is listed in a subject and a text attachment" {
   ]
 }
 
+test "a phone number can't be both a term and kept, however each is punctuated" {
+  (kept, term) = each(("(555) 010-7788", "5550107788"), ("20301137", "203.0.113.7"))
+  expect reviewed("", [kept], terms: [term]) fails Mistake { problem: :kept_term, .. }
+}
+
+test "a phone number is kept by its digits, but an IP address isn't" {
+  expect not reviewed("To: 555-010-7788 <a@b>\n\n555-010-7788", ["555 010 7788"]).needs_action()
+  expect reviewed("X-IP: 203.0.113.7\n\n203.0.113.7", ["20.30.113.7"]).needs_action()
+}
+
 test "a term that's a detail anyway is listed once" {
   tip = "{sender}\njd@acme.example al@acme.example"
   terms: List<Text> = ["jd@acme.example", "al@acme.example"]

@@ -44,6 +44,17 @@ expect plain("Jane redacted 1", terms: ["redacted", "1"]) == "#1 #2 #3"
 expect plain("(555) 010-7788 (555)0107788", terms: ["(555) 010-7788"]) == "#1 (#1"
 expect plain("555 010, 555-010", terms: ["555 010"]) == "#1, 555-010"
 
+test "phone numbers with the same digits are one term, and each goes whole as it was given" {
+  scrubbed = run("\n(555) 010-7788, 555.010.7788", terms: ["555 010 7788", "(555) 010-7788"])
+  expect scrubbed.text() == "#1, #1" and not scrubbed.review.needs_action()
+  expect scrubbed.items("Redacted") == ["Part 1, line 1: \"555 010 7788\" is now [redacted-1]."]
+}
+
+test "a name that's the same number as a term shares its placeholder" {
+  scrubbed = run("To: 555-010-7788 <a@b>\n\n555-010-7788, 5550107788", terms: ["555 010 7788"])
+  expect scrubbed.text() == "#1, #1" and not scrubbed.review.needs_action()
+}
+
 test "placeholders are numbered through subjects and parts, and listed with their lines" {
   inner = "Content-Type: message/rfc822\n\nSubject: al@b Doe\n\nJane\nDoe"
   scrubbed = run("Subject: Doe\n" + group("mixed", "b", ["\nJane Jane\nx\nJane", inner]))

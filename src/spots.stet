@@ -20,10 +20,10 @@ pub data Spot { span: Span, details: List<Int>, is_other_address: Bool }
 // addresses are added as they're met.
 pub type Locator {
   pub readonly details: List<Text>,
-  address_count: Int,
   known_count: Int,
   addresses: OverlapFinder,
   names: OverlapFinder,
+  name_positions: List<Int>,
   angled: AngledFinder,
   phones: PhoneFinder,
   ips: Map<Addr, Int>,
@@ -48,10 +48,10 @@ pub fn Locator.new(removed: Details, choices: Choices) -> Locator {
   var positions = Map<Text, Int>()
   for position, detail in details { positions[detail] = position }
   Locator {
-    address_count: addresses.size,
     known_count: details.size,
     addresses: OverlapFinder.new(addresses, needs_whole_word: false),
-    names: OverlapFinder.new(names, needs_whole_word: true),
+    names: OverlapFinder.new(names + choices.respelled.keys(), needs_whole_word: true),
+    name_positions: (names + choices.respelled.values()).map(name => positions[name]),
     angled: AngledFinder.new(details),
     phones: PhoneFinder.new(choices.terms.keys()),
     details,
@@ -98,7 +98,7 @@ fn Locator.matches(edit self, text: Str) -> List<Match> {
   // These come before the names, so that one that's the same number shares its placeholder.
   @phones.each_in(text, (phone, span) => found.push(@match_at(span, phone)))
   for name in @names.longest_matches(text) {
-    found.push(Match { ..name, term: @address_count + name.term })
+    found.push(Match { ..name, term: @name_positions[name.term] })
   }
 
   @angled.each_in(text, (detail, span) => found.push(@match_at(span, detail)))
