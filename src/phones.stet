@@ -18,6 +18,13 @@ pub fn are_same(a: Str, b: Str) -> Bool {
   is_phone(a) and is_phone(b) and digits_of(a) == digits_of(b)
 }
 
+pub fn is_in(phone: Str, text: Str) -> Bool {
+  is_phone(phone)
+    and unicode
+      .split_where(text, char => not is_in_number(char))
+      .any(run => digits_of(run).contains(digits_of(phone)))
+}
+
 pub type PhoneFinder { phones: List<Text>, finder: OverlapFinder }
 
 pub fn PhoneFinder.new(terms: [Text]) -> PhoneFinder {

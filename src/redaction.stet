@@ -3,6 +3,7 @@
 import ./choices { Choices }
 import ./clean { Message, Part }
 import ./cuts { Plan }
+import ./phones
 import ./placeholders { Placeholders }
 import ./removed { Removed }
 import ./search { Finding, Found, Search, Sighting, Source }
@@ -137,5 +138,9 @@ fn still_listed(
 // A kept detail may have gone with a longer one, and then only the second search can say where it's
 // left. But that can't find one that now has a placeholder in it.
 fn needs_second_search(kept: Str, gone: [Text]) -> Bool {
-  gone.any(longer => longer.contains(kept)) and not gone.any(shorter => kept.contains(shorter))
+  gone.any(longer => is_inside(kept, longer)) and not gone.any(shorter => is_inside(shorter, kept))
+}
+
+fn is_inside(detail: Str, other: Str) -> Bool {
+  other.contains(detail) or phones.is_in(detail, other)
 }

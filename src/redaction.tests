@@ -87,6 +87,11 @@ test "a kept address with a name in it is still accepted beside a longer address
     == ["Part 1, line 1: \"jane.home@b\", an address. Kept on request."]
 }
 
+test "so is one with a phone number in it, in another spelling than the term's" {
+  (address, terms) = ("a.5550107788.b@c", ["555 010 7788"].map(term => "{term}"))
+  expect plain("{address} x{address}", terms, kept: [address]) == "a.#1.b@c #2"
+}
+
 test "a kept name isn't listed where it went with a longer detail" {
   scrubbed = run("\njane@b\nJane", kept: ["jane"])
   expect scrubbed.text() == "#1\nJane"
