@@ -7,6 +7,7 @@ import pathlib
 import random
 import subprocess
 import tempfile
+import textwrap
 from email.message import EmailMessage
 
 APPROVED = {
@@ -145,6 +146,26 @@ def test_large_redaction():
     ]
 
 
+def test_large_quoted_reply():
+    """It has 20 MB of paragraphs that are wrapped at 72 columns, at each word in turn."""
+    sentence = "said {} of the café, the {} on ({} that Monday."
+    original = sentence.format("Maria Santos", "night shift supervisor", "555) 010-7788")
+    redacted = sentence.format("[redacted-1]", "[redacted-2]", "[redacted-3]")
+    starts, count = ["x" * (1 + n % 70) for n in range(300)], 230
+    lines = [line for start in starts for line in textwrap.wrap(f"{start} {original}", 72)]
+    message = EmailMessage()
+    message["Cc"] = "Maria Santos <ms@acme.example>"
+    message.set_content("".join(f"> > {line}\n" for line in lines) * count)
+    message.add_alternative("".join(f"&gt; {line}<br>\n" for line in lines) * count, subtype="html")
+    terms = ["--term", "night shift supervisor", "--term", "555 010 7788"]
+    code, raw, _ = scrub(message.as_bytes(), "--redact", *terms)
+    text, html = evidence(valid_parts(raw))
+    words = " ".join(f"{start} {redacted}" for start in starts).split() * count
+    assert code == 0 and text.count("> > ") == html.count("&gt; ") == len(lines) * count
+    assert html.replace("&gt;", "").replace("<br>", "").split() == words
+    assert text.replace(">", "").split() == words
+
+
 def test_hostile_sizes():
     """Each of these once took time or memory in proportion to the square of its size."""
     long, count = "c" * 4_000_000, 200_000
@@ -164,4 +185,5 @@ test_random_messages()
 test_large_message()
 test_large_log()
 test_large_redaction()
+test_large_quoted_reply()
 test_hostile_sizes()
