@@ -1,8 +1,7 @@
 # Notes
 
 ## Open questions about the spec
-- **Is a term that's only in a dropped part "found nowhere"?** It's taken to be, so the exit code is 1. The rest of the tip may have it in another spelling, which the editor would want to look for.
-- **Is a detail listed if it's only a piece of a new name or ID,** as the term "attachment" is of attachment-1.pdf? It is, with exit code 1, as it would be without `--redact`. One that's only a piece of a new placeholder isn't.
+- **Does "wrapping" in rule 11 include a line break inside a word,** as in "Santos-" and then "Cruz"? It's taken to mean a break at a space, or a soft break in flowed text. Any other break counts as a space, quoted or not, so that name isn't found. A phone number is, wherever it's broken.
 
 ## Rules that must always hold
 1. No unapproved header survives, however deep it was.
@@ -60,6 +59,7 @@
 - A detail is what the list quotes, so "jane", "jane doe" and "doe, jane" get three placeholders. The list may quote a piece of an address as a detail too, such as "pboss@acme" in `pboss@acme<wbr>.example`. It goes with the whole address, but if that's kept, the piece has to be kept too.
 - A file's name, an ID or a location gets a placeholder only where it wasn't replaced by its new one.
 - Placeholders are numbered by first appearance in the new message. A number is skipped if the tip has its placeholder anywhere, in any case, even in a header, an attachment or a dropped part. The tip's own placeholders aren't redacted.
+- A detail that's only a piece of a new name or ID, as the term "attachment" is of attachment-1.pdf, stays and is listed, with exit code 1. One that's only a piece of a new placeholder isn't listed.
 - A detail is redacted in links and comments, and through escapes and invisible characters. An encoded word that holds details goes whole, and leaves a placeholder for each.
 - The quote marks that begin a line count as spaces within a name or a term, in any text or text attachment. They're any run of ">", spaces and tabs, in any spelling that the search sees through. A ">" in the middle of a line is no quote mark.
 - A name or a term that has a word beginning with ">", such as "Ops > Night Desk", is also found wherever its words come with any ">" between them, even in the middle of a line. Where a reply wraps it, its own can't be told from a quote mark.
@@ -69,7 +69,7 @@
 - Redacting a detail can bring out another that was run together with it, as in `Jane2001:db8::7`. That one stays and is listed.
 - A name or a term stays, and is listed, where it's nothing but a standard HTML tag or attribute, or a piece of one. src/tags.stet lists them.
 - With `--redact`, pasted headers and encoded blocks are listed as without it, and the details in them are redacted. The list has a "Redacted" section only with `--redact`.
-- A term is searched for as a name is, and is listed even inside a longer detail. One that's also a detail from a header is listed as that. One that isn't in the new message's subjects, text or text attachments is listed as found nowhere, and the exit code is 1.
+- A term is searched for as a name is, and is listed even inside a longer detail. One that's also a detail from a header is listed as that. One that isn't in the new message's subjects, text or text attachments is listed as found nowhere, and the exit code is 1. So is one that's only in a dropped part.
 - A term is a phone number if it has seven or more of the digits 0 to 9, and nothing else but spaces and `+ - . ( ) /`. So a date or an IPv4 address can be one. It's also found wherever its digits come in order with only those, Unicode dashes or nothing between them, even if other digits touch either end.
 - A phone number's placeholder replaces it from its first digit to its last, so `(555) 010-7788` becomes `([redacted-1]`. Where the text has the term just as it was given, all of that goes. All its spellings are one detail.
 - A kept detail is accepted in attachments too. It still goes with a longer detail that's redacted, and a detail inside it is still redacted.

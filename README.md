@@ -68,7 +68,9 @@ The search looks for the removed email addresses, IP addresses, display names, f
 locations, through HTML entities, tags, percent escapes, invisible characters, line breaks and the
 quote marks of a reply. It also lists any other email address, and lines that look like a pasted
 header, if it knows the field. It won't list an IP address that no header had, a host name, "jane at
-acme dot example", or an address that a link has in base64. **What it doesn't find isn't redacted.**
+acme dot example", or an address that a link has in base64. Nor does it find a name or an address
+that a hard line break splits inside a word, even after a hyphen. **What it doesn't find isn't
+redacted.**
 
 Relative links aren't resolved, so an image may no longer show in its page. Each attachment that had
 a Content-Location is listed under "Other changes", unless a link to it was replaced.
@@ -133,5 +135,8 @@ that's still found there is listed, unless it's just what's left of one that you
   encoded files and attachments that begin like mail are drawn too.
 - Redacting. In drawn tips, each detail in each spelling has to become just its placeholder, and be
   listed as redacted where a first run lists it. In jumbles of details and markup, the list has to
-  have whatever a fresh search finds. A script redacts 20 MB of text.
+  have whatever a fresh search finds. A script redacts 20 MB of text, and 20 MB of quoted replies.
+- Wrapping, quoting and phone numbers. Names and terms are drawn with any breaks and quote marks
+  between their words, in each kind of text, and phone numbers in any punctuation. Each has to be
+  listed, and leave just its placeholder, with the breaks and the marks.
 - The other causes of exit codes 1 and 2, crashes while saving, and two runs at once.
