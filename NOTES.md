@@ -1,7 +1,9 @@
 # Notes
 
 ## Open questions about the spec
-- **Does "wrapping" in rule 11 include a line break inside a word,** as in "Santos-" and then "Cruz"? It's taken to mean a break at a space, or a soft break in flowed text. Any other break counts as a space, quoted or not, so that name isn't found. A phone number is, wherever it's broken.
+- **May `--name` break rule 5?** It's taken that it may not. So naming an attachment also names those that had the same name, and it's an error to give them different NAMEs, or to give a NAME that another part ends up with.
+- **Should a detail inside a NAME make the exit code 1?** NAME is never redacted, but rules 6 and 9 still hold. So where the text mentions jane-notes.pdf, "jane" is listed, until it's kept.
+- **Is a file's name "a name" that a break after a hyphen wraps?** It's taken to be, since a miss could expose a source. An ID or a location isn't, unless it's shaped like an address.
 
 ## Rules that must always hold
 1. No unapproved header survives, however deep it was.
@@ -15,6 +17,8 @@
 9. With `--redact`, each detail or term that I didn't keep is gone from every subject and text, or else the list says where it is and the exit code is 1.
 10. Nothing that a dropped part held gets through.
 11. With `--redact`, wrapping and quoting a text never lets a detail through, and neither does punctuating a phone number differently.
+12. An attachment that I name has just that name, and the text's mentions lead to it.
+13. Naming changes nothing in the message but file names and their mentions.
 
 ## Other rules that a user would notice
 - A detail that's found in the text is listed and stays, and the exit code is 1, unless it's redacted or kept on request.
@@ -32,6 +36,9 @@
 - Text attachments, which include JSON, XML and SVG, are searched for removed details, but never changed, and still count as unexamined. One whose charset is unlisted or wrong may hide them, as UTF-7 does.
 - An attachment keeps its type, extension and charset only if src/formats.stet lists them. Otherwise the type is application/octet-stream, the extension comes from the type, and there's no charset.
 - Attachments with the same name get the same new name. If a part gives two names, the one that a mail program shows decides. The other is replaced in the text too, and stands for that part unless another is shown by it.
+- `--name` replaces a numbered name wherever that would have been, so also on any other part that had the same name. The numbered name is then free to be another attachment's NAME, but a withheld or dropped part's isn't. NAMEs that differ only in case are different.
+- A part is named twice even if both NAMEs are the same. One inside a dropped part "isn't an attachment that's kept".
+- NAME's extension decides nothing: an attachment is kept, typed and searched as it would have been. What's redacted is decided as if the mentions had their numbered names, so a detail that a NAME makes with the words beside it stays, and is listed.
 - A mention counts whatever the case of its ASCII letters. If two names or IDs differ only in case, the exact one is meant.
 - In HTML, a mention counts through entities. One that's split by a tag or a line break is only listed.
 - A part's ID is taken as it's written, so `<image.png>` and `<image (1).png>` are different. Where it or a location is folded, it counts with or without a space there.
@@ -63,6 +70,8 @@
 - A detail is redacted in links and comments, and through escapes and invisible characters. An encoded word that holds details goes whole, and leaves a placeholder for each.
 - The quote marks that begin a line count as spaces within a name or a term, in any text or text attachment. They're any run of ">", spaces and tabs, in any spelling that the search sees through. A ">" in the middle of a line is no quote mark.
 - A name or a term that has a word beginning with ">", such as "Ops > Night Desk", is also found wherever its words come with any ">" between them, even in the middle of a line. Where a reply wraps it, its own can't be told from a quote mark.
+- A line break straight after a hyphen is wrapping, in a name, a file's name, a term or a removed address. Quote marks, an indent and empty lines may follow it. The hyphen has to be the detail's own, and may be a Unicode one, but not a dash or a soft hyphen. Any other hard break inside a word counts as a space, as does one that has a space before it.
+- If a detail has a ">", or a space after a hyphen, and a break after a hyphen splits it, then any ">" and any spaces after its hyphens are ignored.
 - In HTML, a line begins after a line break in the source, even if tags come next, and wherever one is shown, as after `<br>` or at the edge of a paragraph or a table's cell.
 - If tags or line breaks split a detail, it's listed as "across lines or tags". The placeholder takes the first piece and the others go. The tags stay, and so do the breaks, with the spaces around them and the quote marks after them.
 - A detail inside a longer one goes with it, and only the longer one is listed as redacted. Two that partly overlap get a placeholder each.
