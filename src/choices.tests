@@ -124,3 +124,14 @@ test "a term that's a detail anyway is listed once" {
     "Part 1, line 1: \"al@acme.example\", a term that you gave.",
   ]
 }
+
+test "a name has just the allowed characters, and no mark at either end" {
+  byte = u8(each(0..128))
+  is_alphanumeric = byte is 'a'..='z' | 'A'..='Z' | '0'..='9'
+  char = Char(byte)
+  for text in ["{char}", "{char}a", "a{char}"] { expect is_name(text) == is_alphanumeric }
+  expect is_name("a{char}a") == (is_alphanumeric or byte is '.' | '-' | '_')
+}
+
+expect is_name("a".repeat(60)) and not is_name("a".repeat(61))
+expect not is_name("") and not is_name("résumé.pdf")

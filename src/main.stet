@@ -37,6 +37,7 @@ data Options {
   term: List<Text>,  // search for this detail too, such as a phone number
   keep: List<Text>,  // accept this detail, as the list quotes it
   drop: List<Text>,  // leave out the part with this number, such as 1.2
+  name: List<Text>,  // give an attachment this name, as in 1.2=readings.csv
 }
 
 Options is cli.Cli {
@@ -45,13 +46,15 @@ Options is cli.Cli {
   review as "-r --review FILE",
   term as "--term TEXT",
   keep as "--keep TEXT",
-  drop as "--drop PART"
+  drop as "--drop PART",
+  name as "--name PART=NAME"
 }
 
 fn Options.choices(self) -> Choices {
   var choices = Choices { redacts: @redact, dropped: Set.of(@drop) }
   for text in @keep { choices.keep(text) }
   for text in @term { choices.add_term(text) }
+  for text in @name { choices.add_name(text) }
   choices
 }
 

@@ -60,7 +60,7 @@ fn add_lower_case<T: Copy>(edit terms: Map<Text, T>) {
 fn rules_for(removed: Removed, token: Token) -> Map<Text, Rule> {
   var rules = Map<Text, Rule>()
   for original, name in removed.file_names.by_original() {
-    if is_plainly_a_file(original) { rules[original] = :file(name.text()) }
+    if is_plainly_a_file(original) { rules[original] = :file(removed.naming.text(name)) }
   }
 
   for id, number in removed.ids.by_spelling() {

@@ -1,7 +1,9 @@
-// What the reader took out of a tip. It's for the review list, and never goes in the new message.
+// What the reader took out of a tip. It's for the review list, and only what replaces it goes in
+// the new message.
 import ./aliases { FileNames, Numbering }
 import ./clean { Part }
 import ./details { Details }
+import ./naming { Naming }
 import ./search { Source }
 import ./traced { Span }
 
@@ -10,11 +12,17 @@ pub data Removed {
   ids: Numbering = Numbering.new(),
   locations: Numbering = Numbering.new(),
   file_names: FileNames = FileNames.new(),
+  naming: Naming = Naming.new(),
   name_by_place: Map<Text, Text> = Map(),
   boundaries: Set<Text> = Set(),
   replaced: Replaced = Replaced {},
   omissions: List<Omission> = [],
   dropped: List<Part> = [],
+}
+
+// Whether the tip had a part at `place`, given the body that's left of it.
+pub fn Removed.had_place(self, body: Part, place: Str) -> Bool {
+  body.has_place(place) or @dropped.any(part => part.has_place(place))
 }
 
 // How many mentions were replaced, and the numbers of the IDs and locations that links pointed to.

@@ -204,7 +204,7 @@ fn part_title(part: Part, removed: Removed) -> Text {
   claim result.get("Part {part.place}".size) is none | some(',' | ' ')
 
   var title = "Part {part.place}"
-  if part.name is some(name) { title.add(", {name.text()}") }
+  if part.name is some(name) { title.add(", {removed.naming.text(name)}") }
   if removed.name_by_place.get(part.place) is some(original) {
     title.add(" (was {quoted(original)})")
   }

@@ -5,6 +5,7 @@ import ./clean { Part }
 import ./kept_mail
 import ./layout { Layout, bytes_of, renders }
 import ./mentions
+import ./naming
 import ./reader
 import ./redaction
 import ./review { Review, has_refused_part, lists_withheld }
@@ -14,8 +15,8 @@ import ./writer
 pub data Scrubbed { message: List<u8>, review: Review, layout: ProofOnly<Layout> }
 
 pub fn scrub(tip: [u8], token: Token, choices: Choices = Choices {}) -> Scrubbed {
-  // No tip is refused, unless the editor names a part to drop.
-  claim if choices.dropped.is_empty() { succeeds }
+  // No tip is refused, unless the editor asks to drop or name a part.
+  claim if choices.dropped.is_empty() and choices.names.is_empty() { succeeds }
 
   // The message has just the parts that were read, with only approved fields, none of the
   // boundaries that were read, and base64 that decodes to each attachment's bytes.
@@ -45,11 +46,12 @@ pub fn scrub(tip: [u8], token: Token, choices: Choices = Choices {}) -> Scrubbed
 
   var (message, removed) = reader.read(tip, choices.dropped)
   for place in choices.dropped {
-    if not message.body.has_place(place)
-        and not removed.dropped.any(part => part.has_place(place)) {
+    if not removed.had_place(message.body, place) {
       fail Mistake { problem: :no_such_part, value: place }
     }
   }
+
+  removed.naming = naming.choose(choices.names, message.body, removed)
 
   spec as_read = message.body
   removed.replaced = mentions.replace_all(edit message, removed, token)
@@ -62,7 +64,7 @@ pub fn scrub(tip: [u8], token: Token, choices: Choices = Choices {}) -> Scrubbed
     search.find_all(message, removed.details, choices.terms.keys())
   }
 
-  written = writer.write(message, token, removed.boundaries)
+  written = writer.write(message, token, removed.boundaries, removed.naming)
   review = Review.new(message, removed, found, choices)
   proof still_renders(written.layout, as_read, message.body, removed.boundaries)
   proof still_lists(review.withheld, as_read, message.body)

@@ -7,19 +7,25 @@ import ./boundaries { Boundaries, Token }
 import ./clean { Body, File, Message, Multipart, Part }
 import ./header { Approved, Header, values }
 import ./layout { Layout, are_approved, bytes_of, renders }
+import ./naming { Naming }
 
 const sender = "Withheld <withheld@scrubbed.invalid>"
 
-type Writer { token: Token, boundaries: Boundaries, out: List<u8> = [] }
+type Writer { token: Token, boundaries: Boundaries, naming: Naming, out: List<u8> = [] }
 
 pub data Written { bytes: List<u8>, layout: ProofOnly<Layout> }
 
-pub fn write(message: Message, token: Token, old_boundaries: Set<Text>) -> Written {
+pub fn write(
+  message: Message,
+  token: Token,
+  old_boundaries: Set<Text>,
+  naming: Naming = Naming.new(),
+) -> Written {
   // At every depth there are only approved fields, new boundaries and exact attachments.
   claim result.bytes == bytes_of(result.layout)
   claim renders(result.layout, message.body, old_boundaries)
 
-  var writer = Writer { token, boundaries: Boundaries.new(token, old_boundaries) }
+  var writer = Writer { token, boundaries: Boundaries.new(token, old_boundaries), naming }
   written = writer.add_part(message.body, message_fields(message, token))
   Written { bytes: take writer.out, layout: written }
 }
@@ -53,12 +59,12 @@ fn add_ids(edit fields: Header, name: Approved, ids: [Int], token: Token) {
   fields.add(name, ids.map(id => "<{aliases.id_text(id, token)}>").join(" "))
 }
 
-fn add_aliases(edit fields: Header, part: Part, token: Token) {
+fn add_aliases(edit fields: Header, part: Part, token: Token, naming: Naming) {
   if part.id is some(id) { add_ids(edit fields, :content_id, [id], token) }
   if part.location is some(number) { fields.add(:content_location, aliases.location_text(number)) }
   if part.name is some(name) and part.content is not :withheld(_) {
     disposition = if part.is_inline { "inline" } else { "attachment" }
-    fields.add(:content_disposition, "{disposition}; filename=\"{name.text()}\"")
+    fields.add(:content_disposition, "{disposition}; filename=\"{naming.text(name)}\"")
   }
 }
 
@@ -69,7 +75,7 @@ fn Writer.add_part(edit self, part: Part, take fields: Header) -> ProofOnly<Layo
   claim renders(result, part, @boundaries.originals)
   claim identical(@boundaries.originals, old @boundaries.originals)
 
-  add_aliases(edit fields, part, @token)
+  add_aliases(edit fields, part, @token, @naming)
   match part.content {
     :text(body) => @add_text(body, fields)
     :file(file) => @add_file(file, fields)

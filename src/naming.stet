@@ -1,0 +1,46 @@
+// The names that the editor gives attachments, in place of their numbered ones.
+import ./aliases { FileName }
+import ./choices { Mistake, Name }
+import ./clean { Part }
+import ./removed { Removed }
+
+// Parts that had the same name share a numbered one, and so they share what's chosen for it.
+pub type Naming { chosen: Map<FileName, Name> = Map() }
+
+pub fn Naming.new() -> Naming { Naming {} }
+
+// Returns what a file is called in the new message and the review list.
+pub fn Naming.text(self, numbered: FileName) -> Text {
+  if @chosen.get(numbered) is some(name) { name } else { numbered.text() }
+}
+
+// `names` has the name for the attachment at each place.
+pub fn choose(names: Map<Text, Name>, body: Part, removed: Removed) -> Naming {
+  var naming = Naming {}
+  for place, name in names {
+    numbered = attachment_at(body, place) else {
+      is_in_tip = removed.had_place(body, place)
+      fail Mistake.of_name(if is_in_tip { :not_attachment } else { :no_part_to_name }, place, name)
+    }
+
+    naming.chosen[numbered] = name
+  }
+
+  naming
+}
+
+// Returns the numbered name of the part at `place`, if that's an attachment that's kept.
+fn attachment_at(part: Part, place: Str) -> FileName? {
+  match part.content {
+    :file(_) => if part.place == place { part.name } else { none }
+    :text(_) | :withheld(_) => none
+    :forwarded(message) => attachment_at(message.body, place)
+    :multipart(group) => {
+      for inner in group.parts {
+        if attachment_at(inner, place) is some(numbered) { return numbered }
+      }
+
+      none
+    }
+  }
+}

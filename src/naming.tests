@@ -1,0 +1,52 @@
+// Names attachments, and compares the outcome with that of a run without the option.
+import ./choices { Choices }
+import ./drawn { Node }
+import ./outline
+import ./samples { group, section }
+import ./scrub { Scrubbed }
+
+fn named(tip: Str, options: [Text], others: Choices = Choices {}) -> Scrubbed {
+  var choices = copy others
+  for option in options { choices.add_name(option) }
+  scrub.scrub(tip, "t", choices)
+}
+
+test "just the attachments that are kept can be named" (node: Node, pick: u8) {
+  tip = drawn.source(node)
+  items = drawn.expected(node)
+  item = items[pick % items.size]
+  expect named(tip, ["{item.place}.0=a"]) fails Mistake { problem: :no_part_to_name, .. }
+  expect named(tip, ["{item.place}=a"], Choices { dropped: Set.of(["1"]) }) fails Mistake {
+    problem: :not_attachment,
+    ..,
+  }
+
+  if item.what is :file(_) {
+    scrubbed = named(tip, ["{item.place}=a"])
+    expect outline.of(scrubbed.message) == items
+    expect scrubbed.review.report().contains("Part {item.place}, a (was \"secret.secret\")")
+  } else {
+    expect named(tip, ["{item.place}=a"]) fails Mistake { problem: :not_attachment, .. }
+  }
+}
+
+test "numbers don't shift, and a file that had no name can be given one" {
+  tip = "Subject: a.csv, b.pdf\n" + group("mixed", "b", [
+    "Content-Type: text/csv; name=a.csv\n\nx",
+    "Content-Type: application/pdf; name=b.pdf\n\nx",
+    "Content-Type: image/png\n\nx",
+  ])
+  scrubbed = named(tip, ["1.3=7", "1.1=Readings"])
+  expect scrubbed.message.contains("Subject: Readings, attachment-2.pdf\r\n")
+  expect scrubbed.message.contains("inline; filename=\"7\"\r\nContent-Type: image/png\r\n")
+  expect section(scrubbed.review.report(), "Attachments") == [
+    "Part 1.1, Readings (was \"a.csv\"): 1 byte.",
+    "Part 1.2, attachment-2.pdf (was \"b.pdf\"): 1 byte.",
+    "Part 1.3, 7: 1 byte.",
+  ]
+}
+
+test "a text attachment is searched whatever it's named" {
+  tip = "From: jd@acme.example\nContent-Type: a/b; name=a.csv\n\njd@acme.example"
+  expect named(tip, ["1=a.pdf"]).review.needs_action()
+}
