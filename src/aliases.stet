@@ -65,17 +65,17 @@ pub proof fn names_differ(a: FileName, b: FileName) {
 }
 
 // `shown` has the names that a reader of the tip would see, and `others` those that a part gave
-// besides.
+// besides. `given` has each replacement, even that of a part with no name.
 pub type FileNames {
   pub readonly shown: Map<Text, FileName> = Map(),
   others: Map<Text, FileName> = Map(),
-  pub readonly count: Int = 0,
+  pub readonly given: List<FileName> = [],
 }
   // Attachments with different names get different numbers.
   claim every a, m in @shown {
     every b, n in @shown { a == b or m.number != n.number }
   }
-  claim every _, name in @shown { name.number <= @count }
+  claim every _, name in @shown { name.number <= @given.size and @given.has(name) }
 
 pub fn FileNames.new() -> FileNames { FileNames {} }
 
@@ -84,25 +84,28 @@ pub fn FileNames.new() -> FileNames { FileNames {} }
 pub fn FileNames.rename(edit self, originals: [Text], format: Format) -> FileName {
   // A name keeps the replacement that it was first given.
   claim if originals.first() is some(first) { @shown.get(first) == result }
-  claim every known, given in old @shown { @shown.get(known) == given }
+  claim every known, earlier in old @shown { @shown.get(known) == earlier }
 
   // A new name, or a part with none, gets a number that no earlier part has.
-  claim (originals.first() is some(first) and (old @shown).has(first)) or result.number > old @count
-  claim result.number <= @count and old @count <= @count
+  claim (originals.first() is some(first) and (old @shown).has(first))
+    or result.number > (old @given).size
+  claim result.number <= @given.size and (old @given).size <= @given.size
+  claim @given.has(result) and (old @given).is_prefix_of(@given)
 
-  first = originals.first() else {
-    @count += 1
-    return FileName { number: @count, format }
-  }
-
+  first = originals.first() else return @next(format)
   if not @shown.has(first) {
-    @count += 1
     listed = formats.for_extension(formats.extension_of(first))
-    @shown[first] = FileName { number: @count, format: listed else format }
+    @shown[first] = @next(listed else format)
   }
 
   name = copy @shown[first]
   for other in originals[1..] { _ = @others.get_or_insert(other, name) }
+  name
+}
+
+fn FileNames.next(edit self, format: Format) -> FileName {
+  name = FileName { number: @given.size + 1, format }
+  @given.push(name)
   name
 }
 

@@ -41,6 +41,8 @@ pub table Problem | option: LogLine | explanation: LogLine {
   not_attachment  | "--name"        | "it isn't an attachment that's kept"
   bad_name        | "--name"        | "that name isn't allowed"
   named_twice     | "--name"        | "that part is named twice"
+  twin_named      | "--name"        | "a part that had the same name is given another"
+  name_taken      | "--name"        | "another part has that name"
 }
 
 pub fn Mistake.of_name(problem: Problem, place: Str, name: Str) -> Mistake {

@@ -14,16 +14,34 @@ pub fn Naming.text(self, numbered: FileName) -> Text {
   if @chosen.get(numbered) is some(name) { name } else { numbered.text() }
 }
 
+data Owner { numbered: FileName, place: Text }
+
 // `names` has the name for the attachment at each place.
 pub fn choose(names: Map<Text, Name>, body: Part, removed: Removed) -> Naming {
-  var naming = Naming {}
+  var naming = Naming {}, owners = Map<Text, Owner>()
   for place, name in names {
     numbered = attachment_at(body, place) else {
       is_in_tip = removed.had_place(body, place)
       fail Mistake.of_name(if is_in_tip { :not_attachment } else { :no_part_to_name }, place, name)
     }
 
+    if naming.chosen.get(numbered) is some(earlier) and earlier != name {
+      fail Mistake.of_name(:twin_named, place, name)
+    }
+
+    if owners.get(name) is some(owner) and owner.numbered != numbered {
+      fail Mistake.of_name(:name_taken, place, name)
+    }
+
     naming.chosen[numbered] = name
+    owners[name] = Owner { numbered, place }
+  }
+
+  // Only now is it known which parts keep their numbered names.
+  for numbered in removed.file_names.given {
+    if not naming.chosen.has(numbered) and owners.get(numbered.text()) is some(owner) {
+      fail Mistake.of_name(:name_taken, owner.place, numbered.text())
+    }
   }
 
   naming

@@ -50,3 +50,47 @@ test "a text attachment is searched whatever it's named" {
   tip = "From: jd@acme.example\nContent-Type: a/b; name=a.csv\n\njd@acme.example"
   expect named(tip, ["1=a.pdf"]).review.needs_action()
 }
+
+// The fourth had the same name as the second, and the last is withheld.
+const with_twins = group("mixed", "b", [
+  "\na.pdf b.pdf c.msg",
+  "Content-Type: a/b; name=a.pdf\n\nx",
+  "Content-Type: a/b; name=b.pdf\n\nx",
+  "Content-Type: a/b; name=a.pdf\n\nx",
+  "Content-Type: image/png\n\nx",
+  "Content-Type: a/b; name=c.msg\n\nx",
+])
+
+// Returns the text, and then the name in each header.
+fn names_with(options: Str, dropped: [Text] = []) -> Text {
+  choices = Choices { dropped: Set.of(dropped) }
+  message = named(with_twins, options.words().map(word => "{word}"), choices).message.utf8_lossy()
+  names = message.split_text("filename=\"").list()[1..].map(rest => "{rest.cut('"').0}")
+  "{outline.texts(message)[0]}: {names.join(" ")}".replace("attachment-", "#")
+}
+
+test "parts that had the same name still share one" {
+  expect names_with(each("1.2=x", "1.4=x", "1.2=x 1.4=x")) == "x #2.pdf #4.bin: x #2.pdf x #3.png"
+  expect names_with("1.2=x 1.4=y") fails Mistake { problem: :twin_named, value: "1.4=y" }
+}
+
+test "parts that had different names can't be given the same one" {
+  options =
+    each("1.2=x 1.3=x", "1.2=attachment-2.pdf", "1.2=attachment-3.png", "1.2=attachment-4.bin")
+  expect names_with(options) fails Mistake { problem: :name_taken, .. }
+}
+
+test "a dropped part's mentions can't be made to lead to another part" {
+  expect names_with("1.2=attachment-2.pdf", dropped: ["1.3"]) fails Mistake {
+    problem: :name_taken,
+    value: "1.2=attachment-2.pdf",
+  }
+}
+
+test "a numbered name is free once its part has another" {
+  expect names_with("1.2=attachment-1.pdf") == names_with("")
+  expect names_with("1.2=attachment-2.pdf 1.3=attachment-1.pdf")
+    == "#2.pdf #1.pdf #4.bin: #2.pdf #1.pdf #2.pdf #3.png"
+}
+
+expect names_with("1.2=x 1.3=X") == "x X #4.bin: x X x #3.png"
