@@ -1,10 +1,11 @@
 // Decides which bytes of a text go with its details, and where the placeholders come.
 import ./display { Display }
+import ./naming { Naming }
 import ./placeholders
 import ./quotes
 import ./spelling { Markup }
 import ./spots { Locator, Spot }
-import ./traced { Span, Traced }
+import ./traced { Rewriter, Span, Traced }
 import ./tracing
 
 // What a byte of the source is. One that's `fixed` stays, whatever detail it's in. One of a
@@ -24,7 +25,43 @@ pub type Plan { roles: List<Role>, is_quote_mark: List<Bool>, pub readonly cuts:
 const blanks = ascii_set(" \t")
 
 // `new_names` are where the text has the names and IDs that replaced its mentions.
-pub fn Plan.new(source: Str, markup: Markup, new_names: [Span], edit locator: Locator) -> Plan {
+pub fn Plan.new(
+  source: Str,
+  markup: Markup,
+  new_names: [Span],
+  naming: Naming,
+  edit locator: Locator,
+) -> Plan {
+  if new_names.all(span => naming.numbered(source[span.start..span.end]) is none) {
+    return Plan.of(source, markup, new_names, edit locator)
+  }
+
+  // A chosen name mustn't change what goes beside it, so the plan is made with the numbered ones.
+  named = Traced.of(source)
+  var out = Rewriter(named), spans = List<Span>()
+  for span in new_names {
+    written = source[span.start..span.end]
+    text = naming.numbered(written)?.text() else "{written}"
+    out.replace(span.start, span.end, text)
+    spans.push(Span { start: out.size() - text.size, end: out.size() })
+  }
+
+  numbered = out.finish()
+  Plan.of(numbered.text, markup, spans, edit locator).traced_back(numbered, source.size)
+}
+
+// Returns a plan that cuts the same bytes from the source of the text that this one is for.
+fn Plan.traced_back(take self, text: Traced, source_size: Size) -> Plan {
+  var roles = List.filled(source_size, Role.text)
+  for at, role in @roles {
+    if role is :cut { roles[text.source_offset(at)] = :cut }
+  }
+
+  for edit cut in @cuts { cut.at = text.source_offset(cut.at) }
+  Plan { roles, is_quote_mark: [], cuts: take @cuts }
+}
+
+fn Plan.of(source: Str, markup: Markup, new_names: [Span], edit locator: Locator) -> Plan {
   var plan = Plan {
     roles: List.filled(source.size, Role.text),
     is_quote_mark: List.filled(source.size, false),

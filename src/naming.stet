@@ -5,7 +5,10 @@ import ./clean { Part }
 import ./removed { Removed }
 
 // Parts that had the same name share a numbered one, and so they share what's chosen for it.
-pub type Naming { chosen: Map<FileName, Name> = Map() }
+pub type Naming { chosen: Map<FileName, Name> = Map(), owners: Map<Text, Owner> = Map() }
+
+// The attachment that was given a name.
+data Owner { numbered: FileName, place: Text }
 
 pub fn Naming.new() -> Naming { Naming {} }
 
@@ -14,11 +17,12 @@ pub fn Naming.text(self, numbered: FileName) -> Text {
   if @chosen.get(numbered) is some(name) { name } else { numbered.text() }
 }
 
-data Owner { numbered: FileName, place: Text }
+// Returns the numbered name that `text` was chosen in place of, if any.
+pub fn Naming.numbered(self, text: Str) -> FileName? { @owners.get(text)?.numbered }
 
 // `names` has the name for the attachment at each place.
 pub fn choose(names: Map<Text, Name>, body: Part, removed: Removed) -> Naming {
-  var naming = Naming {}, owners = Map<Text, Owner>()
+  var naming = Naming {}
   for place, name in names {
     numbered = attachment_at(body, place) else {
       is_in_tip = removed.had_place(body, place)
@@ -29,17 +33,17 @@ pub fn choose(names: Map<Text, Name>, body: Part, removed: Removed) -> Naming {
       fail Mistake.of_name(:twin_named, place, name)
     }
 
-    if owners.get(name) is some(owner) and owner.numbered != numbered {
+    if naming.owners.get(name) is some(owner) and owner.numbered != numbered {
       fail Mistake.of_name(:name_taken, place, name)
     }
 
     naming.chosen[numbered] = name
-    owners[name] = Owner { numbered, place }
+    naming.owners[name] = Owner { numbered, place }
   }
 
   // Only now is it known which parts keep their numbered names.
   for numbered in removed.file_names.given {
-    if not naming.chosen.has(numbered) and owners.get(numbered.text()) is some(owner) {
+    if not naming.chosen.has(numbered) and naming.owners.get(numbered.text()) is some(owner) {
       fail Mistake.of_name(:name_taken, owner.place, numbered.text())
     }
   }

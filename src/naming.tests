@@ -1,4 +1,5 @@
 // Names attachments, and compares the outcome with that of a run without the option.
+import extra/mime
 import ./choices { Choices }
 import ./drawn { Node }
 import ./outline
@@ -94,3 +95,66 @@ test "a numbered name is free once its part has another" {
 }
 
 expect names_with("1.2=x 1.3=X") == "x X #4.bin: x X x #3.png"
+
+fn redacted(text: Str, name: Str) -> Scrubbed {
+  tip = "From: Jane Doe <jd@acme.example>\nCc: Pat Boss <a@b>\n"
+    + group("mixed", "b", ["\n{text}", "Content-Type: a/b; name=a.pdf\n\nx"])
+  named(tip, ["1.2={name}"], Choices { redacts: true })
+}
+
+test "a name is never redacted, but a detail in it is listed" {
+  scrubbed = redacted("Jane sent a.pdf", "jane-notes.pdf")
+  expect outline.texts(scrubbed.message) == ["[redacted-1] sent jane-notes.pdf"]
+  expect scrubbed.review.needs_action()
+  expect section(scrubbed.review.report(), "Removed details")
+    == ["Part 1.1, line 1: \"jane\", a name from the From field of part 1."]
+}
+
+test "a detail that a name makes with the word before it stays, and is listed" {
+  scrubbed = redacted("Ask Pat a.pdf, Jane", "boss.pdf")
+  expect outline.texts(scrubbed.message) == ["Ask Pat boss.pdf, [redacted-1]"]
+  expect scrubbed.review.needs_action()
+  expect section(scrubbed.review.report(), "Removed details")
+    == ["Part 1.1, line 1: \"pat boss\", a name from the Cc field of part 1."]
+}
+
+const pieces = "a.pdf|A.PDF|b.pdf|a&#46;pdf| |\n|, |+|<b>|é|Jane|Pat|Boss|jd@acme.example|555 010"
+
+table Chosen | text: Str {
+  short      | "Q"
+  long       | "Q-a-good-deal-longer-than-its-numbered-name.tar.gz"
+  after      | "Boss.Q"
+  before     | "Q-Pat"
+  digits     | "7788.Q"
+  original   | "Q.jane.b.pdf"
+}
+
+// Returns the subject, the fields of each part, and the text.
+fn decoded(scrubbed: Scrubbed) -> Text {
+  (root, _) = mime.parse(scrubbed.message, mime.Limits {})
+  fields = root.parts
+    .flat_map(part => part.headers.fields())
+    .map(field => { "{field.name}: {field.unfolded_value().utf8_lossy()}" })
+
+  "{root.headers.get_text("subject") else ""}\n{fields.join("\n")}\n{outline.texts(scrubbed.message)[0]}"
+}
+
+test "naming changes nothing but the numbered name, whatever is around its mentions" (
+  picks: List<u8>,
+  chosen: Chosen,
+  is_html: Bool,
+  redacts: Bool,
+) {
+  words = pieces.split('|').list()
+  text = picks.map(pick => "{words[pick % words.size]}{if pick < 192 { " " } else { "" }}").join("")
+  tip = "From: Jane Doe <jd@acme.example>\nCc: Pat Boss <a@b>\nSubject: {text.replace("\n", " ")}\n"
+    + group("mixed", "b", [
+      "Content-Type: text/{if is_html { "html" } else { "plain" }}\n\n{text}",
+      "Content-Type: a/b; name=a.pdf\n\na.pdf",
+      "Content-Type: a/b; name=b.pdf\n\nb.pdf",
+    ])
+  choices = Choices { redacts, terms: Set.of(["555 010 7788", "boss attachment", "pdf pat"]) }
+  (before, after) = (named(tip, [], choices), named(tip, ["1.2={chosen.text}"], choices))
+  expect decoded(after) == decoded(before).replace("attachment-1.pdf", chosen.text)
+  expect outline.of(after.message)[2..] == outline.of(before.message)[2..]
+}

@@ -67,8 +67,8 @@ fn Redactor.edit_part(edit self, edit part: Part) {
 
 fn Redactor.redacted(edit self, text: Str, markup: Markup, place: Str, source: Source) -> Text {
   before = @search.in_text(text, markup, place, source)
-  plan =
-    Plan.new(text, markup, @removed.replaced.new_names.get((place, source)) else [], edit @locator)
+  new_names = @removed.replaced.new_names.get((place, source)) else []
+  plan = Plan.new(text, markup, new_names, @removed.naming, edit @locator)
   if plan.cuts.is_empty() {
     @findings += before
     return text

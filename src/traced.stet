@@ -23,6 +23,10 @@ pub fn Traced.source_span(self, span: Span) -> Span {
   Span { start, end }
 }
 
+pub fn Traced.source_offset(self, at: Int) -> Int {
+  @source_span(Span { start: at, end: at }).start
+}
+
 fn start_before(changes: [Change], at: Int) -> Int {
   count = changes.partition_point(change => change.after.start <= at)
   last = changes[..count].last() else return at
@@ -56,6 +60,9 @@ pub fn Rewriter.replace(edit self, start: Int, end: Int, replacement: Str) {
     @changes.push(Change { before: Span { start, end }, after })
   }
 }
+
+// How long the new text is, up to the end of the last replacement.
+pub fn Rewriter.size(self) -> Size { @text.size }
 
 pub fn Rewriter.finish(take self) -> Traced {
   @text.add(@source.text[@copied..])
