@@ -364,6 +364,20 @@ test "a > in the middle of a line is no quote mark" with scenarios {
   expect_review(tip, 0, "Removed details", [])
 }
 
+test "a name that's wrapped after its hyphen is listed, and redacted" with scenarios {
+  text = "See this.\n\n> The order came from Maria Santos-\n> Cruz on Monday.\n"
+  item = "Part 1, across lines or tags: \"maria santos-cruz\""
+  with_tool(() => {
+    write_file("tip", "Cc: Maria Santos-Cruz <ms@acme.example>\n{tip_header}\n{text}")
+    expect samples.section(second_run("first", "", exit_code: 1).1, "Removed details")
+      == ["{item}, a name from the Cc field of part 1."]
+
+    (texts, list) = second_run("second", "--redact", exit_code: 0)
+    expect texts == ["See this.\n\n> The order came from [redacted-1]\n>  on Monday.\n"]
+    expect samples.section(list, "Redacted") == ["{item} is now [redacted-1]."]
+  })
+}
+
 const with_phone = "--redact --term '555 010 7788'"
 
 test "a phone number goes from the link beneath it" with scenarios {

@@ -8,6 +8,7 @@ import ./blocks
 import ./clean { File, Message, Part }
 import ./details { Details, Origin }
 import ./finder { Finder }
+import ./hyphens { HyphenFinder }
 import ./ips
 import ./overlaps { OverlapFinder }
 import ./phones { PhoneFinder }
@@ -52,6 +53,7 @@ pub type Search {
   given_finder: OverlapFinder,
   angled: AngledFinder,
   phones: PhoneFinder,
+  hyphenated: HyphenFinder,
   pub readonly found_terms: Set<Text> = Set(),
 }
 
@@ -86,6 +88,7 @@ pub fn Search.new(details: Details, terms: [Text]) -> Search {
     given_finder: OverlapFinder.new(terms, needs_whole_word: true),
     angled: AngledFinder.new(details.origins.keys() + terms),
     phones: PhoneFinder.new(terms),
+    hyphenated: HyphenFinder.new(details, terms, skips: _ => false),
   }
 }
 
@@ -247,8 +250,11 @@ fn Search.note_splits(
 
 // Counts each detail in the reading that has the most of it.
 fn Search.count_terms(edit self, readings: [Text], source: Source) -> Map<Text, Int> {
-  var most = Map<Text, Int>()
-  for reading in readings {
+  var most = Map<Text, Int>(), hyphenated = Map<Text, Int>()
+  for with_breaks in readings {
+    keep_most(edit hyphenated, @hyphenated.counts(with_breaks))
+
+    reading = hyphens.as_spaces(with_breaks)
     var counts = Map<Text, Int>()
     for term in @addresses.found_in(reading) { counts.increment(term) }
     for term in @names.found_in(reading) { counts.increment(term) }
@@ -274,6 +280,7 @@ fn Search.count_terms(edit self, readings: [Text], source: Source) -> Map<Text, 
     keep_most(edit most, loose_counts)
   }
 
+  for term, count in hyphenated { most.get_or_insert(term, 0) += count }
   most
 }
 

@@ -4,6 +4,7 @@ import unicode
 import extra/mime
 import html/appearance
 import ./clean { BodyFormat }
+import ./hyphens
 import ./quotes { Flowed, ShownLine }
 
 // A link is escaped again by each mail filter that wraps it. Without a limit, a hostile text could
@@ -48,7 +49,7 @@ pub fn readings(text: Str) -> List<Text> {
 
 // A layer is read with its quote marks too, since a ">" that begins a line may be a detail's own.
 fn add_forms(layer: Str, edit forms: List<Text>) {
-  forms.push_unique(folded(layer))
+  forms.push_unique(reading_of(layer))
 
   var unquoted = "", copied = 0
   quotes.each_in(layer, (start, end) => {
@@ -56,7 +57,17 @@ fn add_forms(layer: Str, edit forms: List<Text>) {
     copied = end
   })
 
-  if copied > 0 { forms.push_unique(folded(unquoted + layer[copied..])) }
+  if copied > 0 { forms.push_unique(reading_of(unquoted + layer[copied..])) }
+}
+
+// A line break after a hyphen is kept, since it may be inside a word.
+fn reading_of(text: Str) -> Text {
+  pieces = hyphens.split(text)
+  if pieces.size == 1 {
+    folded(text)
+  } else {
+    "{pieces.map(piece => folded(piece)).join("\n").trim_end()}"
+  }
 }
 
 fn may_have_escapes(text: Str) -> Bool { text.has('%') or text.has('&') or text.contains("=?") }
@@ -157,6 +168,9 @@ expect readings("50%abe@x").first() == "50%abe@x"
 
 expect readings("a\n> b > c%0A%3Ed")
   == ["a > b > c%0a%3ed", "a b > c%0a%3ed", "a > b > c >d", "a b > c d"]
+
+expect readings("A-\r\n> b- \nc\u{2011}\u{200b}\n\n d-\n")
+  == ["a-\n> b- c\u{2010}\nd-", "a-\nb- c\u{2010}\nd-"]
 
 expect displayed("> ja \n> ne\nx", :soft_breaks) == "jane\nx\n"
 expect folded(displayed("<p>ja<b title='>'>n</b><!-- -->e</p>x<br>y", :html)) == "jane x y"

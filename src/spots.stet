@@ -5,6 +5,7 @@ import ./angled { AngledFinder }
 import ./choices { Choices }
 import ./details { Details }
 import ./finder { Match }
+import ./hyphens { HyphenFinder }
 import ./ips
 import ./overlaps { OverlapFinder }
 import ./phones { PhoneFinder }
@@ -26,6 +27,8 @@ pub type Locator {
   name_positions: List<Int>,
   angled: AngledFinder,
   phones: PhoneFinder,
+  hyphenated: HyphenFinder,
+  hyphenated_positions: List<Int>,
   ips: Map<Addr, Int>,
   positions: Map<Text, Int>,
   choices: Choices,
@@ -47,6 +50,9 @@ pub fn Locator.new(removed: Details, choices: Choices) -> Locator {
 
   var positions = Map<Text, Int>()
   for position, detail in details { positions[detail] = position }
+
+  terms = choices.terms.keys() + choices.respelled.keys()
+  hyphenated = HyphenFinder.new(removed, terms, skips: detail => choices.keeps(detail))
   Locator {
     known_count: details.size,
     addresses: OverlapFinder.new(addresses, needs_whole_word: false),
@@ -54,6 +60,10 @@ pub fn Locator.new(removed: Details, choices: Choices) -> Locator {
     name_positions: (names + choices.respelled.values()).map(name => positions[name]),
     angled: AngledFinder.new(details),
     phones: PhoneFinder.new(choices.terms.keys()),
+    hyphenated_positions: hyphenated.details.map(
+      detail => positions[choices.respelled.get(detail) else detail]
+    ),
+    hyphenated,
     details,
     ips,
     positions,
@@ -89,7 +99,8 @@ fn Locator.spots_in_reading(edit self, reading: Traced) -> List<Spot> {
 }
 
 // Returns the matches in order, with the longest first where several begin together.
-fn Locator.matches(edit self, text: Str) -> List<Match> {
+fn Locator.matches(edit self, reading: Str) -> List<Match> {
+  text = hyphens.as_spaces(reading)
   var found = @addresses.longest_matches(text)
   ips.each_in(text, :text, (ip, start, end) => {
     if @ips.get(ip) is some(term) { found.push(Match { start, end, term }) }
@@ -102,6 +113,10 @@ fn Locator.matches(edit self, text: Str) -> List<Match> {
   }
 
   @angled.each_in(text, (detail, span) => found.push(@match_at(span, detail)))
+  for split in @hyphenated.matches(reading) {
+    found.push(Match { ..split, term: @hyphenated_positions[split.term] })
+  }
+
   addresses.each_in(text, (start, end) => {
     address = text[start..end]
     if not search.is_scrubbed(address) and not @choices.keeps(address) {

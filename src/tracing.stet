@@ -3,6 +3,7 @@
 import html
 import unicode
 import extra/mime
+import ./hyphens
 import ./quotes
 import ./spelling
 import ./traced { Rewriter, Span, Traced }
@@ -82,7 +83,9 @@ fn single_spaced(source: Traced) -> Traced {
   while text[at..].find_in(spaces) is some(distance) {
     start = at + distance
     at = text.skip(start, spaces)
-    if text[start..at] != " " { out.replace(start, at, " ") }
+    if text[start..at] != " " {
+      out.replace(start, at, if hyphens.is_break(text, start) { "\n" } else { " " })
+    }
   }
 
   out.finish()

@@ -19,13 +19,15 @@ expect spelled("a =?utf-8?Q?Zo=C3?= =?utf-8?Q?=AB?= b", "zoë")
 const characters =
   "a|E|40|>| |\n|\t|\u{a0}|\u{2028}|\u{200b}|\u{301}|ß|ﬁ|İ|’|＠|Ж|ᄀ|\u{1161}|ｶ|\u{ff9e}"
 
+const hyphen_marks = "-|-\n|\r|\u{2010}|\u{2011}|\u{fe63}|\u{ff0d}|\u{2013}"
 const escapes = "%|%25|%C3|%A9|&|&amp;|#64;|&eacute|&#x200b;"
 const encoded_words = "=?|?=|=?utf-8?Q?|=?utf-8?B?YUBi?=|=?latin1?q?=E9_?="
 
 test "the readings are those that the search uses, and each character has a source" (
   picks: List<u8>,
 ) {
-  pieces = "{characters}|{escapes}|{encoded_words}".split('|').map(piece => "{piece}")
+  pieces =
+    "{characters}|{hyphen_marks}|{escapes}|{encoded_words}".split('|').map(piece => "{piece}")
   text = picks.map(pick => pieces[pick % pieces.size]).join("")
   forms = readings(Traced.of(text))
   expect Set.of(forms.map(form => "{form.text.trim()}")) == Set.of(spelling.readings(text))

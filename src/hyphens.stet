@@ -1,0 +1,130 @@
+// Finds the names, terms and removed addresses that a line break splits straight after a hyphen.
+// A reading has an LF for each such break, where it has a space for any other.
+import unicode
+import ./details { Details }
+import ./finder { Match }
+import ./overlaps { OverlapFinder }
+import ./traced { Rewriter, Span, Traced }
+
+const line_ends = ascii_set("\n\r")
+
+// Folding makes each of these one of the first two.
+fn is_hyphen(char: Char) -> Bool {
+  char is '-' | '\u{2010}' | '\u{2011}' | '\u{fe63}' | '\u{ff0d}'
+}
+
+fn ends_in_hyphen(text: Str) -> Bool {
+  (visible, _) = unicode.split_suffix_where(text, char => unicode.is_default_ignorable(char))
+  not unicode.split_suffix_where(visible.last_bytes(4), char => is_hyphen(char)).1.is_empty()
+}
+
+pub fn is_break(text: Str, at: Int) -> Bool {
+  line_ends.has(text[at]) and ends_in_hyphen(text[..at])
+}
+
+// Returns the pieces between the breaks that follow a hyphen.
+pub fn split(text: Str) -> List<Str> {
+  var pieces = List<Str>(), start = 0, at = 0
+  while text[at..].find_in(line_ends) is some(distance) {
+    at += distance + 1
+    if is_break(text, at - 1) {
+      pieces.push(text[start..at])
+      start = at
+    }
+  }
+
+  pieces.push(text[start..])
+  pieces
+}
+
+// Returns a reading as the other finders need it. Nothing in it moves.
+pub fn as_spaces(reading: Str) -> Text { reading.replace("\n", " ") }
+
+// An address counts anywhere, and the others as whole words. No longer detail hides a term.
+type Sought = address | name | term
+
+// A match's `term` is a position in `details`.
+pub type HyphenFinder { pub readonly details: List<Text> = [], groups: List<Group> = [] }
+
+// `first` is the position of the group's first detail.
+type Group { sought: Sought, first: Int, finder: OverlapFinder }
+
+pub fn HyphenFinder.new(removed: Details, terms: [Text], skips: fn(Str) -> Bool) -> HyphenFinder {
+  var addresses = List<Text>(), names = List<Text>()
+  for detail, origin in removed.origins {
+    if skips(detail) { continue }
+    match origin.kind {
+      :address => addresses.push(detail)
+      :name | :file_name => names.push(detail)
+      :ip | :id | :location => {}
+    }
+  }
+
+  var finder = HyphenFinder {}
+  finder.add(:address, addresses)
+  finder.add(:name, names)
+  finder.add(:term, terms)
+  finder
+}
+
+fn HyphenFinder.add(edit self, sought: Sought, details: [Text]) {
+  hyphenated = details.filter(detail => detail.chars.any(char => is_hyphen(char)))
+  if hyphenated.is_empty() { return }
+
+  finder = OverlapFinder.new(hyphenated, needs_whole_word: sought is not :address)
+  @groups.push(Group { sought, first: @details.size, finder })
+  @details += hyphenated
+}
+
+// Returns only the matches that have such a break inside them.
+pub fn HyphenFinder.matches(self, reading: Str) -> List<Match> {
+  var found = List<Match>()
+  if @groups.is_empty() or not reading.has('\n') { return found }
+
+  joined = Joined.new(reading)
+  for group in @groups {
+    group.each_match(joined.traced.text, each => {
+      if not joined.has_break_in(each) { return }
+      span = joined.traced.source_span(Span { start: each.start, end: each.end })
+      found.push(Match { start: span.start, end: span.end, term: group.first + each.term })
+    })
+  }
+
+  found
+}
+
+// A term may be a name too, and isn't counted twice for that.
+pub fn HyphenFinder.counts(self, reading: Str) -> Map<Text, Int> {
+  var by_position = Map<Int, Int>(), counts = Map<Text, Int>()
+  for found in @matches(reading) { by_position.increment(found.term) }
+  for position, count in by_position { counts[@details[position]] = count }
+  counts
+}
+
+fn Group.each_match(self, text: Str, visit: fn(Match)) {
+  if @sought is :term { return @finder.each_match(text, visit) }
+
+  var earliest = text.size
+  for _, found in reverse @finder.longest_matches(text) {
+    if found.start < earliest { visit(found) }  // Otherwise it's inside a longer one.
+    earliest = min(earliest, found.start)
+  }
+}
+
+// A reading without its breaks, and where in it they were.
+data Joined { traced: Traced, breaks: List<Int> }
+
+fn Joined.new(reading: Str) -> Joined {
+  source = Traced.of(reading)
+  var out = Rewriter(source), breaks = List<Int>()
+  for at in reading.bytes.find_all_bytes("\n") {
+    out.replace(at, at + 1, "")
+    breaks.push(out.size())
+  }
+
+  Joined { traced: out.finish(), breaks }
+}
+
+fn Joined.has_break_in(self, found: Match) -> Bool {
+  @breaks.get(@breaks.partition_point(at => at <= found.start)) is some(next) and next < found.end
+}
