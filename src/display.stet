@@ -35,23 +35,23 @@ pub fn of_html(text: Str) -> Display {
 
   source = Traced.of(text)
   var out = Rewriter(source), markup = List<Span>(), tokens = html.tokenizer(text), hidden_from = 0
-  var start = tokens.position, has_gap = false, standard = List<Span>(), line = ShownLine {}
+  var start = tokens.position, gap = "", standard = List<Span>(), line = ShownLine {}
   while tokens.next() is some(token) {
     if token is :text(shown) {
       span = shown_part(text, Span { start, end: tokens.position }, shown)
       markup.push(Span { start: hidden_from, end: span.start })
-      gap = if line.add(shown) { "\n" } else if has_gap { " " } else { "" }
+      if line.add(shown) { gap = "\n" }
       out.replace(hidden_from, span.start, gap)
       if text[span.start..span.end] != shown {
         tracing.decode_entities(text[..span.end], from: span.start, edit out)
       }
 
       hidden_from = span.end
-      has_gap = false
+      gap = ""
     }
 
     if spelling.ends_line(token) {
-      has_gap = true
+      if gap.is_empty() { gap.push_char(spelling.gap_after(line)) }
       line = ShownLine {}
     }
 

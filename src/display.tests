@@ -3,7 +3,7 @@ import ./spelling
 const marks =
   "<b>|</b>|<p>|<br>|</>|<a href='>'|>|<!--|-->|<title>|</title>|<style>|<svg>|<![CDATA[|]]>"
 
-const texts = "a|é| |\n|> |<|&amp;|&|#64;|\u{feff}"
+const texts = "a|é| |\n|> |<|-|&amp;|&|#64;|\u{feff}"
 
 fn drawn_text(picks: [u8]) -> Text {
   pieces = "{marks}|{texts}".split('|').map(piece => "{piece}")
@@ -13,6 +13,8 @@ fn drawn_text(picks: [u8]) -> Text {
 test "a page shows what the search takes it to show" (picks: List<u8>) {
   text = drawn_text(picks)
   expect of_html(text).shown.text.words().list() == spelling.displayed(text, :html).words().list()
+  expect spelling.readings(of_html(text).shown.text)[0]
+    == spelling.readings(spelling.displayed(text, :html))[0]
   expect of_html(text).standard.all(span => not text[span.start..span.end].has('\''))
 }
 

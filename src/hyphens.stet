@@ -13,7 +13,7 @@ fn is_hyphen(char: Char) -> Bool {
   char is '-' | '\u{2010}' | '\u{2011}' | '\u{fe63}' | '\u{ff0d}'
 }
 
-fn ends_in_hyphen(text: Str) -> Bool {
+pub fn ends_in_hyphen(text: Str) -> Bool {
   (visible, _) = unicode.split_suffix_where(text, char => unicode.is_default_ignorable(char))
   not unicode.split_suffix_where(visible.last_bytes(4), char => is_hyphen(char)).1.is_empty()
 }

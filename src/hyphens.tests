@@ -79,3 +79,16 @@ test "a kept detail stays where it's wrapped, but one inside it goes" {
   expect outline.texts(scrubbed.message) == ["Maria [redacted-1]\n"]
   expect not scrubbed.review.needs_action()
 }
+
+test "a tag that begins a line is such a break, but not after a space" {
+  (text, left) = each(
+    ("<td><b>Santos-</b></td><td>Cruz</td>", "<td><b>[redacted-1]</b></td><td></td>"),
+    ("Santos&#45;<br>\n<br>Cruz", "[redacted-1]<br>\n<br>"),
+    ("Santos%2D<br>Cruz", "[redacted-1]<br>"),
+    ("Santos%2D <br>Cruz", "Santos%2D <br>Cruz"),
+    ("Santos- <br>Cruz", "Santos- <br>Cruz"),
+  )
+  tip = "Cc: Santos-Cruz <a@b>\nContent-Type: text/html\n\n{text}"
+  expect scrub.scrub(tip, "t").review.needs_action() == (left != text)
+  expect outline.texts(scrub.scrub(tip, "t", Choices { redacts: true }).message) == [left]
+}

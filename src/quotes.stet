@@ -39,11 +39,12 @@ pub fn has_loose_marks(text: Str) -> Bool {
 }
 
 // Follows the text of an HTML page, to tell where a mark begins a line that a tag has begun.
-pub data ShownLine { is_empty: Bool = true }
+pub data ShownLine { is_empty: Bool = true, text: Text = "" }
 
-// Returns whether this text gives the line its first mark. Only then may the tag be read as a line
-// break: encoded words are joined across a space, but not across a break.
+// Returns whether this text gives the line its first mark. Only then, or after a hyphen, may the
+// tag be read as a line break: encoded words are joined across a space, but not across a break.
 pub fn ShownLine.add(edit self, text: Str) -> Bool {
+  @text.add(text)
   if not @is_empty { return false }
 
   (_, rest) = unicode.split_prefix_where(text, char => is_blank(char))

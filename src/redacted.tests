@@ -133,13 +133,13 @@ test "each detail that isn't kept has its placeholder, and all else stays" (
 
 const details = "Jane|Doe|jd|@|acme|.example|203.0.|113.7|2001:db8|::7|555 010| 7788|li|Zoë| Roe"
 const marks = " |\n|\u{200b}|%40|%|&#64;|&|<b>|</b>|<li>|<a x='|'>|<!--|-->|<|>|=?utf-8?Q?|?=|> "
-const quoting = "\n> |<br>|&gt;|-|0107788"
+const quoting = "\n> |<br>|&gt;|-|0107788|-\n|pc"
 
 // This knows nothing of where the details are. It asks a fresh search of the new text.
 test "in any jumble, a detail is gone or else the list has it" (picks: List<u8>, is_html: Bool) {
   pieces = "{details}|{marks}|{quoting}".split('|').map(piece => "{piece}")
   text = picks.map(pick => pieces[pick % pieces.size]).join("")
-  choices = Choices { terms: Set.of([phone, "li"]) }
+  choices = Choices { terms: Set.of([phone, "li", "pc-pc"]) }
   scrubbed = scrub.scrub(tip_of([([], is_html, text)]), "t", Choices { ..choices, redacts: true })
   [left] = outline.texts(scrubbed.message) else panic("not one text")
   expect left.count("\n") == text.count("\n")

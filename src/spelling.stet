@@ -144,12 +144,23 @@ fn without_tags(source: Str, in_their_place: Str) -> Text {
     }
 
     if ends_line(token) {
-      out.push(' ')
+      out.push_char(gap_after(line))
       line = ShownLine {}
     }
   }
 
   out
+}
+
+// Returns what the tag that ends a line is read as. A reading only keeps a break after a hyphen.
+pub fn gap_after(line: ShownLine) -> Char {
+  ends_in_hyphen = if may_have_escapes(line.text) {
+    readings("{line.text}\n.").any(reading => reading.ends_with("\n."))
+  } else {
+    hyphens.ends_in_hyphen(line.text)
+  }
+
+  if ends_in_hyphen { '\n' } else { ' ' }
 }
 
 // The edge of a table's cell counts too.

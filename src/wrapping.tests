@@ -33,13 +33,21 @@ table Mark | plain: Str | html: Str {
 
 type Marks = List<Mark> where it.size <= 4
 
-// What's between two words. With `mid_line`, they're no longer the detail.
+// What's between two words, or after a hyphen. With `mid_line`, they're no longer the detail.
 type Gap = space | wrap(Marks) | empty_line(Marks, Marks) | mid_line
 
-table Detail | words: Str               | is_term: Bool {
-  name       | "Maria Santos"           | false
-  term       | "night shift supervisor" | true
+// A gap is drawn at each space in `pieces`, and one after a hyphen isn't part of the detail. No
+// piece of the address is shaped like one, or that would be a detail too.
+table Detail      | pieces: Str                | field: Str? {
+  name            | "Maria Santos"             | "Cc"
+  term            | "night shift supervisor"   | none
+  hyphenated_name | "Anne- Marie Santos- Cruz" | "Cc"
+  hyphenated_term | "night- shift supervisor"  | none
+  address         | "ms- @- acme"              | "X-To"
 }
+
+fn Detail.words(self) -> Text { @pieces.replace("- ", "-") }
+fn Detail.is_term(self) -> Bool { @field is none }
 
 type Mentions = List<[Gap; 3]> where it.size <= 4
 
@@ -60,6 +68,12 @@ fn Medium.written(self, gap: Gap) -> Text {
   }
 }
 
+// A soft break's space would be part of the text, so after a hyphen these have a hard one.
+fn Medium.after_hyphen(self, gap: Gap) -> Text {
+  if gap is :space { return "" }
+  if self is :flowed | :no_space { Medium.plain.written(gap) } else { @written(gap) }
+}
+
 // A text, what it has to become, and where the detail has to be listed.
 data Sample { text: Text, redacted: Text, lines: List<Int> = [], is_split: Bool = false }
 
@@ -70,14 +84,20 @@ fn Sample.new(medium: Medium, detail: Detail, mentions: Mentions) -> Sample {
     else => ""
   }
 
-  words = detail.words.words().list()
+  words = detail.pieces.words().list()
   var sample = Sample { text: start, redacted: start }
   for drawn_gaps in mentions {
     gaps = drawn_gaps[..words.size - 1]
     var written = "{words[0]}", breaks = ""
     for index, gap in gaps {
-      written.add(medium.written(gap) + words[index + 1])
-      if gap is not :space { breaks.add(medium.written(gap)) }
+      between = if words[index].ends_with("-") {
+        medium.after_hyphen(gap)
+      } else {
+        medium.written(gap)
+      }
+
+      written.add(between + words[index + 1])
+      if gap is not :space { breaks.add(between) }
     }
 
     is_detail = not gaps.has(:mid_line)
@@ -102,7 +122,7 @@ fn Sample.items(self, medium: Medium, detail: Detail) -> List<Text> {
   if pieces.is_empty() { return [] }
 
   position = pieces.join(" and ") + if medium.is_file() { " of the attachment" } else { "" }
-  ["Part 1, {position}: \"{detail.words.lower_ascii()}\""]
+  ["Part 1, {position}: \"{detail.words().lower_ascii()}\""]
 }
 
 fn Scrubbed.items(self, title: Str) -> List<Text> {
@@ -113,9 +133,14 @@ fn check(medium: Medium, detail: Detail, mentions: Mentions) {
   sample = Sample.new(medium, detail, mentions)
   items = sample.items(medium, detail)
   var choices = Choices {}
-  if detail.is_term { choices.add_term(detail.words) }
+  if detail.is_term() { choices.add_term(detail.words()) }
 
-  copied = if detail.is_term { "" } else { "Cc: \"{detail.words}\" <ms@acme.example>\n" }
+  copied = if detail.field is some(field) {
+    "{field}: \"{detail.words()}\" <ms@acme.example>\n"
+  } else {
+    ""
+  }
+
   tip = "{copied}Content-Type: {medium.media_type}; charset=utf-8\n"
     + drawn.encoded(sample.text, :base64)
   expect scrub.scrub(tip, "t", choices).items("Removed details") == items
@@ -127,7 +152,7 @@ fn check(medium: Medium, detail: Detail, mentions: Mentions) {
   } else {
     expect outline.texts(second.message) == [sample.redacted]
     expect second.items("Redacted") == items
-    expect second.review.needs_action() == (detail.is_term and items.is_empty())
+    expect second.review.needs_action() == (detail.is_term() and items.is_empty())
   }
 }
 
