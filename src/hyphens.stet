@@ -47,7 +47,18 @@ type Sought = address | name | term
 pub type HyphenFinder { pub readonly details: List<Text> = [], groups: List<Group> = [] }
 
 // `first` is the position of the group's first detail.
-type Group { sought: Sought, first: Int, finder: OverlapFinder }
+type Group { sought: Sought, fit: Fit, first: Int, finder: OverlapFinder }
+
+// A break may stand for a detail's own space after a hyphen, and a quote mark for its own ">". So a
+// detail that has either is compared loosely, without them.
+type Fit = exact | loose
+
+const breaks = ascii_set("\n")
+const breaks_and_marks = ascii_set("\n >")
+
+fn fit_of(detail: Str) -> Fit {
+  if Joined.new(detail, :loose).traced.text == detail { :exact } else { :loose }
+}
 
 pub fn HyphenFinder.new(removed: Details, terms: [Text], skips: fn(Str) -> Bool) -> HyphenFinder {
   var addresses = List<Text>(), names = List<Text>()
@@ -69,11 +80,15 @@ pub fn HyphenFinder.new(removed: Details, terms: [Text], skips: fn(Str) -> Bool)
 
 fn HyphenFinder.add(edit self, sought: Sought, details: [Text]) {
   hyphenated = details.filter(detail => detail.chars.any(char => is_hyphen(char)))
-  if hyphenated.is_empty() { return }
+  for fit in Fit.all {
+    members = hyphenated.filter(detail => fit_of(detail) == fit)
+    if members.is_empty() { continue }
 
-  finder = OverlapFinder.new(hyphenated, needs_whole_word: sought is not :address)
-  @groups.push(Group { sought, first: @details.size, finder })
-  @details += hyphenated
+    needles = members.map(detail => "{Joined.new(detail, fit).traced.text.trim()}")
+    finder = OverlapFinder.new(needles, needs_whole_word: sought is not :address)
+    @groups.push(Group { sought, fit, first: @details.size, finder })
+    @details += members
+  }
 }
 
 // Returns only the matches that have such a break inside them.
@@ -81,8 +96,8 @@ pub fn HyphenFinder.matches(self, reading: Str) -> List<Match> {
   var found = List<Match>()
   if @groups.is_empty() or not reading.has('\n') { return found }
 
-  joined = Joined.new(reading)
   for group in @groups {
+    joined = Joined.new(reading, group.fit)
     group.each_match(joined.traced.text, each => {
       if not joined.has_break_in(each) { return }
       span = joined.traced.source_span(Span { start: each.start, end: each.end })
@@ -112,19 +127,22 @@ fn Group.each_match(self, text: Str, visit: fn(Match)) {
 }
 
 // A reading without its breaks, and where in it they were.
-data Joined { traced: Traced, breaks: List<Int> }
+data Joined { traced: Traced, offsets: List<Int> }
 
-fn Joined.new(reading: Str) -> Joined {
+fn Joined.new(reading: Str, fit: Fit) -> Joined {
   source = Traced.of(reading)
-  var out = Rewriter(source), breaks = List<Int>()
-  for at in reading.bytes.find_all_bytes("\n") {
-    out.replace(at, at + 1, "")
-    breaks.push(out.size())
+  gap_bytes = if fit is :loose { breaks_and_marks } else { breaks }
+  var out = Rewriter(source), offsets = List<Int>(), at = 0
+  while reading[at..].find_in(gap_bytes) is some(distance) {
+    start = at + distance
+    at = reading.skip(start, gap_bytes)
+    out.replace(start, at, if ends_in_hyphen(reading[..start]) { "" } else { " " })
+    if reading[start] == '\n' { offsets.push(out.size()) }
   }
 
-  Joined { traced: out.finish(), breaks }
+  Joined { traced: out.finish(), offsets }
 }
 
 fn Joined.has_break_in(self, found: Match) -> Bool {
-  @breaks.get(@breaks.partition_point(at => at <= found.start)) is some(next) and next < found.end
+  @offsets.get(@offsets.partition_point(at => at <= found.start)) is some(next) and next < found.end
 }

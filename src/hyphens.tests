@@ -92,3 +92,8 @@ test "a tag that begins a line is such a break, but not after a space" {
   expect scrub.scrub(tip, "t").review.needs_action() == (left != text)
   expect outline.texts(scrub.scrub(tip, "t", Choices { redacts: true }).message) == [left]
 }
+
+test "a detail's own space after a hyphen only stops counting where it's wrapped at a hyphen" {
+  terms: List<Text> = ["pre- and post-war"]
+  expect redacted("pre-\nand post-\nwar, pre-and post-war", terms) == "#1\n\n, pre-and post-war"
+}

@@ -177,6 +177,19 @@ fn quoted(text: Str, wraps: [Marks?]) -> Text {
   out
 }
 
+// `text` is "By" and then the detail.
+fn expect_found(detail: Str, text: Str, is_term: Bool) {
+  var choices = Choices {}
+  if is_term { choices.add_term(detail) }
+  copied = if is_term { "" } else { "Cc: \"{detail}\" <a@b>\n" }
+  tip = "{copied}{drawn.encoded(text, :base64)}"
+  expect not scrub.scrub(tip, "t", choices).items("Removed details").is_empty()
+
+  [left] = outline.texts(scrub.scrub(tip, "t", Choices { ..choices, redacts: true }).message)
+    else panic("not one text")
+  expect left.replace(">", "").replace("\u{a0}", "").words().list() == ["By", "[redacted-1]"]
+}
+
 test "a detail is found whichever of its own words begin with a >" (
   starts: [Marks; 3],
   wraps: [Marks?; 6],
@@ -189,15 +202,7 @@ test "a detail is found whichever of its own words begin with a >" (
     detail.add("{own.replace("\u{a0}", " ")}{word} ")
   }
 
-  var choices = Choices {}
-  if is_term { choices.add_term(detail) }
-  copied = if is_term { "" } else { "Cc: \"{detail}\" <a@b>\n" }
-  tip = "{copied}{drawn.encoded(quoted(detail, wraps), :base64)}"
-  expect not scrub.scrub(tip, "t", choices).items("Removed details").is_empty()
-
-  [left] = outline.texts(scrub.scrub(tip, "t", Choices { ..choices, redacts: true }).message)
-    else panic("not one text")
-  expect left.replace(">", "").replace("\u{a0}", "").words().list() == ["By", "[redacted-1]"]
+  expect_found(detail, quoted(detail, wraps), is_term)
 }
 
 test "a soft break may split a word anywhere, whatever the quote marks" (
@@ -222,4 +227,36 @@ test "a soft break may split a word anywhere, whatever the quote marks" (
     .items("Removed details")
     .any(item => item.contains(detail.lower_ascii()))
   expect outline.texts(scrub.scrub(tip, "t", Choices { redacts: true }).message) == [redacted]
+}
+
+// What a detail has between two words, and what's left on each side of a break there.
+table Joint | text: Str | before_break: Str | after_break: Str {
+  hyphen    | "-"       | "-"               | ""
+  suspended | "- "      | "-"               | ""
+  dash      | " - "     | " -"              | ""
+  minus     | " -"      | " -"              | ""
+  arrow     | "->"      | "-"               | ">"
+  angle     | " > "     | ""                | "> "
+  space     | " "       | ""                | ""
+}
+
+test "a detail is found whichever of its hyphens and spaces it's wrapped at" (
+  joints: [Joint; 3],
+  wraps: [Marks?; 3],
+  is_term: Bool,
+) {
+  var detail = "ops", text = "By\n> ops"
+  for index, word in ["night", "desk", "two"] {
+    joint = joints[index]
+    detail.add("{joint.text}{word}")
+    text.add(
+      if wraps[index] is some(marks) {
+        "{joint.before_break}{Medium.plain.new_line(marks)}{joint.after_break}{word}"
+      } else {
+        "{joint.text}{word}"
+      }
+    )
+  }
+
+  expect_found(detail, text, is_term)
 }
