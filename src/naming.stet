@@ -22,8 +22,36 @@ pub fn Naming.numbered(self, text: Str) -> FileName? { @owners.get(text)?.number
 
 // `names` has the name for the attachment at each place.
 pub fn choose(names: Map<Text, Name>, body: Part, removed: Removed) -> Naming {
+  claim if names.is_empty() { succeeds }
+
+  // Each attachment that's named has just that name.
+  claim if succeeds {
+    every place, name in names {
+      attachment_at(body, place) is some(numbered) and result.text(numbered) == name
+    }
+  }
+
+  // Any other file keeps its number.
+  claim if succeeds {
+    every numbered: FileName {
+      result.text(numbered) == numbered.text()
+        or any place, _ in names { attachment_at(body, place) == numbered }
+    }
+  }
+
+  // Two files that had different numbers are never called the same.
+  claim if succeeds {
+    every a in removed.file_names.given {
+      every b in removed.file_names.given {
+        a.number == b.number or result.text(a) != result.text(b)
+      }
+    }
+  }
+
   var naming = Naming {}
   for place, name in names {
+    invariant every numbered, chosen in naming.chosen { naming.numbered(chosen) == numbered }
+
     numbered = attachment_at(body, place) else {
       is_in_tip = removed.had_place(body, place)
       fail Mistake.of_name(if is_in_tip { :not_attachment } else { :no_part_to_name }, place, name)
@@ -46,6 +74,12 @@ pub fn choose(names: Map<Text, Name>, body: Part, removed: Removed) -> Naming {
     if not naming.chosen.has(numbered) and naming.owners.get(numbered.text()) is some(owner) {
       fail Mistake.of_name(:name_taken, owner.place, numbered.text())
     }
+  }
+
+  prove every a in removed.file_names.given {
+    every b in removed.file_names.given { a.number == b.number or naming.text(a) != naming.text(b) }
+  } by {
+    if a.number != b.number { aliases.names_differ(a, b) }
   }
 
   naming
