@@ -85,6 +85,7 @@ test "a tag that begins a line is such a break, but not after a space" {
     ("<td><b>Santos-</b></td><td>Cruz</td>", "<td><b>[redacted-1]</b></td><td></td>"),
     ("Santos&#45;<br>\n<br>Cruz", "[redacted-1]<br>\n<br>"),
     ("Santos%2D<br>Cruz", "[redacted-1]<br>"),
+    ("=?utf-8?Q?Santos-?=<br>Cruz", "[redacted-1]<br>"),
     ("Santos%2D <br>Cruz", "Santos%2D <br>Cruz"),
     ("Santos- <br>Cruz", "Santos- <br>Cruz"),
   )

@@ -154,7 +154,8 @@ fn without_tags(source: Str, in_their_place: Str) -> Text {
 
 // Returns what the tag that ends a line is read as. A reading only keeps a break after a hyphen.
 pub fn gap_after(line: ShownLine) -> Char {
-  ends_in_hyphen = if may_have_escapes(line.text) {
+  last_word = line.text.cut_last(' ').1 else line.text[..]
+  ends_in_hyphen = if may_have_escapes(last_word) or last_word.contains("?=") {
     readings("{line.text}\n.").any(reading => reading.ends_with("\n."))
   } else {
     hyphens.ends_in_hyphen(line.text)
