@@ -166,6 +166,25 @@ def test_large_quoted_reply():
     assert text.replace(">", "").split() == words
 
 
+def test_large_named_and_hyphenated():
+    """It has 20 MB of mentions and names that are wrapped at a hyphen, and 2,000 named files."""
+    line, files, count = "> The order in {} came from {}\n> {} on Monday.\n", range(2000), 150
+    message = EmailMessage()
+    message["Cc"] = "Maria Santos-Cruz <ms@acme.example>"
+    message.set_content("".join(line.format(f"memo{n}.pdf", "Maria Santos-", "Cruz") for n in files) * count)
+    for n in files:
+        message.add_attachment(b"%d" % n, "application", "pdf", filename=f"memo{n}.pdf")
+    names = [f"--name=1.{n + 2}=exhibit_{n}" for n in files]
+    code, raw, _ = scrub(message.as_bytes(), "--redact", *names)
+    _, text, *attached = valid_parts(raw)
+    assert code == 0 and evidence([text]) == [
+        "".join(line.format(f"exhibit_{n}", "[redacted-1]", "") for n in files) * count
+    ]
+    assert [(part.get_filename(), part.get_content_type(), part.get_content()) for part in attached] == [
+        (f"exhibit_{n}", "application/pdf", b"%d" % n) for n in files
+    ]
+
+
 def test_hostile_sizes():
     """Each of these once took time or memory in proportion to the square of its size."""
     long, count = "c" * 4_000_000, 200_000
@@ -186,4 +205,5 @@ test_large_message()
 test_large_log()
 test_large_redaction()
 test_large_quoted_reply()
+test_large_named_and_hyphenated()
 test_hostile_sizes()
