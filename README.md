@@ -27,8 +27,13 @@ Its list says what was replaced, in a section called "Redacted":
 | `--term TEXT` | Adds a detail of your own, such as a phone number, which is searched for as a name is. One that's found nowhere is listed, since it may be mistyped. |
 | `--keep TEXT` | Accepts a detail, given as the list quotes it. It stays and is listed, but another detail inside it is still redacted. |
 | `--drop PART` | Withholds the part with that number, and all that's inside it. |
+| `--name PART=NAME` | Calls that attachment NAME, in its header and in the text, as in `--name 1.2=river-readings.csv`. Its media type and the other attachments' numbers stay as they were. |
 
-Each option works alone, and the last three can be repeated.
+Each option works alone, and the last four can be repeated.
+
+NAME is the whole name, with any extension or none. It has 1 to 60 ASCII letters, digits, dots,
+hyphens and underscores, and begins and ends with a letter or a digit. **It's never redacted,** so
+choose one that doesn't identify the source. Attachments that had the same name all get it.
 
 A term with seven or more digits, and nothing else but spaces and `+ - . ( ) /`, is a phone number.
 It's found however it's punctuated, so "555 010 7788" finds `(555) 010-7788` and `tel:+15550107788`.
@@ -42,6 +47,8 @@ The exit code is 0 when both files are written, 1 if the list also has a finding
 (as both of the example's do), and 2 for an error. What you redacted, kept or dropped doesn't make
 it 1. Even 0 doesn't mean that the message is safe to share. Neither file may exist already. It's an
 error too if a PART isn't in the tip, a TEXT is blank, or the same TEXT is both a term and kept.
+So is a `--name` for a part that isn't a kept attachment or is named twice, a NAME that isn't allowed
+or that another part ends up with, and two NAMEs for attachments that had the same name.
 
 If the whole tip is withheld because "it holds several messages", a sentence that begins with "From"
 may have made it look like a mailbox. Open a copy in a text editor. If it's really one message,
@@ -59,7 +66,7 @@ If it's several, save each as a file of its own, or the later headers would stay
 | MIME-Version, Content-Type, Content-Transfer-Encoding, Content-Disposition | Written afresh, with new boundaries |
 | Every other field | Removed |
 | Plain text and HTML | Converted to UTF-8, and searched |
-| Attachments | The same bytes, named `attachment-1.pdf` and so on, in the text too |
+| Attachments | The same bytes, named `attachment-1.pdf` and so on unless you name them, in the text too |
 | Attachments that begin like a mail header but aren't plainly mail, such as a draft, mail in UTF-16 or an .mht page | Kept with that header, and listed |
 | Files and PGP blocks that are encoded in the text, as in a `data:` link | Kept, and listed |
 | Parts that can't be parsed, attached signatures and keys, encrypted mail, and known formats that hide mail headers, such as winmail.dat | Withheld and listed, with a notice in their place |
@@ -68,9 +75,9 @@ The search looks for the removed email addresses, IP addresses, display names, f
 locations, through HTML entities, tags, percent escapes, invisible characters, line breaks and the
 quote marks of a reply. It also lists any other email address, and lines that look like a pasted
 header, if it knows the field. It won't list an IP address that no header had, a host name, "jane at
-acme dot example", or an address that a link has in base64. Nor does it find a name or an address
-that a hard line break splits inside a word, even after a hyphen. **What it doesn't find isn't
-redacted.**
+acme dot example", or an address that a link has in base64. A name, a term or a removed address
+is found where a line break comes straight after one of its hyphens, but not where a hard break
+splits a word anywhere else. **What it doesn't find isn't redacted.**
 
 Relative links aren't resolved, so an image may no longer show in its page. Each attachment that had
 a Content-Location is listed under "Other changes", unless a link to it was replaced.
@@ -107,6 +114,10 @@ parts, or missed one, would still meet the claims.
 - An ID or a file name keeps the replacement that it was first given. Different IDs are given
   different ones, and so are different file names. Reading them from the tip, and putting the
   replacements in the right headers and mentions, is only tested.
+- If your `--name` options are accepted, each of those attachments is given just its NAME, a file
+  with any other number keeps its numbered name, and two that had different numbers never get the
+  same name. Which options are refused, finding the attachment at a PART, and putting the name in its
+  header, its mentions and the list, are only tested.
 - Nothing is saved but the message and the review list that were made from the tip, and the message
   only after its list. No file is overwritten, and only one that the run made is ever removed. This
   relies on the library's `io.save_new`, which on a disk such as FAT could replace a file that
@@ -130,6 +141,9 @@ that's still found there is listed, unless it's just what's left of one that you
 - Replacing mentions. In drawn tips, each has to point to the same part as it did, one that stays
   has to be listed, and words that only resemble one have to be left alone. An attachment that had a
   location has to be listed just if nothing links to it.
+- That naming changes nothing else. With drawn text around the mentions, and with or without
+  `--redact`, the subject, the text and the parts' fields have to be those of a run without `--name`,
+  but for that name. A script names 2,000 attachments that 20 MB of text mentions.
 - The search, and the rest of the review list. Each email address in a drawn tip, and each IP
   address that a header had, has to be listed with just its part and lines. Names, text attachments,
   encoded files and attachments that begin like mail are drawn too.
@@ -137,6 +151,7 @@ that's still found there is listed, unless it's just what's left of one that you
   listed as redacted where a first run lists it. In jumbles of details and markup, the list has to
   have whatever a fresh search finds. A script redacts 20 MB of text, and 20 MB of quoted replies.
 - Wrapping, quoting and phone numbers. Names and terms are drawn with any breaks and quote marks
-  between their words, in each kind of text, and phone numbers in any punctuation. Each has to be
-  listed, and leave just its placeholder, with the breaks and the marks.
+  between their words, in each kind of text, and phone numbers in any punctuation. Names, terms and
+  an address are drawn with breaks after their hyphens too. Each has to be listed, and leave
+  just its placeholder, with the breaks and the marks.
 - The other causes of exit codes 1 and 2, crashes while saving, and two runs at once.
