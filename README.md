@@ -84,48 +84,49 @@ a Content-Location is listed under "Other changes", unless a link to it was repl
 
 ## How sure you can be
 
-The reader turns a tip into a tree of parts. The proofs run from that tree to the files that are
-saved. **Whether the reader made the right tree is mostly only tested.** A reader that withheld good
-parts, or missed one, would still meet the claims.
+The program first reads a tip into its parts, with their numbers, boundaries, names and IDs. The
+proofs run from there to the files that are saved. **The reading is mostly only tested,** so a
+program that missed a part, misread a name or withheld a good part would still pass them. That your
+options reach the proved code is only tested too, and nothing proves that a run won't crash.
 
 **Proved**
 - The new message has just the parts that were read, in the same order and nesting. Replacing
-  mentions and redacting change nothing but the words of subjects and text. That they change the
-  right words is only tested.
-- Each header, at every depth, has only fields with approved names. No value can start another. This
-  doesn't cover a header that's inside a kept attachment, or pasted into the text.
-- Each multipart's header gives the boundary that its parts have, which is none of those that were
-  read. One that's inside a withheld part may not have been read, and only the random part of a new
-  boundary keeps it apart from those.
-- Each attachment is marked as base64, decodes to exactly the bytes that the reader got by decoding
-  it, and has no boundary in it.
-- A part of a multipart is withheld if the parser refuses its header. Each part that's withheld, for
-  any reason, is in the review list with its place and that reason.
-- A part whose number you dropped is withheld, at any depth, and the tree holds none of its contents.
-  That the parts have the right numbers is only tested.
-- The exit code is 0 only if no part was withheld for another reason than being dropped, and no kept
-  attachment, at any depth, is judged to begin like a mail header. The judging, and the item that
-  says which one it is, are only tested.
-- The list calls for action if it's given a finding that's neither redacted nor kept, or a term that
-  wasn't found. Finding those, and matching a detail with `--keep`, are only tested.
-- A detail keeps the placeholder that it was first given. Different details are given different
-  ones, and none that was noticed in the tip. Noticing those, and putting the placeholders in the
+  mentions and redacting change nothing but the words of subjects and text. **That they change the
+  right words, and no others, is only tested.** REVIEWS.md has cases where they don't.
+- Each header, at every depth, has only fields with approved names, and no value can start another
+  field. From, Date and the IDs are approved fields, and that their values are replaced is only
+  tested. A header inside a kept attachment, or pasted into the text, isn't covered.
+- Each multipart's header gives the boundary that its parts have, and that's none of the boundaries
+  that were read. One inside a withheld part may not have been read, so only a new boundary's random
+  characters keep the two apart.
+- Each attachment is written in base64 that has no boundary in it, and that decodes to exactly the
+  bytes that were read.
+- A part of a multipart is withheld if its header is found to be malformed. Each part that's
+  withheld, for any reason, is in the review list with its number and that reason.
+- A part that you drop is withheld, at any depth, with all that's inside it. **A copy in another part
+  stays,** such as the HTML version of a plain text.
+- The exit code isn't 0 if a part is withheld that you didn't drop, or if a kept attachment, at any
+  depth, is judged to begin like a mail header. The judging, and listing that attachment, are only
+  tested.
+- Nor is it 0 if the search reports a detail that's neither redacted nor kept, or a term that it
+  didn't find. The search, passing on and listing what it reports, and matching a detail with
+  `--keep` are only tested.
+- A detail keeps the placeholder that it was first given. Different details get different ones, and
+  none gets one that was noticed in the tip. Noticing those, and putting the placeholders in the
   text, are only tested.
-- An ID or a file name keeps the replacement that it was first given. Different IDs are given
-  different ones, and so are different file names. Reading them from the tip, and putting the
-  replacements in the right headers and mentions, is only tested.
-- If your `--name` options are accepted, each of those attachments is given just its NAME, a file
-  with any other number keeps its numbered name, and two that had different numbers never get the
-  same name. Which options are refused, finding the attachment at a PART, and putting the name in its
-  header, its mentions and the list, are only tested.
+- An ID or a file name keeps the replacement that it was first given, and those that were read as
+  different get different ones. But **a file's name is read from its last "/" on,** so
+  `2025/report.pdf` and `2026/report.pdf` get the same new name.
+- If your `--name` options are accepted, each of those attachments gets just its NAME. A file with
+  any other number keeps its numbered name, and two that had different numbers never get the same
+  name. Which options are refused, and finding the attachment at a PART, are only tested.
 - Nothing is saved but the message and the review list that were made from the tip, and the message
   only after its list. No file is overwritten, and only one that the run made is ever removed. This
   relies on the library's `io.save_new`, which on a disk such as FAT could replace a file that
   another program creates at that moment.
 
-Apart from dropping, what's proved of the reader is about one part at a time. That it puts each part
-in the tree, and passes the boundaries on, is only tested. No claim says that the program finishes
-without a panic.
+The rules on new names and IDs, yours included, are about choosing them. Putting them in the right
+headers, mentions and lines of the list is only tested.
 
 **Checked at run time:** header values are printable ASCII, no encoded text has a boundary in it,
 and only the three named files are used. Each text that's redacted is searched again, and any detail
