@@ -118,3 +118,115 @@ of what was left. Those about details in the text were run with `--redact`.
   different one in a forwarded message, `--name 1.2=real.pdf` calls both real.pdf.
 - **Should a style's value be redacted?** From Mark White, `color:white` becomes
   `color:[redacted-2]`, which gives the name away as bug 4 does. Only the "Redacted" section lists it.
+
+## 2027-01-07, second review, of b3a9eaa
+
+The code is as it was for the review above, so its four bugs are still open. This one looked
+elsewhere, with the built program:
+- About 150 hand-made tips: address fields, dates, charsets, transfer encodings, text attachments,
+  withheld and cut-short parts, and ordinary text that resembles a detail.
+- 30,000 randomly damaged copies of a nested tip, half with `--redact`. None panicked, and Python's
+  parser found no defect in any new message.
+- 17 large tips, with up to 100,000 fields, parameters or IDs, 30,000 recipients, 3,000 terms or
+  45 forwards. The slowest took 4 s.
+- Odd arguments, and a write that fails part way. No file was left behind by an error.
+
+### Bugs, worst first
+
+**1. `--redact` destroys a picture that's in a `data:` link, if a word of the sender's name is short.**
+
+    From: Ed Smith <es@acme.example>
+    Content-Type: text/html
+
+    <img src="data:image/gif;base64,R0lGODlhAQABAIAAAAAA9Ed+/yH5BAEAAAAALAAAAAABAAEAAAIBRAA7">
+
+- Right: the link stays, and is listed as an encoded file. NOTES.md says that such files stay, and
+  two letters of base64 aren't the sender's name.
+- Seen: `…AAAAAA9[redacted-1]+/yH5…`, which no longer decodes. The list says `"ed" is now
+  [redacted-1]`, and not that the picture is lost. `--keep ed` would leave the real name in too.
+- It isn't rare. Of 20 pictures of 200 KB, all 20 were broken for each of Ed Smith, Li Wang and
+  Dr. Jane Doe, and 5 for Jane Doe. A checksum goes the same way: `9f3[redacted-1]41c`.
+
+**2. A removed IP address stays in the text unlisted, if the tip is cut short in a forwarded message.**
+
+    From: Jane Doe <jdoe@acme.example>
+    Content-Type: multipart/mixed; boundary=BB
+
+    --BB
+
+    Pat Boss wrote this from 203.0.113.7.
+    --BB
+    Content-Type: message/rfc822
+
+    Received: from pc ([203.0.113.7]) by mx
+    From: Pat Boss <pb@acme.example>
+
+    Dump it to
+
+- Right: the address and the name are listed, or redacted with `--redact`, by rules 6 and 9. NOTES.md
+  only excuses a damaged header, and this one is whole. They're found if `--BB--` is added, even
+  with `--drop 1.2`.
+- Seen, with `--redact`: both stay, and under "STILL IN THE MESSAGE" the list says "None." The exit
+  code is 1, but only for the withheld part. A cut-short attachment's file name is missed too.
+
+**3. `--redact` cuts a number out of the middle of other numbers.** Run with `--term 4471`:
+
+    From: Jane Doe <jdoe@acme.example>
+
+    My badge is 4471. They paid $144710.
+
+- Right: `My badge is [redacted-1]. They paid $144710.` A term is searched for as a name is, so as a
+  whole word. Only a phone number is said to count where other digits touch it.
+- Seen: `They paid $1[redacted-1]0.`, with exit code 0. The sum is lost, and anyone who knows it
+  learns the badge number. `--term "Lab 3"` turns "Lab 31" into `[redacted-1]1`.
+- It needs no term. From `Anon 20`, "In 2026 they paid $120,000." becomes
+  `In [redacted-1]26 they paid $1[redacted-1],000.`, which gives the number away.
+
+**4. `--redact` takes out English words that stand next to an address.** This is akin to bug 3 of the
+review above, but mending that for Japanese and Chinese alone would leave it.
+
+    From: Jane Doe <jdoe@acme.example>
+
+    Write to jdoe@acme.example--never call the plant.
+
+- Right: `Write to [redacted-1]--never call the plant.` All other text is to stay.
+- Seen: `Write to [redacted-1] call the plant.`, which says the opposite, with exit code 0.
+- `Or...jdoe@acme.example...not at work` loses "Or" and "not". In HTML,
+  `<a href="mailto:jdoe@acme.example">jdoe@acme.example</a><span>Do not call the plant</span>` loses
+  "Do", and the one address gets two placeholders.
+
+**5. `--redact` takes an HTML entity for a name.**
+
+    From: "Lt. Jane Doe" <jdoe@acme.example>
+    Content-Type: text/html
+
+    <p>Oxygen was &lt; 2 mg/l.</p>
+
+- Right: the text stays. It says "<", and has no "Lt" for any reader.
+- Seen: `Oxygen was &[redacted-1]; 2 mg/l.`, with exit code 0. The sign is lost, and a reader can
+  guess the source's rank. From Ed Smith, a link's `%ED%95%9C` becomes `%[redacted-1]%95%9C`.
+
+### For the owner to decide
+
+Each of these is as NOTES.md says, or isn't ruled out by it. Each gave exit code 0, but for the second.
+
+- **Should a file that only resembles mail lose its contents?** A receipt.txt with the lines
+  `From: Acme Ltd`, `Received: 5 January 2027` and `Amount: $40,000` becomes an empty forwarded
+  message. The list only says that it "was rewritten too".
+- **Should the headers inside a withheld mailbox or text/rfc822-headers part supply details?** Their
+  names and IP addresses stay in the text unlisted, as in bug 2, even with `--redact`.
+- **Should a tip that isn't mail be withheld?** One line of JSON, such as
+  `{"from":"a@b.example","body":"They dump at night"}`, gives an empty message and an empty list.
+- **Should a forwarded message's subject be redacted because it's also its name?** With
+  `name="Dump it tonight"`, `--redact` takes those words out of both subjects and the text.
+- **Should `5000@41.20` be an address?** `--redact` makes it `He sold [redacted-1] the day before.`
+- **Should parts of different types that had the same name share an extension?** After a PNG called
+  "noname", a PDF called "noname" is attachment-1.png too, and `--name` can't separate them.
+- **Should a name be found after a written `\n`?** An invitation's `DESCRIPTION:Thanks\nJane` isn't
+  listed, though that's how a calendar or JSON breaks a line. Nor is JSON's `Jos\u00e9 Garc\u00eda`.
+- **Should tags be seen through in Outlook's conditional comments?** With `--redact`,
+  `<!--[if mso]><p>jdoe<wbr>@acme.example</p><![endif]-->` stays, unlisted.
+- **Should a damaged multipart type be withheld?** With `mulipart/mixed`, the whole body is kept as
+  attachment-1.bin, with a forwarded message's From and Received inside it.
+- **Should broken `cid:` links in an HTML attachment be listed?** A page with `name=body.html` keeps
+  `cid:ii_abc`, while its image gets a new ID.
