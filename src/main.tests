@@ -479,3 +479,20 @@ test "a --name that can't be carried out is an error, and nothing is written" wi
     expect read_file("out") is none and read_file("list") is none
   })
 }
+
+test "a wrapped mention isn't taken for the attachment whose name it ends with" with scenarios {
+  text = "The true figures are in mkowalski-\nreadings.csv."
+  parts: List<Text> = [
+    "\n{text}",
+    attached("text/csv", "mkowalski-readings.csv", "c2l0ZSxwcG0Kbm9ydGgsNDEwCg=="),
+    attached("text/csv", "readings.csv", "c2l0ZSxwcG0Kbm9ydGgsNDEK"),
+  ]
+  with_tool(() => {
+    write_file("tip", tip_header + group("mixed", "BB", parts))
+    (texts, list) = second_run("first", "", exit_code: 1)
+    expect texts == [text]
+    expect list.contains("Part 1.1, across lines or tags: \"mkowalski-readings.csv\", a file name")
+    expect second_run("second", "--redact", exit_code: 0).0
+      == ["The true figures are in [redacted-1]\n."]
+  })
+}
