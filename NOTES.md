@@ -19,6 +19,7 @@
 11. With `--redact`, wrapping and quoting a text never lets a detail through, and neither does punctuating a phone number differently.
 12. An attachment that I name has just that name, and the text's mentions lead to it.
 13. Naming changes nothing in the message but file names and their mentions.
+14. A mention never leads to another attachment than the one that it named.
 
 ## Other rules that a user would notice
 - A detail that's found in the text is listed and stays, and the exit code is 1, unless it's redacted or kept on request.
@@ -41,6 +42,7 @@
 - NAME's extension decides nothing: an attachment is kept, typed and searched as it would have been. What's redacted is decided as if the mentions had their numbered names, so a detail that a NAME makes with the words beside it stays, and is listed.
 - A mention counts whatever the case of its ASCII letters. If two names or IDs differ only in case, the exact one is meant.
 - In HTML, a mention counts through entities. One that's split by a tag or a line break is only listed.
+- A name or an ID isn't replaced where it's only part of a longer one of the tip's, however that's spelled or split, even by a hard break inside a word. The shorter one may be listed on its line as well, as "jane" is in a wrapped "Jane Doe".
 - A part's ID is taken as it's written, so `<image.png>` and `<image (1).png>` are different. Where it or a location is folded, it counts with or without a space there.
 - Where a link is both a part's location and a file's name, it gets the new location.
 - A file's name is replaced in the text only if it has an extension and stands alone. Elsewhere, as in a path, a web address or a longer word, it's listed. In Chinese, Japanese or Korean, a name that runs on from other such letters is in a longer word.

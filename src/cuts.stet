@@ -1,8 +1,7 @@
 // Decides which bytes of a text go with its details, and where the placeholders come.
-import ./display { Display }
+import ./display
 import ./naming { Naming }
 import ./placeholders
-import ./quotes
 import ./spelling { Markup }
 import ./spots { Locator, Spot }
 import ./traced { Rewriter, Span, Traced }
@@ -69,7 +68,7 @@ fn Plan.of(source: Str, markup: Markup, new_names: [Span], edit locator: Locator
 
   var spots = locator.spots_in(Traced.of(source)).map(spot => (spot, View.source))
   plan.mark_quotes(Traced.of(source))
-  for page in displays_of(source, markup) {
+  for page in display.all_of(source, markup) {
     for span in page.markup { plan.mark(span, :markup) }
     for span in page.standard { plan.mark(span, :standard) }
     for spot in locator.spots_in(page.shown) { spots.push((spot, :shown)) }
@@ -93,19 +92,6 @@ fn Plan.of(source: Str, markup: Markup, new_names: [Span], edit locator: Locator
 
   plan.cuts.sort_by_int(cut => cut.at)
   plan
-}
-
-fn displays_of(source: Str, markup: Markup) -> List<Display> {
-  match markup {
-    :plain => []
-    :soft_breaks if quotes.has_loose_marks(source) => [
-      display.of_soft_breaks(source, :strict),
-      display.of_soft_breaks(source, :loose),
-    ]
-    :soft_breaks => [display.of_soft_breaks(source, :strict)]
-    :html => [display.of_html(source)]
-    :folded_lines => panic("only an attachment has folded lines")
-  }
 }
 
 // The spaces around a break are an indent, or are what makes the break a soft one.

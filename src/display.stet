@@ -1,7 +1,7 @@
 // What `spelling.displayed` makes of a subject or a body, traced to its source.
 import html
 import ./quotes { Flowed, ShownLine }
-import ./spelling
+import ./spelling { Markup }
 import ./tags
 import ./traced { Rewriter, Span, Traced }
 import ./tracing
@@ -9,6 +9,20 @@ import ./tracing
 // `markup` has the pieces of the source that aren't shown, such as tags. `standard` has those
 // pieces of the tags that HTML itself defines.
 pub data Display { shown: Traced, markup: List<Span>, standard: List<Span> = [] }
+
+// Returns each way in which a mail program may show the source, other than as it is.
+pub fn all_of(source: Str, markup: Markup) -> List<Display> {
+  match markup {
+    :plain => []
+    :soft_breaks if quotes.has_loose_marks(source) => [
+      of_soft_breaks(source, :strict),
+      of_soft_breaks(source, :loose),
+    ]
+    :soft_breaks => [of_soft_breaks(source, :strict)]
+    :html => [of_html(source)]
+    :folded_lines => panic("only an attachment has folded lines")
+  }
+}
 
 pub fn of_soft_breaks(text: Str, flowed: Flowed) -> Display {
   source = Traced.of(text)

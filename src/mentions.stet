@@ -6,8 +6,10 @@ import ./boundaries { Token }
 import ./clean { Message, Part }
 import ./finder { Finder, Match }
 import ./formats
+import ./longer_names { LongerNames }
 import ./removed { Removed, Replaced }
 import ./search { Source }
+import ./spelling { Markup }
 import ./traced { Span }
 import ./unescaped { Unescaped }
 
@@ -24,6 +26,7 @@ type Replacer {
   rules: Map<Text, Rule>,
   locations: Map<Text, Int>,
   finder: Finder,
+  longer_names: LongerNames,
   ids: Numbering,
   token: Token,
   done: Replaced = Replaced {},
@@ -44,7 +47,9 @@ pub fn replace_all(edit message: Message, removed: Removed, token: Token) -> Rep
   finder = Finder.new(rules.keys() + locations.keys())
   add_lower_case(edit rules)
   add_lower_case(edit locations)
-  var replacer = Replacer { rules, locations, finder, ids: removed.ids, token }
+  ids = removed.ids.by_spelling().keys().filter(id => id.has('@'))
+  longer_names = LongerNames.new(removed.file_names.by_original().keys() + ids)
+  var replacer = Replacer { rules, locations, finder, longer_names, ids: removed.ids, token }
   replacer.edit_message(edit message)
   take replacer.done
 }
@@ -88,7 +93,7 @@ fn Replacer.edit_message(edit self, edit message: Message) {
   claim clean.same_but_words(old message, message)
 
   if edit message.subject is some(subject) {
-    subject = @replaced(subject, is_html: false, (message.body.place, :subject))
+    subject = @replaced(subject, :plain, (message.body.place, :subject))
   }
 
   @edit_part(edit message.body)
@@ -99,17 +104,22 @@ fn Replacer.edit_part(edit self, edit part: Part) {
 
   match edit part.content {
     :text(body) =>
-      body.text = @replaced(body.text, is_html: body.format is :html, (part.place, :body))
+      body.text = @replaced(body.text, spelling.markup_of(body.format), (part.place, :body))
     :multipart(group) => for edit inner in group.parts { @edit_part(edit inner) }
     :forwarded(message) => @edit_message(edit message)
     :file(_) | :withheld(_) => {}
   }
 }
 
-fn Replacer.replaced(edit self, source: Str, is_html: Bool, key: (Text, Source)) -> Text {
-  unescaped = if is_html { Unescaped.of_html(source) } else { Unescaped.of_plain_text(source) }
+fn Replacer.replaced(edit self, source: Str, markup: Markup, key: (Text, Source)) -> Text {
+  unescaped = if markup is :html {
+    Unescaped.of_html(source)
+  } else {
+    Unescaped.of_plain_text(source)
+  }
+
   var out = "", copied = 0, scanned = 0, is_in_url = false, spans = List<Span>()
-  for found in @finder.matches(unescaped.text) {
+  for found in @matches(source, markup, unescaped) {
     is_in_url = ends_in_web_address(unescaped.text[scanned..found.start], is_in_url)
     scanned = found.start
 
@@ -126,6 +136,24 @@ fn Replacer.replaced(edit self, source: Str, is_html: Bool, key: (Text, Source))
   if not spans.is_empty() { @done.new_names[key] = spans }
   out.add(source[copied..])
   out
+}
+
+// Leaves out each name or ID that's only part of a longer one, as after a line break in that.
+fn Replacer.matches(edit self, source: Str, markup: Markup, unescaped: Unescaped) -> List<Match> {
+  matches = @finder.matches(unescaped.text)
+  if not matches.any(found => @longer_names.is_inside_one(unescaped.text[found.start..found.end])) {
+    return matches
+  }
+
+  longer = @longer_names.find_in(source, markup)
+  matches.filter(found => {
+    span = Span {
+      start: unescaped.source_offset(found.start),
+      end: unescaped.source_offset(found.end),
+    }
+
+    (longer.around(span) else span) == span
+  })
 }
 
 // Returns the new text for a match, and where the old text ends.

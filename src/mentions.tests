@@ -41,6 +41,11 @@ test "IDs that differ only in case keep their own aliases, whatever the scheme's
   expect samples.scrubbed(tip).contains("\ncid:id-2.t@scrubbed.invalid cid:id-1.t@scrubbed.invalid")
 }
 
+test "an ID isn't replaced where it's the end of a longer one that's wrapped" {
+  parts: List<Text> = ["\nx-\na@pc, a@pc", "Content-ID: <a@pc>", "Content-ID: <x-a@pc>"]
+  expect samples.scrubbed(group("related", "b", parts)).contains("\nx-\na@pc, id-1.t@scrubbed")
+}
+
 test "an image is still found by a location that's also its name" {
   image = "Content-Type: image/png; name=logo.png\nContent-Location: logo.png\n\nx"
   expect samples.scrubbed(group("related", "b", ["\nurl(logo.png) is logo.png", image]))

@@ -1,0 +1,80 @@
+// Finds the names and IDs that have another inside them, however a text splits or spells them. The
+// inner one is no mention there. This sees more than the search does, since a hard break inside a
+// word puts a mention in doubt too.
+import ./cover { Cover }
+import ./display
+import ./overlaps { OverlapFinder }
+import ./spelling { Markup }
+import ./traced { Rewriter, Span, Traced }
+import ./tracing
+
+// `names` are folded by `spelling`. `inner` has those that are inside another, without their gaps.
+pub type LongerNames { names: Set<Text>, inner: Set<Text>, finder: OverlapFinder }
+
+const gaps = ascii_set(" \n>")
+const splitters = ascii_set("\n<")
+
+pub fn LongerNames.new(originals: [Text]) -> LongerNames {
+  names = Set.of(originals.map(original => spelling.folded(original)))
+  needles = Set.of(names.map(name => needle(name))).keys().filter(text => not text.is_empty())
+  all = OverlapFinder.new(needles, needs_whole_word: false)
+  var inner = Set<Text>(), longer = Set<Text>()
+  for outer in needles {
+    all.each_match(outer, found => {
+      if found.end - found.start == outer.size { return }
+      inner.add(needles[found.term])
+      longer.add(outer)
+    })
+  }
+
+  LongerNames { names, inner, finder: OverlapFinder.new(longer.keys(), needs_whole_word: false) }
+}
+
+// Few names are, and `find_in` is slow.
+pub fn LongerNames.is_inside_one(self, original: Str) -> Bool {
+  not @inner.is_empty() and @inner.has(needle(spelling.folded(original)))
+}
+
+pub fn LongerNames.find_in(self, source: Str, markup: Markup) -> Cover {
+  var spans = List<Span>()
+  for view in [Traced.of(source)] + display.all_of(source, markup).map(page => page.shown) {
+    for reading in tracing.readings(view) { spans += @in_reading(reading, source) }
+  }
+
+  Cover.new(spans)
+}
+
+fn LongerNames.in_reading(self, reading: Traced, source: Str) -> List<Span> {
+  var spans = List<Span>()
+  joined = without_gaps(reading.text)
+  @finder.each_match(joined.text, found => {
+    read = joined.source_span(Span { start: found.start, end: found.end })
+    if splits_word(reading.text, read.start) or splits_word(reading.text, read.end) { return }
+
+    // Where nothing splits it, it has to have just the name's own spaces.
+    span = reading.source_span(read)
+    written = reading.text[read.start..read.end]
+    is_split = written.has('\n') or source[span.start..span.end].find_in(splitters) is not none
+    if is_split or @names.has(written) { spans.push(span) }
+  })
+
+  spans
+}
+
+fn splits_word(text: [u8], at: Int) -> Bool {
+  0 < at < text.size and text[at - 1].is_letter() and text[at].is_letter()
+}
+
+fn needle(name: Str) -> Text { without_gaps(name).text }
+
+fn without_gaps(text: Str) -> Traced {
+  source = Traced.of(text)
+  var out = Rewriter(source), at = 0
+  while text[at..].find_in(gaps) is some(distance) {
+    start = at + distance
+    at = text.skip(start, gaps)
+    out.replace(start, at, "")
+  }
+
+  out.finish()
+}
