@@ -496,3 +496,26 @@ test "a wrapped mention isn't taken for the attachment whose name it ends with" 
       == ["The true figures are in [redacted-1]\n."]
   })
 }
+
+test "a name or a term that's a piece of something longer stays, and is listed" with scenarios {
+  picture =
+    "<img src=\"data:image/gif;base64,R0lGODlhAQABAIAAAAAA9Ed+/yH5BAEAAAAALAAAAAABAAEAAAIBRAA7\">"
+  (sender, option, text, left, piece) = each(
+    ("Ana Ruiz", "", "Mañana llega Ana.", "Mañana llega [redacted-1].", "ana"),
+    (
+      "Jane Doe",
+      "--term 4471",
+      "My badge is 4471. They paid $144710.",
+      "My badge is [redacted-1]. They paid $144710.",
+      "4471",
+    ),
+    ("Ed Smith", "", "{picture} Ed", "{picture} [redacted-1]", "ed"),
+  )
+  with_tool(() => {
+    write_file("tip", "{tip_header.replace("Jane Doe", sender)}\n{text}")
+    (texts, list) = second_run("clean", "--redact {option}", exit_code: 1)
+    expect texts == [left]
+    expect samples.section(list, "Removed details") is [item]
+      and item.starts_with("Part 1, line 1: \"{piece}\"")
+  })
+}
