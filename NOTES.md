@@ -20,6 +20,8 @@
 12. An attachment that I name has just that name, and the text's mentions lead to it.
 13. Naming changes nothing in the message but file names and their mentions.
 14. A mention never leads to another attachment than the one that it named.
+15. `--redact` never replaces what's only a piece of a longer word, number or `data:` picture.
+16. Whatever it leaves for that reason is listed.
 
 ## Other rules that a user would notice
 - A detail that's found in the text is listed and stays, and the exit code is 1, unless it's redacted or kept on request.
@@ -78,8 +80,10 @@
 - If tags or line breaks split a detail, it's listed as "across lines or tags". The placeholder takes the first piece and the others go. The tags stay, and so do the breaks, with the spaces around them and the quote marks after them.
 - A detail inside a longer one goes with it, and only the longer one is listed as redacted. Two that partly overlap get a placeholder each.
 - Redacting a detail can bring out another that was run together with it, as in `Jane2001:db8::7`. That one stays and is listed.
+- A file's name, an ID or a location can be a piece of a longer word or number, as a name can. A letter's accents and vowel signs are part of it. It runs on through escapes, invisible characters, soft breaks and tags, but not past a picture or a tag that begins a line. A name or a term that's wholly inside one escape, as Lt is in `&lt;`, is a piece too.
+- A `data:` link's base64 goes on to the quote or bracket that closes the link. Without those, it goes on through each word of 20 or more of its characters, and then one shorter word that completes it and has both letters and other characters. Any detail that begins in it is a piece, even a phone number.
 - A name or a term stays, and is listed, where it's nothing but a standard HTML tag or attribute, or a piece of one. src/tags.stet lists them.
-- With `--redact`, pasted headers and encoded blocks are listed as without it, and the details in them are redacted. The list has a "Redacted" section only with `--redact`.
+- With `--redact`, pasted headers and encoded blocks are listed as without it, and the details in them are redacted, except in a `data:` link's base64. The list has a "Redacted" section only with `--redact`.
 - A term is searched for as a name is, and is listed even inside a longer detail. One that's also a detail from a header is listed as that. One that isn't in the new message's subjects, text or text attachments is listed as found nowhere, and the exit code is 1. So is one that's only in a dropped part.
 - A term is a phone number if it has seven or more of the digits 0 to 9, and nothing else but spaces and `+ - . ( ) /`. So a date or an IPv4 address can be one. It's also found wherever its digits come in order with only those, Unicode dashes or nothing between them, even if other digits touch either end.
 - A phone number's placeholder replaces it from its first digit to its last, so `(555) 010-7788` becomes `([redacted-1]`. Where the text has the term just as it was given, all of that goes. All its spellings are one detail.

@@ -35,6 +35,11 @@ NAME is the whole name, with any extension or none. It has 1 to 60 ASCII letters
 hyphens and underscores, and begins and ends with a letter or a digit. **It's never redacted,** so
 choose one that doesn't identify the source. Attachments that had the same name all get it.
 
+`--redact` leaves a name or a term that's only a piece of something longer, where a letter runs on
+from its own letter or a digit from its own digit, as Ana is in "Mañana" and 4471 in "$144710". So
+is anything in a `data:` link's base64. **A piece stays,** and is listed just as without `--redact`.
+Chinese, Japanese, Korean and Thai letters don't run on, so "Janeさん" is redacted, and so is "jane84".
+
 A term with seven or more digits, and nothing else but spaces and `+ - . ( ) /`, is a phone number.
 It's found however it's punctuated, so "555 010 7788" finds `(555) 010-7788` and `tel:+15550107788`.
 **Give a number without its country code or leading 0,** since every digit that you give has to be

@@ -1,6 +1,6 @@
 // Finds the details that have a word that begins with ">". Once a reply has wrapped one there, that
 // can't be told from a quote mark. So the other words may have any ">" between them, but not none.
-import ./overlaps { OverlapFinder }
+import ./overlaps { Bounds, OverlapFinder }
 import ./traced { Rewriter, Span, Traced }
 
 pub type AngledFinder { details: List<Text>, finder: OverlapFinder }
@@ -8,11 +8,11 @@ pub type AngledFinder { details: List<Text>, finder: OverlapFinder }
 const marks = ascii_set("> ")
 
 // `details` are folded by `spelling`, and may be of any kind.
-pub fn AngledFinder.new(details: [Text]) -> AngledFinder {
+pub fn AngledFinder.new(details: [Text], bounds: Bounds) -> AngledFinder {
   angled =
     details.filter(detail => " {detail}".contains(" >") and detail.skip(0, marks) < detail.size)
   needles = angled.map(detail => "{without_marks(detail).text.trim()}")
-  AngledFinder { details: angled, finder: OverlapFinder.new(needles, needs_whole_word: true) }
+  AngledFinder { details: angled, finder: OverlapFinder.new(needles, bounds) }
 }
 
 pub fn AngledFinder.each_in(self, reading: Str, visit: fn(Str, Span)) {
@@ -52,7 +52,7 @@ fn without_marks(text: Str) -> Traced {
 test "the words need a > between them" {
   text = "a b, a> b, a > >b, c > d, xa > b"
   var found = List<Text>()
-  finder = AngledFinder.new(["a > b", "c d", "> >"])
+  finder = AngledFinder.new(["a > b", "c d", "> >"], :ascii_words)
   finder.each_in(text, (detail, span) => found.push("{text[span.start..span.end]}: {detail}"))
   expect found == ["a > >b: a > b"]
 }

@@ -1,6 +1,7 @@
 // Decides which bytes of a text go with its details, and where the placeholders come.
 import ./display
 import ./naming { Naming }
+import ./pieces { Pieces }
 import ./placeholders
 import ./spelling { Markup }
 import ./spots { Locator, Spot }
@@ -66,14 +67,22 @@ fn Plan.of(source: Str, markup: Markup, new_names: [Span], edit locator: Locator
     is_quote_mark: List.filled(source.size, false),
   }
 
-  var spots = locator.spots_in(Traced.of(source)).map(spot => (spot, View.source))
+  var spots = List<(Spot, View)>()
+  var pieces = Pieces.new(source, add_spots(Traced.of(source), :source, edit locator, edit spots))
   plan.mark_quotes(Traced.of(source))
   for page in display.all_of(source, markup) {
     for span in page.markup { plan.mark(span, :markup) }
     for span in page.standard { plan.mark(span, :standard) }
-    for spot in locator.spots_in(page.shown) { spots.push((spot, :shown)) }
+    pieces.add_shown(add_spots(page.shown, :shown, edit locator, edit spots))
     plan.mark_quotes(page.shown)
   }
+
+  base64 = pieces.base64()
+  spots.retain(((spot, _)) => {
+    first_byte = Span { start: spot.span.start, end: spot.span.start + 1 }
+    base64.around(first_byte) is none
+      and not (locator.is_word(spot) and pieces.is_in_word(spot.span))
+  })
 
   for span in new_names { plan.mark(span, :fixed) }
   placeholders.each_in(source, (span, _) => plan.mark(span, :fixed))
@@ -92,6 +101,18 @@ fn Plan.of(source: Str, markup: Markup, new_names: [Span], edit locator: Locator
 
   plan.cuts.sort_by_int(cut => cut.at)
   plan
+}
+
+// Returns the text's last reading.
+fn add_spots(
+  text: Traced,
+  view: View,
+  edit locator: Locator,
+  edit spots: List<(Spot, View)>,
+) -> Traced {
+  var readings = tracing.readings(text)
+  for spot in locator.spots_in(readings) { spots.push((spot, view)) }
+  readings.pop() else panic("a text has at least one reading")
 }
 
 // The spaces around a break are an indent, or are what makes the break a soft one.

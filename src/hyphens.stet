@@ -3,7 +3,7 @@
 import unicode
 import ./details { Details }
 import ./finder { Match }
-import ./overlaps { OverlapFinder }
+import ./overlaps { Bounds, OverlapFinder }
 import ./traced { Rewriter, Span, Traced }
 
 const line_ends = ascii_set("\n\r")
@@ -60,7 +60,12 @@ fn fit_of(detail: Str) -> Fit {
   if Joined.new(detail, :loose).traced.text == detail { :exact } else { :loose }
 }
 
-pub fn HyphenFinder.new(removed: Details, terms: [Text], skips: fn(Str) -> Bool) -> HyphenFinder {
+pub fn HyphenFinder.new(
+  removed: Details,
+  terms: [Text],
+  words: Bounds,
+  skips: fn(Str) -> Bool,
+) -> HyphenFinder {
   var addresses = List<Text>(), names = List<Text>()
   for detail, origin in removed.origins {
     if skips(detail) { continue }
@@ -72,20 +77,20 @@ pub fn HyphenFinder.new(removed: Details, terms: [Text], skips: fn(Str) -> Bool)
   }
 
   var finder = HyphenFinder {}
-  finder.add(:address, addresses)
-  finder.add(:name, names)
-  finder.add(:term, terms)
+  finder.add(:address, addresses, :anywhere)
+  finder.add(:name, names, words)
+  finder.add(:term, terms, words)
   finder
 }
 
-fn HyphenFinder.add(edit self, sought: Sought, details: [Text]) {
+fn HyphenFinder.add(edit self, sought: Sought, details: [Text], bounds: Bounds) {
   hyphenated = details.filter(detail => detail.chars.any(char => is_hyphen(char)))
   for fit in Fit.all {
     members = hyphenated.filter(detail => fit_of(detail) == fit)
     if members.is_empty() { continue }
 
     needles = members.map(detail => "{Joined.new(detail, fit).traced.text.trim()}")
-    finder = OverlapFinder.new(needles, needs_whole_word: sought is not :address)
+    finder = OverlapFinder.new(needles, bounds)
     @groups.push(Group { sought, fit, first: @details.size, finder })
     @details += members
   }

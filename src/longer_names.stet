@@ -4,6 +4,7 @@
 import ./cover { Cover }
 import ./display
 import ./overlaps { OverlapFinder }
+import ./runs
 import ./spelling { Markup }
 import ./traced { Rewriter, Span, Traced }
 import ./tracing
@@ -17,7 +18,7 @@ const splitters = ascii_set("\n<")
 pub fn LongerNames.new(originals: [Text]) -> LongerNames {
   names = Set.of(originals.map(original => spelling.folded(original)))
   needles = Set.of(names.map(name => needle(name))).keys().filter(text => not text.is_empty())
-  all = OverlapFinder.new(needles, needs_whole_word: false)
+  all = OverlapFinder.new(needles, :anywhere)
   var inner = Set<Text>(), longer = Set<Text>()
   for outer in needles {
     all.each_match(outer, found => {
@@ -27,7 +28,7 @@ pub fn LongerNames.new(originals: [Text]) -> LongerNames {
     })
   }
 
-  LongerNames { names, inner, finder: OverlapFinder.new(longer.keys(), needs_whole_word: false) }
+  LongerNames { names, inner, finder: OverlapFinder.new(longer.keys(), :anywhere) }
 }
 
 // Few names are, and `find_in` is slow.
@@ -49,7 +50,7 @@ fn LongerNames.in_reading(self, reading: Traced, source: Str) -> List<Span> {
   joined = without_gaps(reading.text)
   @finder.each_match(joined.text, found => {
     read = joined.source_span(Span { start: found.start, end: found.end })
-    if splits_word(reading.text, read.start) or splits_word(reading.text, read.end) { return }
+    if runs.crosses(reading.text, read.start) or runs.crosses(reading.text, read.end) { return }
 
     // Where nothing splits it, it has to have just the name's own spaces.
     span = reading.source_span(read)
@@ -59,10 +60,6 @@ fn LongerNames.in_reading(self, reading: Traced, source: Str) -> List<Span> {
   })
 
   spans
-}
-
-fn splits_word(text: [u8], at: Int) -> Bool {
-  0 < at < text.size and text[at - 1].is_letter() and text[at].is_letter()
 }
 
 fn needle(name: Str) -> Text { without_gaps(name).text }

@@ -1,10 +1,13 @@
 // Finds many terms in one pass over a text, even where they overlap. This is Aho and Corasick's
 // automaton. The library's can take a kilobyte for each byte of the terms, which a tip supplies.
 import ./finder { Match }
+import ./runs { Run }
 
-// With `needs_whole_word`, a term can't begin or end inside a run of ASCII letters.
+// What a term can't begin or end inside: nothing, a run of ASCII letters, or any word or number.
+pub type Bounds = anywhere | ascii_words | words
+
 pub type OverlapFinder {
-  needs_whole_word: Bool,
+  bounds: Bounds,
   sizes: List<Size>,
   states: List<State> = [State {}],
   steps: Map<Int, Int> = Map(),
@@ -17,17 +20,17 @@ data State { fallback: Int = 0, term: Int? = none }
 
 data Step { depth: Int, from: Int, symbol: Int, to: Int }
 
-// The symbols are the bytes, and this one for each end of a run of letters.
+// The symbols are the bytes, and this one for each end of a run.
 const word_edge = 256
 
-pub fn OverlapFinder.new(terms: [Text], needs_whole_word: Bool) -> OverlapFinder {
+pub fn OverlapFinder.new(terms: [Text], bounds: Bounds) -> OverlapFinder {
   require terms.all(term => not term.is_empty())
 
-  var finder = OverlapFinder { needs_whole_word, sizes: terms.map(term => term.size) }
+  var finder = OverlapFinder { bounds, sizes: terms.map(term => term.size) }
   var steps = List<Step>()
   for index, term in terms {
     var state = 0, depth = 0
-    each_symbol(term, needs_whole_word, (symbol, _) => {
+    each_symbol(term, bounds, (symbol, _) => {
       next = copy finder.steps.get_or_insert(key(state, symbol), finder.states.size)
       if next == finder.states.size {
         finder.states.push(State {})
@@ -64,18 +67,25 @@ fn OverlapFinder.add_fallback(edit self, step: Step) {
 fn key(state: Int, symbol: Int) -> Int { state * (word_edge + 1) + symbol }
 
 // Passes each symbol, and how many bytes have been read with it.
-fn each_symbol(text: [u8], has_word_edges: Bool, visit: fn(Int, Int)) {
-  var is_in_word = false
+fn each_symbol(text: [u8], bounds: Bounds, visit: fn(Int, Int)) {
+  var run = Run.nothing
   for at, byte in text {
-    if has_word_edges and byte.is_letter() != is_in_word {
-      is_in_word = not is_in_word
-      visit(word_edge, at)
+    next: Run = match bounds {
+      :anywhere => :nothing
+      :ascii_words => if byte.is_letter() { :letters } else { :nothing }
+      :words => if text.decode_char(at) is some((char, _)) { run.after(char) } else { run }
+    }
+
+    if next != run {
+      if run is not :nothing { visit(word_edge, at) }
+      if next is not :nothing { visit(word_edge, at) }
+      run = next
     }
 
     visit(byte, at + 1)
   }
 
-  if is_in_word { visit(word_edge, text.size) }
+  if run is not :nothing { visit(word_edge, text.size) }
 }
 
 fn OverlapFinder.next(self, from: Int, symbol: Int) -> Int {
@@ -92,7 +102,7 @@ pub fn OverlapFinder.longest_matches(self, text: Str) -> List<Match> {
   var found = List<Match>(), state = 0
   if @sizes.is_empty() { return found }
 
-  each_symbol(text, @needs_whole_word, (symbol, end) => {
+  each_symbol(text, @bounds, (symbol, end) => {
     state = @next(state, symbol)
     if @states[state].term is some(term) {
       found.push(Match { start: end - @sizes[term], end, term })

@@ -9,14 +9,17 @@ type Terms = List<Term> where it.size <= 6
 
 fn joined(letters: [Letter]) -> Text { letters.map(letter => letter.text).join("") }
 
-fn splits_word(text: Str, at: Int) -> Bool {
-  0 < at < text.size and text[at - 1].is_letter() and text[at].is_letter()
+fn splits_word(text: Str, at: Int, bounds: Bounds) -> Bool {
+  if bounds is :anywhere or not (0 < at < text.size) { return false }
+
+  (text[at - 1].is_letter() and text[at].is_letter())
+    or (bounds is :words and text[at - 1].is_digit() and text[at].is_digit())
 }
 
 test "the matches are those of a plain search" (
   drawn: Terms,
   letters: List<Letter>,
-  needs_whole_word: Bool,
+  bounds: Bounds,
 ) {
   terms = Set.of(drawn.map(term => joined(term))).keys()
   text = joined(letters)
@@ -24,13 +27,13 @@ test "the matches are those of a plain search" (
   for end in 1..=text.size {
     for start in 0..end {
       term = terms.find_where(term => term == text[start..end]) else continue
-      if needs_whole_word and (splits_word(text, start) or splits_word(text, end)) { continue }
+      if splits_word(text, start, bounds) or splits_word(text, end, bounds) { continue }
       all_matches.push(Match { start, end, term })
       if longest.last()?.end != end { longest.push(Match { start, end, term }) }
     }
   }
 
-  finder = OverlapFinder.new(terms, needs_whole_word)
+  finder = OverlapFinder.new(terms, bounds)
   expect finder.longest_matches(text) == longest
 
   var passed = List<Match>()

@@ -8,7 +8,7 @@ const digits = ascii_set("0123456789")
 const phone_bytes = ascii_set("0123456789 +-.()/")
 
 // Here and below, each text is folded by `spelling`.
-fn is_phone(text: Str) -> Bool {
+pub fn is_phone(text: Str) -> Bool {
   text.skip(0, phone_bytes) == text.size and digits_of(text).size >= min_digits
 }
 
@@ -29,7 +29,7 @@ pub type PhoneFinder { phones: List<Text>, finder: OverlapFinder }
 
 pub fn PhoneFinder.new(terms: [Text]) -> PhoneFinder {
   phones = terms.filter(term => is_phone(term))
-  finder = OverlapFinder.new(phones.map(phone => digits_of(phone)), needs_whole_word: false)
+  finder = OverlapFinder.new(phones.map(phone => digits_of(phone)), :anywhere)
   PhoneFinder { phones, finder }
 }
 

@@ -188,6 +188,47 @@ test "a detail is listed as split only where it was" {
   ]
 }
 
+// Returns what's left of a page that has a piece in it, and the details that are still listed.
+fn with_pieces(html: Str, terms: [Text]) -> (Text, Text) {
+  scrubbed = run("Content-Type: text/html\n\n{html}", terms)
+  expect scrubbed.review.needs_action()
+  listed = scrubbed.items("Removed details").map(item => "{item.split('"').get(1) else ""}")
+  (scrubbed.text(), listed.join(", "))
+}
+
+test "a whole name goes from a longer one that's only a piece" {
+  start = each("Mañana", "Ma&ntilde;ana", "Mañ<b>ana")
+  expect with_pieces("{start} Ruiz", ["ana ruiz", "ruiz", "ana"]) == ("{start} #1", "ana")
+  expect with_pieces("{start} Li-\nWu", ["ana li-wu", "li-wu", "ana"]) == ("{start} #1\n", "ana")
+}
+
+expect with_pieces("<p title='Mañana'>Ana</p>", ["ana"]) == ("<p title='Mañana'>#1</p>", "ana")
+expect with_pieces("&lt; %ED%95%9C Lt Ed", ["lt", "ed"]) == ("&lt; %ED%95%9C #1 #2", "lt, ed")
+expect with_pieces("=?utf-8?Q?Ma=C3=B1ana?=", ["ana"]) == ("=?utf-8?Q?Ma=C3=B1ana?=", "ana")
+expect with_pieces("ñOps > Desk", ["ops > desk"]) == ("ñOps > Desk", "ops > desk")
+
+test "a data: link's base64 ends where the link does" {
+  (picture, after, left) = each(
+    ("data:;base64,AA/Jane/", " Jane Doe", " #1"),
+    ("data:;base64,AA/Jane/", "\njane84", "\n#184"),
+    ("data:;base64,AA/Jane=", "\nJane4471", "\n#14471"),
+    ("data:a/b; base64,\nAA/Jane/", "\njd@acme.example", "\n#1"),
+    ("<a href=' data:;base64,AA\n Jane\n AA'", " title=Jane>", " title=#1>"),
+    ("data:;base64,AA<wbr>/Jane/", "<br>Jane", "<br>#1"),
+  )
+  expect with_pieces("{picture}{after}", []) == ("{picture}{left}", "jane")
+}
+
+expect plain("data:text/plain,Jane") == "data:text/plain,#1"
+expect plain("jane84 Janeさん 50%Jane ?q=%204471", terms: ["4471"]) == "#184 #1さん 50%#1 ?q=%20#2"
+expect plain("(555) 010-77889", terms: ["(555) 010-7788"]) == "#19"
+
+test "a file's name that's a piece of a longer one stays too" {
+  file = "Content-Type: a/b; name=\"отчет.pdf\"\n\nx"
+  scrubbed = run(group("mixed", "b", ["\nгодовойотчет.pdf /отчет.pdf", file]))
+  expect scrubbed.text() == "годовойотчет.pdf /#1" and scrubbed.review.needs_action()
+}
+
 test "a name that's really a standard tag or attribute stays, and is listed" {
   html = "<LI title=Li>Li</li>\n<p x/lang=en lang data-lang><!-- <li> -->&lt;li&gt;\n<Li Wei>"
   scrubbed = run("Content-Type: text/html\n\n{html}", terms: ["li", "lang", "li wei"])

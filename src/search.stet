@@ -85,10 +85,10 @@ pub fn Search.new(details: Details, terms: [Text]) -> Search {
     names: Terms.new(details, for_addresses: false),
     ips: details.ips,
     given: terms,
-    given_finder: OverlapFinder.new(terms, needs_whole_word: true),
-    angled: AngledFinder.new(details.origins.keys() + terms),
+    given_finder: OverlapFinder.new(terms, :ascii_words),
+    angled: AngledFinder.new(details.origins.keys() + terms, :ascii_words),
     phones: PhoneFinder.new(terms),
-    hyphenated: HyphenFinder.new(details, terms, skips: _ => false),
+    hyphenated: HyphenFinder.new(details, terms, :ascii_words, skips: _ => false),
   }
 }
 

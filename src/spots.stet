@@ -11,20 +11,23 @@ import ./overlaps { OverlapFinder }
 import ./phones { PhoneFinder }
 import ./search
 import ./traced { Span, Traced }
-import ./tracing
 
 // A piece of the source, and its details, as positions in the locator's list. It only has several
 // if they can't be taken out one by one, as in an encoded word.
 pub data Spot { span: Span, details: List<Int>, is_other_address: Bool }
 
 // `details` has the removed addresses, then the names and terms, and then the IP addresses. Other
-// addresses are added as they're met.
+// addresses are added as they're met. `words` has the positions of those that only count as whole
+// words, and `spelled_phones` finds the other terms as they were given.
 pub type Locator {
   pub readonly details: List<Text>,
   known_count: Int,
   addresses: OverlapFinder,
   names: OverlapFinder,
   name_positions: List<Int>,
+  words: Set<Int>,
+  spelled_phones: OverlapFinder,
+  phone_positions: List<Int>,
   angled: AngledFinder,
   phones: PhoneFinder,
   hyphenated: HyphenFinder,
@@ -51,14 +54,20 @@ pub fn Locator.new(removed: Details, choices: Choices) -> Locator {
   var positions = Map<Text, Int>()
   for position, detail in details { positions[detail] = position }
 
+  numbers = choices.terms.keys().filter(term => phones.is_phone(term))
+  words = names.filter(name => not numbers.has(name))
+  name_positions = words.map(name => positions[name])
   terms = choices.terms.keys() + choices.respelled.keys()
-  hyphenated = HyphenFinder.new(removed, terms, skips: detail => choices.keeps(detail))
+  hyphenated = HyphenFinder.new(removed, terms, :words, skips: detail => choices.keeps(detail))
   Locator {
     known_count: details.size,
-    addresses: OverlapFinder.new(addresses, needs_whole_word: false),
-    names: OverlapFinder.new(names + choices.respelled.keys(), needs_whole_word: true),
-    name_positions: (names + choices.respelled.values()).map(name => positions[name]),
-    angled: AngledFinder.new(details),
+    addresses: OverlapFinder.new(addresses, :anywhere),
+    names: OverlapFinder.new(words, :words),
+    words: Set.of(name_positions),
+    name_positions,
+    spelled_phones: OverlapFinder.new(numbers + choices.respelled.keys(), :anywhere),
+    phone_positions: (numbers + choices.respelled.values()).map(number => positions[number]),
+    angled: AngledFinder.new(details, :words),
     phones: PhoneFinder.new(choices.terms.keys()),
     hyphenated_positions: hyphenated.details.map(
       detail => positions[choices.respelled.get(detail) else detail]
@@ -72,11 +81,14 @@ pub fn Locator.new(removed: Details, choices: Choices) -> Locator {
 }
 
 // Returns the spots of each reading. The most decoded comes first, since it names a detail best.
-pub fn Locator.spots_in(edit self, source: Traced) -> List<Spot> {
+pub fn Locator.spots_in(edit self, readings: [Traced]) -> List<Spot> {
   var spots = List<Spot>()
-  for _, reading in reverse tracing.readings(source) { spots += @spots_in_reading(reading) }
+  for _, reading in reverse readings { spots += @spots_in_reading(reading) }
   spots
 }
+
+// Whether the spot has only names and terms, and no phone number.
+pub fn Locator.is_word(self, spot: Spot) -> Bool { spot.details.all(detail => @words.has(detail)) }
 
 fn Locator.spots_in_reading(edit self, reading: Traced) -> List<Spot> {
   var spots = List<Spot>(), reach = 0
@@ -108,6 +120,10 @@ fn Locator.matches(edit self, reading: Str) -> List<Match> {
 
   // These come before the names, so that one that's the same number shares its placeholder.
   @phones.each_in(text, (phone, span) => found.push(@match_at(span, phone)))
+  for phone in @spelled_phones.longest_matches(text) {
+    found.push(Match { ..phone, term: @phone_positions[phone.term] })
+  }
+
   for name in @names.longest_matches(text) {
     found.push(Match { ..name, term: @name_positions[name.term] })
   }

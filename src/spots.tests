@@ -1,10 +1,11 @@
 import ./reader
+import ./tracing
 
 // Returns each spot as the text spells it, and then its details.
 fn spots(text: Str, choices: Choices = Choices {}) -> List<Text> {
   removed = reader.read("From: Jane Doe <jd@acme.example>\nX-IP: 2001:db8::7\n\n").1
   var locator = Locator.new(removed.details, choices)
-  found = locator.spots_in(Traced.of(text))
+  found = locator.spots_in(tracing.readings(Traced.of(text)))
   found.map(spot => {
     details = spot.details.map(position => copy locator.details[position]).join(", ")
     "{text[spot.span.start..spot.span.end]}: {details}"

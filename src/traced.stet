@@ -27,6 +27,20 @@ pub fn Traced.source_offset(self, at: Int) -> Int {
   @source_span(Span { start: at, end: at }).start
 }
 
+// Returns where a place in the source is in the text, unless it's inside something that was
+// replaced as a whole.
+pub fn Traced.offset_of(self, in_source: Int) -> Int? {
+  var at = in_source
+  for changes in @steps { at = try offset_after(changes, at) }
+  if @text.is_boundary(at) { at } else { none }
+}
+
+fn offset_after(changes: [Change], at: Int) -> Int? {
+  count = changes.partition_point(change => change.before.start < at)
+  last = changes[..count].last() else return at
+  if at < last.before.end { none } else { last.after.end + at - last.before.end }
+}
+
 fn start_before(changes: [Change], at: Int) -> Int {
   count = changes.partition_point(change => change.after.start <= at)
   last = changes[..count].last() else return at
