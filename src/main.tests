@@ -519,3 +519,28 @@ test "a name or a term that's a piece of something longer stays, and is listed" 
       and item.starts_with("Part 1, line 1: \"{piece}\"")
   })
 }
+
+test "only an address goes, and not the words beside it" with scenarios {
+  text = """
+    Write to jdoe@acme.example--never call the plant.
+    Or...home@mail.example...not at work.
+    廃水を川に流していますのでjdoe@acme.exampleまでご連絡ください。
+    I log in as jane84, and they call me Janeさん.
+    """
+  left = """
+    Write to [redacted-1]--never call the plant.
+    Or...[redacted-2]...not at work.
+    廃水を川に流していますので[redacted-1]までご連絡ください。
+    I log in as [redacted-3]84, and they call me [redacted-3]さん.
+    """
+  with_tool(() => {
+    write_file("tip", "{tip_header}\n{text}")
+    (texts, list) = second_run("clean", "--redact", exit_code: 0)
+    expect texts == [left]
+    expect samples.section(list, "Redacted") == [
+      "Part 1, lines 1, 3: \"jdoe@acme.example\" is now [redacted-1].",
+      "Part 1, line 2: \"home@mail.example\" is now [redacted-2].",
+      "Part 1, line 4: \"jane\" is now [redacted-3].",
+    ]
+  })
+}
