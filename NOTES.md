@@ -28,6 +28,7 @@
 - The approved fields are Subject and those that hold the message together, as README.md lists them. Senders get no pseudonyms, which would show that the source also wrote one of the forwarded messages.
 - A header that was pasted into the text is text, as in an inline forward. So is one that a stray blank line or a damaged boundary has made text for every mail program. It stays. A line is listed if src/search.stet knows its field, as it does From, Received and any that begins with X-, Content- or Resent-.
 - A `data:` link, a uuencoded file and a PGP block are text too. They stay, with any name that isn't redacted, and the line where each begins is listed.
+- "--" and `</a>` only end an address after the first dot of its domain, so "me--jdoe@acme.example" is one address. "xn--" only counts at the start of a label, and takes in any further hyphens straight after it, as Punycode has them. An @ that has ".." straight before or after it is no address, unless a header had it.
 - Host names aren't listed. Nor are disguised addresses, such as one that a link has in base64 or as `jd-40acme.example`, though the list always warns about links.
 - A damaged header supplies no details. An email address that was only there is listed among the other details if it's in the text, but not if it's in an attachment. Its names and IP addresses aren't listed.
 - A saved file that begins with a "From " line is a mailbox if a later one comes before a line like `Note:` or `https:`. All of it is withheld, even though that can be a single message's prose.

@@ -84,6 +84,11 @@ acme dot example", or an address that a link has in base64. A name, a term or a 
 is found where a line break comes straight after one of its hyphens, but not where a hard break
 splits a word anywhere else. **What it doesn't find isn't redacted.**
 
+An address in the text stops at "..", and where a Chinese, Japanese, Korean or Thai letter meets an
+ASCII letter or digit. Once its domain has a dot, it also stops at `</a>`, and at "--" except in
+"xn--". One that a header had is still found whole. **A word that's joined on in any other way goes
+with the address,** as "Call" does in "jdoe@acme.example.Call", so read what the list quotes.
+
 Relative links aren't resolved, so an image may no longer show in its page. Each attachment that had
 a Content-Location is listed under "Other changes", unless a link to it was replaced.
 

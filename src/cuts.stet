@@ -67,13 +67,16 @@ fn Plan.of(source: Str, markup: Markup, new_names: [Span], edit locator: Locator
     is_quote_mark: List.filled(source.size, false),
   }
 
-  var spots = List<(Spot, View)>()
-  var pieces = Pieces.new(source, add_spots(Traced.of(source), :source, edit locator, edit spots))
+  readings = tracing.readings(Traced.of(source))
+  var spots = locator.spots_in(readings).map(spot => (spot, View.source))
+  var pieces = Pieces.new(source, readings)
   plan.mark_quotes(Traced.of(source))
   for page in display.all_of(source, markup) {
     for span in page.markup { plan.mark(span, :markup) }
     for span in page.standard { plan.mark(span, :standard) }
-    pieces.add_shown(add_spots(page.shown, :shown, edit locator, edit spots))
+    shown = tracing.readings(page.shown)
+    for spot in locator.spots_in(shown, page.link_ends) { spots.push((spot, :shown)) }
+    pieces.add_shown(shown)
     plan.mark_quotes(page.shown)
   }
 
@@ -101,18 +104,6 @@ fn Plan.of(source: Str, markup: Markup, new_names: [Span], edit locator: Locator
 
   plan.cuts.sort_by_int(cut => cut.at)
   plan
-}
-
-// Returns the text's last reading.
-fn add_spots(
-  text: Traced,
-  view: View,
-  edit locator: Locator,
-  edit spots: List<(Spot, View)>,
-) -> Traced {
-  var readings = tracing.readings(text)
-  for spot in locator.spots_in(readings) { spots.push((spot, view)) }
-  readings.pop() else panic("a text has at least one reading")
 }
 
 // The spaces around a break are an indent, or are what makes the break a soft one.

@@ -36,6 +36,10 @@ const shown_name_bytes = 78
 
 pub fn Details.new() -> Details { Details {} }
 
+pub fn Details.addresses(self) -> List<Text> {
+  @origins.keys().filter(detail => @origins[detail].kind is :address)
+}
+
 pub fn Details.add_header(edit self, headers: mime.Headers, place: Str) {
   // These come first, since they say the most about whose address it is.
   for field in mailbox_fields {
@@ -48,7 +52,7 @@ pub fn Details.add_header(edit self, headers: mime.Headers, place: Str) {
     // Each address keeps a copy of the name, so a huge one is shortened.
     name = field.name.first_bytes(shown_name_bytes)
     for reading in spelling.readings(mime.decode_header_text(field.unfolded_value())) {
-      for address in addresses.find_all(reading) {
+      for address in addresses.in_field(reading) {
         @add(address, Origin { kind: :address, field: name, place })
       }
 

@@ -7,8 +7,14 @@ import ./traced { Rewriter, Span, Traced }
 import ./tracing
 
 // `markup` has the pieces of the source that aren't shown, such as tags. `standard` has those
-// pieces of the tags that HTML itself defines.
-pub data Display { shown: Traced, markup: List<Span>, standard: List<Span> = [] }
+// pieces of the tags that HTML itself defines. `link_ends` has where each piece of markup with an
+// </a> in it begins.
+pub data Display {
+  shown: Traced,
+  markup: List<Span>,
+  standard: List<Span> = [],
+  link_ends: List<Int> = [],
+}
 
 // Returns each way in which a mail program may show the source, other than as it is.
 pub fn all_of(source: Str, markup: Markup) -> List<Display> {
@@ -50,6 +56,7 @@ pub fn of_html(text: Str) -> Display {
   source = Traced.of(text)
   var out = Rewriter(source), markup = List<Span>(), tokens = html.tokenizer(text), hidden_from = 0
   var start = tokens.position, gap = "", standard = List<Span>(), line = ShownLine {}
+  var link_ends = List<Int>()
   while tokens.next() is some(token) {
     if token is :text(shown) {
       span = shown_part(text, Span { start, end: tokens.position }, shown)
@@ -69,6 +76,7 @@ pub fn of_html(text: Str) -> Display {
       line = ShownLine {}
     }
 
+    if spelling.ends_link(token) { link_ends.push(hidden_from) }
     if token is :start(_) | :end(_) {
       tags.add_standard(text, Span { start, end: tokens.position }, edit standard)
     }
@@ -78,7 +86,7 @@ pub fn of_html(text: Str) -> Display {
 
   markup.push(Span { start: hidden_from, end: text.size })
   out.replace(hidden_from, text.size, "")
-  Display { shown: out.finish(), markup, standard }
+  Display { shown: out.finish(), markup, standard, link_ends }
 }
 
 // The tokenizer takes an empty end tag, or the marks around CDATA, along with the text.

@@ -9,9 +9,15 @@ import ./traced { Span, Traced }
 // those of its displays.
 pub type Pieces { source: Str, decoded: Traced, shown: List<Traced> = [] }
 
-pub fn Pieces.new(source: Str, take decoded: Traced) -> Pieces { Pieces { source, decoded } }
+pub fn Pieces.new(source: Str, take readings: List<Traced>) -> Pieces {
+  Pieces { source, decoded: last_of(readings) }
+}
 
-pub fn Pieces.add_shown(edit self, take reading: Traced) { @shown.push(reading) }
+pub fn Pieces.add_shown(edit self, take readings: List<Traced>) { @shown.push(last_of(readings)) }
+
+fn last_of(take readings: List<Traced>) -> Traced {
+  readings.pop() else panic("a text has at least one reading")
+}
 
 // Returns where the source has the base64 of its data: links.
 pub fn Pieces.base64(self) -> Cover {

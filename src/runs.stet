@@ -24,7 +24,7 @@ fn is_accent(char: Char) -> Bool { unicode.category(char) is :nonspacing_mark | 
 
 // Chinese, Japanese, Korean and Thai put no space between a name and the word beside it.
 pub fn is_unspaced_letter(char: Char) -> Bool {
-  unicode.is_letter(char) and match unicode.script(char) {
+  char > '\u{7f}' and unicode.is_letter(char) and match unicode.script(char) {
     :han | :bopomofo | :hiragana | :katakana | :hangul | :thai => true
     :common => char is '\u{3000}'..='\u{30ff}'  // such as ー, which both kinds of kana use
     else => false

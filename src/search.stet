@@ -1,7 +1,7 @@
 // Searches the subjects and the text of the new message for details that could expose a source.
 import addr { Addr }
 import extra/mime
-import ./addresses
+import ./addresses { AddressFinder }
 import ./aliases { FileName }
 import ./angled { AngledFinder }
 import ./blocks
@@ -47,6 +47,7 @@ pub data Found { findings: List<Finding> = [], terms: Set<Text> = Set() }
 pub type Search {
   origins: Map<Text, Origin>,
   addresses: Terms,
+  any_address: AddressFinder,
   names: Terms,
   ips: Set<Addr>,
   given: List<Text>,
@@ -82,6 +83,7 @@ pub fn Search.new(details: Details, terms: [Text]) -> Search {
   Search {
     origins: details.origins,
     addresses: Terms.new(details, for_addresses: true),
+    any_address: AddressFinder.new(details.addresses()),
     names: Terms.new(details, for_addresses: false),
     ips: details.ips,
     given: terms,
@@ -190,21 +192,24 @@ pub fn Search.in_text(
     if blocks.begins_in(readings[0]) { encoded.lines.push(index + 1) }
   }
 
-  if spelling.hides_line_break(text, markup) { @note_splits(text, counts, source, edit sightings) }
+  if spelling.hides_line_break(text, markup) {
+    note_splits(@count_whole(text, source), counts, edit sightings)
+  }
 
   if markup is :soft_breaks and quotes.has_loose_marks(text) {
-    @note_splits(spelling.without_soft_breaks(text, :loose), counts, source, edit sightings)
+    joined = spelling.without_soft_breaks(text, :loose)
+    note_splits(@count_whole(joined, source), counts, edit sightings)
   }
 
   // What's in a link or a comment isn't displayed, so it mustn't be taken for one that is.
   if markup is :html and not counts.is_empty() {
-    between_tags = @count_terms(spelling.readings(spelling.between_tags(text)), source)
+    between_tags = @count_whole(spelling.between_tags(text), source)
     for term in counts.keys() {
       counts[term] = min(counts[term], between_tags.get(term) else 0)
     }
   }
 
-  @note_splits(spelling.displayed(text, markup), counts, source, edit sightings)
+  note_splits(@count_displayed(text, markup, source), counts, edit sightings)
 
   var findings = List<Finding>()
   for term, sighting in sightings {
@@ -234,19 +239,42 @@ pub fn Search.in_text(
 }
 
 // Notes each detail that the whole text has more often than its pieces do.
-fn Search.note_splits(
-  edit self,
-  whole: Str,
+fn note_splits(
+  whole: Map<Text, Int>,
   in_pieces: Map<Text, Int>,
-  source: Source,
   edit sightings: Map<Text, Sighting>,
 ) {
-  for term, count in @count_terms(spelling.readings(whole), source) {
+  for term, count in whole {
     if count > (in_pieces.get(term) else 0) {
       sightings.get_or_insert(term, Sighting {}).is_split = true
     }
   }
 }
+
+fn Search.count_whole(edit self, text: Str, source: Source) -> Map<Text, Int> {
+  @count_terms(spelling.readings(text), source)
+}
+
+// The end of a link splits no detail that's known, but it may end any other address.
+fn Search.count_displayed(edit self, text: Str, markup: Markup, source: Source) -> Map<Text, Int> {
+  var most = @count_whole(spelling.displayed(text, markup), source)
+  if markup is not :html or most.all((term, _) => @is_known(term)) { return most }
+
+  most.retain((term, _) => @is_known(term))
+  for marked in spelling.readings(spelling.with_link_ends(text)) {
+    var link_ends = marked.bytes.find_all_bytes("\0"), counts = Map<Text, Int>()
+    for earlier in 0..link_ends.size { link_ends[earlier] -= earlier }
+    for address in @other_addresses(marked.replace("\0", ""), link_ends) {
+      counts.increment(address)
+    }
+
+    keep_most(edit most, counts)
+  }
+
+  most
+}
+
+fn Search.is_known(self, term: Str) -> Bool { @origins.has(term) or @given.has(term) }
 
 // Counts each detail in the reading that has the most of it.
 fn Search.count_terms(edit self, readings: [Text], source: Source) -> Map<Text, Int> {
@@ -264,7 +292,7 @@ fn Search.count_terms(edit self, readings: [Text], source: Source) -> Map<Text, 
 
     // An attachment has to be read by a person anyway, and may list thousands of people.
     if source is not :attachment {
-      for address in other_addresses(reading, @origins) { counts.increment(address) }
+      for address in @other_addresses(reading, link_ends: []) { counts.increment(address) }
     }
 
     keep_most(edit most, counts)
@@ -289,9 +317,10 @@ fn keep_most(edit most: Map<Text, Int>, counts: Map<Text, Int>) {
 }
 
 // A source may have a second address, and those in a header that couldn't be parsed aren't known.
-fn other_addresses(reading: Str, origins: Map<Text, Origin>) -> List<Text> {
-  addresses.find_all(reading)
-    .filter(address => not origins.has(address) and not is_scrubbed(address))
+fn Search.other_addresses(self, reading: Str, link_ends: [Int]) -> List<Text> {
+  @any_address.find_all(reading, link_ends)
+    .map(span => "{reading[span.start..span.end]}")
+    .filter(address => not @origins.has(address) and not is_scrubbed(address))
 }
 
 // The new IDs are shaped like addresses.

@@ -103,7 +103,7 @@ pub fn displayed(text: Str, markup: Markup) -> Text {
     :plain => text
     :soft_breaks => without_soft_breaks(text, :strict)
     :folded_lines => text.replace("\r\n", "\n").replace("\n ", "").replace("\n\t", "")
-    :html => without_tags(text, in_their_place: "")
+    :html => without_tags(text, _ => "")
   }
 }
 
@@ -131,16 +131,23 @@ pub fn without_soft_breaks(text: Str, flowed: Flowed) -> Text {
 }
 
 // Returns the text of an HTML page, with a mark wherever a tag or a comment splits it.
-pub fn between_tags(source: Str) -> Text { without_tags(source, in_their_place: "|") }
+pub fn between_tags(source: Str) -> Text { without_tags(source, _ => "|") }
 
-fn without_tags(source: Str, in_their_place: Str) -> Text {
+// Returns the text of an HTML page, with a NUL wherever a link ends. No body has one of its own.
+pub fn with_link_ends(source: Str) -> Text {
+  without_tags(source, token => if ends_link(token) { "\0" } else { "" })
+}
+
+pub fn ends_link(token: html.Token) -> Bool { token is :end(name) and name == "a" }
+
+fn without_tags(source: Str, in_place_of: fn(html.Token) -> Text) -> Text {
   var out = "", line = ShownLine {}
   for token in html.tokenizer(source) {
     if token is :text(text) {
       if line.add(text) { out.push('\n') }
       out.add(text)
     } else {
-      out.add(in_their_place)
+      out.add(in_place_of(token))
     }
 
     if ends_line(token) {

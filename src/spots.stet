@@ -1,6 +1,6 @@
 // Finds just where a text has the details that are to be redacted.
 import addr { Addr }
-import ./addresses
+import ./addresses { AddressFinder }
 import ./angled { AngledFinder }
 import ./choices { Choices }
 import ./details { Details }
@@ -23,6 +23,7 @@ pub type Locator {
   pub readonly details: List<Text>,
   known_count: Int,
   addresses: OverlapFinder,
+  any_address: AddressFinder,
   names: OverlapFinder,
   name_positions: List<Int>,
   words: Set<Int>,
@@ -62,6 +63,7 @@ pub fn Locator.new(removed: Details, choices: Choices) -> Locator {
   Locator {
     known_count: details.size,
     addresses: OverlapFinder.new(addresses, :anywhere),
+    any_address: AddressFinder.new(removed.addresses()),
     names: OverlapFinder.new(words, :words),
     words: Set.of(name_positions),
     name_positions,
@@ -81,18 +83,19 @@ pub fn Locator.new(removed: Details, choices: Choices) -> Locator {
 }
 
 // Returns the spots of each reading. The most decoded comes first, since it names a detail best.
-pub fn Locator.spots_in(edit self, readings: [Traced]) -> List<Spot> {
+// `link_ends` are offsets in the source.
+pub fn Locator.spots_in(edit self, readings: [Traced], link_ends: [Int] = []) -> List<Spot> {
   var spots = List<Spot>()
-  for _, reading in reverse readings { spots += @spots_in_reading(reading) }
+  for _, reading in reverse readings { spots += @spots_in_reading(reading, link_ends) }
   spots
 }
 
 // Whether the spot has only names and terms, and no phone number.
 pub fn Locator.is_word(self, spot: Spot) -> Bool { spot.details.all(detail => @words.has(detail)) }
 
-fn Locator.spots_in_reading(edit self, reading: Traced) -> List<Spot> {
+fn Locator.spots_in_reading(edit self, reading: Traced, link_ends: [Int]) -> List<Spot> {
   var spots = List<Spot>(), reach = 0
-  for found in @matches(reading.text) {
+  for found in @matches(reading.text, link_ends.filter_map(at => reading.offset_of(at))) {
     if found.end <= reach { continue }  // It's inside a longer one.
     reach = found.end
 
@@ -111,7 +114,7 @@ fn Locator.spots_in_reading(edit self, reading: Traced) -> List<Spot> {
 }
 
 // Returns the matches in order, with the longest first where several begin together.
-fn Locator.matches(edit self, reading: Str) -> List<Match> {
+fn Locator.matches(edit self, reading: Str, link_ends: [Int]) -> List<Match> {
   text = hyphens.as_spaces(reading)
   var found = @addresses.longest_matches(text)
   ips.each_in(text, :text, (ip, start, end) => {
@@ -133,12 +136,12 @@ fn Locator.matches(edit self, reading: Str) -> List<Match> {
     found.push(Match { ..split, term: @hyphenated_positions[split.term] })
   }
 
-  addresses.each_in(text, (start, end) => {
-    address = text[start..end]
+  for span in @any_address.find_all(text, link_ends) {
+    address = text[span.start..span.end]
     if not search.is_scrubbed(address) and not @choices.keeps(address) {
-      found.push(Match { start, end, term: @position_of(address) })
+      found.push(Match { start: span.start, end: span.end, term: @position_of(address) })
     }
-  })
+  }
 
   found.sort_by(each => (each.start, -each.end))
   found
