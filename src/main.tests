@@ -544,3 +544,33 @@ test "only an address goes, and not the words beside it" with scenarios {
     ]
   })
 }
+
+test "the whole header of a message that's cut short supplies details" with scenarios {
+  tip = tip_header + """
+    Content-Type: multipart/mixed; boundary="BB"
+
+    --BB
+
+    Pat Boss wrote this from 203.0.113.9.
+    --BB
+    Content-Type: message/rfc822
+
+    Received: from pc9 ([203.0.113.9]) by mx.acme.example
+    From: Pat Boss <pboss@acme.example>
+    Subject: samples
+
+    Dump it to
+    """
+  with_tool(() => {
+    write_file("tip", tip)
+    expect samples.section(second_run("first", "", exit_code: 1).1, "Removed details") == [
+      "Part 1.1, line 1: \"pat boss\", a name from the From field of part 1.2.1.",
+      "Part 1.1, line 1: \"203.0.113.9\", an IP address from the Received field of part 1.2.1.",
+    ]
+
+    (texts, list) = second_run("second", "--redact", exit_code: 1)
+    expect texts == ["[redacted-1] wrote this from [redacted-2]."]
+    expect samples.section(list, "Withheld")
+      == ["Part 1.2: no closing boundary follows it, so it may be cut short."]
+  })
+}
