@@ -1,0 +1,107 @@
+// Cuts a tip short at each place inside its last part, under any layers and encodings. Each header
+// that's still whole has to supply its details, and the part has to be withheld all the same.
+import ./choices { Choices, Mistake }
+import ./drawn { Transfer }
+import ./outline
+import ./reasons { Reason }
+import ./samples { section }
+import ./scrub
+
+const memo = """
+  Received: from pc ([203.0.113.7]) by mx
+  From: Pat Boss <pb@acme.example>
+  Subject: =?x?Q?secret?=
+  Content-Type: multipart/mixed; boundary=memo
+
+  secret
+  --memo
+  Content-Type: message/rfc822
+
+  From: Al Roe <a@b>
+
+  secret
+  --memo
+  Content-Type: application/pdf; name=boss-notes.pdf
+
+  secret
+  --memo--
+  """
+
+// `header_end` is the end of the header that has the detail, with its blank line.
+table Detail | text: Str        | header_end: Str {
+  ip         | "203.0.113.7"    | "boundary=memo\n\n"
+  name       | "Pat Boss"       | "boundary=memo\n\n"
+  inner_name | "Al Roe"         | "<a@b>\n\n"
+  file_name  | "boss-notes.pdf" | "notes.pdf\n\n"
+}
+
+type Layer = group | forward(drawn.Wrapper, Transfer)
+type Layers = List<Layer> where it.size <= 3
+type Length = Int where 0 <= it <= 300
+
+// Returns the start of a part, which ends part way through its encoding if it has one.
+fn wrapped(contents: Str, layer: Layer, depth: Int) -> Text {
+  :forward(wrapper, transfer) =
+    layer else return "Content-Type: multipart/mixed; boundary=b{depth}\n\n--b{depth}\n{contents}"
+
+  // A plain file is only known to be mail by its header.
+  header = "Content-Type: {wrapper.media_type}\n"
+  mail = "From: a@b\nReturn-Path: a@b\nContent-Type: message/rfc822\n\n{contents}"
+  encoded = drawn.encoded(mail, transfer)
+  header + match transfer {
+    :raw => encoded
+    :base64 => "{encoded.trim_end().trim_end_chars("=")}"
+    :quoted_printable => "{encoded}="
+  }
+}
+
+fn tip_with(last_part: Str) -> Text {
+  text = Detail.all.map(detail => detail.text).join(", ")
+  "Content-Type: multipart/mixed; boundary=top\n\n--top\n\n{text}\n--top\n{last_part}"
+}
+
+test "each header that's whole supplies its details, and no other does" (
+  layers: Layers,
+  length: Length,
+) {
+  left = memo.first_bytes(length)
+  var part = "Content-Type: message/rfc822\n\n{left}"
+  for depth, layer in layers { part = wrapped(part, layer, depth) }
+
+  scrubbed = scrub.scrub(tip_with(part), "t", Choices { redacts: true })
+  [_, text, notice] = outline.of(scrubbed.message) else panic("not two parts")
+  expect notice.what == :notice(Reason.cut_short.explanation) and scrubbed.review.needs_action()
+  expect not scrubbed.message.contains("secret")
+  for detail in Detail.all {
+    expect text.what is :text(words)
+      and words.contains(detail.text) != left.contains(detail.header_end)
+  }
+
+  report = scrubbed.review.report()
+  expect section(report, "Withheld") is [item] and item.starts_with("Part 1.2")
+  expect not section(report, "Other changes").any(item => item.starts_with("Part"))
+}
+
+test "an attachment that's cut short is mentioned as a dropped one is" {
+  file = "Content-Type: application/pdf; name=boss-notes.pdf\n\nsecret"
+  dropped = scrub.scrub(tip_with("{file}\n--top--"), "t", Choices { dropped: Set.of(["1.2"]) })
+  scrubbed = scrub.scrub(tip_with(file), "t")
+  expect outline.texts(scrubbed.message) == outline.texts(dropped.message)
+  expect section(scrubbed.review.report(), "Withheld")
+    == ["Part 1.2, attachment-1.pdf (was \"boss-notes.pdf\"): {Reason.cut_short.explanation}."]
+}
+
+test "mail in a file supplies details, though the tip ends inside the closing boundary" {
+  tip = tip_with("Content-Type: a/b; name=a.eml\n\n{memo}\n--top-")
+  expect section(scrub.scrub(tip, "t").review.report(), "Removed details").size == 3
+}
+
+test "dropping a part that's cut short changes nothing, and the parts in it have no numbers" {
+  tip = tip_with("Content-Type: message/rfc822\n\n{memo}")
+  expect scrub.scrub(tip, "t", Choices { dropped: Set.of(["1.2"]) }).review.report()
+    == scrub.scrub(tip, "t").review.report()
+  expect scrub.scrub(tip, "t", Choices { dropped: Set.of(["1.2.1"]) }) fails Mistake {
+    problem: :no_such_part,
+    ..,
+  }
+}
