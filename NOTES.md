@@ -54,7 +54,7 @@
 - Relative links aren't resolved. A kept attachment that had a Content-Location is listed as a change, unless a link to its location or its ID was replaced, anywhere in the tip. A mention of its name or its bare ID isn't a link. This doesn't make the exit code 1. An inline HTML frame or a forwarded message isn't an attachment, so it isn't listed.
 - A `cid:` or `mid:` link to something that isn't in the tip gets a replacement too, if it has an @.
 - Each run's IDs and boundaries have a new random part, so that mail programs don't mix up two tips.
-- If a multipart has no closing boundary, its last part is withheld, since it may be cut short.
+- If a multipart has no closing boundary, its last part is withheld, since it may be cut short. Each header in it that's whole, up to its blank line, supplies details as a dropped part's does. So an attachment there has a numbered name, which replaces its mentions.
 - A boundary line may end in spaces and tabs. If it ends in anything else, it's taken for part of what comes before it, and a text or an attachment that has one is withheld.
 - Text that isn't valid in its charset is withheld. With no charset, it has to be UTF-8, whatever an HTML page says of itself. In a subject, invalid bytes become U+FFFD.
 - If the tip's own header can't be parsed, or the file is a mailbox of several messages, the new message is just a notice.

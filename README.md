@@ -89,6 +89,8 @@ ASCII letter or digit. Once its domain has a dot, it also stops at `</a>`, and a
 "xn--". One that a header had is still found whole. **A word that's joined on in any other way goes
 with the address,** as "Call" does in "jdoe@acme.example.Call", so read what the list quotes.
 
+A part that's cut short is withheld, but the details in its whole headers are still searched for.
+
 Relative links aren't resolved, so an image may no longer show in its page. Each attachment that had
 a Content-Location is listed under "Other changes", unless a link to it was replaced.
 

@@ -3,10 +3,12 @@
 import extra/mime
 import ./reasons { Reason }
 
+// One that `is_cut_short` is only read for the headers in it.
 pub type Entity {
   pub readonly headers: mime.Headers,
   pub readonly media_type: Text,
   pub readonly body: [u8],
+  pub readonly is_cut_short: Bool = false,
 }
 
 const content_fields: List<Text> = [
@@ -37,6 +39,14 @@ pub fn parse(source: [u8], default_type: Str = "text/plain") -> Entity {
   }
 
   Entity { headers, media_type, body: source[size..] }
+}
+
+// Without its blank line, a header could end in the middle of a name or an address.
+pub fn parse_cut_short(source: [u8], default_type: Str = "text/plain") -> Entity {
+  start = parse(source, default_type)
+  header = concat(["\n", start.headers.raw])
+  if not header.ends_with("\n\n") and not header.ends_with("\n\r\n") { fail Reason.cut_short }
+  Entity { ..start, is_cut_short: true }
 }
 
 // Returns the line that begins at `start`, without its LF or CR LF, and where the next one begins.
@@ -76,10 +86,15 @@ fn has_unreadable_type(headers: mime.Headers) -> Bool {
 pub fn Entity.decoded(self) -> List<u8> {
   encoding = @headers.transfer_encoding()
   if encoding is :unknown { fail Reason.unknown_encoding }
-  if encoding is :base64 and continues_after_padding(@body) { fail Reason.damaged_encoding }
 
   var decoder = mime.Decoder.new(encoding), out = List<u8>()
   decoder.push(@body, edit out)
+  if @is_cut_short {
+    decoder.end_lossy(edit out)
+    return out
+  }
+
+  if encoding is :base64 and continues_after_padding(@body) { fail Reason.damaged_encoding }
   decoder.end_strict(edit out) catch _ { fail Reason.damaged_encoding }
   out
 }

@@ -45,7 +45,7 @@ pub fn read(tip: [u8], to_drop: Set<Text> = Set()) -> (Message, Removed) {
   claim withholds(result.0.body, to_drop)
 
   var reader = Reader { to_drop, removed: Removed {} }
-  message = reader.read_message(tip, "1") catch reason {
+  message = reader.read_message(tip, "1", is_cut_short: false) catch reason {
     Message { body: Part { place: "1", content: :withheld(reason) } }
   }
 
@@ -53,10 +53,11 @@ pub fn read(tip: [u8], to_drop: Set<Text> = Set()) -> (Message, Removed) {
 }
 
 // `place` is that of the message's body.
-fn Reader.read_message(edit self, source: [u8], place: Str) -> Message {
+fn Reader.read_message(edit self, source: [u8], place: Str, is_cut_short: Bool) -> Message {
   claim if succeeds { withholds(result.body, @to_drop) }
 
-  whole = entity.parse(without_envelope(source))
+  bytes = without_envelope(source)
+  whole = if is_cut_short { entity.parse_cut_short(bytes) } else { entity.parse(bytes) }
   if whole.headers.fields().is_empty() { fail Reason.no_header }
 
   Message {
@@ -153,6 +154,23 @@ fn Reader.read_part(edit self, source: [u8], place: Str, default_type: Str) -> P
   @read_entity(parsed, place)
 }
 
+// It's read as a dropped part is, so that its whole headers give their details and use up their new
+// names. But the parts inside it have no numbers, and so can't be dropped.
+fn Reader.read_cut_short(edit self, source: [u8], place: Str, default_type: Str) -> Part {
+  claim result.content is :withheld(:cut_short)
+
+  start = entity.parse_cut_short(source, default_type) catch _ {
+    return Part { place, content: :withheld(:cut_short) }
+  }
+
+  earlier_omissions = @removed.omissions.size
+  earlier_drops = @removed.dropped.size
+  part = @read_entity(start, place)
+  @removed.omissions.truncate(earlier_omissions)
+  @removed.dropped.truncate(earlier_drops)
+  Part { ..part, content: :withheld(:cut_short) }
+}
+
 fn Reader.read_entity(edit self, source: Entity, place: Str) -> Part {
   claim withholds(result, @to_drop)
 
@@ -211,7 +229,10 @@ fn Reader.read_content(edit self, source: Entity, names: [Text], place: Str) -> 
   if formats.refusal(media_type, extensions) is some(reason) { fail reason }
   if media_type.starts_with("multipart/") { return :multipart(@read_multipart(source, place)) }
   if media_type.starts_with("message/") { fail Reason.hidden_headers }
-  if @open_boundaries.any(boundary => multipart.has_boundary_line(source.body, boundary)) {
+
+  // A tip may be cut short inside a boundary line.
+  if not source.is_cut_short
+      and @open_boundaries.any(boundary => multipart.has_boundary_line(source.body, boundary)) {
     fail Reason.stray_boundary
   }
 
@@ -222,7 +243,7 @@ fn Reader.read_content(edit self, source: Entity, names: [Text], place: Str) -> 
   contents = source.decoded()
   if formats.refusal_by_contents(contents) is some(reason) { fail reason }
   if extensions.has("eml") or is_saved_mail(contents) {
-    return :forwarded(@read_message(contents, "{place}.1"))
+    return :forwarded(@read_message(contents, "{place}.1", source.is_cut_short))
   }
 
   charset = if source.keyword("charset") is some(name) { Charset.of(name) } else { none }
@@ -235,10 +256,10 @@ fn Reader.read_forwarded(edit self, source: Entity, place: Str) -> Content {
 
   // Decoding makes a copy, which a long chain of forwards would hold at every level.
   if source.headers.transfer_encoding() is :identity {
-    return :forwarded(@read_message(source.body, "{place}.1"))
+    return :forwarded(@read_message(source.body, "{place}.1", source.is_cut_short))
   }
 
-  :forwarded(@read_message(source.decoded(), "{place}.1"))
+  :forwarded(@read_message(source.decoded(), "{place}.1", source.is_cut_short))
 }
 
 // Mail is often attached as a plain file, whose header would then be kept with its other bytes.
@@ -285,7 +306,7 @@ fn Reader.read_multipart(edit self, source: Entity, place: Str) -> Multipart {
       if is_whole {
         @read_part(piece, inner, default_type)
       } else {
-        Part { place: inner, content: :withheld(:cut_short) }
+        @read_cut_short(piece, inner, default_type)
       }
     )
   }
