@@ -574,3 +574,22 @@ test "the whole header of a message that's cut short supplies details" with scen
       == ["Part 1.2: no closing boundary follows it, so it may be cut short."]
   })
 }
+
+test "attachments whose names differ before a slash get their own names" with scenarios {
+  parts: List<Text> = [
+    "\nCompare Minutes 1/5/2027.pdf with Minutes 2/6/2027.pdf.",
+    attached("application/pdf", "Minutes 1/5/2027.pdf", "JVBERi0xLjQK"),
+    attached("application/pdf", "Minutes 2/6/2027.pdf", "JVBERi0xLjUK"),
+  ]
+  with_tool(() => {
+    write_file("tip", tip_header + group("mixed", "BB", parts))
+    (texts, list) = second_run("first", "", exit_code: 0)
+    expect texts == ["Compare attachment-1.pdf with attachment-2.pdf."]
+    expect samples.section(list, "Attachments") == [
+      "Part 1.2, attachment-1.pdf (was \"Minutes 1/5/2027.pdf\"): 9 bytes.",
+      "Part 1.3, attachment-2.pdf (was \"Minutes 2/6/2027.pdf\"): 9 bytes.",
+    ]
+    expect second_run("second", "--name 1.2=january.pdf --name 1.3=february.pdf", exit_code: 0).0
+      == ["Compare january.pdf with february.pdf."]
+  })
+}
