@@ -39,7 +39,8 @@
 - Text or HTML that has a file name, or whose disposition isn't inline, is an attachment.
 - Text attachments, which include JSON, XML and SVG, are searched for removed details, but never changed, and still count as unexamined. One whose charset is unlisted or wrong may hide them, as UTF-7 does.
 - An attachment keeps its type, extension and charset only if src/formats.stet lists them. Otherwise the type is application/octet-stream, the extension comes from the type, and there's no charset.
-- Attachments with the same name get the same new name. If a part gives two names, the one that a mail program shows decides. The other is replaced in the text too, and stands for that part unless another is shown by it.
+- Attachments with the same name get the same new name. If a part gives two names, the one that a mail program shows decides. The other is replaced in the text too, and stands for that part unless another is shown by it. If different files give it, it's listed instead.
+- A file's name is all that its header gives, with any "/" or "\" or drive letter. What follows the last of those is its ending, which counts as a second name. If endings or second names differ only in case, from each other or from a whole name, a mention has to be exact, or else it's listed.
 - `--name` replaces a numbered name wherever that would have been, so also on any other part that had the same name. The numbered name is then free to be another attachment's NAME, but a withheld or dropped part's isn't. NAMEs that differ only in case are different.
 - A part is named twice even if both NAMEs are the same. One inside a dropped part "isn't an attachment that's kept".
 - NAME's extension decides nothing: an attachment is kept, typed and searched as it would have been. What's redacted is decided as if the mentions had their numbered names, so a detail that a NAME makes with the words beside it stays, and is listed.

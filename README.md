@@ -89,6 +89,11 @@ ASCII letter or digit. Once its domain has a dot, it also stops at `</a>`, and a
 "xn--". One that a header had is still found whole. **A word that's joined on in any other way goes
 with the address,** as "Call" does in "jdoe@acme.example.Call", so read what the list quotes.
 
+Names that differ before a "/" or a "\" are different, as `2025/report.pdf` and `2026/report.pdf` are.
+A mention of just the ending is replaced if it can mean only one file, or is one's whole name, and is
+otherwise listed. A mention that a line break or a tag splits is listed too, and is never taken for a
+file whose name is inside it.
+
 A part that's cut short is withheld, but the details in its whole headers are still searched for.
 
 Relative links aren't resolved, so an image may no longer show in its page. Each attachment that had
@@ -127,8 +132,7 @@ options reach the proved code is only tested too, and nothing proves that a run 
   none gets one that was noticed in the tip. Noticing those, and putting the placeholders in the
   text, are only tested.
 - An ID or a file name keeps the replacement that it was first given, and those that were read as
-  different get different ones. But **a file's name is read from its last "/" on,** so
-  `2025/report.pdf` and `2026/report.pdf` get the same new name.
+  different get different ones.
 - If your `--name` options are accepted, each of those attachments gets just its NAME. A file with
   any other number keeps its numbered name, and two that had different numbers never get the same
   name. Which options are refused, and finding the attachment at a PART, are only tested.

@@ -65,10 +65,12 @@ pub proof fn names_differ(a: FileName, b: FileName) {
 }
 
 // `shown` has the names that a reader of the tip would see, and `others` those that a part gave
-// besides. `given` has each replacement, even that of a part with no name.
+// besides, such as a name's ending. `shared` has those of the others that different files gave.
+// `given` has each replacement, even that of a part with no name.
 pub type FileNames {
   pub readonly shown: Map<Text, FileName> = Map(),
   others: Map<Text, FileName> = Map(),
+  shared: Set<Text> = Set(),
   pub readonly given: List<FileName> = [],
 }
   // Attachments with different names get different numbers.
@@ -99,7 +101,10 @@ pub fn FileNames.rename(edit self, originals: [Text], format: Format) -> FileNam
   }
 
   name = copy @shown[first]
-  for other in originals[1..] { _ = @others.get_or_insert(other, name) }
+  for other in originals[1..] {
+    if @others.get_or_insert(other, name) != name { @shared.add(other) }
+  }
+
   name
 }
 
@@ -114,8 +119,31 @@ pub fn FileNames.by_original(self) -> Map<Text, FileName> {
   claim every original, name in @shown { result.get(original) == name }
 
   var names = copy @shown
-  for original, name in @others { _ = names.get_or_insert(original, name) }
+  for original, name in @others {
+    if not @shared.has(original) { _ = names.get_or_insert(original, name) }
+  }
+
   names
+}
+
+// This has even those that nothing replaces.
+pub fn FileNames.originals(self) -> List<Text> { @shown.keys() + @others.keys() }
+
+// Returns, in lower case, each of the other names that could mean several files if case is ignored.
+pub fn FileNames.ambiguous(self) -> Set<Text> {
+  var first = Map<Text, FileName>(), found = Set<Text>()
+  for original, name in @others {
+    if @shown.has(original) { continue }
+    lower = original.lower_ascii()
+    if first.get_or_insert(lower, name) != name or @shared.has(original) { found.add(lower) }
+  }
+
+  for original, name in @shown {
+    lower = original.lower_ascii()
+    if (first.get(lower) else name) != name { found.add(lower) }
+  }
+
+  found
 }
 
 test "a name that comes again gets the same replacement, and others get their own" {
@@ -132,4 +160,12 @@ test "a part's second name stands for it, until another part is shown by that na
   expect names.by_original()["b.pdf"].text() == "attachment-1.pdf"
   expect names.rename(["b.pdf"], :pdf).text() == "attachment-2.pdf"
   expect names.by_original()["b.pdf"].text() == "attachment-2.pdf"
+}
+
+test "a second name that different files gave stands for none of them" {
+  var names = FileNames.new()
+  for first in ["a.pdf", "a.pdf"] { _ = names.rename([first, "c.pdf"], :pdf) }
+  expect names.by_original().has("c.pdf") and names.ambiguous().is_empty()
+  _ = names.rename(["b.pdf", "c.pdf"], :pdf)
+  expect not names.by_original().has("c.pdf") and names.ambiguous().keys() == ["c.pdf"]
 }

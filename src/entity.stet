@@ -127,11 +127,18 @@ fn Entity.as_part(self) -> mime.Part {
   }
 }
 
-// Returns every name that the header gives the part, starting with the one that a reader would see.
-// A name that can't be decoded is given as it was written.
+// Returns every name that the header gives the part, starting with the one that a reader would see,
+// and then what follows its last slash. A name that can't be decoded is given as it was written.
 pub fn Entity.file_names(self) -> List<Text> {
   var names = List<Text>()
-  if @headers.file_name() is some(name) { names.push(name) }
+  if @headers.file_name() is some(ending) {
+    given = @headers.param_lossy("content-disposition", "filename")
+      else @headers.param_lossy("content-type", "name")
+      else panic("a file name has no parameter")
+    names.push(given.replace("\t", " "))  // The library does the same to the ending.
+    if names[0] != ending and not ending.is_blank() { names.push(ending.trim()) }
+  }
+
   for (key, value) in @headers.params("content-disposition") + @headers.params("content-type") {
     if key.cut('*').0 is "name" | "filename" and not value.is_blank() { names.push(value) }
   }

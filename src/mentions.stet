@@ -21,10 +21,13 @@ type Rule =
   | scheme           // the start of any other cid: or mid: URL
 
 // Locations are kept apart, since an image's is often its file name too. One only counts as the
-// whole of a link or an image's source.
+// whole of a link or an image's source. A name that's `ambiguous` only counts if it's one of the
+// `spellings`, in just that case.
 type Replacer {
   rules: Map<Text, Rule>,
   locations: Map<Text, Int>,
+  ambiguous: Set<Text>,
+  spellings: Set<Text>,
   finder: Finder,
   longer_names: LongerNames,
   ids: Numbering,
@@ -44,12 +47,23 @@ pub fn replace_all(edit message: Message, removed: Removed, token: Token) -> Rep
   claim clean.same_but_words(old message, message)
 
   var rules = rules_for(removed, token), locations = removed.locations.by_spelling()
+  spellings = Set.of(rules.keys())
   finder = Finder.new(rules.keys() + locations.keys())
   add_lower_case(edit rules)
   add_lower_case(edit locations)
   ids = removed.ids.by_spelling().keys().filter(id => id.has('@'))
-  longer_names = LongerNames.new(removed.file_names.by_original().keys() + ids)
-  var replacer = Replacer { rules, locations, finder, longer_names, ids: removed.ids, token }
+  longer_names = LongerNames.new(removed.file_names.originals() + ids)
+  var replacer = Replacer {
+    rules,
+    locations,
+    ambiguous: removed.file_names.ambiguous(),
+    spellings,
+    finder,
+    longer_names,
+    ids: removed.ids,
+    token,
+  }
+
   replacer.edit_message(edit message)
   take replacer.done
 }
@@ -168,6 +182,8 @@ fn Replacer.replacement(edit self, text: Str, found: Match, is_in_url: Bool) -> 
     @done.linked_locations.add(number)
     return (aliases.location_text(number), found.end)
   }
+
+  if @ambiguous.has(lower) and not @spellings.has(exact) { return none }
 
   rule = copy try (@rules.get(exact) else @rules.get(lower))
   match rule {
