@@ -69,23 +69,17 @@ fn Plan.of(source: Str, markup: Markup, new_names: [Span], edit locator: Locator
 
   readings = tracing.readings(Traced.of(source))
   var spots = locator.spots_in(readings).map(spot => (spot, View.source))
-  var pieces = Pieces.new(source, readings)
+  decoded = last_of(readings)
+  var shown = List<Traced>()
   plan.mark_quotes(Traced.of(source))
   for page in display.all_of(source, markup) {
     for span in page.markup { plan.mark(span, :markup) }
     for span in page.standard { plan.mark(span, :standard) }
-    shown = tracing.readings(page.shown)
-    for spot in locator.spots_in(shown, page.link_ends) { spots.push((spot, :shown)) }
-    pieces.add_shown(shown)
+    of_page = tracing.readings(page.shown)
+    for spot in locator.spots_in(of_page, page.link_ends) { spots.push((spot, :shown)) }
+    shown.push(last_of(of_page))
     plan.mark_quotes(page.shown)
   }
-
-  base64 = pieces.base64()
-  spots.retain(((spot, _)) => {
-    first_byte = Span { start: spot.span.start, end: spot.span.start + 1 }
-    base64.around(first_byte) is none
-      and not (locator.is_word(spot) and pieces.is_in_word(spot.span))
-  })
 
   for span in new_names { plan.mark(span, :fixed) }
   placeholders.each_in(source, (span, _) => plan.mark(span, :fixed))
@@ -94,16 +88,21 @@ fn Plan.of(source: Str, markup: Markup, new_names: [Span], edit locator: Locator
   // A longer detail comes before those inside it, which then have nothing left to cut. But one
   // that's shown leaves the tags between its pieces, which may have details of their own.
   spots.sort_by(((spot, _)) => (spot.span.start, -spot.span.end, spot.is_other_address))
+  pieces = Pieces.new(source, decoded, shown)
   var reach = [0; 2]
   for (spot, view) in spots {
     edit done = reach[Int(view)]
-    if spot.span.end <= done { continue }
+    if spot.span.end <= done or pieces.has(spot.span, locator.is_word(spot)) { continue }
     plan.add_cut(source, spot, view, from: max(spot.span.start, done))
     done = spot.span.end
   }
 
   plan.cuts.sort_by_int(cut => cut.at)
   plan
+}
+
+fn last_of(take readings: List<Traced>) -> Traced {
+  readings.pop() else panic("a text has at least one reading")
 }
 
 // The spaces around a break are an indent, or are what makes the break a soft one.

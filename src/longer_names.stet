@@ -3,6 +3,7 @@
 // word puts a mention in doubt too.
 import ./cover { Cover }
 import ./display
+import ./finder { Match }
 import ./overlaps { OverlapFinder }
 import ./runs
 import ./spelling { Markup }
@@ -21,11 +22,11 @@ pub fn LongerNames.new(originals: [Text]) -> LongerNames {
   all = OverlapFinder.new(needles, :anywhere)
   var inner = Set<Text>(), longer = Set<Text>()
   for outer in needles {
-    all.each_match(outer, found => {
-      if found.end - found.start == outer.size { return }
+    // Any shorter one that ends in the same place is found inside the longest.
+    for found in all.longest_where(outer, each => each.end - each.start < outer.size) {
       inner.add(needles[found.term])
       longer.add(outer)
-    })
+    }
   }
 
   LongerNames { names, inner, finder: OverlapFinder.new(longer.keys(), :anywhere) }
@@ -46,20 +47,25 @@ pub fn LongerNames.find_in(self, source: Str, markup: Markup) -> Cover {
 }
 
 fn LongerNames.in_reading(self, reading: Traced, source: Str) -> List<Span> {
-  var spans = List<Span>()
   joined = without_gaps(reading.text)
-  @finder.each_match(joined.text, found => {
-    read = joined.source_span(Span { start: found.start, end: found.end })
-    if runs.crosses(reading.text, read.start) or runs.crosses(reading.text, read.end) { return }
+  @finder
+    .longest_where(joined.text, found => @is_name(reading, span_in(joined, found), source))
+    .map(found => reading.source_span(span_in(joined, found)))
+}
 
-    // Where nothing splits it, it has to have just the name's own spaces.
-    span = reading.source_span(read)
-    written = reading.text[read.start..read.end]
-    is_split = written.has('\n') or source[span.start..span.end].find_in(splitters) is not none
-    if is_split or @names.has(written) { spans.push(span) }
-  })
+fn span_in(joined: Traced, found: Match) -> Span {
+  joined.source_span(Span { start: found.start, end: found.end })
+}
 
-  spans
+// Where nothing splits it, it has to have just a name's own spaces.
+fn LongerNames.is_name(self, reading: Traced, span: Span, source: Str) -> Bool {
+  if runs.crosses(reading.text, span.start) or runs.crosses(reading.text, span.end) { return false }
+
+  written = reading.text[span.start..span.end]
+  in_source = reading.source_span(span)
+  @names.has(written)
+    or written.has('\n')
+    or source[in_source.start..in_source.end].find_in(splitters) is not none
 }
 
 fn needle(name: Str) -> Text { without_gaps(name).text }

@@ -29,7 +29,8 @@ type Replacer {
   ambiguous: Set<Text>,
   spellings: Set<Text>,
   finder: Finder,
-  longer_names: LongerNames,
+  originals: List<Text>,
+  longer_names: LongerNames? = none,
   ids: Numbering,
   token: Token,
   done: Replaced = Replaced {},
@@ -52,14 +53,13 @@ pub fn replace_all(edit message: Message, removed: Removed, token: Token) -> Rep
   add_lower_case(edit rules)
   add_lower_case(edit locations)
   ids = removed.ids.by_spelling().keys().filter(id => id.has('@'))
-  longer_names = LongerNames.new(removed.file_names.originals() + ids)
   var replacer = Replacer {
     rules,
     locations,
     ambiguous: removed.file_names.ambiguous(),
     spellings,
     finder,
-    longer_names,
+    originals: removed.file_names.originals() + ids,
     ids: removed.ids,
     token,
   }
@@ -155,11 +155,16 @@ fn Replacer.replaced(edit self, source: Str, markup: Markup, key: (Text, Source)
 // Leaves out each name or ID that's only part of a longer one, as after a line break in that.
 fn Replacer.matches(edit self, source: Str, markup: Markup, unescaped: Unescaped) -> List<Match> {
   matches = @finder.matches(unescaped.text)
-  if not matches.any(found => @longer_names.is_inside_one(unescaped.text[found.start..found.end])) {
+  if matches.is_empty() { return matches }
+
+  // They take long to prepare if there are thousands, so that waits until one is mentioned.
+  if @longer_names is none { @longer_names = LongerNames.new(@originals) }
+  longer_names = @longer_names else panic("they were just prepared")
+  if not matches.any(found => longer_names.is_inside_one(unescaped.text[found.start..found.end])) {
     return matches
   }
 
-  longer = @longer_names.find_in(source, markup)
+  longer = longer_names.find_in(source, markup)
   matches.filter(found => {
     span = Span {
       start: unescaped.source_offset(found.start),

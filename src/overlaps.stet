@@ -112,13 +112,30 @@ pub fn OverlapFinder.longest_matches(self, text: Str) -> List<Match> {
   found
 }
 
+// Returns the longest match that ends at each position and is wanted, in order.
+pub fn OverlapFinder.longest_where(self, text: Str, is_wanted: fn(Match) -> Bool) -> List<Match> {
+  var wanted = List<Match>()
+  for longest in @longest_matches(text) {
+    var next: Match? = longest
+    while next is some(found) and not is_wanted(found) { next = @next_shorter(found) }
+    if next is some(found) { wanted.push(found) }
+  }
+
+  wanted
+}
+
 // Passes each match, however many end together.
 pub fn OverlapFinder.each_match(self, text: Str, visit: fn(Match)) {
-  for found in @longest_matches(text) {
-    var next: Int? = found.term
-    while next is some(term) {
-      visit(Match { start: found.end - @sizes[term], end: found.end, term })
-      next = @shorter.get(term)
+  for longest in @longest_matches(text) {
+    var next: Match? = longest
+    while next is some(found) {
+      visit(found)
+      next = @next_shorter(found)
     }
   }
+}
+
+fn OverlapFinder.next_shorter(self, found: Match) -> Match? {
+  term = try @shorter.get(found.term)
+  Match { start: found.end - @sizes[term], end: found.end, term }
 }

@@ -36,6 +36,10 @@ test "the matches are those of a plain search" (
   finder = OverlapFinder.new(terms, bounds)
   expect finder.longest_matches(text) == longest
 
+  var odd = all_matches.filter(found => found.term % 2 == 1)
+  odd.dedup_by(found => found.end)
+  expect finder.longest_where(text, found => found.term % 2 == 1) == odd
+
   var passed = List<Match>()
   finder.each_match(text, found => passed.push(found))
   expect passed == all_matches

@@ -7,31 +7,25 @@ import ./traced { Span, Traced }
 
 // Each is a last reading, which has no escapes left. `decoded` is the source's own, and `shown` has
 // those of its displays.
-pub type Pieces { source: Str, decoded: Traced, shown: List<Traced> = [] }
+pub type Pieces { source: Str, decoded: Traced, shown: List<Traced>, base64: Cover }
 
-pub fn Pieces.new(source: Str, take readings: List<Traced>) -> Pieces {
-  Pieces { source, decoded: last_of(readings) }
-}
-
-pub fn Pieces.add_shown(edit self, take readings: List<Traced>) { @shown.push(last_of(readings)) }
-
-fn last_of(take readings: List<Traced>) -> Traced {
-  readings.pop() else panic("a text has at least one reading")
-}
-
-// Returns where the source has the base64 of its data: links.
-pub fn Pieces.base64(self) -> Cover {
-  var spans = base64_in(@decoded)
-  for reading in @shown { spans += base64_in(reading) }
-  Cover.new(spans)
+pub fn Pieces.new(source: Str, take decoded: Traced, take shown: List<Traced>) -> Pieces {
+  base64 = Cover.new(base64_in(decoded) + shown.flat_map(reading => base64_in(reading)))
+  Pieces { source, decoded, shown, base64 }
 }
 
 fn base64_in(reading: Traced) -> List<Span> {
   blocks.base64_in(reading.text).map(span => reading.source_span(span))
 }
 
+// Any detail can be a piece of a picture, but only one that `is_word` can be a piece of a word.
+pub fn Pieces.has(self, span: Span, is_word: Bool) -> Bool {
+  first_byte = Span { start: span.start, end: span.start + 1 }
+  @base64.around(first_byte) is not none or (is_word and @is_in_word(span))
+}
+
 // A reading may have a whole word where its escapes or its tags hide the rest, as in Ma&ntilde;ana.
-pub fn Pieces.is_in_word(self, span: Span) -> Bool {
+fn Pieces.is_in_word(self, span: Span) -> Bool {
   is_in_escape = every at in span.start..span.end { @decoded.offset_of(at) is none }
   is_in_escape or @runs_on(@decoded, span) or @shown.any(reading => @runs_on(reading, span))
 }

@@ -197,13 +197,20 @@ def test_hostile_sizes():
     code, _, review = scrub(tip.encode())
     assert code == 1 and '"u7@x"' in review and len(review) < 2000
 
+    names = ["a.pdf " * n + "a.pdf" for n in range(500)]
+    files = "".join(f'\n--b\nContent-Type: a/b; name="{name}"\n\nx' for name in names)
+    tip = f"Content-Type: multipart/mixed; boundary=b\n\n--b\n\n{'a.pdf ' * 300_000}, a.pdf{files}\n--b--"
+    code, raw, _ = scrub(tip.encode())
+    assert code == 0 and evidence(valid_parts(raw))[0] == "attachment-500.pdf " * 600 + ", attachment-1.pdf"
 
-test_example()
-test_example_redacted()
-test_random_messages()
-test_large_message()
-test_large_log()
-test_large_redaction()
-test_large_quoted_reply()
-test_large_named_and_hyphenated()
-test_hostile_sizes()
+
+if __name__ == "__main__":
+    test_example()
+    test_example_redacted()
+    test_random_messages()
+    test_large_message()
+    test_large_log()
+    test_large_redaction()
+    test_large_quoted_reply()
+    test_large_named_and_hyphenated()
+    test_hostile_sizes()
