@@ -1,9 +1,8 @@
 # Notes
 
 ## Open questions about the spec
-- **May `--name` break rule 5?** It's taken that it may not. So naming an attachment also names those that had the same name, and it's an error to give them different NAMEs, or to give a NAME that another part ends up with.
-- **Should a detail inside a NAME make the exit code 1?** NAME is never redacted, but rules 6 and 9 still hold. So where the text mentions jane-notes.pdf, "jane" is listed, until it's kept.
-- **Is a file's name "a name" that a break after a hyphen wraps?** It's taken to be, since a miss could expose a source. An ID or a location isn't, unless it's shaped like an address.
+- **Is a name that's wholly inside one escape a piece,** as Lt is in `&lt;` and Ed in `%ED`? It's taken to be, since no reader sees a name there. So it stays, and is listed.
+- **Do "--" and `</a>` also stop an address before its @?** They're taken to count only after its domain's first dot. So `--redact` takes "me" from "Write to me--jdoe@acme.example".
 
 ## Rules that must always hold
 1. No unapproved header survives, however deep it was.
@@ -28,7 +27,7 @@
 - The approved fields are Subject and those that hold the message together, as README.md lists them. Senders get no pseudonyms, which would show that the source also wrote one of the forwarded messages.
 - A header that was pasted into the text is text, as in an inline forward. So is one that a stray blank line or a damaged boundary has made text for every mail program. It stays. A line is listed if src/search.stet knows its field, as it does From, Received and any that begins with X-, Content- or Resent-.
 - A `data:` link, a uuencoded file and a PGP block are text too. They stay, with any name that isn't redacted, and the line where each begins is listed.
-- "--" and `</a>` only end an address after the first dot of its domain, so "me--jdoe@acme.example" is one address. "xn--" only counts at the start of a label, and takes in any further hyphens straight after it, as Punycode has them. An @ that has ".." straight before or after it is no address, unless a header had it.
+- In an address, "xn--" only counts at the start of a label, and takes in any further hyphens straight after it, as Punycode has them. An @ that has ".." straight before or after it is no address, unless a header had it.
 - Host names aren't listed. Nor are disguised addresses, such as one that a link has in base64 or as `jd-40acme.example`, though the list always warns about links.
 - A damaged header supplies no details. An email address that was only there is listed among the other details if it's in the text, but not if it's in an attachment. Its names and IP addresses aren't listed.
 - A saved file that begins with a "From " line is a mailbox if a later one comes before a line like `Note:` or `https:`. All of it is withheld, even though that can be a single message's prose.
@@ -42,6 +41,8 @@
 - Attachments with the same name get the same new name. If a part gives two names, the one that a mail program shows decides. The other is replaced in the text too, and stands for that part unless another is shown by it. If different files give it, it's listed instead.
 - A file's name is all that its header gives, with any "/" or "\" or drive letter. What follows the last of those is its ending, which counts as a second name. If endings or second names differ only in case, from each other or from a whole name, a mention has to be exact, or else it's listed.
 - `--name` replaces a numbered name wherever that would have been, so also on any other part that had the same name. The numbered name is then free to be another attachment's NAME, but a withheld or dropped part's isn't. NAMEs that differ only in case are different.
+- `--name` can't break rule 5. So it's an error to give different NAMEs to attachments that had the same name, or to give a NAME that another part ends up with.
+- NAME is never redacted, but a detail inside it is listed, with exit code 1. So where the text mentions jane-notes.pdf, "jane" is listed, until it's kept.
 - A part is named twice even if both NAMEs are the same. One inside a dropped part "isn't an attachment that's kept".
 - NAME's extension decides nothing: an attachment is kept, typed and searched as it would have been. What's redacted is decided as if the mentions had their numbered names, so a detail that a NAME makes with the words beside it stays, and is listed.
 - A mention counts whatever the case of its ASCII letters. If two names or IDs differ only in case, the exact one is meant.
@@ -76,13 +77,13 @@
 - A detail is redacted in links and comments, and through escapes and invisible characters. An encoded word that holds details goes whole, and leaves a placeholder for each.
 - The quote marks that begin a line count as spaces within a name or a term, in any text or text attachment. They're any run of ">", spaces and tabs, in any spelling that the search sees through. A ">" in the middle of a line is no quote mark.
 - A name or a term that has a word beginning with ">", such as "Ops > Night Desk", is also found wherever its words come with any ">" between them, even in the middle of a line. Where a reply wraps it, its own can't be told from a quote mark.
-- A line break straight after a hyphen is wrapping, in a name, a file's name, a term or a removed address. Quote marks, an indent and empty lines may follow it. The hyphen has to be the detail's own, and may be a Unicode one, but not a dash or a soft hyphen. Any other hard break inside a word counts as a space, as does one that has a space before it.
+- A line break straight after a hyphen is wrapping, in a name, a file's name, a term or a removed address, but not in an ID or a location unless it's shaped like an address. Quote marks, an indent and empty lines may follow it. The hyphen has to be the detail's own, and may be a Unicode one, but not a dash or a soft hyphen. Any other hard break inside a word counts as a space, as does one that has a space before it.
 - If a detail has a ">", or a space after a hyphen, and a break after a hyphen splits it, then any ">" and any spaces after its hyphens are ignored.
 - In HTML, a line begins after a line break in the source, even if tags come next, and wherever one is shown, as after `<br>` or at the edge of a paragraph or a table's cell.
 - If tags or line breaks split a detail, it's listed as "across lines or tags". The placeholder takes the first piece and the others go. The tags stay, and so do the breaks, with the spaces around them and the quote marks after them.
 - A detail inside a longer one goes with it, and only the longer one is listed as redacted. Two that partly overlap get a placeholder each.
 - Redacting a detail can bring out another that was run together with it, as in `Jane2001:db8::7`. That one stays and is listed.
-- A file's name, an ID or a location can be a piece of a longer word or number, as a name can. A letter's accents and vowel signs are part of it. It runs on through escapes, invisible characters, soft breaks and tags, but not past a picture or a tag that begins a line. A name or a term that's wholly inside one escape, as Lt is in `&lt;`, is a piece too.
+- A file's name, an ID or a location can be a piece of a longer word or number, as a name can. A letter's accents and vowel signs are part of it. It runs on through escapes, invisible characters, soft breaks and tags, but not past a picture or a tag that begins a line.
 - A `data:` link's base64 goes on to the quote or bracket that closes the link. Without those, it goes on through each word of 20 or more of its characters, and then one shorter word that completes it and has both letters and other characters. Any detail that begins in it is a piece, even a phone number.
 - A name or a term stays, and is listed, where it's nothing but a standard HTML tag or attribute, or a piece of one. src/tags.stet lists them.
 - With `--redact`, pasted headers and encoded blocks are listed as without it, and the details in them are redacted, except in a `data:` link's base64. The list has a "Redacted" section only with `--redact`.

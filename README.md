@@ -38,7 +38,7 @@ choose one that doesn't identify the source. Attachments that had the same name 
 `--redact` leaves a name or a term that's only a piece of something longer, where a letter runs on
 from its own letter or a digit from its own digit, as Ana is in "Mañana" and 4471 in "$144710". So
 is anything in a `data:` link's base64. **A piece stays,** and is listed just as without `--redact`.
-Chinese, Japanese, Korean and Thai letters don't run on, so "Janeさん" is redacted, and so is "jane84".
+Chinese, Japanese, Korean and Thai letters don't run on, so "Janeさん" is redacted, as "jane84" is.
 
 A term with seven or more digits, and nothing else but spaces and `+ - . ( ) /`, is a phone number.
 It's found however it's punctuated, so "555 010 7788" finds `(555) 010-7788` and `tel:+15550107788`.
@@ -89,10 +89,10 @@ ASCII letter or digit. Once its domain has a dot, it also stops at `</a>`, and a
 "xn--". One that a header had is still found whole. **A word that's joined on in any other way goes
 with the address,** as "Call" does in "jdoe@acme.example.Call", so read what the list quotes.
 
-Names that differ before a "/" or a "\" are different, as `2025/report.pdf` and `2026/report.pdf` are.
-A mention of just the ending is replaced if it can mean only one file, or is one's whole name, and is
-otherwise listed. A mention that a line break or a tag splits is listed too, and is never taken for a
-file whose name is inside it.
+Names that differ before a "/" or a "\" are different, as `2025/report.pdf` and `2026/report.pdf`
+are. A mention of just the ending is replaced if it can mean only one file, or is one's whole name,
+and is otherwise listed. A mention that a line break or a tag splits is never taken for another file
+whose name is inside it.
 
 A part that's cut short is withheld, but the details in its whole headers are still searched for.
 
@@ -109,7 +109,7 @@ options reach the proved code is only tested too, and nothing proves that a run 
 **Proved**
 - The new message has just the parts that were read, in the same order and nesting. Replacing
   mentions and redacting change nothing but the words of subjects and text. **That they change the
-  right words, and no others, is only tested.** REVIEWS.md has cases where they don't.
+  right words, and no others, is only tested.**
 - Each header, at every depth, has only fields with approved names, and no value can start another
   field. From, Date and the IDs are approved fields, and that their values are replaced is only
   tested. A header inside a kept attachment, or pasted into the text, isn't covered.
@@ -150,14 +150,16 @@ that's still found there is listed, unless it's just what's left of one that you
 
 **Only tested**
 - The reading: finding each part and its boundary, telling a header from text, decoding, and
-  deciding what to withhold. Drawn tips are compared with a model of each part and its place.
+  deciding what to withhold. Drawn tips are compared with a model of each part and its place. Ones
+  that are cut short have to give the details of just their whole headers.
   Damaged ones are compared with the library's parser, so that no field that it sees becomes text.
 - The words of the text and the notices, the values of the other fields, and that the new boundaries
   differ from each other. A script compares the built program with Python's mail parser, on messages
   of up to 50 MB.
 - Replacing mentions. In drawn tips, each has to point to the same part as it did, one that stays
   has to be listed, and words that only resemble one have to be left alone. An attachment that had a
-  location has to be listed just if nothing links to it.
+  location has to be listed just if nothing links to it. Names are drawn inside one another, with
+  their mentions split anywhere, and with the same endings after a slash.
 - That naming changes nothing else. With drawn text around the mentions, and with or without
   `--redact`, the subject, the text and the parts' fields have to be those of a run without `--name`,
   but for that name. A script names 2,000 attachments that 20 MB of text mentions.
@@ -167,6 +169,9 @@ that's still found there is listed, unless it's just what's left of one that you
 - Redacting. In drawn tips, each detail in each spelling has to become just its placeholder, and be
   listed as redacted where a first run lists it. In jumbles of details and markup, the list has to
   have whatever a fresh search finds. A script redacts 20 MB of text, and 20 MB of quoted replies.
+- That pieces stay and are listed, and where an address stops. Letters and digits of several scripts
+  are drawn on each side of names and terms, words on each side of addresses, and details inside
+  `data:` links. A script redacts 20 MB of these.
 - Wrapping, quoting and phone numbers. Names and terms are drawn with any breaks and quote marks
   between their words, in each kind of text, and phone numbers in any punctuation. Names, terms and
   an address are drawn with breaks after their hyphens too. Each has to be listed, and leave

@@ -1,5 +1,7 @@
 # Reviews
 
+The nine bugs in these two reviews have since been fixed. The questions for the owner are still open.
+
 ## 2027-01-07, of a108cb7
 
 Tried with the built program:
