@@ -1,8 +1,7 @@
 # Notes
 
 ## Open questions about the spec
-- **Is a name that's wholly inside one escape a piece,** as Lt is in `&lt;` and Ed in `%ED`? It's taken to be, since no reader sees a name there. So it stays, and is listed.
-- **Do "--" and `</a>` also stop an address before its @?** They're taken to count only after its domain's first dot. So `--redact` takes "me" from "Write to me--jdoe@acme.example".
+None.
 
 ## Rules that must always hold
 1. No unapproved header survives, however deep it was.
@@ -27,6 +26,7 @@
 - The approved fields are Subject and those that hold the message together, as README.md lists them. Senders get no pseudonyms, which would show that the source also wrote one of the forwarded messages.
 - A header that was pasted into the text is text, as in an inline forward. So is one that a stray blank line or a damaged boundary has made text for every mail program. It stays. A line is listed if src/search.stet knows its field, as it does From, Received and any that begins with X-, Content- or Resent-.
 - A `data:` link, a uuencoded file and a PGP block are text too. They stay, with any name that isn't redacted, and the line where each begins is listed.
+- "--" and `</a>` don't stop an address before its @, so `--redact` takes "me" from "Write to me--jdoe@acme.example".
 - In an address, "xn--" only counts at the start of a label, and takes in any further hyphens straight after it, as Punycode has them. An @ that has ".." straight before or after it is no address, unless a header had it.
 - Host names aren't listed. Nor are disguised addresses, such as one that a link has in base64 or as `jd-40acme.example`, though the list always warns about links.
 - A damaged header supplies no details. An email address that was only there is listed among the other details if it's in the text, but not if it's in an attachment. Its names and IP addresses aren't listed.
@@ -84,6 +84,7 @@
 - A detail inside a longer one goes with it, and only the longer one is listed as redacted. Two that partly overlap get a placeholder each.
 - Redacting a detail can bring out another that was run together with it, as in `Jane2001:db8::7`. That one stays and is listed.
 - A file's name, an ID or a location can be a piece of a longer word or number, as a name can. A letter's accents and vowel signs are part of it. It runs on through escapes, invisible characters, soft breaks and tags, but not past a picture or a tag that begins a line.
+- A name that's wholly inside one escape is a piece, as Lt is in `&lt;` and Ed in `%ED`.
 - A `data:` link's base64 goes on to the quote or bracket that closes the link. Without those, it goes on through each word of 20 or more of its characters, and then one shorter word that completes it and has both letters and other characters. Any detail that begins in it is a piece, even a phone number.
 - A name or a term stays, and is listed, where it's nothing but a standard HTML tag or attribute, or a piece of one. src/tags.stet lists them.
 - With `--redact`, pasted headers and encoded blocks are listed as without it, and the details in them are redacted, except in a `data:` link's base64. The list has a "Redacted" section only with `--redact`.
