@@ -1,10 +1,7 @@
 // Draws the words that are written up against an address. The list has to quote just the address,
 // and --redact has to take just that.
-import ./choices { Choices }
 import ./drawn
-import ./outline
-import ./samples { section }
-import ./scrub { Scrubbed }
+import ./samples { run }
 
 // An unusual one can only be told from the words beside it if a header had it.
 table Address | text: Str                       | is_unusual: Bool {
@@ -56,10 +53,6 @@ fn written(address: Address, spelling: Spelling, placeholder: Str?) -> Text {
   if placeholder is some(text) { "{text}{left}" } else { address.text.replace("@", at_sign) }
 }
 
-fn Scrubbed.quoted(self, title: Str) -> List<Text> {
-  section(@review.report(), title).map(item => "{item.split('"').get(1) else ""}")
-}
-
 test "just the address is listed and redacted, with the placeholder that it has elsewhere" (
   address: Address,
   before: Before,
@@ -74,14 +67,14 @@ test "just the address is listed and redacted, with the placeholder that it has 
   subtype = if is_html { "html" } else { "plain" }
   tip = "{field}Content-Type: text/{subtype}\n{drawn.encoded(text, :base64)}"
 
-  first = scrub.scrub(tip, "t")
+  first = run(tip)
   expect first.quoted("Removed details") + first.quoted("Other details") == [address.text]
 
-  second = scrub.scrub(tip, "t", Choices { redacts: true })
-  expect outline.texts(second.message)
+  second = run(tip, redacts: true)
+  expect second.texts()
     == ["{before.text}{written(address, spelling, "[redacted-1]")}{after.text}\n[redacted-1]"]
-  expect second.quoted("Redacted") == [address.text] and not second.review.needs_action()
+  expect second.quoted("Redacted") == [address.text] and not second.needs_action
 
-  kept = scrub.scrub(tip, "t", Choices { redacts: true, kept: Set.of([address.text]) })
-  expect outline.texts(kept.message) == [text] and not kept.review.needs_action()
+  kept = run(tip, redacts: true, kept: [address.text])
+  expect kept.texts() == [text] and not kept.needs_action
 }

@@ -1,15 +1,6 @@
-import ./review { Review }
-import ./samples { group, section }
-import ./scrub
+import ./samples { group, run }
 
 const sender = "From: Jane Doe <jd@acme.example>\nX-IP: 2001:DB8:0::7\n"
-
-fn reviewed(tip: Str, kept: [Text], terms: [Text] = []) -> Review {
-  var choices = Choices {}
-  for text in kept { choices.keep(text) }
-  for text in terms { choices.add_term(text) }
-  scrub.scrub(tip, "t", choices).review
-}
 
 test "the exit code is 0 just if every detail is kept, and the list only gains notes" (
   is_kept: [Bool; 4],
@@ -25,45 +16,44 @@ test "the exit code is 0 just if every detail is kept, and the list only gains n
     if is_kept[index] { kept.push(detail) }
   }
 
-  for line in reviewed(tip, []).report().lines() {
+  for line in run(tip).report.lines() {
     has_note = kept.any(detail => line.contains("\"{detail.lower_ascii()}\""))
     expected.add("{line}{if has_note { " Kept on request." } else { "" }}\n")
   }
 
-  review = reviewed(tip, kept)
-  expect review.report() == expected
-  expect review.needs_action() == (kept.size < details.size)
+  outcome = run(tip, kept: kept)
+  expect outcome.report == expected
+  expect outcome.needs_action == (kept.size < details.size)
 }
 
 test "a piece of a detail keeps nothing" {
   tip = "{sender}\njd@acme.example"
-  review = reviewed(tip, ["acme.example", "jd@acme.example.org"])
-  expect review.needs_action() and review.report() == reviewed(tip, []).report()
+  outcome = run(tip, kept: ["acme.example", "jd@acme.example.org"])
+  expect outcome.needs_action and outcome.report == run(tip).report
 }
 
 test "a pasted header is listed even if its details are kept" {
-  review = reviewed("{sender}\nFrom: jd@acme.example", ["jd@acme.example", "from"])
-  expect review.needs_action()
-  expect section(review.report(), "Other details")
-    == ["Part 1, line 1: what looks like a pasted header."]
+  outcome = run("{sender}\nFrom: jd@acme.example", kept: ["jd@acme.example", "from"])
+  expect outcome.needs_action
+  expect outcome.items("Other details") == ["Part 1, line 1: what looks like a pasted header."]
 }
 
 test "a detail with a control character is kept as the list quotes it" {
   tip = "To: \"Al\u{1}Roe\" <a@b>\n\nAl\u{1}Roe"
-  [item] = section(reviewed(tip, []).report(), "Removed details") else panic("not one item")
-  expect not reviewed(tip, [item.split('"').list()[1]]).needs_action()
+  [detail] = run(tip).quoted("Removed details") else panic("not one item")
+  expect not run(tip, kept: [detail]).needs_action
 }
 
 test "a text of spaces and invisible characters is blank" {
   text = each("", " \t", "\u{a0}\u{200b}")
-  expect reviewed("", [text]) fails Mistake { problem: :blank_keep, .. }
-  expect reviewed("", [], terms: [text]) fails Mistake { problem: :blank_term, .. }
+  expect run("", kept: [text]) fails Mistake { problem: :blank_keep, .. }
+  expect run("", terms: [text]) fails Mistake { problem: :blank_term, .. }
 }
 
 fn listed_with(tip: Str, terms: [Text], title: Str) -> List<Text> {
-  review = reviewed(tip, [], terms)
-  expect review.needs_action()
-  section(review.report(), title)
+  outcome = run(tip, terms: terms)
+  expect outcome.needs_action
+  outcome.items(title)
 }
 
 test "a term is listed just where a name would be" {
@@ -86,9 +76,10 @@ test "a term that's found nowhere is listed, even if a header had it" {
 }
 
 test "a term isn't hidden by a longer detail, even one that's kept" {
-  review = reviewed("To: Pat Boss <a@b>\n\nPat Boss 7", ["Pat Boss"], terms: ["boss 7", "7", "pat"])
-  expect section(review.report(), "Other details").is_empty()
-  expect section(review.report(), "Removed details") == [
+  outcome =
+    run("To: Pat Boss <a@b>\n\nPat Boss 7", terms: ["boss 7", "7", "pat"], kept: ["Pat Boss"])
+  expect outcome.items("Other details").is_empty()
+  expect outcome.items("Removed details") == [
     "Part 1, line 1: \"pat boss\", a name from the To field of part 1. Kept on request.",
     "Part 1, line 1: \"pat\", a term that you gave.",
     "Part 1, line 1: \"boss 7\", a term that you gave.",
@@ -107,12 +98,12 @@ test "a phone number is listed in a subject and a text attachment" {
 
 test "a phone number can't be both a term and kept, however each is punctuated" {
   (kept, term) = each(("(555) 010-7788", "5550107788"), ("20301137", "203.0.113.7"))
-  expect reviewed("", [kept], terms: [term]) fails Mistake { problem: :kept_term, .. }
+  expect run("", terms: [term], kept: [kept]) fails Mistake { problem: :kept_term, .. }
 }
 
 test "a phone number is kept by its digits, but an IP address isn't" {
-  expect not reviewed("To: 555-010-7788 <a@b>\n\n555-010-7788", ["555 010 7788"]).needs_action()
-  expect reviewed("X-IP: 203.0.113.7\n\n203.0.113.7", ["20.30.113.7"]).needs_action()
+  expect not run("To: 555-010-7788 <a@b>\n\n555-010-7788", kept: ["555 010 7788"]).needs_action
+  expect run("X-IP: 203.0.113.7\n\n203.0.113.7", kept: ["20.30.113.7"]).needs_action
 }
 
 test "a term that's a detail anyway is listed once" {

@@ -1,11 +1,9 @@
 // Cuts a tip short at each place inside its last part, under any layers and encodings. Each header
 // that's still whole has to supply its details, and the part has to be withheld all the same.
-import ./choices { Choices, Mistake }
+import ./choices { Mistake }
 import ./drawn { Transfer }
-import ./outline
 import ./reasons { Reason }
-import ./samples { section }
-import ./scrub
+import ./samples { run }
 
 const memo = """
   Received: from pc ([203.0.113.7]) by mx
@@ -68,40 +66,35 @@ test "each header that's whole supplies its details, and no other does" (
   var part = "Content-Type: message/rfc822\n\n{left}"
   for depth, layer in layers { part = wrapped(part, layer, depth) }
 
-  scrubbed = scrub.scrub(tip_with(part), "t", Choices { redacts: true })
-  [_, text, notice] = outline.of(scrubbed.message) else panic("not two parts")
-  expect notice.what == :notice(Reason.cut_short.explanation) and scrubbed.review.needs_action()
+  scrubbed = run(tip_with(part), redacts: true)
+  [_, text, notice] = scrubbed.parts() else panic("not two parts")
+  expect notice.what == :notice(Reason.cut_short.explanation) and scrubbed.needs_action
   expect not scrubbed.message.contains("secret")
   for detail in Detail.all {
     expect text.what is :text(words)
       and words.contains(detail.text) != left.contains(detail.header_end)
   }
 
-  report = scrubbed.review.report()
-  expect section(report, "Withheld") is [item] and item.starts_with("Part 1.2")
-  expect not section(report, "Other changes").any(item => item.starts_with("Part"))
+  expect scrubbed.items("Withheld") is [item] and item.starts_with("Part 1.2")
+  expect not scrubbed.items("Other changes").any(item => item.starts_with("Part"))
 }
 
 test "an attachment that's cut short is mentioned as a dropped one is" {
   file = "Content-Type: application/pdf; name=boss-notes.pdf\n\nsecret"
-  dropped = scrub.scrub(tip_with("{file}\n--top--"), "t", Choices { dropped: Set.of(["1.2"]) })
-  scrubbed = scrub.scrub(tip_with(file), "t")
-  expect outline.texts(scrubbed.message) == outline.texts(dropped.message)
-  expect section(scrubbed.review.report(), "Withheld")
+  dropped = run(tip_with("{file}\n--top--"), dropped: ["1.2"])
+  scrubbed = run(tip_with(file))
+  expect scrubbed.texts() == dropped.texts()
+  expect scrubbed.items("Withheld")
     == ["Part 1.2, attachment-1.pdf (was \"boss-notes.pdf\"): {Reason.cut_short.explanation}."]
 }
 
 test "mail in a file supplies details, though the tip ends inside the closing boundary" {
   tip = tip_with("Content-Type: a/b; name=a.eml\n\n{memo}\n--top-")
-  expect section(scrub.scrub(tip, "t").review.report(), "Removed details").size == 3
+  expect run(tip).items("Removed details").size == 3
 }
 
 test "dropping a part that's cut short changes nothing, and the parts in it have no numbers" {
   tip = tip_with("Content-Type: message/rfc822\n\n{memo}")
-  expect scrub.scrub(tip, "t", Choices { dropped: Set.of(["1.2"]) }).review.report()
-    == scrub.scrub(tip, "t").review.report()
-  expect scrub.scrub(tip, "t", Choices { dropped: Set.of(["1.2.1"]) }) fails Mistake {
-    problem: :no_such_part,
-    ..,
-  }
+  expect run(tip, dropped: ["1.2"]).report == run(tip).report
+  expect run(tip, dropped: ["1.2.1"]) fails Mistake { problem: :no_such_part, .. }
 }

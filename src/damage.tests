@@ -5,8 +5,7 @@ import extra/mime
 import ./drawn { Layer, Layers, Nested, Node }
 import ./outline { Item }
 import ./reasons { Reason }
-import ./samples
-import ./scrub
+import ./samples { run }
 
 type Damage = set_byte(u8) | drop_byte | line(LineDamage)
 
@@ -54,9 +53,9 @@ fn damaged_line(line: [u8], change: LineDamage) -> List<u8> {
 }
 
 fn check(tip: [u8]) {
-  scrubbed = tasks.isolated(limits: tasks.Limits { cpu: :total(10s) }, () => scrub.scrub(tip, "t"))
-  items = outline.of(scrubbed.message)
-  report = scrubbed.review.report()
+  scrubbed = tasks.isolated(limits: tasks.Limits { cpu: :total(10s) }, () => run(tip))
+  items = scrubbed.parts()
+  report = scrubbed.report
   samples.expect_listed(report, items)
   expect compare(mime.parse(tip, mime.Limits {}).0, "1", items) == items.size
   for item in items {
@@ -183,9 +182,9 @@ test "if a damaged boundary line loses any text, something is listed as withheld
     if tip.bytes[at..].starts_with("\n--") { starts.push(at + 1) }
   }
 
-  scrubbed = scrub.scrub(damaged(tip, :line(change), starts[position % starts.size]), "t")
-  if samples.section(scrubbed.review.report(), "Withheld").is_empty() {
-    items = outline.of(scrubbed.message)
+  scrubbed = run(damaged(tip, :line(change), starts[position % starts.size]))
+  if scrubbed.items("Withheld").is_empty() {
+    items = scrubbed.parts()
     for index in 0..row.size {
       expect items.any(item => item.what is :text(text) and text.contains("evidence {index}"))
     }

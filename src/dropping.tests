@@ -1,13 +1,8 @@
 // Drops parts from tips, and compares the outcome with that of a run without the option.
-import ./choices { Choices, Mistake }
+import ./choices { Mistake }
 import ./drawn { Node }
 import ./outline { Item }
-import ./samples { group, section }
-import ./scrub { Scrubbed }
-
-fn without(tip: Str, places: [Text]) -> Scrubbed {
-  scrub.scrub(tip, "t", Choices { dropped: Set.of(places) })
-}
+import ./samples { group, run }
 
 const notice = outline.What.notice("the editor left it out")
 
@@ -34,10 +29,10 @@ test "a dropped part is a notice, and all the others are as they were" (
   items = drawn.expected(node)
   places = picks.map(pick => items[pick % items.size].place)
   left = left_of(items, places)
-  scrubbed = without(drawn.source(node), places)
-  expect outline.of(scrubbed.message) == left
-  samples.expect_listed(scrubbed.review.report(), left)
-  expect scrubbed.review.needs_action() == left.any(item => match item.what {
+  scrubbed = run(drawn.source(node), dropped: places)
+  expect scrubbed.parts() == left
+  samples.expect_listed(scrubbed.report, left)
+  expect scrubbed.needs_action == left.any(item => match item.what {
     :notice(_) => item.what != notice
     :file(contents) => drawn.begins_like_mail(contents)
     else => false
@@ -49,15 +44,18 @@ test "a part that's not in the tip is refused" (node: Node, pick: u8) {
   outer = items[pick % items.size].place
   children = items.count(item => item.place.cut_last('.').0 == outer and item.place != outer)
   place = "{outer}.{children + 1}"
-  expect without(drawn.source(node), [outer, place]) fails Mistake { problem: :no_such_part, .. }
+  expect run(drawn.source(node), dropped: [outer, place]) fails Mistake {
+    problem: :no_such_part,
+    ..,
+  }
 }
 
 test "new names stay as they were, in the text too" {
   files = ["a", "b"].map(name => "Content-Type: application/pdf; name={name}.pdf\n\nx")
-  scrubbed = without(group("mixed", "b", ["\na.pdf b.pdf"] + files), ["1.2"])
+  scrubbed = run(group("mixed", "b", ["\na.pdf b.pdf"] + files), dropped: ["1.2"])
   expect scrubbed.message.contains("attachment-1.pdf attachment-2.pdf")
   expect scrubbed.message.contains("filename=\"attachment-2.pdf\"")
-  expect section(scrubbed.review.report(), "Withheld")
+  expect scrubbed.items("Withheld")
     == ["Part 1.2, attachment-1.pdf (was \"a.pdf\"): the editor left it out."]
 }
 
@@ -68,15 +66,14 @@ test "the list says nothing of what a dropped part held" {
     "not a header",
   ])
   tip = group("mixed", "b", ["Content-Type: message/rfc822\n\n{inner}epilogue"])
-  review = without(tip, ["1.1"]).review
-  expect not review.needs_action()
-  expect review.report()
-      .lines()
+  scrubbed = run(tip, dropped: ["1.1"])
+  expect not scrubbed.needs_action
+  expect scrubbed.report.lines()
       .filter(line => line.contains("- Part") or line.contains("- Replaced"))
     == ["  - Part 1.1: the editor left it out."]
 }
 
 test "dropping a message's body leaves its subject" {
-  scrubbed = without("Subject: Audit\n\nSee page 3.", ["1"])
+  scrubbed = run("Subject: Audit\n\nSee page 3.", dropped: ["1"])
   expect scrubbed.message.contains("Subject: Audit") and not scrubbed.message.contains("page")
 }

@@ -1,8 +1,6 @@
 // Draws attachments whose names end alike. Each whole name has to get a number of its own, and an
 // ending may only be replaced where it's clear which file it means.
-import ./outline
-import ./samples { group, section }
-import ./scrub
+import ./samples { group, run }
 
 table Folder | text: Str {
   no_folder  | ""
@@ -42,12 +40,12 @@ fn new_name(name: Str, files: Files) -> Text {
 }
 
 test "each whole name has its own number and mentions, and is quoted whole" (files: Files) {
-  scrubbed = scrub.scrub(tip_of(files.map(file => file.name()).join(", "), files), "t")
+  scrubbed = run(tip_of(files.map(file => file.name()).join(", "), files))
   new_names = files.map(file => new_name(file.name(), files))
-  expect outline.texts(scrubbed.message) == [new_names.join(", ")]
-  expect not scrubbed.review.needs_action()
+  expect scrubbed.texts() == [new_names.join(", ")]
+  expect not scrubbed.needs_action
 
-  items = section(scrubbed.review.report(), "Attachments")
+  items = scrubbed.items("Attachments")
   for index, file in files {
     expect items[index] == "Part 1.{index + 2}, {new_names[index]} (was \"{file.name()}\"): 1 byte."
   }
@@ -59,14 +57,14 @@ test "an ending is replaced just if it can mean only one file, or is one's whole
 ) {
   ending = files[pick % files.size].ending
   meant = Set.of(files.filter(file => file.ending == ending).map(file => file.name())).keys()
-  scrubbed = scrub.scrub(tip_of("First, {ending.text}.", files), "t")
-  items = section(scrubbed.review.report(), "Removed details")
+  scrubbed = run(tip_of("First, {ending.text}.", files))
+  items = scrubbed.items("Removed details")
   if meant.size == 1 or meant.has(ending.text) {
     name = if meant.size == 1 { meant[0] } else { "{ending.text}" }
-    expect outline.texts(scrubbed.message) == ["First, {new_name(name, files)}."]
+    expect scrubbed.texts() == ["First, {new_name(name, files)}."]
     expect items.is_empty()
   } else {
-    expect outline.texts(scrubbed.message) == ["First, {ending.text}."]
+    expect scrubbed.texts() == ["First, {ending.text}."]
     expect items is [item] and item.starts_with("Part 1.1, line 1: \"{ending.text.lower_ascii()}\"")
   }
 }
@@ -79,7 +77,7 @@ test "an ending in another case is only replaced if no other file could be meant
     (File { ..first, folder: :no_folder, ending: :upper }, "REPORT.PDF"),
     (File { ..first, folder: :no_folder }, "attachment-2.pdf"),
   )
-  scrubbed = scrub.scrub(tip_of("REPORT.PDF", [first, second]), "t")
-  expect outline.texts(scrubbed.message) == [left]
-  expect scrubbed.review.needs_action() == (left == "REPORT.PDF")
+  scrubbed = run(tip_of("REPORT.PDF", [first, second]))
+  expect scrubbed.texts() == [left]
+  expect scrubbed.needs_action == (left == "REPORT.PDF")
 }

@@ -1,9 +1,7 @@
 // Draws words that have an attachment's name in them without mentioning it, and checks that they
 // come through unchanged.
 import extra/mime
-import ./outline
-import ./samples { group }
-import ./scrub
+import ./samples { group, run }
 
 table Script | letter: Str | stem: Str {
   latin      | "é"         | "plan"
@@ -37,8 +35,7 @@ test "a name inside a longer one or a web address stays, and the mention beside 
   subtype = if is_html { "html" } else { "plain" }
   text = "Content-Type: text/{subtype}\n\n{name} {word} {name}"
   tip = group("mixed", "top", [text, "Content-Type: a/b; name=\"{name}\"\n\nx"])
-  expect outline.of(scrub.scrub(tip, "t").message)[1].what
-    == :text("attachment-1.pdf {word} attachment-1.pdf")
+  expect run(tip).parts()[1].what == :text("attachment-1.pdf {word} attachment-1.pdf")
 }
 
 table Title | text: Str {
@@ -52,7 +49,7 @@ test "a forwarded message's name never replaces its subject" (title: Title, is_r
   subject = "{if is_reply { "RE: " } else { "" }}{title.text}"
   forwarded = "Content-Type: message/rfc822; name=\"{title.text}\"\n\nSubject: {subject}\n\nx"
   tip = "Subject: FW: {subject}\n{forwarded}"
-  root = mime.parse(scrub.scrub(tip, "t").message, mime.Limits {}).0
+  root = mime.parse(run(tip).message, mime.Limits {}).0
   expect root.headers.get_text("subject") == "FW: {subject}"
   expect root.parts[0].headers.get_text("subject") == subject
   expect root.headers.file_name() == "attachment-1.eml"

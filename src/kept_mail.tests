@@ -1,8 +1,6 @@
 // Draws attachments line by line, and checks that the list has just those that begin like mail.
 import ./drawn { Layers, Nested, Transfer }
-import ./outline
-import ./samples
-import ./scrub
+import ./samples { run }
 
 table Line  | text: Str               | marks_mail: Bool {
   empty     | ""                      | false
@@ -73,8 +71,8 @@ fn Drawn.begins_like_mail(self) -> Bool {
 
 test "each kept attachment that begins like mail is listed, and keeps its bytes" (files: Files) {
   tip = drawn.row(files.map(file => Nested { layers: file.layers, source: file.source() }))
-  scrubbed = scrub.scrub(tip, "t")
-  parts = outline.of(scrubbed.message)
+  scrubbed = run(tip)
+  parts = scrubbed.parts()
   var expected = List<Text>()
   for index, file in files {
     place = drawn.place_in_row(index, file.layers)
@@ -92,9 +90,9 @@ test "each kept attachment that begins like mail is listed, and keeps its bytes"
     }
   }
 
-  items = samples.section(scrubbed.review.report(), "Other details")
+  items = scrubbed.items("Other details")
   expect items.filter(item => item.contains("mail header")) == expected
-  expect expected.is_empty() or scrubbed.review.needs_action()
+  expect expected.is_empty() or scrubbed.needs_action
 }
 
 test "any bytes are judged as the model judges them" (pieces: List<(List<u8>, Line, Ending)>) {

@@ -1,8 +1,6 @@
 // A mention that's in doubt stays in the text. This draws what's around one, and checks that the
 // editor hears of it whenever it stays.
-import ./outline
-import ./samples { group }
-import ./scrub
+import ./samples { group, run }
 
 table Original    | field: Str                                   | text: Str {
   file_name       | "Content-Type: a/b; name=\"jdoe notes.pdf\"" | "jdoe notes.pdf"
@@ -28,9 +26,9 @@ test "a name, an ID or a location is either replaced or listed" (
   line = "{written(before)}{original.text}{written(after)}"
   page = "Content-Type: text/{if is_html { "html" } else { "plain" }}\n\nfirst\n{line}"
   forwarded = "Content-Type: message/rfc822\n\n{original.field}\n\nx"
-  scrubbed = scrub.scrub(group("mixed", "b", [page, forwarded]), "t")
+  scrubbed = run(group("mixed", "b", [page, forwarded]))
 
-  :text(text) = outline.of(scrubbed.message)[1].what else panic("not text")
-  items = samples.section(scrubbed.review.report(), "Removed details")
+  :text(text) = scrubbed.parts()[1].what else panic("not text")
+  items = scrubbed.items("Removed details")
   expect items.any(item => item.starts_with("Part 1.1, line 2")) == text.contains("jdoe")
 }

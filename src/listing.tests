@@ -2,8 +2,7 @@
 // list says just where each one is.
 import codec
 import ./drawn { Layers, Nested, Transfer }
-import ./samples
-import ./scrub
+import ./samples { run }
 
 // Some of these begin or end with another.
 table Person | address: Str {
@@ -172,9 +171,9 @@ fn expected_items(parts: Parts, person: Person, is_removed: Bool) -> List<Text> 
 
 test "each address is listed with its part and its lines" (parts: Parts) {
   tip = drawn.row(parts.map(part => Nested { layers: part.layers, source: part.source() }))
-  report = scrub.scrub(tip, "t").review.report()
-  removed = samples.section(report, "Removed details")
-  others = samples.section(report, "Other details")
+  scrubbed = run(tip)
+  removed = scrubbed.items("Removed details")
+  others = scrubbed.items("Other details")
   for person in Person.all {
     sources = origins(parts, person)
     quoted = "\"{person.address}\""

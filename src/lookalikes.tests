@@ -1,10 +1,7 @@
 // Draws attachments whose names are inside one another, and mentions of them that are split or
 // respelled. No mention may come to lead to another attachment than the one that it named.
-import ./choices { Choices }
 import ./drawn
-import ./outline
-import ./samples { group, section }
-import ./scrub { Scrubbed }
+import ./samples { group, listed, run }
 
 table Name   | text: Str {
   short      | "report.pdf"
@@ -56,13 +53,11 @@ fn written(name: Name, changes: Changes, medium: Medium) -> Text {
 }
 
 // The first name gets attachment-1.
-fn run(text: Str, medium: Medium, names: [Name], redacts: Bool) -> Scrubbed {
+fn tip_of(text: Str, medium: Medium, names: [Name]) -> Text {
   body = "Content-Type: {medium.media_type}\n{drawn.encoded(text, :base64)}"
   files = names.map(name => "Content-Type: application/pdf; name=\"{name.text}\"\n\nx")
-  scrub.scrub(group("mixed", "b", [body] + files), "t", Choices { redacts })
+  group("mixed", "b", [body] + files)
 }
-
-fn Scrubbed.text(self) -> Text { copy outline.texts(@message)[0] }
 
 test "a mention is dealt with as if no other file were attached" (
   name: Name,
@@ -71,16 +66,15 @@ test "a mention is dealt with as if no other file were attached" (
 ) {
   text = "See {written(name, changes, medium)}, too."
   names = [name] + Name.all.filter(other => other != name)
-  (alone, together) = (run(text, medium, [name], false), run(text, medium, names, false))
-  expect together.text() == alone.text()
+  (alone, together) = (tip_of(text, medium, [name]), tip_of(text, medium, names))
+  expect run(together).texts() == run(alone).texts()
 
-  items = section(alone.review.report(), "Removed details")
-  expect items.all(item => section(together.review.report(), "Removed details").has(item))
+  items = listed(alone, "Removed details")
+  expect Set.of(listed(together, "Removed details")).has_all(Set.of(items))
   if items.is_empty() { return }
 
-  redacted = run(text, medium, names, redacts: true)
-  expect redacted.text() == run(text, medium, [name], redacts: true).text()
-  expect not redacted.review.needs_action()
+  redacted = run(together, redacts: true)
+  expect redacted.texts() == run(alone, redacts: true).texts() and not redacted.needs_action
 }
 
 test "the shorter name by itself is replaced, even beside a longer one that stays" (
@@ -93,6 +87,6 @@ test "the shorter name by itself is replaced, even beside a longer one that stay
   longer = name.text.replace("report", "\nreport").replace(".pdf ", ".pdf\n").trim_prefix("\n")
   lead = if before[0] { "the\n" } else if before[1] { "mkowalski- " } else { "" }
   text = "{lead}report.pdf, {longer}, {lead}report.pdf"
-  expect run(text, medium, [:short, name], false).text()
+  expect run(tip_of(text, medium, [:short, name])).texts()[0]
     == "{lead}attachment-1.pdf, {longer}, {lead}attachment-1.pdf"
 }

@@ -1,7 +1,5 @@
-import ./outline
 import ./reader
-import ./samples { group, listed }
-import ./scrub
+import ./samples { group, listed, run }
 
 fn tip_with(text: Str) -> Text {
   "Subject: Scan jane.pdf\nMessage-ID: <m1@jane>\n" + group("mixed", "b", [
@@ -89,7 +87,7 @@ test "only an attachment that's kept is listed for having no link" {
 fn page_with(html: Str, fields: [Text]) -> Text {
   images = fields.map(field => "Content-Type: image/png{field}\n\nx")
   tip = group("related", "b", ["Content-Type: text/html\n\n{html}"] + images)
-  :text(page) = outline.of(scrub.scrub(tip, "t").message)[1].what else panic("not text")
+  :text(page) = run(tip).parts()[1].what else panic("not text")
   page.replace(".t@scrubbed.invalid", "")
 }
 

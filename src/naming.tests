@@ -1,33 +1,25 @@
 // Names attachments, and compares the outcome with that of a run without the option.
 import extra/mime
-import ./choices { Choices }
 import ./drawn { Node }
 import ./outline
-import ./samples { group, section }
-import ./scrub { Scrubbed }
-
-fn named(tip: Str, options: [Text], others: Choices = Choices {}) -> Scrubbed {
-  var choices = copy others
-  for option in options { choices.add_name(option) }
-  scrub.scrub(tip, "t", choices)
-}
+import ./samples { Outcome, group, run }
 
 test "just the attachments that are kept can be named" (node: Node, pick: u8) {
   tip = drawn.source(node)
   items = drawn.expected(node)
   item = items[pick % items.size]
-  expect named(tip, ["{item.place}.0=a"]) fails Mistake { problem: :no_part_to_name, .. }
-  expect named(tip, ["{item.place}=a"], Choices { dropped: Set.of(["1"]) }) fails Mistake {
+  expect run(tip, names: ["{item.place}.0=a"]) fails Mistake { problem: :no_part_to_name, .. }
+  expect run(tip, dropped: ["1"], names: ["{item.place}=a"]) fails Mistake {
     problem: :not_attachment,
     ..,
   }
 
   if item.what is :file(_) {
-    scrubbed = named(tip, ["{item.place}=a"])
-    expect outline.of(scrubbed.message) == items
-    expect scrubbed.review.report().contains("Part {item.place}, a (was \"secret.secret\")")
+    scrubbed = run(tip, names: ["{item.place}=a"])
+    expect scrubbed.parts() == items
+    expect scrubbed.report.contains("Part {item.place}, a (was \"secret.secret\")")
   } else {
-    expect named(tip, ["{item.place}=a"]) fails Mistake { problem: :not_attachment, .. }
+    expect run(tip, names: ["{item.place}=a"]) fails Mistake { problem: :not_attachment, .. }
   }
 }
 
@@ -37,10 +29,10 @@ test "numbers don't shift, and a file that had no name can be given one" {
     "Content-Type: application/pdf; name=b.pdf\n\nx",
     "Content-Type: image/png\n\nx",
   ])
-  scrubbed = named(tip, ["1.3=7", "1.1=Readings"])
+  scrubbed = run(tip, names: ["1.3=7", "1.1=Readings"])
   expect scrubbed.message.contains("Subject: Readings, attachment-2.pdf\r\n")
   expect scrubbed.message.contains("inline; filename=\"7\"\r\nContent-Type: image/png\r\n")
-  expect section(scrubbed.review.report(), "Attachments") == [
+  expect scrubbed.items("Attachments") == [
     "Part 1.1, Readings (was \"a.csv\"): 1 byte.",
     "Part 1.2, attachment-2.pdf (was \"b.pdf\"): 1 byte.",
     "Part 1.3, 7: 1 byte.",
@@ -49,7 +41,7 @@ test "numbers don't shift, and a file that had no name can be given one" {
 
 test "a text attachment is searched whatever it's named" {
   tip = "From: jd@acme.example\nContent-Type: a/b; name=a.csv\n\njd@acme.example"
-  expect named(tip, ["1=a.pdf"]).review.needs_action()
+  expect run(tip, names: ["1=a.pdf"]).needs_action
 }
 
 // The fourth had the same name as the second, and the last is withheld.
@@ -64,8 +56,8 @@ const with_twins = group("mixed", "b", [
 
 // Returns the text, and then the name in each header.
 fn names_with(options: Str, dropped: [Text] = []) -> Text {
-  choices = Choices { dropped: Set.of(dropped) }
-  message = named(with_twins, options.words().map(word => "{word}"), choices).message.utf8_lossy()
+  chosen = options.words().map(word => "{word}")
+  message = run(with_twins, dropped: dropped, names: chosen).message.utf8_lossy()
   names = message.split_text("filename=\"").list()[1..].map(rest => "{rest.cut('"').0}")
   "{outline.texts(message)[0]}: {names.join(" ")}".replace("attachment-", "#")
 }
@@ -96,25 +88,25 @@ test "a numbered name is free once its part has another" {
 
 expect names_with("1.2=x 1.3=X") == "x X #4.bin: x X x #3.png"
 
-fn redacted(text: Str, name: Str) -> Scrubbed {
+fn redacted(text: Str, name: Str) -> Outcome {
   tip = "From: Jane Doe <jd@acme.example>\nCc: Pat Boss <a@b>\n"
     + group("mixed", "b", ["\n{text}", "Content-Type: a/b; name=a.pdf\n\nx"])
-  named(tip, ["1.2={name}"], Choices { redacts: true })
+  run(tip, redacts: true, names: ["1.2={name}"])
 }
 
 test "a name is never redacted, but a detail in it is listed" {
   scrubbed = redacted("Jane sent a.pdf", "jane-notes.pdf")
-  expect outline.texts(scrubbed.message) == ["[redacted-1] sent jane-notes.pdf"]
-  expect scrubbed.review.needs_action()
-  expect section(scrubbed.review.report(), "Removed details")
+  expect scrubbed.texts() == ["[redacted-1] sent jane-notes.pdf"]
+  expect scrubbed.needs_action
+  expect scrubbed.items("Removed details")
     == ["Part 1.1, line 1: \"jane\", a name from the From field of part 1."]
 }
 
 test "a detail that a name makes with the word before it stays, and is listed" {
   scrubbed = redacted("Ask Pat a.pdf, Jane", "boss.pdf")
-  expect outline.texts(scrubbed.message) == ["Ask Pat boss.pdf, [redacted-1]"]
-  expect scrubbed.review.needs_action()
-  expect section(scrubbed.review.report(), "Removed details")
+  expect scrubbed.texts() == ["Ask Pat boss.pdf, [redacted-1]"]
+  expect scrubbed.needs_action
+  expect scrubbed.items("Removed details")
     == ["Part 1.1, line 1: \"pat boss\", a name from the Cc field of part 1."]
 }
 
@@ -130,13 +122,13 @@ table Chosen | text: Str {
 }
 
 // Returns the subject, the fields of each part, and the text.
-fn decoded(scrubbed: Scrubbed) -> Text {
+fn decoded(scrubbed: Outcome) -> Text {
   (root, _) = mime.parse(scrubbed.message, mime.Limits {})
   fields = root.parts
     .flat_map(part => part.headers.fields())
     .map(field => { "{field.name}: {field.unfolded_value().utf8_lossy()}" })
 
-  "{root.headers.get_text("subject") else ""}\n{fields.join("\n")}\n{outline.texts(scrubbed.message)[0]}"
+  "{root.headers.get_text("subject") else ""}\n{fields.join("\n")}\n{scrubbed.texts()[0]}"
 }
 
 test "naming changes nothing but the numbered name, whatever is around its mentions" (
@@ -153,8 +145,9 @@ test "naming changes nothing but the numbered name, whatever is around its menti
       "Content-Type: a/b; name=a.pdf\n\na.pdf",
       "Content-Type: a/b; name=b.pdf\n\nb.pdf",
     ])
-  choices = Choices { redacts, terms: Set.of(["555 010 7788", "boss attachment", "pdf pat"]) }
-  (before, after) = (named(tip, [], choices), named(tip, ["1.2={chosen.text}"], choices))
+  terms: List<Text> = ["555 010 7788", "boss attachment", "pdf pat"]
+  before = run(tip, redacts, terms)
+  after = run(tip, redacts, terms, names: ["1.2={chosen.text}"])
   expect decoded(after) == decoded(before).replace("attachment-1.pdf", chosen.text)
-  expect outline.of(after.message)[2..] == outline.of(before.message)[2..]
+  expect after.parts()[2..] == before.parts()[2..]
 }

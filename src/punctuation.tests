@@ -1,10 +1,7 @@
 // Draws a phone number in each punctuation and spelling. What the list has to say, and
 // what --redact has to leave, are worked out from the drawing, without any search.
-import ./choices { Choices }
 import ./drawn
-import ./outline
-import ./samples { section }
-import ./scrub { Scrubbed }
+import ./samples { run }
 
 const digits = "5550107788"
 
@@ -75,10 +72,6 @@ table Given | text: Str {
   mixed     | "555/010.77-88"
 }
 
-fn Scrubbed.quotes(self, title: Str) -> List<Text> {
-  section(@review.report(), title).map(item => "{item.split('"').list()[1]}")
-}
-
 test "a phone number is listed and redacted in any punctuation, and nothing else is" (
   given: Given,
   mentions: Mentions,
@@ -88,14 +81,12 @@ test "a phone number is listed and redacted in any punctuation, and nothing else
   text = forms.map(((written, _)) => copy written).join("\n")
   tip =
     "Content-Type: text/{if is_html { "html" } else { "plain" }}\n{drawn.encoded(text, :base64)}"
-  var choices = Choices {}
-  choices.add_term(given.text)
 
   quoted: List<Text> = if mentions.any(number => number.is_whole()) { [given.text] } else { [] }
-  expect scrub.scrub(tip, "t", choices).quotes("Removed details") == quoted
+  expect run(tip, terms: [given.text]).quoted("Removed details") == quoted
 
-  second = scrub.scrub(tip, "t", Choices { ..choices, redacts: true })
-  expect outline.texts(second.message) == [forms.map(((_, left)) => copy left).join("\n")]
-  expect second.quotes("Redacted") == quoted
-  expect second.review.needs_action() == quoted.is_empty()
+  second = run(tip, redacts: true, terms: [given.text])
+  expect second.texts() == [forms.map(((_, left)) => copy left).join("\n")]
+  expect second.quoted("Redacted") == quoted
+  expect second.needs_action == quoted.is_empty()
 }

@@ -1,10 +1,7 @@
 // Draws tips that have details in each spelling, and checks what --redact makes of them.
 import codec
-import ./choices { Choices }
 import ./drawn { Layers, Nested }
-import ./outline
-import ./samples { section }
-import ./scrub
+import ./samples { run }
 
 const header =
   "From: Jane Doe <jd@acme.example>\nTo: Zoë Roe <z@b>\nX-IP: 203.0.113.7 2001:db8::7\n"
@@ -105,18 +102,18 @@ test "each detail that isn't kept has its placeholder, and all else stays" (
 ) {
   words = parts.flat_map(part => part.lines.flat_map(line => copy line))
   placeholders = placeholders_for(words, kept)
-  var choices = Choices { redacts: true, kept: Set.of(kept.map(detail => "{detail.quoted}")) }
-  if placeholders.has(:term) { choices.add_term(phone) }
+  kept_texts = kept.map(detail => "{detail.quoted}")
+  terms: List<Text> = if placeholders.has(:term) { [phone] } else { [] }
 
   tip = tip_of(parts.map(part => (part.layers, part.is_html, part.text(Map()))))
-  scrubbed = scrub.scrub(tip, "t", choices)
-  expect outline.texts(scrubbed.message) == parts.map(part => part.text(placeholders))
-  expect not scrubbed.review.needs_action()
+  scrubbed = run(tip, redacts: true, terms: terms, kept: kept_texts)
+  expect scrubbed.texts() == parts.map(part => part.text(placeholders))
+  expect not scrubbed.needs_action
 
   // The same places are listed as in a run without --redact.
   var expected = Set<Text>(), still_there = List<Text>()
-  first = scrub.scrub(tip, "t", Choices { ..choices, redacts: false }).review.report()
-  for item in section(first, "Removed details") + section(first, "Other details") {
+  first = run(tip, terms: terms, kept: kept_texts)
+  for item in first.items("Removed details") + first.items("Other details") {
     detail =
       Detail.all.first_where(detail => item.contains("\"{detail.quoted}\"")) else panic("not drawn")
     if placeholders.get(detail) is some(placeholder) {
@@ -126,9 +123,8 @@ test "each detail that isn't kept has its placeholder, and all else stays" (
     }
   }
 
-  report = scrubbed.review.report()
-  expect Set.of(section(report, "Redacted")) == expected
-  expect section(report, "Removed details") + section(report, "Other details") == still_there
+  expect Set.of(scrubbed.items("Redacted")) == expected
+  expect scrubbed.items("Removed details") + scrubbed.items("Other details") == still_there
 }
 
 const details = "Jane|Doe|jd|@|acme|.example|203.0.|113.7|2001:db8|::7|555 010| 7788|li|Zoë| Roe"
@@ -139,15 +135,15 @@ const quoting = "\n> |<br>|&gt;|-|0107788|-\n|pc"
 test "in any jumble, a detail is gone or else the list has it" (picks: List<u8>, is_html: Bool) {
   pieces = "{details}|{marks}|{quoting}".split('|').map(piece => "{piece}")
   text = picks.map(pick => pieces[pick % pieces.size]).join("")
-  choices = Choices { terms: Set.of([phone, "li", "pc-pc"]) }
-  scrubbed = scrub.scrub(tip_of([([], is_html, text)]), "t", Choices { ..choices, redacts: true })
-  [left] = outline.texts(scrubbed.message) else panic("not one text")
+  terms: List<Text> = [phone, "li", "pc-pc"]
+  scrubbed = run(tip_of([([], is_html, text)]), redacts: true, terms: terms)
+  [left] = scrubbed.texts() else panic("not one text")
   expect left.count("\n") == text.count("\n")
 
-  again = scrub.scrub(tip_of([([], is_html, left)]), "t", choices).review.report()
+  again = run(tip_of([([], is_html, left)]), terms: terms)
   for title in ["Removed details", "Other details"] {
-    found = section(again, title).filter(item => item.contains(": \""))
-    expect section(scrubbed.review.report(), title).filter(item => item.contains(": \"")) == found
-    expect found.is_empty() or scrubbed.review.needs_action()
+    found = again.items(title).filter(item => item.contains(": \""))
+    expect scrubbed.items(title).filter(item => item.contains(": \"")) == found
+    expect found.is_empty() or scrubbed.needs_action
   }
 }

@@ -1,30 +1,24 @@
-import ./outline
-import ./samples { group, section }
-import ./scrub { Scrubbed }
+import ./samples { Outcome, group, run }
 
 const sender = "From: Jane Doe <jd@acme.example>\nX-IP: 203.0.113.7 2001:db8::7\n"
 
-fn run(rest: Str, terms: [Text] = [], kept: [Text] = []) -> Scrubbed {
-  var choices = Choices { redacts: true }
-  for text in kept { choices.keep(text) }
-  for text in terms { choices.add_term(text) }
-  scrub.scrub("{sender}{rest}", "t", choices)
+// `rest` is what follows the sender's fields.
+fn redacted(rest: Str, terms: [Text] = [], kept: [Text] = []) -> Outcome {
+  run("{sender}{rest}", redacts: true, terms: terms, kept: kept)
 }
 
 // Returns the first text, with "#1" for "[redacted-1]".
-fn Scrubbed.text(self) -> Text {
-  var text = copy outline.texts(@message)[0]
+fn short(outcome: Outcome) -> Text {
+  var text = copy outcome.texts()[0]
   for number in 1..10 { text = text.replace("[redacted-{number}]", "#{number}") }
   text
 }
 
-fn Scrubbed.items(self, title: Str) -> List<Text> { section(@review.report(), title) }
-
 // Returns what a plain text becomes, which has to leave nothing to act on.
 fn plain(text: Str, terms: [Text] = [], kept: [Text] = []) -> Text {
-  scrubbed = run("\n{text}", terms, kept)
-  expect not scrubbed.review.needs_action()
-  scrubbed.text()
+  scrubbed = redacted("\n{text}", terms, kept)
+  expect not scrubbed.needs_action
+  short(scrubbed)
 }
 
 expect plain(
@@ -45,19 +39,19 @@ expect plain("(555) 010-7788 (555)0107788", terms: ["(555) 010-7788"]) == "#1 (#
 expect plain("555 010, 555-010", terms: ["555 010"]) == "#1, 555-010"
 
 test "phone numbers with the same digits are one term, and each goes whole as it was given" {
-  scrubbed = run("\n(555) 010-7788, 555.010.7788", terms: ["555 010 7788", "(555) 010-7788"])
-  expect scrubbed.text() == "#1, #1" and not scrubbed.review.needs_action()
+  scrubbed = redacted("\n(555) 010-7788, 555.010.7788", terms: ["555 010 7788", "(555) 010-7788"])
+  expect short(scrubbed) == "#1, #1" and not scrubbed.needs_action
   expect scrubbed.items("Redacted") == ["Part 1, line 1: \"555 010 7788\" is now [redacted-1]."]
 }
 
 test "a name that's the same number as a term shares its placeholder" {
-  scrubbed = run("To: 555-010-7788 <a@b>\n\n555-010-7788, 5550107788", terms: ["555 010 7788"])
-  expect scrubbed.text() == "#1, #1" and not scrubbed.review.needs_action()
+  scrubbed = redacted("To: 555-010-7788 <a@b>\n\n555-010-7788, 5550107788", terms: ["555 010 7788"])
+  expect short(scrubbed) == "#1, #1" and not scrubbed.needs_action
 }
 
 test "placeholders are numbered through subjects and parts, and listed with their lines" {
   inner = "Content-Type: message/rfc822\n\nSubject: al@b Doe\n\nJane\nDoe"
-  scrubbed = run("Subject: Doe\n" + group("mixed", "b", ["\nJane Jane\nx\nJane", inner]))
+  scrubbed = redacted("Subject: Doe\n" + group("mixed", "b", ["\nJane Jane\nx\nJane", inner]))
   expect scrubbed.message.contains("Subject: [redacted-3] [redacted-1]\r\n")
   expect scrubbed.items("Redacted") == [
     "Part 1, subject: \"doe\" is now [redacted-1].",
@@ -69,21 +63,21 @@ test "placeholders are numbered through subjects and parts, and listed with thei
 }
 
 test "only a run with --redact has a section for it" {
-  expect run("\nx").review.report().contains("\nRedacted\n  None.\n")
-  expect not scrub.scrub("{sender}\nx", "t").review.report().contains("Redacted")
+  expect redacted("\nx").report.contains("\nRedacted\n  None.\n")
+  expect not run("{sender}\nx").report.contains("Redacted")
 }
 
 test "a kept address is listed as it was, though a name inside it goes" {
   (address, left) = each(("jane.home@mail.example", "#1.home@mail.example"), ("a@b.doe", "a@b.#1"))
   expect plain(address, kept: [address]) == left
-  expect run("\n{address}", kept: [address]).items("Other details")
+  expect redacted("\n{address}", kept: [address]).items("Other details")
     == ["Part 1, line 1: \"{address}\", an address. Kept on request."]
 }
 
 test "a kept address with a name in it is still accepted beside a longer address" {
   text = "jane.home@b xjane.home@b"
   expect plain(text, kept: ["jane.home@b"]) == "#1.home@b #2"
-  expect run("\n{text}", kept: ["jane.home@b"]).items("Other details")
+  expect redacted("\n{text}", kept: ["jane.home@b"]).items("Other details")
     == ["Part 1, line 1: \"jane.home@b\", an address. Kept on request."]
 }
 
@@ -93,8 +87,8 @@ test "so is one with a phone number in it, in another spelling than the term's" 
 }
 
 test "a kept name isn't listed where it went with a longer detail" {
-  scrubbed = run("\njane@b\nJane", kept: ["jane"])
-  expect scrubbed.text() == "#1\nJane"
+  scrubbed = redacted("\njane@b\nJane", kept: ["jane"])
+  expect short(scrubbed) == "#1\nJane"
   expect scrubbed.items("Removed details")
     == ["Part 1, line 2: \"jane\", a name from the From field of part 1. Kept on request."]
 }
@@ -104,25 +98,25 @@ test "a term that only a longer detail had was found" {
 }
 
 test "a name that redacting has brought out is listed" {
-  scrubbed = run("X-IP: 2001:db8::cafe\n\n2001:db8::cafeJane")
-  expect scrubbed.text() == "#1Jane" and scrubbed.review.needs_action()
+  scrubbed = redacted("X-IP: 2001:db8::cafe\n\n2001:db8::cafeJane")
+  expect short(scrubbed) == "#1Jane" and scrubbed.needs_action
   expect scrubbed.items("Removed details")
     == ["Part 1, line 1: \"jane\", a name from the From field of part 1."]
 }
 
 test "pasted headers and encoded blocks are listed as before" {
   text = "\nFrom: Jane\nbegin 644 a.doc"
-  scrubbed = run(text, terms: ["from", "644"])
-  expect scrubbed.text() == "#1: #2\nbegin #3 a.doc" and scrubbed.review.needs_action()
+  scrubbed = redacted(text, terms: ["from", "644"])
+  expect short(scrubbed) == "#1: #2\nbegin #3 a.doc" and scrubbed.needs_action
   expect scrubbed.items("Other details") == samples.listed("{sender}{text}", "Other details")
 }
 
 test "new names, IDs and notices aren't redacted" {
   file = "Content-Type: application/pdf; name=a.pdf\nContent-ID: <a@pc>\n\nx"
   parts: List<Text> = ["\nThe attachment is a.pdf, cid:a@pc, in /home/a.pdf", file, "broken"]
-  scrubbed = run(group("mixed", "b", parts), terms: ["attachment", "scrubbed", "withheld"])
-  expect scrubbed.text() == "The #1 is attachment-1.pdf, cid:id-1.t@scrubbed.invalid, in /home/#2"
-  expect outline.of(scrubbed.message)[3].what == :notice("its header is malformed")
+  scrubbed = redacted(group("mixed", "b", parts), terms: ["attachment", "scrubbed", "withheld"])
+  expect short(scrubbed) == "The #1 is attachment-1.pdf, cid:id-1.t@scrubbed.invalid, in /home/#2"
+  expect scrubbed.parts()[3].what == :notice("its header is malformed")
   expect scrubbed.items("Removed details") == [
     "Part 1.1, line 1: \"attachment\", a term that you gave.",
     "Part 1.1, line 1: \"scrubbed\", a term that you gave.",
@@ -130,9 +124,9 @@ test "new names, IDs and notices aren't redacted" {
 }
 
 fn page(html: Str, terms: [Text] = []) -> Text {
-  scrubbed = run("Content-Type: text/html\n\n{html}", terms)
-  expect not scrubbed.review.needs_action()
-  scrubbed.text()
+  scrubbed = redacted("Content-Type: text/html\n\n{html}", terms)
+  expect not scrubbed.needs_action
+  short(scrubbed)
 }
 
 expect page("<b>jd</b>@acme.example") == "<b>#1</b>"
@@ -150,8 +144,8 @@ test "a detail that a soft break splits is redacted, and the break stays" {
     ("yes", ">> jd@ac \n>> me.example, ok", ">> #1 \n>> , ok"),
     ("no", "Jane \nDoe, ok", "#1 \n, ok"),
   )
-  scrubbed = run("Content-Type: text/plain; format=flowed; delsp={delsp}\n\n{text}")
-  expect scrubbed.text() == left and not scrubbed.review.needs_action()
+  scrubbed = redacted("Content-Type: text/plain; format=flowed; delsp={delsp}\n\n{text}")
+  expect short(scrubbed) == left and not scrubbed.needs_action
 }
 
 expect page("Jane<br> <i>&gt;</i>&nbsp;<a title='Jane\nDoe'>&gt; Doe")
@@ -176,13 +170,13 @@ test "a detail with a > of its own is found where a reply wraps it there" {
 
 test "a word that a soft break splits is found after any quote marks" {
   text = "> > jd@ac \n> > me.example, Ja \n>> > ne"
-  scrubbed = run("Content-Type: text/plain; format=flowed; delsp=yes\n\n{text}")
-  expect scrubbed.text() == "> > #1 \n> > , #2 \n>> > " and not scrubbed.review.needs_action()
+  scrubbed = redacted("Content-Type: text/plain; format=flowed; delsp=yes\n\n{text}")
+  expect short(scrubbed) == "> > #1 \n> > , #2 \n>> > " and not scrubbed.needs_action
 }
 
 test "a detail is listed as split only where it was" {
   html = "<a href='mailto:jd@acme.example'>\n<b>jd</b>@acme.example\n<b>Jane</b>"
-  expect run("Content-Type: text/html\n\n{html}").items("Redacted") == [
+  expect redacted("Content-Type: text/html\n\n{html}").items("Redacted") == [
     "Part 1, line 1 and across lines or tags: \"jd@acme.example\" is now [redacted-1].",
     "Part 1, line 3: \"jane\" is now [redacted-2].",
   ]
@@ -190,10 +184,9 @@ test "a detail is listed as split only where it was" {
 
 // Returns what's left of a page that has a piece in it, and the details that are still listed.
 fn with_pieces(html: Str, terms: [Text]) -> (Text, Text) {
-  scrubbed = run("Content-Type: text/html\n\n{html}", terms)
-  expect scrubbed.review.needs_action()
-  listed = scrubbed.items("Removed details").map(item => "{item.split('"').get(1) else ""}")
-  (scrubbed.text(), listed.join(", "))
+  scrubbed = redacted("Content-Type: text/html\n\n{html}", terms)
+  expect scrubbed.needs_action
+  (short(scrubbed), scrubbed.quoted("Removed details").join(", "))
 }
 
 test "a whole name goes from a longer one that's only a piece" {
@@ -225,16 +218,16 @@ expect plain("(555) 010-77889", terms: ["(555) 010-7788"]) == "#19"
 
 test "a file's name that's a piece of a longer one stays too" {
   file = "Content-Type: a/b; name=\"отчет.pdf\"\n\nx"
-  scrubbed = run(group("mixed", "b", ["\nгодовойотчет.pdf /отчет.pdf", file]))
-  expect scrubbed.text() == "годовойотчет.pdf /#1" and scrubbed.review.needs_action()
+  scrubbed = redacted(group("mixed", "b", ["\nгодовойотчет.pdf /отчет.pdf", file]))
+  expect short(scrubbed) == "годовойотчет.pdf /#1" and scrubbed.needs_action
 }
 
 test "a name that's really a standard tag or attribute stays, and is listed" {
   html = "<LI title=Li>Li</li>\n<p x/lang=en lang data-lang><!-- <li> -->&lt;li&gt;\n<Li Wei>"
-  scrubbed = run("Content-Type: text/html\n\n{html}", terms: ["li", "lang", "li wei"])
-  expect scrubbed.text()
+  scrubbed = redacted("Content-Type: text/html\n\n{html}", terms: ["li", "lang", "li wei"])
+  expect short(scrubbed)
     == "<LI title=#1>#1</li>\n<p x/lang=en lang data-#2><!-- <#1> -->&lt;#1&gt;\n<#3>"
-  expect scrubbed.review.needs_action()
+  expect scrubbed.needs_action
     and scrubbed.items("Removed details") == [
       "Part 1, line 1: \"li\", a term that you gave.",
       "Part 1, line 2: \"lang\", a term that you gave.",

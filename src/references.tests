@@ -2,8 +2,7 @@
 // to the same part of the new message, and that a part which no link points to is listed.
 import extra/mime
 import ./drawn { Layers, Nested, Transfer }
-import ./scrub
-import ./samples
+import ./samples { run }
 
 // Some of these differ only in case, or begin or end with another.
 table Name | text: Str {
@@ -201,7 +200,7 @@ fn innermost(part: mime.Part, levels: Int) -> read mime.Part {
 }
 
 test "an original has one replacement everywhere, and shares it with no other" (parts: Parts) {
-  new_message = scrub.scrub(tip_of(parts), "t").message
+  new_message = run(tip_of(parts)).message
   root = mime.parse(new_message, mime.Limits {}).0
   var pairs = Pairs {}
   for index, part in parts {

@@ -1,11 +1,8 @@
 // Draws what's on each side of a name or a term, and pictures that happen to spell one. A piece has
 // to stay and be listed just as without --redact, and anything else has to be redacted.
 import codec
-import ./choices { Choices }
 import ./drawn
-import ./outline
-import ./samples { section }
-import ./scrub { Scrubbed }
+import ./samples { Outcome, run }
 
 // What a character runs on with.
 type Sort = letter | digit | nothing
@@ -76,15 +73,13 @@ fn Side.written(self) -> Text {
   }
 }
 
-fn run(text: Str, medium: Medium, detail: Detail, redacts: Bool) -> Scrubbed {
-  var choices = Choices { redacts }
-  if detail.is_term { choices.add_term(detail.text) }
-  name = if detail.is_term { "" } else { detail.text }
+// The detail is a term, or else the name in a header.
+fn Detail.sought_in(self, text: Str, medium: Medium, redacts: Bool) -> Outcome {
+  name = if @is_term { "" } else { @text }
+  terms: List<Text> = if @is_term { [@text] } else { [] }
   tip = "To: {name} <a@b>\nContent-Type: {medium.media_type}\n{drawn.encoded(text, :base64)}"
-  scrub.scrub(tip, "t", choices)
+  run(tip, redacts, terms)
 }
-
-fn Scrubbed.items(self, title: Str) -> List<Text> { section(@review.report(), title) }
 
 test "a name or a term is redacted just if nothing runs on from it" (
   detail: Detail,
@@ -97,16 +92,16 @@ test "a name or a term is redacted just if nothing runs on from it" (
 
   // The second line has it by itself.
   text = "{start}{detail.text}{end}\n({detail.text})"
-  scrubbed = run(text, medium, detail, redacts: true)
+  scrubbed = detail.sought_in(text, medium, redacts: true)
   if before.runs_on(detail.first, medium) or after.runs_on(detail.last, medium) {
-    expect outline.texts(scrubbed.message) == ["{start}{detail.text}{end}\n([redacted-1])"]
+    expect scrubbed.texts() == ["{start}{detail.text}{end}\n([redacted-1])"]
 
-    alone = run("{start}{detail.text}{end}", medium, detail, redacts: false)
+    alone = detail.sought_in("{start}{detail.text}{end}", medium, redacts: false)
     expect scrubbed.items("Removed details") == alone.items("Removed details")
-    expect scrubbed.review.needs_action() == not alone.items("Removed details").is_empty()
+    expect scrubbed.needs_action == not alone.items("Removed details").is_empty()
   } else {
-    expect outline.texts(scrubbed.message) == ["{start}[redacted-1]{end}\n([redacted-1])"]
-    expect not scrubbed.review.needs_action()
+    expect scrubbed.texts() == ["{start}[redacted-1]{end}\n([redacted-1])"]
+    expect not scrubbed.needs_action
   }
 }
 
@@ -150,8 +145,7 @@ test "nothing in a data: link's base64 is redacted, and what's beside the link i
   picture = "{link.before}image/gif;base64,{wrapped}{link.after}"
 
   tip = "From: Ed Smith <a@b>\nContent-Type: {link.medium.media_type}\n\nEd {picture}\nEd 4471"
-  choices = Choices { redacts: true, terms: Set.of(["4471", "555 010 7788"]) }
-  scrubbed = scrub.scrub(tip, "t", choices)
-  expect outline.texts(scrubbed.message) == ["[redacted-1] {picture}\n[redacted-1] [redacted-2]"]
+  scrubbed = run(tip, redacts: true, terms: ["4471", "555 010 7788"])
+  expect scrubbed.texts() == ["[redacted-1] {picture}\n[redacted-1] [redacted-2]"]
   expect scrubbed.items("Removed details").any(item => item.contains("\"ed\""))
 }

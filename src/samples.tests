@@ -1,16 +1,50 @@
 // Helpers for tests that scrub a whole tip.
+import ./choices { Choices }
 import ./outline { Item }
 import ./scrub
 
-// Returns the new message, with LF line endings.
-pub fn scrubbed(tip: Str) -> Text {
-  scrub.scrub(tip, "t").message.utf8_lossy().replace("\r\n", "\n")
+// What a run made of a tip. `report` is the review list.
+pub data Outcome { message: List<u8>, report: Text, needs_action: Bool }
+
+// Scrubs a tip. Each option is given as it would be to the command.
+pub fn run(
+  tip: [u8],
+  redacts: Bool = false,
+  terms: [Text] = [],
+  kept: [Text] = [],
+  dropped: [Text] = [],
+  names: [Text] = [],
+) -> Outcome {
+  var choices = Choices { redacts, dropped: Set.of(dropped) }
+  for text in kept { choices.keep(text) }
+  for text in terms { choices.add_term(text) }
+  for text in names { choices.add_name(text) }
+
+  made = scrub.scrub(tip, "t", choices)
+  Outcome {
+    message: made.message,
+    report: made.review.report(),
+    needs_action: made.review.needs_action(),
+  }
 }
 
-// Returns the items in one section of the tip's review list.
-pub fn listed(tip: Str, title: Str) -> List<Text> {
-  section(scrub.scrub(tip, "t").review.report(), title)
+pub fn Outcome.parts(self) -> List<Item> { outline.of(@message) }
+
+// Returns the words of each part that's text.
+pub fn Outcome.texts(self) -> List<Text> { outline.texts(@message) }
+
+// Returns the items in the section of the review list whose title begins with `title`.
+pub fn Outcome.items(self, title: Str) -> List<Text> { section(@report, title) }
+
+// Returns just the detail that each of those items quotes.
+pub fn Outcome.quoted(self, title: Str) -> List<Text> {
+  @items(title).map(item => "{item.split('"').get(1) else panic("an item quotes nothing")}")
 }
+
+// Returns the new message of a run with no options, with LF line endings.
+pub fn scrubbed(tip: Str) -> Text { run(tip).message.utf8_lossy().replace("\r\n", "\n") }
+
+pub fn listed(tip: Str, title: Str) -> List<Text> { run(tip).items(title) }
 
 pub fn section(report: Str, title: Str) -> List<Text> {
   found = report.split_text("\n\n").first_where(text => text.starts_with(title))

@@ -1,15 +1,15 @@
 // Scrubs tips of every shape, and compares what's made of them with a model.
 import ./drawn { Node, Transfer, source }
 import ./outline { Item }
-import ./samples { group }
+import ./samples { group, run }
 
 test "the evidence is kept, nothing else is, and each withheld part is listed" (node: Node) {
-  scrubbed = scrub(source(node), "t")
+  scrubbed = run(source(node))
   items = drawn.expected(node)
-  expect outline.of(scrubbed.message) == items
+  expect scrubbed.parts() == items
   expect not scrubbed.message.lower_ascii().contains("secret")
-  samples.expect_listed(scrubbed.review.report(), items)
-  expect scrubbed.review.needs_action() == items.any(item => needs_action(item))
+  samples.expect_listed(scrubbed.report, items)
+  expect scrubbed.needs_action == items.any(item => needs_action(item))
 }
 
 fn needs_action(item: Item) -> Bool {
@@ -17,13 +17,13 @@ fn needs_action(item: Item) -> Bool {
 }
 
 test "a file that's just the name of a mail field is kept, and needs action" {
-  scrubbed = scrub(source(:file(copy "received:".bytes, :base64)), "t")
-  expect outline.of(scrubbed.message) is [item] and item.what is :file(_) and needs_action(item)
-  expect scrubbed.review.needs_action()
+  scrubbed = run(source(:file(copy "received:".bytes, :base64)))
+  expect scrubbed.parts() is [item] and item.what is :file(_) and needs_action(item)
+  expect scrubbed.needs_action
 }
 
 fn attached(contents: [u8], transfer: Transfer) -> List<Item> {
-  outline.of(scrub("Content-Type: a/b\n{drawn.encoded(contents, transfer)}", "t").message)
+  run("Content-Type: a/b\n{drawn.encoded(contents, transfer)}").parts()
 }
 
 test "a file that has only a mail header is rewritten as a message" {
@@ -44,14 +44,14 @@ test "whatever follows a file's mail header, it's scrubbed as it would be alone"
   transfer: Transfer,
 ) {
   contents = concat(["From: a\nReceived: b\n", rest])
-  alone = outline.of(scrub(contents, "t").message).map(item => item.what)
+  alone = run(contents).parts().map(item => item.what)
   inside = attached(contents, transfer).map(item => item.what)
   expect inside == [:message] + alone or (inside is [:notice(_)] and inside == alone)
 }
 
 test "text that has guessed the new boundary can't add a part or a field" {
   text = "a\n--=_t_1_\nReceived: forged\n\nb\n--=_t_1_--\n"
-  expect outline.of(scrub(group("mixed", "b", ["\n{text}"]), "t").message) == [
+  expect run(group("mixed", "b", ["\n{text}"])).parts() == [
     Item { place: "1", what: :group("multipart/mixed") },
     Item { place: "1.1", what: :text(text) },
   ]
@@ -60,12 +60,12 @@ test "text that has guessed the new boundary can't add a part or a field" {
 test "nesting is still right when one boundary's number begins another's" {
   var node = Node.text(0)
   for _ in 0..12 { node = :parts(:mixed, node, [:text(1)]) }
-  expect outline.of(scrub(source(node), "t").message) == drawn.expected(node)
+  expect run(source(node)).parts() == drawn.expected(node)
 }
 
 test "a new message can be scrubbed again, and its boundaries are replaced too" (node: Node) {
-  first = scrub(source(:parts(:mixed, node, [])), "t").message
-  second = scrub(first, "t").message
+  first = run(source(:parts(:mixed, node, []))).message
+  second = run(first).message
   expect outline.of(second) == outline.of(first)
   expect first.contains("=_t_1_") and not second.contains("=_t_1_")
 }

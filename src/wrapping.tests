@@ -1,10 +1,7 @@
 // Draws texts that are wrapped and quoted in each way. What the list has to say, and what --redact
 // has to leave, are worked out from the drawing, without any search.
-import ./choices { Choices }
 import ./drawn
-import ./outline
-import ./samples { section }
-import ./scrub { Scrubbed }
+import ./samples { run }
 
 table Medium   | media_type: Str                        | line_break: Str {
   plain        | "text/plain"                           | "\n"
@@ -125,16 +122,13 @@ fn Sample.items(self, medium: Medium, detail: Detail) -> List<Text> {
   ["Part 1, {position}: \"{detail.words().lower_ascii()}\""]
 }
 
-fn Scrubbed.items(self, title: Str) -> List<Text> {
-  section(@review.report(), title).map(item => "{item.cut_last('"').0}\"")
-}
+// Returns each item as far as the detail that it quotes.
+fn item_starts(items: [Text]) -> List<Text> { items.map(item => "{item.cut_last('"').0}\"") }
 
 fn check(medium: Medium, detail: Detail, mentions: Mentions) {
   sample = Sample.new(medium, detail, mentions)
   items = sample.items(medium, detail)
-  var choices = Choices {}
-  if detail.is_term() { choices.add_term(detail.words()) }
-
+  terms: List<Text> = if detail.is_term() { [detail.words()] } else { [] }
   copied = if detail.field is some(field) {
     "{field}: \"{detail.words()}\" <ms@acme.example>\n"
   } else {
@@ -143,16 +137,16 @@ fn check(medium: Medium, detail: Detail, mentions: Mentions) {
 
   tip = "{copied}Content-Type: {medium.media_type}; charset=utf-8\n"
     + drawn.encoded(sample.text, :base64)
-  expect scrub.scrub(tip, "t", choices).items("Removed details") == items
+  expect item_starts(run(tip, terms: terms).items("Removed details")) == items
 
-  second = scrub.scrub(tip, "t", Choices { ..choices, redacts: true })
+  second = run(tip, redacts: true, terms: terms)
   if medium.is_file() {
-    expect outline.of(second.message)[0].what == :file(copy sample.text.bytes)
-    expect second.items("Removed details") == items
+    expect second.parts()[0].what == :file(copy sample.text.bytes)
+    expect item_starts(second.items("Removed details")) == items
   } else {
-    expect outline.texts(second.message) == [sample.redacted]
-    expect second.items("Redacted") == items
-    expect second.review.needs_action() == (detail.is_term() and items.is_empty())
+    expect second.texts() == [sample.redacted]
+    expect item_starts(second.items("Redacted")) == items
+    expect second.needs_action == (detail.is_term() and items.is_empty())
   }
 }
 
@@ -179,14 +173,12 @@ fn quoted(text: Str, wraps: [Marks?]) -> Text {
 
 // `text` is "By" and then the detail.
 fn expect_found(detail: Str, text: Str, is_term: Bool) {
-  var choices = Choices {}
-  if is_term { choices.add_term(detail) }
+  terms: List<Text> = if is_term { [detail] } else { [] }
   copied = if is_term { "" } else { "Cc: \"{detail}\" <a@b>\n" }
   tip = "{copied}{drawn.encoded(text, :base64)}"
-  expect not scrub.scrub(tip, "t", choices).items("Removed details").is_empty()
+  expect not run(tip, terms: terms).items("Removed details").is_empty()
 
-  [left] = outline.texts(scrub.scrub(tip, "t", Choices { ..choices, redacts: true }).message)
-    else panic("not one text")
+  [left] = run(tip, redacts: true, terms: terms).texts() else panic("not one text")
   expect left.replace(">", "").replace("\u{a0}", "").words().list() == ["By", "[redacted-1]"]
 }
 
@@ -223,10 +215,8 @@ test "a soft break may split a word anywhere, whatever the quote marks" (
 
   tip = "Cc: Zoë-Ann_Santos <ms@acme.example>\nContent-Type: {Medium.no_space.media_type}\n"
     + drawn.encoded(text, :base64)
-  expect scrub.scrub(tip, "t")
-    .items("Removed details")
-    .any(item => item.contains(detail.lower_ascii()))
-  expect outline.texts(scrub.scrub(tip, "t", Choices { redacts: true }).message) == [redacted]
+  expect run(tip).quoted("Removed details").any(found => found.contains(detail.lower_ascii()))
+  expect run(tip, redacts: true).texts() == [redacted]
 }
 
 // What a detail has between two words, and what's left on each side of a break there.
