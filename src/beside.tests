@@ -64,8 +64,7 @@ test "just the address is listed and redacted, with the placeholder that it has 
   spelling: Spelling = if is_html { drawn_spelling } else { :plain }
   text = "{before.text}{written(address, spelling, none)}{after.text}\n{address.text}"
   field = if is_removed { "Received: for <{address.text}>\n" } else { "" }
-  subtype = if is_html { "html" } else { "plain" }
-  tip = "{field}Content-Type: text/{subtype}\n{drawn.encoded(text, :base64)}"
+  tip = "{field}{drawn.text_part(text, is_html)}"
 
   first = run(tip)
   expect first.quoted("Removed details") + first.quoted("Other details") == [address.text]

@@ -1,7 +1,7 @@
 // Cuts a tip short at each place inside its last part, under any layers and encodings. Each header
 // that's still whole has to supply its details, and the part has to be withheld all the same.
 import ./choices { Mistake }
-import ./drawn { Transfer }
+import ./drawn { Layer, Layers, Wrapper }
 import ./reasons { Reason }
 import ./samples { run }
 
@@ -33,23 +33,19 @@ table Detail | text: Str        | header_end: Str {
   file_name  | "boss-notes.pdf" | "notes.pdf\n\n"
 }
 
-type Layer = group | forward(drawn.Wrapper, Transfer)
-type Layers = List<Layer> where it.size <= 3
 type Length = Int where 0 <= it <= 300
 
-// Returns the start of a part, which ends part way through its encoding if it has one.
-fn wrapped(contents: Str, layer: Layer, depth: Int) -> Text {
-  :forward(wrapper, transfer) =
-    layer else return "Content-Type: multipart/mixed; boundary=b{depth}\n\n--b{depth}\n{contents}"
+// Returns a layer without its closing boundary, or one that ends part way through its encoding.
+fn unfinished(layer: Layer, part: Str, depth: Int, wrapper: Wrapper) -> Text {
+  :forward(transfer) = layer else return "{layer.around(part, depth).trim_end().cut_last('\n').0}"
 
   // A plain file is only known to be mail by its header.
-  header = "Content-Type: {wrapper.media_type}\n"
-  mail = "From: a@b\nReturn-Path: a@b\nContent-Type: message/rfc822\n\n{contents}"
-  encoded = drawn.encoded(mail, transfer)
-  header + match transfer {
-    :raw => encoded
-    :base64 => "{encoded.trim_end().trim_end_chars("=")}"
-    :quoted_printable => "{encoded}="
+  mail = "From: a@b\nReturn-Path: a@b\nContent-Type: message/rfc822\n\n{part}"
+  whole = layer.around(mail, depth, wrapper)
+  match transfer {
+    :raw => whole
+    :base64 => "{whole.trim_end().trim_end_chars("=")}"
+    :quoted_printable => "{whole}="
   }
 }
 
@@ -60,11 +56,12 @@ fn tip_with(last_part: Str) -> Text {
 
 test "each header that's whole supplies its details, and no other does" (
   layers: Layers,
+  wrappers: [Wrapper; 4],
   length: Length,
 ) {
   left = memo.first_bytes(length)
   var part = "Content-Type: message/rfc822\n\n{left}"
-  for depth, layer in layers { part = wrapped(part, layer, depth) }
+  for depth, layer in layers { part = unfinished(layer, part, depth, wrappers[depth]) }
 
   scrubbed = run(tip_with(part), redacts: true)
   [_, text, notice] = scrubbed.parts() else panic("not two parts")

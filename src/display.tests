@@ -1,3 +1,4 @@
+import ./drawn
 import ./spelling
 
 const marks =
@@ -5,13 +6,8 @@ const marks =
 
 const texts = "a|é| |\n|> |<|-|&amp;|&|#64;|\u{feff}"
 
-fn drawn_text(picks: [u8]) -> Text {
-  pieces = "{marks}|{texts}".split('|').map(piece => "{piece}")
-  picks.map(pick => pieces[pick % pieces.size]).join("")
-}
-
 test "a page shows what the search takes it to show" (picks: List<u8>) {
-  text = drawn_text(picks)
+  text = drawn.jumble("{marks}|{texts}", picks)
   expect of_html(text).shown.text.words().list() == spelling.displayed(text, :html).words().list()
   expect spelling.readings(of_html(text).shown.text)[0]
     == spelling.readings(spelling.displayed(text, :html))[0]
@@ -19,7 +15,7 @@ test "a page shows what the search takes it to show" (picks: List<u8>) {
 }
 
 test "so does a text with soft breaks" (picks: List<u8>, flowed: Flowed) {
-  text = drawn_text(picks)
+  text = drawn.jumble("{marks}|{texts}", picks)
   expect of_soft_breaks(text, flowed).shown.text.trim_end_chars("\n")
     == spelling.without_soft_breaks(text, flowed).trim_end_chars("\n")
 }

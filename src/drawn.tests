@@ -175,12 +175,25 @@ pub fn place_in_row(index: Int, layers: Layers) -> Text {
 
 fn wrapped(part: Nested) -> Text {
   var text = part.source
-  for depth, layer in part.layers {
-    text = match layer {
-      :group => group("related", "layer{depth}_", [text])
-      :forward(transfer) => "Content-Type: message/rfc822\n{encoded(text, transfer)}"
-    }
-  }
-
+  for depth, layer in part.layers { text = layer.around(text, depth) }
   text
+}
+
+// Each depth has its own boundary. Only a forward has a wrapper.
+pub fn Layer.around(self, part: Str, depth: Int, wrapper: Wrapper = :message) -> Text {
+  match self {
+    :group => group("related", "layer{depth}_", [part])
+    :forward(transfer) => "Content-Type: {wrapper.media_type}\n{encoded(part, transfer)}"
+  }
+}
+
+// Returns the end of a header, and a body that no character of `text` can spoil.
+pub fn text_part(text: Str, is_html: Bool) -> Text {
+  "Content-Type: text/{if is_html { "html" } else { "plain" }}\n{encoded(text, :base64)}"
+}
+
+// Joins a piece for each pick. `pieces` has a "|" between each two.
+pub fn jumble(pieces: Str, picks: [u8]) -> Text {
+  choices = pieces.split('|').list()
+  picks.map(pick => "{choices[pick % choices.size]}").join("")
 }

@@ -125,11 +125,11 @@ fn escaped(text: Str, escape: Escape) -> Text {
 
 data Word { host: Host, spelling: Spelling, escape: Escape }
 
-table Medium | media_type: Str    | position: Str {
-  plain      | "text/plain"       | ""
-  html       | "text/html"        | ""
-  log        | "a/b; name=a.log"  | " of the attachment"
-  json       | "application/json" | " of the attachment"
+table Medium | media_type: Str    | is_file: Bool {
+  plain      | "text/plain"       | false
+  html       | "text/html"        | false
+  log        | "a/b; name=a.log"  | true
+  json       | "application/json" | true
 }
 
 type Line = List<Word> where it.size <= 3
@@ -175,16 +175,18 @@ fn has_ip(line: Line, ip: Ip) -> Bool {
   line.any(word => written_ips(word.host, word.spelling).has(ip))
 }
 
-// Returns where the list has to say that the address is, as in "lines 1, 3".
+// Returns each position at which the list has to have the address.
 fn Drawn.positions(self, ip: Ip) -> List<Text> {
-  var found = List<Text>(), numbers = List<Text>()
+  var found = List<Text>(), numbers = List<Int>()
   if has_ip(@subject, ip) { found.push("subject") }
   for index, line in @lines {
-    if has_ip(line, ip) { numbers.push("{index + 1}") }
+    if has_ip(line, ip) { numbers.push(index + 1) }
   }
 
-  noun = if numbers.size == 1 { "line" } else { "lines" }
-  if not numbers.is_empty() { found.push("{noun} {numbers.join(", ")}{@medium.position}") }
+  if samples.position(numbers, is_split: false, is_in_file: @medium.is_file) is some(position) {
+    found.push(position)
+  }
+
   found
 }
 

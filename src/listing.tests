@@ -101,9 +101,9 @@ fn escaped(original: Str, escapes: Escapes) -> Text {
   text
 }
 
-// Returns where the list has to say that the address is, as in "lines 1, 3".
+// Returns each position at which the list has to have the address.
 fn positions(part: Drawn, counted: [Person], is_removed: Bool) -> List<Text> {
-  var found = List<Text>(), numbers = List<Text>(), is_split = false
+  var found = List<Text>(), numbers = List<Int>(), is_split = false
   if part.subject.any(word => is_among(word, counted)) { found.push("subject") }
   if part.is_file() and not is_removed { return found }
 
@@ -112,19 +112,12 @@ fn positions(part: Drawn, counted: [Person], is_removed: Bool) -> List<Text> {
       if word is :split(_) and part.is_html() {
         is_split = true
       } else {
-        numbers.push_unique("{index + 1}")
+        numbers.push_unique(index + 1)
       }
     }
   }
 
-  var pieces = List<Text>()
-  if numbers is [number] { pieces.push("line {number}") }
-  if numbers.size > 1 { pieces.push("lines {numbers.join(", ")}") }
-  if is_split { pieces.push("across lines or tags") }
-  if not pieces.is_empty() {
-    found.push(pieces.join(" and ") + if part.is_file() { " of the attachment" } else { "" })
-  }
-
+  if samples.position(numbers, is_split, part.is_file()) is some(position) { found.push(position) }
   found
 }
 

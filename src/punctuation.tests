@@ -79,8 +79,7 @@ test "a phone number is listed and redacted in any punctuation, and nothing else
 ) {
   forms = mentions.map(number => number.forms(is_html))
   text = forms.map(((written, _)) => copy written).join("\n")
-  tip =
-    "Content-Type: text/{if is_html { "html" } else { "plain" }}\n{drawn.encoded(text, :base64)}"
+  tip = drawn.text_part(text, is_html)
 
   quoted: List<Text> = if mentions.any(number => number.is_whole()) { [given.text] } else { [] }
   expect run(tip, terms: [given.text]).quoted("Removed details") == quoted

@@ -77,9 +77,7 @@ fn Drawn.text(self, placeholders: Map<Detail, Text>) -> Text {
 
 fn tip_of(texts: [(Layers, Bool, Text)]) -> Text {
   header + drawn.row(texts.map(((layers, is_html, text)) => {
-    source =
-      "Content-Type: text/{if is_html { "html" } else { "plain" }}\n{drawn.encoded(text, :base64)}"
-    Nested { layers, source }
+    Nested { layers, source: drawn.text_part(text, is_html) }
   }))
 }
 
@@ -133,8 +131,7 @@ const quoting = "\n> |<br>|&gt;|-|0107788|-\n|pc"
 
 // This knows nothing of where the details are. It asks a fresh search of the new text.
 test "in any jumble, a detail is gone or else the list has it" (picks: List<u8>, is_html: Bool) {
-  pieces = "{details}|{marks}|{quoting}".split('|').map(piece => "{piece}")
-  text = picks.map(pick => pieces[pick % pieces.size]).join("")
+  text = drawn.jumble("{details}|{marks}|{quoting}", picks)
   terms: List<Text> = [phone, "li", "pc-pc"]
   scrubbed = run(tip_of([([], is_html, text)]), redacts: true, terms: terms)
   [left] = scrubbed.texts() else panic("not one text")

@@ -52,10 +52,24 @@ pub fn section(report: Str, title: Str) -> List<Text> {
   found.lines().filter_map(line => line.strip_prefix("  - ").map(item => "{item}"))
 }
 
+// Returns where the list has to say that a detail is, as in "lines 1, 3", or none if it's nowhere.
+pub fn position(lines: [Int], is_split: Bool, is_in_file: Bool) -> Text? {
+  var pieces = List<Text>()
+  if lines is [line] { pieces.push("line {line}") }
+  if lines.size > 1 {
+    pieces.push("lines {lines.map(line => "{line}").join(", ")}")
+  }
+
+  if is_split { pieces.push("across lines or tags") }
+  if pieces.is_empty() { return none }
+
+  pieces.join(" and ") + if is_in_file { " of the attachment" } else { "" }
+}
+
 // Returns the numbers in an item such as "Part 1.2, lines 3, 4: …".
 pub fn line_numbers(item: Str) -> List<Int> {
-  position = item.cut(':').0.cut(',').1 else ""
-  position.words().filter_map(word => word.trim_suffix(",").to_int())
+  after_part = item.cut(':').0.cut(',').1 else ""
+  after_part.words().filter_map(word => word.trim_suffix(",").to_int())
 }
 
 // Checks that the report lists just the withheld parts and attachments among `items`, by place.

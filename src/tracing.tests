@@ -1,3 +1,4 @@
+import ./drawn
 import ./traced { Span }
 
 // Returns where the last reading of the text has `wanted`, as the text spells it.
@@ -26,9 +27,7 @@ const encoded_words = "=?|?=|=?utf-8?Q?|=?utf-8?B?YUBi?=|=?latin1?q?=E9_?="
 test "the readings are those that the search uses, and each character has a source" (
   picks: List<u8>,
 ) {
-  pieces =
-    "{characters}|{hyphen_marks}|{escapes}|{encoded_words}".split('|').map(piece => "{piece}")
-  text = picks.map(pick => pieces[pick % pieces.size]).join("")
+  text = drawn.jumble("{characters}|{hyphen_marks}|{escapes}|{encoded_words}", picks)
   forms = readings(Traced.of(text))
   expect Set.of(forms.map(form => "{form.text.trim()}")) == Set.of(spelling.readings(text))
   for form in forms {

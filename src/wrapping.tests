@@ -109,16 +109,7 @@ fn Sample.new(medium: Medium, detail: Detail, mentions: Mentions) -> Sample {
 
 // Returns the start of the item that the list has to have, if any.
 fn Sample.items(self, medium: Medium, detail: Detail) -> List<Text> {
-  var pieces = List<Text>()
-  if @lines is [line] { pieces.push("line {line}") }
-  if @lines.size > 1 {
-    pieces.push("lines {@lines.map(line => "{line}").join(", ")}")
-  }
-
-  if @is_split { pieces.push("across lines or tags") }
-  if pieces.is_empty() { return [] }
-
-  position = pieces.join(" and ") + if medium.is_file() { " of the attachment" } else { "" }
+  position = samples.position(@lines, @is_split, medium.is_file()) else return []
   ["Part 1, {position}: \"{detail.words().lower_ascii()}\""]
 }
 
