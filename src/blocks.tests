@@ -1,6 +1,6 @@
 // Draws texts that have files encoded in them, and checks that the list gives just their lines.
 import codec
-import ./samples { listed }
+import ./testing/samples { listed }
 
 type Mode = Int where 0o100 <= it <= 0o777
 type Line = prose | uuencoded(Mode) | data_link(DataType, List<u8>) | pgp(Armor)

@@ -1,4 +1,4 @@
-import ./samples { group, run }
+import ./testing/samples { group, run }
 
 const sender = "From: Jane Doe <jd@acme.example>\nX-IP: 2001:DB8:0::7\n"
 

@@ -1,4 +1,4 @@
-import ./drawn
+import ./testing/drawn
 import ./spelling
 
 const marks =

@@ -1,5 +1,5 @@
 import codec
-import ./samples { listed, scrubbed }
+import ./testing/samples { listed, scrubbed }
 
 table Telling | extension: Str {
   msg         | "msg"

@@ -1,4 +1,4 @@
-import ./samples { run }
+import ./testing/samples { run }
 
 const header = """
   Cc: Maria Santos-Cruz <m-s@acme-corp.example>, Santos-Cruz <a@b>, Li‐Na Wu <c@d>

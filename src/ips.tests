@@ -2,8 +2,8 @@
 // that a header had.
 import addr
 import codec
-import ./drawn { Layers, Nested, Transfer }
-import ./samples { listed }
+import ./testing/drawn { Layers, Nested, Transfer }
+import ./testing/samples { listed }
 
 type Ip = v4([u8; 4]) | v6([u16; 8])
 

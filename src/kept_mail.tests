@@ -1,6 +1,6 @@
 // Draws attachments line by line, and checks that the list has just those that begin like mail.
-import ./drawn { Layers, Nested, Transfer }
-import ./samples { run }
+import ./testing/drawn { Layers, Nested, Transfer }
+import ./testing/samples { run }
 
 table Line  | text: Str               | marks_mail: Bool {
   empty     | ""                      | false

@@ -1,8 +1,8 @@
 import sim
 import tasks
 import server/scenarios { CommandResult, read_file, run_command, write_file }
-import ./outline
-import ./samples { group }
+import ./testing/outline
+import ./testing/samples { group }
 
 const command = "tip --out out --review list"
 

@@ -1,5 +1,5 @@
 import ./reader
-import ./samples { group, listed, run }
+import ./testing/samples { group, listed, run }
 
 fn tip_with(text: Str) -> Text {
   "Subject: Scan jane.pdf\nMessage-ID: <m1@jane>\n" + group("mixed", "b", [

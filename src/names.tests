@@ -1,7 +1,7 @@
 // Draws address fields in the forms that mail programs write, and checks that a person who's named
 // in one is listed where the text names them.
 import codec
-import ./samples { listed }
+import ./testing/samples { listed }
 
 table Person | given: Str  | family: Str {
   plain      | "Jane"      | "Doe"

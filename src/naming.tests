@@ -1,8 +1,8 @@
 // Names attachments, and compares the outcome with that of a run without the option.
 import extra/mime
-import ./drawn { Node }
-import ./outline
-import ./samples { Outcome, group, run }
+import ./testing/drawn { Node }
+import ./testing/outline
+import ./testing/samples { Outcome, group, run }
 
 test "just the attachments that are kept can be named" (node: Node, pick: u8) {
   tip = drawn.source(node)

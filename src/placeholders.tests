@@ -1,6 +1,6 @@
 import codec
 import ./reader
-import ./samples { group }
+import ./testing/samples { group }
 
 test "details are numbered in order, around the numbers that the tip has" {
   var placeholders = Placeholders.new(Set.of([1, 3, 4]))

@@ -1,5 +1,5 @@
 import codec
-import ./samples { group, listed, scrubbed }
+import ./testing/samples { group, listed, scrubbed }
 
 test "only approved fields are written, and only the subject keeps its words" {
   tip = """

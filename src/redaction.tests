@@ -1,4 +1,4 @@
-import ./samples { Outcome, group, run }
+import ./testing/samples { Outcome, group, run }
 
 const sender = "From: Jane Doe <jd@acme.example>\nX-IP: 203.0.113.7 2001:db8::7\n"
 

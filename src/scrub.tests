@@ -1,7 +1,7 @@
 // Scrubs tips of every shape, and compares what's made of them with a model.
-import ./drawn { Node, Transfer, source }
-import ./outline { Item }
-import ./samples { group, run }
+import ./testing/drawn { Node, Transfer, source }
+import ./testing/outline { Item }
+import ./testing/samples { group, run }
 
 test "the evidence is kept, nothing else is, and each withheld part is listed" (node: Node) {
   scrubbed = run(source(node))

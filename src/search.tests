@@ -1,5 +1,5 @@
 import codec
-import ./samples { group, listed }
+import ./testing/samples { group, listed }
 
 const sender = "From: Jane Doe <jd@acme.example>\n"
 const address = "\"jd@acme.example\", an address from the From field of part 1."

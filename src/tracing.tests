@@ -1,4 +1,4 @@
-import ./drawn
+import ./testing/drawn
 import ./traced { Span }
 
 // Returns where the last reading of the text has `wanted`, as the text spells it.

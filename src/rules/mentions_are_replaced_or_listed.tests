@@ -1,6 +1,6 @@
 // A mention that's in doubt stays in the text. This draws what's around one, and checks that the
 // editor hears of it whenever it stays.
-import ./samples { group, run }
+import ../testing/samples { group, run }
 
 table Original    | field: Str                                   | text: Str {
   file_name       | "Content-Type: a/b; name=\"jdoe notes.pdf\"" | "jdoe notes.pdf"

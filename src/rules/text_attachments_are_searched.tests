@@ -1,7 +1,7 @@
 // Draws text attachments as programs write them, and checks that a removed address in one is
 // listed.
-import ./drawn { Transfer }
-import ./samples { listed }
+import ../testing/drawn { Transfer }
+import ../testing/samples { listed }
 
 table Kind | label: Str                    | first_line: Str {
   csv      | "text/csv"                    | "a,b"

@@ -1,8 +1,8 @@
 // Drops parts from tips, and compares the outcome with that of a run without the option.
-import ./choices { Mistake }
-import ./drawn { Node }
-import ./outline { Item }
-import ./samples { group, run }
+import ../choices { Mistake }
+import ../testing/drawn { Node }
+import ../testing/outline { Item }
+import ../testing/samples { group, run }
 
 const notice = outline.What.notice("the editor left it out")
 

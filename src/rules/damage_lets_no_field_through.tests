@@ -2,10 +2,10 @@
 // opinion on what is header and what is body.
 import tasks
 import extra/mime
-import ./drawn { Layer, Layers, Nested, Node }
-import ./outline { Item }
-import ./reasons { Reason }
-import ./samples { run }
+import ../testing/drawn { Layer, Layers, Nested, Node }
+import ../testing/outline { Item }
+import ../reasons { Reason }
+import ../testing/samples { run }
 
 type Damage = set_byte(u8) | drop_byte | line(LineDamage)
 

@@ -1,7 +1,7 @@
 // Draws attachments whose names are inside one another, and mentions of them that are split or
 // respelled. No mention may come to lead to another attachment than the one that it named.
-import ./drawn
-import ./samples { group, listed, run }
+import ../testing/drawn
+import ../testing/samples { group, listed, run }
 
 table Name   | text: Str {
   short      | "report.pdf"

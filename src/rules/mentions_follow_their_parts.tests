@@ -1,8 +1,8 @@
 // Draws tips whose subjects and text mention their parts, and checks that each mention still points
 // to the same part of the new message, and that a part which no link points to is listed.
 import extra/mime
-import ./drawn { Layers, Nested, Transfer }
-import ./samples { run }
+import ../testing/drawn { Layers, Nested, Transfer }
+import ../testing/samples { run }
 
 // Some of these differ only in case, or begin or end with another.
 table Name | text: Str {

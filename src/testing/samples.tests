@@ -1,7 +1,7 @@
 // Helpers for tests that scrub a whole tip.
-import ./choices { Choices }
+import ../choices { Choices }
 import ./outline { Item }
-import ./scrub
+import ../scrub
 
 // What a run made of a tip. `report` is the review list.
 pub data Outcome { message: List<u8>, report: Text, needs_action: Bool }

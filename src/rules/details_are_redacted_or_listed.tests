@@ -1,7 +1,7 @@
 // Draws tips that have details in each spelling, and checks what --redact makes of them.
 import codec
-import ./drawn { Layers, Nested }
-import ./samples { run }
+import ../testing/drawn { Layers, Nested }
+import ../testing/samples { run }
 
 const header =
   "From: Jane Doe <jd@acme.example>\nTo: Zoë Roe <z@b>\nX-IP: 203.0.113.7 2001:db8::7\n"

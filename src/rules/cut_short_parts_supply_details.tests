@@ -1,9 +1,9 @@
 // Cuts a tip short at each place inside its last part, under any layers and encodings. Each header
 // that's still whole has to supply its details, and the part has to be withheld all the same.
-import ./choices { Mistake }
-import ./drawn { Layer, Layers, Wrapper }
-import ./reasons { Reason }
-import ./samples { run }
+import ../choices { Mistake }
+import ../testing/drawn { Layer, Layers, Wrapper }
+import ../reasons { Reason }
+import ../testing/samples { run }
 
 const memo = """
   Received: from pc ([203.0.113.7]) by mx

@@ -1,8 +1,8 @@
 // Draws what's on each side of a name or a term, and pictures that happen to spell one. A piece has
 // to stay and be listed just as without --redact, and anything else has to be redacted.
 import codec
-import ./drawn
-import ./samples { Outcome, run }
+import ../testing/drawn
+import ../testing/samples { Outcome, run }
 
 // What a character runs on with.
 type Sort = letter | digit | nothing

@@ -1,7 +1,7 @@
 // Draws the words that are written up against an address. The list has to quote just the address,
 // and --redact has to take just that.
-import ./drawn
-import ./samples { run }
+import ../testing/drawn
+import ../testing/samples { run }
 
 // An unusual one can only be told from the words beside it if a header had it.
 table Address | text: Str                       | is_unusual: Bool {

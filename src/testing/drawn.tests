@@ -3,7 +3,7 @@
 import codec
 import extra/mime
 import ./outline { Item }
-import ./reasons { Reason }
+import ../reasons { Reason }
 import ./samples { group }
 
 pub type Transfer = raw | base64 | quoted_printable

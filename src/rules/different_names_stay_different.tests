@@ -1,6 +1,6 @@
 // Draws attachments whose names end alike. Each whole name has to get a number of its own, and an
 // ending may only be replaced where it's clear which file it means.
-import ./samples { group, run }
+import ../testing/samples { group, run }
 
 table Folder | text: Str {
   no_folder  | ""

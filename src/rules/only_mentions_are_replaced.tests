@@ -1,7 +1,7 @@
 // Draws words that have an attachment's name in them without mentioning it, and checks that they
 // come through unchanged.
 import extra/mime
-import ./samples { group, run }
+import ../testing/samples { group, run }
 
 table Script | letter: Str | stem: Str {
   latin      | "é"         | "plan"

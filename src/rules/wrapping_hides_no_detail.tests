@@ -1,7 +1,7 @@
 // Draws texts that are wrapped and quoted in each way. What the list has to say, and what --redact
 // has to leave, are worked out from the drawing, without any search.
-import ./drawn
-import ./samples { run }
+import ../testing/drawn
+import ../testing/samples { run }
 
 table Medium   | media_type: Str                        | line_break: Str {
   plain        | "text/plain"                           | "\n"

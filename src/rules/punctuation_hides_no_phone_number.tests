@@ -1,7 +1,7 @@
 // Draws a phone number in each punctuation and spelling. What the list has to say, and
 // what --redact has to leave, are worked out from the drawing, without any search.
-import ./drawn
-import ./samples { run }
+import ../testing/drawn
+import ../testing/samples { run }
 
 const digits = "5550107788"
 
@@ -49,7 +49,7 @@ fn Number.forms(self, is_html: Bool) -> (Text, Text) {
   for at, digit in digits.char_list() {
     fillers = @gaps.filter_map(((position, filler)) => if position == at { filler } else { none })
     for filler in fillers {
-      // These would be part of the break or its marks, which src/wrapping.tests draws.
+      // These would be part of the break or its marks, which the tests of wrapping draw.
       if filler is :space and fillers.any(other => other.stays()) { continue }
       if filler is :invisible and fillers.has(:quoted) { continue }
       text = if is_html { filler.html } else { filler.plain }

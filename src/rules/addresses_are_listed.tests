@@ -1,8 +1,8 @@
 // Draws tips that have addresses in their headers, subjects and text, and checks that the review
 // list says just where each one is.
 import codec
-import ./drawn { Layers, Nested, Transfer }
-import ./samples { run }
+import ../testing/drawn { Layers, Nested, Transfer }
+import ../testing/samples { run }
 
 // Some of these begin or end with another.
 table Person | address: Str {
