@@ -59,3 +59,39 @@ test "attachments whose names differ before a slash get their own names" with sc
       == ["Compare january.pdf with february.pdf."]
   })
 }
+
+test "an ending that two files share is listed, and not replaced" with scenarios {
+  parts: List<Text> = [
+    "\nSee report.pdf.",
+    attached("application/pdf", "2025/report.pdf", "JVBERi0xLjQK"),
+    attached("application/pdf", "2026/report.pdf", "JVBERi0xLjUK"),
+  ]
+  with_tip(tip_header + group("mixed", "BB", parts), () => {
+    outcome = tipscrub(exit_code: 1)
+    expect outcome.texts() == ["See report.pdf."]
+    expect outcome.quoted("Removed details") == ["report.pdf"]
+  })
+}
+
+test "a mention is read through entities, but a link's &copy= isn't one" with scenarios {
+  location = "https://intra.example/chart?id=7&copy=1"
+  parts: List<Text> = [
+    "Content-Type: text/html\n\n<p>See Tom&#39;s R&amp;D.png</p><img src=\"{location}\">",
+    "Content-Type: image/png; name=\"Tom's R&D.png\"\nContent-Location: {location}\n"
+      + "Content-Transfer-Encoding: base64\n\niVBORw0KGgo=",
+  ]
+  with_tip(tip_header + group("related", "BB", parts), () => {
+    expect tipscrub(exit_code: 0).texts()
+      == ["<p>See attachment-1.png</p><img src=\"https://scrubbed.invalid/location-1\">"]
+  })
+}
+
+test "a name is replaced between Chinese words" with scenarios {
+  parts: List<Text> = [
+    "Content-Type: text/plain; charset=utf-8\n\n请看plan.pdf谢谢",
+    attached("application/pdf", "plan.pdf", "JVBERi0xLjQK"),
+  ]
+  with_tip(tip_header + group("mixed", "BB", parts), () => {
+    expect tipscrub(exit_code: 0).texts() == ["请看attachment-1.pdf谢谢"]
+  })
+}

@@ -54,3 +54,13 @@ test "a --name that can't be carried out is an error, and nothing is written" wi
   shown = if value.has('=') { "\"{value}\"" } else { "{value}" }  // It's no plain word.
   expect_refused(with_drawing, "{earlier} --name {value}", "--name {shown}: {reason}")
 }
+
+test "attachments that had the same name can't be given different ones" with scenarios {
+  tip = tip_header + group("mixed", "BB", [
+    "\nBoth scans are attached.",
+    attached("application/pdf", "scan.pdf", "JVBERi0xLjQK"),
+    attached("application/pdf", "scan.pdf", "JVBERi0xLjUK"),
+  ])
+  complaint = "--name \"1.3=south.pdf\": a part that had the same name is given another"
+  expect_refused(tip, "--name 1.2=north.pdf --name 1.3=south.pdf", complaint)
+}

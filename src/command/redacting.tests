@@ -93,3 +93,14 @@ test "only an address goes, and not the words beside it" with scenarios {
     ]
   })
 }
+
+test "a name that's only a tag or an entity stays, and is listed" with scenarios {
+  (sender, html, name) = each(
+    ("Li Wang", "<ul><li>The drums leak.</li></ul>\n", "li"),
+    ("\"Lt. Jane Doe\"", "<p>Oxygen was &lt; 2 mg/l.</p>\n", "lt"),
+  )
+  with_tip("{tip_header.replace("Jane Doe", sender)}Content-Type: text/html\n\n{html}", () => {
+    outcome = tipscrub("--redact", exit_code: 1)
+    expect outcome.texts() == [html] and outcome.quoted("Removed details") == [name]
+  })
+}

@@ -2,7 +2,7 @@
 import server/scenarios
 import ../main { with_tip }
 import ../testing/samples { group }
-import ../testing/tool { tip_header, tipscrub, with_forward }
+import ../testing/tool { attached, expect_review, tip_header, tipscrub, with_forward }
 
 test "a dropped message is withheld, and its sender is still searched for" with scenarios {
   with_tip(with_forward, () => {
@@ -58,4 +58,14 @@ test "the whole header of a message that's cut short supplies details" with scen
     expect second.items("Withheld")
       == ["Part 1.2: no closing boundary follows it, so it may be cut short."]
   })
+}
+
+test "an attachment whose base64 is damaged is withheld and listed" with scenarios {
+  parts: List<Text> = [
+    "\nThe memo is attached.",
+    attached("application/pdf", "memo.pdf", "JVBE!!Ri0x*"),
+  ]
+  expect_review(tip_header + group("mixed", "BB", parts), 1, "Withheld", [
+    "Part 1.2, attachment-1.pdf (was \"memo.pdf\"): its transfer encoding is damaged.",
+  ])
 }
