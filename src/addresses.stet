@@ -1,6 +1,7 @@
 // Picks out whatever is shaped like an email address.
 import unicode
 import ./cover { Cover }
+import ./matching { Match }
 import ./overlaps { OverlapFinder }
 import ./runs
 import ./traced { Span }
@@ -22,17 +23,18 @@ pub type AddressFinder { odd: OverlapFinder }
 
 pub fn AddressFinder.new(removed: [Text]) -> AddressFinder {
   odd = removed.filter(address => in_text(address, []) != [Span { start: 0, end: address.size }])
-  AddressFinder { odd: OverlapFinder.new(odd, :anywhere) }
+  AddressFinder { odd: OverlapFinder.new(matching.needles(odd), :anywhere) }
 }
 
 // `link_ends` are where the reading had an </a>, in order.
-pub fn AddressFinder.find_all(self, reading: Str, link_ends: [Int]) -> List<Span> {
+pub fn AddressFinder.matches(self, reading: Str, link_ends: [Int]) -> List<Match<Str>> {
   spans = in_text(reading, link_ends)
-  if spans.is_empty() { return spans }
+  if spans.is_empty() { return [] }
 
-  odd = Cover.new(@odd.longest_matches(reading)
-    .map(found => Span { start: found.start, end: found.end }))
-  spans.filter(span => odd.around(span) is none)
+  odd = Cover.new(@odd.longest_matches(reading).map(found => found.span))
+  spans
+    .filter(span => odd.around(span) is none)
+    .map(span => Match { span, value: span.within(reading) })
 }
 
 fn in_text(text: Str, link_ends: [Int]) -> List<Span> {
@@ -131,7 +133,7 @@ expect in_field("<a@[10.0.0.1]> b@[IPv6:2001:db8::1].") == ["a@[10.0.0.1]", "b@[
 expect in_field("@a b@ @@ c @ d e@[] f@[1 g@[at]").is_empty()
 
 fn found(text: Str, link_ends: [Int] = []) -> List<Text> {
-  AddressFinder.new([]).find_all(text, link_ends).map(span => "{text[span.start..span.end]}")
+  AddressFinder.new([]).matches(text, link_ends).map(address => "{address.value}")
 }
 
 expect found("a..b@c..d so...@e f@..g h@[::1]") == ["b@c", "h@[::1]"]

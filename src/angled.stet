@@ -1,34 +1,39 @@
 // Finds the details that have a word that begins with ">". Once a reply has wrapped one there, that
 // can't be told from a quote mark. So the other words may have any ">" between them, but not none.
+import ./matching { Match, Needle }
 import ./overlaps { Bounds, OverlapFinder }
 import ./traced { Rewriter, Span, Traced }
 
-pub type AngledFinder { details: List<Text>, finder: OverlapFinder }
+// `finder` has each of `needles` without its marks, by its position there.
+pub type AngledFinder { needles: List<Needle>, finder: OverlapFinder }
 
 const marks = ascii_set("> ")
 
-// `details` are folded by `spelling`, and may be of any kind.
-pub fn AngledFinder.new(details: [Text], bounds: Bounds) -> AngledFinder {
-  angled =
-    details.filter(detail => " {detail}".contains(" >") and detail.skip(0, marks) < detail.size)
-  needles = angled.map(detail => "{without_marks(detail).text.trim()}")
-  AngledFinder { details: angled, finder: OverlapFinder.new(needles, bounds) }
+// The needles are folded by `spelling`. Those that have no such word are left out.
+pub fn AngledFinder.new(needles: [Needle], bounds: Bounds) -> AngledFinder {
+  angled = needles.filter(needle => is_angled(needle.text))
+  bare = angled.map(needle => "{without_marks(needle.text).text.trim()}")
+  AngledFinder { needles: angled, finder: OverlapFinder.new(matching.needles(bare), bounds) }
 }
 
-pub fn AngledFinder.each_in(self, reading: Str, visit: fn(Str, Span)) {
-  if @details.is_empty() or not reading.has('>') { return }
+fn is_angled(detail: Str) -> Bool {
+  " {detail}".contains(" >") and detail.skip(0, marks) < detail.size
+}
+
+pub fn AngledFinder.matches(self, reading: Str) -> List<Match<Int>> {
+  if @needles.is_empty() or not reading.has('>') { return [] }
 
   bare = without_marks(reading)
-  for found in @finder.longest_matches(bare.text) {
-    span = bare.source_span(Span { start: found.start, end: found.end })
-    detail = @details[found.term]
-    if has_mark(reading, span, detail) { visit(detail, span) }
-  }
+  @finder.longest_matches(bare.text).filter_map(found => {
+    span = bare.source_span(found.span)
+    needle = @needles[found.value]
+    if has_mark(reading, span, needle.text) { Match { span, value: needle.key } } else { none }
+  })
 }
 
 // A mark beside the words only counts where the detail has one as a word of its own.
 fn has_mark(reading: Str, span: Span, detail: Str) -> Bool {
-  reading[span.start..span.end].has('>')
+  span.within(reading).has('>')
     or (detail.trim_start_chars(">").starts_with(" ")
       and reading[..span.start].trim_end().ends_with(">"))
     or (detail.trim_end_chars(">").ends_with(" ") and reading[span.end..].starts_with(" >"))
@@ -51,8 +56,8 @@ fn without_marks(text: Str) -> Traced {
 
 test "the words need a > between them" {
   text = "a b, a> b, a > >b, c > d, xa > b"
-  var found = List<Text>()
-  finder = AngledFinder.new(["a > b", "c d", "> >"], :ascii_words)
-  finder.each_in(text, (detail, span) => found.push("{text[span.start..span.end]}: {detail}"))
-  expect found == ["a > >b: a > b"]
+  finder = AngledFinder.new(matching.needles(["a > b", "c d", "> >"]), :ascii_words)
+  expect finder.matches(text) is [found]
+    and found.span.within(text) == "a > >b"
+    and found.value == 0
 }

@@ -92,7 +92,7 @@ fn Plan.of(source: Str, markup: Markup, new_names: [Span], edit locator: Locator
   var reach = [0; 2]
   for (spot, view) in spots {
     edit done = reach[Int(view)]
-    if spot.span.end <= done or pieces.has(spot.span, locator.is_word(spot)) { continue }
+    if spot.span.end <= done or pieces.has(spot.span, spot.is_word) { continue }
     plan.add_cut(source, spot, view, from: max(spot.span.start, done))
     done = spot.span.end
   }

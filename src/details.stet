@@ -80,9 +80,9 @@ pub fn Details.add_file_name(edit self, name: Str, place: Str) {
 }
 
 fn Details.add_ips(edit self, text: Str, field: Str, place: Str) {
-  for ip in ips.find_all(text, :field) {
-    @ips.add(ip)
-    @add("{ip}", Origin { kind: :ip, field, place })
+  for found in ips.matches(text, :field) {
+    @ips.add(found.value)
+    @add("{found.value}", Origin { kind: :ip, field, place })
   }
 }
 
@@ -117,8 +117,8 @@ fn Details.add_name(edit self, name: Str, origin: Origin, is_sender: Bool) {
 }
 
 fn Details.add(edit self, text: Str, origin: Origin) {
-  term = spelling.folded(text)
-  if not term.is_empty() { _ = @origins.get_or_insert(term, origin) }
+  detail = spelling.folded(text)
+  if not detail.is_empty() { _ = @origins.get_or_insert(detail, origin) }
 }
 
 test "details are gathered from every field but the subject" {
@@ -131,7 +131,7 @@ test "details are gathered from every field but the subject" {
     """
   var details = Details.new()
   details.add_header(mime.Headers.parse(header), "1")
-  expect details.origins.map((term, origin) => "{origin.field}: {term}") == [
+  expect details.origins.map((detail, origin) => "{origin.field}: {detail}") == [
     "From: jane@acme.example",
     "From: doé, jane",
     "From: jane doé",

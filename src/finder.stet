@@ -1,31 +1,32 @@
-// Finds many terms in one pass over a text, whatever the case of their ASCII letters.
+// Finds many needles in one pass over a text, whatever the case of their ASCII letters.
 import extra/multi_search { StreamSearch, StreamSearcher }
+import ./matching { Match, Needle }
+import ./traced { Span }
 
-// The library's stream searcher is the one whose memory stays small for terms from untrusted input.
-pub type Finder { searcher: StreamSearcher, search: StreamSearch, sizes: List<Size> }
+// The library's stream searcher is the one whose memory stays small for needles from untrusted
+// input.
+pub type Finder { searcher: StreamSearcher, search: StreamSearch, needles: List<Needle> }
 
-// `term` is a position in the list of terms.
-pub data Match { start: Int, end: Int, term: Int }
+pub fn Finder.new(take needles: List<Needle>) -> Finder {
+  require needles.all(needle => not needle.text.is_empty())
 
-pub fn Finder.new(terms: [Text]) -> Finder {
-  require terms.all(term => not term.is_empty())
-
-  needles = terms.map(term => term.lower_ascii())
-  searcher = multi_search.compile_stream(needles.map(needle => needle.bytes))
-    else panic("the terms add up to more than 4 GB")
-  search = searcher.start(List.filled(terms.size, true))
-  Finder { searcher, search, sizes: terms.map(term => term.size) }
+  texts = needles.map(needle => needle.text.lower_ascii())
+  searcher = multi_search.compile_stream(texts.map(text => text.bytes))
+    else panic("the needles add up to more than 4 GB")
+  search = searcher.start(List.filled(needles.size, true))
+  Finder { searcher, search, needles }
 }
 
 // Returns matches that don't overlap, in order. The longest is taken where several begin together.
-pub fn Finder.matches(edit self, text: Str) -> List<Match> {
-  var found = List<Match>(), skipped = List<u8>(), end = 0
+pub fn Finder.matches(edit self, text: Str) -> List<Match<Int>> {
+  var found = List<Match<Int>>(), skipped = List<u8>(), end = 0
   @search.push(text.lower_ascii())
   @search.finish()
-  while @search.next(@searcher, edit skipped) is some(term) {
+  while @search.next(@searcher, edit skipped) is some(index) {
+    needle = @needles[index]
     start = end + skipped.size
-    end = start + @sizes[term]
-    found.push(Match { start, end, term })
+    end = start + needle.text.size
+    found.push(Match { span: Span { start, end }, value: needle.key })
     skipped.clear()
   }
 
@@ -33,11 +34,13 @@ pub fn Finder.matches(edit self, text: Str) -> List<Match> {
 }
 
 test "one finder serves many texts" {
-  var finder = Finder.new(["ab", "aBc"])
-  expect finder.matches("é Abc ab")
-    == [Match { start: 3, end: 6, term: 1 }, Match { start: 7, end: 9, term: 0 }]
+  var finder = Finder.new(matching.needles(["ab", "aBc"]))
+  expect finder.matches("é Abc ab") == [
+    Match { span: Span { start: 3, end: 6 }, value: 1 },
+    Match { span: Span { start: 7, end: 9 }, value: 0 },
+  ]
   expect finder.matches("a").is_empty() and finder.matches("b").is_empty()
 
-  var without_terms = Finder.new([])
-  expect without_terms.matches("ab").is_empty()
+  var without_needles = Finder.new([])
+  expect without_needles.matches("ab").is_empty()
 }

@@ -1,8 +1,7 @@
 // Finds the names, terms and removed addresses that a line break splits straight after a hyphen.
 // A reading has an LF for each such break, where it has a space for any other.
 import unicode
-import ./details { Details }
-import ./finder { Match }
+import ./matching { Match, Needle }
 import ./overlaps { Bounds, OverlapFinder }
 import ./traced { Rewriter, Span, Traced }
 
@@ -43,11 +42,9 @@ pub fn as_spaces(reading: Str) -> Text { reading.replace("\n", " ") }
 // An address counts anywhere, and the others as whole words. No longer detail hides a term.
 type Sought = address | name | term
 
-// A match's `term` is a position in `details`.
-pub type HyphenFinder { pub readonly details: List<Text> = [], groups: List<Group> = [] }
+pub type HyphenFinder { groups: List<Group> = [] }
 
-// `first` is the position of the group's first detail.
-type Group { sought: Sought, fit: Fit, first: Int, finder: OverlapFinder }
+type Group { sought: Sought, fit: Fit, finder: OverlapFinder }
 
 // A break may stand for a detail's own space after a hyphen, and a quote mark for its own ">". So a
 // detail that has either is compared loosely, without them.
@@ -60,22 +57,13 @@ fn fit_of(detail: Str) -> Fit {
   if Joined.new(detail, :loose).traced.text == detail { :exact } else { :loose }
 }
 
+// `words` are the bounds of the names and the terms.
 pub fn HyphenFinder.new(
-  removed: Details,
-  terms: [Text],
+  addresses: [Needle],
+  names: [Needle],
+  terms: [Needle],
   words: Bounds,
-  skips: fn(Str) -> Bool,
 ) -> HyphenFinder {
-  var addresses = List<Text>(), names = List<Text>()
-  for detail, origin in removed.origins {
-    if skips(detail) { continue }
-    match origin.kind {
-      :address => addresses.push(detail)
-      :name | :file_name => names.push(detail)
-      :ip | :id | :location => {}
-    }
-  }
-
   var finder = HyphenFinder {}
   finder.add(:address, addresses, :anywhere)
   finder.add(:name, names, words)
@@ -83,51 +71,43 @@ pub fn HyphenFinder.new(
   finder
 }
 
-fn HyphenFinder.add(edit self, sought: Sought, details: [Text], bounds: Bounds) {
-  hyphenated = details.filter(detail => detail.chars.any(char => is_hyphen(char)))
+fn HyphenFinder.add(edit self, sought: Sought, needles: [Needle], bounds: Bounds) {
+  hyphenated = needles.filter(needle => needle.text.chars.any(char => is_hyphen(char)))
   for fit in Fit.all {
-    members = hyphenated.filter(detail => fit_of(detail) == fit)
+    members = hyphenated.filter(needle => fit_of(needle.text) == fit)
     if members.is_empty() { continue }
 
-    needles = members.map(detail => "{Joined.new(detail, fit).traced.text.trim()}")
-    finder = OverlapFinder.new(needles, bounds)
-    @groups.push(Group { sought, fit, first: @details.size, finder })
-    @details += members
+    joined = members.map(needle => {
+      Needle { text: Joined.new(needle.text, fit).traced.text.trim(), key: needle.key }
+    })
+
+    @groups.push(Group { sought, fit, finder: OverlapFinder.new(joined, bounds) })
   }
 }
 
 // Returns only the matches that have such a break inside them.
-pub fn HyphenFinder.matches(self, reading: Str) -> List<Match> {
-  var found = List<Match>()
-  if @groups.is_empty() or not reading.has('\n') { return found }
+pub fn HyphenFinder.matches(self, reading: Str) -> List<Match<Int>> {
+  var matches = List<Match<Int>>()
+  if @groups.is_empty() or not reading.has('\n') { return matches }
 
   for group in @groups {
     joined = Joined.new(reading, group.fit)
-    group.each_match(joined.traced.text, each => {
-      if not joined.has_break_in(each) { return }
-      span = joined.traced.source_span(Span { start: each.start, end: each.end })
-      found.push(Match { start: span.start, end: span.end, term: group.first + each.term })
+    group.each_match(joined.traced.text, found => {
+      if not joined.has_break_in(found.span) { return }
+      matches.push(Match { ..found, span: joined.traced.source_span(found.span) })
     })
   }
 
-  found
+  matches
 }
 
-// A term may be a name too, and isn't counted twice for that.
-pub fn HyphenFinder.counts(self, reading: Str) -> Map<Text, Int> {
-  var by_position = Map<Int, Int>(), counts = Map<Text, Int>()
-  for found in @matches(reading) { by_position.increment(found.term) }
-  for position, count in by_position { counts[@details[position]] = count }
-  counts
-}
-
-fn Group.each_match(self, text: Str, visit: fn(Match)) {
+fn Group.each_match(self, text: Str, visit: fn(Match<Int>)) {
   if @sought is :term { return @finder.each_match(text, visit) }
 
   var earliest = text.size
   for _, found in reverse @finder.longest_matches(text) {
-    if found.start < earliest { visit(found) }  // Otherwise it's inside a longer one.
-    earliest = min(earliest, found.start)
+    if found.span.start < earliest { visit(found) }  // Otherwise it's inside a longer one.
+    earliest = min(earliest, found.span.start)
   }
 }
 
@@ -148,6 +128,6 @@ fn Joined.new(reading: Str, fit: Fit) -> Joined {
   Joined { traced: out.finish(), offsets }
 }
 
-fn Joined.has_break_in(self, found: Match) -> Bool {
-  @offsets.get(@offsets.partition_point(at => at <= found.start)) is some(next) and next < found.end
+fn Joined.has_break_in(self, span: Span) -> Bool {
+  @offsets.get(@offsets.partition_point(at => at <= span.start)) is some(next) and next < span.end
 }

@@ -1,5 +1,7 @@
 // Picks out IPv4 and IPv6 addresses. One like ::ffff:192.0.2.1 is given as its IPv4 address.
 import addr { Addr }
+import ./matching { Match }
+import ./traced { Span }
 
 const digits = ascii_set("0123456789")
 const v6_bytes = ascii_set("0123456789abcdefABCDEF:")
@@ -9,24 +11,23 @@ const v6_bytes = ascii_set("0123456789abcdefABCDEF:")
 // so that no address is made up. In text it's read both ways, so that none is missed.
 pub type Context = field | text
 
-pub fn find_all(text: [u8], context: Context) -> List<Addr> {
-  var found = List<Addr>()
-  each_in(text, context, (address, _, _) => found.push(address))
+pub fn matches(text: [u8], context: Context) -> List<Match<Addr>> {
+  var found = List<Match<Addr>>()
+  add_v4(text, edit found)
+  add_v6(text, context, edit found)
   found
 }
 
-// Passes each address, and where it starts and ends.
-pub fn each_in(text: [u8], context: Context, visit: fn(Addr, Int, Int)) {
-  each_v4(text, visit)
-  each_v6(text, context, visit)
+fn match_of(address: Addr, start: Int, end: Int) -> Match<Addr> {
+  Match { span: Span { start, end }, value: address.unmapped() }
 }
 
-fn each_v4(text: [u8], visit: fn(Addr, Int, Int)) {
+fn add_v4(text: [u8], edit found: List<Match<Addr>>) {
   var at = 0
   while text[at..].find('.') is some(distance) {
     dot = at + distance
     start = run_start(text, dot, digits)
-    if v4_at(text, start) is some((address, end)) { visit(address, start, end) }
+    if v4_at(text, start) is some((address, end)) { found.push(match_of(address, start, end)) }
     at = dot + 1
   }
 }
@@ -52,7 +53,7 @@ fn v4_at(text: [u8], start: Int) -> (Addr, Int)? {
   (:v4(u32(bits)), at)
 }
 
-fn each_v6(text: [u8], context: Context, visit: fn(Addr, Int, Int)) {
+fn add_v6(text: [u8], context: Context, edit found: List<Match<Addr>>) {
   var at = 0
   while text[at..].find(':') is some(distance) {
     colon = at + distance
@@ -74,7 +75,7 @@ fn each_v6(text: [u8], context: Context, visit: fn(Addr, Int, Int)) {
       for span in [(start, word_end), (word_start, end), (start, end)] { spans.push_unique(span) }
     }
 
-    for (from, to) in spans { each_in_run(text[from..to], from, visit) }
+    for (from, to) in spans { add_in_run(text[from..to], from, edit found) }
   }
 }
 
@@ -83,27 +84,30 @@ fn may_have_v6(run: [u8]) -> Bool { run.contains("::") or run.count(byte => byte
 
 // A number that's too long for a group, such as a port, splits a run of hex digits and colons.
 // `offset` is where the run is in the text.
-fn each_in_run(run: [u8], offset: Int, visit: fn(Addr, Int, Int)) {
+fn add_in_run(run: [u8], offset: Int, edit found: List<Match<Addr>>) {
   var start = 0, at = 0
   for group in run.split(':') {
     if group.size > 4 and not group.has('.') {
-      if start < at { each_in_groups(run[start..at - 1], offset + start, visit) }
+      if start < at {
+        add_in_groups(run[start..at - 1], offset + start, edit found)
+      }
+
       start = at + group.size + 1
     }
 
     at += group.size + 1
   }
 
-  if start < run.size { each_in_groups(run[start..], offset + start, visit) }
+  if start < run.size { add_in_groups(run[start..], offset + start, edit found) }
 }
 
-fn each_in_groups(run: [u8], run_offset: Int, visit: fn(Addr, Int, Int)) {
+fn add_in_groups(run: [u8], run_offset: Int, edit found: List<Match<Addr>>) {
   (from, to) = inside_punctuation(run)
   groups = run[from..to]
   offset = run_offset + from
   if not may_have_v6(groups) { return }
   if addr.parse(groups) is some(address) {
-    visit(address.unmapped(), offset, offset + groups.size)
+    found.push(match_of(address, offset, offset + groups.size))
     return
   }
 
@@ -114,7 +118,7 @@ fn each_in_groups(run: [u8], run_offset: Int, visit: fn(Addr, Int, Int)) {
     start = if first == 0 { 0 } else { ends[first - 1] + 1 }
     if first > 0 and ends[first] - start < 4 { continue }
     if addr.parse(groups[start..ends[first + 7]]) is some(address) {
-      visit(address.unmapped(), offset + start, offset + ends[first + 7])
+      found.push(match_of(address, offset + start, offset + ends[first + 7]))
     }
   }
 }
@@ -137,7 +141,7 @@ fn run_start(text: [u8], end: Int, set: AsciiSet) -> Int { text[..end].trim_end_
 fn is_letter_at(text: [u8], at: Int) -> Bool { text.get(at) is some(byte) and byte.is_letter() }
 
 fn shown(text: Str, context: Context) -> Text {
-  find_all(text, context).map(ip => "{ip}").join(" ")
+  matches(text, context).map(ip => "{ip.value}").join(" ")
 }
 
 expect shown("v1.2.3.4.5, 010.000.000.001:80", :field) == "1.2.3.4 2.3.4.5 10.0.0.1"
@@ -153,8 +157,6 @@ expect shown("?ip%3D2001:db8::7", :field) == "" and shown("12001::7 1::70000 :::
 
 test "each address comes with its position" {
   text = "a 1.2.3.4:80 IPv6:2001:db8::7: 50112:::1 12:2001:db8:1:2:3:4:5:7"
-  var written = List<Text>()
-  each_in(text, :field, (_, start, end) => written.push(text[start..end]))
-  expect written
+  expect matches(text, :field).map(ip => "{ip.span.within(text)}")
     == ["1.2.3.4", "2001:db8::7", "::1", "12:2001:db8:1:2:3:4:5", "2001:db8:1:2:3:4:5:7"]
 }

@@ -3,7 +3,7 @@
 // word puts a mention in doubt too.
 import ./cover { Cover }
 import ./display
-import ./finder { Match }
+import ./matching
 import ./overlaps { OverlapFinder }
 import ./runs
 import ./spelling { Markup }
@@ -18,23 +18,24 @@ const splitters = ascii_set("\n<")
 
 pub fn LongerNames.new(originals: [Text]) -> LongerNames {
   names = Set.of(originals.map(original => spelling.folded(original)))
-  needles = Set.of(names.map(name => needle(name))).keys().filter(text => not text.is_empty())
-  all = OverlapFinder.new(needles, :anywhere)
+  bare = Set.of(names.map(name => gapless(name))).keys().filter(text => not text.is_empty())
+  all = OverlapFinder.new(matching.needles(bare), :anywhere)
   var inner = Set<Text>(), longer = Set<Text>()
-  for outer in needles {
+  for outer in bare {
     // Any shorter one that ends in the same place is found inside the longest.
-    for found in all.longest_where(outer, each => each.end - each.start < outer.size) {
-      inner.add(needles[found.term])
+    for found in all.longest_where(outer, each => each.span.size() < outer.size) {
+      inner.add(bare[found.value])
       longer.add(outer)
     }
   }
 
-  LongerNames { names, inner, finder: OverlapFinder.new(longer.keys(), :anywhere) }
+  finder = OverlapFinder.new(matching.needles(longer.keys()), :anywhere)
+  LongerNames { names, inner, finder }
 }
 
 // Few names are, and `find_in` is slow.
 pub fn LongerNames.is_inside_one(self, original: Str) -> Bool {
-  not @inner.is_empty() and @inner.has(needle(spelling.folded(original)))
+  not @inner.is_empty() and @inner.has(gapless(spelling.folded(original)))
 }
 
 pub fn LongerNames.find_in(self, source: Str, markup: Markup) -> Cover {
@@ -49,26 +50,21 @@ pub fn LongerNames.find_in(self, source: Str, markup: Markup) -> Cover {
 fn LongerNames.in_reading(self, reading: Traced, source: Str) -> List<Span> {
   joined = without_gaps(reading.text)
   @finder
-    .longest_where(joined.text, found => @is_name(reading, span_in(joined, found), source))
-    .map(found => reading.source_span(span_in(joined, found)))
-}
-
-fn span_in(joined: Traced, found: Match) -> Span {
-  joined.source_span(Span { start: found.start, end: found.end })
+    .longest_where(joined.text, found => @is_name(reading, joined.source_span(found.span), source))
+    .map(found => reading.source_span(joined.source_span(found.span)))
 }
 
 // Where nothing splits it, it has to have just a name's own spaces.
 fn LongerNames.is_name(self, reading: Traced, span: Span, source: Str) -> Bool {
   if runs.crosses(reading.text, span.start) or runs.crosses(reading.text, span.end) { return false }
 
-  written = reading.text[span.start..span.end]
-  in_source = reading.source_span(span)
+  written = span.within(reading.text)
   @names.has(written)
     or written.has('\n')
-    or source[in_source.start..in_source.end].find_in(splitters) is not none
+    or reading.source_span(span).within(source).find_in(splitters) is not none
 }
 
-fn needle(name: Str) -> Text { without_gaps(name).text }
+fn gapless(name: Str) -> Text { without_gaps(name).text }
 
 fn without_gaps(text: Str) -> Traced {
   source = Traced.of(text)

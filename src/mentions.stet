@@ -4,16 +4,17 @@ import unicode
 import ./aliases { Numbering }
 import ./boundaries { Token }
 import ./clean { Message, Part }
-import ./finder { Finder, Match }
+import ./finder { Finder }
 import ./formats
 import ./longer_names { LongerNames }
+import ./matching { Match }
 import ./removed { Removed, Replaced }
 import ./search { Source }
 import ./spelling { Markup }
 import ./traced { Span }
 import ./unescaped { Unescaped }
 
-// Where a term counts as a mention, and what replaces it.
+// Where an original counts as a mention, and what replaces it.
 type Rule =
   | file(Text)       // a file name that stands alone, outside any web address
   | id(Text)         // an ID that stands alone
@@ -49,7 +50,7 @@ pub fn replace_all(edit message: Message, removed: Removed, token: Token) -> Rep
 
   var rules = rules_for(removed, token), locations = removed.locations.by_spelling()
   spellings = Set.of(rules.keys())
-  finder = Finder.new(rules.keys() + locations.keys())
+  finder = Finder.new(matching.needles(rules.keys() + locations.keys()))
   add_lower_case(edit rules)
   add_lower_case(edit locations)
   ids = removed.ids.by_spelling().keys().filter(id => id.has('@'))
@@ -68,11 +69,11 @@ pub fn replace_all(edit message: Message, removed: Removed, token: Token) -> Rep
   take replacer.done
 }
 
-// Adds the keys under which a mention is looked up if its case matches no term's.
-fn add_lower_case<T: Copy>(edit terms: Map<Text, T>) {
-  for term in terms.keys() {
-    lower = term.lower_ascii()
-    if not terms.has(lower) { terms[lower] = copy terms[term] }
+// Adds the keys under which a mention is looked up if its case matches no original's.
+fn add_lower_case<T: Copy>(edit by_original: Map<Text, T>) {
+  for original in by_original.keys() {
+    lower = original.lower_ascii()
+    if not by_original.has(lower) { by_original[lower] = copy by_original[original] }
   }
 }
 
@@ -134,12 +135,12 @@ fn Replacer.replaced(edit self, source: Str, markup: Markup, key: (Text, Source)
 
   var out = "", copied = 0, scanned = 0, is_in_url = false, spans = List<Span>()
   for found in @matches(source, markup, unescaped) {
-    is_in_url = ends_in_web_address(unescaped.text[scanned..found.start], is_in_url)
-    scanned = found.start
+    is_in_url = ends_in_web_address(unescaped.text[scanned..found.span.start], is_in_url)
+    scanned = found.span.start
 
-    start = unescaped.source_offset(found.start)
+    start = unescaped.source_offset(found.span.start)
     if start < copied { continue }
-    (replacement, end) = @replacement(unescaped.text, found, is_in_url) else continue
+    (replacement, end) = @replacement(unescaped.text, found.span, is_in_url) else continue
     out.add(source[copied..start])
     spans.push(Span { start: out.size, end: out.size + replacement.size })
     out.add(replacement)
@@ -153,22 +154,27 @@ fn Replacer.replaced(edit self, source: Str, markup: Markup, key: (Text, Source)
 }
 
 // Leaves out each name or ID that's only part of a longer one, as after a line break in that.
-fn Replacer.matches(edit self, source: Str, markup: Markup, unescaped: Unescaped) -> List<Match> {
+fn Replacer.matches(
+  edit self,
+  source: Str,
+  markup: Markup,
+  unescaped: Unescaped,
+) -> List<Match<Int>> {
   matches = @finder.matches(unescaped.text)
   if matches.is_empty() { return matches }
 
   // They take long to prepare if there are thousands, so that waits until one is mentioned.
   if @longer_names is none { @longer_names = LongerNames.new(@originals) }
   longer_names = @longer_names else panic("they were just prepared")
-  if not matches.any(found => longer_names.is_inside_one(unescaped.text[found.start..found.end])) {
+  if not matches.any(found => longer_names.is_inside_one(found.span.within(unescaped.text))) {
     return matches
   }
 
   longer = longer_names.find_in(source, markup)
   matches.filter(found => {
     span = Span {
-      start: unescaped.source_offset(found.start),
-      end: unescaped.source_offset(found.end),
+      start: unescaped.source_offset(found.span.start),
+      end: unescaped.source_offset(found.span.end),
     }
 
     (longer.around(span) else span) == span
@@ -176,16 +182,16 @@ fn Replacer.matches(edit self, source: Str, markup: Markup, unescaped: Unescaped
 }
 
 // Returns the new text for a match, and where the old text ends.
-fn Replacer.replacement(edit self, text: Str, found: Match, is_in_url: Bool) -> (Text, Int)? {
-  before = text[..found.start]
-  after = text[found.end..]
+fn Replacer.replacement(edit self, text: Str, span: Span, is_in_url: Bool) -> (Text, Int)? {
+  before = text[..span.start]
+  after = text[span.end..]
 
-  // Two terms may differ only in case, and then the exact one is meant.
-  exact = with_lower_scheme(text[found.start..found.end])
+  // Two originals may differ only in case, and then the exact one is meant.
+  exact = with_lower_scheme(span.within(text))
   lower = exact.lower_ascii()
   if (@locations.get(exact) else @locations.get(lower)) is some(number) and is_link(before, after) {
     @done.linked_locations.add(number)
-    return (aliases.location_text(number), found.end)
+    return (aliases.location_text(number), span.end)
   }
 
   if @ambiguous.has(lower) and not @spellings.has(exact) { return none }
@@ -193,20 +199,20 @@ fn Replacer.replacement(edit self, text: Str, found: Match, is_in_url: Bool) -> 
   rule = copy try (@rules.get(exact) else @rules.get(lower))
   match rule {
     :file(_) if is_in_url or is_in_longer_word(before, exact, after) => none
-    :file(alias) | :id(alias) if starts_word(before) and ends_word(after) => (alias, found.end)
+    :file(alias) | :id(alias) if starts_word(before) and ends_word(after) => (alias, span.end)
     :link(url, number) if starts_url(before) and ends_word(after) => {
       @done.linked_ids.add(number)
-      (url, found.end)
+      (url, span.end)
     }
-    :link(_, _) | :scheme if starts_url(before) => @replacement_url(text, found.start)
+    :link(_, _) | :scheme if starts_url(before) => @replacement_url(text, span.start)
     else => none
   }
 }
 
 // The case of a URL's scheme means nothing, though that of its ID does.
-fn with_lower_scheme(term: Str) -> Text {
-  start = term.first_bytes("cid:".size).lower_ascii()
-  if schemes.has(start) { start + term[start.size..] } else { "{term}" }
+fn with_lower_scheme(mention: Str) -> Text {
+  start = mention.first_bytes("cid:".size).lower_ascii()
+  if schemes.has(start) { start + mention[start.size..] } else { "{mention}" }
 }
 
 // A URL may have escapes, or name a part that an earlier reply dropped. Its ID can still name a

@@ -4,8 +4,8 @@ table Letter | text: Str {
   digit      | "1"
 }
 
-type Term = List<Letter> where 1 <= it.size <= 4
-type Terms = List<Term> where it.size <= 6
+type Word = List<Letter> where 1 <= it.size <= 4
+type Words = List<Word> where it.size <= 6
 
 fn joined(letters: [Letter]) -> Text { letters.map(letter => letter.text).join("") }
 
@@ -17,30 +17,31 @@ fn splits_word(text: Str, at: Int, bounds: Bounds) -> Bool {
 }
 
 test "the matches are those of a plain search" (
-  drawn: Terms,
+  drawn: Words,
   letters: List<Letter>,
   bounds: Bounds,
 ) {
-  terms = Set.of(drawn.map(term => joined(term))).keys()
+  texts = Set.of(drawn.map(word => joined(word))).keys()
   text = joined(letters)
-  var all_matches = List<Match>(), longest = List<Match>()
+  var all_matches = List<Match<Int>>(), longest = List<Match<Int>>()
   for end in 1..=text.size {
     for start in 0..end {
-      term = terms.find_where(term => term == text[start..end]) else continue
+      value = texts.find_where(needle => needle == text[start..end]) else continue
       if splits_word(text, start, bounds) or splits_word(text, end, bounds) { continue }
-      all_matches.push(Match { start, end, term })
-      if longest.last()?.end != end { longest.push(Match { start, end, term }) }
+      found = Match { span: Span { start, end }, value }
+      all_matches.push(found)
+      if longest.last()?.span.end != end { longest.push(found) }
     }
   }
 
-  finder = OverlapFinder.new(terms, bounds)
+  finder = OverlapFinder.new(matching.needles(texts), bounds)
   expect finder.longest_matches(text) == longest
 
-  var odd = all_matches.filter(found => found.term % 2 == 1)
-  odd.dedup_by(found => found.end)
-  expect finder.longest_where(text, found => found.term % 2 == 1) == odd
+  var odd = all_matches.filter(found => found.value % 2 == 1)
+  odd.dedup_by(found => found.span.end)
+  expect finder.longest_where(text, found => found.value % 2 == 1) == odd
 
-  var passed = List<Match>()
+  var passed = List<Match<Int>>()
   finder.each_match(text, found => passed.push(found))
   expect passed == all_matches
 }

@@ -1,5 +1,6 @@
 // Finds the terms that are phone numbers by their digits, however a text punctuates them.
 import unicode
+import ./matching { Match, Needle }
 import ./overlaps { OverlapFinder }
 import ./traced { Span }
 
@@ -25,19 +26,23 @@ pub fn is_in(phone: Str, text: Str) -> Bool {
       .any(run => digits_of(run).contains(digits_of(phone)))
 }
 
-pub type PhoneFinder { phones: List<Text>, finder: OverlapFinder }
+// It has no finder if there's no number to look for.
+pub type PhoneFinder { finder: OverlapFinder? }
 
-pub fn PhoneFinder.new(terms: [Text]) -> PhoneFinder {
-  phones = terms.filter(term => is_phone(term))
-  finder = OverlapFinder.new(phones.map(phone => digits_of(phone)), :anywhere)
-  PhoneFinder { phones, finder }
+// The needles that aren't phone numbers are left out.
+pub fn PhoneFinder.new(needles: [Needle]) -> PhoneFinder {
+  numbers = needles
+    .filter(needle => is_phone(needle.text))
+    .map(needle => Needle { text: digits_of(needle.text), key: needle.key })
+  PhoneFinder {
+    finder: if numbers.is_empty() { none } else { OverlapFinder.new(numbers, :anywhere) },
+  }
 }
 
-// Passes each number as it was given, and where the reading has its first digit to its last.
-pub fn PhoneFinder.each_in(self, reading: Str, visit: fn(Str, Span)) {
-  if @phones.is_empty() { return }
-
-  var at = 0
+// Each match goes from a number's first digit to its last.
+pub fn PhoneFinder.matches(self, reading: Str) -> List<Match<Int>> {
+  finder = @finder else return []
+  var matches = List<Match<Int>>(), at = 0
   while reading[at..].find_in(digits) is some(distance) {
     start = at + distance
     (run, _) = unicode.split_prefix_where(reading[start..], char => is_in_number(char))
@@ -49,13 +54,13 @@ pub fn PhoneFinder.each_in(self, reading: Str, visit: fn(Str, Span)) {
       if digits.has(reading[offset]) { offsets.push(offset) }
     }
 
-    @finder.each_match(digits_of(run), found => {
-      visit(@phones[found.term], Span {
-        start: offsets[found.start],
-        end: offsets[found.end - 1] + 1,
-      })
+    finder.each_match(digits_of(run), found => {
+      span = Span { start: offsets[found.span.start], end: offsets[found.span.end - 1] + 1 }
+      matches.push(Match { ..found, span })
     })
   }
+
+  matches
 }
 
 // Unicode counts the swung dash and the minus sign as dashes, though they're in other categories.
@@ -75,8 +80,7 @@ test is_phone {
 
 test "a number is found inside a longer one" {
   text = "(1) 555-010-7788."
-  var found = List<Text>()
-  finder = PhoneFinder.new(["15550107788", "010 7788", "555 010"])
-  finder.each_in(text, (phone, span) => found.push("{text[span.start..span.end]}: {phone}"))
-  expect found == ["1) 555-010-7788: 15550107788", "010-7788: 010 7788"]
+  finder = PhoneFinder.new(matching.needles(["15550107788", "010 7788", "555 010"]))
+  expect finder.matches(text).map(found => "{found.span.within(text)}: {found.value}")
+    == ["1) 555-010-7788: 0", "010-7788: 1"]
 }

@@ -75,17 +75,17 @@ fn Redactor.redacted(edit self, text: Str, markup: Markup, place: Str, source: S
   }
 
   var stand_ins = Map<Int, Text>(), gone = List<Text>()
-  for position, sighting in sightings(text, plan) {
-    detail = @locator.details[position]
+  for key, sighting in sightings(text, plan) {
+    detail = @locator.detail(key)
     stand_in = placeholders.text(@placeholders.number(detail))
     @findings.push(Finding { place, source, clue: :redacted(detail, stand_in), sighting })
-    stand_ins[position] = stand_in
+    stand_ins[key] = stand_in
     gone.push(detail)
   }
 
   after = @search.in_text(plan.applied(text, _ => mask), markup, place, source)
   @findings += still_listed(before, after, gone, @choices)
-  plan.applied(text, position => copy stand_ins[position])
+  plan.applied(text, key => copy stand_ins[key])
 }
 
 // Returns where each detail is cut, in order of first appearance.
@@ -94,8 +94,8 @@ fn sightings(text: [u8], plan: Plan) -> Map<Int, Sighting> {
   for cut in plan.cuts {
     line += text[counted..cut.at].count(byte => byte == '\n')
     counted = cut.at
-    for position in cut.details {
-      edit sighting = by_detail.get_or_insert(position, Sighting {})
+    for key in cut.details {
+      edit sighting = by_detail.get_or_insert(key, Sighting {})
       if cut.is_split {
         sighting.is_split = true
       } else if sighting.lines.last() != line {

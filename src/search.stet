@@ -10,6 +10,7 @@ import ./details { Details, Origin }
 import ./finder { Finder }
 import ./hyphens { HyphenFinder }
 import ./ips
+import ./matching { Needle }
 import ./overlaps { OverlapFinder }
 import ./phones { PhoneFinder }
 import ./quotes
@@ -43,24 +44,22 @@ pub data Finding { place: Text, source: Source, clue: Clue, sighting: Sighting }
 // `terms` has those of the editor's own terms that were found.
 pub data Found { findings: List<Finding> = [], terms: Set<Text> = Set() }
 
-// The editor's terms have a finder of their own, so that a longer detail can't hide one.
+// A needle's key is its position in `details`, which has the removed details and then the terms.
+// The terms have a finder of their own, so that a longer detail can't hide one.
 pub type Search {
   origins: Map<Text, Origin>,
-  addresses: Terms,
+  terms: List<Text>,
+  details: List<Text>,
+  addresses: Finder,
   any_address: AddressFinder,
-  names: Terms,
+  names: Finder,
   ips: Set<Addr>,
-  given: List<Text>,
-  given_finder: OverlapFinder,
+  term_finder: OverlapFinder,
   angled: AngledFinder,
   phones: PhoneFinder,
   hyphenated: HyphenFinder,
   pub readonly found_terms: Set<Text> = Set(),
 }
-
-// A name only counts as a whole word. An address counts anywhere, since a miss costs far more than
-// a false alarm.
-type Terms { list: List<Text>, finder: Finder, needs_whole_word: Bool }
 
 const pasted_fields: List<Text> = [
   "from", "to", "cc", "bcc", "sender", "reply-to", "sent", "return-path", "received",
@@ -79,44 +78,42 @@ pub fn find_all(message: Message, details: Details, terms: [Text]) -> Found {
   Found { findings, terms: take search.found_terms }
 }
 
-pub fn Search.new(details: Details, terms: [Text]) -> Search {
+pub fn Search.new(removed: Details, terms: [Text]) -> Search {
+  details = removed.origins.keys() + terms
+  needles = matching.needles(details)
+  term_needles = needles[removed.origins.size..]
+
+  // A name only counts as a whole word. An address counts anywhere, since a miss costs far more
+  // than a false alarm.
+  var addresses = List<Needle>(), words = List<Needle>(), names = List<Needle>()
+  for needle in needles[..removed.origins.size] {
+    kind = removed.origins[needle.text].kind
+    if kind is :name | :file_name { names.push(needle) }
+    match kind {
+      :address => addresses.push(needle)
+      :name | :file_name | :id | :location =>
+        words.push(Needle { text: with_word_edges(needle.text), key: needle.key })
+      :ip => {}  // One has many spellings, so it's found by its value.
+    }
+  }
+
   Search {
-    origins: details.origins,
-    addresses: Terms.new(details, for_addresses: true),
-    any_address: AddressFinder.new(details.addresses()),
-    names: Terms.new(details, for_addresses: false),
-    ips: details.ips,
-    given: terms,
-    given_finder: OverlapFinder.new(terms, :ascii_words),
-    angled: AngledFinder.new(details.origins.keys() + terms, :ascii_words),
-    phones: PhoneFinder.new(terms),
-    hyphenated: HyphenFinder.new(details, terms, :ascii_words, skips: _ => false),
+    origins: removed.origins,
+    terms,
+    details,
+    hyphenated: HyphenFinder.new(addresses, names, term_needles, :ascii_words),
+    addresses: Finder.new(addresses),
+    any_address: AddressFinder.new(removed.addresses()),
+    names: Finder.new(words),
+    ips: removed.ips,
+    term_finder: OverlapFinder.new(term_needles, :ascii_words),
+    angled: AngledFinder.new(needles, :ascii_words),
+    phones: PhoneFinder.new(term_needles),
   }
 }
 
-fn Terms.new(details: Details, for_addresses: Bool) -> Terms {
-  var list = List<Text>()
-  for term, origin in details.origins {
-    if origin.kind is :ip { continue }  // One has many spellings, so it's found by its value.
-    if (origin.kind is :address) == for_addresses { list.push(term) }
-  }
-
-  needles = if for_addresses { list } else { list.map(term => with_word_edges(term)) }
-  Terms { list, finder: Finder.new(needles), needs_whole_word: not for_addresses }
-}
-
-fn Terms.found_in(edit self, text: Str) -> List<Text> {
-  matches = if @needs_whole_word {
-    @finder.matches(with_word_edges(text))
-  } else {
-    @finder.matches(text)
-  }
-
-  matches.map(found => @list[found.term])
-}
-
-// Marks each end of each run of ASCII letters, so that a term can only match whole runs. Testing a
-// match afterward would let a long one that isn't whole hide a shorter one that is.
+// Marks each end of each run of ASCII letters, so that a needle can only match whole runs. Testing
+// a match afterward would let a long one that isn't whole hide a shorter one that is.
 fn with_word_edges(text: Str) -> Text {
   var out = "", at = 0
   while text[at..].find_in(letters) is some(distance) {
@@ -182,9 +179,9 @@ pub fn Search.in_text(
   var pasted = Sighting {}, encoded = Sighting {}
   for index, line in text.lines() {
     readings = spelling.readings(line)
-    for term, count in @count_terms(readings, source) {
-      sightings.get_or_insert(term, Sighting {}).lines.push(index + 1)
-      counts.get_or_insert(term, 0) += count
+    for detail, count in @count_details(readings, source) {
+      sightings.get_or_insert(detail, Sighting {}).lines.push(index + 1)
+      counts.get_or_insert(detail, 0) += count
     }
 
     if source is :attachment { continue }
@@ -204,24 +201,24 @@ pub fn Search.in_text(
   // What's in a link or a comment isn't displayed, so it mustn't be taken for one that is.
   if markup is :html and not counts.is_empty() {
     between_tags = @count_whole(spelling.between_tags(text), source)
-    for term in counts.keys() {
-      counts[term] = min(counts[term], between_tags.get(term) else 0)
+    for detail in counts.keys() {
+      counts[detail] = min(counts[detail], between_tags.get(detail) else 0)
     }
   }
 
   note_splits(@count_displayed(text, markup, source), counts, edit sightings)
 
   var findings = List<Finding>()
-  for term, sighting in sightings {
-    is_given = @given.has(term)
-    if is_given { @found_terms.add(term) }
+  for detail, sighting in sightings {
+    is_term = @terms.has(detail)
+    if is_term { @found_terms.add(detail) }
 
-    clue: Clue = if @origins.get(term) is some(origin) {
-      :removed(term, origin)
-    } else if is_given {
-      :given_term(term)
+    clue: Clue = if @origins.get(detail) is some(origin) {
+      :removed(detail, origin)
+    } else if is_term {
+      :given_term(detail)
     } else {
-      :other_address(term)
+      :other_address(detail)
     }
 
     findings.push(Finding { place, source, clue, sighting })
@@ -244,23 +241,23 @@ fn note_splits(
   in_pieces: Map<Text, Int>,
   edit sightings: Map<Text, Sighting>,
 ) {
-  for term, count in whole {
-    if count > (in_pieces.get(term) else 0) {
-      sightings.get_or_insert(term, Sighting {}).is_split = true
+  for detail, count in whole {
+    if count > (in_pieces.get(detail) else 0) {
+      sightings.get_or_insert(detail, Sighting {}).is_split = true
     }
   }
 }
 
 fn Search.count_whole(edit self, text: Str, source: Source) -> Map<Text, Int> {
-  @count_terms(spelling.readings(text), source)
+  @count_details(spelling.readings(text), source)
 }
 
 // The end of a link splits no detail that's known, but it may end any other address.
 fn Search.count_displayed(edit self, text: Str, markup: Markup, source: Source) -> Map<Text, Int> {
   var most = @count_whole(spelling.displayed(text, markup), source)
-  if markup is not :html or most.all((term, _) => @is_known(term)) { return most }
+  if markup is not :html or most.all((detail, _) => @is_known(detail)) { return most }
 
-  most.retain((term, _) => @is_known(term))
+  most.retain((detail, _) => @is_known(detail))
   for marked in spelling.readings(spelling.with_link_ends(text)) {
     var link_ends = marked.bytes.find_all_bytes("\0"), counts = Map<Text, Int>()
     for earlier in 0..link_ends.size { link_ends[earlier] -= earlier }
@@ -274,20 +271,23 @@ fn Search.count_displayed(edit self, text: Str, markup: Markup, source: Source) 
   most
 }
 
-fn Search.is_known(self, term: Str) -> Bool { @origins.has(term) or @given.has(term) }
+fn Search.is_known(self, detail: Str) -> Bool { @origins.has(detail) or @terms.has(detail) }
 
 // Counts each detail in the reading that has the most of it.
-fn Search.count_terms(edit self, readings: [Text], source: Source) -> Map<Text, Int> {
+fn Search.count_details(edit self, readings: [Text], source: Source) -> Map<Text, Int> {
   var most = Map<Text, Int>(), hyphenated = Map<Text, Int>()
   for with_breaks in readings {
-    keep_most(edit hyphenated, @hyphenated.counts(with_breaks))
+    keep_most(edit hyphenated, @count_hyphenated(with_breaks))
 
     reading = hyphens.as_spaces(with_breaks)
     var counts = Map<Text, Int>()
-    for term in @addresses.found_in(reading) { counts.increment(term) }
-    for term in @names.found_in(reading) { counts.increment(term) }
-    for ip in ips.find_all(reading, :text) {
-      if @ips.has(ip) { counts.increment("{ip}") }
+    for found in @addresses.matches(reading) { counts.increment(@details[found.value]) }
+    for found in @names.matches(with_word_edges(reading)) {
+      counts.increment(@details[found.value])
+    }
+
+    for ip in ips.matches(reading, :text) {
+      if @ips.has(ip.value) { counts.increment("{ip.value}") }
     }
 
     // An attachment has to be read by a person anyway, and may list thousands of people.
@@ -298,28 +298,36 @@ fn Search.count_terms(edit self, readings: [Text], source: Source) -> Map<Text, 
     keep_most(edit most, counts)
 
     // These are counted apart, since one may also be a detail of another kind.
-    var given_counts = Map<Text, Int>()
-    @given_finder.each_match(reading, found => given_counts.increment(@given[found.term]))
-    keep_most(edit most, given_counts)
+    var term_counts = Map<Text, Int>()
+    @term_finder.each_match(reading, found => term_counts.increment(@details[found.value]))
+    keep_most(edit most, term_counts)
 
     var loose_counts = Map<Text, Int>()
-    @angled.each_in(reading, (detail, _) => loose_counts.increment(detail))
-    @phones.each_in(reading, (phone, _) => loose_counts.increment(phone))
+    for found in @angled.matches(reading) { loose_counts.increment(@details[found.value]) }
+    for found in @phones.matches(reading) { loose_counts.increment(@details[found.value]) }
     keep_most(edit most, loose_counts)
   }
 
-  for term, count in hyphenated { most.get_or_insert(term, 0) += count }
+  for detail, count in hyphenated { most.get_or_insert(detail, 0) += count }
   most
 }
 
+// A term may be a name too, and isn't counted twice for that.
+fn Search.count_hyphenated(self, reading: Str) -> Map<Text, Int> {
+  var by_key = Map<Int, Int>(), counts = Map<Text, Int>()
+  for found in @hyphenated.matches(reading) { by_key.increment(found.value) }
+  for key, count in by_key { counts[@details[key]] = count }
+  counts
+}
+
 fn keep_most(edit most: Map<Text, Int>, counts: Map<Text, Int>) {
-  for term, count in counts { most[term] = max(most.get(term) else 0, count) }
+  for detail, count in counts { most[detail] = max(most.get(detail) else 0, count) }
 }
 
 // A source may have a second address, and those in a header that couldn't be parsed aren't known.
 fn Search.other_addresses(self, reading: Str, link_ends: [Int]) -> List<Text> {
-  @any_address.find_all(reading, link_ends)
-    .map(span => "{reading[span.start..span.end]}")
+  @any_address.matches(reading, link_ends)
+    .map(found => "{found.value}")
     .filter(address => not @origins.has(address) and not is_scrubbed(address))
 }
 

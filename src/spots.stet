@@ -4,83 +4,105 @@ import ./addresses { AddressFinder }
 import ./angled { AngledFinder }
 import ./choices { Choices }
 import ./details { Details }
-import ./finder { Match }
 import ./hyphens { HyphenFinder }
 import ./ips
+import ./matching { Match, Needle }
 import ./overlaps { OverlapFinder }
 import ./phones { PhoneFinder }
 import ./search
 import ./traced { Span, Traced }
 
-// A piece of the source, and its details, as positions in the locator's list. It only has several
-// if they can't be taken out one by one, as in an encoded word.
-pub data Spot { span: Span, details: List<Int>, is_other_address: Bool }
+// A piece of the source, and the keys of its details. It only has several if they can't be taken
+// out one by one, as in an encoded word. `is_word` says that they're all words.
+pub data Spot { span: Span, details: List<Int>, is_word: Bool, is_other_address: Bool }
 
-// `details` has the removed addresses, then the names and terms, and then the IP addresses. Other
-// addresses are added as they're met. `words` has the positions of those that only count as whole
-// words, and `spelled_phones` finds the other terms as they were given.
+// A `word` is a name, an ID, a location or a term that's no phone number. An `other_address` is one
+// that no header had.
+type Kind = address | word | phone | ip | other_address
+
+// The details that are to be redacted. A detail's key is its position in `entries`.
+type Targets { entries: List<Target> = [], keys: Map<Text, Int> = Map() }
+
+data Target { text: Text, kind: Kind }
+
+// A detail keeps the key and the kind that it was first given, unless that's `address`. A term that
+// repeats a removed address is found as a word too, and so has an entry of its own.
+fn Targets.key(edit self, text: Str, kind: Kind) -> Int {
+  if @keys.get(text) is some(key)
+      and (kind is :other_address or @entries[key].kind is not :address) {
+    return key
+  }
+
+  @keys[text] = @entries.size
+  @entries.push(Target { text, kind })
+  @entries.size - 1
+}
+
+fn Targets.add_all(edit self, details: [Text], kind: Kind) -> List<Needle> {
+  details.map(text => Needle { text, key: @key(text, kind) })
+}
+
+// Returns needles for details that have been added. A phone number that was given again has the
+// first one's key.
+fn Targets.needles(self, details: [Text], choices: Choices) -> List<Needle> {
+  details.map(text => Needle { text, key: @keys[choices.respelled.get(text) else text] })
+}
+
 pub type Locator {
-  pub readonly details: List<Text>,
-  known_count: Int,
-  addresses: OverlapFinder,
-  any_address: AddressFinder,
-  names: OverlapFinder,
-  name_positions: List<Int>,
-  words: Set<Int>,
-  spelled_phones: OverlapFinder,
-  phone_positions: List<Int>,
-  angled: AngledFinder,
-  phones: PhoneFinder,
-  hyphenated: HyphenFinder,
-  hyphenated_positions: List<Int>,
-  ips: Map<Addr, Int>,
-  positions: Map<Text, Int>,
+  targets: Targets,
   choices: Choices,
+  addresses: OverlapFinder,
+  ips: Map<Addr, Int>,
+  phones: PhoneFinder,
+  phones_as_given: OverlapFinder,
+  words: OverlapFinder,
+  angled: AngledFinder,
+  hyphenated: HyphenFinder,
+  any_address: AddressFinder,
 }
 
 pub fn Locator.new(removed: Details, choices: Choices) -> Locator {
-  var addresses = List<Text>(), names = choices.terms.keys()
+  terms = choices.terms.keys()
+  numbers = terms.filter(term => phones.is_phone(term))
+  var addresses = List<Text>(), names = List<Text>(), words = copy terms
   for detail, origin in removed.origins {
     if choices.keeps(detail) or origin.kind is :ip { continue }
-    if origin.kind is :address { addresses.push(detail) } else { names.push(detail) }
+    if origin.kind is :address { addresses.push(detail) } else { words.push(detail) }
+    if origin.kind is :name | :file_name { names.push(detail) }
   }
 
-  var details = addresses + names, ips = Map<Addr, Int>()
+  words.retain(word => not numbers.has(word))
+
+  var targets = Targets {}, ips = Map<Addr, Int>()
+  address_needles = targets.add_all(addresses, :address)
+  number_needles = targets.add_all(numbers, :phone)
+  word_needles = targets.add_all(words, :word)
   for ip in removed.ips {
-    if choices.keeps("{ip}") { continue }
-    ips[ip] = details.size
-    details.push("{ip}")
+    if not choices.keeps("{ip}") { ips[ip] = targets.key("{ip}", :ip) }
   }
 
-  var positions = Map<Text, Int>()
-  for position, detail in details { positions[detail] = position }
-
-  numbers = choices.terms.keys().filter(term => phones.is_phone(term))
-  words = names.filter(name => not numbers.has(name))
-  name_positions = words.map(name => positions[name])
-  terms = choices.terms.keys() + choices.respelled.keys()
-  hyphenated = HyphenFinder.new(removed, terms, :words, skips: detail => choices.keeps(detail))
+  respelled = targets.needles(choices.respelled.keys(), choices)
   Locator {
-    known_count: details.size,
-    addresses: OverlapFinder.new(addresses, :anywhere),
-    any_address: AddressFinder.new(removed.addresses()),
-    names: OverlapFinder.new(words, :words),
-    words: Set.of(name_positions),
-    name_positions,
-    spelled_phones: OverlapFinder.new(numbers + choices.respelled.keys(), :anywhere),
-    phone_positions: (numbers + choices.respelled.values()).map(number => positions[number]),
-    angled: AngledFinder.new(details, :words),
-    phones: PhoneFinder.new(choices.terms.keys()),
-    hyphenated_positions: hyphenated.details.map(
-      detail => positions[choices.respelled.get(detail) else detail]
-    ),
-    hyphenated,
-    details,
-    ips,
-    positions,
     choices,
+    addresses: OverlapFinder.new(address_needles, :anywhere),
+    ips,
+    phones: PhoneFinder.new(number_needles),
+    phones_as_given: OverlapFinder.new(number_needles + respelled, :anywhere),
+    words: OverlapFinder.new(word_needles, :words),
+    angled: AngledFinder.new(targets.needles(addresses, choices) + word_needles, :words),
+    hyphenated: HyphenFinder.new(
+      targets.needles(addresses, choices),
+      targets.needles(names, choices),
+      targets.needles(terms, choices) + respelled,
+      :words,
+    ),
+    any_address: AddressFinder.new(removed.addresses()),
+    targets,
   }
 }
+
+// Returns the detail that has this key, as the list quotes it.
+pub fn Locator.detail(self, key: Int) -> Str { @targets.entries[key].text }
 
 // Returns the spots of each reading. The most decoded comes first, since it names a detail best.
 // `link_ends` are offsets in the source.
@@ -90,23 +112,27 @@ pub fn Locator.spots_in(edit self, readings: [Traced], link_ends: [Int] = []) ->
   spots
 }
 
-// Whether the spot has only names and terms, and no phone number.
-pub fn Locator.is_word(self, spot: Spot) -> Bool { spot.details.all(detail => @words.has(detail)) }
-
 fn Locator.spots_in_reading(edit self, reading: Traced, link_ends: [Int]) -> List<Spot> {
   var spots = List<Spot>(), reach = 0
   for found in @matches(reading.text, link_ends.filter_map(at => reading.offset_of(at))) {
-    if found.end <= reach { continue }  // It's inside a longer one.
-    reach = found.end
+    if found.span.end <= reach { continue }  // It's inside a longer one.
+    reach = found.span.end
 
     // Here one can only seem to be inside another if both are in something that's decoded whole.
-    span = reading.source_span(Span { start: found.start, end: found.end })
+    span = reading.source_span(found.span)
+    kind = @targets.entries[found.value].kind
     if edit spots.last() is some(last)
         and (span.start == last.span.start or span.end == last.span.end) {
       last.span.end = span.end
-      last.details.push(found.term)
+      last.details.push(found.value)
+      last.is_word = last.is_word and kind is :word
     } else {
-      spots.push(Spot { span, details: [found.term], is_other_address: found.term >= @known_count })
+      spots.push(Spot {
+        span,
+        details: [found.value],
+        is_word: kind is :word,
+        is_other_address: kind is :other_address,
+      })
     }
   }
 
@@ -114,47 +140,24 @@ fn Locator.spots_in_reading(edit self, reading: Traced, link_ends: [Int]) -> Lis
 }
 
 // Returns the matches in order, with the longest first where several begin together.
-fn Locator.matches(edit self, reading: Str, link_ends: [Int]) -> List<Match> {
+fn Locator.matches(edit self, reading: Str, link_ends: [Int]) -> List<Match<Int>> {
   text = hyphens.as_spaces(reading)
   var found = @addresses.longest_matches(text)
-  ips.each_in(text, :text, (ip, start, end) => {
-    if @ips.get(ip) is some(term) { found.push(Match { start, end, term }) }
-  })
-
-  // These come before the names, so that one that's the same number shares its placeholder.
-  @phones.each_in(text, (phone, span) => found.push(@match_at(span, phone)))
-  for phone in @spelled_phones.longest_matches(text) {
-    found.push(Match { ..phone, term: @phone_positions[phone.term] })
+  for ip in ips.matches(text, :text) {
+    if @ips.get(ip.value) is some(key) { found.push(Match { span: ip.span, value: key }) }
   }
 
-  for name in @names.longest_matches(text) {
-    found.push(Match { ..name, term: @name_positions[name.term] })
+  // These come before the words, so that a name that's the same number shares its placeholder.
+  found += @phones.matches(text)
+  found += @phones_as_given.longest_matches(text)
+  found += @words.longest_matches(text)
+  found += @angled.matches(text)
+  found += @hyphenated.matches(reading)
+  for address in @any_address.matches(text, link_ends) {
+    if search.is_scrubbed(address.value) or @choices.keeps(address.value) { continue }
+    found.push(Match { span: address.span, value: @targets.key(address.value, :other_address) })
   }
 
-  @angled.each_in(text, (detail, span) => found.push(@match_at(span, detail)))
-  for split in @hyphenated.matches(reading) {
-    found.push(Match { ..split, term: @hyphenated_positions[split.term] })
-  }
-
-  for span in @any_address.find_all(text, link_ends) {
-    address = text[span.start..span.end]
-    if not search.is_scrubbed(address) and not @choices.keeps(address) {
-      found.push(Match { start: span.start, end: span.end, term: @position_of(address) })
-    }
-  }
-
-  found.sort_by(each => (each.start, -each.end))
+  found.sort_by(each => (each.span.start, -each.span.end))
   found
-}
-
-fn Locator.match_at(self, span: Span, detail: Str) -> Match {
-  Match { start: span.start, end: span.end, term: @positions[detail] }
-}
-
-fn Locator.position_of(edit self, address: Str) -> Int {
-  if @positions.get(address) is some(position) { return position }
-
-  @positions[address] = @details.size
-  @details.push(address)
-  @details.size - 1
 }

@@ -7,8 +7,8 @@ fn spots(text: Str, choices: Choices = Choices {}) -> List<Text> {
   var locator = Locator.new(removed.details, choices)
   found = locator.spots_in(tracing.readings(Traced.of(text)))
   found.map(spot => {
-    details = spot.details.map(position => copy locator.details[position]).join(", ")
-    "{text[spot.span.start..spot.span.end]}: {details}"
+    details = spot.details.map(key => locator.detail(key)).join(", ")
+    "{spot.span.within(text)}: {details}"
   })
 }
 

@@ -2,6 +2,11 @@
 
 pub data Span { start: Int, end: Int }
 
+pub fn Span.size(self) -> Int { @end - @start }
+
+// Returns this piece of `text`.
+pub fn Span.within(self, text: Str) -> Str { text[@start..@end] }
+
 pub type Traced { pub readonly text: Text, steps: List<Frozen<List<Change>>> = [] }
 
 // What a step replaced, and with what. The bytes between its changes were copied.
