@@ -82,7 +82,7 @@ fn Plan.of(source: Str, markup: Markup, new_names: [Span], edit locator: Locator
   }
 
   for span in new_names { plan.mark(span, :fixed) }
-  placeholders.each_in(source, (span, _) => plan.mark(span, :fixed))
+  for found in placeholders.matches(source) { plan.mark(found.span, :fixed) }
   for at in source.bytes.find_all_bytes("\n") { plan.mark(line_break(source, at), :fixed) }
 
   // A longer detail comes before those inside it, which then have nothing left to cut. But one

@@ -4,7 +4,8 @@ import ./traced { Span }
 // A text to look for. A match of it has `key` as its value, so that the caller can tell what it is.
 pub data Needle { text: Text, key: Int }
 
-// Where a text has something, and what that is: a needle's key, or an address that was read there.
+// Where a text has something, and what that is: a needle's key, or the address or number that
+// was read there.
 pub data Match<T> { span: Span, value: T }
 
 // Returns a needle for each text, whose key is its position in the list.

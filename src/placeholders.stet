@@ -1,5 +1,6 @@
 // What stands for a redacted detail. A number is given by order alone, so it says nothing about it.
 import ./clean { Part }
+import ./matching { Match }
 import ./spelling { Markup }
 import ./traced { Span }
 
@@ -41,15 +42,18 @@ pub fn Placeholders.number(edit self, detail: Str) -> Int {
   next
 }
 
-// Passes each placeholder in a text, in any case, with its number.
-pub fn each_in(source: [u8], visit: fn(Span, Int)) {
+// Returns each placeholder in a text, in any case, with its number.
+pub fn matches(source: [u8]) -> List<Match<Int>> {
+  var found = List<Match<Int>>()
   for start in source.lower_ascii().find_all_bytes(opening) {
     end = source.skip(start + opening.size, digits)
     number = source[start + opening.size..end].to_int() else continue
     if source[start..].starts_with_no_case_ascii(text(number)) {
-      visit(Span { start, end: end + 1 }, number)
+      found.push(Match { span: Span { start, end: end + 1 }, value: number })
     }
   }
+
+  found
 }
 
 // Returns the numbers of the placeholders in a tip, or in any of the parts that were read from it.
@@ -83,5 +87,5 @@ fn add_text(source: Str, markup: Markup, edit numbers: Set<Int>) {
 }
 
 fn add_bytes(source: [u8], edit numbers: Set<Int>) {
-  each_in(source, (_, number) => numbers.add(number))
+  for found in matches(source) { numbers.add(found.value) }
 }

@@ -1,21 +1,24 @@
 // Recognizes the quote marks that begin the lines of a reply.
 import unicode
+import ./traced { Span }
 
 const line_ends = ascii_set("\n\r")
 
 fn is_mark(char: Char) -> Bool { char is '>' | '\u{ff1e}' }
 fn is_blank(char: Char) -> Bool { char.is_space() or unicode.is_default_ignorable(char) }
 
-// Passes where each run of marks starts and ends, with its blanks and any lines that have no more.
+// Returns each run of marks, with its blanks and any lines that have no more.
 // The first line's are left out, since they can't be inside a detail.
-pub fn each_in(text: Str, visit: fn(Int, Int)) {
-  var at = 0
+pub fn marks_in(text: Str) -> List<Span> {
+  var marks = List<Span>(), at = 0
   while text[at..].find_in(line_ends) is some(distance) {
     start = at + distance + 1
     (run, _) = unicode.split_prefix_where(text[start..], char => is_mark(char) or is_blank(char))
     at = start + run.size
-    if run.chars.any(char => is_mark(char)) { visit(start, at) }
+    if run.chars.any(char => is_mark(char)) { marks.push(Span { start, end: at }) }
   }
+
+  marks
 }
 
 // What a line of flowed text is taken to begin with: just the marks that RFC 3676 allows, as in
@@ -55,7 +58,5 @@ pub fn ShownLine.add(edit self, text: Str) -> Bool {
 
 test "marks are only found at the start of a line" {
   text = "> a > b\n \u{200b}>\t> c\n d\r>\n\n\u{ff1e}e"
-  var runs = List<Text>()
-  each_in(text, (start, end) => runs.push(text[start..end]))
-  expect runs == [" \u{200b}>\t> ", ">\n\n\u{ff1e}"]
+  expect marks_in(text).map(span => "{span.within(text)}") == [" \u{200b}>\t> ", ">\n\n\u{ff1e}"]
 }

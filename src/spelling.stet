@@ -52,10 +52,10 @@ fn add_forms(layer: Str, edit forms: List<Text>) {
   forms.push_unique(reading_of(layer))
 
   var unquoted = "", copied = 0
-  quotes.each_in(layer, (start, end) => {
-    unquoted.add(layer[copied..start])
-    copied = end
-  })
+  for marks in quotes.marks_in(layer) {
+    unquoted.add(layer[copied..marks.start])
+    copied = marks.end
+  }
 
   if copied > 0 { forms.push_unique(reading_of(unquoted + layer[copied..])) }
 }

@@ -28,21 +28,18 @@ pub fn readings(source: Traced) -> List<Traced> {
 fn add_forms(layer: Traced, edit forms: List<Traced>) {
   forms.push(folded(layer))
 
-  var out = Rewriter(layer), is_quoted = false
-  quotes.each_in(layer.text, (start, end) => {
-    out.replace(start, end, "")
-    is_quoted = true
-  })
+  marks = quotes.marks_in(layer.text)
+  if marks.is_empty() { return }
 
-  if is_quoted { forms.push(folded(out.finish())) }
+  var out = Rewriter(layer)
+  for span in marks { out.replace(span.start, span.end, "") }
+  forms.push(folded(out.finish()))
 }
 
 // Returns where the source has its quote marks, as they are or as entities.
 pub fn quote_marks(source: Traced) -> List<Span> {
   decoded = unescaped(source)
-  var spans = List<Span>()
-  quotes.each_in(decoded.text, (start, end) => spans.push(decoded.source_span(Span { start, end })))
-  spans
+  quotes.marks_in(decoded.text).map(span => decoded.source_span(span))
 }
 
 fn folded(source: Traced) -> Traced {
