@@ -64,7 +64,7 @@ pub fn of_html(text: Str) -> Display {
       if line.add(shown) { gap = "\n" }
       out.replace(hidden_from, span.start, gap)
       if text[span.start..span.end] != shown {
-        tracing.decode_entities(text[..span.end], from: span.start, edit out)
+        tracing.decode_entities(text[..span.end], from: span.start, :for_details, edit out)
       }
 
       hidden_from = span.end

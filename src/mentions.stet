@@ -11,8 +11,8 @@ import ./matching { Match }
 import ./removed { Removed, Replaced }
 import ./search { Source }
 import ./spelling { Markup }
-import ./traced { Span }
-import ./unescaped { Unescaped }
+import ./traced { Span, Traced }
+import ./tracing
 
 // Where an original counts as a mention, and what replaces it.
 type Rule =
@@ -127,11 +127,8 @@ fn Replacer.edit_part(edit self, edit part: Part) {
 }
 
 fn Replacer.replaced(edit self, source: Str, markup: Markup, key: (Text, Source)) -> Text {
-  unescaped = if markup is :html {
-    Unescaped.of_html(source)
-  } else {
-    Unescaped.of_plain_text(source)
-  }
+  var unescaped = Traced.of(source)
+  if markup is :html { unescaped = tracing.unescaped(unescaped, :for_mentions) }
 
   var out = "", copied = 0, scanned = 0, is_in_url = false, spans = List<Span>()
   for found in @matches(source, markup, unescaped) {
@@ -154,12 +151,7 @@ fn Replacer.replaced(edit self, source: Str, markup: Markup, key: (Text, Source)
 }
 
 // Leaves out each name or ID that's only part of a longer one, as after a line break in that.
-fn Replacer.matches(
-  edit self,
-  source: Str,
-  markup: Markup,
-  unescaped: Unescaped,
-) -> List<Match<Int>> {
+fn Replacer.matches(edit self, source: Str, markup: Markup, unescaped: Traced) -> List<Match<Int>> {
   matches = @finder.matches(unescaped.text)
   if matches.is_empty() { return matches }
 
@@ -172,11 +164,7 @@ fn Replacer.matches(
 
   longer = longer_names.find_in(source, markup)
   matches.filter(found => {
-    span = Span {
-      start: unescaped.source_offset(found.span.start),
-      end: unescaped.source_offset(found.span.end),
-    }
-
+    span = unescaped.source_span(found.span)
     (longer.around(span) else span) == span
   })
 }

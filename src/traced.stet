@@ -29,7 +29,9 @@ pub fn Traced.source_span(self, span: Span) -> Span {
 }
 
 pub fn Traced.source_offset(self, at: Int) -> Int {
-  @source_span(Span { start: at, end: at }).start
+  var start = at
+  for _, changes in reverse @steps { start = start_before(changes, start) }
+  start
 }
 
 // Returns where a place in the source is in the text, unless it's inside something that was

@@ -16,7 +16,7 @@ pub fn readings(source: Traced) -> List<Traced> {
   var forms = List<Traced>(), layer = copy source
   add_forms(source, edit forms)
   for _ in 0..spelling.max_layers {
-    inner = percent_decoded(unescaped(words_decoded(layer)))
+    inner = percent_decoded(unescaped(words_decoded(layer), :for_details))
     if inner.text == layer.text { break }
     add_forms(inner, edit forms)
     layer = inner
@@ -38,7 +38,7 @@ fn add_forms(layer: Traced, edit forms: List<Traced>) {
 
 // Returns where the source has its quote marks, as they are or as entities.
 pub fn quote_marks(source: Traced) -> List<Span> {
-  decoded = unescaped(source)
+  decoded = unescaped(source, :for_details)
   quotes.marks_in(decoded.text).map(span => decoded.source_span(span))
 }
 
@@ -143,18 +143,25 @@ fn encoded_word_at(text: Str, start: Int) -> EncodedWord? {
   if decoded == written { none } else { EncodedWord { start, end: at + 1, decoded } }
 }
 
-fn unescaped(source: Traced) -> Traced {
+// Which HTML entities are decoded. A detail mustn't hide behind any that a page would show. A
+// mention is replaced exactly, so there a link's "&copy=1" is no entity, as in an attribute. Nor is
+// one of two characters, since the source has no place between them.
+pub type Entities = for_details | for_mentions
+
+pub fn unescaped(source: Traced, entities: Entities) -> Traced {
   var out = Rewriter(source)
-  decode_entities(source.text, from: 0, edit out)
+  decode_entities(source.text, from: 0, entities, edit out)
   out.finish()
 }
 
-pub fn decode_entities(text: Str, from: Int, edit out: Rewriter) {
+pub fn decode_entities(text: Str, from: Int, entities: Entities, edit out: Rewriter) {
+  is_exact = entities is :for_mentions
   var at = from
   while text[at..].find('&') is some(distance) {
     start = at + distance
     at = start + 1
-    (decoded, size) = html.parse_reference(text[at..], in_attribute: false) else continue
+    (decoded, size) = html.parse_reference(text[at..], in_attribute: is_exact) else continue
+    if is_exact and decoded.char_count() != 1 { continue }
     at += size
     out.replace(start, at, decoded)
   }

@@ -17,6 +17,18 @@ expect spelled("=?utf-8?Q?a_?= =?utf-8?Q?b_Al_c?= =?utf-8?Q?_d?=", "al") == "=?u
 expect spelled("a =?utf-8?Q?Zo=C3?= =?utf-8?Q?=AB?= b", "zoë")
   == "=?utf-8?Q?Zo=C3?= =?utf-8?Q?=AB?="
 
+test "each character of a mention can be traced to its source" {
+  decoded = unescaped(Traced.of("a&eacute;&#64;&b&fjlig;"), :for_mentions)
+  expect decoded.text == "aé@&b&fjlig;"
+  expect [0, 1, 3, 4, 5, 13].map(at => decoded.source_offset(at)) == [0, 1, 9, 14, 15, 23]
+}
+
+test "details are sought through more entities than mentions are" {
+  source = Traced.of("?a&copy=1 &fjlig;")
+  expect unescaped(source, :for_details).text == "?a©=1 fj"
+  expect unescaped(source, :for_mentions).text == source.text
+}
+
 const characters =
   "a|E|40|>| |\n|\t|\u{a0}|\u{2028}|\u{200b}|\u{301}|ß|ﬁ|İ|’|＠|Ж|ᄀ|\u{1161}|ｶ|\u{ff9e}"
 
