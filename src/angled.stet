@@ -2,7 +2,7 @@
 // can't be told from a quote mark. So the other words may have any ">" between them, but not none.
 import ./matching { Match, Needle }
 import ./overlaps { Bounds, OverlapFinder }
-import ./traced { Rewriter, Span, Traced }
+import ./traced { Span, Traced }
 
 // `finder` has each of `needles` without its marks, by its position there.
 pub type AngledFinder { needles: List<Needle>, finder: OverlapFinder }
@@ -39,19 +39,10 @@ fn has_mark(reading: Str, span: Span, detail: Str) -> Bool {
     or (detail.trim_end_chars(">").ends_with(" ") and reading[span.end..].starts_with(" >"))
 }
 
+// A ">" inside a word, or at its end, is no mark.
 fn without_marks(text: Str) -> Traced {
-  source = Traced.of(text)
-  var out = Rewriter(source), at = 0
-  while text[at..].find('>') is some(distance) {
-    start = at + distance
-    at = start + 1
-    if start == 0 or text[start - 1] == ' ' {
-      at = text.skip(start, marks)
-      out.replace(start, at, "")
-    }
-  }
-
-  out.finish()
+  Traced.of(text)
+    .replace_runs(">", marks, at => if at == 0 or text[at - 1] == ' ' { "" } else { none })
 }
 
 test "the words need a > between them" {

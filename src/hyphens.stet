@@ -3,7 +3,7 @@
 import unicode
 import ./matching { Match, Needle }
 import ./overlaps { Bounds, OverlapFinder }
-import ./traced { Rewriter, Span, Traced }
+import ./traced { Span, Traced }
 
 const line_ends = ascii_set("\n\r")
 
@@ -54,7 +54,7 @@ const breaks = ascii_set("\n")
 const breaks_and_marks = ascii_set("\n >")
 
 fn fit_of(detail: Str) -> Fit {
-  if Joined.new(detail, :loose).traced.text == detail { :exact } else { :loose }
+  if joined(detail, :loose).text == detail { :exact } else { :loose }
 }
 
 // `words` are the bounds of the names and the terms.
@@ -77,11 +77,11 @@ fn HyphenFinder.add(edit self, sought: Sought, needles: [Needle], bounds: Bounds
     members = hyphenated.filter(needle => fit_of(needle.text) == fit)
     if members.is_empty() { continue }
 
-    joined = members.map(needle => {
-      Needle { text: Joined.new(needle.text, fit).traced.text.trim(), key: needle.key }
+    whole = members.map(needle => {
+      Needle { text: joined(needle.text, fit).text.trim(), key: needle.key }
     })
 
-    @groups.push(Group { sought, fit, finder: OverlapFinder.new(joined, bounds) })
+    @groups.push(Group { sought, fit, finder: OverlapFinder.new(whole, bounds) })
   }
 }
 
@@ -90,11 +90,12 @@ pub fn HyphenFinder.matches(self, reading: Str) -> List<Match<Int>> {
   var matches = List<Match<Int>>()
   if @groups.is_empty() or not reading.has('\n') { return matches }
 
+  break_offsets = reading.bytes.find_all_bytes("\n")
   for group in @groups {
-    joined = Joined.new(reading, group.fit)
-    group.each_match(joined.traced.text, found => {
-      if not joined.has_break_in(found.span) { return }
-      matches.push(Match { ..found, span: joined.traced.source_span(found.span) })
+    unbroken = joined(reading, group.fit)
+    group.each_match(unbroken.text, found => {
+      span = unbroken.source_span(found.span)
+      if has_any(span, break_offsets) { matches.push(Match { ..found, span }) }
     })
   }
 
@@ -111,23 +112,14 @@ fn Group.each_match(self, text: Str, visit: fn(Match<Int>)) {
   }
 }
 
-// A reading without its breaks, and where in it they were.
-data Joined { traced: Traced, offsets: List<Int> }
-
-fn Joined.new(reading: Str, fit: Fit) -> Joined {
-  source = Traced.of(reading)
-  gap_bytes = if fit is :loose { breaks_and_marks } else { breaks }
-  var out = Rewriter(source), offsets = List<Int>(), at = 0
-  while reading[at..].find_in(gap_bytes) is some(distance) {
-    start = at + distance
-    at = reading.skip(start, gap_bytes)
-    out.replace(start, at, if ends_in_hyphen(reading[..start]) { "" } else { " " })
-    if reading[start] == '\n' { offsets.push(out.size()) }
-  }
-
-  Joined { traced: out.finish(), offsets }
+// Returns the text without its breaks. A loose fit also has one space for any other gap, unless
+// that follows a hyphen.
+fn joined(text: Str, fit: Fit) -> Traced {
+  gaps = if fit is :loose { breaks_and_marks } else { breaks }
+  Traced.of(text).replace_runs(gaps, gaps, at => if ends_in_hyphen(text[..at]) { "" } else { " " })
 }
 
-fn Joined.has_break_in(self, span: Span) -> Bool {
-  @offsets.get(@offsets.partition_point(at => at <= span.start)) is some(next) and next < span.end
+// `offsets` are in order.
+fn has_any(span: Span, offsets: [Int]) -> Bool {
+  offsets.get(offsets.partition_point(at => at < span.start)) is some(next) and next < span.end
 }

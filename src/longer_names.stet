@@ -7,7 +7,7 @@ import ./matching
 import ./overlaps { OverlapFinder }
 import ./runs
 import ./spelling { Markup }
-import ./traced { Rewriter, Span, Traced }
+import ./traced { Span, Traced }
 import ./tracing
 
 // `names` are folded by `spelling`. `inner` has those that are inside another, without their gaps.
@@ -66,14 +66,4 @@ fn LongerNames.is_name(self, reading: Traced, span: Span, source: Str) -> Bool {
 
 fn gapless(name: Str) -> Text { without_gaps(name).text }
 
-fn without_gaps(text: Str) -> Traced {
-  source = Traced.of(text)
-  var out = Rewriter(source), at = 0
-  while text[at..].find_in(gaps) is some(distance) {
-    start = at + distance
-    at = text.skip(start, gaps)
-    out.replace(start, at, "")
-  }
-
-  out.finish()
-}
+fn without_gaps(text: Str) -> Traced { Traced.of(text).replace_runs(gaps, gaps, _ => "") }

@@ -60,6 +60,27 @@ fn end_before(changes: [Change], at: Int) -> Int {
   last.before.end + max(at - last.after.end, 0)
 }
 
+// Takes a step that replaces runs of bytes. One may begin at any byte of `first`, and goes on
+// through those of `rest`. `replacement` is given where it would begin, and returns none to leave
+// that byte.
+pub fn Traced.replace_runs(
+  self,
+  first: AsciiSet,
+  rest: AsciiSet,
+  replacement: fn(Int) -> Str?,
+) -> Traced {
+  var out = Rewriter(self), at = 0
+  while @text[at..].find_in(first) is some(distance) {
+    start = at + distance
+    at = start + 1
+    text = replacement(start) else continue
+    at = @text.skip(at, rest)
+    out.replace(start, at, text)
+  }
+
+  out.finish()
+}
+
 // Takes one more step, from the start of a text to its end.
 pub type Rewriter {
   source: read Traced,
@@ -88,4 +109,16 @@ pub fn Rewriter.size(self) -> Size { @text.size }
 pub fn Rewriter.finish(take self) -> Traced {
   @text.add(@source.text[@copied..])
   Traced { text: take @text, steps: @source.steps + [Frozen.of(take @changes)] }
+}
+
+test "a run that's replaced is traced as a whole, and one that's removed is left out" {
+  source = "a, b,, c,d"
+  traced = Traced.of(source).replace_runs(",", ascii_set(", "), at => match at {
+    1 => ""
+    4 => "+"
+    else => none
+  })
+
+  expect traced.text == "ab+c,d"
+  expect traced.source_span(Span { start: 1, end: 3 }).within(source) == "b,, "
 }

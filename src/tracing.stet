@@ -76,16 +76,10 @@ fn normalized(source: Traced) -> Traced {
 
 fn single_spaced(source: Traced) -> Traced {
   text = source.text
-  var out = Rewriter(source), at = 0
-  while text[at..].find_in(spaces) is some(distance) {
-    start = at + distance
-    at = text.skip(start, spaces)
-    if text[start..at] != " " {
-      out.replace(start, at, if hyphens.is_break(text, start) { "\n" } else { " " })
-    }
-  }
-
-  out.finish()
+  source.replace_runs(spaces, spaces, at => {
+    if text[at] == ' ' and text.skip(at, spaces) == at + 1 { return none }
+    if hyphens.is_break(text, at) { "\n" } else { " " }
+  })
 }
 
 fn words_decoded(source: Traced) -> Traced {
