@@ -3,8 +3,8 @@ import unicode
 import ./cover { Cover }
 import ./matching { Match }
 import ./overlaps { OverlapFinder }
-import ./runs
 import ./traced { Span }
+import ./word_ends
 
 const leading_marks = ascii_set(".'-_%+")
 const trailing_marks = ascii_set(".-")
@@ -80,13 +80,7 @@ fn domain_part(text: Str, span: Span, link_ends: [Int]) -> Str {
   shape
 }
 
-fn is_stop(a: Char, b: Char) -> Bool {
-  (a == '.' and b == '.')
-    or (is_ascii_word_char(a) and runs.is_unspaced_letter(b))
-    or (is_ascii_word_char(b) and runs.is_unspaced_letter(a))
-}
-
-fn is_ascii_word_char(char: Char) -> Bool { char is 'a'..='z' | 'A'..='Z' | '0'..='9' }
+fn is_stop(a: Char, b: Char) -> Bool { (a == '.' and b == '.') or word_ends.ends_address(a, b) }
 
 // Passes all that could be part of an address before each @, and after it.
 fn each_shape(text: Str, visit: fn(Span, Span)) {

@@ -1,8 +1,9 @@
 // Finds the details that have a word that begins with ">". Once a reply has wrapped one there, that
 // can't be told from a quote mark. So the other words may have any ">" between them, but not none.
 import ./matching { Match, Needle }
-import ./overlaps { Bounds, OverlapFinder }
+import ./overlaps { OverlapFinder }
 import ./traced { Span, Traced }
+import ./word_ends { Bounds }
 
 // `finder` has each of `needles` without its marks, by its position there.
 pub type AngledFinder { needles: List<Needle>, finder: OverlapFinder }

@@ -2,8 +2,9 @@
 // A reading has an LF for each such break, where it has a space for any other.
 import unicode
 import ./matching { Match, Needle }
-import ./overlaps { Bounds, OverlapFinder }
+import ./overlaps { OverlapFinder }
 import ./traced { Span, Traced }
+import ./word_ends { Bounds }
 
 const line_ends = ascii_set("\n\r")
 

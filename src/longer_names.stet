@@ -5,10 +5,10 @@ import ./cover { Cover }
 import ./display
 import ./matching
 import ./overlaps { OverlapFinder }
-import ./runs
 import ./spelling { Markup }
 import ./traced { Span, Traced }
 import ./tracing
+import ./word_ends
 
 // `names` are folded by `spelling`. `inner` has those that are inside another, without their gaps.
 pub type LongerNames { names: Set<Text>, inner: Set<Text>, finder: OverlapFinder }
@@ -56,7 +56,9 @@ fn LongerNames.in_reading(self, reading: Traced, source: Str) -> List<Span> {
 
 // Where nothing splits it, it has to have just a name's own spaces.
 fn LongerNames.is_name(self, reading: Traced, span: Span, source: Str) -> Bool {
-  if runs.crosses(reading.text, span.start) or runs.crosses(reading.text, span.end) { return false }
+  if word_ends.crosses(reading.text, span.start) or word_ends.crosses(reading.text, span.end) {
+    return false
+  }
 
   written = span.within(reading.text)
   @names.has(written)

@@ -13,6 +13,7 @@ import ./search { Source }
 import ./spelling { Markup }
 import ./traced { Span, Traced }
 import ./tracing
+import ./word_ends { is_alphanumeric, is_in_longer_name, may_end_mention, may_start_mention }
 
 // Where an original counts as a mention, and what replaces it.
 type Rule =
@@ -38,8 +39,6 @@ type Replacer {
 }
 
 const schemes: List<Text> = ["cid:", "mid:"]
-const joiners = ascii_set("-_@")
-const path_marks = ascii_set("./\\=")
 const url_bytes = ascii_set_where(byte => byte is '!'..='~' and not "\"'<>()[]&:".has(byte))
 const link_attributes: List<Text> = ["src", "srcset", "href", "background", "poster", "data"]
 const punctuation = ascii_set(".,;")
@@ -186,9 +185,10 @@ fn Replacer.replacement(edit self, text: Str, span: Span, is_in_url: Bool) -> (T
 
   rule = copy try (@rules.get(exact) else @rules.get(lower))
   match rule {
-    :file(_) if is_in_url or is_in_longer_word(before, exact, after) => none
-    :file(alias) | :id(alias) if starts_word(before) and ends_word(after) => (alias, span.end)
-    :link(url, number) if starts_url(before) and ends_word(after) => {
+    :file(_) if is_in_url or is_in_longer_name(before, exact, after) => none
+    :file(alias) | :id(alias) if may_start_mention(before) and may_end_mention(after) =>
+      (alias, span.end)
+    :link(url, number) if starts_url(before) and may_end_mention(after) => {
       @done.linked_ids.add(number)
       (url, span.end)
     }
@@ -219,23 +219,7 @@ fn Replacer.replacement_url(edit self, text: Str, start: Int) -> (Text, Int)? {
   ("{text[start..id_start]}{aliases.id_text(number, @token)}", id_start + written.size)
 }
 
-fn is_alphanumeric(byte: u8) -> Bool { byte.is_letter() or byte.is_digit() }
-
 fn starts_url(before: [u8]) -> Bool { not (before.last() is some(byte) and is_alphanumeric(byte)) }
-
-// A name at the end of a longer name, a path or a web address is another file.
-fn starts_word(before: [u8]) -> Bool {
-  byte = before.last() else return true
-  not (is_alphanumeric(byte) or joiners.has(byte) or path_marks.has(byte))
-}
-
-fn ends_word(after: [u8]) -> Bool {
-  match after {
-    ['.', next, ..] => not is_alphanumeric(next)
-    [next, ..] => not (is_alphanumeric(next) or joiners.has(next))
-    [] => true
-  }
-}
 
 // A text is taken a piece at a time, so that a long word isn't read again for each match in it.
 fn ends_in_web_address(piece: Str, began_in_one: Bool) -> Bool {
@@ -244,22 +228,6 @@ fn ends_in_web_address(piece: Str, began_in_one: Bool) -> Bool {
 }
 
 fn ends_web_address(char: Char) -> Bool { char.is_space() or char is '"' | '\'' | '<' | '>' }
-
-fn is_in_longer_word(before: Str, name: Str, after: Str) -> Bool {
-  continues(last_char(before), first_char(name)) or continues(first_char(after), last_char(name))
-}
-
-fn first_char(text: Str) -> Char? { text.first_bytes(4).char_list().first() }
-fn last_char(text: Str) -> Char? { text.last_bytes(4).char_list().last() }
-
-// East Asian text has no spaces between its words, so there a change of script ends one.
-fn continues(beside: Char?, edge: Char?) -> Bool {
-  (some(outer), some(inner)) = (beside, edge) else return false
-  unicode.category(outer) is :nonspacing_mark | :spacing_mark
-    or (unicode.is_letter(outer) and is_east_asian(outer) == is_east_asian(inner))
-}
-
-fn is_east_asian(char: Char) -> Bool { unicode.char_width(char) == 2 }
 
 // Whether what's between `before` and `after` is the whole of a link in HTML or CSS.
 fn is_link(before: [u8], after: [u8]) -> Bool {

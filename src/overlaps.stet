@@ -1,11 +1,8 @@
 // Finds many needles in one pass over a text, even where they overlap. This is Aho and Corasick's
 // automaton. The library's can take a kilobyte for each byte of the needles, which a tip supplies.
 import ./matching { Match, Needle }
-import ./runs { Run }
 import ./traced { Span }
-
-// What a needle can't begin or end inside: nothing, a run of ASCII letters, or any word or number.
-pub type Bounds = anywhere | ascii_words | words
+import ./word_ends { Bounds, Run }
 
 // Inside it, a needle is known by its position in `needles`. `shorter` leads from each to the
 // longest other one that it ends with.
@@ -73,12 +70,7 @@ fn step_key(state: Int, symbol: Int) -> Int { state * (word_edge + 1) + symbol }
 fn each_symbol(text: [u8], bounds: Bounds, visit: fn(Int, Int)) {
   var run = Run.nothing
   for at, byte in text {
-    next: Run = match bounds {
-      :anywhere => :nothing
-      :ascii_words => if byte.is_letter() { :letters } else { :nothing }
-      :words => if text.decode_char(at) is some((char, _)) { run.after(char) } else { run }
-    }
-
+    next = bounds.run_at(text, at, run)
     if next != run {
       if run is not :nothing { visit(word_edge, at) }
       if next is not :nothing { visit(word_edge, at) }

@@ -2,8 +2,8 @@
 // one would spoil the evidence, and show what its placeholder hides.
 import ./blocks
 import ./cover { Cover }
-import ./runs
 import ./traced { Span, Traced }
+import ./word_ends
 
 // Each is a last reading, which has no escapes left. `decoded` is the source's own, and `shown` has
 // those of its displays.
@@ -33,7 +33,7 @@ fn Pieces.is_in_word(self, span: Span) -> Bool {
 fn Pieces.runs_on(self, reading: Traced, span: Span) -> Bool {
   [span.start, span.end].any(edge => {
     reading.offset_of(edge) is some(at)
-      and runs.crosses(reading.text, at)
+      and word_ends.crosses(reading.text, at)
       and not @has_picture_at(reading, at)
   })
 }

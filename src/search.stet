@@ -15,6 +15,7 @@ import ./overlaps { OverlapFinder }
 import ./phones { PhoneFinder }
 import ./quotes
 import ./spelling { Markup }
+import ./word_ends
 
 // What a search looked through. A subject is that of the message whose body is at `place`.
 pub type Source = subject | body | attachment
@@ -70,7 +71,6 @@ const pasted_fields: List<Text> = [
 const pasted_families: List<Text> = ["x-", "content-", "resent-"]
 
 const decoration = ascii_set(" *")
-const letters = ascii_set_where(byte => byte.is_letter())
 
 pub fn find_all(message: Message, details: Details, terms: [Text]) -> Found {
   var search = Search.new(details, terms), findings = List<Finding>()
@@ -92,7 +92,7 @@ pub fn Search.new(removed: Details, terms: [Text]) -> Search {
     match kind {
       :address => addresses.push(needle)
       :name | :file_name | :id | :location =>
-        words.push(Needle { text: with_word_edges(needle.text), key: needle.key })
+        words.push(Needle { text: word_ends.with_ascii_edges(needle.text), key: needle.key })
       :ip => {}  // One has many spellings, so it's found by its value.
     }
   }
@@ -110,20 +110,6 @@ pub fn Search.new(removed: Details, terms: [Text]) -> Search {
     angled: AngledFinder.new(needles, :ascii_words),
     phones: PhoneFinder.new(term_needles),
   }
-}
-
-// Marks each end of each run of ASCII letters, so that a needle can only match whole runs. Testing
-// a match afterward would let a long one that isn't whole hide a shorter one that is.
-fn with_word_edges(text: Str) -> Text {
-  var out = "", at = 0
-  while text[at..].find_in(letters) is some(distance) {
-    start = at + distance
-    end = text.skip(start, letters)
-    out.add("{text[at..start]}\0{text[start..end]}\0")
-    at = end
-  }
-
-  out + text[at..]
 }
 
 fn Search.search_message(edit self, message: Message, edit findings: List<Finding>) {
@@ -282,7 +268,7 @@ fn Search.count_details(edit self, readings: [Text], source: Source) -> Map<Text
     reading = hyphens.as_spaces(with_breaks)
     var counts = Map<Text, Int>()
     for found in @addresses.matches(reading) { counts.increment(@details[found.value]) }
-    for found in @names.matches(with_word_edges(reading)) {
+    for found in @names.matches(word_ends.with_ascii_edges(reading)) {
       counts.increment(@details[found.value])
     }
 
