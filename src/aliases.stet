@@ -46,6 +46,9 @@ pub fn Numbering.by_spelling(self) -> Map<Text, Int> {
 // A Message-ID or a Content-ID, without its angle brackets.
 pub fn id_text(number: Int, token: Token) -> Text { "id-{number}.{token}@scrubbed.invalid" }
 
+// The new IDs are shaped like addresses.
+pub fn is_scrubbed(address: Str) -> Bool { address.ends_with("@scrubbed.invalid") }
+
 pub fn location_text(number: Int) -> Text { "https://scrubbed.invalid/location-{number}" }
 
 pub data FileName { number: Int, format: Format }

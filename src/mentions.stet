@@ -5,11 +5,11 @@ import ./aliases { Numbering }
 import ./boundaries { Token }
 import ./clean { Message, Part }
 import ./finder { Finder }
+import ./findings { Source }
 import ./formats
 import ./longer_names { LongerNames }
 import ./matching { Match }
 import ./removed { Removed, Replaced }
-import ./search { Source }
 import ./spelling { Markup }
 import ./traced { Span, Traced }
 import ./tracing

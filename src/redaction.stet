@@ -3,10 +3,11 @@
 import ./choices { Choices }
 import ./clean { Message, Part }
 import ./cuts { Plan }
+import ./findings { Finding, Found, Sighting, Source }
 import ./phones
 import ./placeholders { Placeholders }
 import ./removed { Removed }
-import ./search { Finding, Found, Search, Sighting, Source }
+import ./search { Search }
 import ./spelling { Markup }
 import ./spots { Locator }
 

@@ -3,8 +3,8 @@
 import ./aliases { FileNames, Numbering }
 import ./clean { Part }
 import ./details { Details }
+import ./findings { Source }
 import ./naming { Naming }
-import ./search { Source }
 import ./traced { Span }
 
 pub data Removed {

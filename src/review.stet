@@ -2,10 +2,10 @@
 import printf
 import ./choices { Choices }
 import ./clean { Message, Part }
+import ./findings { Finding, Found }
 import ./kept_mail
 import ./reasons { Reason }
 import ./removed { Removed, Replaced }
-import ./search { Finding, Found }
 
 pub type Review {
   removed_details: List<Text> = [],

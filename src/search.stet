@@ -8,42 +8,16 @@ import ./blocks
 import ./clean { File, Message, Part }
 import ./details { Details, Origin }
 import ./finder { Finder }
+import ./findings { Clue, Finding, Found, Sighting, Source }
 import ./hyphens { HyphenFinder }
 import ./ips
 import ./matching { Needle }
 import ./overlaps { OverlapFinder }
+import ./pasted_headers
 import ./phones { PhoneFinder }
 import ./quotes
 import ./spelling { Markup }
 import ./word_ends
-
-// What a search looked through. A subject is that of the message whose body is at `place`.
-pub type Source = subject | body | attachment
-
-pub type Clue =
-  | removed(Text, Origin)
-  | given_term(Text)
-  | other_address(Text)
-  | pasted_header
-  | encoded_block
-  | redacted(Text, Text)  // a detail that's gone, and its placeholder
-
-// Returns what the list quotes, if anything.
-pub fn Clue.detail(self) -> Str? {
-  match self {
-    :removed(detail, _) | :given_term(detail) | :other_address(detail) | :redacted(detail, _) =>
-      detail
-    :pasted_header | :encoded_block => none
-  }
-}
-
-// `lines` count from 1. `is_split` says that it also occurs across lines or HTML tags.
-pub data Sighting { lines: List<Int> = [], is_split: Bool = false }
-
-pub data Finding { place: Text, source: Source, clue: Clue, sighting: Sighting }
-
-// `terms` has those of the editor's own terms that were found.
-pub data Found { findings: List<Finding> = [], terms: Set<Text> = Set() }
 
 // A needle's key is its position in `details`, which has the removed details and then the terms.
 // The terms have a finder of their own, so that a longer detail can't hide one.
@@ -61,16 +35,6 @@ pub type Search {
   hyphenated: HyphenFinder,
   pub readonly found_terms: Set<Text> = Set(),
 }
-
-const pasted_fields: List<Text> = [
-  "from", "to", "cc", "bcc", "sender", "reply-to", "sent", "return-path", "received",
-  "delivered-to", "message-id", "dkim-signature", "authentication-results", "received-spf",
-  "user-agent", "organization",
-]
-
-const pasted_families: List<Text> = ["x-", "content-", "resent-"]
-
-const decoration = ascii_set(" *")
 
 pub fn find_all(message: Message, details: Details, terms: [Text]) -> Found {
   var search = Search.new(details, terms), findings = List<Finding>()
@@ -171,7 +135,7 @@ pub fn Search.in_text(
     }
 
     if source is :attachment { continue }
-    if is_pasted_field(readings[0]) { pasted.lines.push(index + 1) }
+    if pasted_headers.is_field(readings[0]) { pasted.lines.push(index + 1) }
     if blocks.begins_in(readings[0]) { encoded.lines.push(index + 1) }
   }
 
@@ -314,20 +278,5 @@ fn keep_most(edit most: Map<Text, Int>, counts: Map<Text, Int>) {
 fn Search.other_addresses(self, reading: Str, link_ends: [Int]) -> List<Text> {
   @any_address.matches(reading, link_ends)
     .map(found => "{found.value}")
-    .filter(address => not @origins.has(address) and not is_scrubbed(address))
-}
-
-// The new IDs are shaped like addresses.
-pub fn is_scrubbed(address: Str) -> Bool { address.ends_with("@scrubbed.invalid") }
-
-// A ">" before the name ends a quote mark or an HTML tag.
-fn is_pasted_field(folded_line: Str) -> Bool {
-  folded_line.split('>').any(piece => {
-    piece.cut(':') is (name, some(_)) and is_field_name(name.trim_chars(decoration))
-  })
-}
-
-fn is_field_name(name: Str) -> Bool {
-  pasted_fields.any(field => field == name)
-    or (pasted_families.any(start => name.starts_with(start)) and not name.has(' '))
+    .filter(address => not @origins.has(address) and not aliases.is_scrubbed(address))
 }

@@ -1,6 +1,7 @@
 // Finds just where a text has the details that are to be redacted.
 import addr { Addr }
 import ./addresses { AddressFinder }
+import ./aliases
 import ./angled { AngledFinder }
 import ./choices { Choices }
 import ./details { Details }
@@ -9,7 +10,6 @@ import ./ips
 import ./matching { Match, Needle }
 import ./overlaps { OverlapFinder }
 import ./phones { PhoneFinder }
-import ./search
 import ./traced { Span, Traced }
 
 // A piece of the source, and the keys of its details. It only has several if they can't be taken
@@ -154,7 +154,7 @@ fn Locator.matches(edit self, reading: Str, link_ends: [Int]) -> List<Match<Int>
   found += @angled.matches(text)
   found += @hyphenated.matches(reading)
   for address in @any_address.matches(text, link_ends) {
-    if search.is_scrubbed(address.value) or @choices.keeps(address.value) { continue }
+    if aliases.is_scrubbed(address.value) or @choices.keeps(address.value) { continue }
     found.push(Match { span: address.span, value: @targets.key(address.value, :other_address) })
   }
 
