@@ -133,9 +133,22 @@ pub fn without_soft_breaks(text: Str, flowed: Flowed) -> Text {
 // Returns the text of an HTML page, with a mark wherever a tag or a comment splits it.
 pub fn between_tags(source: Str) -> Text { without_tags(source, _ => "|") }
 
-// Returns the text of an HTML page, with a NUL wherever a link ends. No body has one of its own.
-pub fn with_link_ends(source: Str) -> Text {
-  without_tags(source, token => if ends_link(token) { "\0" } else { "" })
+// A reading of what an HTML page shows, and the offsets in it at which links end.
+pub data LinkedReading { text: Text, link_ends: List<Int> }
+
+// Decoding and folding move the text, so each end is carried through them as a NUL, and is then
+// taken out. No body has one of its own.
+pub fn linked_readings(page: Str) -> List<LinkedReading> {
+  marked = without_tags(page, token => if ends_link(token) { "\0" } else { "" })
+  readings(marked).map(reading => {
+    var linked = LinkedReading { text: "", link_ends: [] }
+    for index, piece in reading.split('\0').list() {
+      if index > 0 { linked.link_ends.push(linked.text.size) }
+      linked.text.add(piece)
+    }
+
+    linked
+  })
 }
 
 pub fn ends_link(token: html.Token) -> Bool { token is :end(name) and name == "a" }
@@ -194,3 +207,6 @@ expect readings("A-\r\n> b- \nc\u{2011}\u{200b}\n\n d-\n")
 expect displayed("> ja \n> ne\nx", :soft_breaks) == "jane\nx\n"
 expect folded(displayed("<p>ja<b title='>'>n</b><!-- -->e</p>x<br>y", :html)) == "jane x y"
 expect between_tags("a&#64;b<i title=c>d<!-- e -->f") == "a@b|d|f"
+
+expect linked_readings("<a>A</a>&eacute;<a>b</a>")
+  == [LinkedReading { text: "aéb", link_ends: [1, 4] }]
