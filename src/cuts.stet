@@ -1,28 +1,22 @@
 // Decides which bytes of a text go with its details, and where the placeholders come.
-import ./display
+import ./display { Display }
 import ./naming { Naming }
 import ./pieces { Pieces }
-import ./placeholders
+import ./roles { Roles, View }
 import ./spelling { Markup }
 import ./spots { Locator, Spot }
 import ./traced { Rewriter, Span, Traced }
 import ./tracing
 
-// What a byte of the source is. One that's `fixed` stays, whatever detail it's in. One of a
-// `standard` tag or attribute only goes with a detail that's more than that.
-type Role = text | markup | standard | fixed | cut
-
-// Where a detail was found: in the source as it is, or in what a mail program shows of it.
-type View = source | shown
-
 // The placeholders of `details` come at the offset `at`. `is_split` says that tags or line breaks
 // were between the pieces.
 pub data Cut { at: Int, details: List<Int>, is_split: Bool }
 
-// `cuts` are in order. A quote mark can have any role, since a tag's ">" may begin a line too.
-pub type Plan { roles: List<Role>, is_quote_mark: List<Bool>, pub readonly cuts: List<Cut> = [] }
+// `gone` has the bytes that go, and each cut is at one of them. Both are in order.
+pub type Plan { gone: List<Span>, pub readonly cuts: List<Cut> }
 
-const blanks = ascii_set(" \t")
+// A spot that's to be redacted. Its bytes before `from` go with another that overlaps it.
+data Chosen { spot: Spot, view: View, from: Int }
 
 // `new_names` are where the text has the names and IDs that replaced its mentions.
 pub fn Plan.new(
@@ -32,138 +26,105 @@ pub fn Plan.new(
   naming: Naming,
   edit locator: Locator,
 ) -> Plan {
-  if new_names.all(span => naming.numbered(source[span.start..span.end]) is none) {
-    return Plan.of(source, markup, new_names, edit locator)
+  if new_names.all(span => naming.numbered(span.within(source)) is none) {
+    return plan_as_written(source, markup, new_names, edit locator)
   }
 
   // A chosen name mustn't change what goes beside it, so the plan is made with the numbered ones.
+  (numbered, numbered_names) = with_numbered_names(source, new_names, naming)
+  plan_as_written(numbered.text, markup, numbered_names, edit locator).traced_back(numbered)
+}
+
+// Returns the text as it would be without --name, and where its new names are then.
+fn with_numbered_names(source: Str, new_names: [Span], naming: Naming) -> (Traced, List<Span>) {
   named = Traced.of(source)
   var out = Rewriter(named), spans = List<Span>()
   for span in new_names {
-    written = source[span.start..span.end]
+    written = span.within(source)
     text = naming.numbered(written)?.text() else "{written}"
     out.replace(span.start, span.end, text)
     spans.push(Span { start: out.size() - text.size, end: out.size() })
   }
 
-  numbered = out.finish()
-  Plan.of(numbered.text, markup, spans, edit locator).traced_back(numbered, source.size)
+  (out.finish(), spans)
 }
 
 // Returns a plan that cuts the same bytes from the source of the text that this one is for.
-fn Plan.traced_back(take self, text: Traced, source_size: Size) -> Plan {
-  var roles = List.filled(source_size, Role.text)
-  for at, role in @roles {
-    if role is :cut { roles[text.source_offset(at)] = :cut }
-  }
-
+fn Plan.traced_back(take self, text: Traced) -> Plan {
+  for edit span in @gone { span = text.source_span(span) }
   for edit cut in @cuts { cut.at = text.source_offset(cut.at) }
-  Plan { roles, is_quote_mark: [], cuts: take @cuts }
+  self
 }
 
-fn Plan.of(source: Str, markup: Markup, new_names: [Span], edit locator: Locator) -> Plan {
-  var plan = Plan {
-    roles: List.filled(source.size, Role.text),
-    is_quote_mark: List.filled(source.size, false),
+fn plan_as_written(source: Str, markup: Markup, new_names: [Span], edit locator: Locator) -> Plan {
+  pages = display.all_of(source, markup)
+  var roles = Roles.new(source, pages, new_names), cuts = List<Cut>()
+  for chosen in take choose_spots(source, pages, edit locator) {
+    span = Span { start: chosen.from, end: chosen.spot.span.end }
+    (at, is_split) = roles.cut(span, chosen.view) else continue
+    cuts.push(Cut { at, details: chosen.spot.details, is_split })
   }
 
+  cuts.sort_by_int(cut => cut.at)
+  Plan { gone: roles.cut_spans(), cuts }
+}
+
+// Returns the spots that are to be redacted, in order.
+fn choose_spots(source: Str, pages: [Display], edit locator: Locator) -> List<Chosen> {
   readings = tracing.readings(Traced.of(source))
-  var spots = locator.spots_in(readings).map(spot => (spot, View.source))
+  in_source = locator.spots_in(readings)
   decoded = last_of(readings)
-  var shown = List<Traced>()
-  plan.mark_quotes(Traced.of(source))
-  for page in display.all_of(source, markup) {
-    for span in page.markup { plan.mark(span, :markup) }
-    for span in page.standard { plan.mark(span, :standard) }
+
+  var in_pages = List<Spot>(), shown = List<Traced>()
+  for page in pages {
     of_page = tracing.readings(page.shown)
-    for spot in locator.spots_in(of_page, page.link_ends) { spots.push((spot, :shown)) }
+    in_pages += locator.spots_in(of_page, page.link_ends)
     shown.push(last_of(of_page))
-    plan.mark_quotes(page.shown)
   }
 
-  for span in new_names { plan.mark(span, :fixed) }
-  for found in placeholders.matches(source) { plan.mark(found.span, :fixed) }
-  for at in source.bytes.find_all_bytes("\n") { plan.mark(line_break(source, at), :fixed) }
-
-  // A longer detail comes before those inside it, which then have nothing left to cut. But one
-  // that's shown leaves the tags between its pieces, which may have details of their own.
-  spots.sort_by(((spot, _)) => (spot.span.start, -spot.span.end, spot.is_other_address))
+  // A detail that's shown leaves the tags between its pieces, which may have details of their own.
+  // So a spot only stands for those inside it that are in the same view.
   pieces = Pieces.new(source, decoded, shown)
-  var reach = [0; 2]
-  for (spot, view) in spots {
-    edit done = reach[Int(view)]
-    if spot.span.end <= done or pieces.has(spot.span, spot.is_word) { continue }
-    plan.add_cut(source, spot, view, from: max(spot.span.start, done))
-    done = spot.span.end
-  }
-
-  plan.cuts.sort_by_int(cut => cut.at)
-  plan
+  var chosen = outermost(in_source, :source, pieces) + outermost(in_pages, :shown, pieces)
+  chosen.sort_by(each => rank(each.spot))
+  chosen
 }
 
 fn last_of(take readings: List<Traced>) -> Traced {
   readings.pop() else panic("a text has at least one reading")
 }
 
-// The spaces around a break are an indent, or are what makes the break a soft one.
-fn line_break(source: [u8], at: Int) -> Span {
-  Span { start: source[..at].trim_end_chars(blanks).size, end: source.skip(at + 1, blanks) }
-}
-
-fn Plan.mark(edit self, span: Span, role: Role) { @roles[span.start..span.end].fill(role) }
-
-// The tags between the marks that are shown are left out, since they may have details of their own.
-fn Plan.mark_quotes(edit self, view: Traced) {
-  for span in tracing.quote_marks(view) {
-    for at in span.start..span.end {
-      if @roles[at] is :text { @is_quote_mark[at] = true }
-    }
-  }
-}
-
-// The bytes before `from` have been dealt with, as part of a spot that overlaps this one.
-fn Plan.add_cut(edit self, source: [u8], spot: Spot, view: View, from: Int) {
-  if is_untouchable(source[from..spot.span.end], @roles[from..spot.span.end]) { return }
-
-  var first: Int? = none, is_split = false
-  for at in from..spot.span.end {
-    is_between_pieces = source[at] == '\n'
-      or (is_split and @is_quote_mark[at])
-      or (view is :shown and @roles[at] is :markup | :standard)
-    if is_between_pieces { is_split = true }
-    if is_between_pieces or @roles[at] is :fixed | :cut { continue }
-    @roles[at] = :cut
-    if first is none { first = at }
+// Leaves out the spots that are only pieces of something longer, and those inside one that's
+// chosen.
+fn outermost(take spots: List<Spot>, view: View, pieces: Pieces) -> List<Chosen> {
+  spots.sort_by(spot => rank(spot))
+  var chosen = List<Chosen>(), reach = 0
+  for spot in take spots {
+    span = spot.span
+    if span.end <= reach or pieces.has(span, spot.is_word) { continue }
+    chosen.push(Chosen { spot, view, from: max(span.start, reach) })
+    reach = span.end
   }
 
-  if first is some(at) { @cuts.push(Cut { at, details: spot.details, is_split }) }
+  chosen
 }
 
-fn is_untouchable(bytes: [u8], roles: [Role]) -> Bool {
-  for at, role in roles {
-    if role is :text | :markup and not blanks.has(bytes[at]) { return false }
-  }
-
-  true
-}
+// A longer spot comes before those inside it. Of two in one place, a known detail comes first.
+fn rank(spot: Spot) -> (Int, Int, Bool) { (spot.span.start, -spot.span.end, spot.is_other_address) }
 
 // Returns the source without what's cut, and with `placeholder` of each detail in its place.
 pub fn Plan.applied(self, source: Str, placeholder: fn(Int) -> Text) -> Text {
-  var out = "", copied = 0
-  for cut in @cuts {
-    @add_uncut(source, Span { start: copied, end: cut.at }, edit out)
-    for detail in cut.details { out.add(placeholder(detail)) }
-    copied = cut.at
+  var out = "", copied = 0, next = 0
+  for span in @gone {
+    out.add(source[copied..span.start])
+    while @cuts.get(next) is some(cut) and cut.at < span.end {
+      for detail in cut.details { out.add(placeholder(detail)) }
+      next += 1
+    }
+
+    copied = span.end
   }
 
-  @add_uncut(source, Span { start: copied, end: source.size }, edit out)
+  out.add(source[copied..])
   out
-}
-
-fn Plan.add_uncut(self, source: Str, span: Span, edit out: Text) {
-  var at = span.start
-  for run in @roles[span.start..span.end].chunks_by(role => role == :cut) {
-    if run[0] != :cut { out.add(source[at..at + run.size]) }
-    at += run.size
-  }
 }
