@@ -9,11 +9,21 @@ import ./findings { Source }
 import ./formats
 import ./longer_names { LongerNames }
 import ./matching { Match }
-import ./removed { Removed, Replaced }
+import ./naming { Naming }
+import ./removed { Removed }
 import ./spelling { Markup }
 import ./traced { Span, Traced }
 import ./tracing
 import ./word_ends { is_alphanumeric, is_in_longer_name, may_end_mention, may_start_mention }
+
+// How many mentions were replaced, and the numbers of the IDs and locations that links pointed to.
+// `new_names` says where the replacements are, in the subject or the text at each place.
+pub data Replaced {
+  count: Int = 0,
+  linked_ids: Set<Int> = Set(),
+  linked_locations: Set<Int> = Set(),
+  new_names: Map<(Text, Source), List<Span>> = Map(),
+}
 
 // Where an original counts as a mention, and what replaces it.
 type Rule =
@@ -43,11 +53,16 @@ const url_bytes = ascii_set_where(byte => byte is '!'..='~' and not "\"'<>()[]&:
 const link_attributes: List<Text> = ["src", "srcset", "href", "background", "poster", "data"]
 const punctuation = ascii_set(".,;")
 
-pub fn replace_all(edit message: Message, removed: Removed, token: Token) -> Replaced {
+pub fn replace_all(
+  edit message: Message,
+  removed: Removed,
+  naming: Naming,
+  token: Token,
+) -> Replaced {
   // The attachments and the shape are left alone.
   claim clean.same_but_words(old message, message)
 
-  var rules = rules_for(removed, token), locations = removed.locations.by_spelling()
+  var rules = rules_for(removed, naming, token), locations = removed.locations.by_spelling()
   spellings = Set.of(rules.keys())
   finder = Finder.new(matching.needles(rules.keys() + locations.keys()))
   add_lower_case(edit rules)
@@ -76,10 +91,10 @@ fn add_lower_case<T: Copy>(edit by_original: Map<Text, T>) {
   }
 }
 
-fn rules_for(removed: Removed, token: Token) -> Map<Text, Rule> {
+fn rules_for(removed: Removed, naming: Naming, token: Token) -> Map<Text, Rule> {
   var rules = Map<Text, Rule>()
   for original, name in removed.file_names.by_original() {
-    if is_plainly_a_file(original) { rules[original] = :file(removed.naming.text(name)) }
+    if is_plainly_a_file(original) { rules[original] = :file(naming.text(name)) }
   }
 
   for id, number in removed.ids.by_spelling() {

@@ -12,7 +12,7 @@ fn tip_with(text: Str) -> Text {
 
 fn replaced(text: Str) -> Text {
   var (message, removed) = reader.read(tip_with(text))
-  _ = replace_all(edit message, removed, "t")
+  _ = replace_all(edit message, removed, Naming.new(), "t")
   expect message.subject == "Scan attachment-1.pdf"
 
   :multipart(parts) = message.body.content else panic("not a multipart")

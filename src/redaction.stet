@@ -4,6 +4,8 @@ import ./choices { Choices }
 import ./clean { Message, Part }
 import ./cuts { Plan }
 import ./findings { Finding, Found, Sighting, Source }
+import ./mentions { Replaced }
+import ./naming { Naming }
 import ./phones
 import ./placeholders { Placeholders }
 import ./removed { Removed }
@@ -12,7 +14,8 @@ import ./spelling { Markup }
 import ./spots { Locator }
 
 type Redactor {
-  removed: read Removed,
+  naming: read Naming,
+  replaced: read Replaced,
   choices: read Choices,
   search: Search,
   locator: Locator,
@@ -24,13 +27,21 @@ type Redactor {
 const mask = "\u{1}"
 
 // Returns the details that were redacted, along with what a search has to list.
-pub fn redact_all(edit message: Message, tip: [u8], removed: Removed, choices: Choices) -> Found {
+pub fn redact_all(
+  edit message: Message,
+  tip: [u8],
+  removed: Removed,
+  naming: Naming,
+  replaced: Replaced,
+  choices: Choices,
+) -> Found {
   // The attachments and the shape are left alone.
   claim clean.same_but_words(old message, message)
 
   in_tip = placeholders.numbers_in(tip, message.subject, message.body, removed.dropped)
   var redactor = Redactor {
-    removed,
+    naming,
+    replaced,
     choices,
     search: Search.new(removed.details, choices.terms.keys()),
     locator: Locator.new(removed.details, choices),
@@ -68,8 +79,8 @@ fn Redactor.edit_part(edit self, edit part: Part) {
 
 fn Redactor.redacted(edit self, text: Str, markup: Markup, place: Str, source: Source) -> Text {
   before = @search.in_text(text, markup, place, source)
-  new_names = @removed.replaced.new_names.get((place, source)) else []
-  plan = Plan.new(text, markup, new_names, @removed.naming, edit @locator)
+  new_names = @replaced.new_names.get((place, source)) else []
+  plan = Plan.new(text, markup, new_names, @naming, edit @locator)
   if plan.cuts.is_empty() {
     @findings += before
     return text

@@ -3,19 +3,14 @@
 import ./aliases { FileNames, Numbering }
 import ./clean { Part }
 import ./details { Details }
-import ./findings { Source }
-import ./naming { Naming }
-import ./traced { Span }
 
 pub data Removed {
   details: Details = Details.new(),
   ids: Numbering = Numbering.new(),
   locations: Numbering = Numbering.new(),
   file_names: FileNames = FileNames.new(),
-  naming: Naming = Naming.new(),
   name_by_place: Map<Text, Text> = Map(),
   boundaries: Set<Text> = Set(),
-  replaced: Replaced = Replaced {},
   omissions: List<Omission> = [],
   dropped: List<Part> = [],
 }
@@ -23,15 +18,6 @@ pub data Removed {
 // Whether the tip had a part at `place`, given the body that's left of it.
 pub fn Removed.had_place(self, body: Part, place: Str) -> Bool {
   body.has_place(place) or @dropped.any(part => part.has_place(place))
-}
-
-// How many mentions were replaced, and the numbers of the IDs and locations that links pointed to.
-// `new_names` says where the replacements are, in the subject or the text at each place.
-pub data Replaced {
-  count: Int = 0,
-  linked_ids: Set<Int> = Set(),
-  linked_locations: Set<Int> = Set(),
-  new_names: Map<(Text, Source), List<Span>> = Map(),
 }
 
 // Something less than a whole part that was left out, at or just above the part at `place`.

@@ -4,8 +4,10 @@ import ./choices { Choices }
 import ./clean { Message, Part }
 import ./findings { Finding, Found }
 import ./kept_mail
+import ./mentions { Replaced }
+import ./naming { Naming }
 import ./reasons { Reason }
-import ./removed { Removed, Replaced }
+import ./removed { Removed }
 
 pub type Review {
   removed_details: List<Text> = [],
@@ -80,14 +82,21 @@ proof fn stays_listed(items: [Text], longer: [Text], part: Part) {
   }
 }
 
-pub fn Review.new(message: Message, removed: Removed, found: Found, choices: Choices) -> Review {
+pub fn Review.new(
+  message: Message,
+  removed: Removed,
+  naming: Naming,
+  replaced: Replaced,
+  found: Found,
+  choices: Choices,
+) -> Review {
   claim lists_withheld(result.withheld, message.body)
   claim if kept_mail.is_in(message.body) or has_refused_part(message.body) { result.needs_action() }
   claim if found.findings.any(finding => is_open(finding, choices)) { result.needs_action() }
   claim if choices.terms.keys().any(term => not found.terms.has(term)) { result.needs_action() }
 
   var review = Review { shows_redacted: choices.redacts }
-  review.add_part(message.body, removed)
+  review.add_part(message.body, removed, naming, replaced)
   for finding in found.findings { review.add_finding(finding, choices) }
   for term in choices.terms.keys().filter(term => not found.terms.has(term)) {
     review.other_details.push("The term {quoted(term)} was found nowhere. It may be mistyped.")
@@ -98,22 +107,22 @@ pub fn Review.new(message: Message, removed: Removed, found: Found, choices: Cho
     review.changes.push("Part {omission.place}: {omission.what.explanation}.")
   }
 
-  if removed.replaced.count > 0 {
-    mentions = removed.replaced.count.with_noun("mention", "mentions")
+  if replaced.count > 0 {
+    amount = replaced.count.with_noun("mention", "mentions")
     review.changes.push(
-      "Replaced {mentions} of attachment names and IDs in the subjects and the text."
+      "Replaced {amount} of attachment names and IDs in the subjects and the text."
     )
   }
 
   review
 }
 
-fn Review.add_part(edit self, part: Part, removed: Removed) {
+fn Review.add_part(edit self, part: Part, removed: Removed, naming: Naming, replaced: Replaced) {
   claim lists_withheld(@withheld, part)
   claim (old @withheld).is_prefix_of(@withheld)
   claim if kept_mail.is_in(part) or has_refused_part(part) or old @has_open_item { @has_open_item }
 
-  title = part_title(part, removed)
+  title = part_title(part, removed, naming)
   match part.content {
     :text(_) => {}
     :file(file) => {
@@ -123,7 +132,7 @@ fn Review.add_part(edit self, part: Part, removed: Removed) {
         @has_open_item = true
       }
 
-      if is_unlinked(part, removed.replaced) { @changes.push("Part {part.place}: {link_warning}") }
+      if is_unlinked(part, replaced) { @changes.push("Part {part.place}: {link_warning}") }
     }
     :multipart(group) => for at, inner in group.parts {
       invariant every done in 0..at {
@@ -133,14 +142,14 @@ fn Review.add_part(edit self, part: Part, removed: Removed) {
       }
 
       spec before = @withheld
-      @add_part(inner, removed)
+      @add_part(inner, removed, naming, replaced)
       prove every done in 0..at { lists_withheld(@withheld, group.parts[done]) } by {
         stays_listed(before, @withheld, group.parts[done])
       }
     }
     :forwarded(message) => {
       @changes.push("{title}: this forwarded message was rewritten too.")
-      @add_part(message.body, removed)
+      @add_part(message.body, removed, naming, replaced)
     }
     :withheld(reason) => {
       @withheld.push("{title}: {reason.explanation}.")
@@ -170,9 +179,9 @@ fn Review.add_finding(edit self, finding: Finding, choices: Choices) {
   note = if is_kept(finding, choices) { " Kept on request." } else { "" }
   title = "Part {finding.place}, {position(finding)}"
   match finding.clue {
-    :removed(term, origin) => {
+    :removed(detail, origin) => {
       source = "the {origin.field} field of part {origin.place}"
-      @removed_details.push("{title}: {quoted(term)}, {origin.kind.label} from {source}.{note}")
+      @removed_details.push("{title}: {quoted(detail)}, {origin.kind.label} from {source}.{note}")
     }
     :given_term(term) => @removed_details.push("{title}: {quoted(term)}, a term that you gave.")
     :other_address(address) => @other_details.push("{title}: {quoted(address)}, an address.{note}")
@@ -199,12 +208,12 @@ fn position(finding: Finding) -> Text {
   pieces.join(" and ") + if finding.source is :attachment { " of the attachment" } else { "" }
 }
 
-fn part_title(part: Part, removed: Removed) -> Text {
+fn part_title(part: Part, removed: Removed, naming: Naming) -> Text {
   claim result.starts_with("Part {part.place}")
   claim result.get("Part {part.place}".size) is none | some(',' | ' ')
 
   var title = "Part {part.place}"
-  if part.name is some(name) { title.add(", {removed.naming.text(name)}") }
+  if part.name is some(name) { title.add(", {naming.text(name)}") }
   if removed.name_by_place.get(part.place) is some(original) {
     title.add(" (was {quoted(original)})")
   }

@@ -51,21 +51,21 @@ pub fn scrub(tip: [u8], token: Token, choices: Choices = Choices {}) -> Scrubbed
     }
   }
 
-  removed.naming = naming.choose(choices.names, message.body, removed)
+  names = naming.choose(choices.names, message.body, removed)
 
   spec as_read = message.body
-  removed.replaced = mentions.replace_all(edit message, removed, token)
+  replaced = mentions.replace_all(edit message, removed, names, token)
   found = if choices.redacts {
     spec with_new_names = message.body
-    outcome = redaction.redact_all(edit message, tip, removed, choices)
+    outcome = redaction.redact_all(edit message, tip, removed, names, replaced, choices)
     proof clean.still_same_but_words(as_read, with_new_names, message.body)
     outcome
   } else {
     search.find_all(message, removed.details, choices.terms.keys())
   }
 
-  written = writer.write(message, token, removed.boundaries, removed.naming)
-  review = Review.new(message, removed, found, choices)
+  written = writer.write(message, token, removed.boundaries, names)
+  review = Review.new(message, removed, names, replaced, found, choices)
   proof still_renders(written.layout, as_read, message.body, removed.boundaries)
   proof still_lists(review.withheld, as_read, message.body)
   proof still_calls_for_action(as_read, message.body)
