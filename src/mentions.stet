@@ -3,17 +3,13 @@
 import unicode
 import ./aliases { Numbering }
 import ./boundaries { Token }
+import ./candidates { Candidates }
 import ./clean { Message, Part }
-import ./finder { Finder }
 import ./findings { Source }
 import ./formats
-import ./longer_names { LongerNames }
-import ./matching { Match }
 import ./naming { Naming }
 import ./removed { Removed }
-import ./spelling { Markup }
-import ./traced { Span, Traced }
-import ./tracing
+import ./traced { Span }
 import ./word_ends { is_alphanumeric, is_in_longer_name, may_end_mention, may_start_mention }
 
 // How many mentions were replaced, and the numbers of the IDs and locations that links pointed to.
@@ -40,9 +36,7 @@ type Replacer {
   locations: Map<Text, Int>,
   ambiguous: Set<Text>,
   spellings: Set<Text>,
-  finder: Finder,
-  originals: List<Text>,
-  longer_names: LongerNames? = none,
+  candidates: Map<(Text, Source), Candidates>,
   ids: Numbering,
   token: Token,
   done: Replaced = Replaced {},
@@ -64,17 +58,15 @@ pub fn replace_all(
 
   var rules = rules_for(removed, naming, token), locations = removed.locations.by_spelling()
   spellings = Set.of(rules.keys())
-  finder = Finder.new(matching.needles(rules.keys() + locations.keys()))
+  found = candidates.find_all(message, rules.keys() + locations.keys(), removed)
   add_lower_case(edit rules)
   add_lower_case(edit locations)
-  ids = removed.ids.by_spelling().keys().filter(id => id.has('@'))
   var replacer = Replacer {
     rules,
     locations,
     ambiguous: removed.file_names.ambiguous(),
     spellings,
-    finder,
-    originals: removed.file_names.originals() + ids,
+    candidates: found,
     ids: removed.ids,
     token,
   }
@@ -122,7 +114,7 @@ fn Replacer.edit_message(edit self, edit message: Message) {
   claim clean.same_but_words(old message, message)
 
   if edit message.subject is some(subject) {
-    subject = @replaced(subject, :plain, (message.body.place, :subject))
+    subject = @replaced(subject, (message.body.place, :subject))
   }
 
   @edit_part(edit message.body)
@@ -132,26 +124,24 @@ fn Replacer.edit_part(edit self, edit part: Part) {
   claim clean.same_part_but_words(old part, part)
 
   match edit part.content {
-    :text(body) =>
-      body.text = @replaced(body.text, spelling.markup_of(body.format), (part.place, :body))
+    :text(body) => body.text = @replaced(body.text, (part.place, :body))
     :multipart(group) => for edit inner in group.parts { @edit_part(edit inner) }
     :forwarded(message) => @edit_message(edit message)
     :file(_) | :withheld(_) => {}
   }
 }
 
-fn Replacer.replaced(edit self, source: Str, markup: Markup, key: (Text, Source)) -> Text {
-  var unescaped = Traced.of(source)
-  if markup is :html { unescaped = tracing.unescaped(unescaped, :for_mentions) }
-
+fn Replacer.replaced(edit self, source: Str, key: (Text, Source)) -> Text {
+  found = @candidates.swap_remove(key) else return source
+  unescaped = found.unescaped
   var out = "", copied = 0, scanned = 0, is_in_url = false, spans = List<Span>()
-  for found in @matches(source, markup, unescaped) {
-    is_in_url = ends_in_web_address(unescaped.text[scanned..found.span.start], is_in_url)
-    scanned = found.span.start
+  for span in found.spans {
+    is_in_url = ends_in_web_address(unescaped.text[scanned..span.start], is_in_url)
+    scanned = span.start
 
-    start = unescaped.source_offset(found.span.start)
+    start = unescaped.source_offset(span.start)
     if start < copied { continue }
-    (replacement, end) = @replacement(unescaped.text, found.span, is_in_url) else continue
+    (replacement, end) = @replacement(unescaped.text, span, is_in_url) else continue
     out.add(source[copied..start])
     spans.push(Span { start: out.size, end: out.size + replacement.size })
     out.add(replacement)
@@ -162,25 +152,6 @@ fn Replacer.replaced(edit self, source: Str, markup: Markup, key: (Text, Source)
   if not spans.is_empty() { @done.new_names[key] = spans }
   out.add(source[copied..])
   out
-}
-
-// Leaves out each name or ID that's only part of a longer one, as after a line break in that.
-fn Replacer.matches(edit self, source: Str, markup: Markup, unescaped: Traced) -> List<Match<Int>> {
-  matches = @finder.matches(unescaped.text)
-  if matches.is_empty() { return matches }
-
-  // They take long to prepare if there are thousands, so that waits until one is mentioned.
-  if @longer_names is none { @longer_names = LongerNames.new(@originals) }
-  longer_names = @longer_names else panic("they were just prepared")
-  if not matches.any(found => longer_names.is_inside_one(found.span.within(unescaped.text))) {
-    return matches
-  }
-
-  longer = longer_names.find_in(source, markup)
-  matches.filter(found => {
-    span = unescaped.source_span(found.span)
-    (longer.around(span) else span) == span
-  })
 }
 
 // Returns the new text for a match, and where the old text ends.
