@@ -3,7 +3,7 @@
 import ./boundaries { Token }
 import ./formats { Format }
 
-// `others` has any further spellings of the originals.
+// `others` has any further variants of the originals.
 pub type Numbering { pub readonly numbers: Map<Text, Int> = Map(), others: Map<Text, Int> = Map() }
   // Two different originals never share a number.
   claim every a, m in @numbers {
@@ -25,17 +25,17 @@ pub fn Numbering.number(edit self, original: Str) -> Int {
   next
 }
 
-// Returns the number of an original that may be spelled in several ways. The first decides.
-pub fn Numbering.number_spellings(edit self, spellings: [Text]) -> Int? {
-  claim if spellings.first() is some(first) { @numbers.get(first) == result }
+// Returns the number of an original that a header gives in several variants. The first decides.
+pub fn Numbering.number_variants(edit self, variants: [Text]) -> Int? {
+  claim if variants.first() is some(first) { @numbers.get(first) == result }
   claim every known, number in old @numbers { @numbers.get(known) == number }
 
-  number = @number(try spellings.first())
-  for other in spellings[1..] { _ = @others.get_or_insert(other, number) }
+  number = @number(try variants.first())
+  for other in variants[1..] { _ = @others.get_or_insert(other, number) }
   number
 }
 
-pub fn Numbering.by_spelling(self) -> Map<Text, Int> {
+pub fn Numbering.by_original(self) -> Map<Text, Int> {
   claim every original, number in @numbers { result.get(original) == number }
 
   var numbers = copy @numbers

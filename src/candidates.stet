@@ -31,7 +31,7 @@ pub fn find_all(
   // The longer names take long to prepare if there are thousands.
   if by_text.is_empty() { return by_text }
 
-  ids = removed.ids.by_spelling().keys().filter(id => id.has('@'))
+  ids = removed.ids.by_original().keys().filter(id => id.has('@'))
   longer_names = LongerNames.new(removed.file_names.originals() + ids)
   each_text(message, (text, markup, place, source) => {
     if edit by_text.get((place, source)) is some(found) {

@@ -148,13 +148,13 @@ pub fn Entity.file_names(self) -> List<Text> {
 
 // Returns the ways to read a field that holds an ID or a location, or none if it's blank. A long
 // one may have been folded anywhere, so the first has no space where its lines meet.
-pub fn Entity.spellings(self, name: Str) -> List<Text> {
+pub fn Entity.variants(self, name: Str) -> List<Text> {
   fields = @headers.fields()
   field = fields.first_where(field => field.name.equals_no_case_ascii(name)) else return []
   unfolded = @headers.get_text(name) else return []
   joined = field.value.split('\n').map(line => copy line.trim()).join("")
-  spellings: List<Text> = [mime.decode_header_text(joined), unfolded]
-  spellings.filter(spelling => not spelling.is_blank())
+  variants: List<Text> = [mime.decode_header_text(joined), unfolded]
+  variants.filter(variant => not variant.is_blank())
 }
 
 pub fn Entity.is_inline(self) -> Bool {

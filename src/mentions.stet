@@ -25,17 +25,17 @@ pub data Replaced {
 type Rule =
   | file(Text)       // a file name that stands alone, outside any web address
   | id(Text)         // an ID that stands alone
-  | link(Text, Int)  // a cid: or mid: URL, spelled just as its ID was, and that ID's number
+  | link(Text, Int)  // a cid: or mid: URL, written just as its ID was, and that ID's number
   | scheme           // the start of any other cid: or mid: URL
 
 // Locations are kept apart, since an image's is often its file name too. One only counts as the
-// whole of a link or an image's source. A name that's `ambiguous` only counts if it's one of the
-// `spellings`, in just that case.
+// whole of a link or an image's source. A name that's `ambiguous` only counts if it's one of
+// `exact_originals`, in just that case.
 type Replacer {
   rules: Map<Text, Rule>,
   locations: Map<Text, Int>,
   ambiguous: Set<Text>,
-  spellings: Set<Text>,
+  exact_originals: Set<Text>,
   candidates: Map<(Text, Source), Candidates>,
   ids: Numbering,
   token: Token,
@@ -56,8 +56,8 @@ pub fn replace_all(
   // The attachments and the shape are left alone.
   claim clean.same_but_words(old message, message)
 
-  var rules = rules_for(removed, naming, token), locations = removed.locations.by_spelling()
-  spellings = Set.of(rules.keys())
+  var rules = rules_for(removed, naming, token), locations = removed.locations.by_original()
+  exact_originals = Set.of(rules.keys())
   found = candidates.find_all(message, rules.keys() + locations.keys(), removed)
   add_lower_case(edit rules)
   add_lower_case(edit locations)
@@ -65,7 +65,7 @@ pub fn replace_all(
     rules,
     locations,
     ambiguous: removed.file_names.ambiguous(),
-    spellings,
+    exact_originals,
     candidates: found,
     ids: removed.ids,
     token,
@@ -89,7 +89,7 @@ fn rules_for(removed: Removed, naming: Naming, token: Token) -> Map<Text, Rule> 
     if is_plainly_a_file(original) { rules[original] = :file(naming.text(name)) }
   }
 
-  for id, number in removed.ids.by_spelling() {
+  for id, number in removed.ids.by_original() {
     alias = aliases.id_text(number, token)
     if id.has('@') { rules[id] = :id(alias) }
     for scheme in schemes {
@@ -167,7 +167,7 @@ fn Replacer.replacement(edit self, text: Str, span: Span, is_in_url: Bool) -> (T
     return (aliases.location_text(number), span.end)
   }
 
-  if @ambiguous.has(lower) and not @spellings.has(exact) { return none }
+  if @ambiguous.has(lower) and not @exact_originals.has(exact) { return none }
 
   rule = copy try (@rules.get(exact) else @rules.get(lower))
   match rule {

@@ -139,7 +139,7 @@ fn Reader.read_content_id(edit self, values: [Text]) -> Int? {
     if not id.is_empty() { ids.push(id) }
   }
 
-  @removed.ids.number_spellings(ids)
+  @removed.ids.number_variants(ids)
 }
 
 fn Reader.read_part(edit self, source: [u8], place: Str, default_type: Str) -> Part {
@@ -195,9 +195,9 @@ fn Reader.read_entity(edit self, source: Entity, place: Str) -> Part {
 
   if names.first() is some(name) { @removed.name_by_place[place] = name }
 
-  part.id = @read_content_id(source.spellings("content-id"))
-  locations = source.spellings("content-location")
-  part.location = @removed.locations.number_spellings(locations)
+  part.id = @read_content_id(source.variants("content-id"))
+  locations = source.variants("content-location")
+  part.location = @removed.locations.number_variants(locations)
   for location in locations { @removed.details.add_location(location, place) }
 
   // It's dropped only now, so that it has given its details and used up its new names.
