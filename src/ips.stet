@@ -19,7 +19,7 @@ pub fn matches(text: [u8], context: Context) -> List<Match<Addr>> {
 }
 
 fn match_of(address: Addr, start: Int, end: Int) -> Match<Addr> {
-  Match { span: Span { start, end }, value: address.unmapped() }
+  Match { span: Span { start, end }, value: address }
 }
 
 fn add_v4(text: [u8], edit found: List<Match<Addr>>) {
@@ -107,7 +107,7 @@ fn add_in_groups(run: [u8], run_offset: Int, edit found: List<Match<Addr>>) {
   offset = run_offset + from
   if not may_have_v6(groups) { return }
   if addr.parse(groups) is some(address) {
-    found.push(match_of(address, offset, offset + groups.size))
+    found.push(match_of(address.unmapped(), offset, offset + groups.size))
     return
   }
 
@@ -118,7 +118,7 @@ fn add_in_groups(run: [u8], run_offset: Int, edit found: List<Match<Addr>>) {
     start = if first == 0 { 0 } else { ends[first - 1] + 1 }
     if first > 0 and ends[first] - start < 4 { continue }
     if addr.parse(groups[start..ends[first + 7]]) is some(address) {
-      found.push(match_of(address, offset + start, offset + ends[first + 7]))
+      found.push(match_of(address.unmapped(), offset + start, offset + ends[first + 7]))
     }
   }
 }

@@ -139,16 +139,20 @@ pub data LinkedReading { text: Text, link_ends: List<Int> }
 // Decoding and folding move the text, so each end is carried through them as a NUL, and is then
 // taken out. No body has one of its own.
 pub fn linked_readings(page: Str) -> List<LinkedReading> {
-  marked = without_tags(page, token => if ends_link(token) { "\0" } else { "" })
-  readings(marked).map(reading => {
-    var linked = LinkedReading { text: "", link_ends: [] }
-    for index, piece in reading.split('\0').list() {
-      if index > 0 { linked.link_ends.push(linked.text.size) }
-      linked.text.add(piece)
+  marked_page = without_tags(page, token => if ends_link(token) { "\0" } else { "" })
+  var linked = List<LinkedReading>()
+  for marked in take readings(marked_page) {
+    var text = "", link_ends = List<Int>()
+    for piece in marked.split('\0') {
+      text.add(piece)
+      link_ends.push(text.size)
     }
 
-    linked
-  })
+    _ = link_ends.pop()  // No link ends after the last piece.
+    linked.push(LinkedReading { text, link_ends })
+  }
+
+  linked
 }
 
 pub fn ends_link(token: html.Token) -> Bool { token is :end(name) and name == "a" }

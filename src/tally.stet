@@ -15,7 +15,10 @@ pub fn Tally.add_all(edit self, other: Tally) {
 
 // Takes in a tally that may have counted the same occurrences, so that none counts twice.
 pub fn Tally.raise_to(edit self, other: Tally) {
-  for detail, count in other.counts { @counts[detail] = max(@count(detail), count) }
+  for detail, count in other.counts {
+    edit most = @counts.get_or_insert(detail, 0)
+    most = max(most, count)
+  }
 }
 
 // Leaves out the occurrences that `other` doesn't have.

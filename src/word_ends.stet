@@ -37,11 +37,15 @@ pub fn with_ascii_edges(text: Str) -> Text {
   while text[at..].find_in(ascii_letters) is some(distance) {
     start = at + distance
     end = text.skip(start, ascii_letters)
-    out.add("{text[at..start]}\0{text[start..end]}\0")
+    out.add(text[at..start])
+    out.push('\0')
+    out.add(text[start..end])
+    out.push('\0')
     at = end
   }
 
-  out + text[at..]
+  out.add(text[at..])
+  out
 }
 
 // Whether one of the redaction's words or numbers is on both sides of `at`.
